@@ -1,0 +1,118 @@
+// The checking heap. Its arena is one byte array, cut into slots that lie end to end:
+//
+//     | red zone | block | slack | red zone | red zone | block | slack | red zone | …
+//
+// A slot keeps its place and its size class for good, and holds one block after another. Its slack
+// counts as red zone. Every byte outside a live block is poison, and nothing about a slot is stored
+// in the arena, where a stray write could reach it.
+import ./shadow { Shadow, granule }
+import ./size_classes { Bytes, Class, capacity, class_for }
+
+const poison: u8 = 0xdd
+
+// A trace doesn't record what was written, so every write stores this.
+const written: u8 = 0x57
+
+pub type RedZone = Int where granule <= it <= size_classes.max_bytes and it % granule == 0
+
+pub data Settings {
+  limit: Bytes,  // The arena grows on demand, up to this size.
+  red_zone: RedZone,
+}
+
+// A slot takes at least 32 bytes, so the largest arena has no more than 2^31 of them.
+pub type SlotId = u32
+
+type State = live | vacant
+
+// `start`, `size` and `owner` describe the slot's block, or its last one.
+type Slot { start: Bytes, size: Bytes, owner: Size, class: Class, state: State }
+
+pub type Heap {
+  pub readonly settings: Settings,
+  arena: List<u8> = [],
+  shadow: Shadow = Shadow.new(),
+  slots: List<Slot> = [],  // These are in order of address.
+  vacant: List<List<SlotId>> = List.filled(size_classes.count, []),  // There's one for each class.
+}
+
+// There's no room for another slot within the limit.
+pub data Full {}
+
+// What's at an address. A case holds the owner that was given for the block there.
+pub type Place = live(Size) | red_zone(Size) | released(Size) | outside
+
+pub fn Heap.new(settings: Settings) -> Heap { Heap { settings } }
+
+pub fn Heap.arena_size(self) -> Size { @arena.size }
+pub fn Heap.shadow_size(self) -> Size { @shadow.size() }
+
+// `owner` is any number that the caller wants to get back in a Place.
+pub fn Heap.allocate(edit self, size: Bytes, owner: Size) -> SlotId {
+  class = class_for(size)
+  id = @vacant[class].pop() else { @add_slot(class) }
+  start = @slots[id].start
+  @slots[id] = Slot { start, size, owner, class, state: :live }
+  @shadow.allow(start, size)
+  id
+}
+
+// Adds a vacant slot at the end of the arena.
+fn Heap.add_slot(edit self, class: Class) -> SlotId {
+  bytes = @slot_bytes(class)
+  if bytes > @settings.limit - @arena.size { fail Full {} }
+
+  start = @arena.size + @settings.red_zone
+  @slots.push(Slot { start, size: 0, owner: 0, class, state: :vacant })
+  @arena.grow_by(bytes, poison)
+  @shadow.grow_by(bytes)
+  u32(@slots.size - 1)
+}
+
+fn Heap.slot_bytes(self, class: Class) -> Size { capacity(class) + 2 * @settings.red_zone }
+
+pub fn Heap.free(edit self, id: SlotId) {
+  require id < @slots.size and @slots[id].state is :live
+
+  slot = @slots[id]
+  @shadow.forbid(slot.start, slot.size)
+  @arena[slot.start..slot.start + slot.size].fill(poison)
+  @slots[id].state = :vacant
+  @vacant[slot.class].push(id)
+}
+
+// Writes `length` bytes at `offset` from where the slot's block starts, if the shadow map allows
+// all of them. Otherwise it writes nothing, and returns what's at the first byte that isn't
+// allowed.
+pub fn Heap.write(edit self, id: SlotId, offset: Int, length: u64) -> Place? {
+  if length == 0 { return none }
+  start = @address(id, offset) else return :outside
+  allowed = @shadow.writable_run(start, length)
+  if u64(allowed) < length { return @place_at(start + allowed) }
+
+  @arena[start..start + allowed].fill(written)
+  none
+}
+
+// Says what's at `offset` from where the slot's block starts.
+pub fn Heap.place(self, id: SlotId, offset: Int) -> Place {
+  @place_at(@address(id, offset) else return :outside)
+}
+
+// Returns none if the address is outside the arena.
+fn Heap.address(self, id: SlotId, offset: Int) -> Size? {
+  start = @slots[id].start
+  if -start <= offset < @arena.size - start { start + offset } else { none }
+}
+
+// This is a search, but it's only needed for a faulty write.
+fn Heap.place_at(self, address: Size) -> Place {
+  after = @slots.partition_point(slot => slot.start - @settings.red_zone <= address)
+  slot = @slots[after - 1]
+  if not slot.start <= address < slot.start + slot.size { return :red_zone(slot.owner) }
+
+  match slot.state {
+    :live => :live(slot.owner)
+    :vacant => :released(slot.owner)
+  }
+}

@@ -1,0 +1,37 @@
+// Rounds block sizes up to a few capacities, so that a freed slot fits many later requests.
+//
+// Up to 128 bytes there's a class for each multiple of 16. After that there are four for each
+// doubling: 160, 192, 224, 256, 320 and so on.
+import ./shadow { granule }
+
+pub const max_bytes = 1 << 36
+pub const count = 125
+
+pub type Bytes = Int where 0 <= it <= max_bytes
+pub type Class = u8 where it < count
+
+pub fn class_for(size: Bytes) -> Class {
+  granules = size.ceil_div(granule)
+  if granules <= 8 { return u8(granules) }
+
+  shift = (granules - 1).bit_width() - 3
+  u8(4 * shift + ((granules - 1) >> shift) + 1)
+}
+
+pub fn capacity(class: Class) -> Bytes { capacities[class] }
+
+const capacities: List<Bytes> = List.filled_by(count, class => {
+  granules = if class <= 8 { class } else { (4 + class % 4) << (class / 4 - 1) }
+  granules * granule
+})
+
+expect [0, 1, 16, 17, 128, 129, 256, 257].map(size => capacity(class_for(size)))
+  == [0, 16, 16, 32, 128, 160, 256, 320]
+
+test "each class serves the sizes from the one below it up to its own capacity" {
+  for class in u8(1)..count {
+    expect class_for(capacity(class - 1) + 1) == class and class_for(capacity(class)) == class
+  }
+
+  expect capacity(count - 1) == max_bytes
+}
