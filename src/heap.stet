@@ -18,12 +18,13 @@ pub type RedZone = Int where granule <= it <= size_classes.max_bytes and it % gr
 pub data Settings {
   limit: Bytes,  // The arena grows on demand, up to this size.
   red_zone: RedZone,
+  quarantine_budget: Bytes,  // This counts whole slots, with their red zones.
 }
 
 // A slot takes at least 32 bytes, so the largest arena has no more than 2^31 of them.
 pub type SlotId = u32
 
-type State = live | vacant
+type State = live | quarantined | vacant
 
 // `start`, `size` and `owner` describe the slot's block, or its last one.
 type Slot { start: Bytes, size: Bytes, owner: Size, class: Class, state: State }
@@ -34,13 +35,15 @@ pub type Heap {
   shadow: Shadow = Shadow.new(),
   slots: List<Slot> = [],  // These are in order of address.
   vacant: List<List<SlotId>> = List.filled(size_classes.count, []),  // There's one for each class.
+  quarantine: Deque<SlotId> = Deque(),  // The oldest is first.
+  quarantined_bytes: Size = 0,
 }
 
 // There's no room for another slot within the limit.
 pub data Full {}
 
 // What's at an address. A case holds the owner that was given for the block there.
-pub type Place = live(Size) | red_zone(Size) | released(Size) | outside
+pub type Place = live(Size) | red_zone(Size) | quarantined(Size) | released(Size) | outside
 
 pub fn Heap.new(settings: Settings) -> Heap { Heap { settings } }
 
@@ -71,14 +74,47 @@ fn Heap.add_slot(edit self, class: Class) -> SlotId {
 
 fn Heap.slot_bytes(self, class: Class) -> Size { capacity(class) + 2 * @settings.red_zone }
 
+// Poisons the block and quarantines it, releasing the oldest blocks there to make room.
 pub fn Heap.free(edit self, id: SlotId) {
   require id < @slots.size and @slots[id].state is :live
 
   slot = @slots[id]
   @shadow.forbid(slot.start, slot.size)
   @arena[slot.start..slot.start + slot.size].fill(poison)
+
+  // A block that could never fit mustn't push all the others out.
+  bytes = @slot_bytes(slot.class)
+  if bytes > @settings.quarantine_budget { return @release(id) }
+
+  while @quarantined_bytes + bytes > @settings.quarantine_budget { @release_oldest() }
+  @slots[id].state = :quarantined
+  @quarantine.push_back(id)
+  @quarantined_bytes += bytes
+}
+
+fn Heap.release_oldest(edit self) {
+  id = @quarantine.pop_front() else panic("bytes are only counted for quarantined slots")
+  @quarantined_bytes -= @slot_bytes(@slots[id].class)
+  @release(id)
+}
+
+// Lets a freed slot be reused. It stays poisoned and unwritable until then.
+fn Heap.release(edit self, id: SlotId) {
+  slot = @slots[id]
+  from = slot.start - @settings.red_zone
+  if not is_poison(@arena[from..from + @slot_bytes(slot.class)]) {
+    panic("the shadow map let a write through to a red zone or a freed block")
+  }
+
   @slots[id].state = :vacant
   @vacant[slot.class].push(id)
+}
+
+// With no early exit, this loop is vectorized.
+fn is_poison(bytes: [u8]) -> Bool {
+  var difference: u8 = 0
+  for byte in bytes { difference |= byte ^ poison }
+  difference == 0
 }
 
 // Writes `length` bytes at `offset` from where the slot's block starts, if the shadow map allows
@@ -113,6 +149,7 @@ fn Heap.place_at(self, address: Size) -> Place {
 
   match slot.state {
     :live => :live(slot.owner)
+    :quarantined => :quarantined(slot.owner)
     :vacant => :released(slot.owner)
   }
 }

@@ -1,4 +1,6 @@
-fn small_heap() -> Heap { Heap.new(Settings { limit: 4096, red_zone: 16 }) }
+fn small_heap(quarantine_budget: Bytes = 0) -> Heap {
+  Heap.new(Settings { limit: 4096, red_zone: 16, quarantine_budget })
+}
 
 test "a write is refused from the first byte past either end of its block" {
   size = each(0, 1, 15, 16, 17, 129)
@@ -36,10 +38,88 @@ test "a freed block is poisoned, and its slot goes to the next block of its clas
 }
 
 test "the arena can be filled to its limit, and no further" {
-  var heap = Heap.new(Settings { limit: 96, red_zone: 16 })
+  var heap = Heap.new(Settings { limit: 96, red_zone: 16, quarantine_budget: 0 })
   _ = heap.allocate(16, 1)
   expect heap.allocate(17, 2) fails Full {}
   _ = heap.allocate(16, 2)
   expect heap.allocate(0, 3) fails Full {}
   expect heap.arena_size() == 96 and heap.shadow_size() == 6
+}
+
+test "a block is held until later frees push the quarantine over its budget" {
+  var heap = small_heap(quarantine_budget: 96)  // This is two slots of 48 bytes.
+  blocks = List.filled_by(3, owner => heap.allocate(16, owner))
+  heap.free(blocks[0])
+  heap.free(blocks[1])
+  expect heap.write(blocks[0], 0, 1) == :quarantined(0)
+  expect not blocks.has(heap.allocate(16, 3))
+
+  heap.free(blocks[2])
+  expect heap.write(blocks[0], 0, 1) == :released(0)
+  expect heap.write(blocks[1], 0, 1) == :quarantined(1)
+  expect heap.allocate(16, 4) == blocks[0]
+}
+
+test "a block that's larger than the budget doesn't empty the quarantine" {
+  var heap = small_heap(quarantine_budget: 96)
+  small = heap.allocate(16, 1)
+  large = heap.allocate(65, 2)
+  heap.free(small)
+  heap.free(large)
+  expect heap.place(small, 0) == :quarantined(1) and heap.place(large, 0) == :released(2)
+}
+
+// The model is two lists of blocks. All it takes from the heap is where each block was put.
+data Block { id: SlotId, start: Int, size: Int, owner: Size, slot_bytes: Int }
+
+type SmallSize = Int where 0 <= it <= 170
+type Step = allocate(SmallSize) | free(u8) | write(u8, i8, u8)
+type Budget = Int where 0 <= it <= 600
+
+fn plain_capacity(size: Int) -> Int {
+  size.round_up(if size <= 128 { 16 } else { 32 })
+}
+
+fn Block.holds(self, address: Int) -> Bool { @start <= address < @start + @size }
+
+test "it agrees with a plain list of blocks" (steps: List<Step>, budget: Budget, is_wide: Bool) {
+  red_zone = if is_wide { 32 } else { 16 }
+  var heap = Heap.new(Settings { limit: 1 << 30, red_zone, quarantine_budget: budget })
+  var live = List<Block>(), held = List<Block>()
+  for owner, step in steps {
+    match step {
+      :allocate(size) => {
+        id = heap.allocate(size, owner)
+        start = heap.slots[id].start
+        expect red_zone <= start and start + size + red_zone <= heap.arena_size()
+        for other in live + held {
+          expect start + size + 2 * red_zone <= other.start
+            or other.start + other.size + 2 * red_zone <= start
+        }
+
+        live.push(Block { id, start, size, owner, slot_bytes: plain_capacity(size) + 2 * red_zone })
+      }
+      :free(pick) => if not live.is_empty() {
+        block = live.remove(Int(pick) % live.size)
+        heap.free(block.id)
+        if block.slot_bytes <= budget { held.push(block) }
+        while held.sum(other => other.slot_bytes) > budget { held.remove(0) }
+      }
+      :write(pick, offset, length) => if live.size + held.size > 0 {
+        block = (live + held)[Int(pick) % (live.size + held.size)]
+        addresses = List.filled_by(length, i => block.start + offset + i)
+        is_allowed = addresses.all(address => live.any(other => other.holds(address)))
+        expect (heap.write(block.id, offset, u64(length)) is none) == is_allowed
+      }
+    }
+
+    expect heap.quarantined_bytes == held.sum(block => block.slot_bytes)
+    for block in held {
+      expect heap.slots[block.id].state is :quarantined
+      expect heap.arena[block.start..block.start + block.size].all(byte => byte == poison)
+      if block.size > 0 {
+        expect heap.write(block.id, 0, 1) == :quarantined(block.owner)
+      }
+    }
+  }
 }
