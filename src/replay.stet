@@ -21,7 +21,7 @@ pub table Mistake | title: Str {
 // none. Its owner is a SiteId.
 pub data BadWrite { offset: Int, length: u64, landed: Place }
 
-pub data Fault { line: Size, mistake: Mistake, id: BlockId, block: Block, write: BadWrite? }
+pub data Fault { line: Size, mistake: Mistake, block: Block, write: BadWrite? }
 
 // Whether the shadow map allowed the write, so that only the block's record gave it away.
 pub fn Fault.has_escaped(self) -> Bool { @write is some(write) and write.landed is :live(_) }
@@ -75,7 +75,7 @@ fn Replay.write(edit self, id: BlockId, offset: Int, length: u64, line: Size) ->
   }
 
   landed = refused_at else @heap.place(block.slot, offset)
-  Fault { line, mistake, id, block, write: BadWrite { offset, length, landed } }
+  Fault { line, mistake, block, write: BadWrite { offset, length, landed } }
 }
 
 fn mistake_in_write(block: Block, offset: Int, length: u64) -> Mistake? {
@@ -89,7 +89,7 @@ fn Replay.free(edit self, id: BlockId, line: Size) -> Fault? {
   edit block = @blocks.get(id) else fail Problem.never_allocated(id)
   @frees += 1
   if block.freed_on is not none {
-    return Fault { line, mistake: :double_free, id, block, write: none }
+    return Fault { line, mistake: :double_free, block, write: none }
   }
 
   block.freed_on = line

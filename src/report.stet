@@ -1,0 +1,109 @@
+// Groups faults by allocation site, and words the report.
+import printf
+import ./heap { Place }
+import ./replay { Fault, Mistake, Replay, SiteId }
+
+const what_can_escape = """
+  What can escape: a write that leaps into another live block, or that arrives after its block's
+  memory was reused, need not touch a red zone or a quarantined block. It's listed as "escaped" if
+  the trace gives the id of the block that it was meant for. If the trace gives the other block's
+  id, or the id itself was reused, it can't be seen. So a clean report doesn't rule these out.
+
+  """
+
+type Kind { mistake: Mistake, has_escaped: Bool }
+type Tally { count: Size = 0, examples: List<Fault> = [] }
+type SiteFaults { count: Size = 0, by_kind: Map<Kind, Tally> = Map() }
+
+pub type Report {
+  max_examples: Size,  // This is for each kind of fault at each site.
+  pub readonly count: Size = 0,
+  escaped: Size = 0,
+  by_site: Map<SiteId, SiteFaults> = Map(),
+}
+
+pub fn Report.new(max_examples: Size) -> Report { Report { max_examples } }
+
+pub fn Report.add(edit self, fault: Fault) {
+  kind = Kind { mistake: fault.mistake, has_escaped: fault.has_escaped() }
+  @count += 1
+  if kind.has_escaped { @escaped += 1 }
+
+  edit site = @by_site.get_or_insert_by(fault.block.site, () => SiteFaults {})
+  site.count += 1
+  edit tally = site.by_kind.get_or_insert_by(kind, () => Tally {})
+  tally.count += 1
+  if tally.examples.size < @max_examples { tally.examples.push(fault) }
+}
+
+// The sites with the most faults come first, and ties go by their first fault.
+pub fn Report.text(self, replay: Replay) -> Text {
+  var out = "{overview(replay)}\n{@verdict()}\n\n"
+  for site in @by_site.keys().sorted_by(site => -@by_site[site].count) {
+    faults = @by_site[site]
+    out.add("{site_name(replay, site)}: {faults.count.with_noun("fault")}\n")
+    for kind, tally in faults.by_kind { add_tally(edit out, replay, kind, tally) }
+    out.add("\n")
+  }
+
+  out + what_can_escape
+}
+
+fn overview(replay: Replay) -> Text {
+  events = replay.allocations + replay.writes + replay.frees
+  settings = replay.heap.settings
+  "Replayed {events.with_noun("event")}: {replay.allocations.with_noun("allocation")}, "
+    + "{replay.writes.with_noun("write")} and {replay.frees.with_noun("free")}.\n"
+    + "Heap {bytes(replay.heap.arena_size())}, shadow map {bytes(replay.heap.shadow_size())}, "
+    + "red zones {bytes(settings.red_zone)}, quarantine {bytes(settings.quarantine_budget)}.\n"
+}
+
+fn Report.verdict(self) -> Text {
+  if @count == 0 { return "No faults found." }
+
+  found = "{@count.with_noun("fault")} at {@by_site.size.with_noun("allocation site")}."
+  if @escaped == 0 { found } else { "{found} {@escaped.with_commas()} escaped the shadow map." }
+}
+
+fn add_tally(edit out: Text, replay: Replay, kind: Kind, tally: Tally) {
+  note = if kind.has_escaped { ", escaped" } else { "" }
+  out.add("  {tally.count.with_noun(kind.mistake.title)}{note}\n")
+  for fault in tally.examples {
+    out.add("    line {fault.line}: {what_happened(replay, fault)}\n")
+    out.add("      {history(fault)}\n")
+  }
+
+  hidden = tally.count - tally.examples.size
+  if hidden > 0 and not tally.examples.is_empty() {
+    out.add("    and {hidden.with_commas()} more\n")
+  }
+}
+
+fn what_happened(replay: Replay, fault: Fault) -> Text {
+  write = fault.write else return "freed again"
+  length = if write.length == 1 { "1 byte" } else { "{write.length} bytes" }
+  "wrote {length} at offset {write.offset}, {landing(replay, write.landed)}"
+}
+
+fn landing(replay: Replay, place: Place) -> Text {
+  match place {
+    :live(site) => "into a live block from {site_name(replay, site)}"
+    :red_zone(site) => "into the red zone of a block from {site_name(replay, site)}"
+    :quarantined(site) => "into a quarantined block from {site_name(replay, site)}"
+    :released(site) => "into a freed block from {site_name(replay, site)}, out of quarantine"
+    :outside => "outside the heap"
+  }
+}
+
+fn history(fault: Fault) -> Text {
+  block = fault.block
+  freed = if block.freed_on is some(line) { " and freed on line {line}" } else { "" }
+  "the block of {bytes(block.size)} was allocated on line {block.allocated_on}{freed}"
+}
+
+fn bytes(count: Int) -> Text { count.with_noun("byte") }
+
+// A name comes from the trace, so it may hold bytes that a terminal would obey.
+fn site_name(replay: Replay, site: SiteId) -> Text {
+  printf.replace_control_chars(replay.site_name(site).utf8_lossy())
+}

@@ -1,0 +1,63 @@
+import ./trace
+
+// Reports on lines that are separated by semicolons. The quarantine holds one small block.
+fn report_on(script: Str, max_examples: Size = 1) -> Text {
+  var run = Replay.new(heap.Settings { limit: 4096, red_zone: 16, quarantine_budget: 48 })
+  var report = Report.new(max_examples)
+  for index, line in script.split(';').list() {
+    event = trace.parse(line) else continue
+    if run.apply(event, index + 1) is some(fault) { report.add(fault) }
+  }
+
+  report.text(run)
+}
+
+test "even a clean report says what can escape" {
+  expect report_on("alloc 1 16 a; write 1 0 16; free 1") == """
+    Replayed 3 events: 1 allocation, 1 write and 1 free.
+    Heap 48 bytes, shadow map 3 bytes, red zones 16 bytes, quarantine 48 bytes.
+
+    No faults found.
+
+    {what_can_escape}
+    """
+}
+
+test "faults are grouped by site and kind, with the worst site first" {
+  script = "alloc 1 16 a; alloc 2 9 b; write 1 48 2; write 2 9 1; write 2 0 10; free 2; "
+    + "write 2 0 4; free 2"
+  expect report_on(script) == """
+    Replayed 8 events: 2 allocations, 4 writes and 2 frees.
+    Heap 96 bytes, shadow map 6 bytes, red zones 16 bytes, quarantine 48 bytes.
+
+    5 faults at 2 allocation sites. 1 escaped the shadow map.
+
+    b: 4 faults
+      2 overruns
+        line 4: wrote 1 byte at offset 9, into the red zone of a block from b
+          the block of 9 bytes was allocated on line 2
+        and 1 more
+      1 stale write
+        line 7: wrote 4 bytes at offset 0, into a quarantined block from b
+          the block of 9 bytes was allocated on line 2 and freed on line 6
+      1 double free
+        line 8: freed again
+          the block of 9 bytes was allocated on line 2 and freed on line 6
+
+    a: 1 fault
+      1 overrun, escaped
+        line 3: wrote 2 bytes at offset 48, into a live block from b
+          the block of 16 bytes was allocated on line 1
+
+    {what_can_escape}
+    """
+}
+
+test "with no examples, there are only counts" {
+  expect report_on("alloc 1 1 a; write 1 1 1; write 1 -99 1", 0)
+    .contains("\na: 2 faults\n  1 overrun\n  1 underrun\n\n")
+}
+
+test "a site's name can't control the terminal" {
+  expect report_on("alloc 1 1 a\u{1b}[2J; write 1 1 1").contains("\na\u{fffd}[2J: 1 fault\n")
+}
