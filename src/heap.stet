@@ -13,7 +13,9 @@ const poison: u8 = 0xdd
 // A trace doesn't record what was written, so every write stores this.
 const written: u8 = 0x57
 
-pub type RedZone = Int where granule <= it <= size_classes.max_bytes and it % granule == 0
+pub type RedZone = Int
+  where granule <= it <= size_classes.max_bytes and it % granule == 0,
+    "must be a multiple of 16, from 16 up to 64G"
 
 pub data Settings {
   limit: Bytes,  // The arena grows on demand, up to this size.

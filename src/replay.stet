@@ -27,7 +27,7 @@ pub data Fault { line: Size, mistake: Mistake, block: Block, write: BadWrite? }
 pub fn Fault.has_escaped(self) -> Bool { @write is some(write) and write.landed is :live(_) }
 
 // Why an event can't be replayed.
-pub type Problem = never_allocated(BlockId) | still_live(id: BlockId, since: Size) | heap_full(u64)
+pub type Problem = never_allocated | still_live(since: Size) | heap_full
 
 pub type Replay {
   pub readonly heap: Heap,
@@ -55,18 +55,18 @@ pub fn Replay.apply(edit self, event: Event, line: Size) -> Fault? {
 
 fn Replay.allocate(edit self, id: BlockId, requested: u64, site_name: [u8], line: Size) {
   if @blocks.get(id) is some(earlier) and earlier.freed_on is none {
-    fail Problem.still_live(id, earlier.allocated_on)
+    fail Problem.still_live(earlier.allocated_on)
   }
 
-  size = Bytes.of(requested) else fail Problem.heap_full(requested)
+  size = Bytes.of(requested) else fail Problem.heap_full
   site = @sites.position_or_insert(site_name, ())
-  slot = @heap.allocate(size, site) catch _ { fail Problem.heap_full(requested) }
+  slot = @heap.allocate(size, site) catch _ { fail Problem.heap_full }
   @blocks[id] = Block { size, site, slot, allocated_on: line, freed_on: none }
   @allocations += 1
 }
 
 fn Replay.write(edit self, id: BlockId, offset: Int, length: u64, line: Size) -> Fault? {
-  block = @blocks.get(id) else fail Problem.never_allocated(id)
+  block = @blocks.get(id) else fail Problem.never_allocated
   @writes += 1
   refused_at = @heap.write(block.slot, offset, length)
   mistake = mistake_in_write(block, offset, length) else {
@@ -86,7 +86,7 @@ fn mistake_in_write(block: Block, offset: Int, length: u64) -> Mistake? {
 }
 
 fn Replay.free(edit self, id: BlockId, line: Size) -> Fault? {
-  edit block = @blocks.get(id) else fail Problem.never_allocated(id)
+  edit block = @blocks.get(id) else fail Problem.never_allocated
   @frees += 1
   if block.freed_on is not none {
     return Fault { line, mistake: :double_free, block, write: none }

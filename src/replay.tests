@@ -52,10 +52,10 @@ test "an id that's allocated again names the new block" {
 }
 
 test "an event that makes no sense is refused" {
-  expect faults(each("free 3", "write 3 0 1")) fails Problem.never_allocated(3)
-  expect faults("alloc 1 8 a; alloc 1 8 a") fails Problem.still_live(1, 1)
-  expect faults("alloc 1 0x100000 a") fails Problem.heap_full(0x100000)
-  expect faults("alloc 1 0xffffffffffffffff a") fails Problem.heap_full(u64.max_value())
+  expect faults(each("free 3", "write 3 0 1")) fails Problem.never_allocated
+  expect faults("alloc 1 8 a; alloc 1 8 a") fails Problem.still_live(1)
+  expect faults("alloc 1 0x100000 a") fails Problem.heap_full
+  expect faults("alloc 1 0xffffffffffffffff a") fails Problem.heap_full
 }
 
 // The model has no heap. It keeps the set of offsets that each id may write.
