@@ -3,6 +3,7 @@ import cli
 import io
 import settings
 import system
+import ./generator
 import ./heap
 import ./replay { Problem, Replay }
 import ./report { Report }
@@ -12,6 +13,7 @@ import ./trace
 // Finds overruns and stale writes in a lift controller's memory trace.
 type Command =
   | check(trace: cli.FileOrDash?, CheckOptions)  // replay a trace, or standard input, and report
+  | generate(GenerateOptions)                    // print a made-up trace
 
 Command is cli.Cli
 
@@ -25,6 +27,13 @@ data CheckOptions {
 CheckOptions is cli.Cli {
   red_zone as "--red-zone BYTES", quarantine as "--quarantine SIZE", heap as "--heap SIZE"
 }
+
+data GenerateOptions {
+  events: Size = 10_000,  // how many lines to print
+  seed: Int = 1,          // the same seed gives the same trace
+}
+
+GenerateOptions is cli.Cli
 
 type ByteCount { bytes: Bytes }
 
@@ -48,7 +57,13 @@ fn main() -> u8 {
   command = cli.read<Command>("liftheap") catch e { return cli.report(e) }
   match command {
     :check(file, options) => check(file?.path(), options)
+    :generate(options) => generate(generator.Plan { events: options.events, seed: options.seed })
   }
+}
+
+fn generate(plan: generator.Plan) -> u8 {
+  io.with_stdout(add => generator.generate(plan, add)) catch e { return complain_of_output(e) }
+  0
 }
 
 fn check(path: Path?, options: CheckOptions) -> u8 {
@@ -63,7 +78,7 @@ fn check(path: Path?, options: CheckOptions) -> u8 {
   var faults = Report.new(options.examples)
   stop = replay_lines(reader, edit run, edit faults)
   warning = if stop is none { "" } else { "INCOMPLETE: the replay stopped before the end.\n" }
-  print(warning + faults.text(run)) catch e { return complain(lost_output, "output was lost: {e}") }
+  io.with_stdout(add => add(warning + faults.text(run))) catch e { return complain_of_output(e) }
 
   if stop is some(reason) { return complain(bad_input, reason) }
   if faults.count > 0 { found_faults } else { 0 }
@@ -95,7 +110,7 @@ fn explain(problem: Problem) -> Text {
   }
 }
 
-fn print(text: Str) { io.with_stdout(add => add(text)) }
+fn complain_of_output(error: io.Error) -> u8 { complain(lost_output, "output was lost: {error}") }
 
 fn complain(exit_code: u8, message: Str) -> u8 {
   io.report(exit_code, "liftheap: {system.unquoted_line(message)}")

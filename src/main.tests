@@ -67,3 +67,12 @@ test "a reader that goes away ends the tool with 141" with scenarios {
     expect process.wait_for_exit(1m) == 141
   })
 }
+
+test "check finds nothing in what generate prints" with scenarios {
+  with_tool(() => {
+    generated = run_command("generate --events 300 --seed 5")
+    expect generated.exit_code == 0 and generated.stderr == ""
+    result = run_command("check", input: generated.stdout)
+    expect result.exit_code == 0 and result.stdout.starts_with("Replayed 300 events")
+  })
+}

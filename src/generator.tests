@@ -1,0 +1,37 @@
+import ./heap
+import ./replay { Replay }
+
+fn lines_of(plan: Plan) -> List<Text> {
+  var bytes = List<u8>()
+  generate(plan, piece => bytes.extend(piece))
+  bytes.lines().map(line => line.utf8_lossy())
+}
+
+// Returns the line and the site of each fault.
+fn faults_in(lines: [Text], quarantine_budget: u16) -> List<(Int, Text)> {
+  var run = Replay.new(heap.Settings { limit: 1 << 30, red_zone: 16, quarantine_budget })
+  var faults = List<(Int, Text)>()
+  for index, line in lines {
+    event = trace.parse(line) else panic("every line has an event")
+    fault = run.apply(event, index + 1) else continue
+    faults.push((fault.line, run.site_name(fault.block.site).utf8_lossy()))
+  }
+
+  faults
+}
+
+test "a trace has as many events as were asked for, and is clean" (events: u8, seed: Int) {
+  lines = lines_of(Plan { events, seed })
+  expect lines.size == events and faults_in(lines, 500) == []
+}
+
+test "a long trace is clean, and uses every site" {
+  lines = lines_of(Plan { events: 20_000, seed: 1 })
+  expect lines.size == 20_000 and faults_in(lines, each(0, 60_000)) == []
+  expect Use.all.all(use => lines.any(line => line.ends_with(use.site)))
+}
+
+test "the seed decides the trace" {
+  expect lines_of(Plan { events: 50, seed: 1 }) == lines_of(Plan { events: 50, seed: 1 })
+  expect lines_of(Plan { events: 50, seed: 1 }) != lines_of(Plan { events: 50, seed: 2 })
+}
