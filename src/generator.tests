@@ -35,3 +35,28 @@ test "the seed decides the trace" {
   expect lines_of(Plan { events: 50, seed: 1 }) == lines_of(Plan { events: 50, seed: 1 })
   expect lines_of(Plan { events: 50, seed: 1 }) != lines_of(Plan { events: 50, seed: 2 })
 }
+
+// Returns the line and the site of each bug, going by the comments alone.
+fn marked_in(lines: [Text]) -> List<(Int, Text)> {
+  var marked = List<(Int, Text)>()
+  for index, line in lines {
+    if line.contains("# planted") and line.cut_last(' ').1 is some(site) {
+      marked.push((index + 1, site))
+    }
+  }
+
+  marked
+}
+
+test "the faults are exactly the marked bugs" (bugs: u8, others: u8, seed: Int, budget: u16) {
+  events = 1 + Int(bugs) + others
+  lines = lines_of(Plan { events, bugs, seed })
+  expect lines.size == events and marked_in(lines).size == bugs
+  expect faults_in(lines, budget) == marked_in(lines)
+}
+
+test "a long trace has every kind of bug, and all are found with or without a quarantine" {
+  lines = lines_of(Plan { events: 20_000, bugs: 600, seed: 1 })
+  expect Bug.all.all(bug => lines.any(line => line.contains("# planted {bug.name} ")))
+  expect marked_in(lines).size == 600 and faults_in(lines, each(0, 60_000)) == marked_in(lines)
+}

@@ -30,8 +30,9 @@ CheckOptions is cli.Cli {
 
 data GenerateOptions {
   events: Size = 10_000,  // how many lines to print
+  bugs: Size = 0,         // how many of them are bugs, each marked by a comment
   seed: Int = 1,          // the same seed gives the same trace
-}
+} where bugs == 0 or bugs < events, "--bugs must be less than --events"
 
 GenerateOptions is cli.Cli
 
@@ -57,11 +58,12 @@ fn main() -> u8 {
   command = cli.read<Command>("liftheap") catch e { return cli.report(e) }
   match command {
     :check(file, options) => check(file?.path(), options)
-    :generate(options) => generate(generator.Plan { events: options.events, seed: options.seed })
+    :generate(options) => generate(options)
   }
 }
 
-fn generate(plan: generator.Plan) -> u8 {
+fn generate(options: GenerateOptions) -> u8 {
+  plan = generator.Plan { events: options.events, bugs: options.bugs, seed: options.seed }
   io.with_stdout(add => generator.generate(plan, add)) catch e { return complain_of_output(e) }
   0
 }

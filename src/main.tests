@@ -76,3 +76,14 @@ test "check finds nothing in what generate prints" with scenarios {
     expect result.exit_code == 0 and result.stdout.starts_with("Replayed 300 events")
   })
 }
+
+test "check finds as many faults as generate planted" with scenarios {
+  with_tool(() => {
+    result = run_command("check", input: run_command("generate --events 300 --bugs 7").stdout)
+    expect result.exit_code == 1 and result.stdout.contains("\n7 faults at ")
+    expect run_command("generate --events 7 --bugs 7") == CommandResult {
+      exit_code: 2,
+      stderr: "liftheap: --bugs must be less than --events (see --help)\n",
+    }
+  })
+}
