@@ -1,5 +1,6 @@
 // Replays a trace's events in a checking heap, and traces each fault to an allocation site.
 import ./heap { Heap, Place, SlotId }
+import ./id_table { IdTable }
 import ./size_classes { Bytes }
 import ./trace { BlockId, Event }
 
@@ -34,7 +35,7 @@ pub type Replay {
   pub readonly allocations: Size = 0,
   pub readonly writes: Size = 0,
   pub readonly frees: Size = 0,
-  blocks: Map<BlockId, Block> = Map(),
+  blocks: IdTable<Block> = IdTable.new(),
   sites: Map<List<u8>, ()> = Map(),
 }
 
@@ -61,7 +62,7 @@ fn Replay.allocate(edit self, id: BlockId, requested: u64, site_name: [u8], line
   size = Bytes.of(requested) else fail Problem.heap_full
   site = @sites.position_or_insert(site_name, ())
   slot = @heap.allocate(size, site) catch _ { fail Problem.heap_full }
-  @blocks[id] = Block { size, site, slot, allocated_on: line, freed_on: none }
+  @blocks.put(id, Block { size, site, slot, allocated_on: line, freed_on: none })
   @allocations += 1
 }
 
