@@ -11,6 +11,8 @@ pub type Bytes = Int where 0 <= it <= max_bytes
 pub type Class = u8 where it < count
 
 pub fn class_for(size: Bytes) -> Class {
+  claim capacity(result) >= size
+
   granules = size.ceil_div(granule)
   if granules <= 8 { return u8(granules) }
 
@@ -18,7 +20,11 @@ pub fn class_for(size: Bytes) -> Class {
   u8(4 * shift + ((granules - 1) >> shift) + 1)
 }
 
-pub fn capacity(class: Class) -> Bytes { capacities[class] }
+pub fn capacity(class: Class) -> Bytes {
+  claim result % granule == 0
+
+  capacities[class]
+}
 
 const capacities: List<Bytes> = List.filled_by(count, class => {
   granules = if class <= 8 { class } else { (4 + class % 4) << (class / 4 - 1) }
