@@ -67,6 +67,19 @@ fn Replay.allocate(edit self, id: BlockId, requested: u64, site_name: [u8], line
 }
 
 fn Replay.write(edit self, id: BlockId, offset: Int, length: u64, line: Size) -> Fault? {
+  claim fails == ((old @blocks).get(id) is none)
+
+  // A write is a fault unless all of it is inside the live block that it names, and the fault is
+  // that block's, wherever the write landed.
+  claim if succeeds and (old @blocks).get(id) is some(named) {
+    (result is none)
+      == (length == 0 or (named.freed_on is none and 0 <= offset and offset + length <= named.size))
+  }
+
+  claim if succeeds and result is some(fault) {
+    fault.block == (old @blocks).get(id) and fault.line == line
+  }
+
   block = @blocks.get(id) else fail Problem.never_allocated
   @writes += 1
   refused_at = @heap.write(block.slot, offset, length)
