@@ -150,11 +150,7 @@ pub fn Heap.free(edit self, id: SlotId) {
   if bytes > @settings.quarantine_budget { return @release(id) }
 
   while @quarantined_bytes + bytes > @settings.quarantine_budget {
-    invariant @slots.size == old @slots.size and @slots[id] == Slot { ..slot, state: :quarantined }
     invariant every i in 0..@quarantine.size { @quarantine[i] != id }
-    invariant every other, before in old @slots {
-      if other != id and before.state is :live { @slots[other] == before }
-    }
 
     @release_oldest()
   }

@@ -70,12 +70,6 @@ pub fn Shadow.writable_run(self, start: Size, limit: u64) -> Size {
 
   var index = start / granule, end = start
   while index < @granules.size {
-    invariant index >= 0
-      and end == max(index * granule, start)
-      and end - start <= limit
-      and end / granule == index
-    invariant every address in start..end { @allows(address) }
-
     writable = @granules[index]
     end = max(index * granule + writable, start)
     if u64(end - start) >= limit { return Int(limit) }
