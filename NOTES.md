@@ -18,3 +18,19 @@
 6. The report never passes for more than it is: it says which writes can escape, and says so if the
    replay stopped early.
 7. A generated trace has just the bugs that are marked in it.
+
+## Other rules
+- A line that can't be read, an id that was never allocated, an id that's allocated while it's live,
+  or a full heap stops the replay. The faults so far are reported under "INCOMPLETE".
+- A write is one fault, however many blocks it touches. Through a freed block it's a stale write,
+  and otherwise it's an underrun if it starts before the block.
+- A write that the shadow map refuses changes no bytes, and a double free frees nothing.
+- A write of no bytes is never a fault. A block of no bytes is allowed.
+- The quarantine's budget counts whole slots, with their red zones. A block that's larger than the
+  budget skips the quarantine, and leaves the others there.
+- A slot that has left the quarantine still refuses writes until it's reused.
+- Slots are never split or merged, so the heap needs room for each size class's own peak. A full
+  heap doesn't empty the quarantine early.
+- Sites with more faults are listed first, and ties go by their first fault.
+- A generated trace starts with an allocation, so `--bugs` must be less than `--events`. Until a
+  block has been freed, a bug that needs one is planted as an overrun.
