@@ -1,4 +1,5 @@
-// These tests run the real main on a simulated machine.
+// These tests run the real main on a simulated machine. A thorough run damages their standard
+// input, so those that read it limit the heap, or one damaged size could take gigabytes.
 import server/scenarios { CommandResult, run_command, start_command }
 
 const stale = "# A late write.\n\nalloc 1 8 door.c:41\r\nfree 1\nalloc 2 8 call.c:7\nwrite 1 0 4"
@@ -9,7 +10,7 @@ fn with_tool(scene: fn()) {
 
 test "a clean or empty trace exits with 0" with scenarios {
   with_tool(() => {
-    result = run_command("check", input: each("", "alloc 1 8 a\nwrite 1 0 8\nfree 1\n"))
+    result = run_command("check --heap 1M", input: each("", "alloc 1 8 a\nwrite 1 0 8\nfree 1\n"))
     expect result.exit_code == 0 and result.stderr == ""
     expect result.stdout.contains("\nNo faults found.\n")
   })
@@ -20,7 +21,7 @@ test "a fault exits with 1, and its line counts comments and blank lines" with s
     result = run_command("check stale")
     expect result.exit_code == 1 and result.stderr == ""
     expect result.stdout.contains("door.c:41: 1 fault\n  1 stale write\n    line 6: ")
-    expect run_command("check -", input: stale) == result
+    expect run_command("check - --heap 1M", input: stale) == result
   })
 }
 
@@ -43,7 +44,7 @@ test "a bad line stops the replay, and the faults before it are still reported" 
   )
 
   with_tool(() => {
-    result = run_command("check", input: "{stale}\n{line}\nfree 1\n")
+    result = run_command("check --heap 1M", input: "{stale}\n{line}\nfree 1\n")
     expect result.exit_code == 2 and result.stderr == "liftheap: line 7: {reason}\n"
     expect result.stdout.starts_with("INCOMPLETE") and result.stdout.contains("door.c:41: 1 fault")
   })
@@ -72,14 +73,15 @@ test "check finds nothing in what generate prints" with scenarios {
   with_tool(() => {
     generated = run_command("generate --events 300 --seed 5")
     expect generated.exit_code == 0 and generated.stderr == ""
-    result = run_command("check", input: generated.stdout)
+    result = run_command("check --heap 1M", input: generated.stdout)
     expect result.exit_code == 0 and result.stdout.starts_with("Replayed 300 events")
   })
 }
 
 test "check finds as many faults as generate planted" with scenarios {
   with_tool(() => {
-    result = run_command("check", input: run_command("generate --events 300 --bugs 7").stdout)
+    result =
+      run_command("check --heap 1M", input: run_command("generate --events 300 --bugs 7").stdout)
     expect result.exit_code == 1 and result.stdout.contains("\n7 faults at ")
     expect run_command("generate --events 7 --bugs 7") == CommandResult {
       exit_code: 2,
