@@ -41,24 +41,25 @@ block has a red zone of at least `--red-zone` bytes (32) on both sides. A freed 
 and waits in a first-in, first-out quarantine of `--quarantine` bytes (8M). Every write is looked up
 in a shadow map, which is a sixteenth of the heap's size.
 
-Ten million generated events take about 2 seconds and 95 MB. The heap is 12 MB of that and the shadow
+Ten million generated events take 2 to 3 seconds and 95 MB. The heap is 12 MB of that and the shadow
 map 0.8 MB. Most of the rest is a record of 40 bytes for each id, which is what traces a late write.
-Ids that aren't serial numbers take about half as much again, in both time and memory.
+Ids that aren't serial numbers take about half as much memory again, and a little longer.
 
-**What can escape.** A write that leaps into another live block, or arrives after reuse, may get past
-the shadow map. If the trace gives the id that it was meant for, it's still listed, as "escaped". If
-the trace gives the other block's id, or the id was reused, it can't be seen. So serial numbers make
-better ids than addresses. Every report says what can escape.
+**What can escape.** A write that leaps into another live block, or arrives after reuse, may get
+past the shadow map. If the trace gives the id that it was meant for, it's still listed, as
+"escaped". If the trace gives the other block's id, or the id was reused, it can't be seen. So
+serial numbers make better ids than addresses. Every report says what can escape.
 
 ## How sure it is
 **Proved,** for calls that return:
-- Live and quarantined blocks never overlap, each has its own red zone on both sides, and a new block
-  never takes the slot of either.
+- Live and quarantined blocks never overlap, each has its own red zone on both sides, and a new
+  block never takes the slot of either.
 - The heap refuses every write that touches a red zone or a freed block that hasn't been reused, and
   allows every write that stays inside its live block.
 - A freed block is poisoned, and goes into quarantine unless it's larger than the whole budget.
 - A write is a fault exactly when it strays outside the block on record for its id, or that record
-  says freed. The fault names that block. Keeping the records, and their sites, is only tested.
+  says freed. The fault names that block. Keeping and finding the records, and their sites, is only
+  tested.
 
 **Checked at run time:** a slot must still be all poison, with its red zones, when it's released for
 reuse. The heap must never refuse a write that the records call clean.
