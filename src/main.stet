@@ -1,14 +1,13 @@
-// The command line. This is the only module that reads or writes anything.
+// The command line.
 import cli
 import io
 import settings
 import system
+import ./checker { Checker, Outcome }
 import ./generator
 import ./heap
-import ./replay { Problem, Replay }
-import ./report { Report }
+import ./input
 import ./size_classes { Bytes }
-import ./trace
 
 // Finds overruns and stale writes in a lift controller's memory trace.
 type Command =
@@ -70,46 +69,30 @@ fn generate(options: GenerateOptions) -> u8 {
 
 fn check(path: Path?, options: CheckOptions) -> u8 {
   reader = io.reader_or_stdin(path) catch e { return complain(bad_input, "{e}") }
-  var run = Replay.new(heap.Settings {
+  heap_settings = heap.Settings {
     limit: options.heap.bytes,
     red_zone: options.red_zone,
     quarantine_budget: options.quarantine.bytes,
-  })
-
-  // A crash often cuts a trace's last line short, so the faults before a bad line are reported.
-  var faults = Report.new(options.examples)
-  stop = replay_lines(reader, edit run, edit faults)
-  warning = if stop is none { "" } else { "INCOMPLETE: the replay stopped before the end.\n" }
-  io.with_stdout(add => add(warning + faults.text(run))) catch e { return complain_of_output(e) }
-
-  if stop is some(reason) { return complain(bad_input, reason) }
-  if faults.count > 0 { found_faults } else { 0 }
-}
-
-// Returns the reason if it has to stop before the end of the trace.
-fn replay_lines(take reader: io.Reader, edit run: Replay, edit faults: Report) -> Text? {
-  var line_number = 0
-  reader.each_line(line => {
-    line_number += 1
-    event = trace.parse(line) else return
-    if run.apply(event, line_number) is some(fault) { faults.add(fault) }
-  }) catch e {
-    return match e {
-      trace.Malformed(malformed) => "line {line_number}: {malformed.message}"
-      Problem(problem) => "line {line_number}: {explain(problem)}"
-      io.Error(error) => "{error}"
-    }
   }
 
-  none
+  outcome = check_stream(reader, heap_settings, options.examples)
+  io.with_stdout(add => add(outcome.text())) catch e { return complain_of_output(e) }
+
+  if outcome.stop is some(reason) { return complain(bad_input, reason) }
+  if outcome.faults.count > 0 { found_faults } else { 0 }
 }
 
-fn explain(problem: Problem) -> Text {
-  match problem {
-    :never_allocated => "no block with this id has been allocated"
-    :still_live(since) => "this id is still in use by the block from line {since}"
-    :heap_full => "the heap has no room for this block within the limit set by --heap"
+fn check_stream(
+  take reader: io.Reader,
+  heap_settings: heap.Settings,
+  max_examples: Size,
+) -> Outcome {
+  var checker = Checker.new(heap_settings, max_examples)
+  input.each_piece(reader, piece => checker.add(piece)) catch e {
+    return Outcome { ..checker.finish(), stop: "{e}" }
   }
+
+  checker.finish()
 }
 
 fn complain_of_output(error: io.Error) -> u8 { complain(lost_output, "output was lost: {error}") }

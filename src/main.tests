@@ -25,6 +25,13 @@ test "a fault exits with 1, and its line counts comments and blank lines" with s
   })
 }
 
+test "a byte-order mark is dropped from the first line alone" with scenarios {
+  with_tool(() => {
+    result = run_command("check --heap 1M", input: "\u{feff}alloc 1 8 a\n\u{feff}free 1\n")
+    expect result.stderr == "liftheap: line 2: expected alloc, write or free\n"
+  })
+}
+
 test "the options reach the heap and the report" with scenarios {
   with_tool(() => {
     expect run_command("check stale --red-zone 64 --quarantine 1K").stdout

@@ -2,7 +2,7 @@
 import ./heap { Heap, Place, SlotId }
 import ./id_table { IdTable }
 import ./size_classes { Bytes }
-import ./trace { BlockId, Event }
+import ./trace { BlockId, Event, Malformed }
 
 // A site's position among the sites, in the order that they first appear.
 pub type SiteId = Size
@@ -28,15 +28,15 @@ pub data Fault { line: Size, mistake: Mistake, block: Block, write: BadWrite? }
 pub fn Fault.has_escaped(self) -> Bool { @write is some(write) and write.landed is :live(_) }
 
 // Why an event can't be replayed.
-pub type Problem = never_allocated | still_live(since: Size) | heap_full
+pub type Problem = malformed(Malformed) | never_allocated | still_live(since: Size) | heap_full
+
+pub data Counts { allocations: Size = 0, writes: Size = 0, frees: Size = 0 }
 
 pub type Replay {
   pub readonly heap: Heap,
-  pub readonly allocations: Size = 0,
-  pub readonly writes: Size = 0,
-  pub readonly frees: Size = 0,
+  pub readonly counts: Counts = Counts {},
   blocks: IdTable<Block> = IdTable.new(),
-  sites: Map<List<u8>, ()> = Map(),
+  pub readonly sites: Map<List<u8>, ()> = Map(),
 }
 
 pub fn Replay.new(settings: heap.Settings) -> Replay { Replay { heap: Heap.new(settings) } }
@@ -63,7 +63,7 @@ fn Replay.allocate(edit self, id: BlockId, requested: u64, site_name: [u8], line
   site = @sites.position_or_insert(site_name, ())
   slot = @heap.allocate(size, site) catch _ { fail Problem.heap_full }
   @blocks.put(id, Block { size, site, slot, allocated_on: line, freed_on: none })
-  @allocations += 1
+  @counts.allocations += 1
 }
 
 fn Replay.write(edit self, id: BlockId, offset: Int, length: u64, line: Size) -> Fault? {
@@ -81,7 +81,7 @@ fn Replay.write(edit self, id: BlockId, offset: Int, length: u64, line: Size) ->
   }
 
   block = @blocks.get(id) else fail Problem.never_allocated
-  @writes += 1
+  @counts.writes += 1
   refused_at = @heap.write(block.slot, offset, length)
   mistake = mistake_in_write(block, offset, length) else {
     if refused_at is not none { panic("the shadow map refused a write inside a live block") }
@@ -101,7 +101,7 @@ fn mistake_in_write(block: Block, offset: Int, length: u64) -> Mistake? {
 
 fn Replay.free(edit self, id: BlockId, line: Size) -> Fault? {
   edit block = @blocks.get(id) else fail Problem.never_allocated
-  @frees += 1
+  @counts.frees += 1
   if block.freed_on is not none {
     return Fault { line, mistake: :double_free, block, write: none }
   }

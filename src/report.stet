@@ -1,7 +1,7 @@
 // Groups faults by allocation site, and words the report.
 import printf
-import ./heap { Place }
-import ./replay { Fault, Mistake, Replay, SiteId }
+import ./heap { Place, Settings }
+import ./replay { Counts, Fault, Mistake, SiteId }
 
 const what_can_escape = """
   What can escape: a write that leaps into another live block, or that arrives after its block's
@@ -10,6 +10,15 @@ const what_can_escape = """
   id, or the id itself was reused, it can't be seen. So a clean report doesn't rule these out.
 
   """
+
+// What was replayed. `sites` has the name of each SiteId.
+pub data Summary {
+  counts: Counts,
+  settings: Settings,
+  arena_size: Size,
+  shadow_size: Size,
+  sites: List<List<u8>>,
+}
 
 type Kind { mistake: Mistake, has_escaped: Bool }
 type Tally { count: Size = 0, examples: List<Fault> = [] }
@@ -37,24 +46,25 @@ pub fn Report.add(edit self, fault: Fault) {
 }
 
 // The sites with the most faults come first, and ties go by their first fault.
-pub fn Report.text(self, replay: Replay) -> Text {
-  var out = "{overview(replay)}\n{@verdict()}\n\n"
+pub fn Report.text(self, summary: Summary) -> Text {
+  var out = "{overview(summary)}\n{@verdict()}\n\n"
   for site in @by_site.keys().sorted_by(site => -@by_site[site].count) {
     faults = @by_site[site]
-    out.add("{site_name(replay, site)}: {faults.count.with_noun("fault")}\n")
-    for kind, tally in faults.by_kind { add_tally(edit out, replay, kind, tally) }
+    out.add("{site_name(summary, site)}: {faults.count.with_noun("fault")}\n")
+    for kind, tally in faults.by_kind { add_tally(edit out, summary, kind, tally) }
     out.add("\n")
   }
 
   out + what_can_escape
 }
 
-fn overview(replay: Replay) -> Text {
-  events = replay.allocations + replay.writes + replay.frees
-  settings = replay.heap.settings
-  "Replayed {events.with_noun("event")}: {replay.allocations.with_noun("allocation")}, "
-    + "{replay.writes.with_noun("write")} and {replay.frees.with_noun("free")}.\n"
-    + "Heap {bytes(replay.heap.arena_size())}, shadow map {bytes(replay.heap.shadow_size())}, "
+fn overview(summary: Summary) -> Text {
+  counts = summary.counts
+  events = counts.allocations + counts.writes + counts.frees
+  settings = summary.settings
+  "Replayed {events.with_noun("event")}: {counts.allocations.with_noun("allocation")}, "
+    + "{counts.writes.with_noun("write")} and {counts.frees.with_noun("free")}.\n"
+    + "Heap {bytes(summary.arena_size)}, shadow map {bytes(summary.shadow_size)}, "
     + "red zones {bytes(settings.red_zone)}, quarantine {bytes(settings.quarantine_budget)}.\n"
 }
 
@@ -65,11 +75,11 @@ fn Report.verdict(self) -> Text {
   if @escaped == 0 { found } else { "{found} {@escaped.with_commas()} escaped the shadow map." }
 }
 
-fn add_tally(edit out: Text, replay: Replay, kind: Kind, tally: Tally) {
+fn add_tally(edit out: Text, summary: Summary, kind: Kind, tally: Tally) {
   note = if kind.has_escaped { ", escaped" } else { "" }
   out.add("  {tally.count.with_noun(kind.mistake.title)}{note}\n")
   for fault in tally.examples {
-    out.add("    line {fault.line}: {what_happened(replay, fault)}\n")
+    out.add("    line {fault.line}: {what_happened(summary, fault)}\n")
     out.add("      {history(fault)}\n")
   }
 
@@ -79,18 +89,18 @@ fn add_tally(edit out: Text, replay: Replay, kind: Kind, tally: Tally) {
   }
 }
 
-fn what_happened(replay: Replay, fault: Fault) -> Text {
+fn what_happened(summary: Summary, fault: Fault) -> Text {
   write = fault.write else return "freed again"
   length = if write.length == 1 { "1 byte" } else { "{write.length} bytes" }
-  "wrote {length} at offset {write.offset}, {landing(replay, write.landed)}"
+  "wrote {length} at offset {write.offset}, {landing(summary, write.landed)}"
 }
 
-fn landing(replay: Replay, place: Place) -> Text {
+fn landing(summary: Summary, place: Place) -> Text {
   match place {
-    :live(site) => "into a live block from {site_name(replay, site)}"
-    :red_zone(site) => "into the red zone of a block from {site_name(replay, site)}"
-    :quarantined(site) => "into a quarantined block from {site_name(replay, site)}"
-    :released(site) => "into a freed block from {site_name(replay, site)}, out of quarantine"
+    :live(site) => "into a live block from {site_name(summary, site)}"
+    :red_zone(site) => "into the red zone of a block from {site_name(summary, site)}"
+    :quarantined(site) => "into a quarantined block from {site_name(summary, site)}"
+    :released(site) => "into a freed block from {site_name(summary, site)}, out of quarantine"
     :outside => "outside the heap"
   }
 }
@@ -104,6 +114,6 @@ fn history(fault: Fault) -> Text {
 fn bytes(count: Int) -> Text { count.with_noun("byte") }
 
 // A name comes from the trace, so it may hold bytes that a terminal would obey.
-fn site_name(replay: Replay, site: SiteId) -> Text {
-  printf.replace_control_chars(replay.site_name(site).utf8_lossy())
+fn site_name(summary: Summary, site: SiteId) -> Text {
+  printf.replace_control_chars(summary.sites[site].utf8_lossy())
 }

@@ -1,15 +1,11 @@
-import ./trace
+import ./checker { Checker }
 
 // Reports on lines that are separated by semicolons. The quarantine holds one small block.
 fn report_on(script: Str, max_examples: Size = 1) -> Text {
-  var run = Replay.new(heap.Settings { limit: 4096, red_zone: 16, quarantine_budget: 48 })
-  var report = Report.new(max_examples)
-  for index, line in script.split(';').list() {
-    event = trace.parse(line) else continue
-    if run.apply(event, index + 1) is some(fault) { report.add(fault) }
-  }
-
-  report.text(run)
+  settings = Settings { limit: 4096, red_zone: 16, quarantine_budget: 48 }
+  var checker = Checker.new(settings, max_examples)
+  expect checker.add(script.replace(";", "\n"))
+  checker.finish().text()
 }
 
 test "even a clean report says what can escape" {

@@ -1,0 +1,45 @@
+import ./generator
+import ./plain
+import ./samples
+
+const every_example = 1 << 40
+
+fn check_in_pieces(text: [u8], settings: heap.Settings, piece_size: Size) -> Outcome {
+  var checker = Checker.new(settings, every_example), at = 0
+  while at < text.size {
+    from = min(at + piece_size, text.size)
+    end = min(from + text[from..].find_or_end('\n') + 1, text.size)
+    if not checker.add(text[at..end]) { break }
+    at = end
+  }
+
+  checker.finish()
+}
+
+fn expect_plain_answers(text: [u8], settings: heap.Settings, piece_size: Size) {
+  expected = plain.check(text, settings, every_example)
+  outcome = check_in_pieces(text, settings, piece_size)
+  expect outcome.stop == expected.stop
+  expect outcome.text() == expected.text()
+}
+
+test "odd traces get the plain checker's report" (seed: Int, ids: samples.Ids, lines: u8, cut: u8) {
+  text = samples.any_trace(seed, ids, 2 * Int(lines))
+  expect_plain_answers(text, samples.any_settings(seed), Int(cut) * cut)
+}
+
+test "long odd traces get the plain checker's report" {
+  seed = each(0..4)
+  text = samples.any_trace(seed, each(samples.Ids.all), 5000)
+  expect_plain_answers(text, samples.any_settings(seed), 3000)
+}
+
+test "a lift controller's trace gets the plain checker's report" {
+  var text = List<u8>()
+  generator.generate(
+    generator.Plan { events: 20_000, bugs: 60, seed: 1 },
+    piece => text.extend(piece),
+  )
+  settings = heap.Settings { limit: 1 << 30, red_zone: 32, quarantine_budget: each(0, 100_000) }
+  expect_plain_answers(text, settings, 1 << 16)
+}
