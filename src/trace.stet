@@ -36,8 +36,14 @@ pub fn parse(line: [u8]) -> Event? {
 fn parse_alloc(edit words: Words) -> Event? {
   id = try unsigned(words.next())
   size = try unsigned(words.next())
+  :alloc(id, size, try parse_site(words.rest))
+}
+
+// `rest` is what follows the size in an allocation's line.
+pub fn parse_site(rest: [u8]) -> [u8]? {
+  var words = Words { rest }
   site = words.next()
-  if not site.is_empty() and words.next().is_empty() { :alloc(id, size, site) } else { none }
+  if not site.is_empty() and words.next().is_empty() { site } else { none }
 }
 
 fn parse_write(edit words: Words) -> Event? {
@@ -76,7 +82,7 @@ fn Words.next(edit self) -> [u8] {
   line[start..end]
 }
 
-fn is_blank(byte: u8) -> Bool { byte is ' ' | '\t' | '\r' }
+pub fn is_blank(byte: u8) -> Bool { byte is ' ' | '\t' | '\r' }
 
 // Appends the event's line, with no line ending.
 pub fn Event.add_to(self, edit out: Text) {

@@ -1,0 +1,337 @@
+// Parses a piece of a trace into a batch, with its events sorted by kind. Later stages then take
+// one kind at a time, and needn't branch on an order that no processor could predict.
+import masks
+import cpu/simd512
+import ./shapes {
+  Extent, Row, Shape, Window, alloc_tag, free_tag, other_tag, width, window_at, write_tag,
+}
+import ./trace { Event, Malformed }
+
+// A line's position in its batch.
+pub type RowId = u32
+
+// `site` is a position in the batch's `sites`.
+pub data Alloc { row: RowId = 0, site: u32 = 0 }
+
+// A write whose numbers don't fit in its row.
+pub data WideWrite { row: RowId, offset: Int, length: u64 }
+
+// There's a row for each line, up to the first that's malformed.
+pub data Batch {
+  rows: List<Row> = [],
+  allocs: List<Alloc> = [],
+  writes: List<RowId> = [],
+  wide_writes: List<WideWrite> = [],
+  frees: List<RowId> = [],
+  sites: Map<List<u8>, ()> = Map(),
+  malformed: Malformed? = none,
+}
+
+const max_shapes = 256
+const hint_bits = 14
+const tail_bits = 10
+
+// What follows an allocation's size, as it was last seen at `start` in the text.
+type Tail { start: Size = 0, size: u32 = 0, site: u32 = 0 }
+
+pub type Scanner {
+  shapes: List<Shape> = List.filled(max_shapes, Shape.blank()),
+  shape_by_key: Map<u32, ()> = Map(),
+  hints: List<u8> = List.filled(1 << hint_bits, 0),  // This guesses a shape from its key's hash.
+  tails: List<Tail> = List.filled(1 << tail_bits, Tail {}),
+
+  // The rest is scratch space for one piece.
+  starts: List<Size> = [],
+  tags: List<u8> = [],
+  alloc_rows: List<RowId> = [],
+  parsed_sites: List<u32> = [],  // These are the sites of the allocations that had no shape.
+}
+
+pub fn Scanner.new() -> Scanner { Scanner {} }
+
+// `text` is whole lines. This replaces what the batch held, and reuses its memory.
+pub fn Scanner.scan(edit self, text: [u8], edit batch: Batch) {
+  lines = find_lines(text, edit @starts)
+  resize(edit batch.rows, lines, Row.new(0))
+  resize(edit @tags, lines, other_tag)
+  batch.wide_writes.clear()
+  batch.sites.clear()
+  batch.malformed = none
+  @parsed_sites.clear()
+
+  var row: Size = 0
+  loop {
+    row = read_known_shapes(text, @starts, row, @hints, @shapes, edit batch.rows, edit @tags)
+    if row == lines { break }
+    @parse_line(text, row, edit batch) catch malformed {
+      batch.stop_at(row, malformed)
+      break
+    }
+
+    row += 1
+  }
+
+  @tags.truncate(batch.rows.size)
+  list_rows(@tags, alloc_tag, 255, edit @alloc_rows)
+  @find_sites(text, edit batch)
+  @tags.truncate(batch.rows.size)
+  list_rows(@tags, write_tag, write_tag, edit batch.writes)
+  list_rows(@tags, free_tag, free_tag, edit batch.frees)
+}
+
+fn Batch.stop_at(edit self, row: Size, malformed: Malformed) {
+  @rows.truncate(row)
+  @malformed = malformed
+}
+
+// The items that it keeps are left as they were.
+pub fn resize<T: Copy>(edit items: List<T>, size: Size, filler: T) {
+  from filler
+
+  if size < items.size { items.truncate(size) } else { items.grow_to(size, filler) }
+}
+
+// Returns how many lines there are. Line i runs from `starts[i]` up to `starts[i + 1] - 1`.
+simd fn find_lines(text: [u8], edit starts: List<Size>) -> Size {
+  var count: Size = 1
+  whole = text.size / 64 * 64
+  for from in 0..whole by 4096 {
+    if starts.size < count + 4096 { starts.grow_to(count + 4096, 0) }
+    count += mark_starts(text, from, min(from + 4096, whole), edit starts[count..])
+  }
+
+  if starts.size < count + 64 { starts.grow_to(count + 64, 0) }
+  for at in whole..text.size {
+    starts[count] = at + 1
+    count += Int(text[at] == '\n')
+  }
+
+  starts[count] = text.size + 1
+  count - Int(starts[count - 1] == text.size)
+}
+
+inline fn mark_starts(text: [u8], from: Size, to: Size, edit starts: [Size]) -> Size {
+  var count: Size = 0
+  for at in from..to by 64 {
+    block = text[at..at + 64]
+    var bytes = [u8(0); 64]
+    for k in 0..64 { bytes[k] = block[k] }
+    var ends = masks.bitmask_x64(k => bytes[k] == '\n')
+    edit found = starts[count..count + 64]
+    count += ends.count_ones()
+
+    // A block seldom has more lines than this, and storing too many is cheaper than a branch.
+    for k in 0..5 {
+      found[k] = at + 1 + masks.first_set_bit(ends)
+      ends = masks.clear_first_set_bit(ends)
+    }
+
+    var k = 5
+    while ends != 0 {
+      found[k] = at + 1 + masks.first_set_bit(ends)
+      ends = masks.clear_first_set_bit(ends)
+      k += 1
+    }
+  }
+
+  count
+}
+
+inline fn hint_for(key: u32) -> Size { Int((key *% 0x9e37_79b1) >> (32 - hint_bits)) }
+
+// Reads the lines from `first` on, and returns the first that it can't.
+simd fn read_known_shapes(
+  text: [u8],
+  starts: [Size],
+  first: Size,
+  hints: [u8],
+  known: [Shape],
+  edit rows: [Row],
+  edit tags: [u8],
+) -> Size {
+  require starts.size > rows.size, tags.size == rows.size
+  require hints.size == 1 << hint_bits, known.size == max_shapes
+
+  simd512.enable()
+  var end = rows.size
+  while end > first and starts[end - 1] > text.size - width { end -= 1 }
+
+  // Two short loops keep more lines in flight than one long one.
+  var guesses = [u8(0); 256]
+  for from in first..end by 256 {
+    count = min(256, end - from)
+    here = starts[from..from + count + 1]
+    for k in 0..count {
+      guesses[k] = hints[hint_for(shapes.key_of(window_at(text, here[k]), here[k + 1] - here[k]))]
+    }
+
+    edit rows_here = rows[from..from + count]
+    edit tags_here = tags[from..from + count]
+    for k in 0..count {
+      shape = known[guesses[k]]
+      if not shape.read(window_at(text, here[k]), edit rows_here[k]) { return from + k }
+      tags_here[k] = shape.tag
+    }
+  }
+
+  end
+}
+
+fn Scanner.parse_line(edit self, text: [u8], row: Size, edit batch: Batch) {
+  start = @starts[row]
+  @tags[row] = other_tag
+  event = trace.parse(text[start..@starts[row + 1] - 1]) else return
+  if start <= text.size - width {
+    @learn(window_at(text, start), event, @starts[row + 1] - start)
+  }
+
+  match event {
+    :alloc(id, size, site) => {
+      batch.rows[row] = Row.new(id, size)
+      @tags[row] = alloc_tag
+      @parsed_sites.push(u32(batch.sites.position_or_insert(site, ())))
+    }
+    :write(id, offset, length) => if u32.of(offset) is some(first)
+        and u32.of(length) is some(second) {
+      batch.rows[row] = Row.new(id, Extent.new(first, second).bits)
+      @tags[row] = write_tag
+    } else {
+      batch.rows[row] = Row.new(id)
+      batch.wide_writes.push(WideWrite { row: u32(row), offset, length })
+    }
+    :free(id) => {
+      batch.rows[row] = Row.new(id)
+      @tags[row] = free_tag
+    }
+  }
+}
+
+fn Scanner.learn(edit self, window: Window, event: Event, length: Int) {
+  shape = Shape.learn(window, event) else return
+  key = shapes.key_of(window, length)
+  if @shape_by_key.size == max_shapes { @shape_by_key.clear() }
+  position = @shape_by_key.position_or_insert(key, ())
+  @shapes[position] = shape
+  @hints[hint_for(key)] = u8(position)
+}
+
+// For each mask of eight bits, this lists those that are set.
+const set_bits: List<[u8; 8]> = List.filled_by(256, mask => {
+  var bits = [u8(0); 8]
+  for k, bit in List.filled_by(8, bit => bit).filter(bit => (mask >> bit) & 1 == 1) {
+    bits[k] = u8(bit)
+  }
+
+  bits
+})
+
+// Lists the rows whose tags are from `low` to `high`.
+simd fn list_rows(tags: [u8], low: u8, high: u8, edit rows: List<RowId>) {
+  whole = tags.size / 32 * 32
+  var total: Size = 0
+  for at in 0..whole by 32 { total += tags_between(tags, at, low, high).count_ones() }
+  resize(edit rows, total + 32, 0)
+
+  var count: Size = 0
+  for at in 0..whole by 32 {
+    mask = tags_between(tags, at, low, high)
+    edit found = rows[count..count + 32]
+    count += mask.count_ones()
+    for part in 0..4 {
+      bits = set_bits[u8.wrap(mask >> (8 * part))]
+      before = (mask & ((u32(1) << (8 * part)) - 1)).count_ones()
+      first = u32(at + 8 * part)
+      var listed = [u32(0); 8]
+      for k in 0..8 { listed[k] = first | u32(bits[k]) }
+      found[before..before + 8].copy_from(listed)
+    }
+  }
+
+  rows.truncate(total)
+  for row in whole..tags.size {
+    if low <= tags[row] <= high { rows.push(u32(row)) }
+  }
+}
+
+inline fn tags_between(tags: [u8], at: Size, low: u8, high: u8) -> u32 {
+  window = window_at(tags, at)
+  masks.bitmask_x32(k => (window[k] >= low) & (window[k] <= high))
+}
+
+// A shape stops short of the site, so the rest of an allocation's line is parsed here, unless an
+// earlier one ended with the same bytes.
+fn Scanner.find_sites(edit self, text: [u8], edit batch: Batch) {
+  resize(edit batch.allocs, @alloc_rows.size, Alloc {})
+  @tails.fill(Tail {})
+  var next: Size = 0, parsed: Size = 0
+  loop {
+    next = read_known_tails(text, @starts, @tags, @tails, @alloc_rows, next, edit batch.allocs)
+    row = @alloc_rows.get(next) else return
+    if @tags[row] == alloc_tag {
+      batch.allocs[next] = Alloc { row, site: @parsed_sites[parsed] }
+      parsed += 1
+    } else {
+      (start, end) = (@starts[row] + @tags[row], @starts[row + 1] - 1)
+      name = trace.parse_site(text[start..end]) else {
+        batch.allocs.truncate(next)
+        return batch.stop_at(row, :bad_alloc)
+      }
+
+      site = u32(batch.sites.position_or_insert(name, ()))
+      batch.allocs[next] = Alloc { row, site }
+      if u32.of(end - start) is some(size) {
+        @tails[tail_hash(text, start, end)] = Tail { start, size, site }
+      }
+    }
+
+    next += 1
+  }
+}
+
+// Fills in the allocations from `first` on, and returns the first that it can't.
+simd fn read_known_tails(
+  text: [u8],
+  starts: [Size],
+  tags: [u8],
+  tails: [Tail],
+  rows: [RowId],
+  first: Size,
+  edit allocs: [Alloc],
+) -> Size {
+  require allocs.size == rows.size, tails.size == 1 << tail_bits, starts.size > tags.size
+
+  for next in first..rows.size {
+    row = Int(rows[next])
+    tag = tags[row]
+    (start, end) = (starts[row] + tag, starts[row + 1] - 1)
+    if tag == alloc_tag or start >= end or end < 8 or end > text.size - width { return next }
+
+    tail = tails[tail_hash(text, start, end)]
+    if tail.size != end - start or not repeats(text, tail.start, start, end - start) { return next }
+    allocs[next] = Alloc { row: rows[next], site: tail.site }
+  }
+
+  rows.size
+}
+
+// Hashes the first and last eight bytes. An allocation has more than eight before its tail.
+inline fn tail_hash(text: [u8], start: Size, end: Size) -> Size {
+  require start < end, 8 <= end <= text.size
+
+  from = min(start, end - 8)
+  unused = 8 * (start - from)
+  mixed = (text.load_le64(from) >> unused) *% 5 +% (text.load_le64(end - 8) >> unused).swap_bytes()
+  Int((mixed *% 0x9e37_79b9_7f4a_7c15) >> (64 - tail_bits))
+}
+
+// Whether the `size` bytes at `start` are the same as those at `earlier`.
+inline fn repeats(text: [u8], earlier: Size, start: Size, size: Size) -> Bool {
+  var done: Size = 0
+  loop {
+    (a, b) = (window_at(text, earlier + done), window_at(text, start + done))
+    same = masks.bitmask_x32(k => a[k] != b[k]).trailing_zeros()
+    done += same
+    if done >= size { return true }
+    if same < width { return false }
+  }
+}
