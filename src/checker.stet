@@ -1,22 +1,9 @@
 // Checks a trace a piece at a time.
 import ./heap
-import ./replay { Problem, Replay }
+import ./faults { Problem, Stop }
+import ./replay { Replay }
 import ./report { Report, Summary }
 import ./trace
-
-// Why the replay ended early.
-pub data Stop { line: Size, problem: Problem }
-
-pub fn Stop.message(self) -> Text { "line {@line}: {explain(@problem)}" }
-
-fn explain(problem: Problem) -> Text {
-  match problem {
-    :malformed(malformed) => malformed.message
-    :never_allocated => "no block with this id has been allocated"
-    :still_live(since) => "this id is still in use by the block from line {since}"
-    :heap_full => "the heap has no room for this block within the limit set by --heap"
-  }
-}
 
 // A crash often cuts a trace's last line short, so the faults before a stop are reported.
 pub data Outcome { summary: Summary, faults: Report, stop: Text? }

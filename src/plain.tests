@@ -1,8 +1,9 @@
 // A plain checker for tests to compare the real one with. It takes one event at a time, keeps every
 // block in a Map, and looks through the slots where the real one has a shadow map.
-import ./checker { Outcome, Stop }
+import ./checker { Outcome }
 import ./heap { Place, Settings }
-import ./replay { BadWrite, Block, Counts, Fault, Mistake, Problem }
+import ./faults { BadWrite, Block, Fault, Mistake, Problem, Stop }
+import ./replay { Counts }
 import ./report { Report, Summary }
 import ./size_classes { capacity, class_for, max_bytes }
 import ./trace { BlockId }
@@ -14,6 +15,7 @@ type Model {
   faults: Report,
   counts: Counts = Counts {},
   blocks: Map<BlockId, Block> = Map(),
+  slot_of: Map<BlockId, Int> = Map(),
   sites: Map<List<u8>, ()> = Map(),
   slots: List<Slot> = [],
   arena_size: Size = 0,
@@ -62,7 +64,8 @@ fn Model.allocate(edit self, id: BlockId, requested: u64, site_name: [u8], line:
   slot = @find_slot(capacity(class_for(size)))
   @slots[slot].size = size
   @slots[slot].inside = :live(site)
-  @blocks[id] = Block { size, site, slot: u32(slot), allocated_on: line, freed_on: none }
+  @blocks[id] = Block { size, site, allocated_on: line, freed_on: none }
+  @slot_of[id] = slot
   @counts.allocations += 1
 }
 
@@ -92,7 +95,7 @@ fn Model.write(edit self, id: BlockId, offset: Int, length: u64, line: Size) {
     return
   }
 
-  landed = @landing(i128(@slots[block.slot].start) + offset, length)
+  landed = @landing(i128(@slots[@slot_of[id]].start) + offset, length)
   @faults.add(Fault { line, mistake, block, write: BadWrite { offset, length, landed } })
 }
 
@@ -121,7 +124,7 @@ fn Model.free(edit self, id: BlockId, line: Size) {
   }
 
   @blocks[id].freed_on = line
-  slot = Int(block.slot)
+  slot = @slot_of[id]
   if @slot_bytes(slot) > @settings.quarantine_budget { return @release(slot) }
 
   @slots[slot].inside = :quarantined(block.site)

@@ -1,40 +1,16 @@
 // Replays a trace's events in a checking heap, and traces each fault to an allocation site.
-import ./heap { Heap, Place, SlotId }
+import ./faults { BadWrite, Block, Fault, Problem, SiteId, mistake_in_write }
+import ./heap { Heap, SlotId }
 import ./id_table { IdTable }
 import ./size_classes { Bytes }
 import ./trace { BlockId, Event, Malformed }
-
-// A site's position among the sites, in the order that they first appear.
-pub type SiteId = Size
-
-// What's known about a block. It's kept after the block's slot has been reused, so that a late
-// write isn't blamed on the slot's new owner. Lines count from 1.
-pub data Block { size: Bytes, site: SiteId, slot: SlotId, allocated_on: Size, freed_on: Size? }
-
-pub table Mistake | title: Str {
-  overrun         | "overrun"
-  underrun        | "underrun"
-  stale_write     | "stale write"
-  double_free     | "double free"
-}
-
-// `landed` is what's at the first byte that the shadow map refused, or a live block if it refused
-// none. Its owner is a SiteId.
-pub data BadWrite { offset: Int, length: u64, landed: Place }
-
-pub data Fault { line: Size, mistake: Mistake, block: Block, write: BadWrite? }
-
-// Whether the shadow map allowed the write, so that only the block's record gave it away.
-pub fn Fault.has_escaped(self) -> Bool { @write is some(write) and write.landed is :live(_) }
-
-// Why an event can't be replayed.
-pub type Problem = malformed(Malformed) | never_allocated | still_live(since: Size) | heap_full
 
 pub data Counts { allocations: Size = 0, writes: Size = 0, frees: Size = 0 }
 
 pub type Replay {
   pub readonly heap: Heap,
   pub readonly counts: Counts = Counts {},
+  slots: IdTable<SlotId> = IdTable.new(),
   blocks: IdTable<Block> = IdTable.new(),
   pub readonly sites: Map<List<u8>, ()> = Map(),
 }
@@ -62,7 +38,8 @@ fn Replay.allocate(edit self, id: BlockId, requested: u64, site_name: [u8], line
   size = Bytes.of(requested) else fail Problem.heap_full
   site = @sites.position_or_insert(site_name, ())
   slot = @heap.allocate(size, site) catch _ { fail Problem.heap_full }
-  @blocks.put(id, Block { size, site, slot, allocated_on: line, freed_on: none })
+  @blocks.put(id, Block { size, site, allocated_on: line, freed_on: none })
+  @slots.put(id, slot)
   @counts.allocations += 1
 }
 
@@ -82,22 +59,17 @@ fn Replay.write(edit self, id: BlockId, offset: Int, length: u64, line: Size) ->
 
   block = @blocks.get(id) else fail Problem.never_allocated
   @counts.writes += 1
-  refused_at = @heap.write(block.slot, offset, length)
+  refused_at = @heap.write(@slot(id), offset, length)
   mistake = mistake_in_write(block, offset, length) else {
     if refused_at is not none { panic("the shadow map refused a write inside a live block") }
     return none
   }
 
-  landed = refused_at else @heap.place(block.slot, offset)
+  landed = refused_at else @heap.place(@slot(id), offset)
   Fault { line, mistake, block, write: BadWrite { offset, length, landed } }
 }
 
-fn mistake_in_write(block: Block, offset: Int, length: u64) -> Mistake? {
-  if length == 0 { return none }
-  if block.freed_on is not none { return :stale_write }
-  if offset < 0 { return :underrun }
-  if i128(offset) + i128(length) > block.size { :overrun } else { none }
-}
+fn Replay.slot(self, id: BlockId) -> SlotId { @slots.get(id) else panic("every block has a slot") }
 
 fn Replay.free(edit self, id: BlockId, line: Size) -> Fault? {
   edit block = @blocks.get(id) else fail Problem.never_allocated
@@ -107,6 +79,6 @@ fn Replay.free(edit self, id: BlockId, line: Size) -> Fault? {
   }
 
   block.freed_on = line
-  @heap.free(block.slot)
+  @heap.free(@slot(id))
   none
 }

@@ -1,7 +1,8 @@
 // Groups faults by allocation site, and words the report.
 import printf
 import ./heap { Place, Settings }
-import ./replay { Counts, Fault, Mistake, SiteId }
+import ./faults { Fault, Mistake, SiteId }
+import ./replay { Counts }
 
 const what_can_escape = """
   What can escape: a write that leaps into another live block, or that arrives after its block's

@@ -1,0 +1,94 @@
+// Remembers every block that had a serial id, in about six bytes each. A trace may name any of them
+// again, however long ago it was freed.
+import hint
+import ./faults { Block }
+import ./packed { PackedList }
+
+// A line is kept as its distance from the one before, and in full for every so many blocks.
+const full_line_step = 32
+
+// A lifetime is counted in lines. One that doesn't fit in three bytes is kept in a Map.
+const long_lifetime = (1 << 24) - 1
+
+pub type History {
+  sizes: PackedList = PackedList.new(),
+  sites: PackedList = PackedList.new(),
+  gaps: PackedList = PackedList.new(),
+  full_lines: PackedList = PackedList.new(),
+  last_line: u64 = 0,
+  lifetimes: List<[u8; 3]> = [],
+  long_lifetimes: Map<Size, Size> = Map(),
+}
+
+pub fn History.new() -> History { History {} }
+
+pub fn History.size(self) -> Size { @lifetimes.size }
+
+// Adds blocks in the order that they were allocated.
+pub simd fn History.extend(edit self, sizes: [u64], sites: [u64], lines: [u64]) {
+  require sizes.size == lines.size, sites.size == lines.size
+
+  if lines.is_empty() { return }
+  for at in @size().round_up(full_line_step) - @size()..lines.size by full_line_step {
+    @full_lines.extend(lines[at..at + 1])
+  }
+
+  var gaps = List.filled(lines.size, lines[0] - @last_line)
+  for at in 1..lines.size { gaps[at] = lines[at] - lines[at - 1] }
+  @last_line = lines[lines.size - 1]
+  @gaps.extend(gaps)
+  @sizes.extend(sizes)
+  @sites.extend(sites)
+  @lifetimes.grow_by(lines.size, [0; 3])
+}
+
+pub inline fn History.set_lifetime(edit self, serial: Size, lines: Size) {
+  require lines > 0
+
+  if lines >= long_lifetime { @set_long_lifetime(serial, lines) }
+  short = min(lines, long_lifetime)
+  @lifetimes[serial] = [u8.wrap(short), u8.wrap(short >> 8), u8(short >> 16)]
+}
+
+fn History.set_long_lifetime(edit self, serial: Size, lines: Size) {
+  hint.no_inline()
+  @long_lifetimes[serial] = lines
+}
+
+pub fn History.block(self, serial: Size) -> Block {
+  var line = Int(@full_lines.at(serial / full_line_step))
+  for later in serial.round_down(full_line_step) + 1..=serial { line += Int(@gaps.at(later)) }
+
+  short = Int(@lifetimes[serial].load_le64_padded())
+  lifetime = if short == long_lifetime { @long_lifetimes[serial] } else { short }
+  Block {
+    size: Int(@sizes.at(serial)),
+    site: Int(@sites.at(serial)),
+    allocated_on: line,
+    freed_on: if lifetime == 0 { none } else { line + lifetime },
+  }
+}
+
+test "it gives back each block, however long it lived" {
+  lifetimes = [0, 1, 70_000, long_lifetime - 1, long_lifetime, 1 << 40]
+  blocks = List.filled_by(1500, i => {
+    (line, lifetime) = (1 + i * i, lifetimes[i % 6])
+    freed_on: Size? = if lifetime == 0 { none } else { line + lifetime }
+    Block { size: (1 << 36) >> (i % 38), site: i % 7, allocated_on: line, freed_on }
+  })
+
+  var history = History.new()
+  for piece in blocks.chunks(each(1, 33, 1000)) {
+    history.extend(
+      piece.map(block => u64(block.size)),
+      piece.map(block => u64(block.site)),
+      piece.map(block => u64(block.allocated_on)),
+    )
+  }
+
+  for serial, block in blocks {
+    if block.freed_on is some(line) { history.set_lifetime(serial, line - block.allocated_on) }
+  }
+
+  expect List.filled_by(history.size(), serial => history.block(serial)) == blocks
+}
