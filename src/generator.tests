@@ -1,5 +1,5 @@
 import ./heap
-import ./replay { Replay }
+import ./stages
 
 fn lines_of(plan: Plan) -> List<Text> {
   var bytes = List<u8>()
@@ -9,15 +9,9 @@ fn lines_of(plan: Plan) -> List<Text> {
 
 // Returns the line and the site of each fault.
 fn faults_in(lines: [Text], quarantine_budget: u16) -> List<(Int, Text)> {
-  var run = Replay.new(heap.Settings { limit: 1 << 30, red_zone: 16, quarantine_budget })
-  var faults = List<(Int, Text)>()
-  for index, line in lines {
-    event = trace.parse(line) else panic("every line has an event")
-    fault = run.apply(event, index + 1) else continue
-    faults.push((fault.line, run.site_name(fault.block.site).utf8_lossy()))
-  }
-
-  faults
+  settings = heap.Settings { limit: 1 << 30, red_zone: 16, quarantine_budget }
+  stages.faults_in(lines.chunks(100).map(piece => piece.join("\n")), settings)
+    .map(((fault, site)) => (fault.line, site))
 }
 
 test "a trace has as many events as were asked for, and is clean" (events: u8, seed: Int) {

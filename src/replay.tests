@@ -1,20 +1,22 @@
-fn small_replay(quarantine_budget: Bytes) -> Replay {
-  Replay.new(heap.Settings { limit: 1 << 20, red_zone: 16, quarantine_budget })
+import ./faults { Problem }
+import ./size_classes { Bytes }
+import ./stages
+import ./trace { BlockId, Event }
+
+fn small_heap(quarantine_budget: Bytes) -> heap.Settings {
+  heap.Settings { limit: 1 << 20, red_zone: 16, quarantine_budget }
 }
 
 // Replays lines that are separated by semicolons, and gives each fault's line, mistake, site and
 // landing place. Sites are numbered as they appear, so a is 0 and b is 1.
 fn faults(script: Str, quarantine_budget: Bytes = 1000) -> List<Text> {
-  var replay = small_replay(quarantine_budget), found = List<Text>()
-  for index, line in script.split(';').list() {
-    event = trace.parse(line) else continue
-    fault = replay.apply(event, index + 1) else continue
-    site = replay.site_name(fault.block.site).utf8_lossy()
+  settings = small_heap(quarantine_budget)
+  found = stages.faults_in([script.replace(";", "\n")], settings)
+  expect stages.faults_in(script.split(';').map(line => "{line}\n"), settings) == found
+  found.map(((fault, site)) => {
     landed = if fault.write is some(write) { " in {write.landed}" } else { "" }
-    found.push("{fault.line} {fault.mistake.title} of {site}{landed}")
-  }
-
-  found
+    "{fault.line} {fault.mistake.title} of {site}{landed}"
+  })
 }
 
 // With red zones of 16 bytes, block 2 starts 48 bytes after block 1.
@@ -64,8 +66,8 @@ type Step = toggle(FewIds, size: u8, at_a: Bool) | free(FewIds) | write(FewIds, 
 data Known { site: Text, is_live: Bool, offsets: List<Int> }
 
 test "it raises just the faults that a model does" (steps: List<Step>, budget: u8) {
-  var replay = small_replay(budget), known = Map<BlockId, Known>()
-  for index, step in steps {
+  var text = "", all_expected = List<(Int, Text)>(), known = Map<BlockId, Known>()
+  for step in steps {
     var expected: Text? = none
     event: Event = match step {
       :toggle(id, size, at_a) => if edit known.get(id) is some(block) and block.is_live {
@@ -93,7 +95,11 @@ test "it raises just the faults that a model does" (steps: List<Step>, budget: u
       }
     }
 
-    fault = replay.apply(event, index + 1)
-    expect fault.map(found => replay.site_name(found.block.site).utf8_lossy()) == expected
+    event.add_to(edit text)
+    text.push('\n')
+    if expected is some(site) { all_expected.push((text.count("\n"), site)) }
   }
+
+  found = stages.faults_in([text], small_heap(budget))
+  expect found.map(((fault, site)) => (Int(fault.line), site)) == all_expected
 }

@@ -1,0 +1,20 @@
+// Takes a trace through each stage, for the tests that look at single faults.
+import ./faults { Fault }
+import ./heap
+import ./ledger { Ledger }
+import ./replay { Replay }
+import ./scanner { Batch, Scanner }
+import ./script { Script }
+
+// Returns each fault with the name of its site, or fails with what stopped the replay.
+pub fn faults_in(pieces: [Text], settings: heap.Settings) -> List<(Fault, Text)> {
+  var scanner = Scanner.new(), ledger = Ledger.new(), replay = Replay.new(settings)
+  var batch = Batch {}, events = Script {}, found = List<Fault>()
+  for piece in pieces {
+    scanner.scan(piece, edit batch)
+    ledger.resolve(batch, edit events)
+    if replay.play(events, fault => found.push(fault)) is some(stop) { fail stop.problem }
+  }
+
+  found.map(fault => (fault, ledger.sites.key_at(fault.block.site).utf8_lossy()))
+}
