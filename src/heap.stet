@@ -5,6 +5,8 @@
 // A slot keeps its place and its size class for good, and holds one block after another. Its slack
 // counts as red zone. Every byte outside a live block is poison, and nothing about a slot is stored
 // in the arena, where a stray write could reach it.
+import hint
+import ./quarantine { Quarantine, Seat, SlotId, never_due }
 import ./shadow { Shadow, granule }
 import ./size_classes { Bytes, Class, capacity, class_for }
 
@@ -23,54 +25,45 @@ pub data Settings {
   quarantine_budget: Bytes,  // This counts whole slots, with their red zones.
 }
 
-// A slot takes at least 32 bytes, so the largest arena has no more than 2^31 of them.
-pub type SlotId = u32
+pub inline fn Settings.slot_bytes(self, size: Bytes) -> Size {
+  capacity(class_for(size)) + 2 * @red_zone
+}
 
-type State = live | quarantined | vacant
+// This describes the slot's block, or its last one. A live block is never due to leave quarantine.
+type Slot { granule: u32, owner: u32, size: Bytes, due: Int }
 
-// `start`, `size` and `owner` describe the slot's block, or its last one.
-type Slot { start: Bytes, size: Bytes, owner: Size, class: Class, state: State }
+fn Slot.start(self) -> Size { Int(@granule) * shadow.granule }
 
 pub type Heap {
   pub readonly settings: Settings,
   arena: List<u8> = [],
   shadow: Shadow = Shadow.new(),
   slots: List<Slot> = [],  // These are in order of address.
-  vacant: List<List<SlotId>> = List.filled(size_classes.count, []),  // There's one for each class.
-  quarantine: Deque<SlotId> = Deque(),  // The oldest is first.
-  quarantined_bytes: Size = 0,
+  quarantine: Quarantine = Quarantine.new(),
+  clock: Int = 0,  // This counts the bytes of all the slots that have gone into quarantine.
 }
-  claim @arena.size == @shadow.size() * granule and @vacant.size == size_classes.count
+  tested claim @arena.size == @shadow.size() * granule
   // Each block is inside the arena, with a whole red zone on both sides.
-  claim every slot in @slots {
-    slot.start % granule == 0
-      and slot.size <= capacity(slot.class)
-      and slot.low(@settings) >= 0
-      and slot.high(@settings) <= @arena.size
+  tested claim every slot in @slots {
+    slot.low(@settings) >= 0 and slot.high(@settings) <= @shadow.size() * granule
   }
   // No two blocks overlap, and nor do their red zones.
-  claim every i in 0..@slots.size {
+  tested claim every i in 0..@slots.size {
     every j in 0..i { @slots[j].high(@settings) <= @slots[i].low(@settings) }
   }
   // A live block is writable. Red zones and freed blocks aren't.
-  claim every slot in @slots {
+  tested claim every slot in @slots {
     every address in slot.low(@settings)..slot.high(@settings) {
       @shadow.allows(address) == slot.has_live_byte(address)
     }
   }
-  // A slot that's waiting for reuse is vacant, and is listed once.
-  claim every class, ids in @vacant {
-    has_no_repeats(ids) and every id in ids {
-      id < @slots.size and @slots[id].state is :vacant and @slots[id].class == class
-    }
+  // The quarantine has each freed slot once, under its own class, and no live one.
+  tested claim every class in 0..size_classes.count {
+    @quarantine.seats(class).map(seat => seat.granule).sorted()
+      == @slots
+        .filter(slot => slot.due != never_due and class_for(slot.size) == class)
+        .map(slot => slot.granule)
   }
-  claim every i in 0..@quarantine.size {
-    @quarantine[i] < @slots.size and @slots[@quarantine[i]].state is :quarantined
-  }
-  claim every i in 0..@quarantine.size {
-    every j in 0..i { @quarantine[i] != @quarantine[j] }
-  }
-  claim @quarantined_bytes <= @settings.quarantine_budget
 
 // There's no room for another slot within the limit.
 pub data Full {}
@@ -83,108 +76,87 @@ pub fn Heap.new(settings: Settings) -> Heap { Heap { settings } }
 pub fn Heap.arena_size(self) -> Size { @arena.size }
 pub fn Heap.shadow_size(self) -> Size { @shadow.size() }
 
-// `owner` is any number that the caller wants to get back in a Place.
-pub fn Heap.allocate(edit self, size: Bytes, owner: Size) -> SlotId {
+pub fn Heap.seat(self, slot: SlotId) -> Seat { Seat { slot, granule: @slots[slot].granule } }
+
+// `owner` is any number that the caller wants to get back in a Place. The caller may put off some
+// frees, as long as they all fit in the quarantine together. `put_off` is their slots' bytes.
+pub inline fn Heap.allocate(edit self, size: Bytes, owner: u32, put_off: Size = 0) -> Seat {
+  require put_off <= @settings.quarantine_budget
+
   // The new block has the size that was asked for, and takes no live or quarantined block's slot.
-  claim if succeeds {
-    result < @slots.size
-      and @slots[result].state is :live
-      and @slots[result].size == size
-      and @slots[result].owner == owner
+  tested claim if succeeds {
+    result.slot < @slots.size
+      and @slots[result.slot] == Slot { granule: result.granule, owner, size, due: never_due }
   }
 
-  claim @slots.size >= old @slots.size
-  claim every id, slot in old @slots { slot.state is :vacant or @slots[id] == slot }
-  claim if succeeds and result < old @slots.size { (old @slots)[result].state is :vacant }
-  claim if fails {
-    old @arena.size + capacity(class_for(size)) + 2 * @settings.red_zone > @settings.limit
+  tested claim @slots.size >= old @slots.size
+  tested claim every id, slot in old @slots { slot.due < @clock + put_off or @slots[id] == slot }
+  tested claim if succeeds and result.slot < old @slots.size {
+    (old @slots)[result.slot].due < @clock + put_off
   }
 
-  class = class_for(size)
-  id = @vacant[class].pop() else { @add_slot(class) }
-  start = @slots[id].start
-  @slots[id] = Slot { start, size, owner, class, state: :live }
-  @shadow.allow(start, size)
-  id
-}
-
-// Adds a vacant slot at the end of the arena.
-fn Heap.add_slot(edit self, class: Class) -> SlotId {
-  bytes = @slot_bytes(class)
-  if bytes > @settings.limit - @arena.size { fail Full {} }
-
-  start = @arena.size + @settings.red_zone
-  @slots.push(Slot { start, size: 0, owner: 0, class, state: :vacant })
-  @arena.grow_by(bytes, poison)
-  @shadow.grow_by(bytes)
-  u32(@slots.size - 1)
-}
-
-fn Heap.slot_bytes(self, class: Class) -> Size { capacity(class) + 2 * @settings.red_zone }
-
-// Poisons the block and quarantines it, releasing the oldest blocks there to make room.
-pub fn Heap.free(edit self, id: SlotId) {
-  require id < @slots.size and @slots[id].state is :live
-
-  // The block is no longer live, and every other live block still is.
-  claim @slots.size == old @slots.size and @slots[id].state is not :live
-  claim every other, slot in old @slots {
-    if other != id and slot.state is :live { @slots[other] == slot }
+  tested claim if fails {
+    old @arena_size() + capacity(class_for(size)) + 2 * @settings.red_zone > @settings.limit
   }
 
-  // It's poisoned, and it's in quarantine unless it's larger than the whole budget.
-  claim every address in (old @slots)[id].start..(old @slots)[id].start + (old @slots)[id].size {
-    @arena[address] == poison
-  }
+  seat = @quarantine.reuse(class_for(size), @clock + put_off) else return @add_slot(size, owner)
+  @slots[seat.slot] = Slot { granule: seat.granule, owner, size, due: never_due }
+  @shadow.allow(start_of(seat), size)
 
-  claim (@slots[id].state is :quarantined)
-    == (@slots[id].high(@settings) - @slots[id].low(@settings) <= @settings.quarantine_budget)
-
-  slot = @slots[id]
-  @shadow.forbid(slot.start, slot.size)
-  @arena[slot.start..slot.start + slot.size].fill(poison)
-  @slots[id].state = :quarantined
-
-  // A block that could never fit mustn't push all the others out.
-  bytes = @slot_bytes(slot.class)
-  if bytes > @settings.quarantine_budget { return @release(id) }
-
-  while @quarantined_bytes + bytes > @settings.quarantine_budget {
-    invariant every i in 0..@quarantine.size { @quarantine[i] != id }
-
-    @release_oldest()
-  }
-
-  @quarantine.push_back(id)
-  @quarantined_bytes += bytes
-}
-
-fn Heap.release_oldest(edit self) {
-  claim @slots.size == old @slots.size and @arena == old @arena and @settings == old @settings
-  claim @quarantine.size == old @quarantine.size - 1
-  claim every i in 0..@quarantine.size { @quarantine[i] == (old @quarantine)[i + 1] }
-  claim every id, slot in old @slots { id == (old @quarantine)[0] or @slots[id] == slot }
-
-  id = @quarantine.pop_front() else panic("bytes are only counted for quarantined slots")
-  prove every i in 0..@quarantine.size { @quarantine[i] == (old @quarantine)[i + 1] }
-  @quarantined_bytes -= @slot_bytes(@slots[id].class)
-  @release(id)
-}
-
-// Lets a freed slot be reused. It stays poisoned and unwritable until then.
-fn Heap.release(edit self, id: SlotId) {
-  proved require id < @slots.size
-    and @slots[id].state is :quarantined
-    and every i in 0..@quarantine.size { @quarantine[i] != id }
-
-  slot = @slots[id]
-  from = slot.start - @settings.red_zone
-  if not is_poison(@arena[from..from + @slot_bytes(slot.class)]) {
+  from = start_of(seat) - @settings.red_zone
+  if not is_poison(@arena[from..from + @settings.slot_bytes(size)]) {
     panic("the shadow map let a write through to a red zone or a freed block")
   }
 
-  @slots[id].state = :vacant
-  @vacant[slot.class].push(id)
+  seat
+}
+
+pub inline fn start_of(seat: Seat) -> Size { Int(seat.granule) * granule }
+
+// Puts the block in a new slot at the end of the arena.
+fn Heap.add_slot(edit self, size: Bytes, owner: u32) -> Seat {
+  hint.no_inline()
+  bytes = @settings.slot_bytes(size)
+  if bytes > @settings.limit - @arena_size() { fail Full {} }
+
+  seat = Seat {
+    slot: u32(@slots.size),
+    granule: u32((@arena_size() + @settings.red_zone) / granule),
+  }
+
+  @slots.push(Slot { granule: seat.granule, owner, size, due: never_due })
+  @quarantine.expect_slot(class_for(size))
+  @arena.grow_by(bytes, poison)
+  @shadow.grow_by(bytes)
+  @shadow.allow(start_of(seat), size)
+  seat
+}
+
+// Poisons the block and quarantines it, which may push the oldest blocks out.
+pub inline fn Heap.free(edit self, id: SlotId) {
+  require id < @slots.size and @slots[id].due == never_due
+
+  // The block is no longer live, and no other block has changed.
+  tested claim @slots.size == old @slots.size and @slots[id].due != never_due
+  tested claim every other, slot in old @slots { other == id or @slots[other] == slot }
+
+  // It's in quarantine unless it's larger than the whole budget.
+  tested claim (@slots[id].due >= @clock)
+    == (@slots[id].high(@settings) - @slots[id].low(@settings) <= @settings.quarantine_budget)
+
+  (seat, size) = (@seat(id), @slots[id].size)
+  @shadow.forbid(start_of(seat), size)
+  @arena[start_of(seat)..start_of(seat) + size].fill(poison)
+
+  // A block that could never fit mustn't push all the others out.
+  var due = -1
+  if @settings.slot_bytes(size) <= @settings.quarantine_budget {
+    due = @clock + @settings.quarantine_budget
+    @clock += @settings.slot_bytes(size)
+  }
+
+  @slots[id].due = due
+  @quarantine.hold(class_for(size), seat, due)
 }
 
 // With no early exit, this loop is vectorized.
@@ -203,7 +175,7 @@ pub fn Heap.write(edit self, id: SlotId, offset: Int, length: u64) -> Place? {
   // A write that touches any red zone or freed block is refused, and changes nothing.
   claim every slot in @slots {
     every address in slot.low(@settings)..slot.high(@settings) {
-      if 0 <= address - @slots[id].start - offset < length and not slot.has_live_byte(address) {
+      if 0 <= address - @slots[id].start() - offset < length and not slot.has_live_byte(address) {
         result is not none
       }
     }
@@ -212,7 +184,7 @@ pub fn Heap.write(edit self, id: SlotId, offset: Int, length: u64) -> Place? {
   claim if result is not none { @arena == old @arena }
 
   // A write that stays inside its live block is allowed.
-  claim if @slots[id].state is :live and 0 <= offset and offset + length <= @slots[id].size {
+  claim if @slots[id].due == never_due and 0 <= offset and offset + length <= @slots[id].size {
     result is none
   }
 
@@ -232,35 +204,29 @@ pub fn Heap.place(self, id: SlotId, offset: Int) -> Place {
 
 // Returns none if the address is outside the arena.
 fn Heap.address(self, id: SlotId, offset: Int) -> Size? {
-  start = @slots[id].start
+  start = @slots[id].start()
   if -start <= offset < @arena.size - start { start + offset } else { none }
 }
 
 // This is a search, but it's only needed for a faulty write.
 fn Heap.place_at(self, address: Size) -> Place {
-  after = @slots.partition_point(slot => slot.start - @settings.red_zone <= address)
+  after = @slots.partition_point(slot => slot.start() - @settings.red_zone <= address)
   slot = @slots[after - 1]
-  if not slot.start <= address < slot.start + slot.size { return :red_zone(slot.owner) }
+  if not slot.start() <= address < slot.start() + slot.size { return :red_zone(slot.owner) }
 
-  match slot.state {
-    :live => :live(slot.owner)
-    :quarantined => :quarantined(slot.owner)
-    :vacant => :released(slot.owner)
-  }
+  if slot.due == never_due { return :live(slot.owner) }
+  if slot.due >= @clock { :quarantined(slot.owner) } else { :released(slot.owner) }
 }
 
 // The claims above are written in terms of these definitions.
 
 // A slot's bytes, with its red zones, run from `low` up to `high`.
-spec fn Slot.low(self, settings: Settings) -> Int { @start - settings.red_zone }
-spec fn Slot.high(self, settings: Settings) -> Int { @start + capacity(@class) + settings.red_zone }
+spec fn Slot.low(self, settings: Settings) -> Int { @start() - settings.red_zone }
 
-spec fn Slot.has_live_byte(self, address: Int) -> Bool {
-  @state is :live and @start <= address < @start + @size
+spec fn Slot.high(self, settings: Settings) -> Int {
+  @start() + capacity(class_for(@size)) + settings.red_zone
 }
 
-spec fn has_no_repeats(ids: [SlotId]) -> Bool {
-  every i in 0..ids.size {
-    every j in 0..i { ids[i] != ids[j] }
-  }
+spec fn Slot.has_live_byte(self, address: Int) -> Bool {
+  @due == never_due and @start() <= address < @start() + @size
 }

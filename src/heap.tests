@@ -5,7 +5,7 @@ fn small_heap(quarantine_budget: Bytes = 0) -> Heap {
 test "a write is refused from the first byte past either end of its block" {
   size = each(0, 1, 15, 16, 17, 129)
   var heap = small_heap()
-  block = heap.allocate(size, 7)
+  block = heap.allocate(size, 7).slot
   expect heap.write(block, 0, u64(size)) is none
   expect heap.write(block, 0, u64(size + 1)) == :red_zone(7)
   expect heap.write(block, each(-16, -1, size, size + 15), 1) == :red_zone(7)
@@ -13,7 +13,7 @@ test "a write is refused from the first byte past either end of its block" {
 
 test "a write of any length at any offset gets an answer" {
   var heap = small_heap()
-  block = heap.allocate(16, 7)
+  block = heap.allocate(16, 7).slot
   expect heap.write(block, 0, u64.max_value()) == :red_zone(7)
   expect heap.write(block, each(Int.min_value(), -17, 32, Int.max_value()), 1) == :outside
   expect heap.write(block, Int.max_value(), 0) is none
@@ -21,7 +21,7 @@ test "a write of any length at any offset gets an answer" {
 
 test "a write that leaps the red zones into a live block is allowed" {
   var heap = small_heap()
-  first = heap.allocate(16, 1)
+  first = heap.allocate(16, 1).slot
   _ = heap.allocate(16, 2)
   expect heap.write(first, 47, 1) == :red_zone(2)
   expect heap.write(first, 48, 16) is none and heap.place(first, 48) == :live(2)
@@ -29,11 +29,11 @@ test "a write that leaps the red zones into a live block is allowed" {
 
 test "a freed block is poisoned, and its slot goes to the next block of its class" {
   var heap = small_heap()
-  block = heap.allocate(20, 1)
+  block = heap.allocate(20, 1).slot
   expect heap.write(block, 0, 20) is none and heap.arena.count(byte => byte == written) == 20
   heap.free(block)
   expect heap.write(block, 0, 1) == :released(1) and heap.arena.all(byte => byte == poison)
-  expect heap.allocate(33, 2) != block and heap.allocate(17, 3) == block
+  expect heap.allocate(33, 2).slot != block and heap.allocate(17, 3).slot == block
   expect heap.write(block, 17, 1) == :red_zone(3)
 }
 
@@ -48,22 +48,22 @@ test "the arena can be filled to its limit, and no further" {
 
 test "a block is held until later frees push the quarantine over its budget" {
   var heap = small_heap(quarantine_budget: 96)  // This is two slots of 48 bytes.
-  blocks = List.filled_by(3, owner => heap.allocate(16, owner))
+  blocks = List.filled_by(3, owner => heap.allocate(16, u32(owner)).slot)
   heap.free(blocks[0])
   heap.free(blocks[1])
   expect heap.write(blocks[0], 0, 1) == :quarantined(0)
-  expect not blocks.has(heap.allocate(16, 3))
+  expect not blocks.has(heap.allocate(16, 3).slot)
 
   heap.free(blocks[2])
   expect heap.write(blocks[0], 0, 1) == :released(0)
   expect heap.write(blocks[1], 0, 1) == :quarantined(1)
-  expect heap.allocate(16, 4) == blocks[0]
+  expect heap.allocate(16, 4).slot == blocks[0]
 }
 
 test "a block that's larger than the budget doesn't empty the quarantine" {
   var heap = small_heap(quarantine_budget: 96)
-  small = heap.allocate(16, 1)
-  large = heap.allocate(65, 2)
+  small = heap.allocate(16, 1).slot
+  large = heap.allocate(65, 2).slot
   heap.free(small)
   heap.free(large)
   expect heap.place(small, 0) == :quarantined(1) and heap.place(large, 0) == :released(2)
@@ -89,8 +89,8 @@ test "it agrees with a plain list of blocks" (steps: List<Step>, budget: Budget,
   for owner, step in steps {
     match step {
       :allocate(size) => {
-        id = heap.allocate(size, owner)
-        start = heap.slots[id].start
+        id = heap.allocate(size, u32(owner)).slot
+        start = heap.slots[id].start()
         expect red_zone <= start and start + size + red_zone <= heap.arena_size()
         for other in live + held {
           expect start + size + 2 * red_zone <= other.start
@@ -113,9 +113,9 @@ test "it agrees with a plain list of blocks" (steps: List<Step>, budget: Budget,
       }
     }
 
-    expect heap.quarantined_bytes == held.sum(block => block.slot_bytes)
+    expect heap.slots.count(slot => heap.clock <= slot.due < never_due) == held.size
     for block in held {
-      expect heap.slots[block.id].state is :quarantined
+      expect heap.clock <= heap.slots[block.id].due < never_due
       expect heap.arena[block.start..block.start + block.size].all(byte => byte == poison)
       if block.size > 0 {
         expect heap.write(block.id, 0, 1) == :quarantined(block.owner)

@@ -43,6 +43,7 @@ pub fn Ledger.resolve(edit self, batch: Batch, edit out: Script) {
 
   @doubts = batch.wide_writes.map(wide => (wide.row, Action.write(wide.offset, wide.length)))
   resolve_frees(batch, @chains, edit @table.records, edit out, edit @doubts)
+  count_frees_before(edit out, batch.rows.size)
   resolve_writes(batch, @chains, @table.records, edit out, edit @doubts)
   find_superseded(@table.records, edit out, edit @superseded)
   @resolve_doubts(batch.rows, edit out)
@@ -128,6 +129,23 @@ fn resolve_frees(
   }
 
   out.frees.truncate(count)
+}
+
+// This counts bits, since merging the two lists would branch at random.
+simd fn count_frees_before(edit out: Script, rows: Size) {
+  var marks = List.filled(rows / 32 + 1, u64(0)), total: u64 = 0
+  for free in out.frees { marks[free.row / 32] |= u64(1) << (free.row % 32) }
+  for edit mark in marks {
+    count = u64(mark.count_ones())
+    mark |= total << 32
+    total += count
+  }
+
+  for edit alloc in out.allocs {
+    mark = marks[alloc.row / 32]
+    alloc.frees_before =
+      u32(mark >> 32) + u32((mark & ((u64(1) << (alloc.row % 32)) - 1)).count_ones())
+  }
 }
 
 fn resolve_writes(

@@ -1,23 +1,27 @@
 // Replays scripts in a checking heap, and finds where each faulty write landed.
 import ./faults { BadWrite, Fault, Stop, mistake_in_write }
-import ./heap { Heap, SlotId }
+import ./heap { Heap }
 import ./packed { PackedList }
-import ./script { Script, Suspect }
+import ./quarantine { Seat }
+import ./script { Alloc, Free, Script, Suspect, Write }
 
 pub data Counts { allocations: Size = 0, writes: Size = 0, frees: Size = 0 }
 
 pub type Replay {
   pub readonly heap: Heap,
   pub readonly counts: Counts = Counts {},
-  slot_by_handle: List<SlotId> = [],
+  seats: List<Seat> = [],
   slot_by_serial: PackedList = PackedList.new(),
+  freed_bytes: List<Size> = [],  // This is scratch space, with a running total for each free.
 }
 
 pub fn Replay.new(settings: heap.Settings) -> Replay { Replay { heap: Heap.new(settings) } }
 
 // Passes on the faults in the order of their lines.
 pub fn Replay.play(edit self, events: Script, on_fault: fn(Fault)) -> Stop? {
-  if @slot_by_handle.size < events.handles { @slot_by_handle.grow_to(events.handles, 0) }
+  if @seats.size < events.handles { @seats.grow_to(events.handles, Seat {}) }
+
+  if @freed_bytes.size <= events.frees.size { @freed_bytes.grow_to(events.frees.size + 1, 0) }
 
   var done = Counts {}
   stop = @play_from(events, edit done, on_fault) catch _ {
@@ -27,7 +31,7 @@ pub fn Replay.play(edit self, events: Script, on_fault: fn(Fault)) -> Stop? {
   @counts.allocations += done.allocations
   @counts.writes += done.writes
   @counts.frees += done.frees
-  @slot_by_serial.extend(events.serials.map(handle => u64(@slot_by_handle[handle])))
+  @slot_by_serial.extend(events.serials.map(handle => u64(@seats[handle].slot)))
   stop
 }
 
@@ -42,28 +46,69 @@ fn Replay.play_from(edit self, events: Script, edit done: Counts, on_fault: fn(F
   Stop { line: events.first_line + events.end, problem: try events.problem }
 }
 
+// Plays clean events in *runs*: first a run's allocations, then its writes and then its frees. That
+// leaves the heap just as the trace's order would, provided that no block is both freed and reused
+// in one run. So a run ends with the free that takes its total over the quarantine's budget.
 fn Replay.play_until(edit self, end: Size, events: Script, edit done: Counts) {
   loop {
-    write_row = min(events.writes.get(done.writes).map(write => Int(write.row)) else end, end)
-    free_row = min(events.frees.get(done.frees).map(free => Int(free.row)) else end, end)
-    if events.allocs.get(done.allocations) is some(alloc) and alloc.row < min(write_row, free_row) {
-      @slot_by_handle[alloc.handle] = @heap.allocate(Int(alloc.size), alloc.site)
-      done.allocations += 1
-    } else if write_row < free_row {
-      write = events.writes[done.writes]
-      if @heap.write(@slot_by_handle[write.handle], write.extent.offset(), write.extent.length())
-          is not none {
-        panic("the shadow map refused a write inside a live block")
-      }
+    var run_end = @measure_run(events.frees, done.frees, end)
+    has_room = @allocate_run(events.allocs, run_end, edit done.allocations)
+    if not has_room { run_end = events.allocs[done.allocations].row }
+    done.writes += @write_run(events.writes[done.writes..], run_end)
+    done.frees += @free_run(events.frees[done.frees..], run_end)
+    if not has_room { fail heap.Full {} }
+    if run_end == end { return }
+  }
+}
 
-      done.writes += 1
-    } else if free_row < end {
-      @heap.free(@slot_by_handle[events.frees[done.frees].handle])
-      done.frees += 1
-    } else {
-      return
+// Returns the row where the run ends, and notes how much it has freed before each of its frees.
+simd fn Replay.measure_run(edit self, frees: [Free], first: Size, end: Size) -> Size {
+  var total: Size = 0
+  @freed_bytes[first] = 0
+  for k in first..frees.size {
+    if frees[k].row >= end { break }
+    total += @heap.settings.slot_bytes(Int(frees[k].size))
+    if total > @heap.settings.quarantine_budget { return Int(frees[k].row) + 1 }
+    @freed_bytes[k + 1] = total
+  }
+
+  end
+}
+
+// Returns false if the heap is full.
+simd fn Replay.allocate_run(edit self, allocs: [Alloc], end: Size, edit done: Size) -> Bool {
+  for alloc in allocs[done..] {
+    if alloc.row >= end { break }
+    put_off = @freed_bytes[alloc.frees_before]
+    @seats[alloc.handle] = @heap.allocate(Int(alloc.size), alloc.site, put_off) catch _ {
+      return false
+    }
+
+    done += 1
+  }
+
+  true
+}
+
+simd fn Replay.write_run(edit self, writes: [Write], end: Size) -> Size {
+  for k, write in writes {
+    if write.row >= end { return k }
+    if @heap.write(@seats[write.handle].slot, write.extent.offset(), write.extent.length())
+        is not none {
+      panic("the shadow map refused a write inside a live block")
     }
   }
+
+  writes.size
+}
+
+simd fn Replay.free_run(edit self, frees: [Free], end: Size) -> Size {
+  for k, free in frees {
+    if free.row >= end { return k }
+    @heap.free(@seats[free.handle].slot)
+  }
+
+  frees.size
 }
 
 fn Replay.examine(edit self, suspect: Suspect, line: Size) -> Fault? {
@@ -87,7 +132,7 @@ fn Replay.examine(edit self, suspect: Suspect, line: Size) -> Fault? {
 
   @counts.writes += 1
   slot = match suspect.target {
-    :handle(handle) => @slot_by_handle[handle]
+    :handle(handle) => @seats[handle].slot
     :serial(serial) => u32(@slot_by_serial.at(serial))
   }
 

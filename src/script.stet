@@ -4,7 +4,14 @@ import ./records { Handle }
 import ./scanner { RowId }
 import ./shapes { Extent }
 
-pub data Alloc { size: u64 = 0, row: RowId = 0, handle: Handle = 0, site: u32 = 0 }
+pub data Alloc {
+  size: u64 = 0,
+  row: RowId = 0,
+  handle: Handle = 0,
+  site: u32 = 0,
+  frees_before: u32 = 0,
+}
+
 pub data Write { extent: Extent = Extent {}, row: RowId = 0, handle: Handle = 0 }
 pub data Free { size: u64 = 0, row: RowId = 0, handle: Handle = 0 }
 

@@ -1,0 +1,124 @@
+// Holds freed slots back, first in and first out, and then offers them for reuse.
+//
+// Its clock counts the bytes that have been put in. A slot is *due* at its time of entry plus the
+// budget, and has left once the clock is past that. So no single queue is needed. Each size class
+// has its own, and only looks at the clock when a slot is asked for.
+import hint
+import ./size_classes { Class }
+
+// A slot takes at least 32 bytes, so the largest arena has no more than 2^31 of them.
+pub type SlotId = u32
+
+// A slot, with the granule where its block starts, which saves looking that up.
+pub data Seat { slot: SlotId = 0, granule: u32 = 0 }
+
+pub const never_due = Int.max_value()
+
+// This many slots are looked at together, so each list has this much room past its end.
+const step = 8
+
+type Queue {
+  held: List<Seat> = List.filled(1 + step, Seat {}),   // This is a ring, from `head` up to `tail`.
+  dues: List<Int> = List.filled(1 + step, never_due),  // At `tail` and past the ring, it's never.
+  head: Size = 0,
+  tail: Size = 0,
+  vacant: List<Seat> = List.filled(step, Seat {}),  // The last to leave is the first to be reused.
+  vacancies: Size = 0,
+}
+  tested claim @dues.size == @held.size and @vacancies + step <= @vacant.size
+  tested claim @head + step < @held.size and @tail + step < @held.size
+
+pub type Quarantine { queues: List<Queue> = List.filled(size_classes.count, Queue {}) }
+  claim @queues.size == size_classes.count
+
+pub fn Quarantine.new() -> Quarantine { Quarantine {} }
+
+// A class's slots, in the order that they came in.
+pub spec fn Quarantine.seats(self, class: Int) -> [Seat] {
+  require 0 <= class < size_classes.count
+
+  queue = @queues[class]
+  held = if queue.head <= queue.tail {
+    queue.held[queue.head..queue.tail]
+  } else {
+    queue.held[queue.head..queue.held.size - step] + queue.held[..queue.tail]
+  }
+
+  queue.vacant[..queue.vacancies] + held
+}
+
+// Makes room for one more slot of the class.
+pub fn Quarantine.expect_slot(edit self, class: Class) { @queues[class].vacant.push(Seat {}) }
+
+// A class's slots have to come in the order that they're due.
+pub inline fn Quarantine.hold(edit self, class: Class, seat: Seat, due: Int) {
+  edit queue = @queues[class]
+  queue.held[queue.tail] = seat
+  queue.dues[queue.tail] = due
+  queue.tail += 1
+  if queue.tail == queue.held.size - step { queue.tail = 0 }
+  if queue.tail == queue.head { queue.grow() }
+  queue.dues[queue.tail] = never_due
+}
+
+// The ring is full.
+fn Queue.grow(edit self) {
+  hint.no_inline()
+  count = @held.size - step
+  @held[..count].rotate_left(@head)
+  @dues[..count].rotate_left(@head)
+  @held.grow_by(count / 4 + 64, Seat {})
+  @dues.grow_by(count / 4 + 64, never_due)
+  (@head, @tail) = (0, count)
+}
+
+// Removes and returns the slot of this class that left last, if any has left by `now`.
+pub inline fn Quarantine.reuse(edit self, class: Class, now: Int) -> Seat? {
+  edit queue = @queues[class]
+  var head = queue.head, vacancies = queue.vacancies
+  loop {
+    // Copying a whole step, whether or not it has all left, is cheaper than a branch on each slot.
+    dues = queue.dues[head..head + step]
+    var has_left: u32 = 0
+    for k in 0..step {
+      has_left |= if dues[k] < now { u32(1) << k } else { 0 }
+    }
+
+    count = (~has_left).trailing_zeros()
+    queue.vacant[vacancies..vacancies + step].copy_from(queue.held[head..head + step])
+    vacancies += count
+    head += count
+    if head == queue.held.size - step { head = 0 } else if count < step { break }
+  }
+
+  queue.head = head
+  if vacancies == 0 { return none }
+  queue.vacancies = vacancies - 1
+  queue.vacant[vacancies - 1]
+}
+
+type Step = hold(u8) | wait(u8) | reuse(u8)
+
+test "it behaves like a queue that feeds a stack" (steps: List<Step>) {
+  var quarantine = Quarantine.new(), held = Deque<Seat>(), vacant = List<Seat>()
+  var slots: u32 = 0, now = 0
+  for next in steps {
+    match next {
+      :hold(count) => for _ in 0..count {
+        quarantine.expect_slot(3)
+        quarantine.hold(3, Seat { slot: slots }, slots)
+        held.push_back(Seat { slot: slots })
+        slots += 1
+      }
+      :wait(time) => now += time
+      :reuse(count) => for _ in 0..count {
+        while held.first() is some(seat) and seat.slot < now {
+          vacant.push(seat)
+          _ = held.pop_front()
+        }
+
+        expect quarantine.reuse(3, now) == vacant.pop() and quarantine.reuse(2, now) is none
+      }
+    }
+  }
+}
