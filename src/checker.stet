@@ -1,5 +1,6 @@
 // Checks a trace a piece at a time.
 import ./heap
+import ./arena { Arena, Changes }
 import ./faults { Stop }
 import ./ledger { Ledger }
 import ./replay { Replay }
@@ -20,6 +21,8 @@ pub type Checker {
   ledger: Ledger = Ledger.new(),
   replay: Replay,
   faults: Report,
+  arena: Arena = Arena.new(),
+  changes: Changes = Changes.new(),
   batch: Batch = Batch {},
   events: Script = Script {},
   stop: Stop? = none,
@@ -35,7 +38,8 @@ pub fn Checker.add(edit self, text: [u8]) -> Bool {
 
   @scanner.scan(text, edit @batch)
   @ledger.resolve(@batch, edit @events)
-  @stop = @replay.play(@events, fault => @faults.add(fault))
+  @stop = @replay.play(@events, edit @changes, fault => @faults.add(fault))
+  @arena.apply(@changes)
   @stop is none
 }
 

@@ -3,17 +3,13 @@
 //     | red zone | block | slack | red zone | red zone | block | slack | red zone | …
 //
 // A slot keeps its place and its size class for good, and holds one block after another. Its slack
-// counts as red zone. Every byte outside a live block is poison, and nothing about a slot is stored
-// in the arena, where a stray write could reach it.
+// counts as red zone. Nothing about a slot is stored in the arena, where a stray write could
+// reach it. This module keeps the books, and lists the changes to make to the bytes themselves.
 import hint
+import ./arena { Changes, add_span }
 import ./quarantine { Quarantine, Seat, SlotId, never_due }
 import ./shadow { Shadow, granule }
 import ./size_classes { Bytes, Class, capacity, class_for }
-
-const poison: u8 = 0xdd
-
-// A trace doesn't record what was written, so every write stores this.
-const written: u8 = 0x57
 
 pub type RedZone = Int
   where granule <= it <= size_classes.max_bytes and it % granule == 0,
@@ -36,13 +32,11 @@ fn Slot.start(self) -> Size { Int(@granule) * shadow.granule }
 
 pub type Heap {
   pub readonly settings: Settings,
-  arena: List<u8> = [],
   shadow: Shadow = Shadow.new(),
   slots: List<Slot> = [],  // These are in order of address.
   quarantine: Quarantine = Quarantine.new(),
   clock: Int = 0,  // This counts the bytes of all the slots that have gone into quarantine.
 }
-  tested claim @arena.size == @shadow.size() * granule
   // Each block is inside the arena, with a whole red zone on both sides.
   tested claim every slot in @slots {
     slot.low(@settings) >= 0 and slot.high(@settings) <= @shadow.size() * granule
@@ -73,14 +67,20 @@ pub type Place = live(Size) | red_zone(Size) | quarantined(Size) | released(Size
 
 pub fn Heap.new(settings: Settings) -> Heap { Heap { settings } }
 
-pub fn Heap.arena_size(self) -> Size { @arena.size }
+pub fn Heap.arena_size(self) -> Size { @shadow.size() * granule }
 pub fn Heap.shadow_size(self) -> Size { @shadow.size() }
 
 pub fn Heap.seat(self, slot: SlotId) -> Seat { Seat { slot, granule: @slots[slot].granule } }
 
 // `owner` is any number that the caller wants to get back in a Place. The caller may put off some
 // frees, as long as they all fit in the quarantine together. `put_off` is their slots' bytes.
-pub inline fn Heap.allocate(edit self, size: Bytes, owner: u32, put_off: Size = 0) -> Seat {
+pub inline fn Heap.allocate(
+  edit self,
+  size: Bytes,
+  owner: u32,
+  edit changes: Changes,
+  put_off: Size = 0,
+) -> Seat {
   require put_off <= @settings.quarantine_budget
 
   // The new block has the size that was asked for, and takes no live or quarantined block's slot.
@@ -102,12 +102,7 @@ pub inline fn Heap.allocate(edit self, size: Bytes, owner: u32, put_off: Size = 
   seat = @quarantine.reuse(class_for(size), @clock + put_off) else return @add_slot(size, owner)
   @slots[seat.slot] = Slot { granule: seat.granule, owner, size, due: never_due }
   @shadow.allow(start_of(seat), size)
-
-  from = start_of(seat) - @settings.red_zone
-  if not is_poison(@arena[from..from + @settings.slot_bytes(size)]) {
-    panic("the shadow map let a write through to a red zone or a freed block")
-  }
-
+  add_span(edit changes.reused, start_of(seat) - @settings.red_zone, @settings.slot_bytes(size))
   seat
 }
 
@@ -126,14 +121,13 @@ fn Heap.add_slot(edit self, size: Bytes, owner: u32) -> Seat {
 
   @slots.push(Slot { granule: seat.granule, owner, size, due: never_due })
   @quarantine.expect_slot(class_for(size))
-  @arena.grow_by(bytes, poison)
   @shadow.grow_by(bytes)
   @shadow.allow(start_of(seat), size)
   seat
 }
 
 // Poisons the block and quarantines it, which may push the oldest blocks out.
-pub inline fn Heap.free(edit self, id: SlotId) {
+pub inline fn Heap.free(edit self, id: SlotId, edit changes: Changes) {
   require id < @slots.size and @slots[id].due == never_due
 
   // The block is no longer live, and no other block has changed.
@@ -146,7 +140,7 @@ pub inline fn Heap.free(edit self, id: SlotId) {
 
   (seat, size) = (@seat(id), @slots[id].size)
   @shadow.forbid(start_of(seat), size)
-  @arena[start_of(seat)..start_of(seat) + size].fill(poison)
+  add_span(edit changes.freed, start_of(seat), size)
 
   // A block that could never fit mustn't push all the others out.
   var due = -1
@@ -159,17 +153,10 @@ pub inline fn Heap.free(edit self, id: SlotId) {
   @quarantine.hold(class_for(size), seat, due)
 }
 
-// With no early exit, this loop is vectorized.
-fn is_poison(bytes: [u8]) -> Bool {
-  var difference: u8 = 0
-  for byte in bytes { difference |= byte ^ poison }
-  difference == 0
-}
-
 // Writes `length` bytes at `offset` from where the slot's block starts, if the shadow map allows
 // all of them. Otherwise it writes nothing, and returns what's at the first byte that isn't
 // allowed.
-pub fn Heap.write(edit self, id: SlotId, offset: Int, length: u64) -> Place? {
+pub fn Heap.write(self, id: SlotId, offset: Int, length: u64, edit changes: Changes) -> Place? {
   require id < @slots.size
 
   // A write that touches any red zone or freed block is refused, and changes nothing.
@@ -181,7 +168,7 @@ pub fn Heap.write(edit self, id: SlotId, offset: Int, length: u64) -> Place? {
     }
   }
 
-  claim if result is not none { @arena == old @arena }
+  claim if result is not none { changes == old changes }
 
   // A write that stays inside its live block is allowed.
   claim if @slots[id].due == never_due and 0 <= offset and offset + length <= @slots[id].size {
@@ -193,8 +180,18 @@ pub fn Heap.write(edit self, id: SlotId, offset: Int, length: u64) -> Place? {
   allowed = @shadow.writable_run(start, length)
   if u64(allowed) < length { return @place_at(start + allowed) }
 
-  @arena[start..start + allowed].fill(written)
+  add_span(edit changes.written, start, allowed)
   none
+}
+
+// The same as `write`, but quicker, for a write that the caller knows to be inside its live block.
+pub inline fn Heap.write_inside(self, seat: Seat, offset: u32, length: u32, edit changes: Changes) {
+  start = start_of(seat) + offset
+  if not @shadow.allows_all(start, length) {
+    panic("the shadow map refused a write inside a live block")
+  }
+
+  add_span(edit changes.written, start, length)
 }
 
 // Says what's at `offset` from where the slot's block starts.
@@ -205,7 +202,7 @@ pub fn Heap.place(self, id: SlotId, offset: Int) -> Place {
 // Returns none if the address is outside the arena.
 fn Heap.address(self, id: SlotId, offset: Int) -> Size? {
   start = @slots[id].start()
-  if -start <= offset < @arena.size - start { start + offset } else { none }
+  if -start <= offset < @arena_size() - start { start + offset } else { none }
 }
 
 // This is a search, but it's only needed for a faulty write.

@@ -1,11 +1,46 @@
-fn small_heap(quarantine_budget: Bytes = 0) -> Heap {
-  Heap.new(Settings { limit: 4096, red_zone: 16, quarantine_budget })
+import ./arena { Arena }
+
+// A heap whose changes are made to its arena at once.
+type Whole { books: Heap, bytes: Arena = Arena.new(), changes: Changes = Changes.new() }
+
+fn Whole.new(settings: Settings) -> Whole { Whole { books: Heap.new(settings) } }
+
+fn Whole.allocate(edit self, size: Bytes, owner: u32) -> SlotId {
+  seat = @books.allocate(size, owner, edit @changes)
+  @catch_up()
+  seat.slot
+}
+
+fn Whole.write(edit self, id: SlotId, offset: Int, length: u64) -> Place? {
+  refused_at = @books.write(id, offset, length, edit @changes)
+  @catch_up()
+  refused_at
+}
+
+fn Whole.free(edit self, id: SlotId) {
+  @books.free(id, edit @changes)
+  @catch_up()
+}
+
+fn Whole.catch_up(edit self) {
+  @changes.arena_size = @books.arena_size()
+  @changes.mark()
+  @bytes.apply(@changes)
+  @changes.clear()
+}
+
+fn Whole.written_bytes(self) -> Int {
+  List.filled_by(@books.arena_size(), at => Int(not @bytes.is_poisoned(at, 1))).sum()
+}
+
+fn small_heap(quarantine_budget: Bytes = 0) -> Whole {
+  Whole.new(Settings { limit: 4096, red_zone: 16, quarantine_budget })
 }
 
 test "a write is refused from the first byte past either end of its block" {
   size = each(0, 1, 15, 16, 17, 129)
   var heap = small_heap()
-  block = heap.allocate(size, 7).slot
+  block = heap.allocate(size, 7)
   expect heap.write(block, 0, u64(size)) is none
   expect heap.write(block, 0, u64(size + 1)) == :red_zone(7)
   expect heap.write(block, each(-16, -1, size, size + 15), 1) == :red_zone(7)
@@ -13,7 +48,7 @@ test "a write is refused from the first byte past either end of its block" {
 
 test "a write of any length at any offset gets an answer" {
   var heap = small_heap()
-  block = heap.allocate(16, 7).slot
+  block = heap.allocate(16, 7)
   expect heap.write(block, 0, u64.max_value()) == :red_zone(7)
   expect heap.write(block, each(Int.min_value(), -17, 32, Int.max_value()), 1) == :outside
   expect heap.write(block, Int.max_value(), 0) is none
@@ -21,52 +56,53 @@ test "a write of any length at any offset gets an answer" {
 
 test "a write that leaps the red zones into a live block is allowed" {
   var heap = small_heap()
-  first = heap.allocate(16, 1).slot
+  first = heap.allocate(16, 1)
   _ = heap.allocate(16, 2)
   expect heap.write(first, 47, 1) == :red_zone(2)
-  expect heap.write(first, 48, 16) is none and heap.place(first, 48) == :live(2)
+  expect heap.write(first, 48, 16) is none and heap.books.place(first, 48) == :live(2)
 }
 
 test "a freed block is poisoned, and its slot goes to the next block of its class" {
   var heap = small_heap()
-  block = heap.allocate(20, 1).slot
-  expect heap.write(block, 0, 20) is none and heap.arena.count(byte => byte == written) == 20
+  block = heap.allocate(20, 1)
+  expect heap.write(block, 0, 20) is none and heap.written_bytes() == 20
   heap.free(block)
-  expect heap.write(block, 0, 1) == :released(1) and heap.arena.all(byte => byte == poison)
-  expect heap.allocate(33, 2).slot != block and heap.allocate(17, 3).slot == block
+  expect heap.write(block, 0, 1) == :released(1) and heap.written_bytes() == 0
+  expect heap.allocate(33, 2) != block and heap.allocate(17, 3) == block
   expect heap.write(block, 17, 1) == :red_zone(3)
 }
 
 test "the arena can be filled to its limit, and no further" {
-  var heap = Heap.new(Settings { limit: 96, red_zone: 16, quarantine_budget: 0 })
+  var heap = Whole.new(Settings { limit: 96, red_zone: 16, quarantine_budget: 0 })
   _ = heap.allocate(16, 1)
   expect heap.allocate(17, 2) fails Full {}
   _ = heap.allocate(16, 2)
   expect heap.allocate(0, 3) fails Full {}
-  expect heap.arena_size() == 96 and heap.shadow_size() == 6
+  expect heap.books.arena_size() == 96 and heap.books.shadow_size() == 6
 }
 
 test "a block is held until later frees push the quarantine over its budget" {
   var heap = small_heap(quarantine_budget: 96)  // This is two slots of 48 bytes.
-  blocks = List.filled_by(3, owner => heap.allocate(16, u32(owner)).slot)
+  blocks = List.filled_by(3, owner => heap.allocate(16, u32(owner)))
   heap.free(blocks[0])
   heap.free(blocks[1])
   expect heap.write(blocks[0], 0, 1) == :quarantined(0)
-  expect not blocks.has(heap.allocate(16, 3).slot)
+  expect not blocks.has(heap.allocate(16, 3))
 
   heap.free(blocks[2])
   expect heap.write(blocks[0], 0, 1) == :released(0)
   expect heap.write(blocks[1], 0, 1) == :quarantined(1)
-  expect heap.allocate(16, 4).slot == blocks[0]
+  expect heap.allocate(16, 4) == blocks[0]
 }
 
 test "a block that's larger than the budget doesn't empty the quarantine" {
   var heap = small_heap(quarantine_budget: 96)
-  small = heap.allocate(16, 1).slot
-  large = heap.allocate(65, 2).slot
+  small = heap.allocate(16, 1)
+  large = heap.allocate(65, 2)
   heap.free(small)
   heap.free(large)
-  expect heap.place(small, 0) == :quarantined(1) and heap.place(large, 0) == :released(2)
+  expect heap.books.place(small, 0) == :quarantined(1)
+    and heap.books.place(large, 0) == :released(2)
 }
 
 // The model is two lists of blocks. All it takes from the heap is where each block was put.
@@ -84,14 +120,14 @@ fn Block.holds(self, address: Int) -> Bool { @start <= address < @start + @size 
 
 test "it agrees with a plain list of blocks" (steps: List<Step>, budget: Budget, is_wide: Bool) {
   red_zone = if is_wide { 32 } else { 16 }
-  var heap = Heap.new(Settings { limit: 1 << 30, red_zone, quarantine_budget: budget })
+  var heap = Whole.new(Settings { limit: 1 << 30, red_zone, quarantine_budget: budget })
   var live = List<Block>(), held = List<Block>()
   for owner, step in steps {
     match step {
       :allocate(size) => {
-        id = heap.allocate(size, u32(owner)).slot
-        start = heap.slots[id].start()
-        expect red_zone <= start and start + size + red_zone <= heap.arena_size()
+        id = heap.allocate(size, u32(owner))
+        start = heap.books.slots[id].start()
+        expect red_zone <= start and start + size + red_zone <= heap.books.arena_size()
         for other in live + held {
           expect start + size + 2 * red_zone <= other.start
             or other.start + other.size + 2 * red_zone <= start
@@ -113,10 +149,10 @@ test "it agrees with a plain list of blocks" (steps: List<Step>, budget: Budget,
       }
     }
 
-    expect heap.slots.count(slot => heap.clock <= slot.due < never_due) == held.size
+    expect heap.books.slots.count(slot => heap.books.clock <= slot.due < never_due) == held.size
     for block in held {
-      expect heap.clock <= heap.slots[block.id].due < never_due
-      expect heap.arena[block.start..block.start + block.size].all(byte => byte == poison)
+      expect heap.books.clock <= heap.books.slots[block.id].due < never_due
+      expect heap.bytes.is_poisoned(block.start, block.size)
       if block.size > 0 {
         expect heap.write(block.id, 0, 1) == :quarantined(block.owner)
       }

@@ -1,4 +1,6 @@
 // Replays scripts in a checking heap, and finds where each faulty write landed.
+import cpu/simd512
+import ./arena { Changes }
 import ./faults { BadWrite, Fault, Stop, mistake_in_write }
 import ./heap { Heap }
 import ./packed { PackedList }
@@ -10,6 +12,7 @@ pub data Counts { allocations: Size = 0, writes: Size = 0, frees: Size = 0 }
 pub type Replay {
   pub readonly heap: Heap,
   pub readonly counts: Counts = Counts {},
+  changes: Changes = Changes.new(),
   seats: List<Seat> = [],
   slot_by_serial: PackedList = PackedList.new(),
   freed_bytes: List<Size> = [],  // This is scratch space, with a running total for each free.
@@ -17,8 +20,9 @@ pub type Replay {
 
 pub fn Replay.new(settings: heap.Settings) -> Replay { Replay { heap: Heap.new(settings) } }
 
-// Passes on the faults in the order of their lines.
-pub fn Replay.play(edit self, events: Script, on_fault: fn(Fault)) -> Stop? {
+// Passes on the faults in the order of their lines, and replaces what `changes` held.
+pub fn Replay.play(edit self, events: Script, edit changes: Changes, on_fault: fn(Fault)) -> Stop? {
+  @changes.clear()
   if @seats.size < events.handles { @seats.grow_to(events.handles, Seat {}) }
 
   if @freed_bytes.size <= events.frees.size { @freed_bytes.grow_to(events.frees.size + 1, 0) }
@@ -32,6 +36,8 @@ pub fn Replay.play(edit self, events: Script, on_fault: fn(Fault)) -> Stop? {
   @counts.writes += done.writes
   @counts.frees += done.frees
   @slot_by_serial.extend(events.serials.map(handle => u64(@seats[handle].slot)))
+  @changes.arena_size = @heap.arena_size()
+  swap(edit @changes, edit changes)
   stop
 }
 
@@ -56,6 +62,7 @@ fn Replay.play_until(edit self, end: Size, events: Script, edit done: Counts) {
     if not has_room { run_end = events.allocs[done.allocations].row }
     done.writes += @write_run(events.writes[done.writes..], run_end)
     done.frees += @free_run(events.frees[done.frees..], run_end)
+    @changes.mark()
     if not has_room { fail heap.Full {} }
     if run_end == end { return }
   }
@@ -80,7 +87,12 @@ simd fn Replay.allocate_run(edit self, allocs: [Alloc], end: Size, edit done: Si
   for alloc in allocs[done..] {
     if alloc.row >= end { break }
     put_off = @freed_bytes[alloc.frees_before]
-    @seats[alloc.handle] = @heap.allocate(Int(alloc.size), alloc.site, put_off) catch _ {
+    @seats[alloc.handle] = @heap.allocate(
+      Int(alloc.size),
+      alloc.site,
+      edit @changes,
+      put_off,
+    ) catch _ {
       return false
     }
 
@@ -91,21 +103,25 @@ simd fn Replay.allocate_run(edit self, allocs: [Alloc], end: Size, edit done: Si
 }
 
 simd fn Replay.write_run(edit self, writes: [Write], end: Size) -> Size {
+  simd512.enable()
   for k, write in writes {
     if write.row >= end { return k }
-    if @heap.write(@seats[write.handle].slot, write.extent.offset(), write.extent.length())
-        is not none {
-      panic("the shadow map refused a write inside a live block")
-    }
+    @heap.write_inside(
+      @seats[write.handle],
+      write.extent.offset(),
+      write.extent.length(),
+      edit @changes,
+    )
   }
 
   writes.size
 }
 
 simd fn Replay.free_run(edit self, frees: [Free], end: Size) -> Size {
+  simd512.enable()
   for k, free in frees {
     if free.row >= end { return k }
-    @heap.free(@seats[free.handle].slot)
+    @heap.free(@seats[free.handle].slot, edit @changes)
   }
 
   frees.size
@@ -136,7 +152,7 @@ fn Replay.examine(edit self, suspect: Suspect, line: Size) -> Fault? {
     :serial(serial) => u32(@slot_by_serial.at(serial))
   }
 
-  refused_at = @heap.write(slot, offset, length)
+  refused_at = @heap.write(slot, offset, length, edit @changes)
   mistake = mistake_in_write(block, offset, length) else {
     if refused_at is not none { panic("the shadow map refused a write inside a live block") }
     return none

@@ -2,12 +2,18 @@
 //
 // It has one byte for each granule of 16 heap bytes. Blocks start on a granule, so that byte only
 // has to count how many bytes at the start of the granule are writable.
+import masks
 
 pub const granule = 16
 
+// This many granules are handled at once, so the map has this many to spare at its end.
+const row_size = 32
+
 type WritableBytes = u8 where it <= granule
 
-pub type Shadow { granules: List<WritableBytes> = [] }
+pub type Shadow { granules: List<WritableBytes> = List.filled(row_size, 0) }
+  claim @granules.size >= row_size
+  claim every index in @granules.size - row_size..@granules.size { @granules[index] == 0 }
 
 // Whether a byte is writable. The claims below are written in terms of this.
 pub spec fn Shadow.allows(self, address: Int) -> Bool {
@@ -17,7 +23,7 @@ pub spec fn Shadow.allows(self, address: Int) -> Bool {
 pub fn Shadow.new() -> Shadow { Shadow {} }
 
 // How many bytes the map itself takes.
-pub fn Shadow.size(self) -> Size { @granules.size }
+pub fn Shadow.size(self) -> Size { @granules.size - row_size }
 
 // Covers more of the heap. None of the new bytes is writable.
 pub fn Shadow.grow_by(edit self, bytes: Size) {
@@ -29,8 +35,8 @@ pub fn Shadow.grow_by(edit self, bytes: Size) {
 }
 
 // Makes a block's bytes writable.
-pub fn Shadow.allow(edit self, start: Size, size: Size) {
-  require start % granule == 0, start + size <= @granules.size * granule
+pub inline fn Shadow.allow(edit self, start: Size, size: Size) {
+  require start % granule == 0, start + size <= @size() * granule
   claim @size() == (old self).size()
   claim every address: Int {
     @allows(address)
@@ -41,14 +47,15 @@ pub fn Shadow.allow(edit self, start: Size, size: Size) {
       }
   }
 
-  last = (start + size) / granule
-  @granules[start / granule..last].fill(granule)
-  if size % granule != 0 { @granules[last] = u8(size % granule) }
+  if size == 0 { return }
+  whole = (size - 1) / granule
+  fill(edit @granules, start / granule, whole, granule)
+  @granules[start / granule + whole] = u8(size - whole * granule)
 }
 
 // Undoes `allow`.
-pub fn Shadow.forbid(edit self, start: Size, size: Size) {
-  require start % granule == 0, start + size <= @granules.size * granule
+pub inline fn Shadow.forbid(edit self, start: Size, size: Size) {
+  require start % granule == 0, start + size <= @size() * granule
   claim @size() == (old self).size()
   claim every address: Int {
     @allows(address)
@@ -59,23 +66,45 @@ pub fn Shadow.forbid(edit self, start: Size, size: Size) {
       }
   }
 
-  @granules[start / granule..(start + size).ceil_div(granule)].fill(0)
+  fill(edit @granules, start / granule, (size + granule - 1) / granule, 0)
+}
+
+// Most blocks take less than a row, which is filled with no branch on their size.
+inline fn fill(edit granules: [WritableBytes], first: Size, count: Size, value: WritableBytes) {
+  require first + count + row_size <= granules.size
+
+  if count > row_size { return granules[first..first + count].fill(value) }
+  edit row = granules[first..first + row_size]
+  for k in 0..row_size {
+    if u8(k) < u8(count) { row[k] = value }
+  }
+}
+
+// Whether all of `length` bytes from `start` are writable.
+pub inline fn Shadow.allows_all(self, start: Size, length: u32) -> Bool {
+  require start / granule <= @size()
+  tested claim result == every address in start..start + length { @allows(address) }
+
+  row = @granules[start / granule..start / granule + row_size]
+  whole = (masks.bitmask_x32(k => row[k] != granule) | (1 << (row_size - 1))).trailing_zeros()
+  start % granule + length <= whole * granule + row[whole] or @writable_run(start, length) == length
 }
 
 // Returns how many bytes in a row are writable from `start`, looking no further than `limit` bytes.
-pub fn Shadow.writable_run(self, start: Size, limit: u64) -> Size {
+pub inline fn Shadow.writable_run(self, start: Size, limit: u64) -> Size {
   claim result <= limit
   claim every address in start..start + result { @allows(address) }
   claim result == limit or not @allows(start + result)
 
-  var index = start / granule, end = start
-  while index < @granules.size {
-    writable = @granules[index]
-    end = max(index * granule + writable, start)
-    if u64(end - start) >= limit { return Int(limit) }
-    if writable < granule { break }
-    index += 1
+  var index = start / granule
+  while index + row_size <= @granules.size {
+    row = @granules[index..index + row_size]
+    whole = (masks.bitmask_x32(k => row[k] != granule) | (1 << (row_size - 1))).trailing_zeros()
+    run = max((index + whole) * granule + row[whole] - start, 0)
+    if u64(run) >= limit { return Int(limit) }
+    if row[whole] < granule { return run }
+    index += row_size
   }
 
-  end - start
+  0
 }

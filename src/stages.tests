@@ -1,4 +1,5 @@
 // Takes a trace through each stage, for the tests that look at single faults.
+import ./arena { Arena, Changes }
 import ./faults { Fault }
 import ./heap
 import ./ledger { Ledger }
@@ -10,10 +11,15 @@ import ./script { Script }
 pub fn faults_in(pieces: [Text], settings: heap.Settings) -> List<(Fault, Text)> {
   var scanner = Scanner.new(), ledger = Ledger.new(), replay = Replay.new(settings)
   var batch = Batch {}, events = Script {}, found = List<Fault>()
+  var arena = Arena.new(), changes = Changes.new()
   for piece in pieces {
     scanner.scan(piece, edit batch)
     ledger.resolve(batch, edit events)
-    if replay.play(events, fault => found.push(fault)) is some(stop) { fail stop.problem }
+    if replay.play(events, edit changes, fault => found.push(fault)) is some(stop) {
+      fail stop.problem
+    }
+
+    arena.apply(changes)
   }
 
   found.map(fault => (fault, ledger.sites.key_at(fault.block.site).utf8_lossy()))

@@ -1,0 +1,166 @@
+// The heap's bytes. Every byte outside a live block is poison.
+//
+// The heap's bookkeeping never reads them, so it lists what to do here, and another core can do it.
+import cpu/simd512
+
+const poison: u8 = 0xdd
+
+// A trace doesn't record what was written, so every write stores this.
+const written: u8 = 0x57
+
+// This many bytes are filled at once.
+const row_size = 64
+
+// A range of the arena, with its start in the high 36 bits.
+pub type Span { bits: u64 }
+
+const size_bits = 28
+const max_span = (1 << size_bits) - 1
+
+inline fn Span.start(self) -> Size { Int(@bits >> size_bits) }
+inline fn Span.size(self) -> Size { Int(@bits & max_span) }
+
+// A very long range becomes several spans.
+pub inline fn add_span(edit spans: List<Span>, start: Size, size: Size) {
+  var done: Size = 0
+  while size - done > max_span {
+    spans.push(Span { bits: (u64(start + done) << size_bits) | (max_span / 2) })
+    done += max_span / 2
+  }
+
+  spans.push(Span { bits: (u64(start + done) << size_bits) | u64(size - done) })
+}
+
+// How far each list of a Changes has got.
+type Mark { reused: Size = 0, written: Size = 0, freed: Size = 0 }
+
+// Between two marks, the slots are reused first, and then come the writes and then the frees.
+pub type Changes {
+  pub arena_size: Size = 0,
+  pub reused: List<Span> = [],  // These are whole slots, with their red zones.
+  pub written: List<Span> = [],
+  pub freed: List<Span> = [],
+  marks: List<Mark> = [],
+}
+
+pub fn Changes.new() -> Changes { Changes {} }
+
+// What's listed after this happens after all that's listed so far.
+pub fn Changes.mark(edit self) {
+  @marks.push(Mark { reused: @reused.size, written: @written.size, freed: @freed.size })
+}
+
+pub fn Changes.clear(edit self) {
+  @reused.clear()
+  @written.clear()
+  @freed.clear()
+  @marks.clear()
+}
+
+pub type Arena {
+  bytes: List<u8> = [],     // There's a row to spare at the end.
+  longer: List<Span> = [],  // This is scratch space.
+}
+
+pub fn Arena.new() -> Arena { Arena {} }
+
+pub fn Arena.is_poisoned(self, start: Size, size: Size) -> Bool {
+  @bytes[start..start + size].all(byte => byte == poison)
+}
+
+// Makes the changes up to the last mark.
+pub fn Arena.apply(edit self, changes: Changes) {
+  @bytes.grow_to(changes.arena_size + row_size, poison)
+  most = max(changes.reused.size, max(changes.written.size, changes.freed.size))
+  if @longer.size < most { @longer.grow_to(most, Span { bits: 0 }) }
+
+  var from = Mark {}
+  for to in changes.marks {
+    if not are_poison(@bytes, changes.reused[from.reused..to.reused], edit @longer) {
+      panic("the shadow map let a write through to a red zone or a freed block")
+    }
+
+    fill_all(edit @bytes, changes.written[from.written..to.written], written, edit @longer)
+    fill_all(edit @bytes, changes.freed[from.freed..to.freed], poison, edit @longer)
+    from = to
+  }
+}
+
+// Spans come in all sizes, so a loop over each one's bytes would often be mispredicted. These two
+// functions do a fixed amount for every span, set aside the longer ones, and do more for those.
+
+simd fn fill_all(edit bytes: [u8], spans: [Span], value: u8, edit longer: [Span]) {
+  require longer.size >= spans.size
+
+  simd512.enable()
+  var medium: Size = 0, long: Size = 0
+  for span in spans {
+    fill_short(edit bytes, span.start(), span.size(), value)
+    longer[medium] = span
+    medium += Int(span.size() > row_size)
+  }
+
+  for k in 0..medium {
+    span = longer[k]
+    edit part = bytes[span.start()..span.start() + span.size()]
+    for step in 1..5 {
+      at = min(step * row_size, part.size - row_size)
+      part[at..at + row_size].copy_from([value; row_size])
+    }
+
+    longer[long] = span
+    long += Int(span.size() > 5 * row_size)
+  }
+
+  for span in longer[..long] {
+    bytes[span.start() + 5 * row_size..span.start() + span.size()].fill(value)
+  }
+}
+
+// Fills `size` bytes from `start`, but no more than a row. The whole row has to be inside `bytes`.
+inline fn fill_short(edit bytes: [u8], start: Size, size: Size, value: u8) {
+  require start + row_size <= bytes.size
+
+  count = u8(min(size, row_size))
+  edit row = bytes[start..start + row_size]
+  for k in 0..row_size {
+    if u8(k) < count { row[k] = value }
+  }
+}
+
+// A slot has at least 32 bytes.
+simd fn are_poison(bytes: [u8], slots: [Span], edit longer: [Span]) -> Bool {
+  require longer.size >= slots.size
+
+  simd512.enable()
+  var medium: Size = 0, long: Size = 0, narrow = [u8(0); 32], wide = [u8(0); 64]
+  for slot in slots {
+    part = bytes[slot.start()..slot.start() + slot.size()]
+    for step in 0..4 { add_differences(edit narrow, part, 32 * step) }
+    longer[medium] = slot
+    medium += Int(slot.size() > 128)
+  }
+
+  for k in 0..medium {
+    slot = longer[k]
+    part = bytes[slot.start()..slot.start() + slot.size()]
+    for step in 2..6 { add_differences(edit wide, part, 64 * step) }
+    longer[long] = slot
+    long += Int(slot.size() > 384)
+  }
+
+  for slot in longer[..long] {
+    part = bytes[slot.start()..slot.start() + slot.size()]
+    for at in 384..part.size by 64 { add_differences(edit wide, part, at) }
+  }
+
+  narrow == [0; 32] and wide == [0; 64]
+}
+
+// Compares a row at `from` with poison, or the last row if that would run past the end.
+inline fn add_differences<n>(edit differences: [u8; n], bytes: [u8], from: Size) {
+  require bytes.size >= n
+
+  at = min(from, bytes.size - n)
+  for k in 0..n { differences[k] |= bytes[at + k] ^ poison }
+}
