@@ -16,15 +16,22 @@ pub fn Outcome.text(self) -> Text {
   warning + @faults.text(@summary)
 }
 
+// After it's scanned, a piece goes through these in turn. Each has to get the pieces in order.
+pub type Stage = resolve | replay | change_bytes
+
+// What each stage has made of a piece.
+pub data Parcel {
+  batch: Batch = Batch {},
+  events: Script = Script {},
+  changes: Changes = Changes.new(),
+}
+
 pub type Checker {
   scanner: Scanner = Scanner.new(),
   ledger: Ledger = Ledger.new(),
   replay: Replay,
-  faults: Report,
   arena: Arena = Arena.new(),
-  changes: Changes = Changes.new(),
-  batch: Batch = Batch {},
-  events: Script = Script {},
+  faults: Report,
   stop: Stop? = none,
 }
 
@@ -32,15 +39,33 @@ pub fn Checker.new(settings: heap.Settings, max_examples: Size) -> Checker {
   Checker { replay: Replay.new(settings), faults: Report.new(max_examples) }
 }
 
-// `text` is whole lines. Returns false once the replay has stopped.
-pub fn Checker.add(edit self, text: [u8]) -> Bool {
-  if @stop is not none { return false }
-
-  @scanner.scan(text, edit @batch)
-  @ledger.resolve(@batch, edit @events)
-  @stop = @replay.play(@events, edit @changes, fault => @faults.add(fault))
-  @arena.apply(@changes)
+// Takes whole lines through every stage. Returns false if they stop the replay.
+pub fn Checker.add(edit self, text: [u8], edit scratch: Parcel) -> Bool {
+  @scan(text, edit scratch)
+  for stage in Stage.all { _ = @run(stage, edit scratch) }
   @stop is none
+}
+
+pub fn Checker.scan(edit self, text: [u8], edit parcel: Parcel) {
+  @scanner.scan(text, edit parcel.batch)
+}
+
+// Returns false if no piece may follow this one, which still has to go through the later stages.
+pub fn Checker.run(edit self, stage: Stage, edit parcel: Parcel) -> Bool {
+  match stage {
+    :resolve => {
+      @ledger.resolve(parcel.batch, edit parcel.events)
+      parcel.events.problem is none
+    }
+    :replay => {
+      @stop = @replay.play(parcel.events, edit parcel.changes, fault => @faults.add(fault))
+      @stop is none
+    }
+    :change_bytes => {
+      @arena.apply(parcel.changes)
+      true
+    }
+  }
 }
 
 pub fn Checker.finish(take self) -> Outcome {

@@ -5,11 +5,11 @@ import ./samples
 const every_example = 1 << 40
 
 fn check_in_pieces(text: [u8], settings: heap.Settings, piece_size: Size) -> Outcome {
-  var checker = Checker.new(settings, every_example), at = 0
+  var checker = Checker.new(settings, every_example), scratch = Parcel {}, at = 0
   while at < text.size {
     from = min(at + piece_size, text.size)
     end = min(from + text[from..].find_or_end('\n') + 1, text.size)
-    if not checker.add(text[at..end]) { break }
+    if not checker.add(text[at..end], edit scratch) { break }
     at = end
   }
 

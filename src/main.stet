@@ -1,12 +1,14 @@
 // The command line.
 import cli
+import cores
 import io
 import settings
 import system
-import ./checker { Checker, Outcome }
+import ./checker { Checker, Outcome, Parcel }
 import ./generator
 import ./heap
 import ./input
+import ./pipeline
 import ./size_classes { Bytes }
 
 // Finds overruns and stale writes in a lift controller's memory trace.
@@ -49,6 +51,12 @@ ByteCount is FromText {
   }
 }
 
+// A smaller file is done before other cores would be of use.
+const min_size_for_cores = 1 << 20
+
+// Three stages have a core each, and this many are enough to keep them fed.
+const max_cores = 6
+
 const found_faults: u8 = 1
 const bad_input: u8 = 2
 const lost_output: u8 = 3
@@ -68,18 +76,42 @@ fn generate(options: GenerateOptions) -> u8 {
 }
 
 fn check(path: Path?, options: CheckOptions) -> u8 {
-  reader = io.reader_or_stdin(path) catch e { return complain(bad_input, "{e}") }
   heap_settings = heap.Settings {
     limit: options.heap.bytes,
     red_zone: options.red_zone,
     quarantine_budget: options.quarantine.bytes,
   }
 
-  outcome = check_stream(reader, heap_settings, options.examples)
+  outcome = check_input(path, heap_settings, options.examples) catch e {
+    return complain(bad_input, "{e}")
+  }
+
   io.with_stdout(add => add(outcome.text())) catch e { return complain_of_output(e) }
 
   if outcome.stop is some(reason) { return complain(bad_input, reason) }
   if outcome.faults.count > 0 { found_faults } else { 0 }
+}
+
+// Fails if the input can't be opened.
+fn check_input(path: Path?, heap_settings: heap.Settings, max_examples: Size) -> Outcome {
+  file = if path is some(name) {
+    io.open(name)
+  } else {
+    io.open_stdin() else return check_stream(io.stdin(), heap_settings, max_examples)
+  }
+
+  stat = file.stat()
+  if stat.kind is not :file or stat.size < min_size_for_cores {
+    return check_stream(file.into_reader(), heap_settings, max_examples)
+  }
+
+  plan = pipeline.Plan {
+    settings: heap_settings,
+    max_examples,
+    cores: min(cores.count(), max_cores),
+  }
+
+  pipeline.check(file, stat.size, plan)
 }
 
 fn check_stream(
@@ -87,8 +119,8 @@ fn check_stream(
   heap_settings: heap.Settings,
   max_examples: Size,
 ) -> Outcome {
-  var checker = Checker.new(heap_settings, max_examples)
-  input.each_piece(reader, piece => checker.add(piece)) catch e {
+  var checker = Checker.new(heap_settings, max_examples), scratch = Parcel {}
+  input.each_piece(reader, piece => checker.add(piece, edit scratch)) catch e {
     return Outcome { ..checker.finish(), stop: "{e}" }
   }
 

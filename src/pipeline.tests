@@ -1,0 +1,49 @@
+import system { FakeDisk }
+import ./plain
+import ./samples
+
+with Fs, Disk, FileInfo, FileControl = FakeDisk.new()
+
+fn file_of(text: [u8]) -> io.File {
+  io.save("trace", text)
+  io.open("trace")
+}
+
+fn plan_for(seed: Int, cores: Int, piece_size: Size) -> Plan {
+  Plan { settings: samples.any_settings(seed), max_examples: 1000, cores, piece_size }
+}
+
+test "any cores and pieces give the plain report" (
+  seed: Int,
+  ids: samples.Ids,
+  lines: u8,
+  cut: u8,
+) {
+  text = samples.any_trace(seed, ids, lines)
+  plan = plan_for(seed, 1 + seed.floor_mod(5), 1 + Int(cut))
+  expected = plain.check(text, plan.settings, plan.max_examples)
+  outcome = check(file_of(text), text.size, plan)
+  expect outcome.stop == expected.stop and outcome.text() == expected.text()
+}
+
+test "the cores may take their turns in any order" {
+  text = samples.any_trace(1, :mixed, 60) + each("", "\nfree 999\nfree 1\n" + "free 2\n".repeat(50))
+  plan = plan_for(1, 4, 50)
+  file = file_of(text)
+  outcome = simulate(only: [], () => check(file, text.size, plan))
+  expect outcome.text() == plain.check(text, plan.settings, plan.max_examples).text()
+}
+
+test "a line may be longer than many pieces, and follow a byte-order mark" {
+  text = "alloc 1 8 {"a".repeat(2000)}\nwrite 1 8 1\n# {"b".repeat(700)}"
+  plan = plan_for(1, 3, each(1, 2, 3, 4, 100, 2013, 2014, 2015))
+  expect check(file_of("\u{feff}{text}"), text.size + 3, plan).text()
+    == plain.check(text, plan.settings, plan.max_examples).text()
+}
+
+test "a file that has shrunk stops the replay, unless a line has already" {
+  (line, reason) = each(("", "busy"), ("free 2", "line 3: no block"))
+  text = "alloc 1 8 a\nwrite 1 8 1\n{line}\n{"\n".repeat(1000)}"
+  outcome = check(file_of(text), text.size + 1, plan_for(1, each(1, 4), 100))
+  expect outcome.faults.count == 1 and outcome.stop is some(stop) and stop.contains(reason)
+}
