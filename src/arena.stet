@@ -15,20 +15,26 @@ const row_size = 64
 pub type Span { bits: u64 }
 
 const size_bits = 28
-const max_span = (1 << size_bits) - 1
+pub const max_span = (1 << size_bits) - 1
+
+pub inline fn Span.new(start: Size, size: Size) -> Span {
+  require size <= max_span
+
+  Span { bits: (u64(start) << size_bits) | u64(size) }
+}
 
 inline fn Span.start(self) -> Size { Int(@bits >> size_bits) }
 inline fn Span.size(self) -> Size { Int(@bits & max_span) }
 
 // A very long range becomes several spans.
 pub inline fn add_span(edit spans: List<Span>, start: Size, size: Size) {
-  var done: Size = 0
-  while size - done > max_span {
-    spans.push(Span { bits: (u64(start + done) << size_bits) | (max_span / 2) })
-    done += max_span / 2
-  }
+  if size > max_span { return spans.append(cut_up(start, size)) }
+  spans.push(Span.new(start, size))
+}
 
-  spans.push(Span { bits: (u64(start + done) << size_bits) | u64(size - done) })
+fn cut_up(start: Size, size: Size) -> List<Span> {
+  if size <= max_span { return [Span.new(start, size)] }
+  cut_up(start, size / 2) + cut_up(start + size / 2, size - size / 2)
 }
 
 // How far each list of a Changes has got.

@@ -5,9 +5,10 @@
 // A slot keeps its place and its size class for good, and holds one block after another. Its slack
 // counts as red zone. Nothing about a slot is stored in the arena, where a stray write could
 // reach it. This module keeps the books, and lists the changes to make to the bytes themselves.
-import hint
-import ./arena { Changes, add_span }
+import cpu/simd512
+import ./arena { Changes, Span, add_span, max_span }
 import ./quarantine { Quarantine, Seat, SlotId, never_due }
+import ./script { Alloc, Free, Write }
 import ./shadow { Shadow, granule }
 import ./size_classes { Bytes, Class, capacity, class_for }
 
@@ -59,9 +60,6 @@ pub type Heap {
         .map(slot => slot.granule)
   }
 
-// There's no room for another slot within the limit.
-pub data Full {}
-
 // What's at an address. A case holds the owner that was given for the block there.
 pub type Place = live(Size) | red_zone(Size) | quarantined(Size) | released(Size) | outside
 
@@ -70,49 +68,125 @@ pub fn Heap.new(settings: Settings) -> Heap { Heap { settings } }
 pub fn Heap.arena_size(self) -> Size { @shadow.size() * granule }
 pub fn Heap.shadow_size(self) -> Size { @shadow.size() }
 
-pub fn Heap.seat(self, slot: SlotId) -> Seat { Seat { slot, granule: @slots[slot].granule } }
-
-// `owner` is any number that the caller wants to get back in a Place. The caller may put off some
-// frees, as long as they all fit in the quarantine together. `put_off` is their slots' bytes.
-pub inline fn Heap.allocate(
+// Allocates blocks in order, puts each one's seat at its handle, and returns how many there was
+// room for. A block's owner is its site.
+//
+// The caller may put off some frees, as long as they all fit in the quarantine together. `put_off`
+// has the bytes of their slots, for each allocation's count of frees before it.
+pub fn Heap.allocate(
   edit self,
-  size: Bytes,
-  owner: u32,
+  allocs: [Alloc],
+  put_off: [Size],
+  edit seats: [Seat],
   edit changes: Changes,
-  put_off: Size = 0,
-) -> Seat {
-  require put_off <= @settings.quarantine_budget
-
-  // The new block has the size that was asked for, and takes no live or quarantined block's slot.
-  tested claim if succeeds {
-    result.slot < @slots.size
-      and @slots[result.slot] == Slot { granule: result.granule, owner, size, due: never_due }
+) -> Size {
+  // Each new block has the size that was asked for.
+  tested claim every alloc in allocs[..result] {
+    @slots[seats[alloc.handle].slot] == Slot {
+      granule: seats[alloc.handle].granule,
+      owner: alloc.site,
+      size: Int(alloc.size),
+      due: never_due,
+    }
   }
 
-  tested claim @slots.size >= old @slots.size
-  tested claim every id, slot in old @slots { slot.due < @clock + put_off or @slots[id] == slot }
-  tested claim if succeeds and result.slot < old @slots.size {
-    (old @slots)[result.slot].due < @clock + put_off
+  // Each takes a slot of its own, and not that of a live or quarantined block.
+  tested claim @slots.count(slot => slot.due == never_due)
+    == (old @slots).count(slot => slot.due == never_due) + result
+  tested claim every id, slot in old @slots {
+    @slots[id] == slot
+      or allocs[..result].any(
+        alloc => seats[alloc.handle].slot == id and slot.due < @clock + put_off[alloc.frees_before]
+      )
   }
 
-  tested claim if fails {
-    old @arena_size() + capacity(class_for(size)) + 2 * @settings.red_zone > @settings.limit
+  tested claim if result < allocs.size and allocs[result].size <= size_classes.max_bytes {
+    @arena_size() + capacity(class_for(Int(allocs[result].size))) + 2 * @settings.red_zone
+      > @settings.limit
   }
 
-  seat = @quarantine.reuse(class_for(size), @clock + put_off) else return @add_slot(size, owner)
-  @slots[seat.slot] = Slot { granule: seat.granule, owner, size, due: never_due }
-  @shadow.allow(start_of(seat), size)
-  add_span(edit changes.reused, start_of(seat) - @settings.red_zone, @settings.slot_bytes(size))
-  seat
+  // Finding the seats first gives their slots time to reach the cache.
+  var found = [Seat {}; 128], done: Size = 0
+  while done < allocs.size {
+    part = allocs[done..].first_items(found.size)
+    count = find_seats(edit @quarantine, part, @clock, put_off, @slots, @shadow, edit found)
+    occupy(edit @slots, edit @shadow, part[..count], found[..count], edit seats)
+    list_slots(part[..count], found[..count], @settings, edit changes.reused)
+    done += count
+    if count < part.size {
+      seats[part[count].handle] = @add_slot(part[count].size, part[count].site) else break
+      done += 1
+    }
+  }
+
+  done
+}
+
+// Returns how many allocations in a row can reuse a slot.
+simd fn find_seats(
+  edit quarantine: Quarantine,
+  allocs: [Alloc],
+  clock: Int,
+  put_off: [Size],
+  slots: [Slot],
+  shadow: Shadow,
+  edit found: [Seat],
+) -> Size {
+  require found.size >= allocs.size
+
+  simd512.enable()
+  for k, alloc in allocs {
+    size = Bytes.of(alloc.size) else return k
+    seat = quarantine.reuse(class_for(size), clock + put_off[alloc.frees_before]) else return k
+    slots.prefetch(seat.slot)
+    shadow.prefetch(seat.granule)
+    found[k] = seat
+  }
+
+  allocs.size
+}
+
+simd fn occupy(
+  edit slots: [Slot],
+  edit shadow: Shadow,
+  allocs: [Alloc],
+  found: [Seat],
+  edit seats: [Seat],
+) {
+  require found.size == allocs.size
+
+  simd512.enable()
+  for k, alloc in allocs {
+    seat = found[k]
+    size: Bytes = Int(alloc.size)
+    slots[seat.slot] = Slot { granule: seat.granule, owner: alloc.site, size, due: never_due }
+    shadow.allow(start_of(seat), size)
+    seats[alloc.handle] = seat
+  }
+}
+
+simd fn list_slots(allocs: [Alloc], found: [Seat], settings: Settings, edit spans: List<Span>) {
+  require found.size == allocs.size
+
+  var listed = spans.take()
+  for k, alloc in allocs {
+    add_span(
+      edit listed,
+      start_of(found[k]) - settings.red_zone,
+      settings.slot_bytes(Int(alloc.size)),
+    )
+  }
+
+  spans = listed
 }
 
 pub inline fn start_of(seat: Seat) -> Size { Int(seat.granule) * granule }
 
 // Puts the block in a new slot at the end of the arena.
-fn Heap.add_slot(edit self, size: Bytes, owner: u32) -> Seat {
-  hint.no_inline()
+fn Heap.add_slot(edit self, requested: u64, owner: u32) -> Seat? {
+  size = try Bytes.of(requested)
   bytes = @settings.slot_bytes(size)
-  if bytes > @settings.limit - @arena_size() { fail Full {} }
+  if bytes > @settings.limit - @arena_size() { return none }
 
   seat = Seat {
     slot: u32(@slots.size),
@@ -126,32 +200,55 @@ fn Heap.add_slot(edit self, size: Bytes, owner: u32) -> Seat {
   seat
 }
 
-// Poisons the block and quarantines it, which may push the oldest blocks out.
-pub inline fn Heap.free(edit self, id: SlotId, edit changes: Changes) {
-  require id < @slots.size and @slots[id].due == never_due
-
-  // The block is no longer live, and no other block has changed.
-  tested claim @slots.size == old @slots.size and @slots[id].due != never_due
-  tested claim every other, slot in old @slots { other == id or @slots[other] == slot }
-
-  // It's in quarantine unless it's larger than the whole budget.
-  tested claim (@slots[id].due >= @clock)
-    == (@slots[id].high(@settings) - @slots[id].low(@settings) <= @settings.quarantine_budget)
-
-  (seat, size) = (@seat(id), @slots[id].size)
-  @shadow.forbid(start_of(seat), size)
-  add_span(edit changes.freed, start_of(seat), size)
-
-  // A block that could never fit mustn't push all the others out.
-  var due = -1
-  if @settings.slot_bytes(size) <= @settings.quarantine_budget {
-    due = @clock + @settings.quarantine_budget
-    @clock += @settings.slot_bytes(size)
+// Poisons live blocks and quarantines them in order, which may push the oldest blocks out.
+pub simd fn Heap.free(edit self, frees: [Free], seats: [Seat], edit changes: Changes) {
+  // Each block is no longer live, and is due to leave when the quarantine would be over its budget.
+  tested claim every free in frees {
+    slot = @slots[seats[free.handle].slot]
+    bytes = slot.high(@settings) - slot.low(@settings)
+    if bytes > @settings.quarantine_budget {
+      slot.due < old @clock
+    } else {
+      old @clock <= slot.due - @settings.quarantine_budget <= @clock - bytes
+    }
   }
 
-  @slots[id].due = due
-  @quarantine.hold(class_for(size), seat, due)
+  // No other block has changed.
+  tested claim every id, slot in old @slots {
+    @slots[id] == slot or frees.any(free => seats[free.handle].slot == id)
+  }
+
+  simd512.enable()
+  (budget, red_zones) = (@settings.quarantine_budget, 2 * @settings.red_zone)
+  var clock = @clock
+  for free in frees {
+    seat = seats[free.handle]
+    class = class_for(Int(free.size))
+    @shadow.prefetch(seat.granule)
+
+    // A block that could never fit mustn't push all the others out.
+    var due = -1
+    if capacity(class) + red_zones <= budget {
+      due = clock + budget
+      clock += capacity(class) + red_zones
+    }
+
+    @slots[seat.slot].due = due
+    @quarantine.hold(class, seat, due)
+  }
+
+  @clock = clock
+  var listed = changes.freed.take()
+  for free in frees {
+    start = start_of(seats[free.handle])
+    @shadow.forbid(start, Int(free.size))
+    add_span(edit listed, start, Int(free.size))
+  }
+
+  changes.freed = listed
 }
+
+pub inline fn Heap.prefetch(self, seat: Seat) { @slots.prefetch(seat.slot) }
 
 // Writes `length` bytes at `offset` from where the slot's block starts, if the shadow map allows
 // all of them. Otherwise it writes nothing, and returns what's at the first byte that isn't
@@ -184,14 +281,41 @@ pub fn Heap.write(self, id: SlotId, offset: Int, length: u64, edit changes: Chan
   none
 }
 
-// The same as `write`, but quicker, for a write that the caller knows to be inside its live block.
-pub inline fn Heap.write_inside(self, seat: Seat, offset: u32, length: u32, edit changes: Changes) {
-  start = start_of(seat) + offset
-  if not @shadow.allows_all(start, length) {
-    panic("the shadow map refused a write inside a live block")
+// The same as `write`, but quicker, for writes that the caller knows to be inside their live
+// blocks.
+pub fn Heap.write_inside(self, writes: [Write], seats: [Seat], edit changes: Changes) {
+  first = changes.written.size
+  changes.written.grow_by(writes.size, Span.new(0, 0))
+  var done: Size = 0
+  loop {
+    done += list_short_writes(@shadow, writes[done..], seats, edit changes.written[first + done..])
+    write = writes.get(done) else return
+    if @write(seats[write.handle].slot, write.extent.offset(), write.extent.length(), edit changes)
+        is not none {
+      panic("the shadow map refused a write inside a live block")
+    }
+
+    done += 1
+  }
+}
+
+// Returns how many writes in a row the shadow map allows, and one span can hold.
+simd fn list_short_writes(
+  shadow: Shadow,
+  writes: [Write],
+  seats: [Seat],
+  edit spans: [Span],
+) -> Size {
+  require spans.size >= writes.size
+
+  for k, write in writes {
+    writes.prefetch(k + 48)  // They were written by another core.
+    (start, length) = (start_of(seats[write.handle]) + write.extent.offset(), write.extent.length())
+    if length > max_span or not shadow.allows_all(start, length) { return k }
+    spans[k] = Span.new(start, length)
   }
 
-  add_span(edit changes.written, start, length)
+  writes.size
 }
 
 // Says what's at `offset` from where the slot's block starts.

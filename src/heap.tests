@@ -3,12 +3,16 @@ import ./arena { Arena }
 // A heap whose changes are made to its arena at once.
 type Whole { books: Heap, bytes: Arena = Arena.new(), changes: Changes = Changes.new() }
 
+type Full {}
+
 fn Whole.new(settings: Settings) -> Whole { Whole { books: Heap.new(settings) } }
 
 fn Whole.allocate(edit self, size: Bytes, owner: u32) -> SlotId {
-  seat = @books.allocate(size, owner, edit @changes)
+  var seats = [Seat {}]
+  alloc = Alloc { size: u64(size), site: owner }
+  if @books.allocate([alloc], [0], edit seats, edit @changes) == 0 { fail Full {} }
   @catch_up()
-  seat.slot
+  seats[0].slot
 }
 
 fn Whole.write(edit self, id: SlotId, offset: Int, length: u64) -> Place? {
@@ -18,7 +22,12 @@ fn Whole.write(edit self, id: SlotId, offset: Int, length: u64) -> Place? {
 }
 
 fn Whole.free(edit self, id: SlotId) {
-  @books.free(id, edit @changes)
+  slot = @books.slots[id]
+  @books.free(
+    [Free { size: u64(slot.size) }],
+    [Seat { slot: id, granule: slot.granule }],
+    edit @changes,
+  )
   @catch_up()
 }
 

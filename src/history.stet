@@ -3,6 +3,7 @@
 import hint
 import ./faults { Block }
 import ./packed { PackedList }
+import ./records { Handle, Record }
 
 // A line is kept as its distance from the one before, and in full for every so many blocks.
 const full_line_step = 32
@@ -25,33 +26,38 @@ pub fn History.new() -> History { History {} }
 pub fn History.size(self) -> Size { @lifetimes.size }
 
 // Adds blocks in the order that they were allocated.
-pub simd fn History.extend(edit self, sizes: [u64], sites: [u64], lines: [u64]) {
-  require sizes.size == lines.size, sites.size == lines.size
-
-  if lines.is_empty() { return }
-  for at in @size().round_up(full_line_step) - @size()..lines.size by full_line_step {
-    @full_lines.extend(lines[at..at + 1])
+pub simd fn History.extend(edit self, records: [Record], handles: [Handle]) {
+  count = handles.size
+  for at in @size().round_up(full_line_step) - @size()..count by full_line_step {
+    @full_lines.extend([records[handles[at]].allocated_on])
   }
 
-  var gaps = List.filled(lines.size, lines[0] - @last_line)
-  for at in 1..lines.size { gaps[at] = lines[at] - lines[at - 1] }
-  @last_line = lines[lines.size - 1]
-  @gaps.extend(gaps)
-  @sizes.extend(sizes)
-  @sites.extend(sites)
-  @lifetimes.grow_by(lines.size, [0; 3])
+  var sizes = [u64(0); 256], sites = [u64(0); 256], gaps = [u64(0); 256], line = @last_line
+  for from in 0..count by 256 {
+    part = handles[from..min(from + 256, count)]
+    for k, handle in part {
+      record = records[handle]
+      (sizes[k], sites[k], gaps[k]) = (record.size, u64(record.site), record.allocated_on - line)
+      line = record.allocated_on
+    }
+
+    @sizes.extend(sizes[..part.size])
+    @sites.extend(sites[..part.size])
+    @gaps.extend(gaps[..part.size])
+  }
+
+  @last_line = line
+  @lifetimes.grow_by(count, [0; 3])
 }
 
-pub inline fn History.set_lifetime(edit self, serial: Size, lines: Size) {
-  require lines > 0
-
-  if lines >= long_lifetime { @set_long_lifetime(serial, lines) }
-  short = min(lines, long_lifetime)
-  @lifetimes[serial] = [u8.wrap(short), u8.wrap(short >> 8), u8(short >> 16)]
+pub inline fn History.set_lifetime(edit self, serial: u64, lines: u64) {
+  if lines >= long_lifetime { return @set_long_lifetime(Int(serial), Int(lines)) }
+  @lifetimes[serial] = [u8.wrap(lines), u8.wrap(lines >> 8), u8(lines >> 16)]
 }
 
 fn History.set_long_lifetime(edit self, serial: Size, lines: Size) {
   hint.no_inline()
+  @lifetimes[serial] = [0xff; 3]
   @long_lifetimes[serial] = lines
 }
 
@@ -79,15 +85,19 @@ test "it gives back each block, however long it lived" {
 
   var history = History.new()
   for piece in blocks.chunks(each(1, 33, 1000)) {
-    history.extend(
-      piece.map(block => u64(block.size)),
-      piece.map(block => u64(block.site)),
-      piece.map(block => u64(block.allocated_on)),
-    )
+    records = piece.map(block => Record {
+      size: u64(block.size),
+      site: u32(block.site),
+      allocated_on: u64(block.allocated_on),
+    })
+
+    history.extend(records, List.filled_by(piece.size, k => u32(k)))
   }
 
   for serial, block in blocks {
-    if block.freed_on is some(line) { history.set_lifetime(serial, line - block.allocated_on) }
+    if block.freed_on is some(line) {
+      history.set_lifetime(u64(serial), u64(line - block.allocated_on))
+    }
   }
 
   expect List.filled_by(history.size(), serial => history.block(serial)) == blocks

@@ -7,7 +7,7 @@ import ./history { History }
 import ./records { Handle, Record, Table, bucket_of, find, no_handle, not_freed, unlink }
 import ./scanner { Batch, RowId, resize }
 import ./script { Action, Alloc, Free, Script, Suspect, Write }
-import ./shapes { Row }
+import ./shapes { Row, alloc_tag }
 import ./size_classes { max_bytes }
 import ./trace { BlockId }
 
@@ -19,6 +19,7 @@ pub type Ledger {
   table: Table = Table {},
   history: History = History.new(),
   first_serial: BlockId = 0,
+  are_all_serial: Bool = true,
   lines: Size = 0,
 
   // The rest is scratch space for one batch.
@@ -36,74 +37,111 @@ pub fn Ledger.resolve(edit self, batch: Batch, edit out: Script) {
   out.problem = batch.malformed.map(malformed => Problem.malformed(malformed))
   @lines += batch.rows.size
 
-  @add_records(batch, edit out)
+  // One handle more than is needed lets `link_rows` read the next one without a branch.
+  @table.reserve(batch.allocs.size + 1)
   out.handles = @table.records.size
-  link_rows(batch.rows, edit @table.heads, edit @chains)
-  for alloc in out.allocs { @table.records[alloc.handle].next = @chains[alloc.row] }
+  resize(edit @chains, batch.rows.size, no_handle)
+  link_rows(batch.rows, batch.tags, @table.spare, @table.records, edit @table.heads, edit @chains)
+  @add_records(batch, edit out)
 
   @doubts = batch.wide_writes.map(wide => (wide.row, Action.write(wide.offset, wide.length)))
   resolve_frees(batch, @chains, edit @table.records, edit out, edit @doubts)
   count_frees_before(edit out, batch.rows.size)
   resolve_writes(batch, @chains, @table.records, edit out, edit @doubts)
-  find_superseded(@table.records, edit out, edit @superseded)
+  if not @are_all_serial { find_superseded(@table.records, edit out, edit @superseded) }
   @resolve_doubts(batch.rows, edit out)
   if out.problem is none { @retire(out) }
 }
 
-// This leaves each new record's handle in `chains`, at its row.
-fn Ledger.add_records(edit self, batch: Batch, edit out: Script) {
+// Gives each row the head that its chain has at that line. Each allocation takes the last spare
+// handle, and makes it the new head.
+simd fn link_rows(
+  rows: [Row],
+  tags: [u8],
+  spare: [Handle],
+  records: [Record],
+  edit heads: [Handle],
+  edit chains: [Handle],
+) {
+  require chains.size == rows.size, tags.size == rows.size
+
+  var next = spare.size - 1
+  for at, row in rows {
+    rows.prefetch(at + 64)  // They were written by another core.
+    edit head = heads[bucket_of(row.id(), heads.size)]
+    chains[at] = head
+    records.prefetch(head)
+    is_alloc = tags[at] >= alloc_tag
+    head ^= (head ^ spare[next]) * u32(is_alloc)
+    next -= Int(is_alloc)
+  }
+}
+
+simd fn Ledger.add_records(edit self, batch: Batch, edit out: Script) {
   sites = batch.sites.map((name, _) => u32(@sites.position_or_insert(name, ())))
   count = batch.allocs.size
-  @table.reserve(count)
-  handles = @table.spare.split_off(@table.spare.size - count)
-  @chains.clear()
-  @chains.grow_to(batch.rows.size, no_handle)
   resize(edit out.allocs, count, Alloc {})
-  resize(edit out.serials, count, no_handle)
+  too_large = describe_allocs(
+    batch.allocs,
+    batch.rows,
+    sites,
+    @table.spare.last_items(count),
+    edit out.allocs,
+  )
+  if too_large is some(row) { out.stop_at(row, :heap_full) }
+  @table.spare.truncate(@table.spare.size - count)
   if @history.size() == 0 and count > 0 { @first_serial = batch.rows[batch.allocs[0].row].id() }
 
-  next_serial = @first_serial +% u64(@history.size())
   first_line = out.first_line
+  resize(edit out.serials, count, no_handle)
   edit records = @table.records[..]
-  edit chains = @chains[..batch.rows.size]
-  edit allocs = out.allocs[..count]
   edit serials = out.serials[..count]
-  var serial_count: Size = 0
-  for k, alloc in batch.allocs {
-    (row, handle, site) = (batch.rows[alloc.row], handles[k], sites[alloc.site])
-    is_serial = row.id() == next_serial +% u64(serial_count)
-    records[handle] = Record {
-      id: row.id(),
-      size: row.size(),
-      site,
-      allocated_on: first_line + alloc.row,
+  chains = @chains[..batch.rows.size]
+  var next_serial = @first_serial +% u64(@history.size()), serial_count: Size = 0
+  for alloc in out.allocs {
+    id = batch.rows[alloc.row].id()
+    records[alloc.handle] = Record {
+      id,
+      size: alloc.size,
+      site: alloc.site,
+      allocated_on: u64(first_line + alloc.row),
       freed_on: not_freed,
-      is_serial,
+      next: chains[alloc.row],
+      is_serial: id == next_serial,
     }
 
-    chains[alloc.row] = handle
-    allocs[k] = Alloc { size: row.size(), row: alloc.row, handle, site }
-    if is_serial {
-      serials[serial_count] = handle
+    if id == next_serial {
+      serials[serial_count] = alloc.handle
       serial_count += 1
+      next_serial +%= 1
     }
   }
 
   out.serials.truncate(serial_count)
+  if serial_count < count { @are_all_serial = false }
 }
 
-// Puts each new record at the head of its chain, and gives each row the head from just before it.
-simd fn link_rows(rows: [Row], edit heads: [Handle], edit chains: [Handle]) {
-  require chains.size == rows.size
+// Returns the row of the first that no heap could hold.
+simd fn describe_allocs(
+  found: [scanner.Alloc],
+  rows: [Row],
+  sites: [u32],
+  spare: [Handle],
+  edit out: [Alloc],
+) -> RowId? {
+  require spare.size == found.size, out.size == found.size
 
-  for at, row in rows {
-    edit head = heads[bucket_of(row.id(), heads.size)]
-    new = replace(edit chains[at], head)
-    head = new | (head * u32(new == no_handle))
+  var largest: u64 = 0
+  for k, alloc in found {
+    largest = max(largest, rows[alloc.row].size())
+    handle = spare[spare.size - 1 - k]
+    out[k] = Alloc { size: rows[alloc.row].size(), row: alloc.row, handle, site: sites[alloc.site] }
   }
+
+  if largest <= max_bytes { none } else { out.first_where(alloc => alloc.size > max_bytes)?.row }
 }
 
-fn resolve_frees(
+simd fn resolve_frees(
   batch: Batch,
   chains: [Handle],
   edit records: [Record],
@@ -120,7 +158,7 @@ fn resolve_frees(
     handle = find(records, chains[row], batch.rows[row].id())
     edit record = records[handle]
     if record.freed_on == not_freed {
-      record.freed_on = first_line + row
+      record.freed_on = u64(first_line + row)
       frees[count] = Free { size: record.size, row, handle }
       count += 1
     } else {
@@ -198,7 +236,11 @@ simd fn resolve_clean_writes(
   writes.size
 }
 
-fn find_superseded(records: [Record], edit out: Script, edit superseded: List<(Handle, Handle)>) {
+simd fn find_superseded(
+  records: [Record],
+  edit out: Script,
+  edit superseded: List<(Handle, Handle)>,
+) {
   superseded.clear()
   for k in 0..out.allocs.size {
     alloc = out.allocs[k]
@@ -206,13 +248,11 @@ fn find_superseded(records: [Record], edit out: Script, edit superseded: List<(H
     earlier = find(records, record.next, record.id)
     if earlier != no_handle {
       if records[earlier].freed_on > record.allocated_on {
-        return out.stop_at(alloc.row, :still_live(records[earlier].allocated_on))
+        return out.stop_at(alloc.row, :still_live(Int(records[earlier].allocated_on)))
       }
 
       if not records[earlier].is_serial { superseded.push((alloc.handle, earlier)) }
     }
-
-    if alloc.size > max_bytes { return out.stop_at(alloc.row, :heap_full) }
   }
 }
 
@@ -245,26 +285,30 @@ fn Ledger.suspect(self, id: BlockId, row: RowId, line: Size, action: Action) -> 
 }
 
 // Brings the history up to date, and removes the records that no later line can need.
-simd fn Ledger.retire(edit self, done: Script) {
+fn Ledger.retire(edit self, done: Script) {
+  @history.extend(@table.records, done.serials)
+  if not @superseded.is_empty() { @remove_superseded() }
+  @remove_freed(done.frees)
+}
+
+simd fn Ledger.remove_superseded(edit self) {
   edit records = @table.records[..]
-  @history.extend(
-    done.serials.map(handle => records[handle].size),
-    done.serials.map(handle => u64(records[handle].site)),
-    done.serials.map(handle => u64(records[handle].allocated_on)),
-  )
+  for (newer, handle) in @superseded { unlink(edit records, newer, handle) }
+  for (_, handle) in @superseded { @table.spare.push(handle) }
+}
 
-  for (newer, handle) in @superseded {
-    unlink(edit records, newer, handle)
-    @table.spare.push(handle)
-  }
-
+simd fn Ledger.remove_freed(edit self, frees: [Free]) {
+  edit records = @table.records[..]
   edit heads = @table.heads[..]
-  for free in done.frees {
+  var spare = @table.spare.take()
+  for free in frees {
     record = records[free.handle]
     if not record.is_serial { continue }
-    @history.set_lifetime(Int(record.id -% @first_serial), record.freed_on - record.allocated_on)
+    @history.set_lifetime(record.id -% @first_serial, record.freed_on - record.allocated_on)
     edit head = heads[bucket_of(record.id, heads.size)]
     if head == free.handle { head = record.next } else { unlink(edit records, head, free.handle) }
-    @table.spare.push(free.handle)
+    spare.push(free.handle)
   }
+
+  @table.spare = spare
 }

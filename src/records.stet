@@ -11,13 +11,13 @@ pub type Handle = u32
 // This ends a chain. Its record is one that no event can use, as if it had always been freed.
 pub const no_handle: Handle = 0
 
-pub const not_freed: Size = 1 << 56
+pub const not_freed = u64.max_value()
 
 pub data Record {
   id: BlockId = 0,
   size: u64 = 0,
-  freed_on: Size = 0,
-  allocated_on: Size = 0,
+  freed_on: u64 = 0,
+  allocated_on: u64 = 0,
   next: Handle = no_handle,
   site: u32 = 0,
   is_serial: Bool = false,
@@ -25,8 +25,8 @@ pub data Record {
 
 // What was known just before `line`.
 pub fn Record.block_before(self, line: Size) -> Block {
-  freed_on: Size? = if @freed_on < line { @freed_on } else { none }
-  Block { size: Int(@size), site: @site, allocated_on: @allocated_on, freed_on }
+  freed_on: Size? = if @freed_on < line { Int(@freed_on) } else { none }
+  Block { size: Int(@size), site: @site, allocated_on: Int(@allocated_on), freed_on }
 }
 
 pub data Table {
@@ -36,9 +36,9 @@ pub data Table {
 }
 
 // Sixteen serial ids in a row get neighboring buckets, which saves cache misses.
-pub inline fn bucket_of(id: BlockId, buckets: Size) -> Size {
+pub inline fn bucket_of(id: BlockId, buckets: Size) -> u64 {
   mixed = ((id >> 4) *% 0x9e37_79b9_7f4a_7c15) >> ((u64(buckets).leading_zeros() + 1) % 64)
-  Int(mixed ^ (id & 15))
+  mixed ^ (id & 15)
 }
 
 pub inline fn find(records: [Record], head: Handle, id: BlockId) -> Handle {

@@ -1,5 +1,4 @@
 // Replays scripts in a checking heap, and finds where each faulty write landed.
-import cpu/simd512
 import ./arena { Changes }
 import ./faults { BadWrite, Fault, Stop, mistake_in_write }
 import ./heap { Heap }
@@ -8,6 +7,8 @@ import ./quarantine { Seat }
 import ./script { Alloc, Free, Script, Suspect, Write }
 
 pub data Counts { allocations: Size = 0, writes: Size = 0, frees: Size = 0 }
+
+type HeapFull {}
 
 pub type Replay {
   pub readonly heap: Heap,
@@ -58,12 +59,21 @@ fn Replay.play_from(edit self, events: Script, edit done: Counts, on_fault: fn(F
 fn Replay.play_until(edit self, end: Size, events: Script, edit done: Counts) {
   loop {
     var run_end = @measure_run(events.frees, done.frees, end)
-    has_room = @allocate_run(events.allocs, run_end, edit done.allocations)
-    if not has_room { run_end = events.allocs[done.allocations].row }
-    done.writes += @write_run(events.writes[done.writes..], run_end)
-    done.frees += @free_run(events.frees[done.frees..], run_end)
+    allocs = up_to(events.allocs[done.allocations..], alloc => alloc.row < run_end)
+    placed = @heap.allocate(allocs, @freed_bytes, edit @seats, edit @changes)
+    has_room = placed == allocs.size
+    if not has_room { run_end = allocs[placed].row }
+
+    writes = up_to(events.writes[done.writes..], write => write.row < run_end)
+    @heap.write_inside(writes, @seats, edit @changes)
+    frees = up_to(events.frees[done.frees..], free => free.row < run_end)
+    @heap.free(frees, @seats, edit @changes)
+
+    done.allocations += placed
+    done.writes += writes.size
+    done.frees += frees.size
     @changes.mark()
-    if not has_room { fail heap.Full {} }
+    if not has_room { fail HeapFull {} }
     if run_end == end { return }
   }
 }
@@ -74,6 +84,7 @@ simd fn Replay.measure_run(edit self, frees: [Free], first: Size, end: Size) -> 
   @freed_bytes[first] = 0
   for k in first..frees.size {
     if frees[k].row >= end { break }
+    @heap.prefetch(@seats[frees[k].handle])
     total += @heap.settings.slot_bytes(Int(frees[k].size))
     if total > @heap.settings.quarantine_budget { return Int(frees[k].row) + 1 }
     @freed_bytes[k + 1] = total
@@ -82,49 +93,13 @@ simd fn Replay.measure_run(edit self, frees: [Free], first: Size, end: Size) -> 
   end
 }
 
-// Returns false if the heap is full.
-simd fn Replay.allocate_run(edit self, allocs: [Alloc], end: Size, edit done: Size) -> Bool {
-  for alloc in allocs[done..] {
-    if alloc.row >= end { break }
-    put_off = @freed_bytes[alloc.frees_before]
-    @seats[alloc.handle] = @heap.allocate(
-      Int(alloc.size),
-      alloc.site,
-      edit @changes,
-      put_off,
-    ) catch _ {
-      return false
-    }
+// Returns the first items, as far as `is_in_run` holds. A run is mostly very long or very short.
+inline fn up_to<T>(items: [T], is_in_run: fn(T) -> Bool) -> [T] {
+  if items.last() is some(last) and is_in_run(last) { return items }
 
-    done += 1
-  }
-
-  true
-}
-
-simd fn Replay.write_run(edit self, writes: [Write], end: Size) -> Size {
-  simd512.enable()
-  for k, write in writes {
-    if write.row >= end { return k }
-    @heap.write_inside(
-      @seats[write.handle],
-      write.extent.offset(),
-      write.extent.length(),
-      edit @changes,
-    )
-  }
-
-  writes.size
-}
-
-simd fn Replay.free_run(edit self, frees: [Free], end: Size) -> Size {
-  simd512.enable()
-  for k, free in frees {
-    if free.row >= end { return k }
-    @heap.free(@seats[free.handle].slot, edit @changes)
-  }
-
-  frees.size
+  var limit: Size = 4
+  while limit < items.size and is_in_run(items[limit]) { limit *= 4 }
+  items[..items.first_items(limit).partition_point(is_in_run)]
 }
 
 fn Replay.examine(edit self, suspect: Suspect, line: Size) -> Fault? {

@@ -19,6 +19,7 @@ pub data WideWrite { row: RowId, offset: Int, length: u64 }
 // There's a row for each line, up to the first that's malformed.
 pub data Batch {
   rows: List<Row> = [],
+  tags: List<u8> = [],
   allocs: List<Alloc> = [],
   writes: List<RowId> = [],
   wide_writes: List<WideWrite> = [],
@@ -42,7 +43,6 @@ pub type Scanner {
 
   // The rest is scratch space for one piece.
   starts: List<Size> = [],
-  tags: List<u8> = [],
   alloc_rows: List<RowId> = [],
   parsed_sites: List<u32> = [],  // These are the sites of the allocations that had no shape.
 }
@@ -53,7 +53,7 @@ pub fn Scanner.new() -> Scanner { Scanner {} }
 pub fn Scanner.scan(edit self, text: [u8], edit batch: Batch) {
   lines = find_lines(text, edit @starts)
   resize(edit batch.rows, lines, Row.new(0))
-  resize(edit @tags, lines, other_tag)
+  resize(edit batch.tags, lines, other_tag)
   batch.wide_writes.clear()
   batch.sites.clear()
   batch.malformed = none
@@ -61,7 +61,7 @@ pub fn Scanner.scan(edit self, text: [u8], edit batch: Batch) {
 
   var row: Size = 0
   loop {
-    row = read_known_shapes(text, @starts, row, @hints, @shapes, edit batch.rows, edit @tags)
+    row = read_known_shapes(text, @starts, row, @hints, @shapes, edit batch.rows, edit batch.tags)
     if row == lines { break }
     @parse_line(text, row, edit batch) catch malformed {
       batch.stop_at(row, malformed)
@@ -71,16 +71,15 @@ pub fn Scanner.scan(edit self, text: [u8], edit batch: Batch) {
     row += 1
   }
 
-  @tags.truncate(batch.rows.size)
-  list_rows(@tags, alloc_tag, 255, edit @alloc_rows)
+  list_rows(batch.tags, alloc_tag, 255, edit @alloc_rows)
   @find_sites(text, edit batch)
-  @tags.truncate(batch.rows.size)
-  list_rows(@tags, write_tag, write_tag, edit batch.writes)
-  list_rows(@tags, free_tag, free_tag, edit batch.frees)
+  list_rows(batch.tags, write_tag, write_tag, edit batch.writes)
+  list_rows(batch.tags, free_tag, free_tag, edit batch.frees)
 }
 
 fn Batch.stop_at(edit self, row: Size, malformed: Malformed) {
   @rows.truncate(row)
+  @tags.truncate(row)
   @malformed = malformed
 }
 
@@ -179,7 +178,7 @@ simd fn read_known_shapes(
 
 fn Scanner.parse_line(edit self, text: [u8], row: Size, edit batch: Batch) {
   start = @starts[row]
-  @tags[row] = other_tag
+  batch.tags[row] = other_tag
   event = trace.parse(text[start..@starts[row + 1] - 1]) else return
   if start <= text.size - width {
     @learn(window_at(text, start), event, @starts[row + 1] - start)
@@ -188,20 +187,20 @@ fn Scanner.parse_line(edit self, text: [u8], row: Size, edit batch: Batch) {
   match event {
     :alloc(id, size, site) => {
       batch.rows[row] = Row.new(id, size)
-      @tags[row] = alloc_tag
+      batch.tags[row] = alloc_tag
       @parsed_sites.push(u32(batch.sites.position_or_insert(site, ())))
     }
     :write(id, offset, length) => if u32.of(offset) is some(first)
         and u32.of(length) is some(second) {
       batch.rows[row] = Row.new(id, Extent.new(first, second).bits)
-      @tags[row] = write_tag
+      batch.tags[row] = write_tag
     } else {
       batch.rows[row] = Row.new(id)
       batch.wide_writes.push(WideWrite { row: u32(row), offset, length })
     }
     :free(id) => {
       batch.rows[row] = Row.new(id)
-      @tags[row] = free_tag
+      batch.tags[row] = free_tag
     }
   }
 }
@@ -265,13 +264,13 @@ fn Scanner.find_sites(edit self, text: [u8], edit batch: Batch) {
   @tails.fill(Tail {})
   var next: Size = 0, parsed: Size = 0
   loop {
-    next = read_known_tails(text, @starts, @tags, @tails, @alloc_rows, next, edit batch.allocs)
+    next = read_known_tails(text, @starts, batch.tags, @tails, @alloc_rows, next, edit batch.allocs)
     row = @alloc_rows.get(next) else return
-    if @tags[row] == alloc_tag {
+    if batch.tags[row] == alloc_tag {
       batch.allocs[next] = Alloc { row, site: @parsed_sites[parsed] }
       parsed += 1
     } else {
-      (start, end) = (@starts[row] + @tags[row], @starts[row + 1] - 1)
+      (start, end) = (@starts[row] + batch.tags[row], @starts[row + 1] - 1)
       name = trace.parse_site(text[start..end]) else {
         batch.allocs.truncate(next)
         return batch.stop_at(row, :bad_alloc)

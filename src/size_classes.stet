@@ -10,17 +10,17 @@ pub const count = 125
 pub type Bytes = Int where 0 <= it <= max_bytes
 pub type Class = u8 where it < count
 
-pub fn class_for(size: Bytes) -> Class {
+pub inline fn class_for(size: Bytes) -> Class {
   claim capacity(result) >= size
 
-  granules = size.ceil_div(granule)
-  if granules <= 8 { return u8(granules) }
+  if size == 0 { return 0 }
 
-  shift = (granules - 1).bit_width() - 3
-  u8(4 * shift + ((granules - 1) >> shift) + 1)
+  last_granule = (size - 1) / granule
+  shift = max(last_granule.bit_width() - 3, 0)
+  u8(4 * shift + (last_granule >> shift) + 1)
 }
 
-pub fn capacity(class: Class) -> Bytes {
+pub inline fn capacity(class: Class) -> Bytes {
   claim result % granule == 0
 
   capacities[class]
