@@ -26,6 +26,9 @@ pub inline fn Span.new(start: Size, size: Size) -> Span {
 inline fn Span.start(self) -> Size { Int(@bits >> size_bits) }
 inline fn Span.size(self) -> Size { Int(@bits & max_span) }
 
+// Returns 1 or 0. A carry takes fewer instructions than a comparison.
+inline fn Span.exceeds(self, size: u16) -> Size { (@size() + (max_span - Int(size))) >> size_bits }
+
 // A very long range becomes several spans.
 pub inline fn add_span(edit spans: List<Span>, start: Size, size: Size) {
   if size > max_span { return spans.append(cut_up(start, size)) }
@@ -100,10 +103,13 @@ simd fn fill_all(edit bytes: [u8], spans: [Span], value: u8, edit longer: [Span]
 
   simd512.enable()
   var medium: Size = 0, long: Size = 0
-  for span in spans {
+  for k, span in spans {
+    invariant medium <= k
+
+    spans.prefetch(k + 64)  // They were listed by another core.
     fill_short(edit bytes, span.start(), span.size(), value)
     longer[medium] = span
-    medium += Int(span.size() > row_size)
+    medium += span.exceeds(row_size)
   }
 
   for k in 0..medium {
@@ -115,7 +121,7 @@ simd fn fill_all(edit bytes: [u8], spans: [Span], value: u8, edit longer: [Span]
     }
 
     longer[long] = span
-    long += Int(span.size() > 5 * row_size)
+    long += span.exceeds(5 * row_size)
   }
 
   for span in longer[..long] {
@@ -129,9 +135,13 @@ inline fn fill_short(edit bytes: [u8], start: Size, size: Size, value: u8) {
 
   count = u8(min(size, row_size))
   edit row = bytes[start..start + row_size]
+  var mixed = [u8(0); row_size]
+  for k in 0..row_size { mixed[k] = row[k] }
   for k in 0..row_size {
-    if u8(k) < count { row[k] = value }
+    mixed[k] = if u8(k) < count { value } else { mixed[k] }
   }
+
+  row.copy_from(mixed)
 }
 
 // A slot has at least 32 bytes.
@@ -144,7 +154,7 @@ simd fn are_poison(bytes: [u8], slots: [Span], edit longer: [Span]) -> Bool {
     part = bytes[slot.start()..slot.start() + slot.size()]
     for step in 0..4 { add_differences(edit narrow, part, 32 * step) }
     longer[medium] = slot
-    medium += Int(slot.size() > 128)
+    medium += slot.exceeds(128)
   }
 
   for k in 0..medium {
@@ -152,7 +162,7 @@ simd fn are_poison(bytes: [u8], slots: [Span], edit longer: [Span]) -> Bool {
     part = bytes[slot.start()..slot.start() + slot.size()]
     for step in 2..6 { add_differences(edit wide, part, 64 * step) }
     longer[long] = slot
-    long += Int(slot.size() > 384)
+    long += slot.exceeds(384)
   }
 
   for slot in longer[..long] {

@@ -10,7 +10,7 @@ import ./arena { Changes, Span, add_span, max_span }
 import ./quarantine { Quarantine, Seat, SlotId, never_due }
 import ./script { Alloc, Free, Write }
 import ./shadow { Shadow, granule }
-import ./size_classes { Bytes, Class, capacity, class_for }
+import ./size_classes { Bytes, Sized, capacity, class_for }
 
 pub type RedZone = Int
   where granule <= it <= size_classes.max_bytes and it % granule == 0,
@@ -22,8 +22,8 @@ pub data Settings {
   quarantine_budget: Bytes,  // This counts whole slots, with their red zones.
 }
 
-pub inline fn Settings.slot_bytes(self, size: Bytes) -> Size {
-  capacity(class_for(size)) + 2 * @red_zone
+pub inline fn Settings.slot_bytes(self, size: Sized) -> Size {
+  capacity(size.class()) + 2 * @red_zone
 }
 
 // This describes the slot's block, or its last one. A live block is never due to leave quarantine.
@@ -85,7 +85,7 @@ pub fn Heap.allocate(
     @slots[seats[alloc.handle].slot] == Slot {
       granule: seats[alloc.handle].granule,
       owner: alloc.site,
-      size: Int(alloc.size),
+      size: alloc.size.bytes(),
       due: never_due,
     }
   }
@@ -100,8 +100,8 @@ pub fn Heap.allocate(
       )
   }
 
-  tested claim if result < allocs.size and allocs[result].size <= size_classes.max_bytes {
-    @arena_size() + capacity(class_for(Int(allocs[result].size))) + 2 * @settings.red_zone
+  tested claim if result < allocs.size {
+    @arena_size() + capacity(class_for(allocs[result].size.bytes())) + 2 * @settings.red_zone
       > @settings.limit
   }
 
@@ -136,8 +136,7 @@ simd fn find_seats(
 
   simd512.enable()
   for k, alloc in allocs {
-    size = Bytes.of(alloc.size) else return k
-    seat = quarantine.reuse(class_for(size), clock + put_off[alloc.frees_before]) else return k
+    seat = quarantine.reuse(alloc.size.class(), clock + put_off[alloc.frees_before]) else return k
     slots.prefetch(seat.slot)
     shadow.prefetch(seat.granule)
     found[k] = seat
@@ -158,7 +157,7 @@ simd fn occupy(
   simd512.enable()
   for k, alloc in allocs {
     seat = found[k]
-    size: Bytes = Int(alloc.size)
+    size = alloc.size.bytes()
     slots[seat.slot] = Slot { granule: seat.granule, owner: alloc.site, size, due: never_due }
     shadow.allow(start_of(seat), size)
     seats[alloc.handle] = seat
@@ -170,11 +169,7 @@ simd fn list_slots(allocs: [Alloc], found: [Seat], settings: Settings, edit span
 
   var listed = spans.take()
   for k, alloc in allocs {
-    add_span(
-      edit listed,
-      start_of(found[k]) - settings.red_zone,
-      settings.slot_bytes(Int(alloc.size)),
-    )
+    add_span(edit listed, start_of(found[k]) - settings.red_zone, settings.slot_bytes(alloc.size))
   }
 
   spans = listed
@@ -183,9 +178,8 @@ simd fn list_slots(allocs: [Alloc], found: [Seat], settings: Settings, edit span
 pub inline fn start_of(seat: Seat) -> Size { Int(seat.granule) * granule }
 
 // Puts the block in a new slot at the end of the arena.
-fn Heap.add_slot(edit self, requested: u64, owner: u32) -> Seat? {
-  size = try Bytes.of(requested)
-  bytes = @settings.slot_bytes(size)
+fn Heap.add_slot(edit self, sized: Sized, owner: u32) -> Seat? {
+  (size, bytes) = (sized.bytes(), @settings.slot_bytes(sized))
   if bytes > @settings.limit - @arena_size() { return none }
 
   seat = Seat {
@@ -194,7 +188,7 @@ fn Heap.add_slot(edit self, requested: u64, owner: u32) -> Seat? {
   }
 
   @slots.push(Slot { granule: seat.granule, owner, size, due: never_due })
-  @quarantine.expect_slot(class_for(size))
+  @quarantine.expect_slot(sized.class())
   @shadow.grow_by(bytes)
   @shadow.allow(start_of(seat), size)
   seat
@@ -223,7 +217,7 @@ pub simd fn Heap.free(edit self, frees: [Free], seats: [Seat], edit changes: Cha
   var clock = @clock
   for free in frees {
     seat = seats[free.handle]
-    class = class_for(Int(free.size))
+    class = free.size.class()
     @shadow.prefetch(seat.granule)
 
     // A block that could never fit mustn't push all the others out.
@@ -241,8 +235,8 @@ pub simd fn Heap.free(edit self, frees: [Free], seats: [Seat], edit changes: Cha
   var listed = changes.freed.take()
   for free in frees {
     start = start_of(seats[free.handle])
-    @shadow.forbid(start, Int(free.size))
-    add_span(edit listed, start, Int(free.size))
+    @shadow.forbid(start, free.size.bytes())
+    add_span(edit listed, start, free.size.bytes())
   }
 
   changes.freed = listed

@@ -9,7 +9,7 @@ fn Whole.new(settings: Settings) -> Whole { Whole { books: Heap.new(settings) } 
 
 fn Whole.allocate(edit self, size: Bytes, owner: u32) -> SlotId {
   var seats = [Seat {}]
-  alloc = Alloc { size: u64(size), site: owner }
+  alloc = Alloc { size: Sized.new(size), site: owner }
   if @books.allocate([alloc], [0], edit seats, edit @changes) == 0 { fail Full {} }
   @catch_up()
   seats[0].slot
@@ -24,7 +24,7 @@ fn Whole.write(edit self, id: SlotId, offset: Int, length: u64) -> Place? {
 fn Whole.free(edit self, id: SlotId) {
   slot = @books.slots[id]
   @books.free(
-    [Free { size: u64(slot.size) }],
+    [Free { size: Sized.new(slot.size) }],
     [Seat { slot: id, granule: slot.granule }],
     edit @changes,
   )

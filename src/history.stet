@@ -4,6 +4,7 @@ import hint
 import ./faults { Block }
 import ./packed { PackedList }
 import ./records { Handle, Record }
+import ./size_classes
 
 // A line is kept as its distance from the one before, and in full for every so many blocks.
 const full_line_step = 32
@@ -37,7 +38,8 @@ pub simd fn History.extend(edit self, records: [Record], handles: [Handle]) {
     part = handles[from..min(from + 256, count)]
     for k, handle in part {
       record = records[handle]
-      (sizes[k], sites[k], gaps[k]) = (record.size, u64(record.site), record.allocated_on - line)
+      (sizes[k], sites[k], gaps[k]) =
+        (u64(record.size.bytes()), u64(record.site), record.allocated_on - line)
       line = record.allocated_on
     }
 
@@ -86,7 +88,7 @@ test "it gives back each block, however long it lived" {
   var history = History.new()
   for piece in blocks.chunks(each(1, 33, 1000)) {
     records = piece.map(block => Record {
-      size: u64(block.size),
+      size: size_classes.Sized.new(block.size),
       site: u32(block.site),
       allocated_on: u64(block.allocated_on),
     })

@@ -2,13 +2,16 @@
 //
 // It takes a batch one kind of event at a time. That gives the same answers as going line by line,
 // because a record has the line that freed it, and each row keeps the chain that its id had then.
+import masks
+import cpu/simd
+import cpu/simd512
 import ./faults { Problem }
 import ./history { History }
 import ./records { Handle, Record, Table, bucket_of, find, no_handle, not_freed, unlink }
 import ./scanner { Batch, RowId, resize }
 import ./script { Action, Alloc, Free, Script, Suspect, Write }
-import ./shapes { Row, alloc_tag }
-import ./size_classes { max_bytes }
+import ./shapes { Row, free_tag }
+import ./size_classes { Bytes, Sized }
 import ./trace { BlockId }
 
 // Most tracers number their blocks in order. When a block with such a serial id is freed, it leaves
@@ -23,6 +26,7 @@ pub type Ledger {
   lines: Size = 0,
 
   // The rest is scratch space for one batch.
+  buckets: List<u32> = [],
   chains: List<Handle> = [],
   doubts: List<(RowId, Action)> = [],
   superseded: List<(Handle, Handle)> = [],  // Each is a new record, and the old one for its id.
@@ -37,59 +41,120 @@ pub fn Ledger.resolve(edit self, batch: Batch, edit out: Script) {
   out.problem = batch.malformed.map(malformed => Problem.malformed(malformed))
   @lines += batch.rows.size
 
-  // One handle more than is needed lets `link_rows` read the next one without a branch.
-  @table.reserve(batch.allocs.size + 1)
-  out.handles = @table.records.size
-  resize(edit @chains, batch.rows.size, no_handle)
-  link_rows(batch.rows, batch.tags, @table.spare, @table.records, edit @table.heads, edit @chains)
+  @table.reserve(batch.allocs.size)
+  resize(edit @buckets, batch.rows.size + stride, 0)
+  resize(edit @chains, batch.rows.size + stride, no_handle)
+  hash_rows(batch.rows, @table.heads.size, edit @buckets)
+  @choose_handles(batch, edit out)
+  link_rows(@buckets, out.allocs, edit @table.heads, edit @chains)
+  @chains.truncate(batch.rows.size)
   @add_records(batch, edit out)
 
   @doubts = batch.wide_writes.map(wide => (wide.row, Action.write(wide.offset, wide.length)))
   resolve_frees(batch, @chains, edit @table.records, edit out, edit @doubts)
-  count_frees_before(edit out, batch.rows.size)
+  count_frees_before(batch.tags, @doubts, edit out.allocs)
   resolve_writes(batch, @chains, @table.records, edit out, edit @doubts)
   if not @are_all_serial { find_superseded(@table.records, edit out, edit @superseded) }
   @resolve_doubts(batch.rows, edit out)
   if out.problem is none { @retire(out) }
 }
 
-// Gives each row the head that its chain has at that line. Each allocation takes the last spare
-// handle, and makes it the new head.
-simd fn link_rows(
-  rows: [Row],
-  tags: [u8],
-  spare: [Handle],
-  records: [Record],
-  edit heads: [Handle],
-  edit chains: [Handle],
-) {
-  require chains.size == rows.size, tags.size == rows.size
-
-  var next = spare.size - 1
-  for at, row in rows {
-    rows.prefetch(at + 64)  // They were written by another core.
-    edit head = heads[bucket_of(row.id(), heads.size)]
-    chains[at] = head
-    records.prefetch(head)
-    is_alloc = tags[at] >= alloc_tag
-    head ^= (head ^ spare[next]) * u32(is_alloc)
-    next -= Int(is_alloc)
-  }
-}
-
-simd fn Ledger.add_records(edit self, batch: Batch, edit out: Script) {
+simd fn Ledger.choose_handles(edit self, batch: Batch, edit out: Script) {
   sites = batch.sites.map((name, _) => u32(@sites.position_or_insert(name, ())))
   count = batch.allocs.size
+  out.handles = @table.records.size
   resize(edit out.allocs, count, Alloc {})
-  too_large = describe_allocs(
+  fitting = describe_allocs(
     batch.allocs,
     batch.rows,
     sites,
     @table.spare.last_items(count),
     edit out.allocs,
   )
-  if too_large is some(row) { out.stop_at(row, :heap_full) }
   @table.spare.truncate(@table.spare.size - count)
+  if batch.allocs.get(fitting) is some(too_large) {
+    out.allocs.truncate(fitting)
+    out.stop_at(too_large.row, :heap_full)
+  }
+}
+
+// Returns how many there are before the first that no heap could hold.
+simd fn describe_allocs(
+  found: [scanner.Alloc],
+  rows: [Row],
+  sites: [u32],
+  handles: [Handle],
+  edit out: [Alloc],
+) -> Size {
+  require handles.size == found.size, out.size == found.size
+
+  for k, alloc in found {
+    found.prefetch(k + 64)
+    size = Bytes.of(rows[alloc.row].size()) else return k
+    out[k] = Alloc {
+      size: Sized.new(size),
+      row: alloc.row,
+      handle: handles[k],
+      site: sites[alloc.site],
+    }
+  }
+
+  found.size
+}
+
+simd fn hash_rows(rows: [Row], count: Size, edit buckets: [u32]) {
+  require buckets.size >= rows.size, count <= 1 << 32
+
+  simd512.enable()
+  whole = rows.size / 8 * 8
+  for at in 0..whole by 8 {
+    // The rows were written by another core.
+    rows.prefetch(at + 96)
+    rows.prefetch(at + 100)
+    part = rows[at..at + 8]
+    var ids = [u64(0); 8], hashed = [u32(0); 8]
+    for k in 0..8 { ids[k] = part[k].id() }
+    for k in 0..8 { hashed[k] = u32.wrap(bucket_of(ids[k], count)) }
+    buckets[at..at + 8].copy_from(hashed)
+  }
+
+  for at in whole..rows.size { buckets[at] = u32(bucket_of(rows[at].id(), count)) }
+}
+
+// This many rows are looked up at once, which nearly always reaches the next allocation.
+const stride = 16
+
+// Gives each row the head that its chain has at that line. An allocation becomes the new head.
+simd fn link_rows(buckets: [u32], allocs: [Alloc], edit heads: [Handle], edit chains: [Handle]) {
+  require chains.size == buckets.size
+
+  simd.enable_gathers()
+  simd512.enable()
+  var from: Size = 0
+  for alloc in allocs {
+    look_up(buckets, heads, from, alloc.row, edit chains)
+    heads[buckets[alloc.row]] = alloc.handle
+    from = Int(alloc.row) + 1
+  }
+
+  look_up(buckets, heads, from, buckets.size - stride, edit chains)
+}
+
+inline fn look_up(buckets: [u32], heads: [Handle], first: Size, last: Size, edit chains: [Handle]) {
+  var from = first
+  loop {
+    part = buckets[from..from + stride]
+    var at = [u32(0); stride], found = [no_handle; stride]
+    for k in 0..stride { at[k] = part[k] }
+    for k in 0..stride { found[k] = heads[Int(at[k])] }
+    chains[from..from + stride].copy_from(found)
+    from += stride
+    if from > last { return }
+  }
+}
+
+simd fn Ledger.add_records(edit self, batch: Batch, edit out: Script) {
+  count = out.allocs.size
   if @history.size() == 0 and count > 0 { @first_serial = batch.rows[batch.allocs[0].row].id() }
 
   first_line = out.first_line
@@ -121,26 +186,6 @@ simd fn Ledger.add_records(edit self, batch: Batch, edit out: Script) {
   if serial_count < count { @are_all_serial = false }
 }
 
-// Returns the row of the first that no heap could hold.
-simd fn describe_allocs(
-  found: [scanner.Alloc],
-  rows: [Row],
-  sites: [u32],
-  spare: [Handle],
-  edit out: [Alloc],
-) -> RowId? {
-  require spare.size == found.size, out.size == found.size
-
-  var largest: u64 = 0
-  for k, alloc in found {
-    largest = max(largest, rows[alloc.row].size())
-    handle = spare[spare.size - 1 - k]
-    out[k] = Alloc { size: rows[alloc.row].size(), row: alloc.row, handle, site: sites[alloc.site] }
-  }
-
-  if largest <= max_bytes { none } else { out.first_where(alloc => alloc.size > max_bytes)?.row }
-}
-
 simd fn resolve_frees(
   batch: Batch,
   chains: [Handle],
@@ -170,16 +215,23 @@ simd fn resolve_frees(
 }
 
 // This counts bits, since merging the two lists would branch at random.
-simd fn count_frees_before(edit out: Script, rows: Size) {
-  var marks = List.filled(rows / 32 + 1, u64(0)), total: u64 = 0
-  for free in out.frees { marks[free.row / 32] |= u64(1) << (free.row % 32) }
+simd fn count_frees_before(tags: [u8], doubts: [(RowId, Action)], edit allocs: [Alloc]) {
+  whole = tags.size / 32
+  var marks = List.filled(whole + 1, u64(0)), total: u64 = 0
+  for at in 0..whole {
+    part = tags[32 * at..32 * at + 32]
+    marks[at] = masks.bitmask_x32(k => part[k] == free_tag)
+  }
+
+  for k, tag in tags[32 * whole..] { marks[whole] |= u64(tag == free_tag) << k }
+  for (row, _) in doubts { marks[row / 32] &= ~(u64(1) << (row % 32)) }
   for edit mark in marks {
     count = u64(mark.count_ones())
     mark |= total << 32
     total += count
   }
 
-  for edit alloc in out.allocs {
+  for edit alloc in allocs {
     mark = marks[alloc.row / 32]
     alloc.frees_before =
       u32(mark >> 32) + u32((mark & ((u64(1) << (alloc.row % 32)) - 1)).count_ones())
@@ -226,10 +278,11 @@ simd fn resolve_clean_writes(
   require chains.size == rows.size, out.size >= writes.size
 
   for k, row in writes {
+    writes.prefetch(k + 128)
     handle = find(records, chains[row], rows[row].id())
     extent = rows[row].extent()
     if first_line + row >= records[handle].freed_on { return k }
-    if u64(extent.offset()) + extent.length() > records[handle].size { return k }
+    if Int(extent.offset()) + extent.length() > records[handle].size.bytes() { return k }
     out[k] = Write { extent, row, handle }
   }
 

@@ -13,7 +13,7 @@ pub data Plan {
   settings: heap.Settings,
   max_examples: Size,
   cores: Int where 1 <= it <= 256,
-  piece_size: Size where it > 0 = 1 << 16,
+  piece_size: Size where it > 0 = 1 << 17,
 }
 
 // More pieces in flight smooth over more delays, but push the stages' own data out of the cache.

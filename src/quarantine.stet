@@ -53,12 +53,12 @@ pub fn Quarantine.expect_slot(edit self, class: Class) { @queues[class].vacant.p
 // A class's slots have to come in the order that they're due.
 pub inline fn Quarantine.hold(edit self, class: Class, seat: Seat, due: Int) {
   edit queue = @queues[class]
-  queue.held[queue.tail] = seat
-  queue.dues[queue.tail] = due
-  queue.tail += 1
-  if queue.tail == queue.held.size - step { queue.tail = 0 }
-  if queue.tail == queue.head { queue.grow() }
-  queue.dues[queue.tail] = never_due
+  tail = queue.tail
+  next = if tail + 1 == queue.held.size - step { 0 } else { tail + 1 }
+  queue.held[tail] = seat
+  queue.dues[tail] = due
+  queue.tail = next
+  if next == queue.head { queue.grow() } else { queue.dues[next] = never_due }
 }
 
 // The ring is full.
@@ -92,6 +92,8 @@ pub inline fn Quarantine.reuse(edit self, class: Class, now: Int) -> Seat? {
   }
 
   queue.head = head
+  queue.dues.prefetch(head + 32)
+  queue.held.prefetch(head + 32)
   if vacancies == 0 { return none }
   queue.vacancies = vacancies - 1
   queue.vacant[vacancies - 1]

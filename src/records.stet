@@ -3,6 +3,7 @@
 // Its chains have the newest record first, and a record stays in its chain until the end of its
 // batch. So the head that a chain had at some line still leads to what the id meant at that line.
 import ./faults { Block }
+import ./size_classes { Sized, no_size }
 import ./trace { BlockId }
 
 // A record's position. Once the record has been removed, a later batch may use it again.
@@ -15,7 +16,7 @@ pub const not_freed = u64.max_value()
 
 pub data Record {
   id: BlockId = 0,
-  size: u64 = 0,
+  size: Sized = no_size,
   freed_on: u64 = 0,
   allocated_on: u64 = 0,
   next: Handle = no_handle,
@@ -26,7 +27,7 @@ pub data Record {
 // What was known just before `line`.
 pub fn Record.block_before(self, line: Size) -> Block {
   freed_on: Size? = if @freed_on < line { Int(@freed_on) } else { none }
-  Block { size: Int(@size), site: @site, allocated_on: Int(@allocated_on), freed_on }
+  Block { size: @size.bytes(), site: @site, allocated_on: Int(@allocated_on), freed_on }
 }
 
 pub data Table {
@@ -66,7 +67,7 @@ pub fn Table.reserve(edit self, count: Size) {
   }
 
   // A collision costs a mispredicted branch, so the table is sparse while it can stay in the cache.
-  wanted = (8 * @records.size).clamp(0, max(1 << 17, @records.size))
+  wanted = (4 * @records.size).clamp(0, max(1 << 17, @records.size))
   if @heads.size < wanted { @rehash(1 << (wanted - 1).bit_width()) }
 }
 

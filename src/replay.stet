@@ -85,7 +85,7 @@ simd fn Replay.measure_run(edit self, frees: [Free], first: Size, end: Size) -> 
   for k in first..frees.size {
     if frees[k].row >= end { break }
     @heap.prefetch(@seats[frees[k].handle])
-    total += @heap.settings.slot_bytes(Int(frees[k].size))
+    total += @heap.settings.slot_bytes(frees[k].size)
     if total > @heap.settings.quarantine_budget { return Int(frees[k].row) + 1 }
     @freed_bytes[k + 1] = total
   }

@@ -3,9 +3,10 @@ import ./faults { Block, Problem }
 import ./records { Handle }
 import ./scanner { RowId }
 import ./shapes { Extent }
+import ./size_classes { Sized, no_size }
 
 pub data Alloc {
-  size: u64 = 0,
+  size: Sized = no_size,
   row: RowId = 0,
   handle: Handle = 0,
   site: u32 = 0,
@@ -13,7 +14,7 @@ pub data Alloc {
 }
 
 pub data Write { extent: Extent = Extent {}, row: RowId = 0, handle: Handle = 0 }
-pub data Free { size: u64 = 0, row: RowId = 0, handle: Handle = 0 }
+pub data Free { size: Sized = no_size, row: RowId = 0, handle: Handle = 0 }
 
 // A block is known by its record, or once that's gone, by its place in the history.
 pub type BlockRef = handle(Handle) | serial(Size)

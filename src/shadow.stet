@@ -38,7 +38,8 @@ pub fn Shadow.grow_by(edit self, bytes: Size) {
 
 // Makes a block's bytes writable.
 pub inline fn Shadow.allow(edit self, start: Size, size: Size) {
-  require start % granule == 0, start + size <= @size() * granule
+  require start % granule == 0,
+    start / granule + (size + granule - 1) / granule + row_size <= @granules.size
   claim @size() == (old self).size()
   claim every address: Int {
     @allows(address)
@@ -57,7 +58,8 @@ pub inline fn Shadow.allow(edit self, start: Size, size: Size) {
 
 // Undoes `allow`.
 pub inline fn Shadow.forbid(edit self, start: Size, size: Size) {
-  require start % granule == 0, start + size <= @size() * granule
+  require start % granule == 0,
+    start / granule + (size + granule - 1) / granule + row_size <= @granules.size
   claim @size() == (old self).size()
   claim every address: Int {
     @allows(address)
@@ -84,11 +86,11 @@ inline fn fill(edit granules: [WritableBytes], first: Size, count: Size, value: 
 
 // Whether all of `length` bytes from `start` are writable.
 pub inline fn Shadow.allows_all(self, start: Size, length: u32) -> Bool {
-  require start / granule <= @size()
+  require start / granule + row_size <= @granules.size
   tested claim result == every address in start..start + length { @allows(address) }
 
   row = @granules[start / granule..start / granule + row_size]
-  whole = (masks.bitmask_x32(k => row[k] != granule) | (1 << (row_size - 1))).trailing_zeros()
+  whole = (masks.bitmask_x32(k => i8(row[k]) < granule) | (1 << (row_size - 1))).trailing_zeros()
   start % granule + length <= whole * granule + row[whole] or @writable_run(start, length) == length
 }
 

@@ -13,6 +13,15 @@ pub type Class = u8 where it < count
 pub inline fn class_for(size: Bytes) -> Class {
   claim capacity(result) >= size
 
+  granules = (size + granule - 1) / granule
+  if granules < small_classes.size { small_classes[granules] } else { find_class(size) }
+}
+
+const small_classes: List<Class> = List.filled_by(512, granules => find_class(granules * granule))
+
+inline fn find_class(size: Bytes) -> Class {
+  claim capacity(result) >= size
+
   if size == 0 { return 0 }
 
   last_granule = (size - 1) / granule
@@ -25,6 +34,18 @@ pub inline fn capacity(class: Class) -> Bytes {
 
   capacities[class]
 }
+
+// A size together with its class, so that each stage needn't work that out again.
+pub type Sized { bits: u64 }
+
+pub const no_size = Sized { bits: 0 }
+
+pub inline fn Sized.new(size: Bytes) -> Sized {
+  Sized { bits: (u64(size) << 27) + class_for(size) }
+}
+
+pub inline fn Sized.bytes(self) -> Bytes { Int(@bits >> 27) }
+pub inline fn Sized.class(self) -> Class { u8.wrap(@bits) }
 
 const capacities: List<Bytes> = List.filled_by(count, class => {
   granules = if class <= 8 { class } else { (4 + class % 4) << (class / 4 - 1) }
