@@ -23,8 +23,8 @@ pub inline fn Span.new(start: Size, size: Size) -> Span {
   Span { bits: (u64(start) << size_bits) | u64(size) }
 }
 
-inline fn Span.start(self) -> Size { Int(@bits >> size_bits) }
-inline fn Span.size(self) -> Size { Int(@bits & max_span) }
+pub inline fn Span.start(self) -> Size { Int(@bits >> size_bits) }
+pub inline fn Span.size(self) -> Size { Int(@bits & max_span) }
 
 // Returns 1 or 0. A carry takes fewer instructions than a comparison.
 inline fn Span.exceeds(self, size: u16) -> Size { (@size() + (max_span - Int(size))) >> size_bits }
@@ -104,9 +104,8 @@ simd fn fill_all(edit bytes: [u8], spans: [Span], value: u8, edit longer: [Span]
   simd512.enable()
   var medium: Size = 0, long: Size = 0
   for k, span in spans {
-    invariant medium <= k
-
-    spans.prefetch(k + 64)  // They were listed by another core.
+    spans.prefetch(k + 128)  // They were listed by another core.
+    if k + 48 < spans.size { bytes.prefetch(spans[k + 48].start()) }
     fill_short(edit bytes, span.start(), span.size(), value)
     longer[medium] = span
     medium += span.exceeds(row_size)
@@ -150,7 +149,9 @@ simd fn are_poison(bytes: [u8], slots: [Span], edit longer: [Span]) -> Bool {
 
   simd512.enable()
   var medium: Size = 0, long: Size = 0, narrow = [u8(0); 32], wide = [u8(0); 64]
-  for slot in slots {
+  for k, slot in slots {
+    slots.prefetch(k + 64)
+    if k + 16 < slots.size { bytes.prefetch(slots[k + 16].start()) }
     part = bytes[slot.start()..slot.start() + slot.size()]
     for step in 0..4 { add_differences(edit narrow, part, 32 * step) }
     longer[medium] = slot

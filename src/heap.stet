@@ -280,36 +280,45 @@ pub fn Heap.write(self, id: SlotId, offset: Int, length: u64, edit changes: Chan
 pub fn Heap.write_inside(self, writes: [Write], seats: [Seat], edit changes: Changes) {
   first = changes.written.size
   changes.written.grow_by(writes.size, Span.new(0, 0))
+
+  // Listing some writes before checking them gives their shadow bytes time to reach the cache.
   var done: Size = 0
-  loop {
-    done += list_short_writes(@shadow, writes[done..], seats, edit changes.written[first + done..])
-    write = writes.get(done) else return
-    if @write(seats[write.handle].slot, write.extent.offset(), write.extent.length(), edit changes)
-        is not none {
-      panic("the shadow map refused a write inside a live block")
+  while done < writes.size {
+    count = list_writes(@shadow, writes[done..], seats, edit changes.written[first + done..])
+    var are_allowed = allows_spans(@shadow, changes.written[first + done..first + done + count])
+    if count == 0 {
+      (slot, extent) = (seats[writes[done].handle].slot, writes[done].extent)
+      are_allowed = @write(slot, extent.offset(), extent.length(), edit changes) is none
     }
 
-    done += 1
+    if not are_allowed { panic("the shadow map refused a write inside a live block") }
+    done += max(count, 1)
   }
 }
 
-// Returns how many writes in a row the shadow map allows, and one span can hold.
-simd fn list_short_writes(
-  shadow: Shadow,
-  writes: [Write],
-  seats: [Seat],
-  edit spans: [Span],
-) -> Size {
+// Returns how many it has listed. It stops at a write that's too long for one span.
+simd fn list_writes(shadow: Shadow, writes: [Write], seats: [Seat], edit spans: [Span]) -> Size {
   require spans.size >= writes.size
 
-  for k, write in writes {
+  count = min(writes.size, 256)
+  for k in 0..count {
     writes.prefetch(k + 48)  // They were written by another core.
-    (start, length) = (start_of(seats[write.handle]) + write.extent.offset(), write.extent.length())
-    if length > max_span or not shadow.allows_all(start, length) { return k }
-    spans[k] = Span.new(start, length)
+    extent = writes[k].extent
+    start = start_of(seats[writes[k].handle]) + extent.offset()
+    if extent.length() > max_span { return k }
+    shadow.prefetch(start / granule)
+    spans[k] = Span.new(start, extent.length())
   }
 
-  writes.size
+  count
+}
+
+simd fn allows_spans(shadow: Shadow, spans: [Span]) -> Bool {
+  for span in spans {
+    if not shadow.allows_all(span.start(), u32(span.size())) { return false }
+  }
+
+  true
 }
 
 // Says what's at `offset` from where the slot's block starts.

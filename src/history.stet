@@ -52,6 +52,8 @@ pub simd fn History.extend(edit self, records: [Record], handles: [Handle]) {
   @lifetimes.grow_by(count, [0; 3])
 }
 
+pub inline fn History.prefetch(self, serial: u64) { @lifetimes.prefetch(Int.wrap(serial)) }
+
 pub inline fn History.set_lifetime(edit self, serial: u64, lines: u64) {
   if lines >= long_lifetime { return @set_long_lifetime(Int(serial), Int(lines)) }
   @lifetimes[serial] = [u8.wrap(lines), u8.wrap(lines >> 8), u8(lines >> 16)]

@@ -199,7 +199,9 @@ simd fn resolve_frees(
   first_line = out.first_line
   edit frees = out.frees[..batch.frees.size]
   var count: Size = 0
-  for row in batch.frees {
+  for k, row in batch.frees {
+    batch.frees.prefetch(k + 128)
+    if k + 32 < batch.frees.size { records.prefetch(chains[batch.frees[k + 32]]) }
     handle = find(records, chains[row], batch.rows[row].id())
     edit record = records[handle]
     if record.freed_on == not_freed {
@@ -279,6 +281,7 @@ simd fn resolve_clean_writes(
 
   for k, row in writes {
     writes.prefetch(k + 128)
+    if k + 48 < writes.size { records.prefetch(chains[writes[k + 48]]) }
     handle = find(records, chains[row], rows[row].id())
     extent = rows[row].extent()
     if first_line + row >= records[handle].freed_on { return k }
@@ -354,9 +357,13 @@ simd fn Ledger.remove_freed(edit self, frees: [Free]) {
   edit records = @table.records[..]
   edit heads = @table.heads[..]
   var spare = @table.spare.take()
-  for free in frees {
+  for k, free in frees {
     record = records[free.handle]
     if not record.is_serial { continue }
+    if k + 32 < frees.size {
+      @history.prefetch(records[frees[k + 32].handle].id -% @first_serial)
+    }
+
     @history.set_lifetime(record.id -% @first_serial, record.freed_on - record.allocated_on)
     edit head = heads[bucket_of(record.id, heads.size)]
     if head == free.handle { head = record.next } else { unlink(edit records, head, free.handle) }

@@ -25,7 +25,7 @@ pub fn Shadow.new() -> Shadow { Shadow {} }
 // How many bytes the map itself takes.
 pub fn Shadow.size(self) -> Size { @granules.size - row_size }
 
-pub inline fn Shadow.prefetch(self, index: u32) { @granules.prefetch(index) }
+pub inline fn Shadow.prefetch(self, index: Size) { @granules.prefetch(index) }
 
 // Covers more of the heap. None of the new bytes is writable.
 pub fn Shadow.grow_by(edit self, bytes: Size) {
