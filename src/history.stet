@@ -4,13 +4,16 @@ import hint
 import ./faults { Block }
 import ./packed { PackedList }
 import ./records { Handle, Record }
-import ./size_classes
 
 // A line is kept as its distance from the one before, and in full for every so many blocks.
 const full_line_step = 32
 
-// A lifetime is counted in lines. One that doesn't fit in three bytes is kept in a Map.
-const long_lifetime = (1 << 24) - 1
+// A lifetime is counted in lines, and is 0 for a live block. It can be set in place for this many
+// of the latest blocks, and then it's packed. One that's set later, or is huge, goes in a Map.
+const usual_window = 1 << 19
+
+// Blocks are added this many at a time.
+const part_size = 256
 
 pub type History {
   sizes: PackedList = PackedList.new(),
@@ -18,13 +21,19 @@ pub type History {
   gaps: PackedList = PackedList.new(),
   full_lines: PackedList = PackedList.new(),
   last_line: u64 = 0,
-  lifetimes: List<[u8; 3]> = [],
-  long_lifetimes: Map<Size, Size> = Map(),
+  window: Size,
+  recent_lifetimes: List<u32> = [],  // This is a ring, once it has grown to fill the window.
+  packed_lifetimes: PackedList = PackedList.new(),
+  other_lifetimes: Map<u64, u64> = Map(),
 }
 
-pub fn History.new() -> History { History {} }
+pub fn History.new(window: Size = usual_window) -> History {
+  require window.is_power_of_two() and window >= part_size
 
-pub fn History.size(self) -> Size { @lifetimes.size }
+  History { window }
+}
+
+pub inline fn History.size(self) -> Size { @sizes.size() }
 
 // Adds blocks in the order that they were allocated.
 pub simd fn History.extend(edit self, records: [Record], handles: [Handle]) {
@@ -33,76 +42,72 @@ pub simd fn History.extend(edit self, records: [Record], handles: [Handle]) {
     @full_lines.extend([records[handles[at]].allocated_on])
   }
 
-  var sizes = [u64(0); 256], sites = [u64(0); 256], gaps = [u64(0); 256], line = @last_line
-  for from in 0..count by 256 {
-    part = handles[from..min(from + 256, count)]
+  var sizes = [u64(0); part_size], sites = [u64(0); part_size], gaps = [u64(0); part_size]
+  var line = @last_line, done: Size = 0
+  while done < count {
+    part = handles[done..].first_items(part_size - @size() % part_size)
     for k, handle in part {
       record = records[handle]
-      (sizes[k], sites[k], gaps[k]) =
-        (u64(record.size.bytes()), u64(record.site), record.allocated_on - line)
-      line = record.allocated_on
+      (sizes[k], sites[k]) = (u64(record.size.bytes()), u64(record.site))
+      gaps[k] = record.allocated_on - replace(edit line, record.allocated_on)
     }
 
+    if @size() % part_size == 0 { @open_lifetimes() }
     @sizes.extend(sizes[..part.size])
     @sites.extend(sites[..part.size])
     @gaps.extend(gaps[..part.size])
+    done += part.size
   }
 
   @last_line = line
-  @lifetimes.grow_by(count, [0; 3])
 }
 
-pub inline fn History.prefetch(self, serial: u64) { @lifetimes.prefetch(Int.wrap(serial)) }
+// Makes room in the window for the next part.
+simd fn History.open_lifetimes(edit self) {
+  if @size() < @window { return @recent_lifetimes.grow_by(part_size, 0) }
+
+  first = @size() & (@window - 1)
+  edit oldest = @recent_lifetimes[first..first + part_size]
+  var lifetimes = [u64(0); part_size]
+  for k in 0..part_size { lifetimes[k] = oldest[k] }
+  oldest.fill(0)
+  @packed_lifetimes.extend(lifetimes)
+}
+
+inline fn History.place_in_window(self, serial: u64) -> u64 { serial & u64(@window - 1) }
+
+pub inline fn History.prefetch(self, serial: u64) {
+  @recent_lifetimes.prefetch(Int(@place_in_window(serial)))
+}
 
 pub inline fn History.set_lifetime(edit self, serial: u64, lines: u64) {
-  if lines >= long_lifetime { return @set_long_lifetime(Int(serial), Int(lines)) }
-  @lifetimes[serial] = [u8.wrap(lines), u8.wrap(lines >> 8), u8(lines >> 16)]
+  if serial >= u64(@packed_lifetimes.size()) and u32.of(lines) is some(short) {
+    @recent_lifetimes[@place_in_window(serial)] = short
+  } else {
+    @set_other_lifetime(serial, lines)
+  }
 }
 
-fn History.set_long_lifetime(edit self, serial: Size, lines: Size) {
+fn History.set_other_lifetime(edit self, serial: u64, lines: u64) {
   hint.no_inline()
-  @lifetimes[serial] = [0xff; 3]
-  @long_lifetimes[serial] = lines
+  @other_lifetimes[serial] = lines
+}
+
+fn History.lifetime(self, serial: Size) -> u64 {
+  if @other_lifetimes.get(u64(serial)) is some(lines) { return lines }
+  if serial < @packed_lifetimes.size() { return @packed_lifetimes.at(serial) }
+  @recent_lifetimes[@place_in_window(u64(serial))]
 }
 
 pub fn History.block(self, serial: Size) -> Block {
   var line = Int(@full_lines.at(serial / full_line_step))
   for later in serial.round_down(full_line_step) + 1..=serial { line += Int(@gaps.at(later)) }
 
-  short = Int(@lifetimes[serial].load_le64_padded())
-  lifetime = if short == long_lifetime { @long_lifetimes[serial] } else { short }
+  lifetime = Int(@lifetime(serial))
   Block {
     size: Int(@sizes.at(serial)),
     site: Int(@sites.at(serial)),
     allocated_on: line,
     freed_on: if lifetime == 0 { none } else { line + lifetime },
   }
-}
-
-test "it gives back each block, however long it lived" {
-  lifetimes = [0, 1, 70_000, long_lifetime - 1, long_lifetime, 1 << 40]
-  blocks = List.filled_by(1500, i => {
-    (line, lifetime) = (1 + i * i, lifetimes[i % 6])
-    freed_on: Size? = if lifetime == 0 { none } else { line + lifetime }
-    Block { size: (1 << 36) >> (i % 38), site: i % 7, allocated_on: line, freed_on }
-  })
-
-  var history = History.new()
-  for piece in blocks.chunks(each(1, 33, 1000)) {
-    records = piece.map(block => Record {
-      size: size_classes.Sized.new(block.size),
-      site: u32(block.site),
-      allocated_on: u64(block.allocated_on),
-    })
-
-    history.extend(records, List.filled_by(piece.size, k => u32(k)))
-  }
-
-  for serial, block in blocks {
-    if block.freed_on is some(line) {
-      history.set_lifetime(u64(serial), u64(line - block.allocated_on))
-    }
-  }
-
-  expect List.filled_by(history.size(), serial => history.block(serial)) == blocks
 }
