@@ -12,19 +12,19 @@ const written: u8 = 0x57
 const row_size = 64
 
 // A range of the arena, with its start in the high 36 bits.
-pub type Span { bits: u64 }
+pub type Span = distinct u64
 
 const size_bits = 28
-pub const max_span = (1 << size_bits) - 1
+const max_span = (1 << size_bits) - 1
 
-pub inline fn Span.new(start: Size, size: Size) -> Span {
-  require size <= max_span
+pub inline fn span_of(start: u64, size: u64) -> Span {
+  require start < 1 << (64 - size_bits), size <= max_span
 
-  Span { bits: (u64(start) << size_bits) | u64(size) }
+  Span((start << size_bits) | size)
 }
 
-pub inline fn Span.start(self) -> Size { Int(@bits >> size_bits) }
-pub inline fn Span.size(self) -> Size { Int(@bits & max_span) }
+inline fn Span.start(self) -> Size { Int(u64(self) >> size_bits) }
+inline fn Span.size(self) -> Size { Int(u64(self) & max_span) }
 
 // Returns 1 or 0. A carry takes fewer instructions than a comparison.
 inline fn Span.exceeds(self, size: u16) -> Size { (@size() + (max_span - Int(size))) >> size_bits }
@@ -32,11 +32,11 @@ inline fn Span.exceeds(self, size: u16) -> Size { (@size() + (max_span - Int(siz
 // A very long range becomes several spans.
 pub inline fn add_span(edit spans: List<Span>, start: Size, size: Size) {
   if size > max_span { return spans.append(cut_up(start, size)) }
-  spans.push(Span.new(start, size))
+  spans.push(span_of(u64(start), u64(size)))
 }
 
 fn cut_up(start: Size, size: Size) -> List<Span> {
-  if size <= max_span { return [Span.new(start, size)] }
+  if size <= max_span { return [span_of(u64(start), u64(size))] }
   cut_up(start, size / 2) + cut_up(start + size / 2, size - size / 2)
 }
 
@@ -81,7 +81,7 @@ pub fn Arena.is_poisoned(self, start: Size, size: Size) -> Bool {
 pub fn Arena.apply(edit self, changes: Changes) {
   @bytes.grow_to(changes.arena_size + row_size, poison)
   most = max(changes.reused.size, max(changes.written.size, changes.freed.size))
-  if @longer.size < most { @longer.grow_to(most, Span { bits: 0 }) }
+  if @longer.size < most { @longer.grow_to(most, Span(0)) }
 
   var from = Mark {}
   for to in changes.marks {

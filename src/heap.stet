@@ -5,11 +5,15 @@
 // A slot keeps its place and its size class for good, and holds one block after another. Its slack
 // counts as red zone. Nothing about a slot is stored in the arena, where a stray write could
 // reach it. This module keeps the books, and lists the changes to make to the bytes themselves.
+import masks
+import cpu/simd
 import cpu/simd512
-import ./arena { Changes, Span, add_span, max_span }
+import ./arena { Changes, Span, add_span, span_of }
 import ./quarantine { Quarantine, Seat, SlotId, never_due }
-import ./script { Alloc, Free, Write }
-import ./shadow { Shadow, granule }
+import ./records { Handle }
+import ./script { Alloc, Free }
+import ./shadow { Shadow, granule, word_allows }
+import ./shapes { Extent }
 import ./size_classes { Bytes, Sized, capacity, class_for }
 
 pub type RedZone = Int
@@ -277,48 +281,87 @@ pub fn Heap.write(self, id: SlotId, offset: Int, length: u64, edit changes: Chan
 
 // The same as `write`, but quicker, for writes that the caller knows to be inside their live
 // blocks.
-pub fn Heap.write_inside(self, writes: [Write], seats: [Seat], edit changes: Changes) {
-  first = changes.written.size
-  changes.written.grow_by(writes.size, Span.new(0, 0))
+pub simd fn Heap.write_inside(
+  self,
+  handles: [Handle],
+  extents: [Extent],
+  seats: [Seat],
+  edit changes: Changes,
+) {
+  require extents.size == handles.size
 
-  // Listing some writes before checking them gives their shadow bytes time to reach the cache.
-  var done: Size = 0
-  while done < writes.size {
-    count = list_writes(@shadow, writes[done..], seats, edit changes.written[first + done..])
-    var are_allowed = allows_spans(@shadow, changes.written[first + done..first + done + count])
-    if count == 0 {
-      (slot, extent) = (seats[writes[done].handle].slot, writes[done].extent)
-      are_allowed = @write(slot, extent.offset(), extent.length(), edit changes) is none
+  var spans = [Span(0); 64]
+  for from in 0..handles.size by 64 {
+    // These were written by another core.
+    for ahead in 128..192 by 16 { handles.prefetch(from + ahead) }
+    for ahead in 128..192 by 8 { extents.prefetch(from + ahead) }
+
+    var unsure = u64.max_value() >> max(from + 64 - handles.size, 0)
+    if from + 64 <= handles.size {
+      unsure = list_short_writes(
+        @shadow,
+        handles[from..from + 64],
+        extents[from..from + 64],
+        seats,
+        edit spans,
+      )
+      changes.written.extend(spans)
     }
 
-    if not are_allowed { panic("the shadow map refused a write inside a live block") }
-    done += max(count, 1)
+    while unsure != 0 {
+      k = from + masks.first_set_bit(unsure)
+      unsure = masks.clear_first_set_bit(unsure)
+      (start, length) =
+        (start_of(seats[handles[k]]) + Int(extents[k].offset()), extents[k].length())
+      if @shadow.writable_run(start, length) < length {
+        panic("the shadow map refused a write inside a live block")
+      }
+
+      add_span(edit changes.written, start, Int(length))
+    }
   }
 }
 
-// Returns how many it has listed. It stops at a write that's too long for one span.
-simd fn list_writes(shadow: Shadow, writes: [Write], seats: [Seat], edit spans: [Span]) -> Size {
-  require spans.size >= writes.size
+// Returns a bit for each write that one word of the shadow map doesn't allow, and leaves its span
+// empty.
+simd fn list_short_writes(
+  shadow: Shadow,
+  handles: [Handle],
+  extents: [Extent],
+  seats: [Seat],
+  edit spans: [Span; 64],
+) -> u64 {
+  require handles.size == 64, extents.size == 64
 
-  count = min(writes.size, 256)
-  for k in 0..count {
-    writes.prefetch(k + 48)  // They were written by another core.
-    extent = writes[k].extent
-    start = start_of(seats[writes[k].handle]) + extent.offset()
-    if extent.length() > max_span { return k }
-    shadow.prefetch(start / granule)
-    spans[k] = Span.new(start, extent.length())
+  simd.enable_gathers()
+  simd512.enable()
+  var unsure: u64 = 0
+  for at in 0..64 by 8 {
+    var handle = [u32(0); 8], first = [u32(0); 8], starts = [u64(0); 8], words = [u64(0); 8]
+    for k in 0..8 { handle[k] = handles[at + k] }
+    for k in 0..8 { first[k] = seats[Int(handle[k])].granule }
+    for k in 0..8 {
+      starts[k] = u64(first[k]) * granule + extents[at + k].offset()
+    }
+
+    for k in 0..8 { words[k] = shadow.word_at(starts[k]) }
+
+    var lengths = [u64(0); 8], listed = [Span(0); 8], bits: u32 = 0
+    for k in 0..8 {
+      length = extents[at + k].length()
+      lengths[k] = if word_allows(words[k], starts[k] % granule + length) { length } else { 0 }
+    }
+
+    for k in 0..8 { listed[k] = span_of(starts[k], lengths[k]) }
+    spans[at..at + 8].copy_from(listed)
+    for k in 0..8 {
+      bits |= if lengths[k] == 0 { u32(1) << k } else { 0 }
+    }
+
+    unsure |= u64(bits) <<% at
   }
 
-  count
-}
-
-simd fn allows_spans(shadow: Shadow, spans: [Span]) -> Bool {
-  for span in spans {
-    if not shadow.allows_all(span.start(), u32(span.size())) { return false }
-  }
-
-  true
+  unsure
 }
 
 // Says what's at `offset` from where the slot's block starts.

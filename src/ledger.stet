@@ -9,8 +9,8 @@ import ./faults { Problem }
 import ./history { History }
 import ./records { Handle, Record, Table, bucket_of, find, no_handle, not_freed, unlink }
 import ./scanner { Batch, RowId, resize }
-import ./script { Action, Alloc, Free, Script, Suspect, Write }
-import ./shapes { Row, free_tag }
+import ./script { Action, Alloc, Free, Script, Suspect }
+import ./shapes { Extent, Row, free_tag, no_extent }
 import ./size_classes { Bytes, Sized }
 import ./trace { BlockId }
 
@@ -50,9 +50,10 @@ pub fn Ledger.resolve(edit self, batch: Batch, edit out: Script) {
   @chains.truncate(batch.rows.size)
   @add_records(batch, edit out)
 
-  @doubts = batch.wide_writes.map(wide => (wide.row, Action.write(wide.offset, wide.length)))
+  @doubts.clear()
   resolve_frees(batch, @chains, edit @table.records, edit out, edit @doubts)
   count_frees_before(batch.tags, @doubts, edit out.allocs)
+  for wide in batch.wide_writes { @doubts.push((wide.row, :write(wide.offset, wide.length))) }
   resolve_writes(batch, @chains, @table.records, edit out, edit @doubts)
   if not @are_all_serial { find_superseded(@table.records, edit out, edit @superseded) }
   @resolve_doubts(batch.rows, edit out)
@@ -240,56 +241,98 @@ simd fn count_frees_before(tags: [u8], doubts: [(RowId, Action)], edit allocs: [
   }
 }
 
-fn resolve_writes(
+simd fn resolve_writes(
   batch: Batch,
   chains: [Handle],
   records: [Record],
   edit out: Script,
   edit doubts: List<(RowId, Action)>,
 ) {
-  resize(edit out.writes, batch.writes.size, Write {})
-  var done: Size = 0, count: Size = 0
-  while done < batch.writes.size {
-    clean = resolve_clean_writes(
-      batch.writes[done..],
-      batch.rows,
-      chains,
-      records,
-      out.first_line,
-      edit out.writes[count..],
-    )
-    count += clean
-    row = batch.writes.get(done + clean) else break
-    extent = batch.rows[row].extent()
-    doubts.push((row, :write(extent.offset(), extent.length())))
-    done += clean + 1
-  }
+  count = batch.writes.size
+  out.write_rows.clear()
+  out.write_rows.extend(batch.writes)
+  resize(edit out.write_handles, count, no_handle)
+  resize(edit out.write_extents, count, no_extent)
 
-  out.writes.truncate(count)
+  for from in 0..count by 64 {
+    var unsure = u64.max_value() >> max(from + 64 - count, 0)
+    if from + 64 <= count {
+      unsure = guess_handles(
+        out.write_rows[from..from + 64],
+        batch.rows,
+        chains,
+        records,
+        out.first_line,
+        edit out.write_handles[from..from + 64],
+        edit out.write_extents[from..from + 64],
+      )
+    }
+
+    while unsure != 0 {
+      k = from + masks.first_set_bit(unsure)
+      unsure = masks.clear_first_set_bit(unsure)
+      row = batch.writes[k]
+      (handle, extent) =
+        (find(records, chains[row], batch.rows[row].id()), batch.rows[row].extent())
+      (out.write_handles[k], out.write_extents[k]) = (handle, extent)
+      if not is_clean(
+        extent,
+        u64(out.first_line + row),
+        records[handle].size.unsigned(),
+        records[handle].freed_on,
+      ) {
+        out.write_extents[k] = no_extent
+        doubts.push((row, :write(Int(extent.offset()), extent.length())))
+      }
+    }
+  }
 }
 
-// Returns how many writes in a row are inside their live blocks.
-simd fn resolve_clean_writes(
+inline fn is_clean(extent: Extent, line: u64, size: u64, freed_on: u64) -> Bool {
+  claim result == (line < freed_on and extent.offset() + extent.length() <= size)
+
+  (line < freed_on) & (extent.offset() + extent.length() <= size)
+}
+
+// Takes each write's handle to be the head of its chain, as it nearly always is. Returns a bit for
+// each write whose handle is wrong, or that isn't inside its live block.
+simd fn guess_handles(
   writes: [RowId],
   rows: [Row],
   chains: [Handle],
   records: [Record],
   first_line: Size,
-  edit out: [Write],
-) -> Size {
-  require chains.size == rows.size, out.size >= writes.size
+  edit handles: [Handle],
+  edit extents: [Extent],
+) -> u64 {
+  require writes.size == 64, handles.size == 64, extents.size == 64, chains.size == rows.size
 
-  for k, row in writes {
-    writes.prefetch(k + 128)
-    if k + 48 < writes.size { records.prefetch(chains[writes[k + 48]]) }
-    handle = find(records, chains[row], rows[row].id())
-    extent = rows[row].extent()
-    if first_line + row >= records[handle].freed_on { return k }
-    if Int(extent.offset()) + extent.length() > records[handle].size.bytes() { return k }
-    out[k] = Write { extent, row, handle }
+  simd.enable_gathers()
+  simd512.enable()
+  var unsure: u64 = 0
+  for at in 0..64 by 8 {
+    var row = [u32(0); 8], handle = [no_handle; 8], id = [u64(0); 8], extent = [no_extent; 8]
+    for k in 0..8 { row[k] = writes[at + k] }
+    for k in 0..8 { handle[k] = chains[Int(row[k])] }
+    for k in 0..8 { id[k] = rows[Int(row[k])].id() }
+    for k in 0..8 { extent[k] = rows[Int(row[k])].extent() }
+    handles[at..at + 8].copy_from(handle)
+    extents[at..at + 8].copy_from(extent)
+
+    var found = [u64(0); 8], size = [u64(0); 8], freed_on = [u64(0); 8], bits: u32 = 0
+    for k in 0..8 { found[k] = records[Int(handle[k])].id }
+    for k in 0..8 { size[k] = records[Int(handle[k])].size.unsigned() }
+    for k in 0..8 { freed_on[k] = records[Int(handle[k])].freed_on }
+    for k in 0..8 {
+      is_sure =
+        (found[k] == id[k]) & is_clean(extent[k], u64(first_line) + row[k], size[k], freed_on[k])
+      bits |= if is_sure { 0 } else { u32(1) << k }
+    }
+
+    unsure |= u64(bits) <<% at
   }
 
-  writes.size
+  unsure
 }
 
 simd fn find_superseded(

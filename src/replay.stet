@@ -4,7 +4,7 @@ import ./faults { BadWrite, Fault, Stop, mistake_in_write }
 import ./heap { Heap }
 import ./packed { PackedList }
 import ./quarantine { Seat }
-import ./script { Alloc, Free, Script, Suspect, Write }
+import ./script { Alloc, Free, Script, Suspect }
 
 pub data Counts { allocations: Size = 0, writes: Size = 0, frees: Size = 0 }
 
@@ -64,13 +64,19 @@ fn Replay.play_until(edit self, end: Size, events: Script, edit done: Counts) {
     has_room = placed == allocs.size
     if not has_room { run_end = allocs[placed].row }
 
-    writes = up_to(events.writes[done.writes..], write => write.row < run_end)
-    @heap.write_inside(writes, @seats, edit @changes)
+    writes_end = done.writes + up_to(events.write_rows[done.writes..], row => row < run_end).size
+    handles = events.write_handles[done.writes..writes_end]
+    @heap.write_inside(
+      handles,
+      events.write_extents[done.writes..writes_end],
+      @seats,
+      edit @changes,
+    )
     frees = up_to(events.frees[done.frees..], free => free.row < run_end)
     @heap.free(frees, @seats, edit @changes)
 
     done.allocations += placed
-    done.writes += writes.size
+    done.writes = writes_end
     done.frees += frees.size
     @changes.mark()
     if not has_room { fail HeapFull {} }
@@ -121,7 +127,6 @@ fn Replay.examine(edit self, suspect: Suspect, line: Size) -> Fault? {
     return Fault { line, mistake: :double_free, block, write: none }
   }
 
-  @counts.writes += 1
   slot = match suspect.target {
     :handle(handle) => @seats[handle].slot
     :serial(serial) => u32(@slot_by_serial.at(serial))

@@ -2,9 +2,7 @@
 // one kind at a time, and needn't branch on an order that no processor could predict.
 import masks
 import cpu/simd512
-import ./shapes {
-  Extent, Row, Shape, Window, alloc_tag, free_tag, other_tag, width, window_at, write_tag,
-}
+import ./shapes { Row, Shape, Window, alloc_tag, free_tag, other_tag, width, window_at, write_tag }
 import ./trace { Event, Malformed }
 
 // A line's position in its batch.
@@ -13,7 +11,7 @@ pub type RowId = u32
 // `site` is a position in the batch's `sites`.
 pub data Alloc { row: RowId = 0, site: u32 = 0 }
 
-// A write whose numbers don't fit in its row.
+// A write whose numbers don't fit in its row, where it appears as a write of no bytes.
 pub data WideWrite { row: RowId, offset: Int, length: u64 }
 
 // There's a row for each line, up to the first that's malformed.
@@ -192,10 +190,11 @@ fn Scanner.parse_line(edit self, text: [u8], row: Size, edit batch: Batch) {
     }
     :write(id, offset, length) => if u32.of(offset) is some(first)
         and u32.of(length) is some(second) {
-      batch.rows[row] = Row.new(id, Extent.new(first, second).bits)
+      batch.rows[row] = Row.new(id, u64(shapes.extent_of(first, second)))
       batch.tags[row] = write_tag
     } else {
       batch.rows[row] = Row.new(id)
+      batch.tags[row] = write_tag
       batch.wide_writes.push(WideWrite { row: u32(row), offset, length })
     }
     :free(id) => {

@@ -12,15 +12,13 @@ fn scanned(text: [u8], lesson: [u8]) -> (List<(Int, Text)>, Size, Malformed?) {
       :alloc(rows[alloc.row].id(), rows[alloc.row].size(), batch.sites.key_at(alloc.site)),
     )
   )
-    + batch.writes.map(
-      row => shown(
+    + batch.writes.map(row => match batch.wide_writes.first_where(wide => wide.row == row) {
+      some(wide) => shown(row, :write(rows[row].id(), wide.offset, wide.length))
+      none => shown(
         row,
-        :write(rows[row].id(), rows[row].extent().offset(), rows[row].extent().length()),
+        :write(rows[row].id(), Int(rows[row].extent().offset()), rows[row].extent().length()),
       )
-    )
-    + batch.wide_writes.map(
-      wide => shown(wide.row, :write(rows[wide.row].id(), wide.offset, wide.length))
-    )
+    })
     + batch.frees.map(row => shown(row, :free(rows[row].id())))
   (events.sorted(), rows.size, batch.malformed)
 }

@@ -13,7 +13,6 @@ pub data Alloc {
   frees_before: u32 = 0,
 }
 
-pub data Write { extent: Extent = Extent {}, row: RowId = 0, handle: Handle = 0 }
 pub data Free { size: Sized = no_size, row: RowId = 0, handle: Handle = 0 }
 
 // A block is known by its record, or once that's gone, by its place in the history.
@@ -29,8 +28,14 @@ pub data Script {
   first_line: Size = 1,
   handles: Size = 0,  // Every handle is below this.
   allocs: List<Alloc> = [],
-  writes: List<Write> = [],  // These are inside their live blocks.
-  frees: List<Free> = [],    // These are of live blocks.
+  frees: List<Free> = [],  // These are of live blocks.
+
+  // These three have an item for each write. One that may not be inside its live block has no bytes
+  // here, and is among the suspects too.
+  write_rows: List<RowId> = [],
+  write_handles: List<Handle> = [],
+  write_extents: List<Extent> = [],
+
   suspects: List<Suspect> = [],
   serials: List<Handle> = [],  // These are the new blocks that the history keeps.
   end: Size = 0,

@@ -9,10 +9,9 @@ pub const granule = 16
 // This many granules are handled at once, so the map has this many to spare at its end.
 const row_size = 32
 
-type WritableBytes = u8 where it <= granule
-
-pub type Shadow { granules: List<WritableBytes> = List.filled(row_size, 0) }
+pub type Shadow { granules: List<u8> = List.filled(row_size, 0) }
   claim @granules.size >= row_size
+  claim every writable in @granules { writable <= granule }
   claim every index in @granules.size - row_size..@granules.size { @granules[index] == 0 }
 
 // Whether a byte is writable. The claims below are written in terms of this.
@@ -74,7 +73,7 @@ pub inline fn Shadow.forbid(edit self, start: Size, size: Size) {
 }
 
 // Most blocks take less than a row, which is filled with no branch on their size.
-inline fn fill(edit granules: [WritableBytes], first: Size, count: Size, value: WritableBytes) {
+inline fn fill(edit granules: [u8], first: Size, count: Size, value: u8) {
   require first + count + row_size <= granules.size
 
   if count > row_size { return granules[first..first + count].fill(value) }
@@ -84,14 +83,16 @@ inline fn fill(edit granules: [WritableBytes], first: Size, count: Size, value: 
   }
 }
 
-// Whether all of `length` bytes from `start` are writable.
-pub inline fn Shadow.allows_all(self, start: Size, length: u32) -> Bool {
-  require start / granule + row_size <= @granules.size
-  tested claim result == every address in start..start + length { @allows(address) }
+// The eight granules from the one that has this address.
+pub inline fn Shadow.word_at(self, address: u64) -> u64 {
+  @granules.load_le64(Int(address / granule))
+}
 
-  row = @granules[start / granule..start / granule + row_size]
-  whole = (masks.bitmask_x32(k => i8(row[k]) < granule) | (1 << (row_size - 1))).trailing_zeros()
-  start % granule + length <= whole * granule + row[whole] or @writable_run(start, length) == length
+// Whether those granules start with `bytes` writable bytes, and that's less than all eight.
+pub inline fn word_allows(word: u64, bytes: u64) -> Bool {
+  shift = (bytes >> 1) & 56
+  are_whole = (~word & 0x1010_1010_1010_1010 & ((u64(1) << shift) - 1)) == 0
+  (bytes < 8 * granule) & are_whole & ((word >> shift) & 0xff >= bytes % granule)
 }
 
 // Returns how many bytes in a row are writable from `start`, looking no further than `limit` bytes.

@@ -25,7 +25,10 @@ test "it agrees with a flag for each byte, for two blocks that may touch" {
     for limit in 0..70 {
       expected = flags[start..start + limit].find(false) else limit
       expect shadow.writable_run(start, u64(limit)) == expected
-      expect shadow.allows_all(start, u32(limit)) == (expected == limit)
+      if limit > 0 {
+        expect word_allows(shadow.word_at(u64(start)), u64(start % 16 + limit))
+          == (expected == limit)
+      }
     }
   }
 }

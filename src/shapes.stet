@@ -17,17 +17,16 @@ pub type Row { words: [u64; 2] }
 pub inline fn Row.new(id: BlockId, numbers: u64 = 0) -> Row { Row { words: [id, numbers] } }
 pub inline fn Row.id(self) -> BlockId { @words[0] }
 pub inline fn Row.size(self) -> u64 { @words[1] }
-pub inline fn Row.extent(self) -> Extent { Extent { bits: @words[1] } }
+pub inline fn Row.extent(self) -> Extent { Extent(@words[1]) }
 
 // A write's offset and length.
-pub data Extent { bits: u64 = 0 }
+pub type Extent = distinct u64
 
-pub fn Extent.new(offset: u32, length: u32) -> Extent {
-  Extent { bits: u64(offset) | (u64(length) << 32) }
-}
+pub const no_extent = Extent(0)
 
-pub inline fn Extent.offset(self) -> u32 { u32.wrap(@bits) }
-pub inline fn Extent.length(self) -> u32 { u32(@bits >> 32) }
+pub fn extent_of(offset: u32, length: u32) -> Extent { Extent(u64(offset) | (u64(length) << 32)) }
+pub inline fn Extent.offset(self) -> u64 { u64(self) & 0xffff_ffff }
+pub inline fn Extent.length(self) -> u64 { u64(self) >> 32 }
 
 // A tag says what a line holds. An allocation that has a shape is tagged with the place where its
 // site starts, which is past all of these.

@@ -45,6 +45,7 @@ pub inline fn Sized.new(size: Bytes) -> Sized {
 }
 
 pub inline fn Sized.bytes(self) -> Bytes { Int(@bits >> 27) }
+pub inline fn Sized.unsigned(self) -> u64 { @bits >> 27 }
 pub inline fn Sized.class(self) -> Class { u8.wrap(@bits) }
 
 const capacities: List<Bytes> = List.filled_by(count, class => {
