@@ -192,7 +192,6 @@ fn Heap.add_slot(edit self, sized: Sized, owner: u32) -> Seat? {
   }
 
   @slots.push(Slot { granule: seat.granule, owner, size, due: never_due })
-  @quarantine.expect_slot(sized.class())
   @shadow.grow_by(bytes)
   @shadow.allow(start_of(seat), size)
   seat

@@ -17,7 +17,7 @@ pub data Plan {
 }
 
 // More pieces in flight smooth over more delays, but push the stages' own data out of the cache.
-const parcels_per_core = 3
+const parcels_per_core = 2
 
 // A job with no stage is to read and scan its piece.
 type Job { piece: Size, stage: Stage?, parcel: Box<Parcel>, stops: Bool = false }

@@ -14,7 +14,7 @@ pub data Seat { slot: SlotId = 0, granule: u32 = 0 }
 
 pub const never_due = Int.max_value()
 
-// This many slots are looked at together, so each list has this much room past its end.
+// This many slots are looked at together, so the ring has this much room past its end.
 const step = 8
 
 type Queue {
@@ -22,10 +22,10 @@ type Queue {
   dues: List<Int> = List.filled(1 + step, never_due),  // At `tail` and past the ring, it's never.
   head: Size = 0,
   tail: Size = 0,
-  vacant: List<Seat> = List.filled(step, Seat {}),  // The last to leave is the first to be reused.
+  vacant: List<Seat> = [],  // The last to leave is the first to be reused.
   vacancies: Size = 0,
 }
-  tested claim @dues.size == @held.size and @vacancies + step <= @vacant.size
+  tested claim @dues.size == @held.size and @vacancies <= @vacant.size
   tested claim @head + step < @held.size and @tail + step < @held.size
 
 pub type Quarantine { queues: List<Queue> = List.filled(size_classes.count, Queue {}) }
@@ -46,9 +46,6 @@ pub spec fn Quarantine.seats(self, class: Int) -> [Seat] {
 
   queue.vacant[..queue.vacancies] + held
 }
-
-// Makes room for one more slot of the class.
-pub fn Quarantine.expect_slot(edit self, class: Class) { @queues[class].vacant.push(Seat {}) }
 
 // A class's slots have to come in the order that they're due.
 pub inline fn Quarantine.hold(edit self, class: Class, seat: Seat, due: Int) {
@@ -85,6 +82,7 @@ pub inline fn Quarantine.reuse(edit self, class: Class, now: Int) -> Seat? {
     }
 
     count = (~has_left).trailing_zeros()
+    if queue.vacant.size < vacancies + step { queue.vacant.grow_by(8 * step, Seat {}) }
     queue.vacant[vacancies..vacancies + step].copy_from(queue.held[head..head + step])
     vacancies += count
     head += count
@@ -107,7 +105,6 @@ test "it behaves like a queue that feeds a stack" (steps: List<Step>) {
   for next in steps {
     match next {
       :hold(count) => for _ in 0..count {
-        quarantine.expect_slot(3)
         quarantine.hold(3, Seat { slot: slots }, slots)
         held.push_back(Seat { slot: slots })
         slots += 1

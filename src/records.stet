@@ -38,7 +38,8 @@ pub data Table {
 
 // Sixteen serial ids in a row get neighboring buckets, which saves cache misses.
 pub inline fn bucket_of(id: BlockId, buckets: Size) -> u64 {
-  mixed = ((id >> 4) *% 0x9e37_79b9_7f4a_7c15) >> ((u64(buckets).leading_zeros() + 1) % 64)
+  mixed =
+    (((id >> 4) ^ (id >> 32)) *% 0x9e37_79b9_7f4a_7c15) >> ((u64(buckets).leading_zeros() + 1) % 64)
   mixed ^ (id & 15)
 }
 

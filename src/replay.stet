@@ -24,6 +24,9 @@ pub fn Replay.new(settings: heap.Settings) -> Replay { Replay { heap: Heap.new(s
 // Passes on the faults in the order of their lines, and replaces what `changes` held.
 pub fn Replay.play(edit self, events: Script, edit changes: Changes, on_fault: fn(Fault)) -> Stop? {
   @changes.clear()
+  @changes.reused.reserve(events.allocs.size)
+  @changes.written.reserve(events.write_rows.size + events.write_rows.size / 4)
+  @changes.freed.reserve(events.frees.size)
   if @seats.size < events.handles { @seats.grow_to(events.handles, Seat {}) }
 
   if @freed_bytes.size <= events.frees.size { @freed_bytes.grow_to(events.frees.size + 1, 0) }

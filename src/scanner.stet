@@ -85,6 +85,8 @@ fn Batch.stop_at(edit self, row: Size, malformed: Malformed) {
 pub fn resize<T: Copy>(edit items: List<T>, size: Size, filler: T) {
   from filler
 
+  // Batches are all much the same size, so with a little to spare a list is seldom moved.
+  if items.is_empty() { items.reserve(size + size / 4) }
   if size < items.size { items.truncate(size) } else { items.grow_to(size, filler) }
 }
 
@@ -92,9 +94,9 @@ pub fn resize<T: Copy>(edit items: List<T>, size: Size, filler: T) {
 simd fn find_lines(text: [u8], edit starts: List<Size>) -> Size {
   var count: Size = 1
   whole = text.size / 64 * 64
-  for from in 0..whole by 4096 {
-    if starts.size < count + 4096 { starts.grow_to(count + 4096, 0) }
-    count += mark_starts(text, from, min(from + 4096, whole), edit starts[count..])
+  for from in 0..whole by 1024 {
+    if starts.size < count + 1024 { starts.grow_to(count + 1024, 0) }
+    count += mark_starts(text, from, min(from + 1024, whole), edit starts[count..])
   }
 
   if starts.size < count + 64 { starts.grow_to(count + 64, 0) }
