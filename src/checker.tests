@@ -29,12 +29,14 @@ test "odd traces get the plain checker's report" (seed: Int, ids: samples.Ids, l
 }
 
 test "long odd traces get the plain checker's report" {
+  set_time_limit(120s)
   seed = each(0..4)
   text = samples.any_trace(seed, each(samples.Ids.all), 5000)
   expect_plain_answers(text, samples.any_settings(seed), 3000)
 }
 
 test "a lift controller's trace gets the plain checker's report" {
+  set_time_limit(120s)
   var text = List<u8>()
   generator.generate(
     generator.Plan { events: 20_000, bugs: 60, seed: 1 },

@@ -40,7 +40,8 @@ pub type Heap {
   shadow: Shadow = Shadow.new(),
   slots: List<Slot> = [],  // These are in order of address.
   quarantine: Quarantine = Quarantine.new(),
-  clock: Int = 0,  // This counts the bytes of all the slots that have gone into quarantine.
+  // This counts the bytes of all the slots that have gone into quarantine.
+  clock: Int where it >= 0 = 0,
 }
   // Each block is inside the arena, with a whole red zone on both sides.
   tested claim every slot in @slots {
@@ -58,10 +59,12 @@ pub type Heap {
   }
   // The quarantine has each freed slot once, under its own class, and no live one.
   tested claim every class in 0..size_classes.count {
-    @quarantine.seats(class).map(seat => seat.granule).sorted()
-      == @slots
-        .filter(slot => slot.due != never_due and class_for(slot.size) == class)
-        .map(slot => slot.granule)
+    seats = @quarantine.seats(class)
+    seats.size == @slots.count(slot => slot.is_freed_in(class)) and every id, slot in @slots {
+      if slot.is_freed_in(class) {
+        seats.any(seat => seat.slot == id and seat.granule == slot.granule)
+      }
+    }
   }
 
 // What's at an address. A case holds the owner that was given for the block there.
@@ -104,7 +107,7 @@ pub fn Heap.allocate(
       )
   }
 
-  tested claim if result < allocs.size {
+  claim if result < allocs.size {
     @arena_size() + capacity(class_for(allocs[result].size.bytes())) + 2 * @settings.red_zone
       > @settings.limit
   }
@@ -211,7 +214,7 @@ pub simd fn Heap.free(edit self, frees: [Free], seats: [Seat], edit changes: Cha
   }
 
   // No other block has changed.
-  tested claim every id, slot in old @slots {
+  claim every id, slot in old @slots {
     @slots[id] == slot or frees.any(free => seats[free.handle].slot == id)
   }
 
@@ -230,7 +233,7 @@ pub simd fn Heap.free(edit self, frees: [Free], seats: [Seat], edit changes: Cha
       clock += capacity(class) + red_zones
     }
 
-    @slots[seat.slot].due = due
+    if replace(edit @slots[seat.slot].due, due) != never_due { panic("only a live block is freed") }
     @quarantine.hold(class, seat, due)
   }
 
@@ -253,8 +256,14 @@ pub inline fn Heap.prefetch(self, seat: Seat) { @slots.prefetch(seat.slot) }
 pub fn Heap.write(self, id: SlotId, offset: Int, length: u64, edit changes: Changes) -> Place? {
   require id < @slots.size
 
+  // It's allowed just if the shadow map allows every byte.
+  claim (result is none)
+    == every address in @slots[id].start() + offset..@slots[id].start() + offset + length {
+      @shadow.allows(address)
+    }
+
   // A write that touches any red zone or freed block is refused, and changes nothing.
-  claim every slot in @slots {
+  tested claim every slot in @slots {
     every address in slot.low(@settings)..slot.high(@settings) {
       if 0 <= address - @slots[id].start() - offset < length and not slot.has_live_byte(address) {
         result is not none
@@ -265,7 +274,9 @@ pub fn Heap.write(self, id: SlotId, offset: Int, length: u64, edit changes: Chan
   claim if result is not none { changes == old changes }
 
   // A write that stays inside its live block is allowed.
-  claim if @slots[id].due == never_due and 0 <= offset and offset + length <= @slots[id].size {
+  tested claim if @slots[id].due == never_due
+      and 0 <= offset
+      and offset + length <= @slots[id].size {
     result is none
   }
 
@@ -391,6 +402,10 @@ spec fn Slot.low(self, settings: Settings) -> Int { @start() - settings.red_zone
 
 spec fn Slot.high(self, settings: Settings) -> Int {
   @start() + capacity(class_for(@size)) + settings.red_zone
+}
+
+spec fn Slot.is_freed_in(self, class: Int) -> Bool {
+  @due != never_due and class_for(@size) == class
 }
 
 spec fn Slot.has_live_byte(self, address: Int) -> Bool {

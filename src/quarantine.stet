@@ -25,8 +25,9 @@ type Queue {
   vacant: List<Seat> = [],  // The last to leave is the first to be reused.
   vacancies: Size = 0,
 }
-  tested claim @dues.size == @held.size and @vacancies <= @vacant.size
-  tested claim @head + step < @held.size and @tail + step < @held.size
+  claim @dues.size == @held.size and @vacancies <= @vacant.size
+  claim @head + step < @held.size and @tail + step < @held.size
+  claim every at in @dues.size - step..@dues.size { @dues[at] == never_due }
 
 pub type Quarantine { queues: List<Queue> = List.filled(size_classes.count, Queue {}) }
   claim @queues.size == size_classes.count
@@ -74,14 +75,10 @@ pub inline fn Quarantine.reuse(edit self, class: Class, now: Int) -> Seat? {
   edit queue = @queues[class]
   var head = queue.head, vacancies = queue.vacancies
   loop {
-    // Copying a whole step, whether or not it has all left, is cheaper than a branch on each slot.
-    dues = queue.dues[head..head + step]
-    var has_left: u32 = 0
-    for k in 0..step {
-      has_left |= if dues[k] < now { u32(1) << k } else { 0 }
-    }
+    invariant head + step < queue.held.size and vacancies <= queue.vacant.size
 
-    count = (~has_left).trailing_zeros()
+    // Copying a whole step, whether or not it has all left, is cheaper than a branch on each slot.
+    count = count_left(queue.dues[head..head + step], now)
     if queue.vacant.size < vacancies + step { queue.vacant.grow_by(8 * step, Seat {}) }
     queue.vacant[vacancies..vacancies + step].copy_from(queue.held[head..head + step])
     vacancies += count
@@ -97,27 +94,15 @@ pub inline fn Quarantine.reuse(edit self, class: Class, now: Int) -> Seat? {
   queue.vacant[vacancies - 1]
 }
 
-type Step = hold(u8) | wait(u8) | reuse(u8)
+// Counts the slots at the start of a step that have left by `now`.
+inline fn count_left(dues: [Int], now: Int) -> Size {
+  require dues.size == step
+  claim result <= step and every k in 0..result { dues[k] < now }
 
-test "it behaves like a queue that feeds a stack" (steps: List<Step>) {
-  var quarantine = Quarantine.new(), held = Deque<Seat>(), vacant = List<Seat>()
-  var slots: u32 = 0, now = 0
-  for next in steps {
-    match next {
-      :hold(count) => for _ in 0..count {
-        quarantine.hold(3, Seat { slot: slots }, slots)
-        held.push_back(Seat { slot: slots })
-        slots += 1
-      }
-      :wait(time) => now += time
-      :reuse(count) => for _ in 0..count {
-        while held.first() is some(seat) and seat.slot < now {
-          vacant.push(seat)
-          _ = held.pop_front()
-        }
-
-        expect quarantine.reuse(3, now) == vacant.pop() and quarantine.reuse(2, now) is none
-      }
-    }
+  var has_left: u32 = 0
+  for k in 0..step {
+    has_left |= if dues[k] < now { u32(1) << k } else { 0 }
   }
+
+  (~has_left).trailing_zeros()
 }

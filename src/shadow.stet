@@ -90,9 +90,26 @@ pub inline fn Shadow.word_at(self, address: u64) -> u64 {
 
 // Whether those granules start with `bytes` writable bytes, and that's less than all eight.
 pub inline fn word_allows(word: u64, bytes: u64) -> Bool {
+  claim result
+    == (bytes < 8 * granule and every k in u64(0)..8 {
+      writable = (word >> (8 * k)) & 0xff
+      if k < bytes / granule {
+        writable & 16 != 0
+      } else {
+        k > bytes / granule or writable >= bytes % granule
+      }
+    }) by bits
+
   shift = (bytes >> 1) & 56
   are_whole = (~word & 0x1010_1010_1010_1010 & ((u64(1) << shift) - 1)) == 0
   (bytes < 8 * granule) & are_whole & ((word >> shift) & 0xff >= bytes % granule)
+}
+
+// The quick test never allows a byte that isn't writable.
+pub proof fn word_is_enough(shadow: Shadow, start: u64, length: u32) {
+  require start / granule < shadow.size()
+  require word_allows(shadow.word_at(start), u64(start % granule) + length)
+  claim every address in Int(start)..Int(start) + length { shadow.allows(address) }
 }
 
 // Returns how many bytes in a row are writable from `start`, looking no further than `limit` bytes.
@@ -101,15 +118,27 @@ pub inline fn Shadow.writable_run(self, start: Size, limit: u64) -> Size {
   claim every address in start..start + result { @allows(address) }
   claim result == limit or not @allows(start + result)
 
-  var index = start / granule
-  while index + row_size <= @granules.size {
-    row = @granules[index..index + row_size]
-    whole = (masks.bitmask_x32(k => row[k] != granule) | (1 << (row_size - 1))).trailing_zeros()
-    run = max((index + whole) * granule + row[whole] - start, 0)
-    if u64(run) >= limit { return Int(limit) }
-    if row[whole] < granule { return run }
-    index += row_size
-  }
+  if start >= @size() * granule { return 0 }
 
-  0
+  var index = start / granule
+  loop {
+    invariant start / granule <= index <= @size()
+    invariant every passed in start / granule..index { @granules[passed] == granule }
+
+    whole = count_whole(@granules, index)
+    index += whole
+    run = max(index * granule + @granules[index] - start, 0)
+    if u64(run) >= limit { return Int(limit) }
+    if whole < row_size { return run }
+  }
+}
+
+// Counts the granules at the start of a row that are writable throughout.
+inline fn count_whole(granules: [u8], first: Size) -> Size {
+  require first + row_size <= granules.size
+  claim result <= row_size
+  claim every index in first..first + result { granules[index] == granule }
+  claim result == row_size or granules[first + result] != granule
+
+  min(masks.first_set_bit(masks.bitmask_x32(k => granules[first + k] != granule)), row_size)
 }

@@ -17,7 +17,10 @@ pub inline fn class_for(size: Bytes) -> Class {
   if granules < small_classes.size { small_classes[granules] } else { find_class(size) }
 }
 
-const small_classes: List<Class> = List.filled_by(512, granules => find_class(granules * granule))
+type SmallClasses = List<Class>
+  where it.size == 512 and every granules, class in it { capacity(class) >= granules * granule }
+
+const small_classes: SmallClasses = List.filled_by(512, granules => find_class(granules * granule))
 
 inline fn find_class(size: Bytes) -> Class {
   claim capacity(result) >= size
@@ -37,10 +40,13 @@ pub inline fn capacity(class: Class) -> Bytes {
 
 // A size together with its class, so that each stage needn't work that out again.
 pub type Sized { bits: u64 }
+  claim @bits >> 27 <= max_bytes and @bits % 256 == class_for(Int(@bits >> 27))
 
 pub const no_size = Sized { bits: 0 }
 
 pub inline fn Sized.new(size: Bytes) -> Sized {
+  claim result.bytes() == size
+
   Sized { bits: (u64(size) << 27) + class_for(size) }
 }
 
