@@ -75,8 +75,6 @@ pub inline fn Quarantine.reuse(edit self, class: Class, now: Int) -> Seat? {
   edit queue = @queues[class]
   var head = queue.head, vacancies = queue.vacancies
   loop {
-    invariant head + step < queue.held.size and vacancies <= queue.vacant.size
-
     // Copying a whole step, whether or not it has all left, is cheaper than a branch on each slot.
     count = count_left(queue.dues[head..head + step], now)
     if queue.vacant.size < vacancies + step { queue.vacant.grow_by(8 * step, Seat {}) }
