@@ -26,9 +26,8 @@ pub type Ledger {
   lines: Size = 0,
 
   // The rest is scratch space for one batch.
-  buckets: List<u32> = [],
-  chains: List<Handle> = [],
-  doubts: List<(RowId, Action)> = [],
+  chains: List<Handle> = [],  // This has the head that each row's chain had at its line.
+  doubts: List<(RowId, Action)> = [],  // These events are faults, or need a closer look.
   superseded: List<(Handle, Handle)> = [],  // Each is a new record, and the old one for its id.
 }
 
@@ -42,12 +41,9 @@ pub fn Ledger.resolve(edit self, batch: Batch, edit out: Script) {
   @lines += batch.rows.size
 
   @table.reserve(batch.allocs.size)
-  resize(edit @buckets, batch.rows.size + stride, 0)
-  resize(edit @chains, batch.rows.size + stride, no_handle)
-  hash_rows(batch.rows, @table.heads.size, edit @buckets)
+  @table.hash(batch.rows)
   @choose_handles(batch, edit out)
-  link_rows(@buckets, out.allocs, edit @table.heads, edit @chains)
-  @chains.truncate(batch.rows.size)
+  @table.link(out.allocs, edit @chains)
   @add_records(batch, edit out)
 
   @doubts.clear()
@@ -101,57 +97,6 @@ simd fn describe_allocs(
   }
 
   found.size
-}
-
-simd fn hash_rows(rows: [Row], count: Size, edit buckets: [u32]) {
-  require buckets.size >= rows.size, count <= 1 << 32
-
-  simd512.enable()
-  whole = rows.size / 8 * 8
-  for at in 0..whole by 8 {
-    // The rows were written by another core.
-    rows.prefetch(at + 96)
-    rows.prefetch(at + 100)
-    part = rows[at..at + 8]
-    var ids = [u64(0); 8], hashed = [u32(0); 8]
-    for k in 0..8 { ids[k] = part[k].id() }
-    for k in 0..8 { hashed[k] = u32.wrap(bucket_of(ids[k], count)) }
-    buckets[at..at + 8].copy_from(hashed)
-  }
-
-  for at in whole..rows.size { buckets[at] = u32(bucket_of(rows[at].id(), count)) }
-}
-
-// This many rows are looked up at once, which nearly always reaches the next allocation.
-const stride = 16
-
-// Gives each row the head that its chain has at that line. An allocation becomes the new head.
-simd fn link_rows(buckets: [u32], allocs: [Alloc], edit heads: [Handle], edit chains: [Handle]) {
-  require chains.size == buckets.size
-
-  simd.enable_gathers()
-  simd512.enable()
-  var from: Size = 0
-  for alloc in allocs {
-    look_up(buckets, heads, from, alloc.row, edit chains)
-    heads[buckets[alloc.row]] = alloc.handle
-    from = Int(alloc.row) + 1
-  }
-
-  look_up(buckets, heads, from, buckets.size - stride, edit chains)
-}
-
-inline fn look_up(buckets: [u32], heads: [Handle], first: Size, last: Size, edit chains: [Handle]) {
-  var from = first
-  loop {
-    part = buckets[from..from + stride]
-    var at = [u32(0); stride], found = [no_handle; stride]
-    for k in 0..stride { at[k] = part[k] }
-    for k in 0..stride { found[k] = heads[Int(at[k])] }
-    chains[from..from + stride].copy_from(found)
-    from += stride
-    if from > last { return }
-  }
 }
 
 simd fn Ledger.add_records(edit self, batch: Batch, edit out: Script) {
@@ -217,7 +162,8 @@ simd fn resolve_frees(
   out.frees.truncate(count)
 }
 
-// This counts bits, since merging the two lists would branch at random.
+// This counts bits, since merging the two lists would branch at random. A mark has a bit for each
+// of 32 rows that frees a block, and in its high half the number of such rows before those.
 simd fn count_frees_before(tags: [u8], doubts: [(RowId, Action)], edit allocs: [Alloc]) {
   whole = tags.size / 32
   var marks = List.filled(whole + 1, u64(0)), total: u64 = 0

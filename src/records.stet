@@ -2,7 +2,12 @@
 //
 // Its chains have the newest record first, and a record stays in its chain until the end of its
 // batch. So the head that a chain had at some line still leads to what the id meant at that line.
+import cpu/simd
+import cpu/simd512
 import ./faults { Block }
+import ./scanner { resize }
+import ./script { Alloc }
+import ./shapes { Row }
 import ./size_classes { Sized, no_size }
 import ./trace { BlockId }
 
@@ -34,6 +39,7 @@ pub data Table {
   heads: List<Handle> = List.filled(64, no_handle),
   records: List<Record> = [Record {}],
   spare: List<Handle> = [],
+  buckets: List<u32> = [],  // This has one for each row of a batch, and a stride to spare.
 }
 
 // Sixteen serial ids in a row get neighboring buckets, which saves cache misses.
@@ -82,5 +88,68 @@ fn Table.rehash(edit self, buckets: Size) {
       record.next = replace(edit @heads[bucket_of(record.id, buckets)], handle)
       handle = next
     }
+  }
+}
+
+// This comes after `reserve` and before `link`.
+pub fn Table.hash(edit self, rows: [Row]) {
+  resize(edit @buckets, rows.size + stride, 0)
+  hash_rows(rows, @heads.size, edit @buckets)
+}
+
+simd fn hash_rows(rows: [Row], count: Size, edit buckets: [u32]) {
+  require buckets.size >= rows.size, count <= 1 << 32
+
+  simd512.enable()
+  whole = rows.size / 8 * 8
+  for at in 0..whole by 8 {
+    // The rows were written by another core.
+    rows.prefetch(at + 96)
+    rows.prefetch(at + 100)
+    part = rows[at..at + 8]
+    var ids = [u64(0); 8], hashed = [u32(0); 8]
+    for k in 0..8 { ids[k] = part[k].id() }
+    for k in 0..8 { hashed[k] = u32.wrap(bucket_of(ids[k], count)) }
+    buckets[at..at + 8].copy_from(hashed)
+  }
+
+  for at in whole..rows.size { buckets[at] = u32(bucket_of(rows[at].id(), count)) }
+}
+
+// This many rows are looked up at once, which nearly always reaches the next allocation.
+const stride = 16
+
+// Gives each row the head that its chain has at that line. An allocation becomes the new head.
+pub fn Table.link(edit self, allocs: [Alloc], edit chains: List<Handle>) {
+  resize(edit chains, @buckets.size, no_handle)
+  link_rows(@buckets, allocs, edit @heads, edit chains)
+  chains.truncate(@buckets.size - stride)
+}
+
+simd fn link_rows(buckets: [u32], allocs: [Alloc], edit heads: [Handle], edit chains: [Handle]) {
+  require chains.size == buckets.size
+
+  simd.enable_gathers()
+  simd512.enable()
+  var from: Size = 0
+  for alloc in allocs {
+    look_up(buckets, heads, from, alloc.row, edit chains)
+    heads[buckets[alloc.row]] = alloc.handle
+    from = Int(alloc.row) + 1
+  }
+
+  look_up(buckets, heads, from, buckets.size - stride, edit chains)
+}
+
+inline fn look_up(buckets: [u32], heads: [Handle], first: Size, last: Size, edit chains: [Handle]) {
+  var from = first
+  loop {
+    part = buckets[from..from + stride]
+    var at = [u32(0); stride], found = [no_handle; stride]
+    for k in 0..stride { at[k] = part[k] }
+    for k in 0..stride { found[k] = heads[Int(at[k])] }
+    chains[from..from + stride].copy_from(found)
+    from += stride
+    if from > last { return }
   }
 }

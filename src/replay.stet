@@ -4,7 +4,7 @@ import ./faults { BadWrite, Fault, Stop, mistake_in_write }
 import ./heap { Heap }
 import ./packed { PackedList }
 import ./quarantine { Seat }
-import ./script { Alloc, Free, Script, Suspect }
+import ./script { Free, Script, Suspect }
 
 pub data Counts { allocations: Size = 0, writes: Size = 0, frees: Size = 0 }
 
@@ -14,7 +14,7 @@ pub type Replay {
   pub readonly heap: Heap,
   pub readonly counts: Counts = Counts {},
   changes: Changes = Changes.new(),
-  seats: List<Seat> = [],
+  seats: List<Seat> = [],  // This has one for each handle.
   slot_by_serial: PackedList = PackedList.new(),
   freed_bytes: List<Size> = [],  // This is scratch space, with a running total for each free.
 }
@@ -28,7 +28,6 @@ pub fn Replay.play(edit self, events: Script, edit changes: Changes, on_fault: f
   @changes.written.reserve(events.write_rows.size + events.write_rows.size / 4)
   @changes.freed.reserve(events.frees.size)
   if @seats.size < events.handles { @seats.grow_to(events.handles, Seat {}) }
-
   if @freed_bytes.size <= events.frees.size { @freed_bytes.grow_to(events.frees.size + 1, 0) }
 
   var done = Counts {}

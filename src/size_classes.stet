@@ -51,8 +51,10 @@ pub inline fn Sized.new(size: Bytes) -> Sized {
 }
 
 pub inline fn Sized.bytes(self) -> Bytes { Int(@bits >> 27) }
-pub inline fn Sized.unsigned(self) -> u64 { @bits >> 27 }
 pub inline fn Sized.class(self) -> Class { u8.wrap(@bits) }
+
+// This is `bytes` for vector code, where a conversion would keep a guard.
+pub inline fn Sized.unsigned(self) -> u64 { @bits >> 27 }
 
 const capacities: List<Bytes> = List.filled_by(count, class => {
   granules = if class <= 8 { class } else { (4 + class % 4) << (class / 4 - 1) }

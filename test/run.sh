@@ -26,6 +26,11 @@ echo 'write 1 0 4' >> trace
 expect_exit 1 "$PROGRAM" check < trace
 expect_text out 'door.c:41: 1 fault'
 
+# This block is too long for one span of the arena. Its slot has to be all poison when it's reused.
+printf 'alloc 1 300000000 a\nwrite 1 1 299999999\nfree 1\nalloc 2 300000000 a\n' > large
+expect_exit 0 "$PROGRAM" check large --heap 400M
+expect_text out 'Replayed 4 events'
+
 expect_exit 2 "$PROGRAM" check missing
 expect_text err 'no such file or folder'
 

@@ -14,9 +14,21 @@ test "$code" = 1
 # Each list has a line number and a site for every fault.
 grep -n '# planted' trace | sed 's/:.* /: /; s/$/:/' | sort > planted
 awk '/^[^ ]+: [0-9,]+ faults?$/ { site = $1 } /^    line / { print $2, site }' report | sort > found
-rm trace
 test "$(wc -l < planted)" -eq 6000
 diff planted found
+
+# A pipe, and any number of cores, give the same report.
+cat trace | timeout 60 "$PROGRAM" check --examples 6000 | cmp - report
+for cores in 1 2 7; do
+  STET_CORES=$cores timeout 60 "$PROGRAM" check --examples 6000 < trace | cmp - report
+done
+
+# So do ids that aren't serial numbers.
+head -n 1000000 trace > start
+rm trace
+sed 's/ / 0x7f/' start > addresses
+"$PROGRAM" check start --examples 6000 > expected || test $? = 1
+"$PROGRAM" check addresses --examples 6000 | cmp - expected
 
 # Some of each kind got past the shadow map, and the report says so.
 grep -Eq 'overruns?, escaped' report
