@@ -155,10 +155,11 @@ simd fn read_known_shapes(
   var end = rows.size
   while end > first and starts[end - 1] > text.size - width { end -= 1 }
 
-  // Two short loops keep more lines in flight than one long one.
-  var guesses = [u8(0); 256]
-  for from in first..end by 256 {
-    count = min(256, end - from)
+  // Two short loops keep more lines in flight than one long one. They start with a few lines, since
+  // a line that has no shape is often followed by another.
+  var guesses = [u8(0); 256], from = first
+  while from < end {
+    count = min(min(1 + 8 * (from - first), 256), end - from)
     here = starts[from..from + count + 1]
     for k in 0..count {
       guesses[k] = hints[hint_for(shapes.key_of(window_at(text, here[k]), here[k + 1] - here[k]))]
@@ -171,6 +172,8 @@ simd fn read_known_shapes(
       if not shape.read(window_at(text, here[k]), edit rows_here[k]) { return from + k }
       tags_here[k] = shape.tag
     }
+
+    from += count
   }
 
   end
