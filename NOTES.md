@@ -18,6 +18,7 @@
 6. The report never passes for more than it is: it says which writes can escape, and says so if the
    replay stopped early.
 7. A generated trace has just the bugs that are marked in it.
+8. The report is the same on any number of cores, and however the trace is cut into pieces.
 
 ## Other rules
 - A line that can't be read, an id that was never allocated, an id that's allocated while it's live,

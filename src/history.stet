@@ -1,4 +1,4 @@
-// Remembers every block that had a serial id, in about six bytes each. A trace may name any of them
+// Remembers every block that had a serial id, in a few bytes each. A trace may name any of them
 // again, however long ago it was freed.
 import hint
 import ./faults { Block }
