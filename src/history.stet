@@ -1,6 +1,5 @@
 // Remembers every block that had a serial id, in a few bytes each. A trace may name any of them
 // again, however long ago it was freed.
-import hint
 import ./faults { Block }
 import ./packed { PackedList }
 import ./records { Handle, Record }
@@ -84,13 +83,8 @@ pub inline fn History.set_lifetime(edit self, serial: u64, lines: u64) {
   if serial >= u64(@packed_lifetimes.size()) and u32.of(lines) is some(short) {
     @recent_lifetimes[@place_in_window(serial)] = short
   } else {
-    @set_other_lifetime(serial, lines)
+    @other_lifetimes[serial] = lines
   }
-}
-
-fn History.set_other_lifetime(edit self, serial: u64, lines: u64) {
-  hint.no_inline()
-  @other_lifetimes[serial] = lines
 }
 
 fn History.lifetime(self, serial: Size) -> u64 {

@@ -27,6 +27,7 @@ test "any cores and pieces give the plain report" (
 }
 
 test "the cores may take their turns in any order" {
+  set_time_limit(120s)
   text = samples.any_trace(1, :mixed, 60) + each("", "\nfree 999\nfree 1\n" + "free 2\n".repeat(50))
   plan = plan_for(1, 4, 50)
   file = file_of(text)

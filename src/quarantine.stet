@@ -3,7 +3,6 @@
 // Its clock counts the bytes that have been put in. A slot is *due* at its time of entry plus the
 // budget, and has left once the clock is past that. So no single queue is needed. Each size class
 // has its own, and only looks at the clock when a slot is asked for.
-import hint
 import ./size_classes { Class }
 
 // A slot takes at least 32 bytes, so the largest arena has no more than 2^31 of them.
@@ -61,7 +60,6 @@ pub inline fn Quarantine.hold(edit self, class: Class, seat: Seat, due: Int) {
 
 // The ring is full.
 fn Queue.grow(edit self) {
-  hint.no_inline()
   count = @held.size - step
   @held[..count].rotate_left(@head)
   @dues[..count].rotate_left(@head)
