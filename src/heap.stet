@@ -5,11 +5,13 @@
 // A slot keeps its place and its size class for good, and holds one block after another. Its slack
 // counts as red zone. Nothing about a slot is stored in the arena, where a stray write could
 // reach it. This module keeps the books, and lists the changes to make to the bytes themselves.
+part proofs/heap
+
 import masks
 import cpu/simd
 import cpu/simd512
 import ./arena { Changes, Span, add_span, span_of }
-import ./quarantine { Quarantine, Seat, SlotId, never_due }
+import ./quarantine { Entry, Quarantine, Seat, SlotId, never_due }
 import ./records { Handle }
 import ./script { Alloc, Free }
 import ./shadow { Shadow, granule, word_allows }
@@ -35,37 +37,20 @@ type Slot { granule: u32, owner: u32, size: Bytes, due: Int }
 
 fn Slot.start(self) -> Size { Int(@granule) * shadow.granule }
 
+// This limit keeps a freed block from ever being `never_due`.
+type Time = Int where 0 <= it < 1 << 62
+
 pub type Heap {
   pub readonly settings: Settings,
   shadow: Shadow = Shadow.new(),
   slots: List<Slot> = [],  // These are in order of address.
   quarantine: Quarantine = Quarantine.new(),
   // This counts the bytes of all the slots that have gone into quarantine.
-  clock: Int where it >= 0 = 0,
+  clock: Time = 0,
 }
-  // Each block is inside the arena, with a whole red zone on both sides.
-  tested claim every slot in @slots {
-    slot.low(@settings) >= 0 and slot.high(@settings) <= @shadow.size() * granule
-  }
-  // No two blocks overlap, and nor do their red zones.
-  tested claim every i in 0..@slots.size {
-    every j in 0..i { @slots[j].high(@settings) <= @slots[i].low(@settings) }
-  }
-  // A live block is writable. Red zones and freed blocks aren't.
-  tested claim every slot in @slots {
-    every address in slot.low(@settings)..slot.high(@settings) {
-      @shadow.allows(address) == slot.has_live_byte(address)
-    }
-  }
-  // The quarantine has each freed slot once, under its own class, and no live one.
-  tested claim every class in 0..size_classes.count {
-    seats = @quarantine.seats(class)
-    seats.size == @slots.count(slot => slot.is_freed_in(class)) and every id, slot in @slots {
-      if slot.is_freed_in(class) {
-        seats.any(seat => seat.slot == id and seat.granule == slot.granule)
-      }
-    }
-  }
+  claim are_inside(@slots, @shadow.size(), @settings) and are_apart(@slots, @settings)
+  claim allows_just_live_bytes(@shadow, @slots, @settings)
+  claim has_just_freed_slots(@quarantine.entries, @slots)
 
 // What's at an address. A case holds the owner that was given for the block there.
 pub type Place = live(Size) | red_zone(Size) | quarantined(Size) | released(Size) | outside
@@ -87,24 +72,32 @@ pub fn Heap.allocate(
   edit seats: [Seat],
   edit changes: Changes,
 ) -> Size {
-  // Each new block has the size that was asked for.
-  tested claim every alloc in allocs[..result] {
-    @slots[seats[alloc.handle].slot] == Slot {
-      granule: seats[alloc.handle].granule,
-      owner: alloc.site,
-      size: alloc.size.bytes(),
-      due: never_due,
-    }
+  spec is_orderly = are_orderly(allocs, put_off, old @clock, old @quarantine.asked_at)
+  claim result <= allocs.size and @clock == old @clock and @settings == old @settings
+  claim @slots.size >= old @slots.size
+
+  // Each new block has the size that was asked for, in a slot that's new or that has left the
+  // quarantine by then.
+  claim if is_orderly {
+    are_placed(allocs[..result], seats, @slots, old @slots, put_off, @clock)
   }
 
   // Each takes a slot of its own, and not that of a live or quarantined block.
-  tested claim @slots.count(slot => slot.due == never_due)
+  claim @slots.count(slot => slot.due == never_due)
     == (old @slots).count(slot => slot.due == never_due) + result
-  tested claim every id, slot in old @slots {
-    @slots[id] == slot
-      or allocs[..result].any(
-        alloc => seats[alloc.handle].slot == id and slot.due < @clock + put_off[alloc.frees_before]
-      )
+  claim if is_orderly {
+    every id, slot in old @slots {
+      @slots[id] == slot or any alloc in allocs[..result] {
+        seats[alloc.handle].slot == id and slot.due < time_of(alloc, put_off, @clock)
+      }
+    }
+  }
+
+  claim keeps_other_seats(seats, old seats, allocs[..result])
+  claim if is_orderly {
+    @quarantine.asked_at == old @quarantine.asked_at
+      or (allocs.size > 0
+        and @quarantine.asked_at <= time_of(allocs[min(result, allocs.size - 1)], put_off, @clock))
   }
 
   claim if result < allocs.size {
@@ -112,12 +105,26 @@ pub fn Heap.allocate(
       > @settings.limit
   }
 
-  // Finding the seats first gives their slots time to reach the cache.
   var found = [Seat {}; 128], done: Size = 0
   while done < allocs.size {
+    invariant done <= allocs.size and @clock == old @clock and @settings == old @settings
+    invariant @slots.size >= old @slots.size
+    invariant @slots.count(slot => slot.due == never_due)
+      == (old @slots).count(slot => slot.due == never_due) + done
+    invariant keeps_other_seats(seats, old seats, allocs[..done])
+    invariant if is_orderly {
+      are_placed(allocs[..done], seats, @slots, old @slots, put_off, @clock)
+    }
+
+    invariant if is_orderly { keeps_other_slots(@slots, old @slots, allocs[..done], seats) }
+    invariant if is_orderly {
+      @quarantine.asked_at == old @quarantine.asked_at
+        or (allocs.size > 0
+          and @quarantine.asked_at <= time_of(allocs[min(done, allocs.size - 1)], put_off, @clock))
+    }
+
     part = allocs[done..].first_items(found.size)
-    count = find_seats(edit @quarantine, part, @clock, put_off, @slots, @shadow, edit found)
-    occupy(edit @slots, edit @shadow, part[..count], found[..count], edit seats)
+    count = @reuse_slots(part, put_off, edit found, edit seats)
     list_slots(part[..count], found[..count], @settings, edit changes.reused)
     done += count
     if count < part.size {
@@ -127,6 +134,46 @@ pub fn Heap.allocate(
   }
 
   done
+}
+
+// Returns how many allocations in a row could reuse a slot.
+inline fn Heap.reuse_slots(
+  edit self,
+  allocs: [Alloc],
+  put_off: [Size],
+  edit found: [Seat],
+  edit seats: [Seat],
+) -> Size {
+  require found.size >= allocs.size
+  spec is_orderly = are_orderly(allocs, put_off, old @clock, old @quarantine.asked_at)
+  claim result <= allocs.size and @clock == old @clock and @settings == old @settings
+  claim @slots.size == old @slots.size
+  claim @slots.count(slot => slot.due == never_due)
+    == (old @slots).count(slot => slot.due == never_due) + result
+  claim keeps_other_seats(seats, old seats, allocs[..result])
+  claim if is_orderly {
+    are_placed(allocs[..result], seats, @slots, old @slots, put_off, @clock)
+  }
+
+  claim if is_orderly {
+    keeps_other_slots(@slots, old @slots, allocs[..result], seats)
+  }
+
+  claim if is_orderly and allocs.size > 0 {
+    @quarantine.asked_at == time_of(allocs[min(result, allocs.size - 1)], put_off, @clock)
+  }
+
+  // Finding the seats first gives their slots time to reach the cache.
+  count = find_seats(edit @quarantine, allocs, @clock, put_off, @slots, @shadow, edit found)
+  occupy(
+    edit @slots,
+    edit @shadow,
+    allocs[..count],
+    found[..count],
+    edit seats,
+    proof_only(@settings),
+  )
+  count
 }
 
 // Returns how many allocations in a row can reuse a slot.
@@ -140,9 +187,39 @@ simd fn find_seats(
   edit found: [Seat],
 ) -> Size {
   require found.size >= allocs.size
+  proved require has_just_freed_slots(quarantine.entries, slots)
+  spec is_orderly = are_orderly(allocs, put_off, clock, old quarantine.asked_at)
+  claim result <= allocs.size and are_free_for(allocs[..result], found[..result], slots)
+  claim are_taken(found[..result], quarantine.entries, old quarantine.entries)
+  claim quarantine.asked_at >= old quarantine.asked_at
+  claim every k in 0..result { slots[found[k].slot].due < quarantine.asked_at }
+  claim if is_orderly {
+    every k in 0..result {
+      slots[found[k].slot].due < time_of(allocs[k], put_off, clock)
+    }
+  }
+
+  claim if is_orderly and allocs.size > 0 {
+    quarantine.asked_at == time_of(allocs[min(result, allocs.size - 1)], put_off, clock)
+  }
 
   simd512.enable()
   for k, alloc in allocs {
+    invariant are_free_for(allocs[..k], found[..k], slots)
+    invariant are_taken(found[..k], quarantine.entries, old quarantine.entries)
+    invariant quarantine.asked_at >= old quarantine.asked_at
+    invariant every j in 0..k { slots[found[j].slot].due < quarantine.asked_at }
+    invariant if is_orderly {
+      every j in 0..k {
+        slots[found[j].slot].due < time_of(allocs[j], put_off, clock)
+      }
+    }
+
+    invariant if is_orderly {
+      quarantine.asked_at
+        == if k == 0 { old quarantine.asked_at } else { time_of(allocs[k - 1], put_off, clock) }
+    }
+
     seat = quarantine.reuse(alloc.size.class(), clock + put_off[alloc.frees_before]) else return k
     slots.prefetch(seat.slot)
     shadow.prefetch(seat.granule)
@@ -158,13 +235,37 @@ simd fn occupy(
   allocs: [Alloc],
   found: [Seat],
   edit seats: [Seat],
+  settings: ProofOnly<Settings>,
 ) {
   require found.size == allocs.size
+  proved require are_apart(slots, settings) and allows_just_live_bytes(shadow, slots, settings)
+  proved require are_free_for(allocs, found, slots)
+  claim shadow.size() == (old shadow).size() and are_in_same_places(slots, old slots)
+  claim allows_just_live_bytes(shadow, slots, settings)
+  claim are_occupied(allocs, found, slots, old slots)
+  claim slots.count(slot => slot.due == never_due)
+    == (old slots).count(slot => slot.due == never_due) + allocs.size
+  claim keeps_other_seats(seats, old seats, allocs)
+  claim if have_own_handles(allocs) {
+    every k, alloc in allocs { seats.get(alloc.handle) == found[k] }
+  }
 
   simd512.enable()
   for k, alloc in allocs {
+    invariant shadow.size() == (old shadow).size() and are_in_same_places(slots, old slots)
+    invariant allows_just_live_bytes(shadow, slots, settings)
+    invariant are_occupied(allocs[..k], found[..k], slots, old slots)
+    invariant slots.count(slot => slot.due == never_due)
+      == (old slots).count(slot => slot.due == never_due) + k
+    invariant keeps_other_seats(seats, old seats, allocs[..k])
+    invariant if have_own_handles(allocs) {
+      every j in 0..k { seats.get(allocs[j].handle) == found[j] }
+    }
+
     seat = found[k]
     size = alloc.size.bytes()
+    prove slots[seat.slot] == (old slots)[seat.slot]
+    prove are_apart(slots, settings)
     slots[seat.slot] = Slot { granule: seat.granule, owner: alloc.site, size, due: never_due }
     shadow.allow(start_of(seat), size)
     seats[alloc.handle] = seat
@@ -186,6 +287,16 @@ pub inline fn start_of(seat: Seat) -> Size { Int(seat.granule) * granule }
 
 // Puts the block in a new slot at the end of the arena.
 fn Heap.add_slot(edit self, sized: Sized, owner: u32) -> Seat? {
+  claim @clock == old @clock and @settings == old @settings
+  claim @quarantine.asked_at == old @quarantine.asked_at
+  claim if result is some(seat) {
+    seat.slot == old @slots.size
+      and @slots
+        == old @slots + [Slot { granule: seat.granule, owner, size: sized.bytes(), due: never_due }]
+  } else {
+    @slots == old @slots and @arena_size() + @settings.slot_bytes(sized) > @settings.limit
+  }
+
   (size, bytes) = (sized.bytes(), @settings.slot_bytes(sized))
   if bytes > @settings.limit - @arena_size() { return none }
 
@@ -202,26 +313,29 @@ fn Heap.add_slot(edit self, sized: Sized, owner: u32) -> Seat? {
 
 // Poisons live blocks and quarantines them in order, which may push the oldest blocks out.
 pub simd fn Heap.free(edit self, frees: [Free], seats: [Seat], edit changes: Changes) {
-  // Each block is no longer live, and is due to leave when the quarantine would be over its budget.
-  tested claim every free in frees {
-    slot = @slots[seats[free.handle].slot]
-    bytes = slot.high(@settings) - slot.low(@settings)
-    if bytes > @settings.quarantine_budget {
-      slot.due < old @clock
-    } else {
-      old @clock <= slot.due - @settings.quarantine_budget <= @clock - bytes
-    }
-  }
+  claim @settings == old @settings and @quarantine.asked_at == old @quarantine.asked_at
+  claim @clock == old @clock + @settings.held_bytes(frees)
+  claim are_freed(frees, seats, @slots, old @slots)
 
-  // No other block has changed.
-  claim every id, slot in old @slots {
-    @slots[id] == slot or frees.any(free => seats[free.handle].slot == id)
+  // Each block is no longer live, and is due to leave when the quarantine would be over its budget.
+  claim every k, free in frees {
+    @slots[seats[free.handle].slot].due
+      == @settings.due(free, old @clock + @settings.held_bytes(frees[..k]))
   }
 
   simd512.enable()
   (budget, red_zones) = (@settings.quarantine_budget, 2 * @settings.red_zone)
-  var clock = @clock
-  for free in frees {
+  var clock: Int = @clock
+  for k, free in frees {
+    invariant clock == @clock + @settings.held_bytes(frees[..k]) and clock >= 0
+    invariant @quarantine.asked_at == old @quarantine.asked_at
+    invariant has_just_freed_slots(@quarantine.entries, @slots)
+    invariant are_freed(frees[..k], seats, @slots, old @slots)
+    invariant every j in 0..k {
+      @slots[seats[frees[j].handle].slot].due
+        == @settings.due(frees[j], @clock + @settings.held_bytes(frees[..j]))
+    }
+
     seat = seats[free.handle]
     class = free.size.class()
     @shadow.prefetch(seat.granule)
@@ -229,23 +343,47 @@ pub simd fn Heap.free(edit self, frees: [Free], seats: [Seat], edit changes: Cha
     // A block that could never fit mustn't push all the others out.
     var due = -1
     if capacity(class) + red_zones <= budget {
-      due = clock + budget
+      due = Time(clock) + budget
       clock += capacity(class) + red_zones
     }
 
-    if replace(edit @slots[seat.slot].due, due) != never_due { panic("only a live block is freed") }
+    if not @slots[seat.slot].has_live_block(seat, free.size) { panic("only a live block is freed") }
+    @slots[seat.slot].due = due
     @quarantine.hold(class, seat, due)
   }
 
   @clock = clock
-  var listed = changes.freed.take()
-  for free in frees {
+  forbid(edit @shadow, frees, seats, edit changes.freed)
+}
+
+inline fn Slot.has_live_block(self, seat: Seat, size: Sized) -> Bool {
+  @due == never_due and @granule == seat.granule and @size == size.bytes()
+}
+
+inline fn forbid(edit shadow: Shadow, frees: [Free], seats: [Seat], edit spans: List<Span>) {
+  proved require every free in frees { free.handle < seats.size }
+  claim shadow.size() == (old shadow).size()
+  claim every address: Int {
+    shadow.allows(address)
+      == ((old shadow).allows(address)
+        and not any free in frees { is_in_granules(address, seats[free.handle], free.size) })
+  }
+
+  var listed = spans.take()
+  for k, free in frees {
+    invariant shadow.size() == (old shadow).size()
+    invariant every address: Int {
+      shadow.allows(address)
+        == ((old shadow).allows(address)
+          and not any done in frees[..k] { is_in_granules(address, seats[done.handle], done.size) })
+    }
+
     start = start_of(seats[free.handle])
-    @shadow.forbid(start, free.size.bytes())
+    shadow.forbid(start, free.size.bytes())
     add_span(edit listed, start, free.size.bytes())
   }
 
-  changes.freed = listed
+  spans = listed
 }
 
 pub inline fn Heap.prefetch(self, seat: Seat) { @slots.prefetch(seat.slot) }
@@ -263,7 +401,7 @@ pub fn Heap.write(self, id: SlotId, offset: Int, length: u64, edit changes: Chan
     }
 
   // A write that touches any red zone or freed block is refused, and changes nothing.
-  tested claim every slot in @slots {
+  claim every slot in @slots {
     every address in slot.low(@settings)..slot.high(@settings) {
       if 0 <= address - @slots[id].start() - offset < length and not slot.has_live_byte(address) {
         result is not none
@@ -274,9 +412,7 @@ pub fn Heap.write(self, id: SlotId, offset: Int, length: u64, edit changes: Chan
   claim if result is not none { changes == old changes }
 
   // A write that stays inside its live block is allowed.
-  tested claim if @slots[id].due == never_due
-      and 0 <= offset
-      and offset + length <= @slots[id].size {
+  claim if @slots[id].due == never_due and 0 <= offset and offset + length <= @slots[id].size {
     result is none
   }
 
@@ -404,10 +540,124 @@ spec fn Slot.high(self, settings: Settings) -> Int {
   @start() + capacity(class_for(@size)) + settings.red_zone
 }
 
-spec fn Slot.is_freed_in(self, class: Int) -> Bool {
-  @due != never_due and class_for(@size) == class
-}
-
 spec fn Slot.has_live_byte(self, address: Int) -> Bool {
   @due == never_due and @start() <= address < @start() + @size
+}
+
+// Each block is inside the arena, with a whole red zone on both sides.
+spec fn are_inside(slots: [Slot], granules: Int, settings: Settings) -> Bool {
+  every slot in slots {
+    slot.low(settings) >= 0 and slot.high(settings) <= granules * granule
+  }
+}
+
+// No two blocks overlap, and nor do their red zones.
+spec fn are_apart(slots: [Slot], settings: Settings) -> Bool {
+  every i in 0..slots.size {
+    every j in 0..i { slots[j].high(settings) <= slots[i].low(settings) }
+  }
+}
+
+// A live block is writable. Red zones and freed blocks aren't.
+spec fn allows_just_live_bytes(shadow: Shadow, slots: [Slot], settings: Settings) -> Bool {
+  every slot in slots {
+    every address in slot.low(settings)..slot.high(settings) {
+      shadow.allows(address) == slot.has_live_byte(address)
+    }
+  }
+}
+
+// The quarantine has each freed slot once, under its own class, and no live one.
+spec fn has_just_freed_slots(entries: SpecMap<SlotId, Entry>, slots: [Slot]) -> Bool {
+  slots.size <= 1 << 32 and every id: SlotId {
+    if id < slots.size and slots[id].due != never_due {
+      entries.get(id) == Entry {
+        seat: Seat { slot: id, granule: slots[id].granule },
+        class: class_for(slots[id].size),
+        due: slots[id].due,
+      }
+    } else {
+      not entries.has(id)
+    }
+  }
+}
+
+// What these frees add to the quarantine. A slot that's larger than the whole budget skips it.
+pub spec fn Settings.held_bytes(self, frees: [Free]) -> Int {
+  frees.sum(free => if @slot_bytes(free.size) <= @quarantine_budget {
+    @slot_bytes(free.size)
+  } else {
+    0
+  })
+}
+
+// When a block that's freed at `now` is due to leave.
+pub spec fn Settings.due(self, free: Free, now: Int) -> Int {
+  if @slot_bytes(free.size) <= @quarantine_budget { now + @quarantine_budget } else { -1 }
+}
+
+// What the clock would say at an allocation, if no free had been put off.
+pub spec fn time_of(alloc: Alloc, put_off: [Size], clock: Int) -> Int {
+  clock + (put_off.get(alloc.frees_before) else 0)
+}
+
+pub spec fn have_own_handles(allocs: [Alloc]) -> Bool {
+  every j in 0..allocs.size {
+    every i in 0..j { allocs[i].handle != allocs[j].handle }
+  }
+}
+
+// Whether each allocation has its own handle, and time never goes back.
+pub spec fn are_orderly(allocs: [Alloc], put_off: [Size], clock: Int, asked_at: Int) -> Bool {
+  have_own_handles(allocs) and every j in 0..allocs.size {
+    asked_at <= time_of(allocs[j], put_off, clock) and every i in 0..j {
+      time_of(allocs[i], put_off, clock) <= time_of(allocs[j], put_off, clock)
+    }
+  }
+}
+
+// Whether each block has a slot of its own, which is new or had left the quarantine by its time.
+spec fn are_placed(
+  allocs: [Alloc],
+  seats: [Seat],
+  slots: [Slot],
+  before: [Slot],
+  put_off: [Size],
+  clock: Int,
+) -> Bool {
+  every j, alloc in allocs {
+    seats.get(alloc.handle) is some(seat)
+      and slots.get(seat.slot) == slot_for(alloc, seat)
+      and (seat.slot >= before.size
+        or before[seat.slot].due < min(time_of(alloc, put_off, clock), never_due))
+      and every i in 0..j {
+        seats.get(allocs[i].handle) is some(other) and other.slot != seat.slot
+      }
+  }
+}
+
+spec fn slot_for(alloc: Alloc, seat: Seat) -> Slot {
+  Slot { granule: seat.granule, owner: alloc.site, size: alloc.size.bytes(), due: never_due }
+}
+
+spec fn keeps_other_seats(seats: [Seat], before: [Seat], allocs: [Alloc]) -> Bool {
+  seats.size == before.size and every handle, seat in before {
+    seats[handle] == seat or any alloc in allocs { alloc.handle == handle }
+  }
+}
+
+// Whether these blocks were live and are now freed, and no other block has changed.
+spec fn are_freed(frees: [Free], seats: [Seat], slots: [Slot], before: [Slot]) -> Bool {
+  slots.size == before.size
+    and (every free in frees {
+      seats.get(free.handle) is some(seat)
+        and seat.slot < slots.size
+        and before[seat.slot].has_live_block(seat, free.size)
+        and slots[seat.slot].due != never_due
+    })
+    and every id, slot in before {
+      slots[id] == Slot { ..slot, due: slots[id].due }
+        and (slots[id].due == slot.due
+          or any free in frees { seats.get(free.handle) is some(seat) and seat.slot == id })
+    }
 }
