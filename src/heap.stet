@@ -51,6 +51,9 @@ pub type Heap {
   claim are_inside(@slots, @shadow.size(), @settings) and are_apart(@slots, @settings)
   claim allows_just_live_bytes(@shadow, @slots, @settings)
   claim has_just_freed_slots(@quarantine.entries, @slots)
+  // The slots that are really in quarantine add up to no more than its budget.
+  claim bytes_held(@slots, @settings, @clock) <= @settings.quarantine_budget
+  claim dues_are_right(@slots, @settings, @clock, @quarantine.asked_at)
 
 // What's at an address. A case holds the owner that was given for the block there.
 pub type Place = live(Size) | red_zone(Size) | quarantined(Size) | released(Size) | outside
@@ -172,6 +175,14 @@ inline fn Heap.reuse_slots(
     found[..count],
     edit seats,
     proof_only(@settings),
+  )
+  proof dues_stay_right(
+    @slots,
+    old @slots,
+    @settings,
+    @clock,
+    old @quarantine.asked_at,
+    @quarantine.asked_at,
   )
   count
 }
@@ -323,6 +334,21 @@ pub simd fn Heap.free(edit self, frees: [Free], seats: [Seat], edit changes: Cha
       == @settings.due(free, old @clock + @settings.held_bytes(frees[..k]))
   }
 
+  // The oldest leave first: a block that's held is due after every block that was freed before it.
+  claim every k, free in frees {
+    due = @slots[seats[free.handle].slot].due
+    if @settings.slot_bytes(free.size) <= @settings.quarantine_budget {
+      (every slot in old @slots { slot.due == never_due or slot.due < due })
+        and every earlier in frees[..k] { @slots[seats[earlier.handle].slot].due < due }
+    }
+  }
+
+  // A block is in quarantine once it's freed, unless it's larger than the whole budget.
+  claim if frees.last() is some(free) {
+    (@slots[seats[free.handle].slot].due >= @clock)
+      == (@settings.slot_bytes(free.size) <= @settings.quarantine_budget)
+  }
+
   simd512.enable()
   (budget, red_zones) = (@settings.quarantine_budget, 2 * @settings.red_zone)
   var clock: Int = @clock
@@ -330,6 +356,7 @@ pub simd fn Heap.free(edit self, frees: [Free], seats: [Seat], edit changes: Cha
     invariant clock == @clock + @settings.held_bytes(frees[..k]) and clock >= 0
     invariant @quarantine.asked_at == old @quarantine.asked_at
     invariant has_just_freed_slots(@quarantine.entries, @slots)
+    invariant dues_are_right(@slots, @settings, clock, @quarantine.asked_at)
     invariant are_freed(frees[..k], seats, @slots, old @slots)
     invariant every j in 0..k {
       @slots[seats[frees[j].handle].slot].due
@@ -341,6 +368,7 @@ pub simd fn Heap.free(edit self, frees: [Free], seats: [Seat], edit changes: Cha
     @shadow.prefetch(seat.granule)
 
     // A block that could never fit mustn't push all the others out.
+    spec now = clock
     var due = -1
     if capacity(class) + red_zones <= budget {
       due = Time(clock) + budget
@@ -348,6 +376,7 @@ pub simd fn Heap.free(edit self, frees: [Free], seats: [Seat], edit changes: Cha
     }
 
     if not @slots[seat.slot].has_live_block(seat, free.size) { panic("only a live block is freed") }
+    proof due_is_right(@slots, @settings, now, @quarantine.asked_at, seat.slot, due, clock)
     @slots[seat.slot].due = due
     @quarantine.hold(class, seat, due)
   }
@@ -540,6 +569,8 @@ spec fn Slot.high(self, settings: Settings) -> Int {
   @start() + capacity(class_for(@size)) + settings.red_zone
 }
 
+spec fn Slot.bytes(self, settings: Settings) -> Int { @high(settings) - @low(settings) }
+
 spec fn Slot.has_live_byte(self, address: Int) -> Bool {
   @due == never_due and @start() <= address < @start() + @size
 }
@@ -580,6 +611,25 @@ spec fn has_just_freed_slots(entries: SpecMap<SlotId, Entry>, slots: [Slot]) -> 
       not entries.has(id)
     }
   }
+}
+
+// The bytes of the freed slots that will still be in quarantine at `now`, with their red zones.
+spec fn bytes_held(slots: [Slot], settings: Settings, now: Int) -> Int {
+  slots.sum(slot => if now <= slot.due < never_due { slot.bytes(settings) } else { 0 })
+}
+
+// A slot is due when it and the slots that were freed after it would be over the budget, so none
+// leaves early or late. That leaves out a slot that an allocation has already taken to have left.
+spec fn dues_are_right(slots: [Slot], settings: Settings, clock: Int, asked_at: Int) -> Bool {
+  end = clock + settings.quarantine_budget
+  (every now: Int {
+    now < 0 or bytes_held(slots, settings, now) <= max(end - now, 0)
+  })
+    and every slot in slots {
+      slot.due == never_due
+        or (slot.due < end
+          and (slot.due < asked_at or bytes_held(slots, settings, slot.due) == end - slot.due))
+    }
 }
 
 // What these frees add to the quarantine. A slot that's larger than the whole budget skips it.

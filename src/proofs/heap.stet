@@ -49,3 +49,61 @@ spec fn are_in_same_places(slots: [Slot], before: [Slot]) -> Bool {
 spec fn is_in_granules(address: Int, seat: Seat, size: Sized) -> Bool {
   start_of(seat) <= address < start_of(seat) + size.bytes().round_up(granule)
 }
+
+// Freeing a block keeps the dues right.
+proof fn due_is_right(
+  slots: [Slot],
+  settings: Settings,
+  clock: Int,
+  asked_at: Int,
+  id: Int,
+  due: Int,
+  later: Int,
+) {
+  require dues_are_right(slots, settings, clock, asked_at), clock >= 0, asked_at >= 0
+  require 0 <= id < slots.size and slots[id].due == never_due and due < never_due
+  require (due == -1 and later == clock)
+    or (due == clock + settings.quarantine_budget and later == clock + slots[id].bytes(settings))
+  claim dues_are_right(slots.with_item_at(id, Slot { ..slots[id], due }), settings, later, asked_at)
+
+  after = slots.with_item_at(id, Slot { ..slots[id], due })
+  prove every now: Int {
+    bytes_held(after, settings, now)
+      == bytes_held(slots, settings, now) + if now <= due { slots[id].bytes(settings) } else { 0 }
+  }
+
+  prove every now: Int { bytes_held(slots, settings, now) >= 0 }
+}
+
+// So does reusing slots that have left.
+proof fn dues_stay_right(
+  slots: [Slot],
+  before: [Slot],
+  settings: Settings,
+  clock: Int,
+  was_asked_at: Int,
+  asked_at: Int,
+) {
+  require dues_are_right(before, settings, clock, was_asked_at), was_asked_at <= asked_at
+  require slots.size == before.size and every id, slot in before {
+    slots[id] == slot or (slot.due < asked_at and slots[id].due == never_due)
+  }
+
+  claim dues_are_right(slots, settings, clock, asked_at)
+
+  prove every now: Int {
+    bytes_held(slots, settings, now) <= bytes_held(before, settings, now)
+      and (now < asked_at or bytes_held(slots, settings, now) == bytes_held(before, settings, now))
+  } by {
+    holds_no_more(slots, before, settings, asked_at, now)
+  }
+}
+
+proof fn holds_no_more(slots: [Slot], before: [Slot], settings: Settings, asked_at: Int, now: Int) {
+  require slots.size == before.size and every id, slot in before {
+    slots[id] == slot or (slot.due < asked_at and slots[id].due == never_due)
+  }
+
+  claim bytes_held(slots, settings, now) <= bytes_held(before, settings, now)
+  claim now < asked_at or bytes_held(slots, settings, now) == bytes_held(before, settings, now)
+}
