@@ -19,8 +19,16 @@ const max_span = (1 << size_bits) - 1
 
 pub inline fn span_of(start: u64, size: u64) -> Span {
   require start < 1 << (64 - size_bits), size <= max_span
+  claim result.start() == start and result.size() == size
 
   Span((start << size_bits) | size)
+}
+
+pub spec fn Span.has(self, address: Int) -> Bool { @start() <= address < @start() + @size() }
+
+// Whether a span from `first` on has this address.
+pub spec fn covers(spans: [Span], first: Int, address: Int) -> Bool {
+  any i in max(first, 0)..spans.size { spans[i].has(address) }
 }
 
 inline fn Span.start(self) -> Size { Int(u64(self) >> size_bits) }
@@ -31,17 +39,26 @@ inline fn Span.exceeds(self, size: u16) -> Size { (@size() + (max_span - Int(siz
 
 // A very long range becomes several spans.
 pub inline fn add_span(edit spans: List<Span>, start: Size, size: Size) {
+  claim (old spans).is_prefix_of(spans)
+  claim every address: Int {
+    covers(spans, old spans.size, address) == (start <= address < start + size)
+  }
+
   if size > max_span { return spans.append(cut_up(start, size)) }
   spans.push(span_of(u64(start), u64(size)))
 }
 
 fn cut_up(start: Size, size: Size) -> List<Span> {
+  claim every address: Int {
+    covers(result, 0, address) == (start <= address < start + size)
+  }
+
   if size <= max_span { return [span_of(u64(start), u64(size))] }
   cut_up(start, size / 2) + cut_up(start + size / 2, size - size / 2)
 }
 
 // How far each list of a Changes has got.
-type Mark { reused: Size = 0, written: Size = 0, freed: Size = 0 }
+pub data Mark { reused: Size = 0, written: Size = 0, freed: Size = 0 }
 
 // Between two marks, the slots are reused first, and then come the writes and then the frees.
 pub type Changes {
@@ -49,7 +66,7 @@ pub type Changes {
   pub reused: List<Span> = [],  // These are whole slots, with their red zones.
   pub written: List<Span> = [],
   pub freed: List<Span> = [],
-  marks: List<Mark> = [],
+  pub readonly marks: List<Mark> = [],
 }
 
 pub fn Changes.new() -> Changes { Changes {} }

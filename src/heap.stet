@@ -10,11 +10,12 @@ part proofs/heap
 import masks
 import cpu/simd
 import cpu/simd512
-import ./arena { Changes, Span, add_span, span_of }
+import ./arena { Changes, Span, add_span, covers, span_of }
+import ./bits { first_bits, with_byte }
 import ./quarantine { Entry, Quarantine, Seat, SlotId, never_due }
 import ./records { Handle }
 import ./script { Alloc, Free }
-import ./shadow { Shadow, granule, word_allows }
+import ./shadow { Shadow, granule, word_allows, word_is_enough }
 import ./shapes { Extent }
 import ./size_classes { Bytes, Sized, capacity, class_for }
 
@@ -439,6 +440,11 @@ pub fn Heap.write(self, id: SlotId, offset: Int, length: u64, edit changes: Chan
   }
 
   claim if result is not none { changes == old changes }
+  claim only_adds_writes(changes, old changes)
+  claim every address: Int {
+    covers(changes.written, old changes.written.size, address)
+      == (result is none and 0 <= address - @slots[id].start() - offset < length)
+  }
 
   // A write that stays inside its live block is allowed.
   claim if @slots[id].due == never_due and 0 <= offset and offset + length <= @slots[id].size {
@@ -465,35 +471,86 @@ pub simd fn Heap.write_inside(
 ) {
   require extents.size == handles.size
 
+  // The shadow map allows every byte of every write, and just those bytes are written.
+  claim every k in 0..handles.size { is_allowed(@shadow, seats, handles[k], extents[k]) }
+  claim only_adds_writes(changes, old changes)
+  claim every address: Int {
+    covers(changes.written, old changes.written.size, address)
+      == any k in 0..handles.size { touches(seats, handles[k], extents[k], address) }
+  }
+
   var spans = [Span(0); 64]
   for from in 0..handles.size by 64 {
+    invariant only_adds_writes(changes, old changes)
+    invariant every k in 0..min(from, handles.size) {
+      is_allowed(@shadow, seats, handles[k], extents[k])
+    }
+
+    invariant every address: Int {
+      covers(changes.written, old changes.written.size, address)
+        == any k in 0..min(from, handles.size) { touches(seats, handles[k], extents[k], address) }
+    }
+
     // These were written by another core.
     for ahead in 128..192 by 16 { handles.prefetch(from + ahead) }
     for ahead in 128..192 by 8 { extents.prefetch(from + ahead) }
 
-    var unsure = u64.max_value() >> max(from + 64 - handles.size, 0)
-    if from + 64 <= handles.size {
-      unsure = list_short_writes(
-        @shadow,
-        handles[from..from + 64],
-        extents[from..from + 64],
-        seats,
-        edit spans,
-      )
-      changes.written.extend(spans)
+    end = min(from + 64, handles.size)
+    write_some(
+      @shadow,
+      handles[from..end],
+      extents[from..end],
+      seats,
+      edit spans,
+      edit changes.written,
+    )
+  }
+}
+
+inline fn write_some(
+  shadow: Shadow,
+  handles: [Handle],
+  extents: [Extent],
+  seats: [Seat],
+  edit spans: [Span; 64],
+  edit written: List<Span>,
+) {
+  require 0 < handles.size <= 64, extents.size == handles.size
+  claim every k in 0..handles.size { is_allowed(shadow, seats, handles[k], extents[k]) }
+  claim (old written).is_prefix_of(written)
+  claim every address: Int {
+    covers(written, old written.size, address)
+      == any k in 0..handles.size { touches(seats, handles[k], extents[k], address) }
+  }
+
+  var unsure = first_bits(handles.size)
+  if handles.size == 64 {
+    unsure = list_short_writes(shadow, handles, extents, seats, edit spans)
+    written.extend(spans)
+    prove every k in 0..64 { written[old written.size + k] == spans[k] }
+  }
+
+  while unsure != 0 {
+    invariant (old written).is_prefix_of(written)
+    invariant every k in handles.size..64 { not has_bit(unsure, k) }
+    invariant every k in 0..handles.size {
+      has_bit(unsure, k) or is_allowed(shadow, seats, handles[k], extents[k])
     }
 
-    while unsure != 0 {
-      k = from + masks.first_set_bit(unsure)
-      unsure = masks.clear_first_set_bit(unsure)
-      (start, length) =
-        (start_of(seats[handles[k]]) + Int(extents[k].offset()), extents[k].length())
-      if @shadow.writable_run(start, length) < length {
-        panic("the shadow map refused a write inside a live block")
+    invariant every address: Int {
+      covers(written, old written.size, address) == any k in 0..handles.size {
+        not has_bit(unsure, k) and touches(seats, handles[k], extents[k], address)
       }
-
-      add_span(edit changes.written, start, Int(length))
     }
+
+    k = masks.first_set_bit(unsure)
+    unsure = masks.clear_first_set_bit(unsure)
+    (start, length) = (start_of(seats[handles[k]]) + Int(extents[k].offset()), extents[k].length())
+    if shadow.writable_run(start, length) < length {
+      panic("the shadow map refused a write inside a live block")
+    }
+
+    add_span(edit written, start, Int(length))
   }
 }
 
@@ -507,11 +564,20 @@ simd fn list_short_writes(
   edit spans: [Span; 64],
 ) -> u64 {
   require handles.size == 64, extents.size == 64
+  claim every k in 0..64 {
+    is_listed(spans[k], has_bit(result, k), shadow, seats, handles[k], extents[k])
+  }
 
   simd.enable_gathers()
   simd512.enable()
   var unsure: u64 = 0
   for at in 0..64 by 8 {
+    invariant every k in 0..at {
+      is_listed(spans[k], has_bit(unsure, k), shadow, seats, handles[k], extents[k])
+    }
+
+    invariant every k in at..64 { not has_bit(unsure, k) }
+
     var handle = [u32(0); 8], first = [u32(0); 8], starts = [u64(0); 8], words = [u64(0); 8]
     for k in 0..8 { handle[k] = handles[at + k] }
     for k in 0..8 { first[k] = seats[Int(handle[k])].granule }
@@ -528,12 +594,20 @@ simd fn list_short_writes(
     }
 
     for k in 0..8 { listed[k] = span_of(starts[k], lengths[k]) }
+    prove every k in 0..8 {
+      is_listed(listed[k], lengths[k] == 0, shadow, seats, handles[at + k], extents[at + k])
+    } by {
+      word_is_enough(shadow, starts[k], words[k], extents[at + k].length())
+    }
+
     spans[at..at + 8].copy_from(listed)
     for k in 0..8 {
+      invariant every j in 0..32 { has_bit(bits, j) == (j < k and lengths[j] == 0) }
+
       bits |= if lengths[k] == 0 { u32(1) << k } else { 0 }
     }
 
-    unsure |= u64(bits) <<% at
+    unsure = with_byte(unsure, at, bits)
   }
 
   unsure
@@ -710,4 +784,22 @@ spec fn are_freed(frees: [Free], seats: [Seat], slots: [Slot], before: [Slot]) -
         and (slots[id].due == slot.due
           or any free in frees { seats.get(free.handle) is some(seat) and seat.slot == id })
     }
+}
+
+// Whether a write through this handle has a byte at this address.
+pub spec fn touches(seats: [Seat], handle: Handle, extent: Extent, address: Int) -> Bool {
+  seats.get(handle) is some(seat)
+    and 0 <= address - start_of(seat) - extent.offset() < extent.length()
+}
+
+spec fn is_allowed(shadow: Shadow, seats: [Seat], handle: Handle, extent: Extent) -> Bool {
+  every address: Int {
+    not touches(seats, handle, extent, address) or shadow.allows(address)
+  }
+}
+
+spec fn only_adds_writes(changes: Changes, before: Changes) -> Bool {
+  before.written.is_prefix_of(changes.written)
+    and changes.freed == before.freed
+    and changes.marks == before.marks
 }

@@ -85,6 +85,8 @@ inline fn fill(edit granules: [u8], first: Size, count: Size, value: u8) {
 
 // The eight granules from the one that has this address.
 pub inline fn Shadow.word_at(self, address: u64) -> u64 {
+  claim @has_word(address, result)
+
   @granules.load_le64(Int(address / granule))
 }
 
@@ -106,10 +108,15 @@ pub inline fn word_allows(word: u64, bytes: u64) -> Bool {
 }
 
 // The quick test never allows a byte that isn't writable.
-pub proof fn word_is_enough(shadow: Shadow, start: u64, length: u32) {
-  require start / granule < shadow.size()
-  require word_allows(shadow.word_at(start), u64(start % granule) + length)
-  claim every address in Int(start)..Int(start) + length { shadow.allows(address) }
+pub proof fn word_is_enough(shadow: Shadow, start: u64, word: u64, length: u64) {
+  require shadow.has_word(start, word), length < 1 << 32
+  claim if word_allows(word, start % granule + length) {
+    every address in Int(start)..Int(start) + length { shadow.allows(address) }
+  }
+}
+
+pub spec fn Shadow.has_word(self, address: u64, word: u64) -> Bool {
+  address / granule + 8 <= @granules.size and word == @granules.load_le64(Int(address / granule))
 }
 
 // Returns how many bytes in a row are writable from `start`, looking no further than `limit` bytes.

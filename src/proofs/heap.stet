@@ -107,3 +107,17 @@ proof fn holds_no_more(slots: [Slot], before: [Slot], settings: Settings, asked_
   claim bytes_held(slots, settings, now) <= bytes_held(before, settings, now)
   claim now < asked_at or bytes_held(slots, settings, now) == bytes_held(before, settings, now)
 }
+
+// Whether the span is empty if the write is unsure, and is otherwise the write, which is allowed.
+spec fn is_listed(
+  span: Span,
+  is_unsure: Bool,
+  shadow: Shadow,
+  seats: [Seat],
+  handle: Handle,
+  extent: Extent,
+) -> Bool {
+  (is_unsure or is_allowed(shadow, seats, handle, extent)) and every address: Int {
+    span.has(address) == (not is_unsure and touches(seats, handle, extent, address))
+  }
+}
