@@ -3,7 +3,7 @@
 // The heap's bookkeeping never reads them, so it lists what to do here, and another core can do it.
 import cpu/simd512
 
-const poison: u8 = 0xdd
+pub const poison: u8 = 0xdd
 
 // A trace doesn't record what was written, so every write stores this.
 const written: u8 = 0x57
@@ -35,7 +35,11 @@ inline fn Span.start(self) -> Size { Int(u64(self) >> size_bits) }
 inline fn Span.size(self) -> Size { Int(u64(self) & max_span) }
 
 // Returns 1 or 0. A carry takes fewer instructions than a comparison.
-inline fn Span.exceeds(self, size: u16) -> Size { (@size() + (max_span - Int(size))) >> size_bits }
+inline fn Span.exceeds(self, size: u16) -> Size {
+  claim result == Int(@size() > size)
+
+  (@size() + (max_span - Int(size))) >> size_bits
+}
 
 // A very long range becomes several spans.
 pub inline fn add_span(edit spans: List<Span>, start: Size, size: Size) {
@@ -71,6 +75,20 @@ pub type Changes {
 
 pub fn Changes.new() -> Changes { Changes {} }
 
+// What a byte that held `was` holds after the changes up to the last of these marks.
+pub spec fn byte_after(changes: Changes, marks: [Mark], address: Int, was: u8) -> u8 {
+  to = marks.last() else return was
+  earlier = marks[..marks.size - 1]
+  from = earlier.last() else Mark {}
+  if covers_between(changes.freed, from.freed, to.freed, address) { return poison }
+  if covers_between(changes.written, from.written, to.written, address) { return written }
+  byte_after(changes, earlier, address, was)
+}
+
+pub spec fn covers_between(spans: [Span], first: Int, end: Int, address: Int) -> Bool {
+  any i in max(first, 0)..min(end, spans.size) { spans[i].has(address) }
+}
+
 // What's listed after this happens after all that's listed so far.
 pub fn Changes.mark(edit self) {
   @marks.push(Mark { reused: @reused.size, written: @written.size, freed: @freed.size })
@@ -90,18 +108,30 @@ pub type Arena {
 
 pub fn Arena.new() -> Arena { Arena {} }
 
+// The arena grows as it's needed, so the bytes that it hasn't got yet count as poison.
+pub spec fn Arena.byte(self, address: Int) -> u8 { @bytes.get(address) else poison }
+
 pub fn Arena.is_poisoned(self, start: Size, size: Size) -> Bool {
   @bytes[start..start + size].all(byte => byte == poison)
 }
 
 // Makes the changes up to the last mark.
 pub fn Arena.apply(edit self, changes: Changes) {
+  claim every address: Int {
+    @byte(address) == byte_after(changes, changes.marks, address, (old self).byte(address))
+  }
+
   @bytes.grow_to(changes.arena_size + row_size, poison)
   most = max(changes.reused.size, max(changes.written.size, changes.freed.size))
   if @longer.size < most { @longer.grow_to(most, Span(0)) }
 
   var from = Mark {}
-  for to in changes.marks {
+  for k, to in changes.marks {
+    invariant from == (changes.marks[..k].last() else Mark {})
+    invariant every address: Int {
+      @byte(address) == byte_after(changes, changes.marks[..k], address, (old self).byte(address))
+    }
+
     if not are_poison(@bytes, changes.reused[from.reused..to.reused], edit @longer) {
       panic("the shadow map let a write through to a red zone or a freed block")
     }
@@ -117,10 +147,20 @@ pub fn Arena.apply(edit self, changes: Changes) {
 
 simd fn fill_all(edit bytes: [u8], spans: [Span], value: u8, edit longer: [Span]) {
   require longer.size >= spans.size
+  claim every address: Int {
+    bytes.get(address) == if covers(spans, 0, address) { value } else { (old bytes).get(address) }
+  }
 
   simd512.enable()
   var medium: Size = 0, long: Size = 0
   for k, span in spans {
+    invariant medium <= k and only_fills(bytes, old bytes, spans, value)
+    invariant every i in 0..medium { spans.has(longer[i]) and longer[i].size() > row_size }
+    invariant every i in 0..k {
+      is_filled(bytes, spans[i], row_size, value)
+        and (spans[i].size() <= row_size or longer[..medium].has(spans[i]))
+    }
+
     spans.prefetch(k + 128)  // They were listed by another core.
     if k + 48 < spans.size { bytes.prefetch(spans[k + 48].start()) }
     fill_short(edit bytes, span.start(), span.size(), value)
@@ -128,26 +168,52 @@ simd fn fill_all(edit bytes: [u8], spans: [Span], value: u8, edit longer: [Span]
     medium += span.exceeds(row_size)
   }
 
+  spec set_aside = longer[..medium]
   for k in 0..medium {
-    span = longer[k]
-    edit part = bytes[span.start()..span.start() + span.size()]
-    for step in 1..5 {
-      at = min(step * row_size, part.size - row_size)
-      part[at..at + row_size].copy_from([value; row_size])
+    invariant long <= k and only_fills(bytes, old bytes, spans, value)
+    invariant every span in spans { is_filled(bytes, span, row_size, value) }
+    invariant every i in k..medium { longer[i] == set_aside[i] }
+    invariant every i in 0..long { spans.has(longer[i]) }
+    invariant every i in 0..k {
+      is_filled(bytes, set_aside[i], 5 * row_size, value)
+        and (set_aside[i].size() <= 5 * row_size or longer[..long].has(set_aside[i]))
     }
 
+    span = longer[k]
+    fill_medium(edit bytes, span, value)
     longer[long] = span
     long += span.exceeds(5 * row_size)
   }
 
-  for span in longer[..long] {
+  for k, span in longer[..long] {
+    invariant only_fills(bytes, old bytes, spans, value)
+    invariant every other in spans { is_filled(bytes, other, 5 * row_size, value) }
+    invariant every i in 0..k { is_filled(bytes, longer[i], max_span, value) }
+
     bytes[span.start() + 5 * row_size..span.start() + span.size()].fill(value)
+  }
+}
+
+// Whether the span's first `count` bytes hold `value`.
+spec fn is_filled(bytes: [u8], span: Span, count: Int, value: u8) -> Bool {
+  every address in span.start()..span.start() + min(span.size(), count) {
+    bytes.get(address) == value
+  }
+}
+
+spec fn only_fills(bytes: [u8], before: [u8], spans: [Span], value: u8) -> Bool {
+  bytes.size == before.size and every address, byte in bytes {
+    byte == before[address] or (byte == value and covers(spans, 0, address))
   }
 }
 
 // Fills `size` bytes from `start`, but no more than a row. The whole row has to be inside `bytes`.
 inline fn fill_short(edit bytes: [u8], start: Size, size: Size, value: u8) {
   require start + row_size <= bytes.size
+  claim every address, byte in bytes {
+    byte
+      == if start <= address < start + min(size, row_size) { value } else { (old bytes)[address] }
+  }
 
   count = u8(min(size, row_size))
   edit row = bytes[start..start + row_size]
@@ -158,6 +224,23 @@ inline fn fill_short(edit bytes: [u8], start: Size, size: Size, value: u8) {
   }
 
   row.copy_from(mixed)
+}
+
+// Fills the four rows after a span's first, as far as it has them.
+inline fn fill_medium(edit bytes: [u8], span: Span, value: u8) {
+  claim every address, byte in bytes {
+    byte == (old bytes)[address] or (byte == value and span.has(address))
+  }
+
+  claim every address in span.start() + row_size..span.start() + min(span.size(), 5 * row_size) {
+    bytes.get(address) == value
+  }
+
+  edit part = bytes[span.start()..span.start() + span.size()]
+  for step in 1..5 {
+    at = min(step * row_size, part.size - row_size)
+    part[at..at + row_size].copy_from([value; row_size])
+  }
 }
 
 // A slot has at least 32 bytes.

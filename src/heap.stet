@@ -61,6 +61,8 @@ pub type Place = live(Size) | red_zone(Size) | quarantined(Size) | released(Size
 
 pub fn Heap.new(settings: Settings) -> Heap { Heap { settings } }
 
+pub spec fn Heap.allows(self, address: Int) -> Bool { @shadow.allows(address) }
+
 pub fn Heap.arena_size(self) -> Size { @shadow.size() * granule }
 pub fn Heap.shadow_size(self) -> Size { @shadow.size() }
 
@@ -329,6 +331,15 @@ pub simd fn Heap.free(edit self, frees: [Free], seats: [Seat], edit changes: Cha
   claim @clock == old @clock + @settings.held_bytes(frees)
   claim are_freed(frees, seats, @slots, old @slots)
 
+  // Every byte of these blocks is listed to be poisoned, and no other. None is writable any more.
+  claim (old changes.freed).is_prefix_of(changes.freed)
+  claim changes.written == old changes.written and changes.marks == old changes.marks
+  claim every address: Int {
+    is_freed = covers(changes.freed, old changes.freed.size, address)
+    is_freed == (any free in frees { is_in_block(address, seats[free.handle], free.size) })
+      and @allows(address) == ((old self).allows(address) and not is_freed)
+  }
+
   // Each block is no longer live, and is due to leave when the quarantine would be over its budget.
   claim every k, free in frees {
     @slots[seats[free.handle].slot].due
@@ -399,8 +410,20 @@ inline fn forbid(edit shadow: Shadow, frees: [Free], seats: [Seat], edit spans: 
         and not any free in frees { is_in_granules(address, seats[free.handle], free.size) })
   }
 
+  claim (old spans).is_prefix_of(spans)
+  claim every address: Int {
+    covers(spans, old spans.size, address)
+      == any free in frees { is_in_block(address, seats[free.handle], free.size) }
+  }
+
   var listed = spans.take()
   for k, free in frees {
+    invariant (old spans).is_prefix_of(listed)
+    invariant every address: Int {
+      covers(listed, old spans.size, address)
+        == any done in frees[..k] { is_in_block(address, seats[done.handle], done.size) }
+    }
+
     invariant shadow.size() == (old shadow).size()
     invariant every address: Int {
       shadow.allows(address)
@@ -802,4 +825,8 @@ spec fn only_adds_writes(changes: Changes, before: Changes) -> Bool {
   before.written.is_prefix_of(changes.written)
     and changes.freed == before.freed
     and changes.marks == before.marks
+}
+
+pub spec fn is_in_block(address: Int, seat: Seat, size: Sized) -> Bool {
+  start_of(seat) <= address < start_of(seat) + size.bytes()
 }
