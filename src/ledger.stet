@@ -7,7 +7,7 @@ import cpu/simd
 import cpu/simd512
 import ./faults { Problem }
 import ./history { History }
-import ./records { Handle, Record, Table, bucket_of, find, no_handle, not_freed, unlink }
+import ./records { Handle, Record, Table, find, no_handle, not_freed, remove, unlink }
 import ./scanner { Batch, RowId, resize }
 import ./script { Action, Alloc, Free, Script, Suspect }
 import ./shapes { Extent, Row, free_tag, no_extent }
@@ -148,7 +148,7 @@ simd fn resolve_frees(
   for k, row in batch.frees {
     batch.frees.prefetch(k + 128)
     if k + 32 < batch.frees.size { records.prefetch(chains[batch.frees[k + 32]]) }
-    handle = find(records, chains[row], batch.rows[row].id())
+    handle = find(records, chains[row], batch.rows[row].id(), proof_only(first_line + row))
     edit record = records[handle]
     if record.freed_on == not_freed {
       record.freed_on = u64(first_line + row)
@@ -218,8 +218,10 @@ simd fn resolve_writes(
       k = from + masks.first_set_bit(unsure)
       unsure = masks.clear_first_set_bit(unsure)
       row = batch.writes[k]
-      (handle, extent) =
-        (find(records, chains[row], batch.rows[row].id()), batch.rows[row].extent())
+      (handle, extent) = (
+        find(records, chains[row], batch.rows[row].id(), proof_only(out.first_line + row)),
+        batch.rows[row].extent(),
+      )
       (out.write_handles[k], out.write_extents[k]) = (handle, extent)
       if not is_clean(
         extent,
@@ -290,7 +292,7 @@ simd fn find_superseded(
   for k in 0..out.allocs.size {
     alloc = out.allocs[k]
     record = records[alloc.handle]
-    earlier = find(records, record.next, record.id)
+    earlier = find(records, record.next, record.id, proof_only(out.first_line + alloc.row))
     if earlier != no_handle {
       if records[earlier].freed_on > record.allocated_on {
         return out.stop_at(alloc.row, :still_live(Int(records[earlier].allocated_on)))
@@ -314,7 +316,7 @@ fn Ledger.resolve_doubts(edit self, rows: [Row], edit out: Script) {
 }
 
 fn Ledger.suspect(self, id: BlockId, row: RowId, line: Size, action: Action) -> Suspect? {
-  handle = find(@table.records, @chains[row], id)
+  handle = find(@table.records, @chains[row], id, proof_only(line))
   if handle != no_handle {
     return Suspect {
       row,
@@ -354,8 +356,7 @@ simd fn Ledger.remove_freed(edit self, frees: [Free]) {
     }
 
     @history.set_lifetime(record.id -% @first_serial, record.freed_on - record.allocated_on)
-    edit head = heads[bucket_of(record.id, heads.size)]
-    if head == free.handle { head = record.next } else { unlink(edit records, head, free.handle) }
+    remove(edit records, edit heads, free.handle)
     spare.push(free.handle)
   }
 

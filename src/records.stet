@@ -2,11 +2,13 @@
 //
 // Its chains have the newest record first, and a record stays in its chain until the end of its
 // batch. So the head that a chain had at some line still leads to what the id meant at that line.
+part proofs/records
+
 import cpu/simd
 import cpu/simd512
 import ./faults { Block }
 import ./scanner { resize }
-import ./script { Alloc }
+import ./script { Alloc, are_in_order }
 import ./shapes { Row }
 import ./size_classes { Sized, no_size }
 import ./trace { BlockId }
@@ -19,6 +21,10 @@ pub const no_handle: Handle = 0
 
 pub const not_freed = u64.max_value()
 
+// Where a record is in the table. Only proofs keep these. A spare record has no `buckets`.
+// Ranks fall along a chain, and a record's rank is its line until the table is next rehashed.
+pub data Link { buckets: Int = 0, bucket: u64 = 0, rank: Int = 0 }
+
 pub data Record {
   id: BlockId = 0,
   size: Sized = no_size,
@@ -27,6 +33,7 @@ pub data Record {
   next: Handle = no_handle,
   site: u32 = 0,
   is_serial: Bool = false,
+  link: ProofOnly<Link> = proof_only(Link {}),
 }
 
 // What was known just before `line`.
@@ -44,31 +51,71 @@ pub data Table {
 
 // Sixteen serial ids in a row get neighboring buckets, which saves cache misses.
 pub inline fn bucket_of(id: BlockId, buckets: Size) -> u64 {
+  claim if 2 <= buckets <= 1 << 32 { result < 1 << 32 }
+
   mixed =
     (((id >> 4) ^ (id >> 32)) *% 0x9e37_79b9_7f4a_7c15) >> ((u64(buckets).leading_zeros() + 1) % 64)
   mixed ^ (id & 15)
 }
 
-pub inline fn find(records: [Record], head: Handle, id: BlockId) -> Handle {
+// Finds the record that the id meant at `line`, from the head that its chain had then.
+pub inline fn find(records: [Record], head: Handle, id: BlockId, line: ProofOnly<Int>) -> Handle {
+  proved require are_chained(records) and leads_to(records, head, id, line)
+  claim is_newest(records, result, id, line)
+
   var handle = head
-  while records[handle].id != id and handle != no_handle { handle = records[handle].next }
+  while records[handle].id != id and handle != no_handle {
+    invariant leads_to(records, handle, id, line)
+
+    handle = records[handle].next
+  }
+
   handle
 }
 
 // Takes `handle` out of its chain, in which it comes after `newer`.
 pub inline fn unlink(edit records: [Record], newer: Handle, handle: Handle) {
+  proved require are_chained(records) and is_linked(records, newer) and handle != no_handle
+  claim are_chained(records) and is_removed(records, old records, handle)
+  claim is_linked(old records, handle) and (old records)[handle].is_behind((old records)[newer])
+
   var before = newer
   while records[before].next != handle {
+    invariant is_linked(records, before)
+      and (before == newer or records[before].is_behind(records[newer]))
+
     before = records[before].next
     if before == no_handle { panic("a record is missing from its chain") }
   }
 
   records[before].next = records[handle].next
+  records[handle].link = proof_only(Link {})
+}
+
+// Takes a record out of the table, wherever it is in its chain.
+pub inline fn remove(edit records: [Record], edit heads: [Handle], handle: Handle) {
+  proved require are_chained(records) and are_heads(heads, records) and is_linked(records, handle)
+  claim are_chained(records)
+    and are_heads(heads, records)
+    and is_removed(records, old records, handle)
+
+  edit head = heads[bucket_of(records[handle].id, heads.size)]
+  if head == handle {
+    head = records[handle].next
+    records[handle].link = proof_only(Link {})
+  } else {
+    unlink(edit records, head, handle)
+  }
 }
 
 // Makes sure of `count` spare handles, and of buckets for their records.
 pub fn Table.reserve(edit self, count: Size) {
+  proved require @is_sound()
+  claim @is_sound() and @spare.size >= count and have_same_blocks(@records, old @records)
+
   while @spare.size < count {
+    invariant @is_sound() and have_same_blocks(@records, old @records)
+
     @spare.push(u32(@records.size))
     @records.push(Record {})
   }
@@ -80,12 +127,26 @@ pub fn Table.reserve(edit self, count: Size) {
 
 // Between batches no id has two records, so a chain's order doesn't matter.
 fn Table.rehash(edit self, buckets: Size) {
-  for head in replace(edit @heads, List.filled(buckets, no_handle)) {
+  proved require @is_sound() and buckets > @heads.size
+  claim @is_sound() and @spare == old @spare and have_same_blocks(@records, old @records)
+
+  heads = replace(edit @heads, List.filled(buckets, no_handle))
+  for bucket, head in heads {
+    invariant @heads.size == buckets and have_same_blocks(@records, old @records)
+    invariant is_rehashing(@records, @heads, heads, bucket)
+
     var handle = head
     while handle != no_handle {
+      invariant @heads.size == buckets and have_same_blocks(@records, old @records)
+      invariant is_rehashing(@records, @heads, heads.with_item_at(bucket, handle), bucket)
+
+      spec rank = -unmoved(@records, heads.size)
+      spec before = @records
       edit record = @records[handle]
       next = record.next
       record.next = replace(edit @heads[bucket_of(record.id, buckets)], handle)
+      record.link = proof_only(Link { buckets, bucket: bucket_of(record.id, buckets), rank })
+      prove unmoved(@records, heads.size) == -rank - 1
       handle = next
     }
   }
@@ -93,16 +154,23 @@ fn Table.rehash(edit self, buckets: Size) {
 
 // This comes after `reserve` and before `link`.
 pub fn Table.hash(edit self, rows: [Row]) {
+  proved require @heads.size >= 2
+  claim self == Table { ..old self, buckets: @buckets } and @buckets.size == rows.size + stride
+  claim every at, row in rows { @buckets[at] == bucket_of(row.id(), @heads.size) }
+
   resize(edit @buckets, rows.size + stride, 0)
   hash_rows(rows, @heads.size, edit @buckets)
 }
 
 simd fn hash_rows(rows: [Row], count: Size, edit buckets: [u32]) {
-  require buckets.size >= rows.size, count <= 1 << 32
+  require buckets.size >= rows.size, 2 <= count <= 1 << 32
+  claim every at, row in rows { buckets[at] == bucket_of(row.id(), count) }
 
   simd512.enable()
   whole = rows.size / 8 * 8
   for at in 0..whole by 8 {
+    invariant every done in 0..min(at, whole) { buckets[done] == bucket_of(rows[done].id(), count) }
+
     // The rows were written by another core.
     rows.prefetch(at + 96)
     rows.prefetch(at + 100)
@@ -117,10 +185,15 @@ simd fn hash_rows(rows: [Row], count: Size, edit buckets: [u32]) {
 }
 
 // This many rows are looked up at once, which nearly always reaches the next allocation.
-const stride = 16
+pub const stride = 16
 
 // Gives each row the head that its chain has at that line. An allocation becomes the new head.
 pub fn Table.link(edit self, allocs: [Alloc], edit chains: List<Handle>) {
+  proved require are_in_order(allocs)
+    and every alloc in allocs { alloc.row + stride < @buckets.size }
+  claim self == Table { ..old self, heads: @heads } and chains.size == @buckets.size - stride
+  claim are_linked(chains, @heads, old @heads, @buckets, allocs)
+
   resize(edit chains, @buckets.size, no_handle)
   link_rows(@buckets, allocs, edit @heads, edit chains)
   chains.truncate(@buckets.size - stride)
@@ -128,22 +201,48 @@ pub fn Table.link(edit self, allocs: [Alloc], edit chains: List<Handle>) {
 
 simd fn link_rows(buckets: [u32], allocs: [Alloc], edit heads: [Handle], edit chains: [Handle]) {
   require chains.size == buckets.size
+  proved require are_in_order(allocs)
+    and every alloc in allocs { alloc.row + stride < buckets.size }
+  claim buckets.size >= stride
+    and are_linked(chains[..buckets.size - stride], heads, old heads, buckets, allocs)
 
   simd.enable_gathers()
   simd512.enable()
   var from: Size = 0
-  for alloc in allocs {
+  for k, alloc in allocs {
+    invariant from == if k == 0 { 0 } else { allocs[k - 1].row + 1 }
+    invariant every row in 0..from {
+      was_head(chains[row], buckets[row], row, old heads, buckets, allocs)
+    }
+
+    invariant every bucket, head in heads {
+      was_head(head, bucket, from, old heads, buckets, allocs)
+    }
+
+    prove every other in allocs { not from <= other.row < alloc.row }
     look_up(buckets, heads, from, alloc.row, edit chains)
     heads[buckets[alloc.row]] = alloc.handle
     from = Int(alloc.row) + 1
   }
 
+  prove every alloc in allocs { alloc.row < from }
   look_up(buckets, heads, from, buckets.size - stride, edit chains)
 }
 
 inline fn look_up(buckets: [u32], heads: [Handle], first: Size, last: Size, edit chains: [Handle]) {
+  claim every row in 0..min(first, chains.size) { chains[row] == (old chains)[row] }
+  claim every row in first..last + 1 {
+    row < buckets.size and row < chains.size and heads.get(buckets[row]) == chains[row]
+  }
+
   var from = first
   loop {
+    invariant from >= first
+      and every row in 0..min(first, chains.size) { chains[row] == (old chains)[row] }
+    invariant every row in first..from {
+      row < buckets.size and row < chains.size and heads.get(buckets[row]) == chains[row]
+    }
+
     part = buckets[from..from + stride]
     var at = [u32(0); stride], found = [no_handle; stride]
     for k in 0..stride { at[k] = part[k] }
@@ -152,4 +251,158 @@ inline fn look_up(buckets: [u32], heads: [Handle], first: Size, last: Size, edit
     from += stride
     if from > last { return }
   }
+}
+
+// The claims above are written in terms of these definitions.
+
+pub spec fn is_linked(records: [Record], handle: Int) -> Bool {
+  0 <= handle < records.size and records[handle].link.buckets != 0
+}
+
+// Whether `handle` is the id's last record from before `line`, or is `no_handle` if it has none.
+pub spec fn is_newest(records: [Record], handle: Handle, id: BlockId, line: Int) -> Bool {
+  (handle == no_handle or is_record_of(records, handle, id, line))
+    and every other in 0..records.size {
+      if is_record_of(records, other, id, line) {
+        handle != no_handle
+          and (other == handle or records[other].link.rank < records[handle].link.rank)
+      }
+    }
+}
+
+pub spec fn is_record_of(records: [Record], handle: Int, id: BlockId, line: Int) -> Bool {
+  is_linked(records, handle) and records[handle].id == id and records[handle].link.rank < line
+}
+
+// Whether the chain from `head` has all of the id's records from before `line`, and nothing later.
+pub spec fn leads_to(records: [Record], head: Handle, id: BlockId, line: Int) -> Bool {
+  (head == no_handle or (is_linked(records, head) and records[head].link.rank < line))
+    and every other in 0..records.size {
+      if is_record_of(records, other, id, line) {
+        head != no_handle and (other == head or records[other].is_behind(records[head]))
+      }
+    }
+}
+
+pub spec fn Record.is_behind(self, other: Record) -> Bool {
+  @is_in(other.link.buckets, other.link.bucket) and @link.rank < other.link.rank
+}
+
+pub spec fn Record.is_in(self, buckets: Int, bucket: Int) -> Bool {
+  @link.buckets == buckets and @link.bucket == bucket
+}
+
+pub spec fn Table.is_sound(self) -> Bool {
+  are_chained(@records) and are_heads(@heads, @records) and are_spare(@spare, @records)
+}
+
+// Whether each record in the table points to the next in its chain.
+pub spec fn are_chained(records: [Record]) -> Bool {
+  0 < records.size <= 1 << 32
+    and not is_linked(records, no_handle)
+    and records[no_handle].freed_on == 0
+    and every handle, record in records {
+      if is_linked(records, handle) {
+        is_first(records, record.next, record.link.buckets, record.link.bucket, record.link.rank)
+          and every other in 0..handle { records[other].link != record.link }
+      }
+    }
+}
+
+// Whether `first` has the highest rank below `limit` in this chain, or is `no_handle` if none has.
+pub spec fn is_first(
+  records: [Record],
+  first: Handle,
+  buckets: Int,
+  bucket: Int,
+  limit: Int,
+) -> Bool {
+  (first == no_handle
+      or (first < records.size
+        and records[first].is_in(buckets, bucket)
+        and records[first].link.rank < limit))
+    and every record in records {
+      if record.is_in(buckets, bucket) and record.link.rank < limit {
+        first != no_handle and record.link.rank <= records[first].link.rank
+      }
+    }
+}
+
+pub spec fn are_heads(heads: [Handle], records: [Record]) -> Bool {
+  2 <= heads.size <= 1 << 56
+    and (every bucket, head in heads { is_first(records, head, heads.size, bucket, 1 << 63) })
+    and every record in records { record.link.buckets == 0 or record.is_hashed(heads.size) }
+}
+
+pub spec fn Record.is_hashed(self, buckets: Size) -> Bool {
+  @is_in(buckets, bucket_of(@id, buckets)) and @link.bucket < buckets
+}
+
+pub spec fn are_spare(spare: [Handle], records: [Record]) -> Bool {
+  every j, handle in spare {
+    0 < handle < records.size
+      and not is_linked(records, handle)
+      and every i in 0..j { spare[i] != handle }
+  }
+}
+
+// Whether the two differ only in where they are in the table.
+pub spec fn Record.is_like(self, other: Record) -> Bool {
+  self == Record { ..other, next: @next, link: proof_only(@link) }
+}
+
+// Whether the table has the same records, though it may have moved them and gained spare ones.
+pub spec fn have_same_blocks(records: [Record], before: [Record]) -> Bool {
+  before.size <= records.size and every handle, record in records {
+    is_linked(records, handle) == is_linked(before, handle)
+      and if is_linked(records, handle) {
+        record.is_like(before[handle]) and record.link.rank <= max(before[handle].link.rank, 0)
+      } else {
+        true
+      }
+  }
+}
+
+pub spec fn is_removed(records: [Record], before: [Record], handle: Handle) -> Bool {
+  records.size == before.size
+    and not is_linked(records, handle)
+    and every other, record in records {
+      record.is_like(before[other]) and (other == handle or record.link == before[other].link)
+    }
+}
+
+pub spec fn are_linked(
+  chains: [Handle],
+  heads: [Handle],
+  before: [Handle],
+  buckets: [u32],
+  allocs: [Alloc],
+) -> Bool {
+  heads.size == before.size
+    and chains.size <= buckets.size
+    and (every row, head in chains { was_head(head, buckets[row], row, before, buckets, allocs) })
+    and every bucket, head in heads { was_head(head, bucket, chains.size, before, buckets, allocs) }
+}
+
+// Whether `head` is the last allocation before `row` in this bucket, or else its first head.
+pub spec fn was_head(
+  head: Handle,
+  bucket: Int,
+  row: Int,
+  heads: [Handle],
+  buckets: [u32],
+  allocs: [Alloc],
+) -> Bool {
+  0 <= bucket < heads.size
+    and ((head == heads[bucket]
+        and every alloc in allocs { not is_earlier(alloc, bucket, row, buckets) })
+      or any last in allocs {
+        last.handle == head and is_earlier(last, bucket, row, buckets) and every alloc in allocs {
+          not is_earlier(alloc, bucket, row, buckets) or alloc.row <= last.row
+        }
+      })
+}
+
+pub spec fn is_earlier(alloc: Alloc, bucket: Int, row: Int, buckets: [u32]) -> Bool {
+  alloc.row < row and buckets.get(alloc.row) is some(own) and own == bucket
 }

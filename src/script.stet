@@ -49,3 +49,9 @@ pub fn Script.stop_at(edit self, row: RowId, problem: Problem) {
     @problem = problem
   }
 }
+
+pub spec fn are_in_order(allocs: [Alloc]) -> Bool {
+  every j in 0..allocs.size {
+    every i in 0..j { allocs[i].row < allocs[j].row }
+  }
+}
