@@ -1,7 +1,10 @@
 // Parses a piece of a trace into a batch, with its events sorted by kind. Later stages then take
 // one kind at a time, and needn't branch on an order that no processor could predict.
+part proofs/scanner
+
 import masks
 import cpu/simd512
+import ./meaning { Line, name_of }
 import ./shapes { Row, Shape, Window, alloc_tag, free_tag, other_tag, width, window_at, write_tag }
 import ./trace { Event, Malformed }
 
@@ -24,6 +27,62 @@ pub data Batch {
   frees: List<RowId> = [],
   sites: Map<List<u8>, ()> = Map(),
   malformed: Malformed? = none,
+  lines: ProofOnly<List<Line>> = proof_only([]),  // This is what the rest says of each line.
+}
+
+// Whether the lists agree with each other, and with `lines`.
+pub spec fn Batch.is_sound(self) -> Bool {
+  @has_sound_lists()
+    and @lines.size == @rows.size
+    and (every row, line in @lines {
+      (tag, id) = (@tags[row], @rows[row].id())
+      match line {
+        :blank => tag == other_tag
+        :alloc(own, size, _) => tag >= alloc_tag and own == id and size == @rows[row].size()
+        :free(own) => tag == free_tag and own == id
+        :write(own, offset, length) => tag == write_tag
+          and own == id
+          and ((offset == @rows[row].extent().offset() and length == @rows[row].extent().length())
+            or any wide in @wide_writes { wide.row == row })
+      }
+    })
+    and (every alloc in @allocs {
+      @lines[alloc.row] is :alloc(_, _, site) and site == name_of(@sites, alloc.site)
+    })
+    and every wide in @wide_writes {
+      wide.row >= @rows.size
+        or (@lines[wide.row] is :write(_, offset, length)
+          and offset == wide.offset
+          and length == wide.length)
+    }
+}
+
+pub spec fn Batch.has_sound_lists(self) -> Bool {
+  @tags.size == @rows.size
+    and are_rows(@writes, @tags, write_tag, write_tag)
+    and are_rows(@frees, @tags, free_tag, free_tag)
+    and are_rows(@allocs.map(alloc => alloc.row), @tags, alloc_tag, 255)
+    and are_wide(@wide_writes, @rows, @tags)
+}
+
+// Whether `rows` has just the rows whose tags are from `low` to `high`, in order.
+pub spec fn are_rows(rows: [RowId], tags: [u8], low: u8, high: u8) -> Bool {
+  (every j, row in rows {
+    row < tags.size and low <= tags[row] <= high and every i in 0..j { rows[i] < row }
+  })
+    and every at, tag in tags {
+      not low <= tag <= high or any row in rows { row == at }
+    }
+}
+
+// Those after a malformed line don't count.
+pub spec fn are_wide(writes: [WideWrite], rows: [Row], tags: [u8]) -> Bool {
+  tags.size == rows.size and every j, wide in writes {
+    (wide.offset != 0 or wide.length != 0)
+      and (wide.row >= rows.size
+        or (tags[wide.row] == write_tag and rows[wide.row].extent() == shapes.no_extent))
+      and every i in 0..j { writes[i].row < wide.row }
+  }
 }
 
 const max_shapes = 256
@@ -49,6 +108,8 @@ pub fn Scanner.new() -> Scanner { Scanner {} }
 
 // `text` is whole lines. This replaces what the batch held, and reuses its memory.
 pub fn Scanner.scan(edit self, text: [u8], edit batch: Batch) {
+  claim batch.is_sound()
+
   lines = find_lines(text, edit @starts)
   resize(edit batch.rows, lines, Row.new(0))
   resize(edit batch.tags, lines, other_tag)
@@ -59,6 +120,10 @@ pub fn Scanner.scan(edit self, text: [u8], edit batch: Batch) {
 
   var row: Size = 0
   loop {
+    invariant row <= lines and batch.rows.size == lines
+    invariant are_wide(batch.wide_writes, batch.rows, batch.tags)
+    invariant every wide in batch.wide_writes { wide.row < row }
+
     row = read_known_shapes(text, @starts, row, @hints, @shapes, edit batch.rows, edit batch.tags)
     if row == lines { break }
     @parse_line(text, row, edit batch) catch malformed {
@@ -73,6 +138,10 @@ pub fn Scanner.scan(edit self, text: [u8], edit batch: Batch) {
   @find_sites(text, edit batch)
   list_rows(batch.tags, write_tag, write_tag, edit batch.writes)
   list_rows(batch.tags, free_tag, free_tag, edit batch.frees)
+  prove batch.has_sound_lists()
+  spec listed = batch
+  batch.lines = proof_only(lines_in(batch))
+  proof lines_are_sound(listed, batch)
 }
 
 fn Batch.stop_at(edit self, row: Size, malformed: Malformed) {
@@ -84,6 +153,7 @@ fn Batch.stop_at(edit self, row: Size, malformed: Malformed) {
 // The items that it keeps are left as they were.
 pub fn resize<T: Copy>(edit items: List<T>, size: Size, filler: T) {
   from filler
+  claim items.size == size
 
   // Batches are all much the same size, so with a little to spare a list is seldom moved.
   if items.is_empty() { items.reserve(size + size / 4) }
@@ -150,6 +220,10 @@ simd fn read_known_shapes(
 ) -> Size {
   require starts.size > rows.size, tags.size == rows.size
   require hints.size == 1 << hint_bits, known.size == max_shapes
+  claim first > rows.size or first <= result <= rows.size
+  claim every row in 0..min(first, rows.size) {
+    rows[row] == (old rows)[row] and tags[row] == (old tags)[row]
+  }
 
   simd512.enable()
   var end = rows.size
@@ -180,6 +254,12 @@ simd fn read_known_shapes(
 }
 
 fn Scanner.parse_line(edit self, text: [u8], row: Size, edit batch: Batch) {
+  proved require are_wide(batch.wide_writes, batch.rows, batch.tags)
+  proved require every wide in batch.wide_writes { wide.row < row }
+  claim batch.rows.size == old batch.rows.size
+    and are_wide(batch.wide_writes, batch.rows, batch.tags)
+  claim every wide in batch.wide_writes { wide.row <= row }
+
   start = @starts[row]
   batch.tags[row] = other_tag
   event = trace.parse(text[start..@starts[row + 1] - 1]) else return
@@ -219,7 +299,20 @@ fn Scanner.learn(edit self, window: Window, event: Event, length: Int) {
 }
 
 // For each mask of eight bits, this lists those that are set.
-const set_bits: List<[u8; 8]> = List.filled_by(256, mask => {
+type SetBits = List<[u8; 8]>
+  where it.size == 256 and every mask, bits in it { are_set_bits(bits, u8(mask)) }
+
+fn are_set_bits(bits: [u8; 8], mask: u8) -> Bool {
+  count = mask.count_ones()
+  (every j in 0..count {
+    bits[j] < 8 and (mask >> bits[j]) & 1 == 1 and every i in 0..j { bits[i] < bits[j] }
+  })
+    and every bit in 0..8 {
+      (mask >> bit) & 1 == 0 or any j in 0..count { bits[j] == bit }
+    }
+}
+
+const set_bits: SetBits = List.filled_by(256, mask => {
   var bits = [u8(0); 8]
   for k, bit in List.filled_by(8, bit => bit).filter(bit => (mask >> bit) & 1 == 1) {
     bits[k] = u8(bit)
@@ -230,6 +323,8 @@ const set_bits: List<[u8; 8]> = List.filled_by(256, mask => {
 
 // Lists the rows whose tags are from `low` to `high`.
 simd fn list_rows(tags: [u8], low: u8, high: u8, edit rows: List<RowId>) {
+  claim are_rows(rows, tags, low, high)
+
   whole = tags.size / 32 * 32
   var total: Size = 0
   for at in 0..whole by 32 { total += tags_between(tags, at, low, high).count_ones() }
@@ -237,26 +332,49 @@ simd fn list_rows(tags: [u8], low: u8, high: u8, edit rows: List<RowId>) {
 
   var count: Size = 0
   for at in 0..whole by 32 {
+    invariant count <= rows.size and are_rows(rows[..count], tags[..min(at, whole)], low, high)
+
     mask = tags_between(tags, at, low, high)
-    edit found = rows[count..count + 32]
+    spec before = rows[..count]
+    list_bits(mask, at, edit rows[count..count + 32])
+    proof rows_are_added(before, rows[count..count + mask.count_ones()], tags, low, high, mask, at)
+    prove rows[..count + mask.count_ones()] == before + rows[count..count + mask.count_ones()]
     count += mask.count_ones()
-    for part in 0..4 {
-      bits = set_bits[u8.wrap(mask >> (8 * part))]
-      before = (mask & ((u32(1) << (8 * part)) - 1)).count_ones()
-      first = u32(at + 8 * part)
-      var listed = [u32(0); 8]
-      for k in 0..8 { listed[k] = first | u32(bits[k]) }
-      found[before..before + 8].copy_from(listed)
-    }
   }
 
-  rows.truncate(total)
+  rows.truncate(count)
   for row in whole..tags.size {
+    invariant are_rows(rows, tags[..row], low, high)
+
     if low <= tags[row] <= high { rows.push(u32(row)) }
   }
 }
 
+// Lists `at + k` for each bit k that's set, and may change the items after those.
+inline fn list_bits(mask: u32, at: Size, edit found: [RowId]) {
+  require found.size == 32, at % 32 == 0
+  claim are_bits(found[..mask.count_ones()], mask, at, 32)
+
+  for part in 0..4 {
+    invariant are_bits(found[..ones_in(mask, part)], mask, at, 8 * part)
+
+    bits = set_bits[u8.wrap(mask >> (8 * part))]
+    before = (mask & ((u32(1) << (8 * part)) - 1)).count_ones()
+    first = u32(at + 8 * part)
+    var listed = [u32(0); 8]
+    for k in 0..8 { listed[k] = first | u32(bits[k]) }
+    spec earlier = found[..before]
+    found[before..before + 8].copy_from(listed)
+    proof byte_is_added(earlier, listed, bits, mask, at, part)
+    prove found[..ones_in(mask, part + 1)]
+      == earlier + listed[..u8.wrap(mask >> (8 * part)).count_ones()]
+  }
+}
+
 inline fn tags_between(tags: [u8], at: Size, low: u8, high: u8) -> u32 {
+  claim at + 32 <= tags.size
+    and every k in 0..32 { has_bit32(result, k) == (low <= tags[at + k] <= high) }
+
   window = window_at(tags, at)
   masks.bitmask_x32(k => (window[k] >= low) & (window[k] <= high))
 }
@@ -264,10 +382,18 @@ inline fn tags_between(tags: [u8], at: Size, low: u8, high: u8) -> u32 {
 // A shape stops short of the site, so the rest of an allocation's line is parsed here, unless an
 // earlier one ended with the same bytes.
 fn Scanner.find_sites(edit self, text: [u8], edit batch: Batch) {
+  proved require are_rows(@alloc_rows, batch.tags, alloc_tag, 255)
+  proved require are_wide(batch.wide_writes, batch.rows, batch.tags)
+  claim are_rows(batch.allocs.map(alloc => alloc.row), batch.tags, alloc_tag, 255)
+  claim are_wide(batch.wide_writes, batch.rows, batch.tags)
+
   resize(edit batch.allocs, @alloc_rows.size, Alloc {})
   @tails.fill(Tail {})
   var next: Size = 0, parsed: Size = 0
   loop {
+    invariant next <= @alloc_rows.size and batch.allocs.size == @alloc_rows.size
+    invariant every k in 0..next { batch.allocs[k].row == @alloc_rows[k] }
+
     next = read_known_tails(text, @starts, batch.tags, @tails, @alloc_rows, next, edit batch.allocs)
     row = @alloc_rows.get(next) else return
     if batch.tags[row] == alloc_tag {
@@ -302,8 +428,12 @@ simd fn read_known_tails(
   edit allocs: [Alloc],
 ) -> Size {
   require allocs.size == rows.size, tails.size == 1 << tail_bits, starts.size > tags.size
+  proved require first <= rows.size and every k in 0..first { allocs[k].row == rows[k] }
+  claim result <= rows.size and every k in 0..result { allocs[k].row == rows[k] }
 
   for next in first..rows.size {
+    invariant every k in 0..next { allocs[k].row == rows[k] }
+
     row = Int(rows[next])
     tag = tags[row]
     (start, end) = (starts[row] + tag, starts[row + 1] - 1)
