@@ -52,6 +52,7 @@ pub fn Ledger.resolve(edit self, batch: Batch, edit out: Script) {
   for wide in batch.wide_writes { @doubts.push((wide.row, :write(wide.offset, wide.length))) }
   resolve_writes(batch, @chains, @table.records, edit out, edit @doubts)
   if not @are_all_serial { find_superseded(@table.records, edit out, edit @superseded) }
+  if out.problem is some(:heap_full) { @look_up_too_large(batch.rows, edit out) }
   @resolve_doubts(batch.rows, edit out)
   if out.problem is none { @retire(out) }
 }
@@ -301,6 +302,14 @@ simd fn find_superseded(
       if not records[earlier].is_serial { superseded.push((alloc.handle, earlier)) }
     }
   }
+}
+
+// An allocation that no heap could hold gets no record, so its id hasn't been looked up yet.
+fn Ledger.look_up_too_large(self, rows: [Row], edit out: Script) {
+  line = out.first_line + out.end
+  earlier =
+    @table.records[find(@table.records, @chains[out.end], rows[out.end].id(), proof_only(line))]
+  if earlier.freed_on > line { out.problem = :still_live(Int(earlier.allocated_on)) }
 }
 
 fn Ledger.resolve_doubts(edit self, rows: [Row], edit out: Script) {

@@ -60,6 +60,12 @@ test "an event that makes no sense is refused" {
   expect faults("alloc 1 0xffffffffffffffff a") fails Problem.heap_full
 }
 
+test "an id that's in use is the reason to stop, even if no heap could hold the new block" {
+  too_large = "alloc 1 0xffffffffffffffff a"
+  expect faults("alloc 1 8 a; {too_large}; free 1") fails Problem.still_live(1)
+  expect faults("alloc 1 8 a; free 1; {too_large}") fails Problem.heap_full
+}
+
 // The model has no heap. It keeps the set of offsets that each id may write.
 type FewIds = u64 where it < 4
 type Step = toggle(FewIds, size: u8, at_a: Bool) | free(FewIds) | write(FewIds, i8, u8)
