@@ -1,5 +1,7 @@
 // What a trace means, said as plainly as it can be. None of this is ever built. The claims of the
 // ledger and the checker say that the tuned code agrees with it.
+import ./faults { Block, Problem }
+import ./size_classes { max_bytes }
 import ./trace { BlockId }
 
 // A line that has been read. A blank one may have a comment.
@@ -8,6 +10,105 @@ pub spec type Line =
   | alloc(id: BlockId, size: u64, site: List<u8>)
   | write(id: BlockId, offset: Int, length: u64)
   | free(id: BlockId)
+
+// Lines count from 1.
+pub spec fn line_of(trace: [Line], line: Int) -> Line { trace.get(line - 1) else :blank }
+
+// What the trace has said about a block.
+pub spec data Known { size: Int, site: List<u8>, allocated_on: Int, freed_on: Int? }
+
+// The block that an id means at a line is the last that was allocated with that id before it.
+pub spec fn block_at(trace: [Line], line: Int, id: BlockId) -> Known? {
+  decreases line
+
+  if line <= 1 { return none }
+  earlier = block_at(trace, line - 1, id)
+  match line_of(trace, line - 1) {
+    :alloc(own, size, site) if own == id => Known {
+      size,
+      site,
+      allocated_on: line - 1,
+      freed_on: none,
+    }
+    :free(own) if own == id and earlier is some(block) and block.freed_on is none => Known {
+      ..block,
+      freed_on: line - 1,
+    }
+    else => earlier
+  }
+}
+
+pub spec fn is_live(block: Known?) -> Bool { block is some(known) and known.freed_on is none }
+
+pub spec fn is_inside(block: Known?, offset: Int, length: Int) -> Bool {
+  block is some(known) and known.freed_on is none and 0 <= offset and offset + length <= known.size
+}
+
+// A fault is a write with some bytes that isn't inside its live block, or a second free.
+pub spec fn is_fault(trace: [Line], line: Int) -> Bool {
+  match line_of(trace, line) {
+    :write(id, offset, length) =>
+      length > 0 and not is_inside(block_at(trace, line, id), offset, length)
+    :free(id) => not is_live(block_at(trace, line, id))
+    else => false
+  }
+}
+
+// The block that a line writes through or frees, which is the one to blame if it's a fault.
+pub spec fn block_used(trace: [Line], line: Int) -> Known? {
+  match line_of(trace, line) {
+    :write(id, _, _) | :free(id) => block_at(trace, line, id)
+    else => none
+  }
+}
+
+// Whether a line has to stop the replay, however much room the heap has.
+pub spec fn is_impossible(trace: [Line], line: Int) -> Bool {
+  match line_of(trace, line) {
+    :alloc(id, size, _) => is_live(block_at(trace, line, id)) or size > max_bytes
+    :write(id, _, _) | :free(id) => block_at(trace, line, id) is none
+    :blank => false
+  }
+}
+
+// Whether a line is impossible for this reason.
+pub spec fn is_reason(problem: Problem, trace: [Line], line: Int) -> Bool {
+  is_impossible(trace, line)
+    and if line_of(trace, line) is :alloc(id, _, _) {
+      if block_at(trace, line, id) is some(block) and block.freed_on is none {
+        problem is :still_live(since) and since == block.allocated_on
+      } else {
+        problem is :heap_full
+      }
+    } else {
+      problem is :never_allocated
+    }
+}
+
+// What a report says of a block, with its site's name in place of its number.
+pub spec fn known_of(block: Block, sites: Map<List<u8>, ()>) -> Known {
+  freed_on: Int? = if block.freed_on is some(line) { Int(line) } else { none }
+  Known {
+    size: block.size,
+    site: name_of(sites, block.site),
+    allocated_on: block.allocated_on,
+    freed_on,
+  }
+}
+
+// Later lines don't change what an id meant.
+pub proof fn past_is_fixed(trace: [Line], longer: [Line], line: Int, id: BlockId) {
+  require trace.is_prefix_of(longer) and line <= trace.size + 1
+  claim block_at(longer, line, id) == block_at(trace, line, id)
+  decreases line
+
+  if line > 1 { past_is_fixed(trace, longer, line - 1, id) }
+}
+
+pub spec fn keeps_names(sites: Map<List<u8>, ()>, before: Map<List<u8>, ()>) -> Bool {
+  before.size <= sites.size
+    and every site in 0..before.size { name_of(sites, site) == name_of(before, site) }
+}
 
 // Sites are numbered as they appear.
 pub spec fn name_of(sites: Map<List<u8>, ()>, site: Int) -> [u8] {

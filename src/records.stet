@@ -7,6 +7,7 @@ part proofs/records
 import cpu/simd
 import cpu/simd512
 import ./faults { Block }
+import ./meaning { Known, name_of }
 import ./scanner { resize }
 import ./script { Alloc, are_in_order }
 import ./shapes { Row }
@@ -254,6 +255,32 @@ inline fn look_up(buckets: [u32], heads: [Handle], first: Size, last: Size, edit
 }
 
 // The claims above are written in terms of these definitions.
+
+// What a record says of its block just before `line`.
+pub spec fn Record.known(self, sites: Map<List<u8>, ()>, line: Int) -> Known {
+  freed_on: Int? = if @freed_on < line { Int(@freed_on) } else { none }
+  Known { size: @size.bytes(), site: name_of(sites, @site), allocated_on: @allocated_on, freed_on }
+}
+
+// Whether the handle's block is live just before `line`.
+pub spec fn is_live_at(records: [Record], handle: Int, line: Int) -> Bool {
+  is_linked(records, handle) and records[handle].allocated_on < line <= records[handle].freed_on
+}
+
+// Whether the same handles are live in both, with the same sizes and sites.
+pub spec fn have_same_live(
+  records: [Record],
+  line: Int,
+  others: [Record],
+  other_line: Int,
+) -> Bool {
+  every handle: Handle {
+    is_live_at(records, handle, line) == is_live_at(others, handle, other_line)
+      and (not is_live_at(records, handle, line)
+        or (records[handle].size == others[handle].size
+          and records[handle].site == others[handle].site))
+  }
+}
 
 pub spec fn is_linked(records: [Record], handle: Int) -> Bool {
   0 <= handle < records.size and records[handle].link.buckets != 0
