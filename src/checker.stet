@@ -20,11 +20,14 @@ pub fn Outcome.text(self) -> Text {
 pub type Stage = resolve | replay | change_bytes
 
 // What each stage has made of a piece.
-pub data Parcel {
+pub type Parcel {
   batch: Batch = Batch {},
   events: Script = Script {},
   changes: Changes = Changes.new(),
 }
+  claim @batch.is_sound() and @events.is_sound()
+
+pub fn Parcel.new() -> Parcel { Parcel {} }
 
 pub type Checker {
   scanner: Scanner = Scanner.new(),
@@ -34,6 +37,7 @@ pub type Checker {
   faults: Report,
   stop: Stop? = none,
 }
+  claim @ledger.is_sound()
 
 pub fn Checker.new(settings: heap.Settings, max_examples: Size) -> Checker {
   Checker { replay: Replay.new(settings), faults: Report.new(max_examples) }

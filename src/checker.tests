@@ -5,7 +5,7 @@ import ./samples
 const every_example = 1 << 40
 
 fn check_in_pieces(text: [u8], settings: heap.Settings, piece_size: Size) -> Outcome {
-  var checker = Checker.new(settings, every_example), scratch = Parcel {}, at = 0
+  var checker = Checker.new(settings, every_example), scratch = Parcel.new(), at = 0
   while at < text.size {
     from = min(at + piece_size, text.size)
     end = min(from + text[from..].find_or_end('\n') + 1, text.size)

@@ -161,6 +161,6 @@ spec fn has_full_lines(entries: [Entry], lines: PackedList, count: Int) -> Bool 
 }
 
 spec fn has_lifetimes(entries: [Entry], count: Int, lifetimes: Lifetimes) -> Bool {
-  lifetimes.all.size == count.round_up(part_size)
+  lifetimes.all.size == count.ceil_div(part_size) * part_size
     and every i, lifetime in lifetimes.all { lifetime == (entries.get(i)?.lifetime else 0) }
 }

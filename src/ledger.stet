@@ -53,6 +53,8 @@ pub fn Ledger.new() -> Ledger {
   claim result.is_sound()
     and result.trace == []
     and result.sites.size == 0
+    and result.records().size == 1
+    and not is_linked(result.records(), 0)
     and not result.has_stopped
 
   Ledger {}
@@ -69,7 +71,11 @@ pub fn Ledger.resolve(edit self, batch: Batch, edit out: Script) {
   claim out.stops_rightly(@trace, batch.malformed)
   claim out.has_right_suspects(@trace, @sites)
   claim out.has_right_events(@trace, @sites)
-  claim out.is_sound()
+  claim out.is_sound() and @is_sound()
+
+  // It starts with the blocks that were live before it, and leaves those that are live after it.
+  claim have_same_live(out.records, out.first_line, (old self).records(), out.first_line)
+  claim @has_stopped or have_same_live(@records(), @trace.size + 1, out.records, @trace.size + 1)
 
   out.first_line = @lines + 1
   out.end = batch.rows.size
@@ -82,8 +88,7 @@ pub fn Ledger.resolve(edit self, batch: Batch, edit out: Script) {
   spec checked = out
   @resolve_doubts(batch, edit out, proof_only(limit))
   proof script_is_right(self, batch, checked, out, limit)
-  @has_stopped = out.problem is not none
-  if out.problem is none { @retire(out) }
+  if out.problem is none { @retire(out, proof_only(batch)) } else { @has_stopped = true }
 }
 
 // Makes a record for each allocation, and gives each row its chain.
@@ -835,29 +840,72 @@ fn Ledger.suspect(self, id: BlockId, row: RowId, line: Size, action: Action) -> 
 }
 
 // Brings the history up to date, and removes the records that no later line can need.
-fn Ledger.retire(edit self, done: Script) {
+fn Ledger.retire(edit self, done: Script, batch: ProofOnly<Batch>) {
+  proved require @is_finished(batch, done)
+  claim @table.is_sound() and @is_at_rest(@lines + 1)
+  claim have_same_live(@table.records, @lines + 1, old @table.records, @lines + 1)
+
   @history.extend(@table.records, done.serials)
+  proof serials_are_entered(old self, batch, done, @history.entries)
+  spec entered = @history.entries
   if not @superseded.is_empty() { @remove_superseded() }
-  @remove_freed(done.frees)
+  @remove_freed(done.frees, proof_only(done.first_line), proof_only(old @table.records))
+  proof comes_to_rest(old self, self, batch, done, entered)
 }
 
 simd fn Ledger.remove_superseded(edit self) {
+  proved require @table.is_sound() and are_superseded(@superseded, @table.records)
+  claim @table.is_sound() and are_left(@table.records, old @table.records, @superseded, [])
+
   edit records = @table.records[..]
-  for (newer, handle) in @superseded { unlink(edit records, newer, handle) }
-  for (_, handle) in @superseded { @table.spare.push(handle) }
+  var spare = @table.spare.take()
+  for k, (newer, handle) in @superseded {
+    invariant are_chained(records)
+      and are_heads(@table.heads, records)
+      and are_spare(spare, records)
+    invariant are_left(records, old @table.records, @superseded[..k], [])
+
+    unlink(edit records, newer, handle)
+    spare.push(handle)
+  }
+
+  @table.spare = spare
 }
 
-simd fn Ledger.remove_freed(edit self, frees: [Free]) {
+// `before` has the records as they were before any was removed.
+simd fn Ledger.remove_freed(
+  edit self,
+  frees: [Free],
+  first_line: ProofOnly<Int>,
+  before: ProofOnly<List<Record>>,
+) {
+  proved require @table.is_sound() and are_left(@table.records, before, @superseded, [])
+  proved require are_superseded(@superseded, before) and are_sound_frees(frees, before, first_line)
+  proved require are_entered(before, @history.entries, @first_serial)
+  claim @table.is_sound() and are_left(@table.records, before, @superseded, frees)
+  claim have_lifetimes(@history.entries, old @history.entries, frees, before, @first_serial)
+
   edit records = @table.records[..]
   edit heads = @table.heads[..]
   var spare = @table.spare.take()
   for k, free in frees {
+    invariant are_chained(records) and are_heads(heads, records) and are_spare(spare, records)
+    invariant are_left(records, before, @superseded, frees[..k])
+    invariant have_lifetimes(
+      @history.entries,
+      old @history.entries,
+      frees[..k],
+      before,
+      @first_serial,
+    )
+
     record = records[free.handle]
     if not record.is_serial { continue }
     if k + 32 < frees.size {
       @history.prefetch(records[frees[k + 32].handle].id -% @first_serial)
     }
 
+    prove every earlier in frees[..k] { earlier.handle != free.handle }
     @history.set_lifetime(record.id -% @first_serial, record.freed_on - record.allocated_on)
     remove(edit records, edit heads, free.handle)
     spare.push(free.handle)

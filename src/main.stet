@@ -119,7 +119,7 @@ fn check_stream(
   heap_settings: heap.Settings,
   max_examples: Size,
 ) -> Outcome {
-  var checker = Checker.new(heap_settings, max_examples), scratch = Parcel {}
+  var checker = Checker.new(heap_settings, max_examples), scratch = Parcel.new()
   input.each_piece(reader, piece => checker.add(piece, edit scratch)) catch e {
     return Outcome { ..checker.finish(), stop: "{e}" }
   }

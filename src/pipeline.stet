@@ -43,7 +43,7 @@ locked port Board = Schedule
 // Checks the first `size` bytes of the file.
 pub fn check(file: io.File, size: Size, plan: Plan) -> Outcome {
   changed = tasks.Notify.new()
-  spare = List.filled_by(parcels_per_core * plan.cores, _ => Box.of(Parcel {}))
+  spare = List.filled_by(parcels_per_core * plan.cores, _ => Box.of(Parcel.new()))
   with Board = Schedule {
     changed,
     cores: plan.cores,

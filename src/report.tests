@@ -3,7 +3,7 @@ import ./checker { Checker, Parcel }
 // Reports on lines that are separated by semicolons. The quarantine holds one small block.
 fn report_on(script: Str, max_examples: Size = 1) -> Text {
   settings = Settings { limit: 4096, red_zone: 16, quarantine_budget: 48 }
-  var checker = Checker.new(settings, max_examples), scratch = Parcel {}
+  var checker = Checker.new(settings, max_examples), scratch = Parcel.new()
   expect checker.add(script.replace(";", "\n"), edit scratch)
   checker.finish().text()
 }

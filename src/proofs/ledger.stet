@@ -1182,3 +1182,149 @@ proof fn script_is_right(ledger: Ledger, batch: Batch, was: Script, out: Script,
     prove ledger.agrees_at(first_line + row)
   }
 }
+
+// Back to rest
+
+// Whether the whole batch has been resolved, with nothing to stop it.
+spec fn Ledger.is_finished(self, batch: Batch, out: Script) -> Bool {
+  @is_resolved(batch, out, @lines + 1)
+    and have_no_clash(@table.records, @superseded, @lines + 1)
+    and are_superseded(@superseded, @table.records)
+}
+
+// Whether each serial record has an entry of its own, which says that it's live.
+spec fn are_entered(records: [Record], entries: [Entry], first_serial: BlockId) -> Bool {
+  every handle, record in records {
+    not is_linked(records, handle)
+      or not record.is_serial
+      or (is_entered(records, u32.wrap(handle), entries, first_serial)
+        and every other in 0..records.size {
+          not is_linked(records, other)
+            or not records[other].is_serial
+            or records[other].id != record.id
+            or other == handle
+        })
+  }
+}
+
+// Whether the table has lost just these superseded records, and the serial ones among these frees.
+spec fn are_left(
+  records: [Record],
+  before: [Record],
+  superseded: [(Handle, Handle)],
+  frees: [Free],
+) -> Bool {
+  records.size == before.size and every handle, record in records {
+    is_gone = (any pair in superseded { pair.1 == handle })
+      or (before[handle].is_serial and any free in frees { free.handle == handle })
+    record.is_like(before[handle])
+      and if is_gone { not is_linked(records, handle) } else { record.link == before[handle].link }
+  }
+}
+
+// Whether just the serial blocks among these frees have had their lifetimes set.
+spec fn have_lifetimes(
+  entries: [Entry],
+  before: [Entry],
+  frees: [Free],
+  records: [Record],
+  first_serial: BlockId,
+) -> Bool {
+  entries.size == before.size
+    and (every free in frees {
+      records.get(free.handle) is some(record)
+        and (not record.is_serial
+          or (entries.get(serial_of(record.id, first_serial)) is some(entry)
+            and entry.lifetime == record.freed_on - record.allocated_on))
+    })
+    and every serial, entry in entries {
+      entry == Entry { ..before[serial], lifetime: entry.lifetime }
+        and (entry.lifetime == before[serial].lifetime or any free in frees {
+          records.get(free.handle) is some(record)
+            and record.is_serial
+            and serial_of(record.id, first_serial) == serial
+        })
+    }
+}
+
+proof fn serials_are_entered(ledger: Ledger, batch: Batch, out: Script, entries: [Entry]) {
+  spec (records, before) = (ledger.table.records, ledger.history.entries)
+
+  require ledger.is_finished(batch, out)
+  require entries == before + out.serials.map(handle => entry_for(records, handle))
+
+  claim are_entered(records, entries, ledger.first_serial)
+  claim before.is_prefix_of(entries) and entries.size == before.size + out.serials.size
+  claim every j, handle in out.serials { entries[before.size + j] == entry_for(records, handle) }
+
+  serials_are_unique(ledger, batch, out, ledger.lines + 1)
+  prove every j, handle in out.serials { entries[before.size + j] == entry_for(records, handle) }
+}
+
+proof fn comes_to_rest(was: Ledger, now: Ledger, batch: Batch, out: Script, entered: [Entry]) {
+  spec (records, before, line) = (now.table.records, was.table.records, was.lines + 1)
+
+  require was.is_finished(batch, out) and are_entered(before, entered, was.first_serial)
+  require was.history.entries.is_prefix_of(entered)
+    and entered.size == was.history.entries.size + out.serials.size
+  require every j, handle in out.serials {
+    entered[was.history.entries.size + j] == entry_for(before, handle)
+  }
+
+  require are_left(records, before, was.superseded, out.frees)
+  require have_lifetimes(now.history.entries, entered, out.frees, before, was.first_serial)
+  require now.trace == was.trace
+    and identical(now.sites, was.sites)
+    and now.first_serial == was.first_serial
+    and now.are_all_serial == was.are_all_serial
+
+  claim now.is_at_rest(line) and have_same_live(records, line, before, line)
+
+  prove was.agrees_at(line)
+  prove every handle, record in before {
+    not is_linked(before, handle)
+      or (record.allocated_on < line and (record.freed_on < line or record.freed_on == not_freed))
+  }
+
+  prove every handle, record in before {
+    not is_linked(before, handle)
+      or not record.is_serial
+      or (record.freed_on < line) == any free in out.frees { free.handle == handle }
+  }
+
+  prove every handle, record in records {
+    not is_linked(records, handle)
+      or (is_linked(before, handle) and record.link == before[handle].link)
+  }
+
+  prove every handle, record in records {
+    not is_linked(records, handle) or is_newest(before, u32.wrap(handle), record.id, line)
+  } by {
+    newest_exists(before, was.table.heads, record.id, line)
+  }
+
+  prove every id: BlockId {
+    now.recalls(id, line)
+      or any handle in 0..records.size { is_record_of(records, handle, id, line) }
+  } by {
+    newest_exists(before, was.table.heads, id, line)
+    spec handle = newest(before, id, line)
+    spec serial = serial_of(id, was.first_serial)
+    if handle == no_handle {
+      prove was.recalls(id, line)
+      prove serial < was.history.entries.size or serial >= entered.size by {
+        if out.serials.get(serial - was.history.entries.size) is some(own) {
+          prove is_record_of(before, own, id, line)
+        }
+      }
+
+      prove now.history.entries.get(serial) == was.history.entries.get(serial)
+    } else {
+      prove every pair in was.superseded { pair.1 != handle }
+      prove is_record_of(records, handle, id, line) or now.recalls(id, line)
+    }
+  }
+
+  prove now.is_settled(line)
+  prove now.has_site_numbers()
+}
