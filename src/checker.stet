@@ -37,7 +37,7 @@ pub type Checker {
   faults: Report,
   stop: Stop? = none,
 }
-  claim @ledger.is_sound()
+  claim @ledger.is_sound() and @replay.is_sound()
 
 pub fn Checker.new(settings: heap.Settings, max_examples: Size) -> Checker {
   Checker { replay: Replay.new(settings), faults: Report.new(max_examples) }

@@ -39,15 +39,15 @@ type Slot { granule: u32, owner: u32, size: Bytes, due: Int }
 fn Slot.start(self) -> Size { Int(@granule) * shadow.granule }
 
 // This limit keeps a freed block from ever being `never_due`.
-type Time = Int where 0 <= it < 1 << 62
+pub type Time = Int where 0 <= it < 1 << 62
 
 pub type Heap {
   pub readonly settings: Settings,
   shadow: Shadow = Shadow.new(),
   slots: List<Slot> = [],  // These are in order of address.
-  quarantine: Quarantine = Quarantine.new(),
+  pub readonly quarantine: Quarantine = Quarantine.new(),
   // This counts the bytes of all the slots that have gone into quarantine.
-  clock: Time = 0,
+  pub readonly clock: Time = 0,
 }
   claim are_inside(@slots, @shadow.size(), @settings) and are_apart(@slots, @settings)
   claim allows_just_live_bytes(@shadow, @slots, @settings)
@@ -61,6 +61,32 @@ pub type Place = live(Size) | red_zone(Size) | quarantined(Size) | released(Size
 
 pub fn Heap.new(settings: Settings) -> Heap { Heap { settings } }
 
+// Whether the seat has a live block of this size and owner.
+pub spec fn Heap.has_live(self, seat: Seat, size: Sized, owner: u32) -> Bool {
+  @slots.get(seat.slot) == Slot { granule: seat.granule, owner, size: size.bytes(), due: never_due }
+}
+
+// Whether each of these frees has a live block of its size, and no two have the same one.
+pub spec fn Heap.can_free(self, frees: [Free], seats: [Seat]) -> Bool {
+  every j, free in frees {
+    seats.get(free.handle) is some(seat)
+      and @slots.get(seat.slot) is some(slot)
+      and slot.has_live_block(seat, free.size)
+      and every i in 0..j { seats.get(frees[i].handle)?.slot != seat.slot }
+  }
+}
+
+// The heap and the ledger's records disagree. That's proved not to happen while the replay is *in
+// step*, which it is as long as it gets each of the ledger's scripts in turn.
+pub fn out_of_step(is_in_step: ProofOnly<Bool>, why: Str) -> never {
+  proved require not is_in_step
+
+  panic("{why}")
+}
+
+// When a slot is due to leave the quarantine. One that hasn't been made yet is free already.
+pub spec fn Heap.due(self, id: SlotId) -> Int { @slots.get(id)?.due else -1 }
+
 pub spec fn Heap.allows(self, address: Int) -> Bool { @shadow.allows(address) }
 
 pub fn Heap.arena_size(self) -> Size { @shadow.size() * granule }
@@ -70,7 +96,8 @@ pub fn Heap.shadow_size(self) -> Size { @shadow.size() }
 // room for. A block's owner is its site.
 //
 // The caller may put off some frees, as long as they all fit in the quarantine together. `put_off`
-// has the bytes of their slots, for each allocation's count of frees before it.
+// has the bytes of their slots, for each allocation's count of frees before it. `Replay.play_run`
+// proves that it does.
 pub fn Heap.allocate(
   edit self,
   allocs: [Alloc],
@@ -78,33 +105,27 @@ pub fn Heap.allocate(
   edit seats: [Seat],
   edit changes: Changes,
 ) -> Size {
-  spec is_orderly = are_orderly(allocs, put_off, old @clock, old @quarantine.asked_at)
+  proved require are_orderly(allocs, put_off, @clock, @quarantine.asked_at)
   claim result <= allocs.size and @clock == old @clock and @settings == old @settings
   claim @slots.size >= old @slots.size
 
   // Each new block has the size that was asked for, in a slot that's new or that has left the
   // quarantine by then.
-  claim if is_orderly {
-    are_placed(allocs[..result], seats, @slots, old @slots, put_off, @clock)
-  }
+  claim are_placed(allocs[..result], seats, @slots, old @slots, put_off, @clock)
 
   // Each takes a slot of its own, and not that of a live or quarantined block.
   claim @slots.count(slot => slot.due == never_due)
     == (old @slots).count(slot => slot.due == never_due) + result
-  claim if is_orderly {
-    every id, slot in old @slots {
-      @slots[id] == slot or any alloc in allocs[..result] {
-        seats[alloc.handle].slot == id and slot.due < time_of(alloc, put_off, @clock)
-      }
+  claim every id, slot in old @slots {
+    @slots[id] == slot or any alloc in allocs[..result] {
+      seats[alloc.handle].slot == id and slot.due < time_of(alloc, put_off, @clock)
     }
   }
 
   claim keeps_other_seats(seats, old seats, allocs[..result])
-  claim if is_orderly {
-    @quarantine.asked_at == old @quarantine.asked_at
-      or (allocs.size > 0
-        and @quarantine.asked_at <= time_of(allocs[min(result, allocs.size - 1)], put_off, @clock))
-  }
+  claim @quarantine.asked_at == old @quarantine.asked_at
+    or (allocs.size > 0
+      and @quarantine.asked_at <= time_of(allocs[min(result, allocs.size - 1)], put_off, @clock))
 
   claim if result < allocs.size {
     @arena_size() + capacity(class_for(allocs[result].size.bytes())) + 2 * @settings.red_zone
@@ -118,16 +139,12 @@ pub fn Heap.allocate(
     invariant @slots.count(slot => slot.due == never_due)
       == (old @slots).count(slot => slot.due == never_due) + done
     invariant keeps_other_seats(seats, old seats, allocs[..done])
-    invariant if is_orderly {
-      are_placed(allocs[..done], seats, @slots, old @slots, put_off, @clock)
-    }
+    invariant are_placed(allocs[..done], seats, @slots, old @slots, put_off, @clock)
 
-    invariant if is_orderly { keeps_other_slots(@slots, old @slots, allocs[..done], seats) }
-    invariant if is_orderly {
-      @quarantine.asked_at == old @quarantine.asked_at
-        or (allocs.size > 0
-          and @quarantine.asked_at <= time_of(allocs[min(done, allocs.size - 1)], put_off, @clock))
-    }
+    invariant keeps_other_slots(@slots, old @slots, allocs[..done], seats)
+    invariant @quarantine.asked_at == old @quarantine.asked_at
+      or (allocs.size > 0
+        and @quarantine.asked_at <= time_of(allocs[min(done, allocs.size - 1)], put_off, @clock))
 
     part = allocs[done..].first_items(found.size)
     count = @reuse_slots(part, put_off, edit found, edit seats)
@@ -151,21 +168,17 @@ inline fn Heap.reuse_slots(
   edit seats: [Seat],
 ) -> Size {
   require found.size >= allocs.size
-  spec is_orderly = are_orderly(allocs, put_off, old @clock, old @quarantine.asked_at)
+  proved require are_orderly(allocs, put_off, @clock, @quarantine.asked_at)
   claim result <= allocs.size and @clock == old @clock and @settings == old @settings
   claim @slots.size == old @slots.size
   claim @slots.count(slot => slot.due == never_due)
     == (old @slots).count(slot => slot.due == never_due) + result
   claim keeps_other_seats(seats, old seats, allocs[..result])
-  claim if is_orderly {
-    are_placed(allocs[..result], seats, @slots, old @slots, put_off, @clock)
-  }
+  claim are_placed(allocs[..result], seats, @slots, old @slots, put_off, @clock)
 
-  claim if is_orderly {
-    keeps_other_slots(@slots, old @slots, allocs[..result], seats)
-  }
+  claim keeps_other_slots(@slots, old @slots, allocs[..result], seats)
 
-  claim if is_orderly and allocs.size > 0 {
+  claim if allocs.size > 0 {
     @quarantine.asked_at == time_of(allocs[min(result, allocs.size - 1)], put_off, @clock)
   }
 
@@ -202,18 +215,16 @@ simd fn find_seats(
 ) -> Size {
   require found.size >= allocs.size
   proved require has_just_freed_slots(quarantine.entries, slots)
-  spec is_orderly = are_orderly(allocs, put_off, clock, old quarantine.asked_at)
+  proved require are_orderly(allocs, put_off, clock, quarantine.asked_at)
   claim result <= allocs.size and are_free_for(allocs[..result], found[..result], slots)
   claim are_taken(found[..result], quarantine.entries, old quarantine.entries)
   claim quarantine.asked_at >= old quarantine.asked_at
   claim every k in 0..result { slots[found[k].slot].due < quarantine.asked_at }
-  claim if is_orderly {
-    every k in 0..result {
-      slots[found[k].slot].due < time_of(allocs[k], put_off, clock)
-    }
+  claim every k in 0..result {
+    slots[found[k].slot].due < time_of(allocs[k], put_off, clock)
   }
 
-  claim if is_orderly and allocs.size > 0 {
+  claim if allocs.size > 0 {
     quarantine.asked_at == time_of(allocs[min(result, allocs.size - 1)], put_off, clock)
   }
 
@@ -223,16 +234,12 @@ simd fn find_seats(
     invariant are_taken(found[..k], quarantine.entries, old quarantine.entries)
     invariant quarantine.asked_at >= old quarantine.asked_at
     invariant every j in 0..k { slots[found[j].slot].due < quarantine.asked_at }
-    invariant if is_orderly {
-      every j in 0..k {
-        slots[found[j].slot].due < time_of(allocs[j], put_off, clock)
-      }
+    invariant every j in 0..k {
+      slots[found[j].slot].due < time_of(allocs[j], put_off, clock)
     }
 
-    invariant if is_orderly {
-      quarantine.asked_at
-        == if k == 0 { old quarantine.asked_at } else { time_of(allocs[k - 1], put_off, clock) }
-    }
+    invariant quarantine.asked_at
+      == if k == 0 { old quarantine.asked_at } else { time_of(allocs[k - 1], put_off, clock) }
 
     seat = quarantine.reuse(alloc.size.class(), clock + put_off[alloc.frees_before]) else return k
     slots.prefetch(seat.slot)
@@ -326,7 +333,14 @@ fn Heap.add_slot(edit self, sized: Sized, owner: u32) -> Seat? {
 }
 
 // Poisons live blocks and quarantines them in order, which may push the oldest blocks out.
-pub simd fn Heap.free(edit self, frees: [Free], seats: [Seat], edit changes: Changes) {
+pub simd fn Heap.free(
+  edit self,
+  frees: [Free],
+  seats: [Seat],
+  edit changes: Changes,
+  is_in_step: ProofOnly<Bool>,
+) {
+  proved require not is_in_step or @can_free(frees, seats)
   claim @settings == old @settings and @quarantine.asked_at == old @quarantine.asked_at
   claim @clock == old @clock + @settings.held_bytes(frees)
   claim are_freed(frees, seats, @slots, old @slots)
@@ -387,7 +401,10 @@ pub simd fn Heap.free(edit self, frees: [Free], seats: [Seat], edit changes: Cha
       clock += capacity(class) + red_zones
     }
 
-    if not @slots[seat.slot].has_live_block(seat, free.size) { panic("only a live block is freed") }
+    if not @slots[seat.slot].has_live_block(seat, free.size) {
+      out_of_step(is_in_step, "only a live block is freed")
+    }
+
     proof due_is_right(@slots, @settings, now, @quarantine.asked_at, seat.slot, due, clock)
     @slots[seat.slot].due = due
     @quarantine.hold(class, seat, due)
@@ -491,8 +508,11 @@ pub simd fn Heap.write_inside(
   extents: [Extent],
   seats: [Seat],
   edit changes: Changes,
+  is_in_step: ProofOnly<Bool>,
 ) {
   require extents.size == handles.size
+  proved require not is_in_step
+    or every k in 0..handles.size { is_allowed(@shadow, seats, handles[k], extents[k]) }
 
   // The shadow map allows every byte of every write, and just those bytes are written.
   claim every k in 0..handles.size { is_allowed(@shadow, seats, handles[k], extents[k]) }
@@ -526,6 +546,7 @@ pub simd fn Heap.write_inside(
       seats,
       edit spans,
       edit changes.written,
+      is_in_step,
     )
   }
 }
@@ -537,8 +558,11 @@ inline fn write_some(
   seats: [Seat],
   edit spans: [Span; 64],
   edit written: List<Span>,
+  is_in_step: ProofOnly<Bool>,
 ) {
   require 0 < handles.size <= 64, extents.size == handles.size
+  proved require not is_in_step
+    or every k in 0..handles.size { is_allowed(shadow, seats, handles[k], extents[k]) }
   claim every k in 0..handles.size { is_allowed(shadow, seats, handles[k], extents[k]) }
   claim (old written).is_prefix_of(written)
   claim every address: Int {
@@ -570,7 +594,7 @@ inline fn write_some(
     unsure = masks.clear_first_set_bit(unsure)
     (start, length) = (start_of(seats[handles[k]]) + Int(extents[k].offset()), extents[k].length())
     if shadow.writable_run(start, length) < length {
-      panic("the shadow map refused a write inside a live block")
+      out_of_step(is_in_step, "the shadow map refused a write inside a live block")
     }
 
     add_span(edit written, start, Int(length))

@@ -1,4 +1,6 @@
 import ./arena { Arena }
+import ./samples
+import ./stages
 
 // A heap whose changes are made to its arena at once.
 type Whole { books: Heap, bytes: Arena = Arena.new(), changes: Changes = Changes.new() }
@@ -27,6 +29,7 @@ fn Whole.free(edit self, id: SlotId) {
     [Free { size: Sized.new(slot.size) }],
     [Seat { slot: id, granule: slot.granule }],
     edit @changes,
+    proof_only(false),
   )
   @catch_up()
 }
@@ -167,4 +170,19 @@ test "it agrees with a plain list of blocks" (steps: List<Step>, budget: Budget,
       }
     }
   }
+}
+
+// A site's number depends on how the trace is cut, so each slot comes with its site's name instead.
+fn slots_after(pieces: [Text], settings: Settings) -> (List<(Slot, Text)>, Int) {
+  (books, sites) = stages.heap_after(pieces, settings)
+  (
+    books.slots.map(slot => (Slot { ..slot, owner: 0 }, sites[slot.owner].utf8_lossy())),
+    books.clock,
+  )
+}
+
+test "runs leave every slot as one line at a time does" (seed: Int, ids: samples.Ids, lines: u8) {
+  (text, settings) = (samples.any_trace(seed, ids, 2 * Int(lines)), samples.any_settings(seed))
+  expect slots_after([text], settings)
+    == slots_after(text.split('\n').map(line => "{line}\n"), settings)
 }

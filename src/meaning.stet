@@ -110,7 +110,7 @@ pub spec fn keeps_names(sites: Map<List<u8>, ()>, before: Map<List<u8>, ()>) -> 
     and every site in 0..before.size { name_of(sites, site) == name_of(before, site) }
 }
 
-// Sites are numbered as they appear.
+// A site is known by its position among the names.
 pub spec fn name_of(sites: Map<List<u8>, ()>, site: Int) -> [u8] {
   if 0 <= site < sites.size { sites.entry_list()[site].key } else { [] }
 }

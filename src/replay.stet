@@ -1,10 +1,13 @@
 // Replays scripts in a checking heap, and finds where each faulty write landed.
+part proofs/replay
+
 import ./arena { Changes }
 import ./faults { BadWrite, Fault, Stop, mistake_in_write }
-import ./heap { Heap }
+import ./heap { Heap, Settings, are_orderly, out_of_step }
 import ./packed { PackedList }
-import ./quarantine { Seat }
-import ./script { Free, Script, Suspect }
+import ./quarantine { Seat, never_due }
+import ./records { Record, have_same_live, is_linked }
+import ./script { Alloc, Free, Script, Suspect }
 
 pub data Counts { allocations: Size = 0, writes: Size = 0, frees: Size = 0 }
 
@@ -17,12 +20,29 @@ pub type Replay {
   seats: List<Seat> = [],  // This has one for each handle.
   slot_by_serial: PackedList = PackedList.new(),
   freed_bytes: List<Size> = [],  // This is scratch space, with a running total for each free.
+  pub readonly line: ProofOnly<Int> = proof_only(1),  // This is the first that hasn't been played.
+  records: ProofOnly<List<Record>> = proof_only([]),  // These are the last script's.
+  // This is true while each script has started with the blocks that the last one left live.
+  pub readonly is_in_step: ProofOnly<Bool> = proof_only(true),
 }
 
-pub fn Replay.new(settings: heap.Settings) -> Replay { Replay { heap: Heap.new(settings) } }
+pub fn Replay.new(settings: Settings) -> Replay {
+  claim result.is_sound() and result.is_in_step and result.leaves_live([], 1)
+
+  Replay { heap: Heap.new(settings) }
+}
 
 // Passes on the faults in the order of their lines, and replaces what `changes` held.
 pub fn Replay.play(edit self, events: Script, edit changes: Changes, on_fault: fn(Fault)) -> Stop? {
+  proved require @is_sound() and events.is_sound()
+  claim @is_sound()
+  claim @is_in_step
+    == (old @is_in_step and (old self).leaves_live(events.records, events.first_line))
+  claim @leaves_live(events.records, @line)
+
+  @is_in_step = proof_only(@is_in_step and @leaves_live(events.records, events.first_line))
+  @records = proof_only(events.records)
+  @line = proof_only(events.first_line)
   @changes.clear()
   @changes.reused.reserve(events.allocs.size)
   @changes.written.reserve(events.write_rows.size + events.write_rows.size / 4)
@@ -46,7 +66,13 @@ pub fn Replay.play(edit self, events: Script, edit changes: Changes, on_fault: f
 
 // `done` is how far it has got in each of the script's lists.
 fn Replay.play_from(edit self, events: Script, edit done: Counts, on_fault: fn(Fault)) -> Stop? {
-  for suspect in events.suspects {
+  proved require @is_at(events, done) and @line == events.first_line
+  claim @is_at(events, done) and @is_in_step == old @is_in_step
+
+  for k, suspect in events.suspects {
+    invariant @is_at(events, done)
+    invariant @line == events.first_line + if k == 0 { 0 } else { events.suspects[k - 1].row }
+
     @play_until(suspect.row, events, edit done)
     if @examine(suspect, events.first_line + suspect.row) is some(fault) { on_fault(fault) }
   }
@@ -55,42 +81,115 @@ fn Replay.play_from(edit self, events: Script, edit done: Counts, on_fault: fn(F
   Stop { line: events.first_line + events.end, problem: try events.problem }
 }
 
-// Plays clean events in *runs*: first a run's allocations, then its writes and then its frees. That
+fn Replay.play_until(edit self, end: Size, events: Script, edit done: Counts) {
+  proved require @is_at(events, done) and @line <= events.first_line + end
+  claim @is_at(events, done) and old @line <= @line <= events.first_line + end
+  claim if succeeds { @line == events.first_line + end } else { @is_at_alloc(events, done, end) }
+
+  loop {
+    invariant @is_at(events, done) and old @line <= @line <= events.first_line + end
+
+    if @play_run(end, events, edit done) == end { return }
+  }
+}
+
+// Plays clean events in a *run*: first its allocations, then its writes and then its frees. That
 // leaves the heap just as the trace's order would, provided that no block is both freed and reused
 // in one run. So a run ends with the free that takes its total over the quarantine's budget.
-fn Replay.play_until(edit self, end: Size, events: Script, edit done: Counts) {
-  loop {
-    var run_end = @measure_run(events.frees, done.frees, end)
-    allocs = up_to(events.allocs[done.allocations..], alloc => alloc.row < run_end)
-    placed = @heap.allocate(allocs, @freed_bytes, edit @seats, edit @changes)
-    has_room = placed == allocs.size
-    if not has_room { run_end = allocs[placed].row }
+// Returns the row after the run.
+inline fn Replay.play_run(edit self, end: Size, events: Script, edit done: Counts) -> Size {
+  proved require @is_at(events, done) and @line <= events.first_line + end
+  claim @is_at(events, done) and old @line <= @line <= events.first_line + end
+  claim if succeeds { @line == events.first_line + result } else { @is_at_alloc(events, done, end) }
 
-    writes_end = done.writes + up_to(events.write_rows[done.writes..], row => row < run_end).size
-    handles = events.write_handles[done.writes..writes_end]
-    @heap.write_inside(
-      handles,
-      events.write_extents[done.writes..writes_end],
-      @seats,
-      edit @changes,
-    )
-    frees = up_to(events.frees[done.frees..], free => free.row < run_end)
-    @heap.free(frees, @seats, edit @changes)
-
-    done.allocations += placed
-    done.writes = writes_end
-    done.frees += frees.size
-    @changes.mark()
-    if not has_room { fail HeapFull {} }
-    if run_end == end { return }
+  // The clock, and the time when each freed block is due, are what the trace's order would give.
+  claim @heap.clock == (old self).clock_after(events, old done.frees, done.frees)
+  claim every k in old done.frees..done.frees {
+    @heap.due(@seats[events.frees[k].handle].slot)
+      == @heap.settings.due(events.frees[k], (old self).clock_after(events, old done.frees, k))
   }
+
+  // Each new block's slot had left the quarantine by its own line, and none that this run frees
+  // had.
+  claim every alloc in events.allocs[old done.allocations..done.allocations] {
+    now = (old self).clock_after(events, old done.frees, alloc.frees_before)
+    (old @heap).due(@seats[alloc.handle].slot) < now
+      and every k in old done.frees..alloc.frees_before {
+        @heap.due(@seats[events.frees[k].handle].slot) >= now
+      }
+  }
+
+  var run_end = @measure_run(events.frees, done.frees, end)
+  allocs = up_to(events.allocs[done.allocations..], alloc => alloc.row < run_end)
+  prove every k, alloc in events.allocs {
+    (alloc.row < run_end) == (k < done.allocations + allocs.size)
+  }
+
+  proof totals_are_right(
+    @heap,
+    events,
+    done,
+    allocs,
+    @freed_bytes,
+    @line - events.first_line,
+    run_end,
+  )
+  placed = @heap.allocate(allocs, @freed_bytes, edit @seats, edit @changes)
+  has_room = placed == allocs.size
+  if not has_room { run_end = allocs[placed].row }
+
+  writes_end = done.writes + up_to(events.write_rows[done.writes..], row => row < run_end).size
+  prove every k, row in events.write_rows { (row < run_end) == (k < writes_end) }
+  handles = events.write_handles[done.writes..writes_end]
+  proof allocs_are_seated(old self, self, events, done, allocs[..placed], run_end)
+  @heap.write_inside(
+    handles,
+    events.write_extents[done.writes..writes_end],
+    @seats,
+    edit @changes,
+    proof_only(@is_in_step),
+  )
+  frees = up_to(events.frees[done.frees..], free => free.row < run_end)
+  prove every k, free in events.frees { (free.row < run_end) == (k < done.frees + frees.size) }
+  prove every k, free in frees { free == events.frees[done.frees + k] }
+  @heap.free(frees, @seats, edit @changes, proof_only(@is_in_step))
+  prove not @is_in_step
+    or are_seated(@heap, @seats, @records, events.first_line + run_end, events.first_line + run_end)
+  proof totals_rise(@heap.settings, events.frees, done.frees)
+  prove every k in 0..frees.size + 1 { frees[..k] == events.frees[done.frees..done.frees + k] }
+  prove every k, alloc in allocs {
+    k > placed or alloc.frees_before <= done.frees + frees.size
+  } by {
+    if k <= placed {
+      counts_rise(events.frees, alloc.row, alloc.frees_before, run_end, done.frees + frees.size)
+    }
+  }
+
+  done.allocations += placed
+  done.writes = writes_end
+  done.frees += frees.size
+  @line = proof_only(events.first_line + run_end)
+  @changes.mark()
+  if not has_room { fail HeapFull {} }
+  run_end
 }
 
 // Returns the row where the run ends, and notes how much it has freed before each of its frees.
 simd fn Replay.measure_run(edit self, frees: [Free], first: Size, end: Size) -> Size {
+  proved require first <= frees.size and every j, free in frees {
+    every i in 0..j { frees[i].row < free.row }
+  }
+
+  claim result == end
+    or (result < end and any k in first..frees.size { result == frees[k].row + 1 })
+  claim has_totals(@freed_bytes, @heap.settings, frees, first, result)
+
   var total: Size = 0
   @freed_bytes[first] = 0
   for k in first..frees.size {
+    invariant total == @heap.settings.held_bytes(frees[first..k])
+    invariant every j in first..k + 1 { is_total(@freed_bytes, @heap.settings, frees, first, j) }
+
     if frees[k].row >= end { break }
     @heap.prefetch(@seats[frees[k].handle])
     total += @heap.settings.slot_bytes(frees[k].size)
@@ -111,6 +210,10 @@ inline fn up_to<T>(items: [T], is_in_run: fn(T) -> Bool) -> [T] {
 }
 
 fn Replay.examine(edit self, suspect: Suspect, line: Size) -> Fault? {
+  proved require @is_sound()
+    and line == @line
+    and suspect.has_live_target(@records, line - suspect.row)
+
   // A write is a fault unless all of it is inside the live block that it names, and the fault is
   // that block's, wherever the write landed.
   claim if suspect.action is :write(offset, length) {
@@ -136,10 +239,59 @@ fn Replay.examine(edit self, suspect: Suspect, line: Size) -> Fault? {
 
   refused_at = @heap.write(slot, offset, length, edit @changes)
   mistake = mistake_in_write(block, offset, length) else {
-    if refused_at is not none { panic("the shadow map refused a write inside a live block") }
+    if refused_at is not none {
+      out_of_step(proof_only(@is_in_step), "the shadow map refused a write inside a live block")
+    }
+
     return none
   }
 
   landed = refused_at else @heap.place(slot, offset)
   Fault { line, mistake, block, write: BadWrite { offset, length, landed } }
+}
+
+// The claims above are written in terms of these definitions.
+
+// No slot is taken ahead of the clock, once a run's frees have caught up with its allocations. And
+// while the replay is in step, the heap has each block that the records call live.
+pub spec fn Replay.is_sound(self) -> Bool {
+  @heap.quarantine.asked_at <= @heap.clock
+    and (not @is_in_step or are_seated(@heap, @seats, @records, @line, @line))
+}
+
+// Whether each block that's allocated before line `to`, and isn't freed before line `from`, has a
+// live slot of its own, with its size and site.
+pub spec fn are_seated(heap: Heap, seats: [Seat], records: [Record], from: Int, to: Int) -> Bool {
+  every handle, record in records {
+    not lives_during(records, handle, from, to)
+      or (seats.get(handle) is some(seat)
+        and heap.has_live(seat, record.size, record.site)
+        and every other in 0..records.size {
+          other == handle
+            or not lives_during(records, other, from, to)
+            or seats.get(other)?.slot != seat.slot
+        })
+  }
+}
+
+pub spec fn lives_during(records: [Record], handle: Int, from: Int, to: Int) -> Bool {
+  handle < 1 << 32
+    and is_linked(records, handle)
+    and records[handle].allocated_on < to
+    and from <= records[handle].freed_on
+}
+
+// Whether the blocks that are live now are those that these records call live before `line`.
+pub spec fn Replay.leaves_live(self, records: [Record], line: Int) -> Bool {
+  have_same_live(records, line, @records, @line)
+}
+
+// What the clock will say after the frees from `first` up to `end`, if they go one at a time.
+spec fn Replay.clock_after(self, events: Script, first: Int, end: Int) -> Int {
+  @heap.clock
+    + if 0 <= first <= end <= events.frees.size {
+      @heap.settings.held_bytes(events.frees[first..end])
+    } else {
+      0
+    }
 }

@@ -24,3 +24,16 @@ pub fn faults_in(pieces: [Text], settings: heap.Settings) -> List<(Fault, Text)>
 
   found.map(fault => (fault, ledger.sites.key_at(fault.block.site).utf8_lossy()))
 }
+
+// Returns the heap as it is at the end, or where the replay stops, and the sites' names.
+pub fn heap_after(pieces: [Text], settings: heap.Settings) -> (heap.Heap, List<List<u8>>) {
+  var scanner = Scanner.new(), ledger = Ledger.new(), replay = Replay.new(settings)
+  var batch = Batch {}, events = Script {}, changes = Changes.new()
+  for piece in pieces {
+    scanner.scan(piece, edit batch)
+    ledger.resolve(batch, edit events)
+    if replay.play(events, edit changes, _ => {}) is not none { break }
+  }
+
+  (replay.heap, ledger.sites.keys())
+}
