@@ -30,11 +30,50 @@ pub type Report {
   pub readonly count: Size = 0,
   escaped: Size = 0,
   by_site: Map<SiteId, SiteFaults> = Map(),
+  pub readonly all: ProofOnly<List<Fault>> = proof_only([]),
+}
+  // Each fault is counted once in all, once under its block's site, and once under its kind there.
+  claim @count == @all.size and @escaped == @all.count(fault => fault.has_escaped())
+  claim every site: SiteId {
+    count = @all.count(fault => fault.block.site == site)
+    if @by_site.get(site) is some(faults) {
+      faults.count == count and count > 0
+    } else {
+      count == 0
+    }
+  }
+  // The examples are the first faults of their site and kind.
+  claim every site: SiteId {
+    every kind: Kind {
+      faults = faults_of(@all, site, kind)
+      if @by_site.get(site) is some(own) and own.by_kind.get(kind) is some(tally) {
+        tally.count == faults.size
+          and tally.count > 0
+          and tally.examples == faults[..min(faults.size, @max_examples)]
+      } else {
+        faults.size == 0
+      }
+    }
+  }
+
+spec fn faults_of(all: [Fault], site: SiteId, kind: Kind) -> [Fault] {
+  all.filter(
+    fault => fault.block.site == site
+      and fault.mistake == kind.mistake
+      and fault.has_escaped() == kind.has_escaped
+  )
 }
 
-pub fn Report.new(max_examples: Size) -> Report { Report { max_examples } }
+pub fn Report.new(max_examples: Size) -> Report {
+  claim result.all == []
+
+  Report { max_examples }
+}
 
 pub fn Report.add(edit self, fault: Fault) {
+  claim @all == old @all + [fault]
+
+  @all = proof_only(@all + [fault])
   kind = Kind { mistake: fault.mistake, has_escaped: fault.has_escaped() }
   @count += 1
   if kind.has_escaped { @escaped += 1 }
