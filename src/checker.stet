@@ -1,9 +1,15 @@
 // Checks a trace a piece at a time.
+part proofs/checker
+
 import ./heap
 import ./arena { Arena, Changes }
-import ./faults { Stop }
+import ./faults { Fault, Stop }
 import ./ledger { Ledger }
-import ./replay { Replay }
+import ./meaning {
+  Line, are_the_faults, block_used, is_fault, is_impossible, is_reason, is_true, keeps_names,
+  line_of, past_is_fixed,
+}
+import ./replay { Replay, are_faults_for, is_end }
 import ./report { Report, Summary }
 import ./scanner { Batch, Scanner }
 import ./script { Script }
@@ -36,17 +42,46 @@ pub type Checker {
   arena: Arena = Arena.new(),
   faults: Report,
   stop: Stop? = none,
+  found: List<Fault> = [],  // This is scratch space for one piece.
 }
   claim @ledger.is_sound() and @replay.is_sound()
 
 pub fn Checker.new(settings: heap.Settings, max_examples: Size) -> Checker {
+  claim result.is_up_to_date()
+
   Checker { replay: Replay.new(settings), faults: Report.new(max_examples) }
 }
 
 // Takes whole lines through every stage. Returns false if they stop the replay.
 pub fn Checker.add(edit self, text: [u8], edit scratch: Parcel) -> Bool {
+  proved require @is_up_to_date()
+  claim result == (@stop is none) and (not result or @is_up_to_date())
+  claim @ledger.trace == old @ledger.trace + scratch.batch.lines
+
+  // The report has each fault up to where the replay stopped, once, and has nothing else.
+  claim are_the_faults(@faults.all, @ledger.trace, @ledger.sites, 1, @replay.line)
+
+  // The replay never goes past an impossible line, such as one with an unknown id. It stops only
+  // there, at a line that can't be read, or at an allocation that the heap has no room for.
+  claim every line in 1..@replay.line { not is_impossible(@ledger.trace, line) }
+  claim if @stop is some(stop) {
+    stop.line == @replay.line and match stop.problem {
+      :malformed(why) => stop.line == @ledger.trace.size + 1 and scratch.batch.malformed == why
+      :heap_full => line_of(@ledger.trace, stop.line) is :alloc(_, _, _)
+      else => is_reason(stop.problem, @ledger.trace, stop.line)
+    }
+  } else {
+    scratch.batch.malformed is none
+  }
+
+  // The heap and the records never disagree.
+  claim @replay.is_in_step
+
   @scan(text, edit scratch)
-  for stage in Stage.all { _ = @run(stage, edit scratch) }
+  @resolve(edit scratch)
+  @play(edit scratch)
+  @arena.apply(scratch.changes)
+  proof report_grows(old self, self, scratch.batch, scratch.events)
   @stop is none
 }
 
@@ -58,17 +93,32 @@ pub fn Checker.scan(edit self, text: [u8], edit parcel: Parcel) {
 pub fn Checker.run(edit self, stage: Stage, edit parcel: Parcel) -> Bool {
   match stage {
     :resolve => {
-      @ledger.resolve(parcel.batch, edit parcel.events)
+      @resolve(edit parcel)
       parcel.events.problem is none
     }
     :replay => {
-      @stop = @replay.play(parcel.events, edit parcel.changes, fault => @faults.add(fault))
+      @play(edit parcel)
       @stop is none
     }
     :change_bytes => {
       @arena.apply(parcel.changes)
       true
     }
+  }
+}
+
+inline fn Checker.resolve(edit self, edit parcel: Parcel) {
+  @ledger.resolve(parcel.batch, edit parcel.events)
+}
+
+inline fn Checker.play(edit self, edit parcel: Parcel) {
+  claim @faults.all == old @faults.all + @found
+
+  @stop = @replay.play(parcel.events, edit parcel.changes, edit @found)
+  for k, fault in @found {
+    invariant @faults.all == old @faults.all + @found[..k]
+
+    @faults.add(fault)
   }
 }
 
@@ -82,4 +132,16 @@ pub fn Checker.finish(take self) -> Outcome {
   }
 
   Outcome { summary, faults: @faults, stop: @stop.map(stop => stop.message()) }
+}
+
+// Whether every line so far has been through every stage, and none has stopped the replay.
+pub spec fn Checker.is_up_to_date(self) -> Bool {
+  (trace, end) = (@ledger.trace, @ledger.trace.size + 1)
+  @stop is none
+    and not @ledger.has_stopped
+    and @replay.line == end
+    and @replay.is_in_step
+    and @replay.leaves_live(@ledger.records(), end)
+    and are_the_faults(@faults.all, trace, @ledger.sites, 1, end)
+    and every line in 1..end { not is_impossible(trace, line) }
 }

@@ -21,11 +21,16 @@ pub fn mistake_in_write(block: Block, offset: Int, length: u64) -> Mistake? {
   // A write is a fault unless all of it is inside the live block that it names.
   claim (result is none)
     == (length == 0 or (block.freed_on is none and 0 <= offset and offset + length <= block.size))
+  claim result is none or result == kind_of_write(block.freed_on is not none, offset)
 
   if length == 0 { return none }
   if block.freed_on is not none { return :stale_write }
   if offset < 0 { return :underrun }
   if i128(offset) + i128(length) > block.size { :overrun } else { none }
+}
+
+pub spec fn kind_of_write(is_freed: Bool, offset: Int) -> Mistake {
+  if is_freed { :stale_write } else if offset < 0 { :underrun } else { :overrun }
 }
 
 // `landed` is what's at the first byte that the shadow map refused, or a live block if it refused

@@ -1,6 +1,6 @@
 // What a trace means, said as plainly as it can be. None of this is ever built. The claims of the
 // ledger and the checker say that the tuned code agrees with it.
-import ./faults { Block, Problem }
+import ./faults { Block, Fault, Problem, kind_of_write }
 import ./size_classes { max_bytes }
 import ./trace { BlockId }
 
@@ -82,6 +82,39 @@ pub spec fn is_reason(problem: Problem, trace: [Line], line: Int) -> Bool {
       }
     } else {
       problem is :never_allocated
+    }
+}
+
+// Whether these are just the faults on the lines from `first` up to `end`, each once and in order.
+pub spec fn are_the_faults(
+  faults: [Fault],
+  trace: [Line],
+  sites: Map<List<u8>, ()>,
+  first: Int,
+  end: Int,
+) -> Bool {
+  (every j, fault in faults {
+    first <= fault.line < end
+      and is_true(fault, trace, sites)
+      and every i in 0..j { faults[i].line < fault.line }
+  })
+    and every line in first..end {
+      not is_fault(trace, line) or any fault in faults { fault.line == line }
+    }
+}
+
+// Whether a fault has its line's block, site, kind and numbers. Where it landed is left out.
+pub spec fn is_true(fault: Fault, trace: [Line], sites: Map<List<u8>, ()>) -> Bool {
+  is_fault(trace, fault.line)
+    and fault.block.site < sites.size
+    and block_used(trace, fault.line) == known_of(fault.block, sites)
+    and if line_of(trace, fault.line) is :write(_, offset, length) {
+      fault.mistake == kind_of_write(fault.block.freed_on is not none, offset)
+        and fault.write is some(write)
+        and write.offset == offset
+        and write.length == length
+    } else {
+      fault.mistake is :double_free and fault.write is none
     }
 }
 

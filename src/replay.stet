@@ -2,7 +2,7 @@
 part proofs/replay
 
 import ./arena { Changes }
-import ./faults { BadWrite, Fault, Stop, mistake_in_write }
+import ./faults { BadWrite, Fault, Stop, kind_of_write, mistake_in_write }
 import ./heap { Heap, Settings, are_orderly, out_of_step }
 import ./packed { PackedList }
 import ./quarantine { Seat, never_due }
@@ -32,17 +32,27 @@ pub fn Replay.new(settings: Settings) -> Replay {
   Replay { heap: Heap.new(settings) }
 }
 
-// Passes on the faults in the order of their lines, and replaces what `changes` held.
-pub fn Replay.play(edit self, events: Script, edit changes: Changes, on_fault: fn(Fault)) -> Stop? {
+// Replaces what `changes` and `faults` held. The faults are in the order of their lines.
+pub fn Replay.play(
+  edit self,
+  events: Script,
+  edit changes: Changes,
+  edit faults: List<Fault>,
+) -> Stop? {
   proved require @is_sound() and events.is_sound()
   claim @is_sound()
   claim @is_in_step
     == (old @is_in_step and (old self).leaves_live(events.records, events.first_line))
   claim @leaves_live(events.records, @line)
 
+  // It plays the whole script unless the heap is full, and gives each faulty suspect's fault once.
+  claim is_end(result, events, @line)
+    and are_faults_for(faults, events.suspects, events.first_line, @line)
+
   @is_in_step = proof_only(@is_in_step and @leaves_live(events.records, events.first_line))
   @records = proof_only(events.records)
   @line = proof_only(events.first_line)
+  faults.clear()
   @changes.clear()
   @changes.reused.reserve(events.allocs.size)
   @changes.written.reserve(events.write_rows.size + events.write_rows.size / 4)
@@ -51,7 +61,7 @@ pub fn Replay.play(edit self, events: Script, edit changes: Changes, on_fault: f
   if @freed_bytes.size <= events.frees.size { @freed_bytes.grow_to(events.frees.size + 1, 0) }
 
   var done = Counts {}
-  stop = @play_from(events, edit done, on_fault) catch _ {
+  stop = @play_from(events, edit done, edit faults) catch _ {
     Stop { line: events.first_line + events.allocs[done.allocations].row, problem: :heap_full }
   }
 
@@ -65,16 +75,29 @@ pub fn Replay.play(edit self, events: Script, edit changes: Changes, on_fault: f
 }
 
 // `done` is how far it has got in each of the script's lists.
-fn Replay.play_from(edit self, events: Script, edit done: Counts, on_fault: fn(Fault)) -> Stop? {
-  proved require @is_at(events, done) and @line == events.first_line
+fn Replay.play_from(
+  edit self,
+  events: Script,
+  edit done: Counts,
+  edit faults: List<Fault>,
+) -> Stop? {
+  proved require @is_at(events, done) and @line == events.first_line and faults.size == 0
   claim @is_at(events, done) and @is_in_step == old @is_in_step
+  claim are_faults_for(faults, events.suspects, events.first_line, @line)
+  claim if succeeds {
+    is_end(result, events, @line)
+  } else {
+    @is_at_alloc(events, done, events.end)
+  }
 
   for k, suspect in events.suspects {
     invariant @is_at(events, done)
     invariant @line == events.first_line + if k == 0 { 0 } else { events.suspects[k - 1].row }
+    invariant are_faults_for(faults, events.suspects[..k], events.first_line, @line + 1)
+    invariant every fault in faults { fault.line <= @line }
 
     @play_until(suspect.row, events, edit done)
-    if @examine(suspect, events.first_line + suspect.row) is some(fault) { on_fault(fault) }
+    if @examine(suspect, events.first_line + suspect.row) is some(fault) { faults.push(fault) }
   }
 
   @play_until(events.end, events, edit done)
@@ -224,7 +247,8 @@ fn Replay.examine(edit self, suspect: Suspect, line: Size) -> Fault? {
           and offset + length <= suspect.block.size))
   }
 
-  claim if result is some(fault) { fault.block == suspect.block and fault.line == line }
+  claim (result is not none) == is_faulty(suspect)
+  claim if result is some(fault) { is_fault_for(fault, suspect) and fault.line == line }
 
   block = suspect.block
   :write(offset, length) = suspect.action else {
@@ -293,5 +317,57 @@ spec fn Replay.clock_after(self, events: Script, first: Int, end: Int) -> Int {
       @heap.settings.held_bytes(events.frees[first..end])
     } else {
       0
+    }
+}
+
+// Whether the replay ended where the script does, or else at an allocation that had no room.
+pub spec fn is_end(stop: Stop?, events: Script, line: Int) -> Bool {
+  (stop is none or stop?.line == line)
+    and ((line == events.first_line + events.end and stop?.problem == events.problem)
+      or (stop?.problem is some(:heap_full) and any alloc in events.allocs {
+        alloc.row < events.end and line == events.first_line + alloc.row
+      }))
+}
+
+// Whether each fault is a suspect's, in order, and no faulty suspect before `end` is left out.
+pub spec fn are_faults_for(
+  faults: [Fault],
+  suspects: [Suspect],
+  first_line: Int,
+  end: Int,
+) -> Bool {
+  (every j, fault in faults {
+    fault.line <= end
+      and (any suspect in suspects {
+        fault.line == first_line + suspect.row and is_fault_for(fault, suspect)
+      })
+      and every i in 0..j { faults[i].line < fault.line }
+  })
+    and every suspect in suspects {
+      first_line + suspect.row >= end
+        or not is_faulty(suspect)
+        or any fault in faults { fault.line == first_line + suspect.row }
+    }
+}
+
+pub spec fn is_faulty(suspect: Suspect) -> Bool {
+  if suspect.action is :write(offset, length) {
+    length > 0
+      and (suspect.block.freed_on is not none or offset < 0 or offset + length > suspect.block.size)
+  } else {
+    true
+  }
+}
+
+pub spec fn is_fault_for(fault: Fault, suspect: Suspect) -> Bool {
+  is_faulty(suspect)
+    and fault.block == suspect.block
+    and if suspect.action is :write(offset, length) {
+      fault.mistake == kind_of_write(suspect.block.freed_on is not none, offset)
+        and fault.write is some(write)
+        and write.offset == offset
+        and write.length == length
+    } else {
+      fault.mistake is :double_free and fault.write is none
     }
 }

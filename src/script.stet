@@ -220,7 +220,8 @@ pub spec fn Script.has_sound_suspects(self) -> Bool {
   every j, suspect in @suspects {
     suspect.row < @end and suspect.has_live_target(@records, @first_line) and every i in 0..j {
       @suspects[i].row < suspect.row
-        or (@suspects[i].row == suspect.row and @suspects[i].action != suspect.action)
+        or (@suspects[i].row == suspect.row
+          and (@suspects[i].action is :write(0, 0) or suspect.action is :write(0, 0)))
     }
   }
 }

@@ -11,14 +11,12 @@ import ./script { Script }
 pub fn faults_in(pieces: [Text], settings: heap.Settings) -> List<(Fault, Text)> {
   var scanner = Scanner.new(), ledger = Ledger.new(), replay = Replay.new(settings)
   var batch = Batch {}, events = Script {}, found = List<Fault>()
-  var arena = Arena.new(), changes = Changes.new()
+  var arena = Arena.new(), changes = Changes.new(), faults = List<Fault>()
   for piece in pieces {
     scanner.scan(piece, edit batch)
     ledger.resolve(batch, edit events)
-    if replay.play(events, edit changes, fault => found.push(fault)) is some(stop) {
-      fail stop.problem
-    }
-
+    if replay.play(events, edit changes, edit faults) is some(stop) { fail stop.problem }
+    found.extend(faults)
     arena.apply(changes)
   }
 
@@ -28,11 +26,11 @@ pub fn faults_in(pieces: [Text], settings: heap.Settings) -> List<(Fault, Text)>
 // Returns the heap as it is at the end, or where the replay stops, and the sites' names.
 pub fn heap_after(pieces: [Text], settings: heap.Settings) -> (heap.Heap, List<List<u8>>) {
   var scanner = Scanner.new(), ledger = Ledger.new(), replay = Replay.new(settings)
-  var batch = Batch {}, events = Script {}, changes = Changes.new()
+  var batch = Batch {}, events = Script {}, changes = Changes.new(), faults = List<Fault>()
   for piece in pieces {
     scanner.scan(piece, edit batch)
     ledger.resolve(batch, edit events)
-    if replay.play(events, edit changes, _ => {}) is not none { break }
+    if replay.play(events, edit changes, edit faults) is not none { break }
   }
 
   (replay.heap, ledger.sites.keys())
