@@ -85,6 +85,32 @@ pub spec fn byte_after(changes: Changes, marks: [Mark], address: Int, was: u8) -
   byte_after(changes, earlier, address, was)
 }
 
+// Whether no mark is past the end of a list.
+pub spec fn are_within(marks: [Mark], changes: Changes) -> Bool {
+  every mark in marks {
+    mark.written <= changes.written.size and mark.freed <= changes.freed.size
+  }
+}
+
+// What's listed after these marks makes no difference before them.
+pub proof fn marks_hold_back(
+  before: Changes,
+  changes: Changes,
+  marks: [Mark],
+  address: Int,
+  was: u8,
+) {
+  require before.written.is_prefix_of(changes.written)
+    and before.freed.is_prefix_of(changes.freed)
+    and are_within(marks, before)
+  claim byte_after(changes, marks, address, was) == byte_after(before, marks, address, was)
+  decreases marks.size
+
+  if marks.size > 0 {
+    marks_hold_back(before, changes, marks[..marks.size - 1], address, was)
+  }
+}
+
 pub spec fn covers_between(spans: [Span], first: Int, end: Int, address: Int) -> Bool {
   any i in max(first, 0)..min(end, spans.size) { spans[i].has(address) }
 }
@@ -106,7 +132,11 @@ pub type Arena {
   longer: List<Span> = [],  // This is scratch space.
 }
 
-pub fn Arena.new() -> Arena { Arena {} }
+pub fn Arena.new() -> Arena {
+  claim every address: Int { result.byte(address) == poison }
+
+  Arena {}
+}
 
 // The arena grows as it's needed, so the bytes that it hasn't got yet count as poison.
 pub spec fn Arena.byte(self, address: Int) -> u8 { @bytes.get(address) else poison }

@@ -2,7 +2,7 @@
 part proofs/checker
 
 import ./heap
-import ./arena { Arena, Changes }
+import ./arena { Arena, Changes, poison }
 import ./faults { Fault, Stop }
 import ./ledger { Ledger }
 import ./meaning {
@@ -74,8 +74,8 @@ pub fn Checker.add(edit self, text: [u8], edit scratch: Parcel) -> Bool {
     scratch.batch.malformed is none
   }
 
-  // The heap and the records never disagree.
-  claim @replay.is_in_step
+  // The heap and the records never disagree, and freed blocks and red zones are poison.
+  claim @replay.is_in_step and @has_poison()
 
   @scan(text, edit scratch)
   @resolve(edit scratch)
@@ -141,7 +141,15 @@ pub spec fn Checker.is_up_to_date(self) -> Bool {
     and not @ledger.has_stopped
     and @replay.line == end
     and @replay.is_in_step
+    and @has_poison()
     and @replay.leaves_live(@ledger.records(), end)
     and are_the_faults(@faults.all, trace, @ledger.sites, 1, end)
     and every line in 1..end { not is_impossible(trace, line) }
+}
+
+// Whether every byte that isn't writable is poison.
+pub spec fn Checker.has_poison(self) -> Bool {
+  every address: Int {
+    @replay.heap.allows(address) or @arena.byte(address) == poison
+  }
 }

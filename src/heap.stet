@@ -108,6 +108,10 @@ pub fn Heap.allocate(
   proved require are_orderly(allocs, put_off, @clock, @quarantine.asked_at)
   claim result <= allocs.size and @clock == old @clock and @settings == old @settings
   claim @slots.size >= old @slots.size
+  claim every address: Int { not (old self).allows(address) or @allows(address) }
+  claim changes.written == old changes.written
+    and changes.freed == old changes.freed
+    and changes.marks == old changes.marks
 
   // Each new block has the size that was asked for, in a slot that's new or that has left the
   // quarantine by then.
@@ -136,6 +140,7 @@ pub fn Heap.allocate(
   while done < allocs.size {
     invariant done <= allocs.size and @clock == old @clock and @settings == old @settings
     invariant @slots.size >= old @slots.size
+    invariant every address: Int { not (old self).allows(address) or @allows(address) }
     invariant @slots.count(slot => slot.due == never_due)
       == (old @slots).count(slot => slot.due == never_due) + done
     invariant keeps_other_seats(seats, old seats, allocs[..done])
@@ -171,6 +176,7 @@ inline fn Heap.reuse_slots(
   proved require are_orderly(allocs, put_off, @clock, @quarantine.asked_at)
   claim result <= allocs.size and @clock == old @clock and @settings == old @settings
   claim @slots.size == old @slots.size
+  claim every address: Int { not (old self).allows(address) or @allows(address) }
   claim @slots.count(slot => slot.due == never_due)
     == (old @slots).count(slot => slot.due == never_due) + result
   claim keeps_other_seats(seats, old seats, allocs[..result])
@@ -263,6 +269,7 @@ simd fn occupy(
   proved require are_free_for(allocs, found, slots)
   claim shadow.size() == (old shadow).size() and are_in_same_places(slots, old slots)
   claim allows_just_live_bytes(shadow, slots, settings)
+  claim every address: Int { not (old shadow).allows(address) or shadow.allows(address) }
   claim are_occupied(allocs, found, slots, old slots)
   claim slots.count(slot => slot.due == never_due)
     == (old slots).count(slot => slot.due == never_due) + allocs.size
@@ -275,6 +282,7 @@ simd fn occupy(
   for k, alloc in allocs {
     invariant shadow.size() == (old shadow).size() and are_in_same_places(slots, old slots)
     invariant allows_just_live_bytes(shadow, slots, settings)
+    invariant every address: Int { not (old shadow).allows(address) or shadow.allows(address) }
     invariant are_occupied(allocs[..k], found[..k], slots, old slots)
     invariant slots.count(slot => slot.due == never_due)
       == (old slots).count(slot => slot.due == never_due) + k
@@ -310,6 +318,7 @@ pub inline fn start_of(seat: Seat) -> Size { Int(seat.granule) * granule }
 fn Heap.add_slot(edit self, sized: Sized, owner: u32) -> Seat? {
   claim @clock == old @clock and @settings == old @settings
   claim @quarantine.asked_at == old @quarantine.asked_at
+  claim every address: Int { not (old self).allows(address) or @allows(address) }
   claim if result is some(seat) {
     seat.slot == old @slots.size
       and @slots

@@ -1,7 +1,7 @@
 // Replays scripts in a checking heap, and finds where each faulty write landed.
 part proofs/replay
 
-import ./arena { Changes }
+import ./arena { Changes, Mark, are_within, byte_after, covers, marks_hold_back, poison }
 import ./faults { BadWrite, Fault, Stop, kind_of_write, mistake_in_write }
 import ./heap { Heap, Settings, are_orderly, out_of_step }
 import ./packed { PackedList }
@@ -22,6 +22,7 @@ pub type Replay {
   freed_bytes: List<Size> = [],  // This is scratch space, with a running total for each free.
   pub readonly line: ProofOnly<Int> = proof_only(1),  // This is the first that hasn't been played.
   records: ProofOnly<List<Record>> = proof_only([]),  // These are the last script's.
+  first_heap: ProofOnly<Heap?> = proof_only(none),  // This is the heap before the last script.
   // This is true while each script has started with the blocks that the last one left live.
   pub readonly is_in_step: ProofOnly<Bool> = proof_only(true),
 }
@@ -45,12 +46,16 @@ pub fn Replay.play(
     == (old @is_in_step and (old self).leaves_live(events.records, events.first_line))
   claim @leaves_live(events.records, @line)
 
+  // If every byte that wasn't writable was poison, the changes keep it so.
+  claim keeps_poison(changes, old @heap, @heap)
+
   // It plays the whole script unless the heap is full, and gives each faulty suspect's fault once.
   claim is_end(result, events, @line)
     and are_faults_for(faults, events.suspects, events.first_line, @line)
 
   @is_in_step = proof_only(@is_in_step and @leaves_live(events.records, events.first_line))
   @records = proof_only(events.records)
+  @first_heap = proof_only(@heap)
   @line = proof_only(events.first_line)
   faults.clear()
   @changes.clear()
@@ -69,7 +74,17 @@ pub fn Replay.play(
   @counts.writes += done.writes
   @counts.frees += done.frees
   @slot_by_serial.extend(events.serials.map(handle => u64(@seats[handle].slot)))
+  spec listed = @changes
   @changes.arena_size = @heap.arena_size()
+  prove every address: Int {
+    every was: u8 {
+      byte_after(@changes, @changes.marks, address, was)
+        == byte_after(listed, listed.marks, address, was)
+    }
+  } by {
+    marks_hold_back(listed, @changes, listed.marks, address, was)
+  }
+
   swap(edit @changes, edit changes)
   stop
 }
@@ -82,7 +97,9 @@ fn Replay.play_from(
   edit faults: List<Fault>,
 ) -> Stop? {
   proved require @is_at(events, done) and @line == events.first_line and faults.size == 0
-  claim @is_at(events, done) and @is_in_step == old @is_in_step
+  claim @is_at(events, done)
+    and @is_in_step == old @is_in_step
+    and identical(@first_heap, old @first_heap)
   claim are_faults_for(faults, events.suspects, events.first_line, @line)
   claim if succeeds {
     is_end(result, events, @line)
@@ -164,6 +181,7 @@ inline fn Replay.play_run(edit self, end: Size, events: Script, edit done: Count
   writes_end = done.writes + up_to(events.write_rows[done.writes..], row => row < run_end).size
   prove every k, row in events.write_rows { (row < run_end) == (k < writes_end) }
   handles = events.write_handles[done.writes..writes_end]
+  spec allocated = @heap
   proof allocs_are_seated(old self, self, events, done, allocs[..placed], run_end)
   @heap.write_inside(
     handles,
@@ -193,6 +211,7 @@ inline fn Replay.play_run(edit self, end: Size, events: Script, edit done: Count
   done.frees += frees.size
   @line = proof_only(events.first_line + run_end)
   @changes.mark()
+  proof run_keeps_poison(old self, self, allocated)
   if not has_room { fail HeapFull {} }
   run_end
 }
@@ -234,6 +253,7 @@ inline fn up_to<T>(items: [T], is_in_run: fn(T) -> Bool) -> [T] {
 
 fn Replay.examine(edit self, suspect: Suspect, line: Size) -> Fault? {
   proved require @is_sound()
+    and @is_listing()
     and line == @line
     and suspect.has_live_target(@records, line - suspect.row)
 
@@ -247,7 +267,7 @@ fn Replay.examine(edit self, suspect: Suspect, line: Size) -> Fault? {
           and offset + length <= suspect.block.size))
   }
 
-  claim (result is not none) == is_faulty(suspect)
+  claim (result is not none) == is_faulty(suspect) and @is_listing()
   claim if result is some(fault) { is_fault_for(fault, suspect) and fault.line == line }
 
   block = suspect.block
@@ -262,6 +282,7 @@ fn Replay.examine(edit self, suspect: Suspect, line: Size) -> Fault? {
   }
 
   refused_at = @heap.write(slot, offset, length, edit @changes)
+  proof write_keeps_poison(old self, self)
   mistake = mistake_in_write(block, offset, length) else {
     if refused_at is not none {
       out_of_step(proof_only(@is_in_step), "the shadow map refused a write inside a live block")
@@ -318,6 +339,16 @@ spec fn Replay.clock_after(self, events: Script, first: Int, end: Int) -> Int {
     } else {
       0
     }
+}
+
+pub spec fn keeps_poison(changes: Changes, before: Heap, heap: Heap) -> Bool {
+  every address: Int {
+    every was: u8 {
+      heap.allows(address)
+        or (was != poison and not before.allows(address))
+        or byte_after(changes, changes.marks, address, was) == poison
+    }
+  }
 }
 
 // Whether the replay ended where the script does, or else at an allocation that had no room.

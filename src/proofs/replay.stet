@@ -4,6 +4,7 @@ part of replay
 // Whether just the events before the replay's line have been played.
 spec fn Replay.is_at(self, events: Script, done: Counts) -> Bool {
   @is_sound()
+    and @is_listing()
     and events.is_sound()
     and @records == events.records
     and counts_to(done, events, @line - events.first_line)
@@ -150,5 +151,73 @@ proof fn allocs_are_seated(
     not lives_during(records, handle, was.line, to)
       or lives_during(records, handle, was.line, was.line)
         != any alloc in allocs { alloc.handle == handle }
+  }
+}
+
+// Whether the changes so far keep the poison, and those that aren't marked yet are allowed writes.
+spec fn Replay.is_listing(self) -> Bool {
+  last = @changes.marks.last() else Mark {}
+  @first_heap is some(first)
+    and keeps_poison(@changes, first, @heap)
+    and are_within(@changes.marks, @changes)
+    and last.freed == @changes.freed.size
+    and every address: Int {
+      not covers(@changes.written, last.written, address) or @heap.allows(address)
+    }
+}
+
+proof fn write_keeps_poison(was: Replay, now: Replay) {
+  spec (before, changes) = (was.changes, now.changes)
+
+  require was.is_listing()
+    and identical(now.heap, was.heap)
+    and identical(now.first_heap, was.first_heap)
+  require before.written.is_prefix_of(changes.written)
+    and changes.freed == before.freed
+    and changes.marks == before.marks
+  require every address: Int {
+    not covers(changes.written, before.written.size, address) or now.heap.allows(address)
+  }
+
+  claim now.is_listing()
+
+  prove every address: Int {
+    every byte: u8 {
+      byte_after(changes, before.marks, address, byte)
+        == byte_after(before, before.marks, address, byte)
+    }
+  } by {
+    marks_hold_back(before, changes, before.marks, address, byte)
+  }
+}
+
+// `allocated` is the heap between a run's allocations and its frees.
+proof fn run_keeps_poison(was: Replay, now: Replay, allocated: Heap) {
+  spec (before, changes) = (was.changes, now.changes)
+
+  require was.is_listing() and identical(now.first_heap, was.first_heap)
+  require before.written.is_prefix_of(changes.written) and before.freed.is_prefix_of(changes.freed)
+  require changes.marks.size == before.marks.size + 1 and before.marks.is_prefix_of(changes.marks)
+  require changes.marks.last() is some(mark)
+    and mark.written == changes.written.size
+    and mark.freed == changes.freed.size
+  require every address: Int {
+    (allocated.allows(address)
+        or not (was.heap.allows(address) or covers(changes.written, before.written.size, address)))
+      and (not allocated.allows(address)
+        or now.heap.allows(address)
+        or covers(changes.freed, before.freed.size, address))
+  }
+
+  claim now.is_listing()
+
+  prove changes.marks[..before.marks.size] == before.marks
+  prove every address: Int {
+    every byte: u8 {
+      byte_after(changes, before.marks, address, byte)
+        == byte_after(before, before.marks, address, byte)
+    }
+  } by {
+    marks_hold_back(before, changes, before.marks, address, byte)
   }
 }
