@@ -23,7 +23,7 @@ test "any cores and pieces give the plain report" (
   plan = plan_for(seed, 1 + seed.floor_mod(5), 1 + Int(cut))
   expected = plain.check(text, plan.settings, plan.max_examples)
   outcome = check(file_of(text), text.size, plan)
-  expect outcome.stop == expected.stop and outcome.text() == expected.text()
+  expect outcome.stop == expected.stop and outcome.text() == expected.text
 }
 
 test "the cores may take their turns in any order" {
@@ -32,14 +32,14 @@ test "the cores may take their turns in any order" {
   plan = plan_for(1, 4, 50)
   file = file_of(text)
   outcome = simulate(only: [], () => check(file, text.size, plan))
-  expect outcome.text() == plain.check(text, plan.settings, plan.max_examples).text()
+  expect outcome.text() == plain.check(text, plan.settings, plan.max_examples).text
 }
 
 test "a line may be longer than many pieces, and follow a byte-order mark" {
   text = "alloc 1 8 {"a".repeat(2000)}\nwrite 1 8 1\n# {"b".repeat(700)}"
   plan = plan_for(1, 3, each(1, 2, 3, 4, 100, 2013, 2014, 2015))
   expect check(file_of("\u{feff}{text}"), text.size + 3, plan).text()
-    == plain.check(text, plan.settings, plan.max_examples).text()
+    == plain.check(text, plan.settings, plan.max_examples).text
 }
 
 test "a file that has shrunk stops the replay, unless a line has already" {

@@ -1,72 +1,94 @@
 // A plain checker for tests to compare the real one with. It takes one event at a time, keeps every
-// block in a Map, and looks through the slots where the real one has a shadow map.
-import ./checker { Outcome }
-import ./heap { Place, Settings }
-import ./faults { BadWrite, Block, Fault, Mistake, Problem, Stop }
-import ./replay { Counts }
-import ./report { Report, Summary }
-import ./size_classes { capacity, class_for, max_bytes }
-import ./trace { BlockId }
+// block in a Map, and looks through the slots where the real one has a shadow map. All that it
+// takes from the program is the type of its settings.
+import ./heap { Settings }
+import ./plain_text { Finding, counted, printable }
 
-type Slot { start: Int, capacity: Int, size: Int, inside: Place }
+pub data Expected { text: Text, stop: Text? }
+
+type Block { size: Int, site: List<u8>, slot: Int, allocated_on: Int, freed_on: Int? = none }
+type State = live | quarantined | released
+
+type Slot {
+  start: Int,
+  capacity: Int,
+  size: Int = 0,
+  site: List<u8> = [],
+  state: State = :released,
+}
+
+type Stopped { reason: Text }
 
 type Model {
   settings: Settings,
-  faults: Report,
-  counts: Counts = Counts {},
-  blocks: Map<BlockId, Block> = Map(),
-  slot_of: Map<BlockId, Int> = Map(),
-  sites: Map<List<u8>, ()> = Map(),
+  findings: List<Finding> = [],
+  allocations: Int = 0,
+  writes: Int = 0,
+  frees: Int = 0,
+  blocks: Map<i128, Block> = Map(),
   slots: List<Slot> = [],
-  arena_size: Size = 0,
+  arena_size: Int = 0,
   vacant: List<Int> = [],
   quarantine: Deque<Int> = Deque(),
   quarantined_bytes: Int = 0,
 }
 
-pub fn check(text: [u8], settings: Settings, max_examples: Size) -> Outcome {
-  var model = Model { settings, faults: Report.new(max_examples) }, stop: Text? = none
+pub fn check(text: [u8], settings: Settings, max_examples: Size) -> Expected {
+  var model = Model { settings }, stop: Text? = none
   for index, line in text.lines() {
-    model.apply(line, index + 1) catch problem {
-      stop = Stop { line: index + 1, problem }.message()
+    model.apply(line, index + 1) catch stopped {
+      stop = "line {index + 1}: {stopped.reason}"
       break
     }
   }
 
-  summary = Summary {
-    counts: model.counts,
-    settings,
-    arena_size: model.arena_size,
-    shadow_size: model.arena_size / 16,
-    sites: model.sites.keys(),
+  warning = if stop is none { "" } else { "INCOMPLETE: the replay stopped before the end.\n" }
+  Expected {
+    text: warning + model.overview() + plain_text.verdict(model.findings, max_examples),
+    stop,
   }
-
-  Outcome { summary, faults: model.faults, stop }
 }
 
-fn Model.apply(edit self, text: [u8], line: Size) {
-  event = (trace.parse(text) catch e { fail Problem.malformed(e) }) else return
-  match event {
+fn Model.overview(self) -> Text {
+  "Replayed {counted(@allocations + @writes + @frees, "event")}: "
+    + "{counted(@allocations, "allocation")}, {counted(@writes, "write")} and "
+    + "{counted(@frees, "free")}.\nHeap {counted(@arena_size, "byte")}, "
+    + "shadow map {counted(@arena_size / 16, "byte")}, "
+    + "red zones {counted(@settings.red_zone, "byte")}, "
+    + "quarantine {counted(@settings.quarantine_budget, "byte")}.\n\n"
+}
+
+fn Model.apply(edit self, text: [u8], line: Int) {
+  match plain_text.read(text) {
+    :blank => {}
     :alloc(id, size, site) => @allocate(id, size, site, line)
     :write(id, offset, length) => @write(id, offset, length, line)
     :free(id) => @free(id, line)
+    :malformed(reason) => fail Stopped { reason }
   }
 }
 
-fn Model.allocate(edit self, id: BlockId, requested: u64, site_name: [u8], line: Size) {
+const no_room = "the heap has no room for this block within the limit set by --heap"
+const no_block = "no block with this id has been allocated"
+
+fn Model.allocate(edit self, id: i128, requested: i128, site: [u8], line: Int) {
   if @blocks.get(id) is some(earlier) and earlier.freed_on is none {
-    fail Problem.still_live(earlier.allocated_on)
+    fail Stopped { reason: "this id is still in use by the block from line {earlier.allocated_on}" }
   }
 
-  if requested > max_bytes { fail Problem.heap_full }
+  if requested > @settings.limit { fail Stopped { reason: no_room } }
   size = Int(requested)
-  site = @sites.position_or_insert(site_name, ())
-  slot = @find_slot(capacity(class_for(size)))
-  @slots[slot].size = size
-  @slots[slot].inside = :live(site)
-  @blocks[id] = Block { size, site, allocated_on: line, freed_on: none }
-  @slot_of[id] = slot
-  @counts.allocations += 1
+  slot = @find_slot(capacity_for(size))
+  @slots[slot] = Slot { ..@slots[slot], size, site, state: :live }
+  @blocks[id] = Block { size, site, slot, allocated_on: line }
+  @allocations += 1
+}
+
+// Capacities go up by 16 bytes as far as 128, and then there are four for each doubling.
+fn capacity_for(size: Int) -> Int {
+  var step = 16
+  while size > 8 * step { step *= 2 }
+  size.round_up(step)
 }
 
 fn Model.find_slot(edit self, needed: Int) -> Int {
@@ -75,59 +97,68 @@ fn Model.find_slot(edit self, needed: Int) -> Int {
   }
 
   start = @arena_size + @settings.red_zone
-  if start + needed + @settings.red_zone > @settings.limit { fail Problem.heap_full }
+  if start + needed + @settings.red_zone > @settings.limit { fail Stopped { reason: no_room } }
   @arena_size = start + needed + @settings.red_zone
-  @slots.push(Slot { start, capacity: needed, size: 0, inside: :outside })
+  @slots.push(Slot { start, capacity: needed })
   @slots.size - 1
 }
 
-fn Model.write(edit self, id: BlockId, offset: Int, length: u64, line: Size) {
-  block = @blocks.get(id) else fail Problem.never_allocated
-  @counts.writes += 1
+fn Model.write(edit self, id: i128, offset: i128, length: i128, line: Int) {
+  block = @blocks.get(id) else fail Stopped { reason: no_block }
+  @writes += 1
   if length == 0 { return }
-  mistake: Mistake = if block.freed_on is not none {
-    :stale_write
+  kind: Str = if block.freed_on is not none {
+    "stale write"
   } else if offset < 0 {
-    :underrun
-  } else if i128(offset) + i128(length) > block.size {
-    :overrun
+    "underrun"
+  } else if offset + length > block.size {
+    "overrun"
   } else {
     return
   }
 
-  landed = @landing(i128(@slots[@slot_of[id]].start) + offset, length)
-  @faults.add(Fault { line, mistake, block, write: BadWrite { offset, length, landed } })
+  landed = @landing(@slots[block.slot].start + offset, length)
+  action = "wrote {length} byte{if length == 1 { "" } else { "s" }} at offset {offset}, {landed}"
+  @findings.push(finding(block, kind, landed.starts_with("into a live"), line, action))
 }
 
-fn Model.landing(self, address: i128, length: u64) -> Place {
+fn finding(block: Block, kind: Str, has_escaped: Bool, line: Int, action: Str) -> Finding {
+  freed = if block.freed_on is some(freed_on) { " and freed on line {freed_on}" } else { "" }
+  details = "    line {line}: {action}\n      the block of {counted(block.size, "byte")} "
+    + "was allocated on line {block.allocated_on}{freed}\n"
+  Finding { site: block.site, kind, has_escaped, details }
+}
+
+fn Model.landing(self, address: i128, length: i128) -> Text {
   slot = @slots.first_where(other => address < other.start + other.capacity + @settings.red_zone)
-    else return :outside
-  if address < 0 { return :outside }
+    else return "outside the heap"
+  if address < 0 { return "outside the heap" }
 
-  end = slot.start + slot.size
-  runs_over = slot.inside is :live(_) and address + i128(length) > end
-  if slot.start <= address < end and not runs_over { slot.inside } else { :red_zone(slot.owner()) }
-}
+  (end, site) = (slot.start + slot.size, printable(slot.site))
+  runs_over = slot.state is :live and address + length > end
+  if not slot.start <= address < end or runs_over {
+    return "into the red zone of a block from {site}"
+  }
 
-fn Slot.owner(self) -> Size {
-  match @inside {
-    :live(owner) | :quarantined(owner) | :released(owner) => owner
-    else => panic("every slot has had a block")
+  match slot.state {
+    :live => "into a live block from {site}"
+    :quarantined => "into a quarantined block from {site}"
+    :released => "into a freed block from {site}, out of quarantine"
   }
 }
 
-fn Model.free(edit self, id: BlockId, line: Size) {
-  block = @blocks.get(id) else fail Problem.never_allocated
-  @counts.frees += 1
+fn Model.free(edit self, id: i128, line: Int) {
+  block = @blocks.get(id) else fail Stopped { reason: no_block }
+  @frees += 1
   if block.freed_on is not none {
-    return @faults.add(Fault { line, mistake: :double_free, block, write: none })
+    return @findings.push(finding(block, "double free", false, line, "freed again"))
   }
 
   @blocks[id].freed_on = line
-  slot = @slot_of[id]
+  slot = block.slot
   if @slot_bytes(slot) > @settings.quarantine_budget { return @release(slot) }
 
-  @slots[slot].inside = :quarantined(block.site)
+  @slots[slot].state = :quarantined
   @quarantine.push_back(slot)
   @quarantined_bytes += @slot_bytes(slot)
   while @quarantined_bytes > @settings.quarantine_budget
@@ -138,7 +169,7 @@ fn Model.free(edit self, id: BlockId, line: Size) {
 }
 
 fn Model.release(edit self, slot: Int) {
-  @slots[slot].inside = :released(@slots[slot].owner())
+  @slots[slot].state = :released
   @vacant.push(slot)
 }
 

@@ -1,0 +1,119 @@
+// Reads a line and words a report for the plain checker. It's written from README.md, and shares no
+// code with the program, so that comparing the two can show a slip in its parser or its report.
+import printf
+
+pub type Event =
+  | blank
+  | alloc(id: i128, size: i128, site: List<u8>)
+  | write(id: i128, offset: i128, length: i128)
+  | free(id: i128)
+  | malformed(reason: Text)
+
+pub fn read(line: [u8]) -> Event {
+  all = line
+    .replace("\t", " ")
+    .replace("\r", " ")
+    .split(' ')
+    .map(word => copy word)
+    .filter(word => word.size > 0)
+  words = all.first_items(all.find_where(word => word[0] == '#') else all.size)
+  name = words.first() else return :blank
+  if name == "alloc" {
+    if words is [_, id, size, site] and number(id) is some(block) and number(size) is some(bytes) {
+      return :alloc(block, bytes, site)
+    }
+
+    return :malformed("expected alloc ID SIZE SITE")
+  }
+
+  if name == "write" {
+    if words is [_, id, offset, length]
+        and number(id) is some(block)
+        and signed(offset) is some(from)
+        and number(length) is some(bytes) {
+      return :write(block, from, bytes)
+    }
+
+    return :malformed("expected write ID OFFSET LENGTH")
+  }
+
+  if name != "free" { return :malformed("expected alloc, write or free") }
+  if words is [_, id] and number(id) is some(block) {
+    :free(block)
+  } else {
+    :malformed("expected free ID")
+  }
+}
+
+fn number(word: [u8]) -> i128? {
+  (radix, digits) = if word.starts_with("0x") { (16, word[2..]) } else { (10, word[..]) }
+  if digits.is_empty() { return none }
+
+  var value: i128 = 0
+  for byte in digits {
+    value = value * radix + try "0123456789abcdef".bytes[..radix].find(byte.lower_ascii())
+    if value > u64.max_value() { return none }
+  }
+
+  value
+}
+
+fn signed(word: [u8]) -> i128? {
+  value = if word[0] == '-' { -(try number(word[1..])) } else { try number(word) }
+  if Int.min_value() <= value <= Int.max_value() { value } else { none }
+}
+
+// `details` are the two lines that show it as an example.
+pub data Finding { site: List<u8>, kind: Text, has_escaped: Bool, details: Text }
+
+pub fn printable(site: [u8]) -> Text { printf.replace_control_chars(site.utf8_lossy()) }
+
+pub fn counted(count: Int, noun: Str) -> Text {
+  "{count.with_commas()} {noun}{if count == 1 { "" } else { "s" }}"
+}
+
+// This is all of the report after its first two lines.
+pub fn verdict(findings: [Finding], max_examples: Size) -> Text {
+  var sites = List<List<u8>>()
+  for finding in findings { sites.push_unique(finding.site) }
+  sites.sort_by(site => -findings.count(finding => finding.site == site))
+
+  var out = if findings.is_empty() {
+    "No faults found."
+  } else {
+    "{counted(findings.size, "fault")} at {counted(sites.size, "allocation site")}."
+  }
+
+  escaped = findings.count(finding => finding.has_escaped)
+  if escaped > 0 { out.add(" {escaped.with_commas()} escaped the shadow map.") }
+  out.add("\n\n")
+  for site in sites {
+    own = findings.filter(finding => finding.site == site)
+    out.add("{printable(site)}: {counted(own.size, "fault")}\n{by_kind(own, max_examples)}\n")
+  }
+
+  out + what_can_escape
+}
+
+fn by_kind(findings: [Finding], max_examples: Size) -> Text {
+  var kinds = List<(Text, Bool)>(), out = ""
+  for finding in findings { kinds.push_unique((finding.kind, finding.has_escaped)) }
+  for (kind, has_escaped) in kinds {
+    own = findings.filter(finding => finding.kind == kind and finding.has_escaped == has_escaped)
+    out.add("  {counted(own.size, kind)}{if has_escaped { ", escaped" } else { "" }}\n")
+    for finding in own.first_items(max_examples) { out.add(finding.details) }
+    if 0 < max_examples < own.size {
+      out.add("    and {(own.size - max_examples).with_commas()} more\n")
+    }
+  }
+
+  out
+}
+
+const what_can_escape = """
+  What can escape: a write that leaps into another live block, or that arrives after its block's
+  memory was reused, need not touch a red zone or a quarantined block. It's listed as "escaped" if
+  the trace gives the id of the block that it was meant for. If the trace gives the other block's
+  id, or the id itself was reused, it can't be seen. So a clean report doesn't rule these out.
+
+  """
