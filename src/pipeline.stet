@@ -91,6 +91,11 @@ fn work(core: Int, file: io.File, size: Size, plan: Plan, changed: tasks.Notify)
 fn Schedule.core_of(self, stage: Stage) -> Int { Int(stage) % @cores }
 
 pub fn Schedule.next_turn(edit self, core: Int, take done: Job?) -> Turn {
+  // A stage is only given to its own core, with the piece after those that it has finished.
+  claim if result is :work(job) and job.stage is some(stage) {
+    core == Int(stage) % @cores and job.piece == @finished[Int(stage)] and job.piece < @pieces
+  }
+
   if take done is some(job) { @pass_on(job) }
 
   var is_needed = @scans < @pieces
