@@ -158,9 +158,6 @@ pub fn Arena.apply(edit self, changes: Changes) {
   var from = Mark {}
   for k, to in changes.marks {
     invariant from == (changes.marks[..k].last() else Mark {})
-    invariant every address: Int {
-      @byte(address) == byte_after(changes, changes.marks[..k], address, (old self).byte(address))
-    }
 
     if not are_poison(@bytes, changes.reused[from.reused..to.reused], edit @longer) {
       panic("the shadow map let a write through to a red zone or a freed block")
@@ -184,7 +181,6 @@ simd fn fill_all(edit bytes: [u8], spans: [Span], value: u8, edit longer: [Span]
   simd512.enable()
   var medium: Size = 0, long: Size = 0
   for k, span in spans {
-    invariant medium <= k and only_fills(bytes, old bytes, spans, value)
     invariant every i in 0..medium { spans.has(longer[i]) and longer[i].size() > row_size }
     invariant every i in 0..k {
       is_filled(bytes, spans[i], row_size, value)
@@ -200,7 +196,6 @@ simd fn fill_all(edit bytes: [u8], spans: [Span], value: u8, edit longer: [Span]
 
   spec set_aside = longer[..medium]
   for k in 0..medium {
-    invariant long <= k and only_fills(bytes, old bytes, spans, value)
     invariant every span in spans { is_filled(bytes, span, row_size, value) }
     invariant every i in k..medium { longer[i] == set_aside[i] }
     invariant every i in 0..long { spans.has(longer[i]) }

@@ -24,10 +24,7 @@ pub proof fn ones_count_flags(word: u64, flags: [Bool], first: Int, n: Int) {
   claim ones_below(word, n) == flags[..first + n].count_of(true) - flags[..first].count_of(true)
   decreases n
 
-  if n > 0 {
-    ones_count_flags(word, flags, first, n - 1)
-    count_of_last(flags[..first + n], true)
-  }
+  if n > 0 { ones_count_flags(word, flags, first, n - 1) }
 }
 
 pub spec fn ones_below(word: u64, n: Int) -> Int {

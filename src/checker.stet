@@ -115,11 +115,7 @@ inline fn Checker.play(edit self, edit parcel: Parcel) {
   claim @faults.all == old @faults.all + @found
 
   @stop = @replay.play(parcel.events, edit parcel.changes, edit @found)
-  for k, fault in @found {
-    invariant @faults.all == old @faults.all + @found[..k]
-
-    @faults.add(fault)
-  }
+  for fault in @found { @faults.add(fault) }
 }
 
 pub fn Checker.finish(take self) -> Outcome {

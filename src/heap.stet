@@ -138,18 +138,9 @@ pub fn Heap.allocate(
 
   var found = [Seat {}; 128], done: Size = 0
   while done < allocs.size {
-    invariant done <= allocs.size and @clock == old @clock and @settings == old @settings
-    invariant @slots.size >= old @slots.size
-    invariant every address: Int { not (old self).allows(address) or @allows(address) }
-    invariant @slots.count(slot => slot.due == never_due)
-      == (old @slots).count(slot => slot.due == never_due) + done
-    invariant keeps_other_seats(seats, old seats, allocs[..done])
     invariant are_placed(allocs[..done], seats, @slots, old @slots, put_off, @clock)
 
     invariant keeps_other_slots(@slots, old @slots, allocs[..done], seats)
-    invariant @quarantine.asked_at == old @quarantine.asked_at
-      or (allocs.size > 0
-        and @quarantine.asked_at <= time_of(allocs[min(done, allocs.size - 1)], put_off, @clock))
 
     part = allocs[done..].first_items(found.size)
     count = @reuse_slots(part, put_off, edit found, edit seats)
@@ -236,13 +227,7 @@ simd fn find_seats(
 
   simd512.enable()
   for k, alloc in allocs {
-    invariant are_free_for(allocs[..k], found[..k], slots)
     invariant are_taken(found[..k], quarantine.entries, old quarantine.entries)
-    invariant quarantine.asked_at >= old quarantine.asked_at
-    invariant every j in 0..k { slots[found[j].slot].due < quarantine.asked_at }
-    invariant every j in 0..k {
-      slots[found[j].slot].due < time_of(allocs[j], put_off, clock)
-    }
 
     invariant quarantine.asked_at
       == if k == 0 { old quarantine.asked_at } else { time_of(allocs[k - 1], put_off, clock) }
@@ -282,19 +267,11 @@ simd fn occupy(
   for k, alloc in allocs {
     invariant shadow.size() == (old shadow).size() and are_in_same_places(slots, old slots)
     invariant allows_just_live_bytes(shadow, slots, settings)
-    invariant every address: Int { not (old shadow).allows(address) or shadow.allows(address) }
     invariant are_occupied(allocs[..k], found[..k], slots, old slots)
-    invariant slots.count(slot => slot.due == never_due)
-      == (old slots).count(slot => slot.due == never_due) + k
-    invariant keeps_other_seats(seats, old seats, allocs[..k])
-    invariant if have_own_handles(allocs) {
-      every j in 0..k { seats.get(allocs[j].handle) == found[j] }
-    }
 
     seat = found[k]
     size = alloc.size.bytes()
     prove slots[seat.slot] == (old slots)[seat.slot]
-    prove are_apart(slots, settings)
     slots[seat.slot] = Slot { granule: seat.granule, owner: alloc.site, size, due: never_due }
     shadow.allow(start_of(seat), size)
     seats[alloc.handle] = seat
@@ -389,14 +366,8 @@ pub simd fn Heap.free(
   var clock: Int = @clock
   for k, free in frees {
     invariant clock == @clock + @settings.held_bytes(frees[..k]) and clock >= 0
-    invariant @quarantine.asked_at == old @quarantine.asked_at
-    invariant has_just_freed_slots(@quarantine.entries, @slots)
     invariant dues_are_right(@slots, @settings, clock, @quarantine.asked_at)
     invariant are_freed(frees[..k], seats, @slots, old @slots)
-    invariant every j in 0..k {
-      @slots[seats[frees[j].handle].slot].due
-        == @settings.due(frees[j], @clock + @settings.held_bytes(frees[..j]))
-    }
 
     seat = seats[free.handle]
     class = free.size.class()
@@ -443,20 +414,7 @@ inline fn forbid(edit shadow: Shadow, frees: [Free], seats: [Seat], edit spans: 
   }
 
   var listed = spans.take()
-  for k, free in frees {
-    invariant (old spans).is_prefix_of(listed)
-    invariant every address: Int {
-      covers(listed, old spans.size, address)
-        == any done in frees[..k] { is_in_block(address, seats[done.handle], done.size) }
-    }
-
-    invariant shadow.size() == (old shadow).size()
-    invariant every address: Int {
-      shadow.allows(address)
-        == ((old shadow).allows(address)
-          and not any done in frees[..k] { is_in_granules(address, seats[done.handle], done.size) })
-    }
-
+  for free in frees {
     start = start_of(seats[free.handle])
     shadow.forbid(start, free.size.bytes())
     add_span(edit listed, start, free.size.bytes())
@@ -533,16 +491,6 @@ pub simd fn Heap.write_inside(
 
   var spans = [Span(0); 64]
   for from in 0..handles.size by 64 {
-    invariant only_adds_writes(changes, old changes)
-    invariant every k in 0..min(from, handles.size) {
-      is_allowed(@shadow, seats, handles[k], extents[k])
-    }
-
-    invariant every address: Int {
-      covers(changes.written, old changes.written.size, address)
-        == any k in 0..min(from, handles.size) { touches(seats, handles[k], extents[k], address) }
-    }
-
     // These were written by another core.
     for ahead in 128..192 by 16 { handles.prefetch(from + ahead) }
     for ahead in 128..192 by 8 { extents.prefetch(from + ahead) }
@@ -583,12 +531,9 @@ inline fn write_some(
   if handles.size == 64 {
     unsure = list_short_writes(shadow, handles, extents, seats, edit spans)
     written.extend(spans)
-    prove every k in 0..64 { written[old written.size + k] == spans[k] }
   }
 
   while unsure != 0 {
-    invariant (old written).is_prefix_of(written)
-    invariant every k in handles.size..64 { not has_bit(unsure, k) }
     invariant every k in 0..handles.size {
       has_bit(unsure, k) or is_allowed(shadow, seats, handles[k], extents[k])
     }

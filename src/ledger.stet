@@ -7,17 +7,17 @@ part proofs/ledger
 import masks
 import cpu/simd
 import cpu/simd512
-import ./bits { first_bits, ones_below, ones_count_flags, ones_from, with_byte }
+import ./bits { first_bits, ones_count_flags, ones_from, with_byte }
 import ./faults { Problem }
 import ./history { Entry, History, entry_for }
 import ./meaning {
   Known, Line, block_at, block_used, is_impossible, is_inside, is_live, is_reason, keeps_names,
-  known_of, line_of, name_of, past_is_fixed,
+  known_of, line_of, name_of,
 }
 import ./records {
   Handle, Link, Record, Table, are_chained, are_heads, are_linked, are_spare, bucket_of, find,
   have_same_blocks, have_same_live, is_first, is_linked, is_newest, is_record_of, leads_to,
-  no_handle, not_freed, remove, stride, unlink, was_head,
+  no_handle, not_freed, remove, unlink,
 }
 import ./scanner { Batch, RowId, resize }
 import ./script {
@@ -165,11 +165,6 @@ fn number_sites(edit sites: Map<List<u8>, ()>, names: Map<List<u8>, ()>) -> List
 
   var numbers = List<u32>()
   for k in 0..names.size {
-    invariant keeps_names(sites, old sites) and numbers.size == k
-    invariant every j, site in numbers {
-      site < sites.size and name_of(sites, site) == name_of(names, j)
-    }
-
     numbers.push(u32(sites.position_or_insert(names.key_at(k), ())))
   }
 
@@ -190,8 +185,6 @@ simd fn describe_allocs(
   claim result == found.size or rows[found[result].row].size() > max_bytes
 
   for k, alloc in found {
-    invariant every j in 0..k { describes(out[j], found[j], rows, sites, handles[j]) }
-
     found.prefetch(k + 64)
     size = Bytes.of(rows[alloc.row].size()) else return k
     out[k] = Alloc {
@@ -239,22 +232,6 @@ simd fn Ledger.add_records(edit self, batch: Batch, edit out: Script) {
   for k, alloc in out.allocs {
     invariant serial_count <= k
       and next_serial -% @first_serial == @history.entries.size + serial_count
-    invariant are_added(
-      records,
-      old @table.records,
-      out.allocs[..k],
-      batch.rows,
-      @chains,
-      first_line,
-      buckets,
-    )
-    invariant are_numbered(
-      serials[..serial_count],
-      out.allocs[..k],
-      records,
-      @first_serial,
-      @history.entries.size,
-    )
     invariant @history.entries.size + serial_count > 0 or k == 0
     invariant serial_count < k or every j in 0..k { records[out.allocs[j].handle].is_serial }
 
@@ -308,11 +285,7 @@ fn Ledger.find_doubts(edit self, batch: Batch, edit out: Script, limit: ProofOnl
     out.first_line,
     limit,
   )
-  for k, wide in batch.wide_writes {
-    invariant @doubts == freed + wide_doubts(batch.wide_writes[..k])
-
-    @doubts.push((wide.row, :write(wide.offset, wide.length)))
-  }
+  for wide in batch.wide_writes { @doubts.push((wide.row, :write(wide.offset, wide.length))) }
 
   spec before = @doubts
   resolve_writes(batch, @chains, @table.records, edit out, edit @doubts)
@@ -364,9 +337,7 @@ simd fn resolve_frees(
 
     batch.frees.prefetch(k + 128)
     if k + 32 < batch.frees.size { records.prefetch(chains[batch.frees[k + 32]]) }
-    proof freeing_moves_nothing(records, old records, chains, batch.rows, first_line)
     handle = find(records, chains[row], batch.rows[row].id(), proof_only(first_line + row))
-    prove is_newest(old records, handle, batch.rows[row].id(), first_line + row)
     prove (every free in frees[..count] { free.row < row })
       and every doubt in doubts { doubt.0 < row }
     edit record = records[handle]
@@ -415,20 +386,16 @@ simd fn count_frees_before(
   for k, (row, _) in doubts {
     invariant marks.size == whole + 1 and are_marks(marks, tags, doubts[..k])
 
-    proof bit_is_cleared(marks.get(row / 32) else 0, row % 32)
     marks[row / 32] &= ~(u64(1) << (row % 32))
   }
 
   spec plain = marks
   spec flags = free_flags(frees, 32 * marks.size)
-  prove are_flag_words(plain, flags)
   for at in 0..marks.size {
     invariant marks.size == plain.size and total == flags[..32 * at].count_of(true)
     invariant every k in 0..at {
       marks[k] == plain[k] + (flags[..32 * k].count_of(true) << 32)
     }
-
-    invariant every k in at..marks.size { marks[k] == plain[k] }
 
     proof mark_counts(plain, flags, at, 32)
     proof halves_join(marks[at], total)
@@ -442,8 +409,6 @@ simd fn count_frees_before(
       counts_frees(allocs[j], frees)
         and allocs[j] == Alloc { ..(old allocs)[j], frees_before: allocs[j].frees_before }
     }
-
-    invariant every j in k..allocs.size { allocs[j] == (old allocs)[j] }
 
     row = allocs[k].row
     mark = marks[row / 32]
@@ -489,22 +454,7 @@ simd fn resolve_writes(
   resize(edit out.write_extents, count, no_extent)
 
   for from in 0..count by 64 {
-    invariant out.write_handles.size == count and out.write_extents.size == count
-    invariant (old doubts).is_prefix_of(doubts)
-    invariant are_writes_of(
-      batch.writes[..min(from, count)],
-      out.write_handles,
-      out.write_extents,
-      doubts[old doubts.size..],
-      batch.rows,
-      records,
-      out.first_line,
-    )
-
     end = min(from + 64, count)
-    spec handles = out.write_handles
-    spec extents = out.write_extents
-    spec before = doubts
     resolve_some(
       out.write_rows[from..end],
       batch.rows,
@@ -514,20 +464,6 @@ simd fn resolve_writes(
       edit out.write_handles[from..end],
       edit out.write_extents[from..end],
       edit doubts,
-    )
-    prove doubts[old doubts.size..] == before[old doubts.size..] + doubts[before.size..]
-    proof writes_join(
-      batch.writes[..end],
-      from,
-      handles,
-      extents,
-      before[old doubts.size..],
-      out.write_handles,
-      out.write_extents,
-      doubts[before.size..],
-      batch.rows,
-      records,
-      out.first_line,
     )
   }
 }
@@ -562,7 +498,6 @@ inline fn resolve_some(
 
   spec var next = 0
   while unsure != 0 {
-    invariant 0 <= next <= writes.size and (old doubts).is_prefix_of(doubts)
     invariant every k in 0..64 { not has_bit(unsure, k) or next <= k < writes.size }
     invariant every k in next..writes.size {
       has_bit(unsure, k) or is_sure(writes[k], handles[k], extents[k], rows, records, first_line)
@@ -725,14 +660,12 @@ simd fn find_superseded(
   }
 
   for k in 0..out.allocs.size {
-    invariant out == old out and are_superseded(superseded, records)
     invariant have_no_clash(records, superseded, next_line(out, k))
     invariant every pair in superseded { records[pair.0].allocated_on < next_line(out, k) }
 
     alloc = out.allocs[k]
     record = records[alloc.handle]
     earlier = find(records, record.next, record.id, proof_only(out.first_line + alloc.row))
-    spec before = superseded
     if earlier != no_handle {
       if records[earlier].freed_on > record.allocated_on {
         return out.stop_at(alloc.row, :still_live(Int(records[earlier].allocated_on)))
@@ -740,8 +673,6 @@ simd fn find_superseded(
 
       if not records[earlier].is_serial { superseded.push((alloc.handle, earlier)) }
     }
-
-    proof no_clash_yet(records, before, superseded, out, k, earlier)
   }
 }
 
@@ -804,9 +735,7 @@ fn in_order(doubts: [Doubt]) -> List<Doubt> {
   claim (every doubt in doubts { result.has(doubt) })
     and every doubt in result { doubts.has(doubt) }
 
-  sorted = doubts.sorted_by(doubt => doubt.0)
-  proof order_adds_no_repeats(doubts, sorted)
-  sorted
+  doubts.sorted_by(doubt => doubt.0)
 }
 
 fn Ledger.suspect(self, id: BlockId, row: RowId, line: Size, action: Action) -> Suspect? {
@@ -860,9 +789,6 @@ simd fn Ledger.remove_superseded(edit self) {
   edit records = @table.records[..]
   var spare = @table.spare.take()
   for k, (newer, handle) in @superseded {
-    invariant are_chained(records)
-      and are_heads(@table.heads, records)
-      and are_spare(spare, records)
     invariant are_left(records, old @table.records, @superseded[..k], [])
 
     unlink(edit records, newer, handle)
@@ -889,7 +815,6 @@ simd fn Ledger.remove_freed(
   edit heads = @table.heads[..]
   var spare = @table.spare.take()
   for k, free in frees {
-    invariant are_chained(records) and are_heads(heads, records) and are_spare(spare, records)
     invariant are_left(records, before, @superseded, frees[..k])
     invariant have_lifetimes(
       @history.entries,

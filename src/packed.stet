@@ -3,7 +3,7 @@ part proofs/packed
 
 import masks
 import cpu/simd512
-import ./bits { ones_below, ones_count_flags, ones_from, same_bits }
+import ./bits { ones_count_flags, ones_from }
 
 // Numbers are packed a group at a time, in eight interleaved lanes, so that vectors can do it.
 const lanes = 8
@@ -49,7 +49,6 @@ pub fn PackedList.at(self, index: Size) -> u64 {
 
   group = @groups.get(index / group_size) else return @pending[index % group_size]
   spec numbers = group_of(@numbers, index / group_size)
-  prove has_group(@words, group, numbers)
   unpack(@words, group, index % group_size, proof_only(numbers))
 }
 
@@ -77,8 +76,6 @@ fn unpack(words: [u64], group: Group, place: Size, numbers: ProofOnly<List<u64>>
   rank = words[flags..flags + place / 64 + 1].sum(word => word.count_ones())
     - (words[flags + place / 64] >> (place % 64)).count_ones()
   proof rank_is(words[flags..flags + group_size / 64], flags_of(numbers, group), place)
-  prove words[flags..flags + group_size / 64][..place / 64 + 1]
-    == words[flags..flags + place / 64 + 1]
   prove rank == flags_of(numbers, group)[..place].count_of(true)
   high = bits_at(
     words,
@@ -121,8 +118,6 @@ pub fn PackedList.extend(edit self, numbers: [u64]) {
   @numbers = proof_only(@numbers + numbers)
   var at: Size = 0
   while at < numbers.size {
-    invariant at <= numbers.size and @pending.size < group_size
-    invariant old @count + at == @groups.size * group_size + @pending.size
     invariant @pending == @numbers[@groups.size * group_size..old @count + at]
     invariant has_groups(@words, @groups, @numbers)
 
@@ -131,10 +126,7 @@ pub fn PackedList.extend(edit self, numbers: [u64]) {
     at = end
     if @pending.size == group_size {
       if @groups.size % groups_per_choice == 0 { @split = best_split(@pending) }
-      spec before = @words
       group = pack(@pending, @split, edit @words)
-      proof groups_stay(before, @words, @groups, @numbers, @numbers)
-      prove @pending == group_of(@numbers, @groups.size)
       @groups.push(group)
       @pending.clear()
     }
@@ -176,9 +168,6 @@ simd fn pack(numbers: [u64], split: Width, edit words: List<u64>) -> Group {
   low = min(width, split)
   group = Group { base, first_word: words.size, low, high: width - low }
   low_mask = if low == 0 { u64(0) } else { u64.max_value() >> (64 - low) }
-  prove every number in numbers { high_part(excess_of(number, group), width) == 0 } by {
-    fits_width(excess_of(number, group), largest - base)
-  }
 
   pack_low(numbers, group, low_mask, edit words)
   spec lows = words
@@ -195,9 +184,7 @@ inline fn pack_low(numbers: [u64], group: Group, mask: u64, edit words: List<u64
 
   var row = [u64(0); lanes], bits = [u64(0); lanes]
   for step in 0..64 {
-    invariant (old words).is_prefix_of(words)
     invariant words.size == group.first_word + step * group.low / 64 * lanes
-    invariant has_lows(words + row[..], group, numbers, step * lanes)
     invariant every k in 0..lanes { high_part(row[k], step * group.low % 64) == 0 }
 
     spec before = words + row[..]
@@ -214,25 +201,11 @@ inline fn pack_low(numbers: [u64], group: Group, mask: u64, edit words: List<u64
       bits[k] == low_part(excess_of(numbers[step * lanes + k], group), group.low)
     }
 
-    prove every k in 0..lanes {
-      is_appended(
-        before,
-        words + row[..],
-        group.first_word + k,
-        lanes,
-        step * group.low,
-        group.low,
-        bits[k],
-      )
-    }
-
     proof row_is_added(before, words + row[..], group, numbers, step)
     prove every k in 0..lanes { high_part(row[k], (step * group.low + group.low) % 64) == 0 } by {
       stays_clear(was[k], used, group.low, excess_of(numbers[step * lanes + k], group))
     }
   }
-
-  proof lows_need_no_more(words, row[..], group, numbers)
 }
 
 // Flags the numbers above `limit`, and adds their high bits.
@@ -243,9 +216,7 @@ inline fn pack_high(numbers: [u64], group: Group, limit: u64, edit words: List<u
   claim (old words).is_prefix_of(words) and has_highs(words, group, numbers)
 
   spec is_flagged = flags_of(numbers, group)
-  prove every place, number in numbers { is_flagged[place] == (number > limit) } by {
-    parts_add_up(excess_of(number, group), group.low, group.high)
-  }
+  prove every place, number in numbers { is_flagged[place] == (number > limit) }
 
   var flags = [u64(0); group_size / 64]
   for part in 0..flags.size {
@@ -260,8 +231,6 @@ inline fn pack_high(numbers: [u64], group: Group, limit: u64, edit words: List<u
 
   var packed = [u64(0); group_size + 1], word: u64 = 0, used: Size = 0
   for part in 0..flags.size {
-    invariant is_packing(packed, word, used, group, numbers, 64 * part)
-
     var left = flags[part]
     spec var next = 64 * part
     while left != 0 {
@@ -269,8 +238,6 @@ inline fn pack_high(numbers: [u64], group: Group, limit: u64, edit words: List<u
       invariant every k in 0..64 {
         has_bit(left, k) == (64 * part + k >= next and is_flagged[64 * part + k])
       }
-
-      invariant is_packing(packed, word, used, group, numbers, next)
 
       place = 64 * part + masks.first_set_bit(left)
       proof none_is_flagged(packed, word, used, group, numbers, next, place)

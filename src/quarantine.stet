@@ -103,7 +103,6 @@ inline fn Queue.push(edit self, class: Class, seat: Seat, due: Int) {
   @dues[tail] = due
   @tail = next
   @entries = proof_only(@entries + [Entry { seat, class, due }])
-  prove ring_has(@held, @dues, @head, @entries, @vacancies)
   if next == @head {
     @tail = grow(edit @held, edit @dues, @head)
     @head = 0
@@ -162,12 +161,9 @@ inline fn Queue.release(edit self, now: Int) {
     invariant @entries.size == vacancies + distance(head, @tail, @held.size - step)
     invariant every i in 0..vacancies { @vacant[i] == @entries[i].seat }
     invariant every i in @vacancies..vacancies { @entries[i].due < now }
-    invariant ring_has(@held, @dues, head, @entries, vacancies)
 
     // Copying a whole step, whether or not it has all left, is cheaper than a branch on each slot.
     count = count_left(@dues[head..head + step], now)
-    prove every at in head..head + count { @dues[at] < now }
-    prove head + count <= @held.size - step and not head <= @tail < head + count
     if @vacant.size < vacancies + step { @vacant.grow_by(8 * step, Seat {}) }
     @vacant[vacancies..vacancies + step].copy_from(@held[head..head + step])
     vacancies += count

@@ -65,11 +65,7 @@ pub inline fn find(records: [Record], head: Handle, id: BlockId, line: ProofOnly
   claim is_newest(records, result, id, line)
 
   var handle = head
-  while records[handle].id != id and handle != no_handle {
-    invariant leads_to(records, handle, id, line)
-
-    handle = records[handle].next
-  }
+  while records[handle].id != id and handle != no_handle { handle = records[handle].next }
 
   handle
 }
@@ -115,8 +111,6 @@ pub fn Table.reserve(edit self, count: Size) {
   claim @is_sound() and @spare.size >= count and have_same_blocks(@records, old @records)
 
   while @spare.size < count {
-    invariant @is_sound() and have_same_blocks(@records, old @records)
-
     @spare.push(u32(@records.size))
     @records.push(Record {})
   }
@@ -133,7 +127,6 @@ fn Table.rehash(edit self, buckets: Size) {
 
   heads = replace(edit @heads, List.filled(buckets, no_handle))
   for bucket, head in heads {
-    invariant @heads.size == buckets and have_same_blocks(@records, old @records)
     invariant is_rehashing(@records, @heads, heads, bucket)
 
     var handle = head
@@ -220,13 +213,11 @@ simd fn link_rows(buckets: [u32], allocs: [Alloc], edit heads: [Handle], edit ch
       was_head(head, bucket, from, old heads, buckets, allocs)
     }
 
-    prove every other in allocs { not from <= other.row < alloc.row }
     look_up(buckets, heads, from, alloc.row, edit chains)
     heads[buckets[alloc.row]] = alloc.handle
     from = Int(alloc.row) + 1
   }
 
-  prove every alloc in allocs { alloc.row < from }
   look_up(buckets, heads, from, buckets.size - stride, edit chains)
 }
 
@@ -240,9 +231,6 @@ inline fn look_up(buckets: [u32], heads: [Handle], first: Size, last: Size, edit
   loop {
     invariant from >= first
       and every row in 0..min(first, chains.size) { chains[row] == (old chains)[row] }
-    invariant every row in first..from {
-      row < buckets.size and row < chains.size and heads.get(buckets[row]) == chains[row]
-    }
 
     part = buckets[from..from + stride]
     var at = [u32(0); stride], found = [no_handle; stride]

@@ -74,16 +74,7 @@ pub fn Replay.play(
   @counts.writes += done.writes
   @counts.frees += done.frees
   @slot_by_serial.extend(events.serials.map(handle => u64(@seats[handle].slot)))
-  spec listed = @changes
   @changes.arena_size = @heap.arena_size()
-  prove every address: Int {
-    every was: u8 {
-      byte_after(@changes, @changes.marks, address, was)
-        == byte_after(listed, listed.marks, address, was)
-    }
-  } by {
-    marks_hold_back(listed, @changes, listed.marks, address, was)
-  }
 
   swap(edit @changes, edit changes)
   stop
@@ -108,10 +99,10 @@ fn Replay.play_from(
   }
 
   for k, suspect in events.suspects {
-    invariant @is_at(events, done)
     invariant @line == events.first_line + if k == 0 { 0 } else { events.suspects[k - 1].row }
+
+    // Each faulty suspect so far has given one fault.
     invariant are_faults_for(faults, events.suspects[..k], events.first_line, @line + 1)
-    invariant every fault in faults { fault.line <= @line }
 
     @play_until(suspect.row, events, edit done)
     if @examine(suspect, events.first_line + suspect.row) is some(fault) { faults.push(fault) }
@@ -127,8 +118,6 @@ fn Replay.play_until(edit self, end: Size, events: Script, edit done: Counts) {
   claim if succeeds { @line == events.first_line + end } else { @is_at_alloc(events, done, end) }
 
   loop {
-    invariant @is_at(events, done) and old @line <= @line <= events.first_line + end
-
     if @play_run(end, events, edit done) == end { return }
   }
 }
@@ -161,9 +150,6 @@ inline fn Replay.play_run(edit self, end: Size, events: Script, edit done: Count
 
   var run_end = @measure_run(events.frees, done.frees, end)
   allocs = up_to(events.allocs[done.allocations..], alloc => alloc.row < run_end)
-  prove every k, alloc in events.allocs {
-    (alloc.row < run_end) == (k < done.allocations + allocs.size)
-  }
 
   proof totals_are_right(
     @heap,
@@ -230,7 +216,6 @@ simd fn Replay.measure_run(edit self, frees: [Free], first: Size, end: Size) -> 
   @freed_bytes[first] = 0
   for k in first..frees.size {
     invariant total == @heap.settings.held_bytes(frees[first..k])
-    invariant every j in first..k + 1 { is_total(@freed_bytes, @heap.settings, frees, first, j) }
 
     if frees[k].row >= end { break }
     @heap.prefetch(@seats[frees[k].handle])

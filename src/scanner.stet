@@ -138,7 +138,6 @@ pub fn Scanner.scan(edit self, text: [u8], edit batch: Batch) {
   @find_sites(text, edit batch)
   list_rows(batch.tags, write_tag, write_tag, edit batch.writes)
   list_rows(batch.tags, free_tag, free_tag, edit batch.frees)
-  prove batch.has_sound_lists()
   spec listed = batch
   batch.lines = proof_only(lines_in(batch))
   proof lines_are_sound(listed, batch)
@@ -332,8 +331,6 @@ simd fn list_rows(tags: [u8], low: u8, high: u8, edit rows: List<RowId>) {
 
   var count: Size = 0
   for at in 0..whole by 32 {
-    invariant count <= rows.size and are_rows(rows[..count], tags[..min(at, whole)], low, high)
-
     mask = tags_between(tags, at, low, high)
     spec before = rows[..count]
     list_bits(mask, at, edit rows[count..count + 32])
@@ -366,8 +363,6 @@ inline fn list_bits(mask: u32, at: Size, edit found: [RowId]) {
     spec earlier = found[..before]
     found[before..before + 8].copy_from(listed)
     proof byte_is_added(earlier, listed, bits, mask, at, part)
-    prove found[..ones_in(mask, part + 1)]
-      == earlier + listed[..u8.wrap(mask >> (8 * part)).count_ones()]
   }
 }
 
@@ -391,9 +386,6 @@ fn Scanner.find_sites(edit self, text: [u8], edit batch: Batch) {
   @tails.fill(Tail {})
   var next: Size = 0, parsed: Size = 0
   loop {
-    invariant next <= @alloc_rows.size and batch.allocs.size == @alloc_rows.size
-    invariant every k in 0..next { batch.allocs[k].row == @alloc_rows[k] }
-
     next = read_known_tails(text, @starts, batch.tags, @tails, @alloc_rows, next, edit batch.allocs)
     row = @alloc_rows.get(next) else return
     if batch.tags[row] == alloc_tag {
@@ -432,8 +424,6 @@ simd fn read_known_tails(
   claim result <= rows.size and every k in 0..result { allocs[k].row == rows[k] }
 
   for next in first..rows.size {
-    invariant every k in 0..next { allocs[k].row == rows[k] }
-
     row = Int(rows[next])
     tag = tags[row]
     (start, end) = (starts[row] + tag, starts[row + 1] - 1)

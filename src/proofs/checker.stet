@@ -19,10 +19,7 @@ proof fn report_grows(was: Checker, now: Checker, batch: Batch, events: Script) 
   claim every line in 1..now.replay.line { not is_impossible(trace, line) }
   claim now.replay.line == first + events.end or line_of(trace, now.replay.line) is :alloc(_, _, _)
 
-  prove now.replay.line == first + events.end
-      or line_of(trace, now.replay.line) is :alloc(_, _, _) by {
-    prove now.replay.line == first + (now.replay.line - first)
-  }
+  prove now.replay.line == first + events.end or line_of(trace, now.replay.line) is :alloc(_, _, _)
 
   prove every line in 1..first { is_same_at(was.ledger.trace, trace, line) } by {
     line_is_fixed(was.ledger.trace, trace, line)
@@ -30,13 +27,9 @@ proof fn report_grows(was: Checker, now: Checker, batch: Batch, events: Script) 
 
   prove every fault in was.faults.all { is_true(fault, trace, sites) }
   prove every fault in now.found { is_true(fault, trace, sites) }
-  prove are_the_faults(was.faults.all, trace, sites, 1, first)
   prove every row in 0..now.replay.line - first {
     not is_fault(trace, first + row) or any fault in now.found { fault.line == first + row }
   }
-
-  prove are_the_faults(now.found, trace, sites, first, now.replay.line)
-  faults_join(was.faults.all, now.found, trace, sites, first, now.replay.line)
 }
 
 spec fn is_same_at(trace: [Line], longer: [Line], line: Int) -> Bool {
@@ -54,21 +47,4 @@ proof fn line_is_fixed(trace: [Line], longer: [Line], line: Int) {
     :alloc(id, _, _) | :write(id, _, _) | :free(id) => past_is_fixed(trace, longer, line, id)
     :blank => {}
   }
-}
-
-proof fn faults_join(
-  faults: [Fault],
-  more: [Fault],
-  trace: [Line],
-  sites: Map<List<u8>, ()>,
-  middle: Int,
-  end: Int,
-) {
-  require 1 <= middle <= end
-    and are_the_faults(faults, trace, sites, 1, middle)
-    and are_the_faults(more, trace, sites, middle, end)
-  claim are_the_faults(faults + more, trace, sites, 1, end)
-
-  prove every j, fault in faults { (faults + more)[j] == fault }
-  prove every j, fault in more { (faults + more)[faults.size + j] == fault }
 }

@@ -65,14 +65,6 @@ proof fn due_is_right(
   require (due == -1 and later == clock)
     or (due == clock + settings.quarantine_budget and later == clock + slots[id].bytes(settings))
   claim dues_are_right(slots.with_item_at(id, Slot { ..slots[id], due }), settings, later, asked_at)
-
-  after = slots.with_item_at(id, Slot { ..slots[id], due })
-  prove every now: Int {
-    bytes_held(after, settings, now)
-      == bytes_held(slots, settings, now) + if now <= due { slots[id].bytes(settings) } else { 0 }
-  }
-
-  prove every now: Int { bytes_held(slots, settings, now) >= 0 }
 }
 
 // So does reusing slots that have left.
@@ -94,18 +86,7 @@ proof fn dues_stay_right(
   prove every now: Int {
     bytes_held(slots, settings, now) <= bytes_held(before, settings, now)
       and (now < asked_at or bytes_held(slots, settings, now) == bytes_held(before, settings, now))
-  } by {
-    holds_no_more(slots, before, settings, asked_at, now)
   }
-}
-
-proof fn holds_no_more(slots: [Slot], before: [Slot], settings: Settings, asked_at: Int, now: Int) {
-  require slots.size == before.size and every id, slot in before {
-    slots[id] == slot or (slot.due < asked_at and slots[id].due == never_due)
-  }
-
-  claim bytes_held(slots, settings, now) <= bytes_held(before, settings, now)
-  claim now < asked_at or bytes_held(slots, settings, now) == bytes_held(before, settings, now)
 }
 
 // Whether the span is empty if the write is unsure, and is otherwise the write, which is allowed.

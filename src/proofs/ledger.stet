@@ -256,11 +256,6 @@ proof fn rest_is_kept(was: Ledger, now: Ledger) {
   claim have_same_live(now.table.records, was.lines + 1, was.table.records, was.lines + 1)
 
   spec line = was.lines + 1
-  prove every id: BlockId {
-    block_at(now.trace, line, id) == block_at(was.trace, line, id)
-  } by {
-    past_is_fixed(was.trace, now.trace, line, id)
-  }
 
   prove every id: BlockId { not was.recalls(id, line) or now.recalls(id, line) }
   prove every handle, record in now.table.records {
@@ -293,78 +288,7 @@ proof fn records_are_chained(
   spec buckets = was.heads.size
   prove every row, head in chains {
     is_first(now.records, head, buckets, was.buckets[row], first_line + row)
-  } by {
-    head_is_first(
-      was,
-      now.records,
-      chains,
-      batch.rows,
-      allocs,
-      first_line,
-      head,
-      was.buckets[row],
-      row,
-      first_line + row,
-    )
   }
-
-  prove every bucket, head in now.heads {
-    is_first(now.records, head, buckets, bucket, 1 << 63)
-  } by {
-    head_is_first(
-      was,
-      now.records,
-      chains,
-      batch.rows,
-      allocs,
-      first_line,
-      head,
-      bucket,
-      chains.size,
-      1 << 63,
-    )
-  }
-
-  prove are_heads(now.heads, now.records)
-  prove are_chained(now.records)
-  prove every at, row in batch.rows {
-    leads_to(now.records, chains[at], row.id(), first_line + at)
-  } by {
-    first_leads_to(now.records, now.heads, chains[at], row.id(), first_line + at)
-  }
-}
-
-proof fn head_is_first(
-  was: Table,
-  records: [Record],
-  chains: [Handle],
-  rows: [Row],
-  allocs: [Alloc],
-  first_line: Size,
-  head: Handle,
-  bucket: Int,
-  row: Int,
-  limit: Int,
-) {
-  require was.is_sound() and have_spare_handles(allocs, was)
-  require every handle, record in was.records {
-    not is_linked(was.records, handle) or record.link.rank < first_line
-  }
-
-  require rows.size <= was.buckets.size
-    and every at, each in rows { was.buckets[at] == bucket_of(each.id(), was.heads.size) }
-  require are_added(records, was.records, allocs, rows, chains, first_line, was.heads.size)
-  require was_head(head, bucket, row, was.heads, was.buckets, allocs) and 0 <= row
-  require limit == first_line + row or (row == rows.size and limit >= first_line + row)
-  claim is_first(records, head, was.heads.size, bucket, limit)
-
-  prove is_first(was.records, was.heads[bucket], was.heads.size, bucket, 1 << 63)
-}
-
-proof fn first_leads_to(records: [Record], heads: [Handle], head: Handle, id: BlockId, line: Int) {
-  require are_chained(records) and are_heads(heads, records)
-  require is_first(records, head, heads.size, bucket_of(id, heads.size), line)
-  claim leads_to(records, head, id, line)
 }
 
 proof fn blocks_are_added(was: Ledger, now: Ledger, batch: Batch, out: Script) {
@@ -398,10 +322,8 @@ proof fn blocks_are_added(was: Ledger, now: Ledger, batch: Batch, out: Script) {
     not is_linked(was.table.records, handle) or records[handle] == record
   }
 
-  prove every id: BlockId { now.recalls(id, first_line) == was.recalls(id, first_line) }
   prove are_ranked(records, first_line)
   prove now.is_settled(first_line)
-  prove now.has_allocs(out.allocs, first_line, first_line + out.end)
 }
 
 // After the frees and the writes have their handles
@@ -546,14 +468,6 @@ proof fn freeing_moves_nothing(
   require only_frees(records, before, first_line)
     and are_searchable(before, chains, rows, first_line)
   claim are_searchable(records, chains, rows, first_line)
-
-  prove every handle, record in records {
-    record.link == before[handle].link
-      and record.id == before[handle].id
-      and record.next == before[handle].next
-  }
-
-  prove are_chained(records)
 }
 
 proof fn stays_open(
@@ -596,11 +510,8 @@ proof fn stays_open(
   }
 
   prove now.table.is_sound()
-  prove every id: BlockId { now.recalls(id, first_line) == was.recalls(id, first_line) }
   prove now.is_settled(first_line)
   prove are_sound_allocs(allocs, records, first_line)
-  prove now.has_allocs(allocs, first_line, limit)
-  prove are_numbered(serials, allocs, records, now.first_serial, now.history.entries.size)
 }
 
 // This is why taking one kind of event at a time gives what going line by line would.
@@ -612,7 +523,6 @@ proof fn records_agree(ledger: Ledger, batch: Batch, out: Script, limit: Int, la
 
   if last > out.first_line {
     records_agree(ledger, batch, out, limit, last - 1)
-    prove ledger.agrees_at(last - 1)
     prove every id: BlockId {
       every handle: Handle {
         if is_newest(ledger.table.records, handle, id, last) {
@@ -629,8 +539,6 @@ proof fn records_agree(ledger: Ledger, batch: Batch, out: Script, limit: Int, la
       one_more_line(ledger, out.allocs, out.frees, out.first_line, limit, last - 1, id)
     }
   }
-
-  prove ledger.agrees_at(last)
 }
 
 proof fn one_more_line(
@@ -662,23 +570,6 @@ proof fn one_more_line(
         records[handle].allocated_on <= line
           and block_at(ledger.trace, line + 1, id) == records[handle].known(ledger.sites, line + 1)
       }
-    }
-  }
-
-  if line_of(ledger.trace, line) is :alloc(own, _, _) and own == id {
-    if allocs.first_where(alloc => first_line + alloc.row == line) is some(alloc) {
-      prove is_record_of(records, alloc.handle, id, line + 1)
-      prove every handle: Handle {
-        not is_newest(records, handle, id, line + 1) or handle == alloc.handle
-      }
-    }
-  } else {
-    prove every handle in 0..records.size {
-      is_record_of(records, handle, id, line + 1) == is_record_of(records, handle, id, line)
-    }
-
-    prove every handle: Handle {
-      is_newest(records, handle, id, line + 1) == is_newest(records, handle, id, line)
     }
   }
 }
@@ -728,13 +619,6 @@ proof fn bit_is_set(mark: u64, k: Int, is_set: Bool) {
   }
 }
 
-proof fn bit_is_cleared(mark: u64, k: Int) {
-  require 0 <= k < 32
-
-  spec after = mark & ~(u64(1) << k)
-  claim after <= mark and every j in 0..32 { has_bit(after, j) == (has_bit(mark, j) and j != k) }
-}
-
 proof fn mark_counts(marks: [u64], flags: [Bool], at: Int, n: Int) {
   require are_flag_words(marks, flags) and 0 <= at < marks.size and 0 <= n <= 32
 
@@ -742,11 +626,6 @@ proof fn mark_counts(marks: [u64], flags: [Bool], at: Int, n: Int) {
   claim low.count_ones() == flags[..32 * at + n].count_of(true) - flags[..32 * at].count_of(true)
   claim n < 32 or low == marks[at]
 
-  prove every k in 0..n { has_bit(low, k) == has_bit(marks[at], k) } by {
-    low_bits_stay(marks[at], n, k)
-  }
-
-  prove every k in 0..n { has_bit(marks[at], k) == flags[32 * at + k] }
   low_bits_stay(marks[at], n, 0)
   ones_count_flags(low, flags, 32 * at, n)
   ones_from(low, n)
@@ -768,8 +647,6 @@ proof fn halves_join(low: u64, high: u64) {
 proof fn halves_part(mark: u64, low: u64, high: Int, n: Int) {
   require low < 1 << 32 and mark == low + (high << 32) and 0 <= n < 32
   claim mark >> 32 == high and mark & ((u64(1) << n) - 1) == low & ((u64(1) << n) - 1)
-
-  prove mark % (1 << 32) == low
 }
 
 proof fn flags_count_frees(frees: [Free], rows: Int, row: Int) {
@@ -784,7 +661,6 @@ proof fn flags_count_frees(frees: [Free], rows: Int, row: Int) {
 
   if row > 0 {
     flags_count_frees(frees, rows, row - 1)
-    count_of_last(free_flags(frees, rows)[..row], true)
     spec before = free_flags(frees, rows)[..row - 1].count_of(true)
     prove free_flags(frees, rows)[row - 1] == (before < frees.size and frees[before].row == row - 1)
   }
@@ -845,50 +721,6 @@ proof fn head_is_newest(records: [Record], head: Handle, id: BlockId, line: Int)
   claim head == no_handle or records[head].id != id or is_newest(records, head, id, line)
 }
 
-proof fn writes_join(
-  writes: [RowId],
-  from: Int,
-  old_handles: [Handle],
-  old_extents: [Extent],
-  old_doubts: [Doubt],
-  handles: [Handle],
-  extents: [Extent],
-  more: [Doubt],
-  rows: [Row],
-  records: [Record],
-  first_line: Int,
-) {
-  require 0 <= from <= writes.size <= handles.size
-    and writes.size <= extents.size
-    and are_rising(writes)
-  require are_writes_of(
-    writes[..from],
-    old_handles,
-    old_extents,
-    old_doubts,
-    rows,
-    records,
-    first_line,
-  )
-  require every k in 0..from {
-    handles[k] == old_handles[k] and extents[k] == old_extents[k]
-  }
-
-  require are_writes_of(
-    writes[from..],
-    handles[from..writes.size],
-    extents[from..writes.size],
-    more,
-    rows,
-    records,
-    first_line,
-  )
-  claim are_writes_of(writes, handles, extents, old_doubts + more, rows, records, first_line)
-
-  prove every k in from..writes.size { writes[from..][k - from] == writes[k] }
-  prove every j, doubt in more { (old_doubts + more)[old_doubts.size + j] == doubt }
-}
-
 proof fn doubts_are_right(
   ledger: Ledger,
   batch: Batch,
@@ -917,32 +749,16 @@ proof fn doubts_are_right(
 
   claim ledger.has_doubts(out, limit) and out.has_sound_writes()
 
-  prove every j, doubt in freed { ledger.doubts[j] == doubt }
-  prove every j, doubt in batch.wide_writes {
-    ledger.doubts[freed.size + j] == (doubt.row, Action.write(doubt.offset, doubt.length))
-  }
-
-  prove every j, doubt in written { ledger.doubts[freed.size + wide.size + j] == doubt }
-  prove has_no_repeats(ledger.doubts)
   prove every doubt in freed {
     first_line + doubt.0 >= limit or not is_live(block_used(ledger.trace, first_line + doubt.0))
   } by {
     spec id = batch.rows[doubt.0].id()
-    prove is_newest(
-      records,
-      newest(records, id, first_line + doubt.0),
-      id,
-      first_line + doubt.0,
-    ) by {
-      newest_exists(records, ledger.table.heads, id, first_line + doubt.0)
-    }
+    prove is_newest(records, newest(records, id, first_line + doubt.0), id, first_line + doubt.0)
   }
 
   prove every free in out.frees {
     first_line + free.row >= limit or is_live(block_used(ledger.trace, first_line + free.row))
   }
-
-  prove out.has_sound_writes()
 }
 
 // The id's record with the highest rank below `line`, among the first `count`.
@@ -1025,38 +841,6 @@ spec fn is_unused(records: [Record], id: BlockId, line: Int) -> Bool {
   }
 }
 
-proof fn no_clash_yet(
-  records: [Record],
-  before: [(Handle, Handle)],
-  superseded: [(Handle, Handle)],
-  out: Script,
-  k: Int,
-  earlier: Handle,
-) {
-  require 0 <= k < out.allocs.size
-    and are_ranked(records, out.first_line)
-    and have_own_ids(records, out.first_line)
-  require are_sound_allocs(out.allocs, records, out.first_line)
-    and not is_linked(records, no_handle)
-
-  spec record = records[out.allocs[k].handle]
-
-  require have_no_clash(records, before, next_line(out, k)) and before.is_prefix_of(superseded)
-  require is_newest(records, earlier, record.id, next_line(out, k))
-  require earlier == no_handle
-    or (records[earlier].freed_on <= record.allocated_on
-      and (records[earlier].is_serial or any pair in superseded { pair.1 == earlier }))
-
-  claim have_no_clash(records, superseded, next_line(out, k + 1))
-
-  prove every j, pair in before { superseded[j] == pair }
-  prove every handle, other in records {
-    not is_record_of(records, handle, other.id, next_line(out, k + 1))
-      or other.link.rank < next_line(out, k)
-      or handle == out.allocs[k].handle
-  }
-}
-
 proof fn serials_are_unique(ledger: Ledger, batch: Batch, out: Script, limit: Int) {
   spec records = ledger.table.records
 
@@ -1071,17 +855,6 @@ proof fn serials_are_unique(ledger: Ledger, batch: Batch, out: Script, limit: In
         records[other].id != record.id or other == handle
       }
     }
-  }
-
-  prove every handle, record in records {
-    not is_linked(records, handle)
-      or not record.is_serial
-      or if record.allocated_on < out.first_line {
-        serial_of(record.id, ledger.first_serial) < ledger.history.entries.size
-      } else {
-        out.serials.get(serial_of(record.id, ledger.first_serial) - ledger.history.entries.size)
-          == u32.wrap(handle)
-      }
   }
 }
 
@@ -1104,21 +877,18 @@ proof fn clash_is_right(ledger: Ledger, batch: Batch, out: Script, limit: Int) {
         or is_stopped_rightly(out, ledger.trace))
   }
 
-  prove every free in out.frees { line_of(ledger.trace, out.first_line + free.row) is :free(_) }
   prove every handle, record in records {
     not is_linked(records, handle)
       or not out.first_line <= record.freed_on <= end
       or line_of(ledger.trace, record.freed_on) is :free(_)
   }
 
-  prove ledger.agrees_at(end)
   prove every alloc in out.allocs {
     out.first_line + alloc.row >= end or not is_impossible(ledger.trace, out.first_line + alloc.row)
   } by {
     spec (id, line) = (records[alloc.handle].id, out.first_line + alloc.row)
     newest_exists(records, ledger.table.heads, id, line)
     prove ledger.agrees_at(line)
-    prove line >= end or is_record_of(records, alloc.handle, id, end)
   }
 }
 
@@ -1134,11 +904,6 @@ spec fn are_suspects_of(suspects: [Suspect], doubts: [Doubt], end: Int) -> Bool 
 spec fn Ledger.is_right_block(self, suspect: Suspect, first_line: Int) -> Bool {
   block_used(@trace, first_line + suspect.row) == known_of(suspect.block, @sites)
     and suspect.block.site < @sites.size
-}
-
-proof fn order_adds_no_repeats(doubts: [Doubt], sorted: [Doubt]) {
-  require has_no_repeats(doubts) and is_permutation(sorted, doubts)
-  claim has_no_repeats(sorted)
 }
 
 proof fn script_is_right(ledger: Ledger, batch: Batch, was: Script, out: Script, limit: Int) {
@@ -1256,9 +1021,6 @@ proof fn serials_are_entered(ledger: Ledger, batch: Batch, out: Script, entries:
   claim are_entered(records, entries, ledger.first_serial)
   claim before.is_prefix_of(entries) and entries.size == before.size + out.serials.size
   claim every j, handle in out.serials { entries[before.size + j] == entry_for(records, handle) }
-
-  serials_are_unique(ledger, batch, out, ledger.lines + 1)
-  prove every j, handle in out.serials { entries[before.size + j] == entry_for(records, handle) }
 }
 
 proof fn comes_to_rest(was: Ledger, now: Ledger, batch: Batch, out: Script, entered: [Entry]) {
@@ -1299,8 +1061,6 @@ proof fn comes_to_rest(was: Ledger, now: Ledger, batch: Batch, out: Script, ente
 
   prove every handle, record in records {
     not is_linked(records, handle) or is_newest(before, u32.wrap(handle), record.id, line)
-  } by {
-    newest_exists(before, was.table.heads, record.id, line)
   }
 
   prove every id: BlockId {
@@ -1311,7 +1071,6 @@ proof fn comes_to_rest(was: Ledger, now: Ledger, batch: Batch, out: Script, ente
     spec handle = newest(before, id, line)
     spec serial = serial_of(id, was.first_serial)
     if handle == no_handle {
-      prove was.recalls(id, line)
       prove serial < was.history.entries.size or serial >= entered.size by {
         if out.serials.get(serial - was.history.entries.size) is some(own) {
           prove is_record_of(before, own, id, line)
@@ -1321,7 +1080,6 @@ proof fn comes_to_rest(was: Ledger, now: Ledger, batch: Batch, out: Script, ente
       prove now.history.entries.get(serial) == was.history.entries.get(serial)
     } else {
       prove every pair in was.superseded { pair.1 != handle }
-      prove is_record_of(records, handle, id, line) or now.recalls(id, line)
     }
   }
 

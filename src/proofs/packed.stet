@@ -170,11 +170,6 @@ proof fn parts_add_up(value: u64, low: Int, high: Int) {
   claim (high_part(value, low) != 0) == (value > low_part(u64.max_value(), low))
 }
 
-proof fn fits_width(value: u64, largest: u64) {
-  require value <= largest
-  claim high_part(value, largest.bit_width()) == 0
-}
-
 proof fn field_is_read(
   words: [u64],
   first: Int,
@@ -200,32 +195,13 @@ proof fn field_is_read(
   prove every b in 0..64 {
     has_bit(low_part(bits, width), b) == has_bit(low_part(value, width), b)
   } by {
-    low_bit(bits, width, b)
     low_bit(value, width, b)
-    joined_bit(words[at], next, start % 64, width, b)
-    prove b >= width or bit_of(words, first, stride, start + b) == has_bit(value, b)
   }
-
-  same_bits(low_part(bits, width), low_part(value, width))
 }
 
 proof fn low_bit(value: u64, width: Int, b: Int) {
   require 0 <= width <= 64 and 0 <= b < 64
   claim has_bit(low_part(value, width), b) == (b < width and has_bit(value, b))
-}
-
-proof fn joined_bit(word: u64, next: u64, used: Int, width: Int, b: Int) {
-  require 0 <= used < 64 and 0 <= width <= 64 and 0 <= b < 64
-  claim b >= width
-    or has_bit((word >> used) | if used + width > 64 { next <<% (64 - used) } else { 0 }, b)
-      == if used + b < 64 { has_bit(word, used + b) } else { has_bit(next, used + b - 64) }
-}
-
-proof fn appended_bit(word: u64, bits: u64, used: Int, k: Int) {
-  require 0 <= used < 64 and 0 <= k < 64 and high_part(word, used) == 0
-  claim has_bit(word | (bits <<% used), k)
-    == if k < used { has_bit(word, k) } else { has_bit(bits, k - used) }
-  claim has_bit((bits >> 1) >> (63 - used), k) == has_bit(bits, k + 64 - used)
 }
 
 proof fn stays_clear(word: u64, used: Int, width: Int, value: u64) {
@@ -254,18 +230,6 @@ proof fn field_is_added(
   claim every position in 0..start {
     bit_of(after, first, stride, position) == bit_of(before, first, stride, position)
   }
-
-  spec word = before[word_of(first, stride, start)]
-  prove every b in 0..width { bit_of(after, first, stride, start + b) == has_bit(value, b) } by {
-    appended_bit(word, low_part(value, width), start % 64, (start + b) % 64)
-    low_bit(value, width, b)
-  }
-
-  prove every position in 0..start {
-    bit_of(after, first, stride, position) == bit_of(before, first, stride, position)
-  } by {
-    appended_bit(word, low_part(value, width), start % 64, position % 64)
-  }
 }
 
 proof fn field_stays(
@@ -279,15 +243,6 @@ proof fn field_stays(
 ) {
   require before.is_prefix_of(after) and has_field(before, first, stride, start, width, value)
   claim has_field(after, first, stride, start, width, value)
-
-  prove every b in 0..width {
-    bit_of(before, first, stride, start + b) == has_bit(value, b)
-  }
-}
-
-proof fn fields_are_in_order(index: Int, later: Int, width: Int) {
-  require 0 <= index < later and width >= 0
-  claim 0 <= index * width and index * width + width <= later * width
 }
 
 proof fn row_is_added(before: [u64], after: [u64], group: Group, numbers: [u64], step: Int) {
@@ -328,7 +283,6 @@ proof fn row_is_added(before: [u64], after: [u64], group: Group, numbers: [u64],
       excess_of(numbers[step * lanes + place % lanes], group),
     )
     if place < step * lanes {
-      fields_are_in_order(place / lanes, step, group.low)
       field_is_kept(
         before,
         after,
@@ -359,34 +313,6 @@ proof fn field_is_kept(
   }
 
   claim has_field(after, first, stride, start, width, value)
-}
-
-proof fn lows_need_no_more(words: [u64], row: [u64], group: Group, numbers: [u64]) {
-  require words.size == group.flags() and has_lows(words + row, group, numbers, group_size)
-  claim has_lows(words, group, numbers, group_size)
-
-  prove every place in 0..group_size {
-    has_field(
-      words,
-      group.first_word + place % lanes,
-      lanes,
-      place / lanes * group.low,
-      group.low,
-      excess_of(numbers[place], group),
-    )
-  } by {
-    fields_are_in_order(place / lanes, 64, group.low)
-    field_is_kept(
-      words + row,
-      words,
-      group.first_word + place % lanes,
-      group.first_word + place % lanes,
-      lanes,
-      place / lanes * group.low,
-      group.low,
-      excess_of(numbers[place], group),
-    )
-  }
 }
 
 proof fn lows_stay(before: [u64], after: [u64], group: Group, numbers: [u64]) {
@@ -423,7 +349,6 @@ proof fn group_stays(before: [u64], after: [u64], group: Group, numbers: [u64]) 
   if group.high > 0 {
     spec flags = flags_of(numbers, group)
     spec first = group.flags() + group_size / 64
-    prove after[group.flags()..first] == before[group.flags()..first]
     prove every place in 0..group_size {
       if flags[place] {
         has_field(
@@ -456,7 +381,6 @@ proof fn groups_stay(before: [u64], after: [u64], groups: [Group], numbers: [u64
   claim has_groups(after, groups, more)
 
   prove every at, group in groups { has_group(after, group, group_of(more, at)) } by {
-    prove group_of(more, at) == group_of(numbers, at)
     group_stays(before, after, group, group_of(numbers, at))
   }
 }
@@ -468,7 +392,6 @@ proof fn rank_is(words: [u64], flags: [Bool], place: Int) {
     == flags[..place].count_of(true)
 
   whole_words_count(words, flags, place / 64)
-  prove every k in 0..64 { has_bit(words[place / 64], k) == flags[place / 64 * 64 + k] }
   ones_count_flags(words[place / 64], flags, place / 64 * 64, place % 64)
   ones_from(words[place / 64], place % 64)
 }
@@ -480,7 +403,6 @@ proof fn whole_words_count(words: [u64], flags: [Bool], count: Int) {
 
   if count > 0 {
     whole_words_count(words, flags, count - 1)
-    prove every k in 0..64 { has_bit(words[count - 1], k) == flags[64 * (count - 1) + k] }
     ones_count_flags(words[count - 1], flags, 64 * (count - 1), 64)
     ones_from(words[count - 1], 64)
   }
@@ -510,11 +432,6 @@ proof fn highs_are_in_order(flags: [Bool], place: Int, later: Int, width: Int) {
   require 0 <= place < later <= flags.size and flags[place] and width >= 0
   claim 0 <= start_of_high(flags, place, width)
   claim start_of_high(flags, place, width) + width <= start_of_high(flags, later, width)
-
-  count_of_last(flags[..place + 1], true)
-  prove flags[..later] == flags[..place + 1] + flags[place + 1..later]
-  count_of_concat(flags[..place + 1], flags[place + 1..later], true)
-  fields_are_in_order(flags[..place].count_of(true), flags[..later].count_of(true), width)
 }
 
 proof fn high_is_added(

@@ -79,7 +79,6 @@ proof fn totals_are_right(
 
   claim are_orderly(allocs, totals, heap.clock, heap.quarantine.asked_at)
 
-  prove every k, alloc in allocs { alloc == events.allocs[done.allocations + k] }
   prove every alloc in allocs { done.frees <= alloc.frees_before } by {
     counts_rise(events.frees, row, done.frees, alloc.row, alloc.frees_before)
   }
@@ -89,8 +88,6 @@ proof fn totals_are_right(
   } by {
     counts_rise(events.frees, allocs[i].row, allocs[i].frees_before, alloc.row, alloc.frees_before)
   }
-
-  totals_rise(heap.settings, events.frees, done.frees)
 }
 
 // A later row has at least as many frees before it.
@@ -101,8 +98,6 @@ proof fn counts_rise(frees: [Free], row: Int, count: Int, later_row: Int, later_
   }
 
   claim count <= later_count
-
-  prove later_count >= count or frees[later_count].row < row
 }
 
 // After a run's allocations, every block that's live at any time in the run has its slot.
@@ -141,11 +136,6 @@ proof fn allocs_are_seated(
   }
 
   claim not was.is_in_step or are_seated(now.heap, now.seats, records, was.line, to)
-
-  prove every k, alloc in allocs { alloc == events.allocs[done.allocations + k] }
-  prove every k, alloc in events.allocs {
-    not was.line <= events.first_line + alloc.row < to or allocs[k - done.allocations] == alloc
-  }
 
   prove every handle in 0..records.size {
     not lives_during(records, handle, was.line, to)

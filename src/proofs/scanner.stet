@@ -26,9 +26,6 @@ proof fn lines_are_sound(before: Batch, batch: Batch) {
   require before.has_sound_lists() and batch.lines == lines_in(before)
   require identical(batch, Batch { ..before, lines: proof_only(batch.lines) })
   claim batch.is_sound()
-
-  prove every row, line in batch.lines { line == line_at(before, row) }
-  prove every k, alloc in batch.allocs { batch.allocs.map(each => each.row)[k] == alloc.row }
 }
 
 // Whether `rows` has `at + k` for each of the first `count` bits that's set, in order.
