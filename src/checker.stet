@@ -62,7 +62,7 @@ pub fn Checker.add(edit self, text: [u8], edit scratch: Parcel) -> Bool {
   claim are_the_faults(@faults.all, @ledger.trace, @ledger.sites, 1, @replay.line)
 
   // The replay never goes past an impossible line, such as one with an unknown id. It stops only
-  // there, at a line that can't be read, or at an allocation that the heap has no room for.
+  // there, at a line that can't be read, or at an allocation that the heap refuses.
   claim every line in 1..@replay.line { not is_impossible(@ledger.trace, line) }
   claim if @stop is some(stop) {
     stop.line == @replay.line and match stop.problem {

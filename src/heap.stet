@@ -49,6 +49,7 @@ pub type Heap {
   // This counts the bytes of all the slots that have gone into quarantine.
   pub readonly clock: Time = 0,
 }
+  // Blocks never overlap, each has both red zones, and only live blocks are writable.
   claim are_inside(@slots, @shadow.size(), @settings) and are_apart(@slots, @settings)
   claim allows_just_live_bytes(@shadow, @slots, @settings)
   claim has_just_freed_slots(@quarantine.entries, @slots)
@@ -73,6 +74,19 @@ pub spec fn Heap.can_free(self, frees: [Free], seats: [Seat]) -> Bool {
       and @slots.get(seat.slot) is some(slot)
       and slot.has_live_block(seat, free.size)
       and every i in 0..j { seats.get(frees[i].handle)?.slot != seat.slot }
+  }
+}
+
+// The harm that must never happen is a write that goes unreported and still touches a red zone or
+// another block. A write only goes unreported if it's inside its own live block.
+pub proof fn inside_is_harmless(heap: Heap, seat: Seat, size: Sized, owner: u32, address: Int) {
+  require heap.has_live(seat, size, owner) and is_in_block(address, seat, size)
+  claim heap.allows(address) and address < heap.arena_size()
+  claim every id, slot in heap.slots {
+    (slot.start() - heap.settings.red_zone
+        <= address
+        < slot.start() + slot.size + heap.settings.red_zone)
+      == (id == seat.slot)
   }
 }
 

@@ -3,7 +3,7 @@ part proofs/replay
 
 import ./arena { Changes, Mark, are_within, byte_after, covers, marks_hold_back, poison }
 import ./faults { BadWrite, Fault, Stop, kind_of_write, mistake_in_write }
-import ./heap { Heap, Settings, are_orderly, out_of_step }
+import ./heap { Heap, Settings, are_orderly, out_of_step, touches }
 import ./packed { PackedList }
 import ./quarantine { Seat, never_due }
 import ./records { Record, have_same_live, is_linked }
@@ -145,6 +145,14 @@ inline fn Replay.play_run(edit self, end: Size, events: Script, edit done: Count
     (old @heap).due(@seats[alloc.handle].slot) < now
       and every k in old done.frees..alloc.frees_before {
         @heap.due(@seats[events.frees[k].handle].slot) >= now
+      }
+  }
+
+  // Each of its writes goes to the heap, which makes it only if the shadow map allows it.
+  claim every address: Int {
+    covers(@changes.written, old @changes.written.size, address)
+      == any k in old done.writes..done.writes {
+        touches(@seats, events.write_handles[k], events.write_extents[k], address)
       }
   }
 
