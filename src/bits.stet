@@ -1,4 +1,4 @@
-// Masks with a bit for each of up to 64 items.
+// Masks with a bit for each of up to 64 items, and lemmas about counting those bits.
 
 pub inline fn first_bits(count: Size) -> u64 {
   require 0 < count <= 64
@@ -47,9 +47,4 @@ pub proof fn ones_from(word: u64, n: Int) {
       cases n
     }
   }
-}
-
-pub proof fn same_bits(a: u64, b: u64) {
-  require every k in 0..64 { has_bit(a, k) == has_bit(b, k) }
-  claim a == b by bits
 }
