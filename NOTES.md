@@ -14,7 +14,7 @@
 3. A fault is reported against the site that allocated the block that was misused.
 4. A clean trace raises nothing.
 5. A freed block is poisoned, and isn't reused while it's in quarantine. The quarantine never
-   exceeds its budget.
+   exceeds its budget, and its oldest blocks leave first.
 6. The report never passes for more than it is: it says which writes can escape, and says so if the
    replay stopped early.
 7. A generated trace has just the bugs that are marked in it.
@@ -22,7 +22,8 @@
 
 ## Other rules
 - A line that can't be read, an id that was never allocated, an id that's allocated while it's live,
-  or a full heap stops the replay. The faults so far are reported under "INCOMPLETE".
+  or a full heap stops the replay. The faults so far are reported under "INCOMPLETE". If an
+  allocation's id is live and there's also no room for it, the reason given is the id.
 - A write is one fault, however many blocks it touches. Through a freed block it's a stale write,
   and otherwise it's an underrun if it starts before the block.
 - A write that the shadow map refuses changes no bytes, and a double free frees nothing.

@@ -70,26 +70,45 @@ to a core each (src/pipeline.stet).
 | src/arena.stet | Writes, poisons and checks the heap's bytes. |
 
 ## How sure it is
-**Proved,** for calls that return:
-- Allowing or forbidding a block changes just that block's part of the shadow map, and a block's size
-  class is large enough for it.
-- A write that's singled out is refused exactly when the shadow map forbids one of its bytes. The
-  quicker test that's used for the others never allows a forbidden byte.
-- A write that's singled out is a fault exactly when it has some bytes and strays outside the block
-  on record for its id, or that record says freed. The fault names that block. Keeping and finding
-  the records and their sites, and singling out the right writes, is only tested.
+The proofs cover calls that return. They don't rule out running out of memory, or a panic other than
+the two that are named here. The lemmas are in src/proofs/.
 
-**Checked at run time:** a slot must still be all poison, with its red zones, when it's reused. The
-shadow map must never refuse a write that the records call clean, and only a live slot is freed.
+**Proved of the heap,** on any number of cores (src/heap.stet, src/replay.stet):
+- Live and quarantined blocks never overlap, and each has its own red zone on both sides.
+- A new block never takes the slot of a live block, or of one that's in quarantine at its line. That
+  holds though events are played in runs, with their frees put off.
+- Live blocks are writable, and red zones and freed blocks aren't. A write is made only if the shadow
+  map allows all its bytes, on the quick path too. One that stays inside its live block is allowed,
+  and touches no red zone and no other block.
+- The slots that are in quarantine add up to no more than its budget. They leave oldest first, and
+  only when they no longer fit. A freed block goes in unless it's larger than the whole budget.
 
-**Only tested,** though src/heap.stet states them as claims:
-- Live and quarantined blocks never overlap, each has its own red zone on both sides, and a new
-  block never takes the slot of either.
-- The shadow map allows just the bytes of live blocks, so red zones and freed blocks refuse writes.
-- A freed block goes into quarantine unless it's larger than the whole budget.
+**Proved from the scanned lines to the report's tallies,** however the trace is cut into pieces
+(`Checker.add` in src/checker.stet). src/meaning.stet is the plain, line-by-line rule that this is
+proved against.
+- A write is a fault exactly when it has some bytes and isn't inside the live block that its id
+  means. A free is a fault exactly when that block has been freed. So a clean trace raises nothing.
+- Each fault is counted once, under its kind and under the site that allocated that block, with the
+  block's size and lines. That includes finding the block, in the table or the packed history.
+- The replay stops, and says why, at an id that was never allocated or is allocated while it's live.
+- Every live block has a live slot of its own size. So the checks that the shadow map allows a clean
+  write, and that only a live slot is freed, never panic.
+- After each piece, freed blocks and red zones are all poison.
 
-**Also only tested:** the trace format, poisoning, the quarantine's order and budget, double frees, a
-fault's kind and where it landed, the sharing of work among cores, the report and the generator. Whole
-reports are compared with a plain checker's (src/plain.tests), on generated and odd traces. The built
-program must find exactly the 6,000 bugs in ten million events, at the right lines and sites, from a
-pipe and on one, two or six cores, and none in a clean trace.
+**Where that second proof stops:**
+- It starts after the scanner, whose lists are proved to agree with each other. That they have the
+  numbers and the site names that the text has is only tested, as is cutting the input into lines.
+- It ends at the tallies. Putting those in order and into words is only tested, as is the exit code.
+- It's about a pipe, or a file under a megabyte. A larger file goes through the same stages on
+  several cores, and the stages keep their own claims there. That each gets every piece once, in
+  order, is only tested, though a stage is proved to stay on one core.
+- It leaves out where a faulty write landed, and so whether it's marked "escaped".
+
+**Checked at run time:** a slot must still be all poison, with its red zones, when it's reused.
+
+**Also only tested:** which of the slots that have left the quarantine is reused, that the heap is
+only full when there's none, the report's counts of events, and the generator. A heap that's
+replayed in runs is compared slot by slot with one that takes a line at a time. Whole reports are
+compared, on generated and odd traces, with those of a plain checker that has its own parser and
+wording (src/plain.tests). The built program must find exactly the 6,000 bugs in ten million events,
+at the right lines and sites, from a pipe and on one, two or six cores, and none in a clean trace.
