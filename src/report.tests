@@ -1,7 +1,7 @@
 import ./checker { Checker, Parcel }
 
 // Reports on lines that are separated by semicolons. The quarantine holds one small block.
-fn report_on(script: Str, max_examples: Size = 1) -> Text {
+fn report_on(script: [u8], max_examples: Size = 1) -> Text {
   settings = Settings { limit: 4096, red_zone: 16, quarantine_budget: 48 }
   var checker = Checker.new(settings, max_examples), scratch = Parcel.new()
   expect checker.add(script.replace(";", "\n"), edit scratch)
@@ -56,4 +56,12 @@ test "with no examples, there are only counts" {
 
 test "a site's name can't control the terminal" {
   expect report_on("alloc 1 1 a\u{1b}[2J; write 1 1 1").contains("\na\u{fffd}[2J: 1 fault\n")
+}
+
+test "sites whose names aren't UTF-8 can still be told apart" {
+  // These are tür.c:9 and tör.c:9 in Latin-1.
+  script = concat(["alloc 1 1 t", [0xfc], "r.c:9; alloc 2 1 t", [0xf6], "r.c:9; write 1 48 1"])
+  text = report_on(script)
+  expect text.contains("\nt<byte fc>r.c:9: 1 fault\n")
+  expect text.contains("into a live block from t<byte f6>r.c:9\n")
 }
