@@ -65,3 +65,31 @@ test "sites whose names aren't UTF-8 can still be told apart" {
   expect text.contains("\nt<byte fc>r.c:9: 1 fault\n")
   expect text.contains("into a live block from t<byte f6>r.c:9\n")
 }
+
+// The site's name in the heading of a report on one block.
+fn heading_for(site: [u8]) -> Text {
+  var checker = Checker.new(Settings { limit: 4096, red_zone: 16, quarantine_budget: 0 }, 0)
+  var scratch = Parcel.new()
+  expect checker.add(concat(["alloc 1 1 ", site, "\nwrite 1 1 1"]), edit scratch)
+  checker.finish().text().lines()[5].trim_suffix(": 1 fault")
+}
+
+fn read_back(shown: Str) -> List<u8> {
+  (plain, rest) = shown.cut_text("<byte ")
+  escaped = rest else return concat([plain])
+  concat([
+    plain,
+    [u8(escaped[..2].parse_digits(16) else panic("not hex"))],
+    read_back(escaped[3..]),
+  ])
+}
+
+test "a report gives any site's exact name, and is safe to print" (bytes: List<u8>, text: Text) {
+  name = concat(["a", text, each("", "<byte", "\u{fffd}"), bytes])
+    .filter(byte => byte is not ' ' | '\t' | '\r' | '\n')
+  shown = heading_for(name)
+  expect read_back(shown) == name and not shown.char_list().any(char => char.is_unsafe_to_print())
+  if name.utf8() is some(valid) and not valid.char_list().any(char => char.is_unsafe_to_print()) {
+    expect shown == valid
+  }
+}
