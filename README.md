@@ -35,6 +35,9 @@ starts with `#` begins a comment.
 | `write ID OFFSET LENGTH` | A write through that block's pointer. OFFSET may be negative. |
 | `free ID` | Frees the block. A second free is reported as a fault. |
 
+If a site's name has a byte that isn't printable UTF-8, the report spells it out, as in
+`t<byte fc>r.c:9`.
+
 ## The heap
 The heap is one byte array that grows up to `--heap` (4G), and is cut into slots by size class. Each
 block has a red zone of at least `--red-zone` bytes (32) on both sides. A freed block is poisoned,

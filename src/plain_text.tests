@@ -1,6 +1,6 @@
 // Reads a line and words a report for the plain checker. It's written from README.md, and shares no
 // code with the program, so that comparing the two can show a slip in its parser or its report.
-import printf
+import system
 
 pub type Event =
   | blank
@@ -66,7 +66,19 @@ fn signed(word: [u8]) -> i128? {
 // `details` are the two lines that show it as an example.
 pub data Finding { site: List<u8>, kind: Text, has_escaped: Bool, details: Text }
 
-pub fn printable(site: [u8]) -> Text { printf.replace_control_chars(site.utf8_lossy()) }
+pub fn printable(site: [u8]) -> Text {
+  var out = ""
+  for char in system.decode_file_name(site).chars {
+    if char.is_unsafe_to_print() {
+      bytes = system.encode_file_name("{char}") else panic("it was decoded from bytes")
+      for byte in bytes { out.add("<byte {byte.hex(2)}>") }
+    } else {
+      out.add("{char}")
+    }
+  }
+
+  out
+}
 
 pub fn counted(count: Int, noun: Str) -> Text {
   "{count.with_commas()} {noun}{if count == 1 { "" } else { "s" }}"

@@ -1,5 +1,4 @@
 // Groups faults by allocation site, and words the report.
-import printf
 import ./heap { Place, Settings }
 import ./faults { Fault, Mistake, SiteId }
 import ./replay { Counts }
@@ -153,7 +152,20 @@ fn history(fault: Fault) -> Text {
 
 fn bytes(count: Int) -> Text { count.with_noun("byte") }
 
-// A name comes from the trace, so it may hold bytes that a terminal would obey.
+// A name comes from the trace, so it may hold bytes that aren't UTF-8, or that a terminal would
+// obey. Those are spelled out with a space, which no name has, so two sites never print the same.
 fn site_name(summary: Summary, site: SiteId) -> Text {
-  printf.replace_control_chars(summary.sites[site].utf8_lossy())
+  name = summary.sites[site]
+  var out = "", at: Size = 0
+  while at < name.size {
+    if name.decode_char(at) is some((char, size)) and not char.is_unsafe_to_print() {
+      out.push_char(char)
+      at += size
+    } else {
+      out.add("<byte {name[at].hex(2)}>")
+      at += 1
+    }
+  }
+
+  out
 }

@@ -55,7 +55,7 @@ test "with no examples, there are only counts" {
 }
 
 test "a site's name can't control the terminal" {
-  expect report_on("alloc 1 1 a\u{1b}[2J; write 1 1 1").contains("\na\u{fffd}[2J: 1 fault\n")
+  expect report_on("alloc 1 1 a\u{1b}[2J; write 1 1 1").contains("\na<byte 1b>[2J: 1 fault\n")
 }
 
 test "sites whose names aren't UTF-8 can still be told apart" {
