@@ -33,3 +33,23 @@ test "ids that are made to defeat a multiplying hash are spread over the table" 
     .map(key => (key ^ (key >> 28) ^ (key >> 56)) << 4)
   expect ids.size > 900 and longest_chain(ids).size <= max_chain
 }
+
+// Groups the ids by the bucket that a new ledger's table gives them, and returns the largest group.
+fn fullest_bucket(ids: [BlockId]) -> List<BlockId> {
+  var ledger = Ledger.new()
+  ledger.table.hash(ids.map(id => Row.new(id)))
+  var groups = ledger.table.heads.map(_ => List<BlockId>())
+  for at, id in ids { groups[ledger.table.buckets[at]].push(id) }
+  groups.max_by(group => group.size) else panic("a table has buckets")
+}
+
+// This holds for no fixed hash, however good it is.
+test "ids that share a bucket in one run are spread out in the next" (
+  first: BlockId,
+  step: u16,
+  shift: u8,
+) {
+  stride = (u64(step) + 1) << (shift % 36)
+  together = fullest_bucket(List.filled_by(4096, k => first +% u64(k) * stride))
+  expect together.size >= 64 and fullest_bucket(together).size <= together.size / 4
+}
