@@ -62,6 +62,10 @@ The heap is 12.5 MB of that and the shadow map 0.8 MB. To trace a late write, ea
 remembered: in about 7 bytes if its id is serial, and otherwise in about 65 until the id is used
 again. A pipe, or a file under a megabyte, is checked on one core. `STET_CORES` limits the cores.
 
+Time also grows with the bytes that are written, poisoned and reused, so large blocks are slower.
+Ids are hashed differently on each run, so no choice of ids is always slow. But if two very busy ids
+happen to collide, which is rare, that run can take many times longer.
+
 A trace goes through four stages, a piece at a time. Any core can do the first, and the others keep
 to a core each (src/pipeline.stet).
 

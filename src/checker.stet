@@ -37,7 +37,7 @@ pub fn Parcel.new() -> Parcel { Parcel {} }
 
 pub type Checker {
   scanner: Scanner = Scanner.new(),
-  ledger: Ledger = Ledger.new(),
+  ledger: Ledger,
   replay: Replay,
   arena: Arena = Arena.new(),
   faults: Report,
@@ -49,7 +49,7 @@ pub type Checker {
 pub fn Checker.new(settings: heap.Settings, max_examples: Size) -> Checker {
   claim result.is_up_to_date()
 
-  Checker { replay: Replay.new(settings), faults: Report.new(max_examples) }
+  Checker { ledger: Ledger.new(), replay: Replay.new(settings), faults: Report.new(max_examples) }
 }
 
 // Takes whole lines through every stage. Returns false if they stop the replay.

@@ -35,7 +35,7 @@ type Doubt = (RowId, Action)
 // table is asked first, so it may hide a block in the history.
 pub type Ledger {
   pub readonly sites: Map<List<u8>, ()> = Map(),
-  table: Table = Table {},
+  table: Table,
   history: History = History.new(),
   first_serial: BlockId = 0,
   are_all_serial: Bool = true,
@@ -57,7 +57,7 @@ pub fn Ledger.new() -> Ledger {
     and not is_linked(result.records(), 0)
     and not result.has_stopped
 
-  Ledger {}
+  Ledger { table: Table.new() }
 }
 
 // Replaces what the script held. After a script that has a problem, the ledger is of no more use.
@@ -210,6 +210,7 @@ simd fn Ledger.add_records(edit self, batch: Batch, edit out: Script) {
     batch.rows,
     @chains,
     out.first_line,
+    @table.salt,
     @table.heads.size,
   )
   claim are_numbered(out.serials, out.allocs, @table.records, @first_serial, @history.entries.size)
@@ -223,7 +224,7 @@ simd fn Ledger.add_records(edit self, batch: Batch, edit out: Script) {
   if @history.size() == 0 and count > 0 { @first_serial = batch.rows[batch.allocs[0].row].id() }
 
   first_line = out.first_line
-  spec buckets = @table.heads.size
+  spec (salt, buckets) = (@table.salt, @table.heads.size)
   resize(edit out.serials, count, no_handle)
   edit records = @table.records[..]
   edit serials = out.serials[..count]
@@ -245,7 +246,7 @@ simd fn Ledger.add_records(edit self, batch: Batch, edit out: Script) {
       next: chains[alloc.row],
       is_serial: id == next_serial,
       link: proof_only(
-        Link { buckets, bucket: bucket_of(id, buckets), rank: first_line + alloc.row }
+        Link { buckets, bucket: bucket_of(id, salt, buckets), rank: first_line + alloc.row }
       ),
     }
 
@@ -832,7 +833,7 @@ simd fn Ledger.remove_freed(
 
     prove every earlier in frees[..k] { earlier.handle != free.handle }
     @history.set_lifetime(record.id -% @first_serial, record.freed_on - record.allocated_on)
-    remove(edit records, edit heads, free.handle)
+    remove(edit records, edit heads, @table.salt, free.handle)
     spare.push(free.handle)
   }
 

@@ -1,4 +1,8 @@
+import clock { FakeRandom }
 import ./scanner { Scanner }
+
+// A test with inputs would otherwise be given the same "random" number for two runs.
+with Random = FakeRandom.new()
 
 // Allocates a block for each id, and returns the ids in the longest chain of the table. Finding a
 // block takes a step for each record that's ahead of it in its chain.

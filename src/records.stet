@@ -44,19 +44,24 @@ pub fn Record.block_before(self, line: Size) -> Block {
 }
 
 pub data Table {
+  salt: u64,  // This is drawn for each run, so that no set of ids collides on every run.
   heads: List<Handle> = List.filled(64, no_handle),
   records: List<Record> = [Record {}],
   spare: List<Handle> = [],
   buckets: List<u32> = [],  // This has one for each row of a batch, and a stride to spare.
 }
 
+pub fn Table.new() -> Table { Table { salt: u64(Random.below(Int.max_value())) } }
+
+const golden_ratio: u64 = 0x9e37_79b9_7f4a_7c15
+
 // Sixteen serial ids in a row get neighboring buckets, which saves cache misses.
-pub inline fn bucket_of(id: BlockId, buckets: Size) -> u64 {
+pub inline fn bucket_of(id: BlockId, salt: u64, buckets: Size) -> u64 {
   claim if 2 <= buckets <= 1 << 32 { result < 1 << 32 }
 
-  mixed =
-    (((id >> 4) ^ (id >> 32)) *% 0x9e37_79b9_7f4a_7c15) >> ((u64(buckets).leading_zeros() + 1) % 64)
-  mixed ^ (id & 15)
+  salted = ((id >> 4) ^ (id >> 32) ^ salt) *% golden_ratio
+  mixed = (salted ^ (salted >> 32)) *% golden_ratio
+  (mixed >> ((u64(buckets).leading_zeros() + 1) % 64)) ^ (id & 15)
 }
 
 // Finds the record that the id meant at `line`, from the head that its chain had then.
@@ -90,13 +95,15 @@ pub inline fn unlink(edit records: [Record], newer: Handle, handle: Handle) {
 }
 
 // Takes a record out of the table, wherever it is in its chain.
-pub inline fn remove(edit records: [Record], edit heads: [Handle], handle: Handle) {
-  proved require are_chained(records) and are_heads(heads, records) and is_linked(records, handle)
+pub inline fn remove(edit records: [Record], edit heads: [Handle], salt: u64, handle: Handle) {
+  proved require are_chained(records)
+    and are_heads(heads, salt, records)
+    and is_linked(records, handle)
   claim are_chained(records)
-    and are_heads(heads, records)
+    and are_heads(heads, salt, records)
     and is_removed(records, old records, handle)
 
-  edit head = heads[bucket_of(records[handle].id, heads.size)]
+  edit head = heads[bucket_of(records[handle].id, salt, heads.size)]
   if head == handle {
     head = records[handle].next
     records[handle].link = proof_only(Link {})
@@ -127,19 +134,19 @@ fn Table.rehash(edit self, buckets: Size) {
 
   heads = replace(edit @heads, List.filled(buckets, no_handle))
   for bucket, head in heads {
-    invariant is_rehashing(@records, @heads, heads, bucket)
+    invariant is_rehashing(@records, @heads, @salt, heads, bucket)
 
     var handle = head
     while handle != no_handle {
       invariant @heads.size == buckets and have_same_blocks(@records, old @records)
-      invariant is_rehashing(@records, @heads, heads.with_item_at(bucket, handle), bucket)
+      invariant is_rehashing(@records, @heads, @salt, heads.with_item_at(bucket, handle), bucket)
 
       spec rank = -unmoved(@records, heads.size)
       spec before = @records
       edit record = @records[handle]
       next = record.next
-      record.next = replace(edit @heads[bucket_of(record.id, buckets)], handle)
-      record.link = proof_only(Link { buckets, bucket: bucket_of(record.id, buckets), rank })
+      record.next = replace(edit @heads[bucket_of(record.id, @salt, buckets)], handle)
+      record.link = proof_only(Link { buckets, bucket: bucket_of(record.id, @salt, buckets), rank })
       prove unmoved(@records, heads.size) == -rank - 1
       handle = next
     }
@@ -150,20 +157,22 @@ fn Table.rehash(edit self, buckets: Size) {
 pub fn Table.hash(edit self, rows: [Row]) {
   proved require @heads.size >= 2
   claim self == Table { ..old self, buckets: @buckets } and @buckets.size == rows.size + stride
-  claim every at, row in rows { @buckets[at] == bucket_of(row.id(), @heads.size) }
+  claim every at, row in rows { @buckets[at] == bucket_of(row.id(), @salt, @heads.size) }
 
   resize(edit @buckets, rows.size + stride, 0)
-  hash_rows(rows, @heads.size, edit @buckets)
+  hash_rows(rows, @salt, @heads.size, edit @buckets)
 }
 
-simd fn hash_rows(rows: [Row], count: Size, edit buckets: [u32]) {
+simd fn hash_rows(rows: [Row], salt: u64, count: Size, edit buckets: [u32]) {
   require buckets.size >= rows.size, 2 <= count <= 1 << 32
-  claim every at, row in rows { buckets[at] == bucket_of(row.id(), count) }
+  claim every at, row in rows { buckets[at] == bucket_of(row.id(), salt, count) }
 
   simd512.enable()
   whole = rows.size / 8 * 8
   for at in 0..whole by 8 {
-    invariant every done in 0..min(at, whole) { buckets[done] == bucket_of(rows[done].id(), count) }
+    invariant every done in 0..min(at, whole) {
+      buckets[done] == bucket_of(rows[done].id(), salt, count)
+    }
 
     // The rows were written by another core.
     rows.prefetch(at + 96)
@@ -171,11 +180,11 @@ simd fn hash_rows(rows: [Row], count: Size, edit buckets: [u32]) {
     part = rows[at..at + 8]
     var ids = [u64(0); 8], hashed = [u32(0); 8]
     for k in 0..8 { ids[k] = part[k].id() }
-    for k in 0..8 { hashed[k] = u32.wrap(bucket_of(ids[k], count)) }
+    for k in 0..8 { hashed[k] = u32.wrap(bucket_of(ids[k], salt, count)) }
     buckets[at..at + 8].copy_from(hashed)
   }
 
-  for at in whole..rows.size { buckets[at] = u32(bucket_of(rows[at].id(), count)) }
+  for at in whole..rows.size { buckets[at] = u32(bucket_of(rows[at].id(), salt, count)) }
 }
 
 // This many rows are looked up at once, which nearly always reaches the next allocation.
@@ -308,7 +317,7 @@ pub spec fn Record.is_in(self, buckets: Int, bucket: Int) -> Bool {
 }
 
 pub spec fn Table.is_sound(self) -> Bool {
-  are_chained(@records) and are_heads(@heads, @records) and are_spare(@spare, @records)
+  are_chained(@records) and are_heads(@heads, @salt, @records) and are_spare(@spare, @records)
 }
 
 // Whether each record in the table points to the next in its chain.
@@ -343,14 +352,16 @@ pub spec fn is_first(
     }
 }
 
-pub spec fn are_heads(heads: [Handle], records: [Record]) -> Bool {
+pub spec fn are_heads(heads: [Handle], salt: u64, records: [Record]) -> Bool {
   2 <= heads.size <= 1 << 56
     and (every bucket, head in heads { is_first(records, head, heads.size, bucket, 1 << 63) })
-    and every record in records { record.link.buckets == 0 or record.is_hashed(heads.size) }
+    and every record in records {
+      record.link.buckets == 0 or record.is_hashed(salt, heads.size)
+    }
 }
 
-pub spec fn Record.is_hashed(self, buckets: Size) -> Bool {
-  @is_in(buckets, bucket_of(@id, buckets)) and @link.bucket < buckets
+pub spec fn Record.is_hashed(self, salt: u64, buckets: Size) -> Bool {
+  @is_in(buckets, bucket_of(@id, salt, buckets)) and @link.bucket < buckets
 }
 
 pub spec fn are_spare(spare: [Handle], records: [Record]) -> Bool {

@@ -223,6 +223,7 @@ spec fn are_added(
   rows: [Row],
   chains: [Handle],
   first_line: Int,
+  salt: u64,
   buckets: Size,
 ) -> Bool {
   records.size == before.size
@@ -235,7 +236,7 @@ spec fn are_added(
         and record.allocated_on == first_line + alloc.row
         and record.freed_on == not_freed
         and chains.get(alloc.row) == record.next
-        and record.is_in(buckets, bucket_of(record.id, buckets))
+        and record.is_in(buckets, bucket_of(record.id, salt, buckets))
         and record.link.rank == record.allocated_on
     })
     and every handle, record in records {
@@ -273,15 +274,19 @@ proof fn records_are_chained(
   first_line: Size,
 ) {
   require was.is_sound() and have_spare_handles(allocs, was) and now.spare == was.spare
+  require now.salt == was.salt
   require every handle, record in was.records {
     not is_linked(was.records, handle) or record.link.rank < first_line
   }
 
   require chains.size == batch.rows.size and are_in_order(allocs)
   require are_linked(chains, now.heads, was.heads, was.buckets, allocs)
-  require every at, row in batch.rows { was.buckets[at] == bucket_of(row.id(), was.heads.size) }
+  require every at, row in batch.rows {
+    was.buckets[at] == bucket_of(row.id(), was.salt, was.heads.size)
+  }
+
   require are_added(
-    now.records, was.records, allocs, batch.rows, chains, first_line, was.heads.size,
+    now.records, was.records, allocs, batch.rows, chains, first_line, was.salt, was.heads.size,
   )
   claim now.is_sound() and are_searchable(now.records, chains, batch.rows, first_line)
 
@@ -305,7 +310,7 @@ proof fn blocks_are_added(was: Ledger, now: Ledger, batch: Batch, out: Script) {
     and have_spare_handles(out.allocs, was.table)
   require 2 <= was.table.heads.size <= 1 << 56
   require are_added(
-    records, was.table.records, out.allocs, batch.rows, now.chains, first_line,
+    records, was.table.records, out.allocs, batch.rows, now.chains, first_line, was.table.salt,
     was.table.heads.size,
   )
   require are_numbered(out.serials, out.allocs, records, now.first_serial, now.history.entries.size)
@@ -783,8 +788,8 @@ spec fn newest(records: [Record], id: BlockId, line: Int) -> Handle {
   highest(records, id, line, min(records.size, 1 << 32))
 }
 
-proof fn newest_exists(records: [Record], heads: [Handle], id: BlockId, line: Int) {
-  require are_chained(records) and are_heads(heads, records)
+proof fn newest_exists(records: [Record], heads: [Handle], salt: u64, id: BlockId, line: Int) {
+  require are_chained(records) and are_heads(heads, salt, records)
   claim is_newest(records, newest(records, id, line), id, line)
 }
 
@@ -887,7 +892,7 @@ proof fn clash_is_right(ledger: Ledger, batch: Batch, out: Script, limit: Int) {
     out.first_line + alloc.row >= end or not is_impossible(ledger.trace, out.first_line + alloc.row)
   } by {
     spec (id, line) = (records[alloc.handle].id, out.first_line + alloc.row)
-    newest_exists(records, ledger.table.heads, id, line)
+    newest_exists(records, ledger.table.heads, ledger.table.salt, id, line)
     prove ledger.agrees_at(line)
   }
 }
@@ -943,7 +948,13 @@ proof fn script_is_right(ledger: Ledger, batch: Batch, was: Script, out: Script,
       any free in out.frees { free.row == row }
     }
   } by {
-    newest_exists(ledger.table.records, ledger.table.heads, batch.rows[row].id(), first_line + row)
+    newest_exists(
+      ledger.table.records,
+      ledger.table.heads,
+      ledger.table.salt,
+      batch.rows[row].id(),
+      first_line + row,
+    )
     prove ledger.agrees_at(first_line + row)
   }
 }
@@ -1067,7 +1078,7 @@ proof fn comes_to_rest(was: Ledger, now: Ledger, batch: Batch, out: Script, ente
     now.recalls(id, line)
       or any handle in 0..records.size { is_record_of(records, handle, id, line) }
   } by {
-    newest_exists(before, was.table.heads, id, line)
+    newest_exists(before, was.table.heads, was.table.salt, id, line)
     spec handle = newest(before, id, line)
     spec serial = serial_of(id, was.first_serial)
     if handle == no_handle {

@@ -6,7 +6,13 @@ spec fn unmoved(records: [Record], old_buckets: Int) -> Int {
 }
 
 // Whether each record is in its new chain, or still in an old one from `first` on.
-spec fn is_rehashing(records: [Record], heads: [Handle], old_heads: [Handle], first: Int) -> Bool {
+spec fn is_rehashing(
+  records: [Record],
+  heads: [Handle],
+  salt: u64,
+  old_heads: [Handle],
+  first: Int,
+) -> Bool {
   0 <= first
     and 2 <= old_heads.size < heads.size <= 1 << 56
     and are_chained(records)
@@ -17,6 +23,7 @@ spec fn is_rehashing(records: [Record], heads: [Handle], old_heads: [Handle], fi
     and every record in records {
       record.link.buckets == 0
         or (record.link.buckets == old_heads.size and first <= record.link.bucket < old_heads.size)
-        or (record.is_hashed(heads.size) and record.link.rank < -unmoved(records, old_heads.size))
+        or (record.is_hashed(salt, heads.size)
+          and record.link.rank < -unmoved(records, old_heads.size))
     }
 }
