@@ -2,7 +2,7 @@
 part proofs/checker
 
 import ./heap
-import ./arena { Arena, Changes, poison }
+import ./arena { Arena, Changes, byte_after, poison }
 import ./faults { Fault, Stop }
 import ./ledger { Ledger }
 import ./meaning {
@@ -91,6 +91,14 @@ pub fn Checker.scan(edit self, text: [u8], edit parcel: Parcel) {
 
 // Returns false if no piece may follow this one, which still has to go through the later stages.
 pub fn Checker.run(edit self, stage: Stage, edit parcel: Parcel) -> Bool {
+  // No report shows the heap's bytes, so nothing else would notice if this stage were left out.
+  claim if stage is :change_bytes {
+    every address: Int {
+      @arena.byte(address)
+        == byte_after(parcel.changes, parcel.changes.marks, address, (old @arena).byte(address))
+    }
+  }
+
   match stage {
     :resolve => {
       @resolve(edit parcel)

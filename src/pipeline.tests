@@ -1,3 +1,4 @@
+import random
 import system { FakeDisk }
 import ./plain
 import ./samples
@@ -47,4 +48,39 @@ test "a file that has shrunk stops the replay, unless a line has already" {
   text = "alloc 1 8 a\nwrite 1 8 1\n{line}\n{"\n".repeat(1000)}"
   outcome = check(file_of(text), text.size + 1, plan_for(1, each(1, 4), 100))
   expect outcome.faults.count == 1 and outcome.stop is some(stop) and stop.contains(reason)
+}
+
+// A report can't show whether the last stage was run, so this watches the schedule itself.
+test "each stage is given every piece once, in order" (seed: Int, pieces: u8, last: u8?) {
+  var rng = random.new(seed)
+  (count, stopping_stage) = (rng.between(1, 6), Stage.all[rng.below(2)])
+  var schedule = Schedule {
+    changed: tasks.Notify.new(),
+    cores: count,
+    pieces,
+    spare: List.filled_by(parcels_per_core * count, _ => Box.of(Parcel.new())),
+  }
+
+  var given = Stage.all.map(_ => List<Int>()), running = List.filled_by(count, core => core)
+  var jobs: List<Job?> = List.filled_by(count, _ => none)
+  while not running.is_empty() {
+    at = rng.below(running.size)
+    core = running[at]
+    match take schedule.next_turn(core, jobs[core].take()) {
+      :work(job) => {
+        if job.stage is some(stage) { given[Int(stage)].push(job.piece) }
+        stops = job.stage == stopping_stage and last is some(piece) and job.piece == piece
+        jobs[core] = Job { ..job, stops }
+      }
+      :wait => {}
+      :finish => _ = running.swap_remove(at)
+    }
+  }
+
+  // A stage before the one that stopped may have run ahead.
+  end = if last is some(piece) { min(Int(pieces), Int(piece) + 1) } else { Int(pieces) }
+  for stage, own in given {
+    expect own == List.filled_by(own.size, piece => piece)
+    expect own.size == end or (stage < Int(stopping_stage) and end < own.size <= pieces)
+  }
 }
