@@ -84,6 +84,21 @@ test "a freed block is poisoned, and its slot goes to the next block of its clas
   expect heap.write(block, 17, 1) == :red_zone(3)
 }
 
+test "each slot that's reused is listed, with its red zones, to be checked for poison" (
+  sizes: List<u8>,
+) {
+  var heap = Whole.new(Settings { limit: 1 << 30, red_zone: 32, quarantine_budget: 0 })
+  for block in sizes.map(size => heap.allocate(size, 1)) { heap.free(block) }
+
+  allocs = List.filled_by(sizes.size, k => Alloc { size: Sized.new(sizes[k]), handle: u32(k) })
+  var seats = sizes.map(_ => Seat {})
+  for k, alloc in allocs {
+    expect heap.books.allocate([alloc], [0], edit seats, edit heap.changes) == 1
+    slot_bytes = plain_capacity(sizes[k]) + 64
+    expect heap.changes.reused[k..] == [span_of(u64(start_of(seats[k]) - 32), u64(slot_bytes))]
+  }
+}
+
 test "the arena can be filled to its limit, and no further" {
   var heap = Whole.new(Settings { limit: 96, red_zone: 16, quarantine_budget: 0 })
   _ = heap.allocate(16, 1)

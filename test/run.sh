@@ -34,5 +34,24 @@ expect_text out 'Replayed 4 events'
 expect_exit 2 "$PROGRAM" check missing
 expect_text err 'no such file or folder'
 
+# A folder can be opened but not read. A failed read mustn't pass for the end of a clean trace.
+expect_exit 2 "$PROGRAM" check .
+expect_text out INCOMPLETE
+
+to_full_disk() { "$@" > /dev/full; }
+expect_exit 3 to_full_disk "$PROGRAM" check trace
+expect_text err 'output was lost'
+expect_exit 3 to_full_disk "$PROGRAM" generate
+
+# A file of over a megabyte takes another path than a pipe does, and has to get the same options.
+"$PROGRAM" generate --events 100000 --bugs 60 > long
+options='--red-zone 64 --quarantine 10K --heap 1M --examples 1'
+from_pipe() { cat long | "$@"; }
+expect_exit 2 from_pipe "$PROGRAM" check $options
+expect_text err 'no room'
+mv out expected
+expect_exit 2 "$PROGRAM" check long $options
+cmp out expected
+
 expect_exit 0 "$PROGRAM" --help
 expect_text out usage
