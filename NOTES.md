@@ -1,9 +1,20 @@
 # Notes
 
 ## Open questions
+- **Should a last line with no newline be trusted?** We replay it. If a crash cuts `free 12` to
+  `free 1`, that's reported as a double free at an innocent site, with no warning. It happens to
+  about one cut in forty of a clean generated trace. Such a line could instead stop the replay as
+  "INCOMPLETE", but then every trace would have to end with a newline.
+- **Should a trace with no events pass?** It says "Replayed 0 events" and exits with 0. So does a
+  pipe whose writer died, and a trace that starts with a comment and ends its lines with CR alone,
+  since it's all one comment. These could exit with 2 instead.
+- **Should a full heap empty the quarantine early?** We stop the replay, so a clean trace can end as
+  "INCOMPLETE" if `--heap` isn't well above `--quarantine`. Going on would reuse blocks sooner than
+  the report's budget says.
 - **Whose site is "the right site" when a write through one block lands on another?** A write
   through block A may leap into B's red zone, or into B while B is quarantined. We blame A's site,
   since A is the block that was overrun, and name B's site as where the write landed.
+  That's only in the examples, so B's site has no count of its own.
 - **Should a write that escapes the shadow map be kept quiet?** The trace names the block that each
   write went through, so most escapes can still be recognised. We list those as faults, marked
   "escaped". What can't be seen at all is a write that the trace logs under the other block's id.
@@ -11,7 +22,8 @@
 ## Rules that must always hold
 1. Live and quarantined blocks never overlap, and each has a full red zone on both sides.
 2. Every write that touches a red zone or a quarantined block is reported.
-3. A fault is reported against the site that allocated the block that was misused.
+3. A fault is reported against the site that allocated the block that was misused, and no two sites
+   are given the same name.
 4. A clean trace raises nothing.
 5. A freed block is poisoned, and isn't reused while it's in quarantine. The quarantine never
    exceeds its budget, and its oldest blocks leave first.
@@ -21,6 +33,7 @@
 8. The report is the same on any number of cores, and however the trace is cut into pieces.
 
 ## Other rules
+- A line ends at LF or at the end of the trace. A CR counts as a space.
 - A line that can't be read, an id that was never allocated, an id that's allocated while it's live,
   or a full heap stops the replay. The faults so far are reported under "INCOMPLETE". If an
   allocation's id is live and there's also no room for it, the reason given is the id.

@@ -23,7 +23,7 @@ For a larger trace, in which each bug's line ends with `# planted KIND SITE`:
     out/liftheap check /tmp/lift.trace --red-zone 64 --quarantine 1M --examples 1
 
 `check` exits with 0 for a clean trace, 1 for faults, 2 for a bad option or a trace that it couldn't
-finish, and 3 if its output was lost. `check --help` lists the options.
+finish, 3 if its output was lost, and 141 if its reader went away. `check --help` lists the options.
 
 ## The trace
 There's one event on each line. Numbers are decimal, or hexadecimal after `0x`, and a word that
@@ -94,7 +94,7 @@ the two that are named here. The lemmas are in src/proofs/.
 (`Checker.add` in src/checker.stet). src/meaning.stet is the plain, line-by-line rule that this is
 proved against.
 - A write is a fault exactly when it has some bytes and isn't inside the live block that its id
-  means. A free is a fault exactly when that block has been freed. So a clean trace raises nothing.
+  means. A free is a fault exactly when that block has been freed. So a clean trace has no faults.
 - Each fault is counted once, under its kind and under the site that allocated that block, with the
   block's size and lines. That includes finding the block, in the table or the packed history.
 - The replay stops, and says why, at an id that was never allocated or is allocated while it's live.
@@ -109,12 +109,14 @@ proved against.
 - It's about a pipe, or a file under a megabyte. A larger file goes through the same stages on
   several cores, and the stages keep their own claims there. That each gets every piece once, in
   order, is only tested, though a stage is proved to stay on one core.
+- It lets the replay stop for a full heap at any allocation. That a trace which fits is replayed to
+  its end is only tested.
 - It leaves out where a faulty write landed, and so whether it's marked "escaped".
 
 **Checked at run time:** a slot must still be all poison, with its red zones, when it's reused.
 
 **Also only tested:** which of the slots that have left the quarantine is reused, that the heap is
-only full when there's none, the report's counts of events, and the generator. A heap that's
+only full when there's none, the report's counts of events, speed, and the generator. A heap that's
 replayed in runs is compared slot by slot with one that takes a line at a time. Whole reports are
 compared, on generated and odd traces, with those of a plain checker that has its own parser and
 wording (src/plain.tests). The built program must find exactly the 6,000 bugs in ten million events,
