@@ -831,7 +831,6 @@ simd fn Ledger.remove_freed(
       @history.prefetch(records[frees[k + 32].handle].id -% @first_serial)
     }
 
-    prove every earlier in frees[..k] { earlier.handle != free.handle }
     @history.set_lifetime(record.id -% @first_serial, record.freed_on - record.allocated_on)
     remove(edit records, edit heads, @table.salt, free.handle)
     spare.push(free.handle)

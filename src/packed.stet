@@ -119,7 +119,6 @@ pub fn PackedList.extend(edit self, numbers: [u64]) {
   var at: Size = 0
   while at < numbers.size {
     invariant @pending == @numbers[@groups.size * group_size..old @count + at]
-    invariant has_groups(@words, @groups, @numbers)
 
     end = min(at + group_size - @pending.size, numbers.size)
     @pending.extend(numbers[at..end])

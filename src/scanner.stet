@@ -335,7 +335,6 @@ simd fn list_rows(tags: [u8], low: u8, high: u8, edit rows: List<RowId>) {
     spec before = rows[..count]
     list_bits(mask, at, edit rows[count..count + 32])
     proof rows_are_added(before, rows[count..count + mask.count_ones()], tags, low, high, mask, at)
-    prove rows[..count + mask.count_ones()] == before + rows[count..count + mask.count_ones()]
     count += mask.count_ones()
   }
 

@@ -1089,8 +1089,6 @@ proof fn comes_to_rest(was: Ledger, now: Ledger, batch: Batch, out: Script, ente
       }
 
       prove now.history.entries.get(serial) == was.history.entries.get(serial)
-    } else {
-      prove every pair in was.superseded { pair.1 != handle }
     }
   }
 

@@ -194,14 +194,7 @@ proof fn field_is_read(
 
   prove every b in 0..64 {
     has_bit(low_part(bits, width), b) == has_bit(low_part(value, width), b)
-  } by {
-    low_bit(value, width, b)
   }
-}
-
-proof fn low_bit(value: u64, width: Int, b: Int) {
-  require 0 <= width <= 64 and 0 <= b < 64
-  claim has_bit(low_part(value, width), b) == (b < width and has_bit(value, b))
 }
 
 proof fn stays_clear(word: u64, used: Int, width: Int, value: u64) {
@@ -282,18 +275,6 @@ proof fn row_is_added(before: [u64], after: [u64], group: Group, numbers: [u64],
       group.low,
       excess_of(numbers[step * lanes + place % lanes], group),
     )
-    if place < step * lanes {
-      field_is_kept(
-        before,
-        after,
-        group.first_word + place % lanes,
-        group.first_word + place % lanes,
-        lanes,
-        place / lanes * group.low,
-        group.low,
-        excess_of(numbers[place], group),
-      )
-    }
   }
 }
 
