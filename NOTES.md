@@ -8,16 +8,6 @@
 - **Should a trace with no events pass?** It says "Replayed 0 events" and exits with 0. So does a
   pipe whose writer died, and a trace that starts with a comment and ends its lines with CR alone,
   since it's all one comment. These could exit with 2 instead.
-- **Should a full heap empty the quarantine early?** We stop the replay, so a clean trace can end as
-  "INCOMPLETE" if `--heap` isn't well above `--quarantine`. Going on would reuse blocks sooner than
-  the report's budget says.
-- **Whose site is "the right site" when a write through one block lands on another?** A write
-  through block A may leap into B's red zone, or into B while B is quarantined. We blame A's site,
-  since A is the block that was overrun, and name B's site as where the write landed.
-  That's only in the examples, so B's site has no count of its own.
-- **Should a write that escapes the shadow map be kept quiet?** The trace names the block that each
-  write went through, so most escapes can still be recognised. We list those as faults, marked
-  "escaped". What can't be seen at all is a write that the trace logs under the other block's id.
 
 ## Rules that must always hold
 1. Live and quarantined blocks never overlap, and each has a full red zone on both sides.
@@ -37,15 +27,21 @@
 - A line that can't be read, an id that was never allocated, an id that's allocated while it's live,
   or a full heap stops the replay. The faults so far are reported under "INCOMPLETE". If an
   allocation's id is live and there's also no room for it, the reason given is the id.
+- A replay that stops for any reason, with no fault so far, says "No faults found before the stop."
+  "No faults found." is only for a clean trace that was replayed to its end.
 - A write is one fault, however many blocks it touches. Through a freed block it's a stale write,
   and otherwise it's an underrun if it starts before the block.
+- A write is counted under the site of the block that it went through, even if it lands on another
+  block. Its example names where it landed, and that site gets no count for it.
+- A write that escapes the shadow map is listed as a fault, marked "escaped", if its id gives it away.
 - A write that the shadow map refuses changes no bytes, and a double free frees nothing.
 - A write of no bytes is never a fault. A block of no bytes is allowed.
 - The quarantine's budget counts whole slots, with their red zones. A block that's larger than the
   budget skips the quarantine, and leaves the others there.
 - A slot that has left the quarantine still refuses writes until it's reused.
-- Slots are never split or merged, so the heap needs room for each size class's own peak. A full
-  heap doesn't empty the quarantine early.
+- Slots are never split or merged, so the heap needs room for each size class's own peak.
+- A full heap doesn't empty the quarantine early, since the budget that the report prints has to be
+  true. Its message always names both ways out: raise `--heap`, or lower `--quarantine`.
 - Sites with more faults are listed first, and ties go by their first fault.
 - A generated trace starts with an allocation, so `--bugs` must be less than `--events`. Until a
   block has been freed, a bug that needs one is planted as an overrun.
