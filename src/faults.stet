@@ -55,6 +55,6 @@ fn explain(problem: Problem) -> Text {
     :malformed(malformed) => malformed.message
     :never_allocated => "no block with this id has been allocated"
     :still_live(since) => "this id is still in use by the block from line {since}"
-    :heap_full => "the heap has no room for this block within the limit set by --heap"
+    :heap_full => "the heap has no room for this block; raise --heap, or lower --quarantine"
   }
 }

@@ -39,7 +39,7 @@ test "the options reach the heap and the report" with scenarios {
     expect run_command("check stale --quarantine 0 --examples 0").stdout
       .contains("  1 stale write, escaped\n\n")
     expect run_command("check stale --heap 159").stderr
-      == "liftheap: line 5: the heap has no room for this block within the limit set by --heap\n"
+      == "liftheap: line 5: the heap has no room for this block; raise --heap, or lower --quarantine\n"
   })
 }
 

@@ -68,7 +68,7 @@ fn Model.apply(edit self, text: [u8], line: Int) {
   }
 }
 
-const no_room = "the heap has no room for this block within the limit set by --heap"
+const no_room = "the heap has no room for this block; raise --heap, or lower --quarantine"
 const no_block = "no block with this id has been allocated"
 
 fn Model.allocate(edit self, id: i128, requested: i128, site: [u8], line: Int) {
