@@ -19,7 +19,7 @@ pub data Outcome { summary: Summary, faults: Report, stop: Text? }
 
 pub fn Outcome.text(self) -> Text {
   warning = if @stop is none { "" } else { "INCOMPLETE: the replay stopped before the end.\n" }
-  warning + @faults.text(@summary)
+  warning + @faults.text(@summary, has_stopped: @stop is not none)
 }
 
 // After it's scanned, a piece goes through these in turn. Each has to get the pieces in order.

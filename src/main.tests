@@ -1,8 +1,10 @@
 // These tests run the real main on a simulated machine. A thorough run damages their standard
 // input, so those that read it limit the heap, or one damaged size could take gigabytes.
 import server/scenarios { CommandResult, run_command, start_command }
+import ./plain_text { what_can_escape }
 
 const stale = "# A late write.\n\nalloc 1 8 door.c:41\r\nfree 1\nalloc 2 8 call.c:7\nwrite 1 0 4"
+const default_sizes = "red zones 32 bytes, quarantine 8,388,608 bytes"
 
 fn with_tool(scene: fn()) {
   scenarios.run(main, autostart: false, files: [("stale", stale)], scene)
@@ -54,6 +56,38 @@ test "a bad line stops the replay, and the faults before it are still reported" 
     result = run_command("check --heap 1M", input: "{stale}\n{line}\nfree 1\n")
     expect result.exit_code == 2 and result.stderr == "liftheap: line 7: {reason}\n"
     expect result.stdout.starts_with("INCOMPLETE") and result.stdout.contains("door.c:41: 1 fault")
+  })
+}
+
+// The result of a replay that stops with no fault so far.
+fn stopped_clean(events: Str, heap_size: Int, reason: Str) -> CommandResult {
+  CommandResult {
+    exit_code: 2,
+    stdout: """
+      INCOMPLETE: the replay stopped before the end.
+      Replayed {events}.
+      Heap {heap_size} bytes, shadow map {heap_size / 16} bytes, {default_sizes}.
+
+      No faults found before the stop.
+
+      {what_can_escape}
+      """,
+    stderr: "liftheap: {reason}\n",
+  }
+}
+
+test "a full heap leaves the quarantine alone, and the report doesn't pass for clean"
+    with scenarios {
+  with_tool(() => {
+    expect run_command(
+      "check --heap 96",
+      input: "alloc 1 8 door.c:41\nfree 1\nalloc 2 8 door.c:41\n",
+    )
+      == stopped_clean(
+        "2 events: 1 allocation, 0 writes and 1 free",
+        80,
+        "line 3: the heap has no room for this block; raise --heap, or lower --quarantine",
+      )
   })
 }
 

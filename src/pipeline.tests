@@ -50,6 +50,12 @@ test "a file that has shrunk stops the replay, unless a line has already" {
   expect outcome.faults.count == 1 and outcome.stop is some(stop) and stop.contains(reason)
 }
 
+test "a read that fails before any fault doesn't pass for a clean trace" {
+  text = "alloc 1 8 a\n{"\n".repeat(1000)}"
+  outcome = check(file_of(text), text.size + 1, plan_for(1, each(1, 4), 100))
+  expect outcome.text().contains("\nNo faults found before the stop.\n")
+}
+
 // A report can't show whether the last stage was run, so this watches the schedule itself.
 test "each stage is given every piece once, in order" (seed: Int, pieces: u8, last: u8?) {
   var rng = random.new(seed)

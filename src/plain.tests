@@ -44,7 +44,7 @@ pub fn check(text: [u8], settings: Settings, max_examples: Size) -> Expected {
 
   warning = if stop is none { "" } else { "INCOMPLETE: the replay stopped before the end.\n" }
   Expected {
-    text: warning + model.overview() + plain_text.verdict(model.findings, max_examples),
+    text: warning + model.overview() + plain_text.verdict(model.findings, max_examples, stop),
     stop,
   }
 }

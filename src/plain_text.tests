@@ -85,13 +85,13 @@ pub fn counted(count: Int, noun: Str) -> Text {
 }
 
 // This is all of the report after its first two lines.
-pub fn verdict(findings: [Finding], max_examples: Size) -> Text {
+pub fn verdict(findings: [Finding], max_examples: Size, stop: Text?) -> Text {
   var sites = List<List<u8>>()
   for finding in findings { sites.push_unique(finding.site) }
   sites.sort_by(site => -findings.count(finding => finding.site == site))
 
   var out = if findings.is_empty() {
-    "No faults found."
+    "No faults found{if stop is none { "" } else { " before the stop" }}."
   } else {
     "{counted(findings.size, "fault")} at {counted(sites.size, "allocation site")}."
   }
@@ -122,7 +122,7 @@ fn by_kind(findings: [Finding], max_examples: Size) -> Text {
   out
 }
 
-const what_can_escape = """
+pub const what_can_escape = """
   What can escape: a write that leaps into another live block, or that arrives after its block's
   memory was reused, need not touch a red zone or a quarantined block. It's listed as "escaped" if
   the trace gives the id of the block that it was meant for. If the trace gives the other block's

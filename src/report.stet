@@ -85,8 +85,8 @@ pub fn Report.add(edit self, fault: Fault) {
 }
 
 // The sites with the most faults come first, and ties go by their first fault.
-pub fn Report.text(self, summary: Summary) -> Text {
-  var out = "{overview(summary)}\n{@verdict()}\n\n"
+pub fn Report.text(self, summary: Summary, has_stopped: Bool) -> Text {
+  var out = "{overview(summary)}\n{@verdict(has_stopped)}\n\n"
   for site in @by_site.keys().sorted_by(site => -@by_site[site].count) {
     faults = @by_site[site]
     out.add("{site_name(summary, site)}: {faults.count.with_noun("fault")}\n")
@@ -107,8 +107,10 @@ fn overview(summary: Summary) -> Text {
     + "red zones {bytes(settings.red_zone)}, quarantine {bytes(settings.quarantine_budget)}.\n"
 }
 
-fn Report.verdict(self) -> Text {
-  if @count == 0 { return "No faults found." }
+fn Report.verdict(self, has_stopped: Bool) -> Text {
+  if @count == 0 {
+    return if has_stopped { "No faults found before the stop." } else { "No faults found." }
+  }
 
   found = "{@count.with_noun("fault")} at {@by_site.size.with_noun("allocation site")}."
   if @escaped == 0 { found } else { "{found} {@escaped.with_commas()} escaped the shadow map." }

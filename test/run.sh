@@ -37,6 +37,7 @@ expect_text err 'no such file or folder'
 # A folder can be opened but not read. A failed read mustn't pass for the end of a clean trace.
 expect_exit 2 "$PROGRAM" check .
 expect_text out INCOMPLETE
+expect_text out 'No faults found before the stop.'
 
 to_full_disk() { "$@" > /dev/full; }
 expect_exit 3 to_full_disk "$PROGRAM" check trace
