@@ -78,7 +78,7 @@ test "a line that's one byte away from a good one gets the plain checker's repor
       var changed = concat([line])
       changed[at] = byte
       expect_plain_answers(
-        concat(["alloc 1 16 a\n", changed, "\nwrite 47 19 1\nfree 1"]),
+        concat(["alloc 1 16 a\n", changed, "\nwrite 47 19 1\nfree 1\n"]),
         settings,
         99,
       )

@@ -10,7 +10,7 @@ fn lines_of(plan: Plan) -> List<Text> {
 // Returns the line and the site of each fault.
 fn faults_in(lines: [Text], quarantine_budget: u16) -> List<(Int, Text)> {
   settings = heap.Settings { limit: 1 << 30, red_zone: 16, quarantine_budget }
-  stages.faults_in(lines.chunks(100).map(piece => piece.join("\n")), settings)
+  stages.faults_in(lines.chunks(100).map(piece => piece.join("\n") + "\n"), settings)
     .map(((fault, site)) => (fault.line, site))
 }
 

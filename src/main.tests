@@ -3,7 +3,7 @@
 import server/scenarios { CommandResult, run_command, start_command }
 import ./plain_text { what_can_escape }
 
-const stale = "# A late write.\n\nalloc 1 8 door.c:41\r\nfree 1\nalloc 2 8 call.c:7\nwrite 1 0 4"
+const stale = "# A late write.\n\nalloc 1 8 door.c:41\r\nfree 1\nalloc 2 8 call.c:7\nwrite 1 0 4\n"
 const default_sizes = "red zones 32 bytes, quarantine 8,388,608 bytes"
 
 fn with_tool(scene: fn()) {
@@ -53,7 +53,7 @@ test "a bad line stops the replay, and the faults before it are still reported" 
   )
 
   with_tool(() => {
-    result = run_command("check --heap 1M", input: "{stale}\n{line}\nfree 1\n")
+    result = run_command("check --heap 1M", input: "{stale}{line}\nfree 1\n")
     expect result.exit_code == 2 and result.stderr == "liftheap: line 7: {reason}\n"
     expect result.stdout.starts_with("INCOMPLETE") and result.stdout.contains("door.c:41: 1 fault")
   })

@@ -4,7 +4,7 @@ import ./checker { Checker, Parcel }
 fn report_on(script: [u8], max_examples: Size = 1) -> Text {
   settings = Settings { limit: 4096, red_zone: 16, quarantine_budget: 48 }
   var checker = Checker.new(settings, max_examples), scratch = Parcel.new()
-  expect checker.add(script.replace(";", "\n"), edit scratch)
+  expect checker.add(concat([script.replace(";", "\n"), "\n"]), edit scratch)
   checker.finish().text()
 }
 
@@ -70,7 +70,7 @@ test "sites whose names aren't UTF-8 can still be told apart" {
 fn heading_for(site: [u8]) -> Text {
   var checker = Checker.new(Settings { limit: 4096, red_zone: 16, quarantine_budget: 0 }, 0)
   var scratch = Parcel.new()
-  expect checker.add(concat(["alloc 1 1 ", site, "\nwrite 1 1 1"]), edit scratch)
+  expect checker.add(concat(["alloc 1 1 ", site, "\nwrite 1 1 1\n"]), edit scratch)
   checker.finish().text().lines()[5].trim_suffix(": 1 fault")
 }
 
