@@ -1,6 +1,6 @@
 // These tests run the real main on a simulated machine. A thorough run damages their standard
 // input, so those that read it limit the heap, or one damaged size could take gigabytes.
-import server/scenarios { CommandResult, run_command, start_command }
+import server/scenarios { CommandResult, run_command, start_command, write_file }
 import ./plain_text { what_can_escape }
 
 const stale = "# A late write.\n\nalloc 1 8 door.c:41\r\nfree 1\nalloc 2 8 call.c:7\nwrite 1 0 4\n"
@@ -88,6 +88,65 @@ test "a full heap leaves the quarantine alone, and the report doesn't pass for c
         80,
         "line 3: the heap has no room for this block; raise --heap, or lower --quarantine",
       )
+  })
+}
+
+const no_newline = "this line has no newline, so it may have been cut short; add one if it's whole"
+
+test "a last line that a crash cut short isn't replayed" with scenarios {
+  with_tool(() => {
+    cut = "alloc 1 24 door.c:41\nfree 1\nalloc 12 8 can.c:95\nfree 1"  // This was `free 12`.
+    expect run_command("check --heap 1M", input: cut)
+      == stopped_clean("3 events: 2 allocations, 0 writes and 1 free", 176, "line 4: {no_newline}")
+  })
+}
+
+test "a last line with no newline is refused for that, whatever it holds" with scenarios {
+  last = each("alloc 2 1", "free 2", "alloc 2 99999999 a", " ", "\r", "# done")
+  with_tool(() => {
+    expect run_command("check --heap 1M", input: "alloc 1 24 door.c:41\nfree 1\n{last}")
+      == stopped_clean("2 events: 1 allocation, 0 writes and 1 free", 96, "line 3: {no_newline}")
+  })
+}
+
+test "a stop before a cut line keeps its own reason" with scenarios {
+  (line, reason) =
+    each(("free 2", "no block with this id has been allocated"), ("free", "expected free ID"))
+
+  with_tool(() => {
+    expect run_command("check --heap 1M", input: "alloc 1 24 door.c:41\n{line}\nfree 1")
+      == stopped_clean("1 event: 1 allocation, 0 writes and 0 frees", 96, "line 2: {reason}")
+  })
+}
+
+test "the faults before a cut line are reported" with scenarios {
+  with_tool(() => {
+    write_file("crash.trace", "alloc 1 24 door.c:41\r\nwrite 1 20 8\r\n\r\nwrite 1 24 1\r")
+    expect run_command("check crash.trace --heap 1M") == CommandResult {
+      exit_code: 2,
+      stdout: """
+        INCOMPLETE: the replay stopped before the end.
+        Replayed 2 events: 1 allocation, 1 write and 0 frees.
+        Heap 96 bytes, shadow map 6 bytes, {default_sizes}.
+
+        1 fault at 1 allocation site.
+
+        door.c:41: 1 fault
+          1 overrun
+            line 2: wrote 8 bytes at offset 20, into the red zone of a block from door.c:41
+              the block of 24 bytes was allocated on line 1
+
+        {what_can_escape}
+        """,
+      stderr: "liftheap: line 4: {no_newline}\n",
+    }
+  })
+}
+
+test "a trace whose lines end with CR alone is one cut line" with scenarios {
+  with_tool(() => {
+    expect run_command("check --heap 1M", input: "# lift 3\ralloc 1 8 door.c:41\rwrite 1 8 1\r")
+      == stopped_clean("0 events: 0 allocations, 0 writes and 0 frees", 0, "line 1: {no_newline}")
   })
 }
 
