@@ -6,8 +6,8 @@ import ./arena { Arena, Changes, byte_after, poison }
 import ./faults { Fault, Stop }
 import ./ledger { Ledger }
 import ./meaning {
-  Line, are_the_faults, block_used, is_fault, is_impossible, is_reason, is_true, keeps_names,
-  line_of, past_is_fixed,
+  Line, are_the_faults, block_used, is_cut_short, is_fault, is_impossible, is_reason, is_true,
+  keeps_names, line_of, past_is_fixed,
 }
 import ./replay { Replay, are_faults_for, is_end }
 import ./report { Report, Summary }
@@ -73,6 +73,9 @@ pub fn Checker.add(edit self, text: [u8], edit scratch: Parcel) -> Bool {
   } else {
     scratch.batch.malformed is none
   }
+
+  // A line that was cut short never passes for a whole one.
+  claim if is_cut_short(text) { @stop is not none }
 
   // The heap and the records never disagree, and freed blocks and red zones are poison.
   claim @replay.is_in_step and @has_poison()

@@ -1,7 +1,9 @@
 // These tests run the real main on a simulated machine. A thorough run damages their standard
 // input, so those that read it limit the heap, or one damaged size could take gigabytes.
 import server/scenarios { CommandResult, run_command, start_command, write_file }
+import ./plain { no_newline }
 import ./plain_text { what_can_escape }
+import ./samples
 
 const stale = "# A late write.\n\nalloc 1 8 door.c:41\r\nfree 1\nalloc 2 8 call.c:7\nwrite 1 0 4\n"
 const default_sizes = "red zones 32 bytes, quarantine 8,388,608 bytes"
@@ -91,8 +93,6 @@ test "a full heap leaves the quarantine alone, and the report doesn't pass for c
   })
 }
 
-const no_newline = "this line has no newline, so it may have been cut short; add one if it's whole"
-
 test "a last line that a crash cut short isn't replayed" with scenarios {
   with_tool(() => {
     cut = "alloc 1 24 door.c:41\nfree 1\nalloc 12 8 can.c:95\nfree 1"  // This was `free 12`.
@@ -147,6 +147,25 @@ test "a trace whose lines end with CR alone is one cut line" with scenarios {
   with_tool(() => {
     expect run_command("check --heap 1M", input: "# lift 3\ralloc 1 8 door.c:41\rwrite 1 8 1\r")
       == stopped_clean("0 events: 0 allocations, 0 writes and 0 frees", 0, "line 1: {no_newline}")
+  })
+}
+
+test "wherever a pipe or a small file is cut, it gets the plain report" (
+  seed: Int,
+  ids: samples.Ids,
+  has_mark: Bool,
+  cut: u16,
+) with scenarios {
+  whole = concat([if has_mark { "\u{feff}" } else { "" }, samples.any_trace(seed, ids, 30)])
+  text = whole[..whole.size - Int(cut) % whole.size]
+  defaults = heap.Settings { limit: 1 << 20, red_zone: 32, quarantine_budget: 8 << 20 }
+  expected = plain.check(text, defaults, 3)
+  with_tool(() => {
+    result = run_command("check --heap 1M", input: text)
+    expect result.stdout == expected.text
+    expect result.stderr == (expected.stop.map(reason => "liftheap: {reason}\n") else "")
+    write_file("cut", text)
+    expect run_command("check cut --heap 1M") == result
   })
 }
 

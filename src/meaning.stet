@@ -11,6 +11,9 @@ pub spec type Line =
   | write(id: BlockId, offset: Int, length: u64)
   | free(id: BlockId)
 
+// A line counts only once its LF has come.
+pub spec fn is_cut_short(text: [u8]) -> Bool { text.size > 0 and text[text.size - 1] != '\n' }
+
 // Lines count from 1.
 pub spec fn line_of(trace: [Line], line: Int) -> Line { trace.get(line - 1) else :blank }
 

@@ -1,5 +1,6 @@
 import random
 import system { FakeDisk }
+import ./generator
 import ./plain
 import ./samples
 
@@ -27,6 +28,44 @@ test "any cores and pieces give the plain report" (
   expect outcome.stop == expected.stop and outcome.text() == expected.text
 }
 
+test "every cut of an odd trace gets the plain report, on any cores" {
+  set_time_limit(120s)
+  seed = each(0..4)
+  whole = concat([each("", "\u{feff}"), samples.any_trace(seed, :mixed, 10)])
+  for size in 0..=whole.size {
+    (text, plan) = (whole[..size], plan_for(seed, 1 + size % 4, 1 + size % 61))
+    expected = plain.check(text, plan.settings, plan.max_examples)
+    outcome = check(file_of(text), size, plan)
+    expect outcome.stop == expected.stop and outcome.text() == expected.text
+  }
+}
+
+// This goes by the generator's marks, and not by the plain checker.
+test "no cut invents a fault, hides one on a whole line, or passes for the end of a line" {
+  set_time_limit(120s)
+  var whole = List<u8>()
+  generator.generate(
+    generator.Plan { events: 60, bugs: each(0, 12), seed: 1 },
+    piece => whole.extend(piece),
+  )
+
+  settings = heap.Settings { limit: 1 << 30, red_zone: 32, quarantine_budget: 1000 }
+  var lines = 0, bugs = 0, line_start = 0
+  for at, byte in whole {
+    if byte == '\n' {
+      lines += 1
+      bugs += Int(whole[line_start..at].contains("# planted"))
+      line_start = at + 1
+    }
+
+    plan = Plan { settings, max_examples: 0, cores: 1 + at % 4, piece_size: 300 }
+    outcome = check(file_of(whole[..at + 1]), at + 1, plan)
+    counts = outcome.summary.counts
+    expect counts.allocations + counts.writes + counts.frees == lines
+    expect outcome.faults.count == bugs and (outcome.stop is none) == (byte == '\n')
+  }
+}
+
 test "the cores may take their turns in any order" {
   set_time_limit(120s)
   text = samples.any_trace(1, :mixed, 60) + each("", "\nfree 999\nfree 1\n" + "free 2\n".repeat(50))
@@ -37,7 +76,7 @@ test "the cores may take their turns in any order" {
 }
 
 test "a line may be longer than many pieces, and follow a byte-order mark" {
-  text = "alloc 1 8 {"a".repeat(2000)}\nwrite 1 8 1\n# {"b".repeat(700)}"
+  text = "alloc 1 8 {"a".repeat(2000)}\nwrite 1 8 1\n# {"b".repeat(700)}{each("", "\n")}"
   plan = plan_for(1, 3, each(1, 2, 3, 4, 100, 2013, 2014, 2015))
   expect check(file_of("\u{feff}{text}"), text.size + 3, plan).text()
     == plain.check(text, plan.settings, plan.max_examples).text

@@ -35,11 +35,17 @@ type Model {
 
 pub fn check(text: [u8], settings: Settings, max_examples: Size) -> Expected {
   var model = Model { settings }, stop: Text? = none
-  for index, line in text.lines() {
+  parts = (text.strip_prefix("\u{feff}") else text).split('\n').list()
+  whole_lines = parts[..parts.size - 1]
+  for index, line in whole_lines {
     model.apply(line, index + 1) catch stopped {
       stop = "line {index + 1}: {stopped.reason}"
       break
     }
+  }
+
+  if stop is none and not parts[whole_lines.size].is_empty() {
+    stop = "line {parts.size}: {no_newline}"
   }
 
   warning = if stop is none { "" } else { "INCOMPLETE: the replay stopped before the end.\n" }
@@ -67,6 +73,9 @@ fn Model.apply(edit self, text: [u8], line: Int) {
     :malformed(reason) => fail Stopped { reason }
   }
 }
+
+pub const no_newline =
+  "this line has no newline, so it may have been cut short; add one if it's whole"
 
 const no_room = "the heap has no room for this block; raise --heap, or lower --quarantine"
 const no_block = "no block with this id has been allocated"

@@ -4,7 +4,7 @@ part proofs/scanner
 
 import masks
 import cpu/simd512
-import ./meaning { Line, name_of }
+import ./meaning { Line, is_cut_short, name_of }
 import ./shapes { Row, Shape, Window, alloc_tag, free_tag, other_tag, width, window_at, write_tag }
 import ./trace { Event, Malformed }
 
@@ -109,6 +109,7 @@ pub fn Scanner.new() -> Scanner { Scanner {} }
 // `text` is whole lines. This replaces what the batch held, and reuses its memory.
 pub fn Scanner.scan(edit self, text: [u8], edit batch: Batch) {
   claim batch.is_sound()
+  claim if is_cut_short(text) { batch.malformed is not none }
 
   lines = find_lines(text, edit @starts)
   resize(edit batch.rows, lines, Row.new(0))
