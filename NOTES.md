@@ -1,13 +1,8 @@
 # Notes
 
 ## Open questions
-- **Should a last line with no newline be trusted?** We replay it. If a crash cuts `free 12` to
-  `free 1`, that's reported as a double free at an innocent site, with no warning. It happens to
-  about one cut in forty of a clean generated trace. Such a line could instead stop the replay as
-  "INCOMPLETE", but then every trace would have to end with a newline.
 - **Should a trace with no events pass?** It says "Replayed 0 events" and exits with 0. So does a
-  pipe whose writer died, and a trace that starts with a comment and ends its lines with CR alone,
-  since it's all one comment. These could exit with 2 instead.
+  pipe whose writer died. These could exit with 2 instead.
 
 ## Rules that must always hold
 1. Live and quarantined blocks never overlap, and each has a full red zone on both sides.
@@ -20,10 +15,14 @@
 6. The report never passes for more than it is: it says which writes can escape, and says so if the
    replay stopped early.
 7. A generated trace has just the bugs that are marked in it.
-8. The report is the same on any number of cores, and however the trace is cut into pieces.
+8. The report, the message and the exit code are the same from a pipe and from a file of any size,
+   on any number of cores, and however the trace is cut into pieces.
+9. Wherever a trace is cut short, the report has just the faults of the whole lines before the cut.
 
 ## Other rules
-- A line ends at LF or at the end of the trace. A CR counts as a space.
+- A CR counts as a space, and never ends a line.
+- A last line with no LF is refused for that, even if it's also wrong in another way. A stop on an
+  earlier line keeps its own reason.
 - A line that can't be read, an id that was never allocated, an id that's allocated while it's live,
   or a full heap stops the replay. The faults so far are reported under "INCOMPLETE". If an
   allocation's id is live and there's also no room for it, the reason given is the id.
@@ -33,7 +32,8 @@
   and otherwise it's an underrun if it starts before the block.
 - A write is counted under the site of the block that it went through, even if it lands on another
   block. Its example names where it landed, and that site gets no count for it.
-- A write that escapes the shadow map is listed as a fault, marked "escaped", if its id gives it away.
+- A write that escapes the shadow map is listed as a fault, marked "escaped", if its id gives it
+  away.
 - A write that the shadow map refuses changes no bytes, and a double free frees nothing.
 - A write of no bytes is never a fault. A block of no bytes is allowed.
 - The quarantine's budget counts whole slots, with their red zones. A block that's larger than the

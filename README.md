@@ -35,6 +35,11 @@ starts with `#` begins a comment.
 | `write ID OFFSET LENGTH` | A write through that block's pointer. OFFSET may be negative. |
 | `free ID` | Frees the block. A second free is reported as a fault. |
 
+A line counts only once its LF has come, since a crash can cut `free 12` to `free 1`. If any bytes
+follow the last LF, even just spaces, a CR or a comment, that line isn't replayed. The faults before
+it are reported under "INCOMPLETE", and the exit code is 2. **A cut that falls just after an LF
+can't be seen,** so such a trace passes for a whole one.
+
 If a site's name has a byte that isn't printable UTF-8, the report spells it out, as in
 `t<byte fc>r.c:9`.
 

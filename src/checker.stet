@@ -52,7 +52,7 @@ pub fn Checker.new(settings: heap.Settings, max_examples: Size) -> Checker {
   Checker { ledger: Ledger.new(), replay: Replay.new(settings), faults: Report.new(max_examples) }
 }
 
-// Takes whole lines through every stage. Returns false if they stop the replay.
+// Takes a piece's whole lines through every stage. Returns false if the piece stops the replay.
 pub fn Checker.add(edit self, text: [u8], edit scratch: Parcel) -> Bool {
   proved require @is_up_to_date()
   claim result == (@stop is none) and (not result or @is_up_to_date())

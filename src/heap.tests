@@ -198,6 +198,6 @@ fn slots_after(pieces: [Text], settings: Settings) -> (List<(Slot, Text)>, Int) 
 
 test "runs leave every slot as one line at a time does" (seed: Int, ids: samples.Ids, lines: u8) {
   (text, settings) = (samples.any_trace(seed, ids, 2 * Int(lines)), samples.any_settings(seed))
-  expect slots_after([text], settings)
+  expect slots_after(["{text}\n"], settings)
     == slots_after(text.split('\n').map(line => "{line}\n"), settings)
 }

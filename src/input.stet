@@ -1,4 +1,4 @@
-// Reads a trace in pieces, each of which is whole lines.
+// Reads a trace in pieces that end at an LF, or else where the trace does.
 import io
 
 const byte_order_mark = "\u{feff}"

@@ -106,7 +106,8 @@ pub type Scanner {
 
 pub fn Scanner.new() -> Scanner { Scanner {} }
 
-// `text` is whole lines. This replaces what the batch held, and reuses its memory.
+// Any bytes after the last LF are a malformed line, and aren't parsed. This replaces what the batch
+// held, and reuses its memory.
 pub fn Scanner.scan(edit self, text: [u8], edit batch: Batch) {
   claim batch.is_sound()
   claim if is_cut_short(text) { batch.malformed is not none }
@@ -116,7 +117,7 @@ pub fn Scanner.scan(edit self, text: [u8], edit batch: Batch) {
   resize(edit batch.tags, lines, other_tag)
   batch.wide_writes.clear()
   batch.sites.clear()
-  batch.malformed = none
+  batch.malformed = if text.is_empty() or text.last() == '\n' { none } else { :no_newline }
   @parsed_sites.clear()
 
   var row: Size = 0
@@ -160,7 +161,8 @@ pub fn resize<T: Copy>(edit items: List<T>, size: Size, filler: T) {
   if size < items.size { items.truncate(size) } else { items.grow_to(size, filler) }
 }
 
-// Returns how many lines there are. Line i runs from `starts[i]` up to `starts[i + 1] - 1`.
+// Returns how many whole lines there are. Line i runs from `starts[i]` up to its LF, which is at
+// `starts[i + 1] - 1`.
 simd fn find_lines(text: [u8], edit starts: List<Size>) -> Size {
   var count: Size = 1
   whole = text.size / 64 * 64
@@ -175,8 +177,7 @@ simd fn find_lines(text: [u8], edit starts: List<Size>) -> Size {
     count += Int(text[at] == '\n')
   }
 
-  starts[count] = text.size + 1
-  count - Int(starts[count - 1] == text.size)
+  count - 1
 }
 
 inline fn mark_starts(text: [u8], from: Size, to: Size, edit starts: [Size]) -> Size {

@@ -25,12 +25,13 @@ fn scanned(text: [u8], lesson: [u8]) -> (List<(Int, Text)>, Size, Malformed?) {
 
 fn parsed(text: [u8]) -> (List<(Int, Text)>, Size, Malformed?) {
   var events = List<(Int, Text)>()
-  for row, line in text.lines() {
+  whole = text[..text.find_last('\n').map(at => at + 1) else 0]
+  for row, line in whole.lines() {
     event = trace.parse(line) catch malformed { return (events, row, malformed) }
     if event is some(found) { events.push(shown(row, found)) }
   }
 
-  (events, text.lines().size, none)
+  (events, whole.lines().size, if whole == text { none } else { :no_newline })
 }
 
 fn shown(row: Int, event: Event) -> (Int, Text) {
@@ -48,7 +49,7 @@ test "it reads odd traces as the parser does" (seed: Int, ids: samples.Ids, line
 }
 
 test "it reads any bytes as the parser does" (bytes: List<u8>, blank_lines: u8) {
-  text = concat(["\n".repeat(blank_lines), bytes])
+  text = concat(["\n".repeat(blank_lines), bytes, each("", "\n")])
   expect scanned(text, text) == parsed(text)
 }
 

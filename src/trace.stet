@@ -19,6 +19,7 @@ pub table Malformed | message: Str {
   bad_alloc         | "expected alloc ID SIZE SITE"
   bad_write         | "expected write ID OFFSET LENGTH"
   bad_free          | "expected free ID"
+  no_newline        | "this line has no newline, so it may have been cut short; add one if it's whole"
 }
 
 // Returns none for a line that's blank or only a comment.

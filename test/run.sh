@@ -54,5 +54,19 @@ mv out expected
 expect_exit 2 "$PROGRAM" check long $options
 cmp out expected
 
+# Cuts a clean trace of over a megabyte, around the end of a piece and at its last byte.
+"$PROGRAM" generate --events 100000 > clean
+for size in 1179647 1179648 1179649 $(($(wc -c < clean) - 1)); do
+  head -c "$size" clean > long
+  expect_exit 2 from_pipe "$PROGRAM" check
+  expect_text err "line $(($(wc -l < long) + 1)): this line has no newline"
+  expect_text out 'No faults found before the stop.'
+  cat out err > expected
+  for cores in 1 2 7; do
+    expect_exit 2 env STET_CORES=$cores "$PROGRAM" check long
+    cat out err | cmp - expected
+  done
+done
+
 expect_exit 0 "$PROGRAM" --help
 expect_text out usage
