@@ -12,11 +12,22 @@ fn with_tool(scene: fn()) {
   scenarios.run(main, autostart: false, files: [("stale", stale)], scene)
 }
 
-test "a clean or empty trace exits with 0" with scenarios {
+test "a clean trace exits with 0" with scenarios {
   with_tool(() => {
-    result = run_command("check --heap 1M", input: each("", "alloc 1 8 a\nwrite 1 0 8\nfree 1\n"))
+    result = run_command("check --heap 1M", input: "alloc 1 8 a\nwrite 1 0 8\nfree 1\n")
     expect result.exit_code == 0 and result.stderr == ""
     expect result.stdout.contains("\nNo faults found.\n")
+  })
+}
+
+const no_events = CommandResult { exit_code: 2, stderr: "liftheap: the trace has no events\n" }
+
+test "a trace with no events is refused" with scenarios {
+  text = "{each("", "\u{feff}")}{each("", "# tracer started\n\n  \r\n")}"
+  with_tool(() => {
+    expect run_command("check --heap 1M", input: text) == no_events
+    write_file("night.trace", text)
+    expect run_command("check night.trace --heap 1M") == no_events
   })
 }
 
@@ -147,6 +158,19 @@ test "a trace whose lines end with CR alone is one cut line" with scenarios {
   with_tool(() => {
     expect run_command("check --heap 1M", input: "# lift 3\ralloc 1 8 door.c:41\rwrite 1 8 1\r")
       == stopped_clean("0 events: 0 allocations, 0 writes and 0 frees", 0, "line 1: {no_newline}")
+  })
+}
+
+test "a stop before the first event gets a report and its own reason" with scenarios {
+  (text, reason) = each(
+    ("# started\nboot\n", "line 2: expected alloc, write or free"),
+    ("free 1\n", "line 1: no block with this id has been allocated"),
+    ("\u{feff} ", "line 1: {no_newline}"),
+  )
+
+  with_tool(() => {
+    expect run_command("check --heap 1M", input: text)
+      == stopped_clean("0 events: 0 allocations, 0 writes and 0 frees", 0, reason)
   })
 }
 
