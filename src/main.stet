@@ -76,6 +76,16 @@ fn generate(options: GenerateOptions) -> u8 {
 }
 
 fn check(path: Path?, options: CheckOptions) -> u8 {
+  // It passes just when a replay has run to the end, with at least one event and no fault, and its
+  // report wasn't lost.
+  claim (result == 0)
+    == (io.with_stdout never failed and any check_input(_, _, _) returned replayed {
+      counts = replayed.summary.counts
+      replayed.stop is none
+        and counts.allocations + counts.writes + counts.frees > 0
+        and replayed.faults.count == 0
+    })
+
   heap_settings = heap.Settings {
     limit: options.heap.bytes,
     red_zone: options.red_zone,

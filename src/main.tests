@@ -174,23 +174,48 @@ test "a stop before the first event gets a report and its own reason" with scena
   })
 }
 
-test "wherever a pipe or a small file is cut, it gets the plain report" (
+// Compares a whole run with the plain checker, from a pipe and from a small file.
+fn expect_plain_result(text: [u8]) {
+  defaults = heap.Settings { limit: 1 << 20, red_zone: 32, quarantine_budget: 8 << 20 }
+  replayed = plain.check(text, defaults, 3)
+  expected = if replayed.stop is some(reason) {
+    CommandResult { exit_code: 2, stdout: replayed.text, stderr: "liftheap: {reason}\n" }
+  } else if replayed.events == 0 {
+    no_events
+  } else {
+    CommandResult { exit_code: if replayed.faults == 0 { 0 } else { 1 }, stdout: replayed.text }
+  }
+
+  expect run_command("check --heap 1M", input: text) == expected
+  write_file("trace", text)
+  expect run_command("check trace --heap 1M") == expected
+}
+
+test "wherever a pipe or a small file is cut, it gets the plain result" (
   seed: Int,
   ids: samples.Ids,
   has_mark: Bool,
   cut: u16,
 ) with scenarios {
   whole = concat([if has_mark { "\u{feff}" } else { "" }, samples.any_trace(seed, ids, 30)])
-  text = whole[..whole.size - Int(cut) % whole.size]
-  defaults = heap.Settings { limit: 1 << 20, red_zone: 32, quarantine_budget: 8 << 20 }
-  expected = plain.check(text, defaults, 3)
-  with_tool(() => {
-    result = run_command("check --heap 1M", input: text)
-    expect result.stdout == expected.text
-    expect result.stderr == (expected.stop.map(reason => "liftheap: {reason}\n") else "")
-    write_file("cut", text)
-    expect run_command("check cut --heap 1M") == result
-  })
+  with_tool(() => expect_plain_result(whole[..whole.size - Int(cut) % whole.size]))
+}
+
+// With so few parts, a drawn trace often has no event, or just one.
+table Part | text: Str {
+  newline  | "\n"
+  spaces   | " \t\r"
+  comment  | "# free 1"
+  mark     | "\u{feff}"
+  alloc    | "alloc 1 8 a\n"
+  overrun  | "write 1 8 1\n"
+}
+
+type Parts = List<Part> where it.size <= 6
+
+test "a trace with few events or none gets the plain result" (parts: Parts) with scenarios {
+  text = parts.map(part => part.text).join("")
+  with_tool(() => expect_plain_result("{text}{each("", "\n")}"))
 }
 
 test "a bad option or a missing file exits with 2, and prints no report" with scenarios {

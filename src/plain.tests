@@ -4,7 +4,7 @@
 import ./heap { Settings }
 import ./plain_text { Finding, counted, printable }
 
-pub data Expected { text: Text, stop: Text? }
+pub data Expected { text: Text, stop: Text?, events: Int, faults: Int }
 
 type Block { size: Int, site: List<u8>, slot: Int, allocated_on: Int, freed_on: Int? = none }
 type State = live | quarantined | released
@@ -52,6 +52,8 @@ pub fn check(text: [u8], settings: Settings, max_examples: Size) -> Expected {
   Expected {
     text: warning + model.overview() + plain_text.verdict(model.findings, max_examples, stop),
     stop,
+    events: model.allocations + model.writes + model.frees,
+    faults: model.findings.size,
   }
 }
 
