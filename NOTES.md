@@ -1,8 +1,7 @@
 # Notes
 
 ## Open questions
-- **Should a trace with no events pass?** It says "Replayed 0 events" and exits with 0. So does a
-  pipe whose writer died. These could exit with 2 instead.
+There are none.
 
 ## Rules that must always hold
 1. Live and quarantined blocks never overlap, and each has a full red zone on both sides.
@@ -18,11 +17,16 @@
 8. The report, the message and the exit code are the same from a pipe and from a file of any size,
    on any number of cores, and however the trace is cut into pieces.
 9. Wherever a trace is cut short, the report has just the faults of the whole lines before the cut.
+10. Exit code 0 means that there was an event, that every line was whole and was replayed, and that
+    none was a fault.
 
 ## Other rules
 - A CR counts as a space, and never ends a line.
 - A last line with no LF is refused for that, even if it's also wrong in another way. A stop on an
   earlier line keeps its own reason.
+- A trace that's stopped before its first event isn't refused as having none. It gets the
+  "INCOMPLETE" report and that line's reason. A byte order mark alone is an empty trace, and not a
+  cut line.
 - A line that can't be read, an id that was never allocated, an id that's allocated while it's live,
   or a full heap stops the replay. The faults so far are reported under "INCOMPLETE". If an
   allocation's id is live and there's also no room for it, the reason given is the id.

@@ -23,7 +23,8 @@ For a larger trace, in which each bug's line ends with `# planted KIND SITE`:
     out/liftheap check /tmp/lift.trace --red-zone 64 --quarantine 1M --examples 1
 
 `check` exits with 0 for a clean trace, 1 for faults, 2 for a bad option or a trace that it couldn't
-finish, 3 if its output was lost, and 141 if its reader went away. `check --help` lists the options.
+finish, 3 if its output was lost, and 141 if its reader went away. A trace that's empty, or has only
+blank lines and comments, is refused with 2 and no report. `check --help` lists the options.
 
 ## The trace
 There's one event on each line. Numbers are decimal, or hexadecimal after `0x`, and a word that

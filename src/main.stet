@@ -96,6 +96,10 @@ fn check(path: Path?, options: CheckOptions) -> u8 {
     return complain(bad_input, "{e}")
   }
 
+  if outcome.stop is none and outcome.summary.events() == 0 {
+    return complain(bad_input, "the trace has no events")
+  }
+
   io.with_stdout(add => add(outcome.text())) catch e { return complain_of_output(e) }
 
   if outcome.stop is some(reason) { return complain(bad_input, reason) }

@@ -20,6 +20,8 @@ pub data Summary {
   sites: List<List<u8>>,
 }
 
+pub fn Summary.events(self) -> Int { @counts.allocations + @counts.writes + @counts.frees }
+
 type Kind { mistake: Mistake, has_escaped: Bool }
 type Tally { count: Size = 0, examples: List<Fault> = [] }
 type SiteFaults { count: Size = 0, by_kind: Map<Kind, Tally> = Map() }
@@ -99,7 +101,7 @@ pub fn Report.text(self, summary: Summary, has_stopped: Bool) -> Text {
 
 fn overview(summary: Summary) -> Text {
   counts = summary.counts
-  events = counts.allocations + counts.writes + counts.frees
+  events = summary.events()
   settings = summary.settings
   "Replayed {events.with_noun("event")}: {counts.allocations.with_noun("allocation")}, "
     + "{counts.writes.with_noun("write")} and {counts.frees.with_noun("free")}.\n"

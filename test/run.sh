@@ -68,5 +68,17 @@ for size in 1179647 1179648 1179649 $(($(wc -c < clean) - 1)); do
   done
 done
 
+# Over a megabyte of comments has no events, but one event at either end is enough.
+awk 'BEGIN { for (n = 0; n < 200000; n++) print "# idle" }' > idle
+for cores in 1 2 7; do
+  expect_exit 2 env STET_CORES=$cores "$PROGRAM" check idle
+  expect_text err 'liftheap: the trace has no events'
+  test ! -s out
+  echo 'alloc 1 8 a' | cat - idle > long
+  expect_exit 0 env STET_CORES=$cores "$PROGRAM" check long
+  echo 'alloc 1 8 a' | cat idle - > long
+  expect_exit 0 env STET_CORES=$cores "$PROGRAM" check long
+done
+
 expect_exit 0 "$PROGRAM" --help
 expect_text out usage
