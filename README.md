@@ -104,6 +104,7 @@ proved against.
 - Each fault is counted once, under its kind and under the site that allocated that block, with the
   block's size and lines. That includes finding the block, in the table or the packed history.
 - The replay stops, and says why, at an id that was never allocated or is allocated while it's live.
+- A piece that ends inside a line stops the replay.
 - Every live block has a live slot of its own size. So the checks that the shadow map allows a clean
   write, and that only a live slot is freed, never panic.
 - After each piece, freed blocks and red zones are all poison.
@@ -111,7 +112,8 @@ proved against.
 **Where that second proof stops:**
 - It starts after the scanner, whose lists are proved to agree with each other. That they have the
   numbers and the site names that the text has is only tested, as is cutting the input into lines.
-- It ends at the tallies. Putting those in order and into words is only tested, as is the exit code.
+  So is leaving out a last line that has no LF, and giving that as the reason.
+- It ends at the tallies. Putting those in order and into words is only tested.
 - It's about a pipe, or a file under a megabyte. A larger file goes through the same stages on
   several cores, and the stages keep their own claims there. That each gets every piece once, in
   order, is only tested, though a stage is proved to stay on one core.
@@ -119,11 +121,17 @@ proved against.
   its end is only tested.
 - It leaves out where a faulty write landed, and so whether it's marked "escaped".
 
+**Proved of the exit code,** for any input and on any number of cores (`check` in src/main.stet):
+it's 0 exactly when the replay gives no reason for a stop, counts at least one event and no fault,
+and its report is written. That a stop or a failed read always gets as far as that function is only
+tested, as are the other exit codes.
+
 **Checked at run time:** a slot must still be all poison, with its red zones, when it's reused.
 
 **Also only tested:** which of the slots that have left the quarantine is reused, that the heap is
 only full when there's none, the report's counts of events, speed, and the generator. A heap that's
 replayed in runs is compared slot by slot with one that takes a line at a time. Whole reports are
 compared, on generated and odd traces, with those of a plain checker that has its own parser and
-wording (src/plain.tests). The built program must find exactly the 6,000 bugs in ten million events,
-at the right lines and sites, from a pipe and on one, two or six cores, and none in a clean trace.
+wording (src/plain.tests). Short traces are cut at every byte, and must have just the faults of
+their whole lines. The built program must find exactly the 6,000 bugs in ten million events, at the
+right lines and sites, from a pipe and on one, two or six cores, and none in a clean trace.
