@@ -123,8 +123,8 @@ proved against.
 
 **Proved of the exit code,** for any input and on any number of cores (`check` in src/main.stet):
 it's 0 exactly when the replay gives no reason for a stop, counts at least one event and no fault,
-and its report is written. That a stop or a failed read always gets as far as that function is only
-tested, as are the other exit codes.
+and no write of output fails. That a stop or a failed read always gets as far as that function is
+only tested, as are the other exit codes.
 
 **Checked at run time:** a slot must still be all poison, with its red zones, when it's reused.
 
