@@ -1,13 +1,18 @@
 # Notes
 
 ## Open questions
-There are none.
+1. Without `--addresses`, which reason should a store that also can't be read get? For now it's "a
+   store needs --addresses", which the ticket lists first.
+2. Should an unknown event's reason name `store`? The ticket doesn't change it, so it's still
+   "expected alloc, write or free", with the option too.
 
 ## Rules that must always hold
 1. Live and quarantined blocks never overlap, and each has a full red zone on both sides.
-2. Every write that touches a red zone or a quarantined block is reported.
+2. Every write that touches a red zone or a quarantined block is reported. A store with no byte in
+   `--addresses` never reaches the heap, so it touches neither.
 3. A fault is reported against the site that allocated the block that was misused, and no two sites
-   are given the same name.
+   are given the same name. For a store, that's the live or remembered block that covers its first
+   byte, or else the nearest within `--red-zone`, or of two the lower. A stray write has no site.
 4. A clean trace raises nothing.
 5. A freed block is poisoned, and isn't reused while it's in quarantine. The quarantine never
    exceeds its budget, and its oldest blocks leave first.
@@ -18,7 +23,10 @@ There are none.
    on any number of cores, and however the trace is cut into pieces.
 9. Wherever a trace is cut short, the report has just the faults of the whole lines before the cut.
 10. Exit code 0 means that there was an event, that every line was whole and was replayed, and that
-    none was a fault.
+    none was a fault. A stray write is a fault.
+11. A store with a byte in `--addresses` is a fault exactly when it isn't wholly inside one live
+    block's SIZE bytes, and is counted once.
+12. Putting the `write` that a store stands for in its place changes nothing in the report.
 
 ## Other rules
 - A CR counts as a space, and never ends a line.
@@ -28,8 +36,10 @@ There are none.
   "INCOMPLETE" report and that line's reason. A byte order mark alone is an empty trace, and not a
   cut line.
 - A line that can't be read, an id that was never allocated, an id that's allocated while it's live,
-  or a full heap stops the replay. The faults so far are reported under "INCOMPLETE". If an
-  allocation's id is live and there's also no room for it, the reason given is the id.
+  or a full heap stops the replay. With `--addresses`, so does a block that isn't inside them, or
+  that overlaps a live one. The faults so far are reported under "INCOMPLETE". An allocation's
+  reasons come in this order: its id, the range, an overlap, and a full heap.
+- Stores after a stop aren't counted, as writes, as outside or as stray.
 - A replay that stops for any reason, with no fault so far, says "No faults found before the stop."
   "No faults found." is only for a clean trace that was replayed to its end.
 - A write is one fault, however many blocks it touches. Through a freed block it's a stale write,
@@ -40,6 +50,9 @@ There are none.
   away.
 - A write that the shadow map refuses changes no bytes, and a double free frees nothing.
 - A write of no bytes is never a fault. A block of no bytes is allowed.
+- A store of no bytes is never counted as outside, wherever it is.
+- A store that runs past the highest 64-bit address doesn't wrap round, and doesn't stop the replay.
+- How long a freed block is remembered at its address doesn't depend on the quarantine.
 - The quarantine's budget counts whole slots, with their red zones. A block that's larger than the
   budget skips the quarantine, and leaves the others there.
 - A slot that has left the quarantine still refuses writes until it's reused.
