@@ -43,7 +43,13 @@ pub data Fault { line: Size, mistake: Mistake, block: Block, write: BadWrite? }
 pub fn Fault.has_escaped(self) -> Bool { @write is some(write) and write.landed is :live(_) }
 
 // Why an event can't be replayed.
-pub type Problem = malformed(Malformed) | never_allocated | still_live(since: Size) | heap_full
+pub type Problem =
+  | malformed(Malformed)
+  | never_allocated
+  | still_live(since: Size)
+  | outside_addresses
+  | overlaps(since: Size)
+  | heap_full
 
 // Why the replay ended early.
 pub data Stop { line: Size, problem: Problem }
@@ -55,6 +61,8 @@ fn explain(problem: Problem) -> Text {
     :malformed(malformed) => malformed.message
     :never_allocated => "no block with this id has been allocated"
     :still_live(since) => "this id is still in use by the block from line {since}"
+    :outside_addresses => "this block isn't inside --addresses"
+    :overlaps(since) => "this block overlaps the live block from line {since}"
     :heap_full => "the heap has no room for this block; raise --heap, or lower --quarantine"
   }
 }

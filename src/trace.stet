@@ -59,7 +59,7 @@ fn parse_free(edit words: Words) -> Event? {
   if words.next().is_empty() { :free(id) } else { none }
 }
 
-fn unsigned(word: [u8]) -> u64? {
+pub fn unsigned(word: [u8]) -> u64? {
   if word.strip_prefix("0x") is some(digits) { digits.parse_digits_u64(16) } else { word.to_u64() }
 }
 
