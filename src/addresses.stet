@@ -2,9 +2,7 @@
 import sorted { SortedMap }
 import ./faults { Problem }
 import ./size_classes { Bytes }
-import ./trace
-
-pub type Address = u64
+import ./trace { Address }
 
 // The first and last address of the controller's heap.
 pub data AddressRange { first: Address, last: Address } where first <= last

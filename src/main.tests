@@ -104,6 +104,18 @@ test "a full heap leaves the quarantine alone, and the report doesn't pass for c
   })
 }
 
+test "a store without --addresses stops the replay, whether or not it can be read" with scenarios {
+  store = each("store 0x1008 4", "store 0x1008")
+  with_tool(() => {
+    expect run_command("check --heap 1M", input: "alloc 0x1008 24 door.c:41\n{store}\n")
+      == stopped_clean(
+        "1 event: 1 allocation, 0 writes and 0 frees",
+        96,
+        "line 2: a store needs --addresses",
+      )
+  })
+}
+
 test "a last line that a crash cut short isn't replayed" with scenarios {
   with_tool(() => {
     cut = "alloc 1 24 door.c:41\nfree 1\nalloc 12 8 can.c:95\nfree 1"  // This was `free 12`.

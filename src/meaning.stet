@@ -2,13 +2,14 @@
 // ledger and the checker say that the tuned code agrees with it.
 import ./faults { Block, Fault, Problem, kind_of_write }
 import ./size_classes { max_bytes }
-import ./trace { BlockId }
+import ./trace { Address, BlockId }
 
 // A line that has been read. A blank one may have a comment.
 pub spec type Line =
   | blank
   | alloc(id: BlockId, size: u64, site: List<u8>)
   | write(id: BlockId, offset: Int, length: u64)
+  | store(address: Address, length: u64)
   | free(id: BlockId)
 
 // A line counts only once its LF has come.
@@ -70,7 +71,7 @@ pub spec fn is_impossible(trace: [Line], line: Int) -> Bool {
   match line_of(trace, line) {
     :alloc(id, size, _) => is_live(block_at(trace, line, id)) or size > max_bytes
     :write(id, _, _) | :free(id) => block_at(trace, line, id) is none
-    :blank => false
+    :blank | :store(_, _) => false
   }
 }
 

@@ -37,6 +37,7 @@ pub fn read(line: [u8]) -> Event {
     return :malformed("expected write ID OFFSET LENGTH")
   }
 
+  if name == "store" { return :malformed("a store needs --addresses") }
   if name != "free" { return :malformed("expected alloc, write or free") }
   if words is [_, id] and number(id) is some(block) {
     :free(block)

@@ -5,7 +5,9 @@ part proofs/scanner
 import masks
 import cpu/simd512
 import ./meaning { Line, is_cut_short, name_of }
-import ./shapes { Row, Shape, Window, alloc_tag, free_tag, other_tag, width, window_at, write_tag }
+import ./shapes {
+  Row, Shape, Window, alloc_tag, free_tag, other_tag, store_tag, width, window_at, write_tag,
+}
 import ./trace { Event, Malformed }
 
 // A line's position in its batch.
@@ -40,6 +42,8 @@ pub spec fn Batch.is_sound(self) -> Bool {
         :blank => tag == other_tag
         :alloc(own, size, _) => tag >= alloc_tag and own == id and size == @rows[row].size()
         :free(own) => tag == free_tag and own == id
+        :store(address, length) =>
+          tag == store_tag and address == id and length == @rows[row].size()
         :write(own, offset, length) => tag == write_tag
           and own == id
           and ((offset == @rows[row].extent().offset() and length == @rows[row].extent().length())
@@ -93,6 +97,7 @@ const tail_bits = 10
 type Tail { start: Size = 0, size: u32 = 0, site: u32 = 0 }
 
 pub type Scanner {
+  allows_stores: Bool,
   shapes: List<Shape> = List.filled(max_shapes, Shape.blank()),
   shape_by_key: Map<u32, ()> = Map(),
   hints: List<u8> = List.filled(1 << hint_bits, 0),  // This guesses a shape from its key's hash.
@@ -104,7 +109,7 @@ pub type Scanner {
   parsed_sites: List<u32> = [],  // These are the sites of the allocations that had no shape.
 }
 
-pub fn Scanner.new() -> Scanner { Scanner {} }
+pub fn Scanner.new(allows_stores: Bool = false) -> Scanner { Scanner { allows_stores } }
 
 // Any bytes after the last LF are a malformed line, and aren't parsed. This replaces what the batch
 // held, and reuses its memory.
@@ -263,7 +268,7 @@ fn Scanner.parse_line(edit self, text: [u8], row: Size, edit batch: Batch) {
 
   start = @starts[row]
   batch.tags[row] = other_tag
-  event = trace.parse(text[start..@starts[row + 1] - 1]) else return
+  event = trace.parse(text[start..@starts[row + 1] - 1], @allows_stores) else return
   if start <= text.size - width {
     @learn(window_at(text, start), event, @starts[row + 1] - start)
   }
@@ -282,6 +287,10 @@ fn Scanner.parse_line(edit self, text: [u8], row: Size, edit batch: Batch) {
       batch.rows[row] = Row.new(id)
       batch.tags[row] = write_tag
       batch.wide_writes.push(WideWrite { row: u32(row), offset, length })
+    }
+    :store(address, length) => {
+      batch.rows[row] = Row.new(address, length)
+      batch.tags[row] = store_tag
     }
     :free(id) => {
       batch.rows[row] = Row.new(id)

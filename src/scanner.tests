@@ -2,7 +2,7 @@ import ./samples
 
 // Each event is given as its row and its line. The scanner first learns the shapes in `lesson`.
 fn scanned(text: [u8], lesson: [u8]) -> (List<(Int, Text)>, Size, Malformed?) {
-  var scanner = Scanner.new(), batch = Batch {}
+  var scanner = Scanner.new(allows_stores: true), batch = Batch {}
   scanner.scan(lesson, edit batch)
   scanner.scan(text, edit batch)
   rows = batch.rows
@@ -20,6 +20,10 @@ fn scanned(text: [u8], lesson: [u8]) -> (List<(Int, Text)>, Size, Malformed?) {
       )
     })
     + batch.frees.map(row => shown(row, :free(rows[row].id())))
+    + List
+      .filled_by(rows.size, row => row)
+      .filter(row => batch.tags[row] == store_tag)
+      .map(row => shown(row, :store(rows[row].id(), rows[row].size())))
   (events.sorted(), rows.size, batch.malformed)
 }
 
@@ -27,7 +31,7 @@ fn parsed(text: [u8]) -> (List<(Int, Text)>, Size, Malformed?) {
   var events = List<(Int, Text)>()
   whole = text[..text.find_last('\n').map(at => at + 1) else 0]
   for row, line in whole.lines() {
-    event = trace.parse(line) catch malformed { return (events, row, malformed) }
+    event = trace.parse(line, true) catch malformed { return (events, row, malformed) }
     if event is some(found) { events.push(shown(row, found)) }
   }
 
@@ -58,6 +62,8 @@ const known_lines: List<Text> = [
   "write 1 12345678 87654321",
   "write 0xfedcba9876543210 0x1F 0",
   "\twrite 7  0xffffffff 99 # a",
+  "store 0xfedcba9876543210 8",
+  "store 4096 0xffffffff # a",
   "free 0x2000aB10\r",
   "alloc 12 4000 a",
   "alloc 0x1f 8 a/very/long/path/to/the/dispatcher/of/the/lift/queue.c:1187 #",
@@ -77,7 +83,10 @@ test "a line that's one byte away from a known one is read as the parser does" {
 test "ordinary lines are read by their shapes" {
   line = known_lines[each(0..known_lines.size)]
   text = "{line}\n{padding}"
-  var scanner = Scanner.new(), batch = Batch {}, rows = [Row.new(0)], tags = [other_tag]
+  var scanner = Scanner.new(allows_stores: true)
+  var batch = Batch {}
+  var rows = [Row.new(0)]
+  var tags = [other_tag]
   scanner.scan(text, edit batch)
   expect read_known_shapes(
     text,

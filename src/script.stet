@@ -115,7 +115,7 @@ pub spec fn Script.has_right_events(self, trace: [Line], sites: Map<List<u8>, ()
     frees = any free in @frees { free.row == row }
     writes = any own in @write_rows { own == row }
     match line_of(trace, line) {
-      :blank => not allocates and not frees and not writes
+      :blank | :store(_, _) => not allocates and not frees and not writes
       :alloc(_, size, site) => allocates and not frees and not writes and every alloc in @allocs {
         alloc.row != row or (alloc.size.bytes() == size and name_of(sites, alloc.site) == site)
       }

@@ -11,7 +11,7 @@ pub const width = 32
 
 pub type Window = [u8; width]
 
-// A line's id, and then an allocation's size or a write's extent.
+// A line's id or address, and then an allocation's size, a store's length or a write's extent.
 pub type Row { words: [u64; 2] }
 
 pub inline fn Row.new(id: BlockId, numbers: u64 = 0) -> Row { Row { words: [id, numbers] } }
@@ -33,7 +33,8 @@ pub inline fn Extent.length(self) -> u64 { u64(self) >> 32 }
 pub const other_tag: u8 = 0
 pub const write_tag: u8 = 1
 pub const free_tag: u8 = 2
-pub const alloc_tag: u8 = 3
+pub const store_tag: u8 = 3
+pub const alloc_tag: u8 = 4
 
 // Digits are moved to four groups of eight lanes. This gives the groups for each number of a line,
 // starting with that of its last eight digits.
@@ -67,6 +68,7 @@ pub fn Shape.learn(window: Window, event: Event) -> Shape? {
   (numbers, tag) = match event {
     :alloc(_, _, _) => (2, alloc_tag)
     :write(_, _, _) => (3, write_tag)
+    :store(_, _) => (2, store_tag)
     :free(_) => (1, free_tag)
   }
 

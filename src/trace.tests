@@ -23,16 +23,37 @@ test "a line with a missing, extra or wrong word is refused" {
   expect parse(each("free", "free 0x", "free +1", "free 1x", "free 1 2")) fails :bad_free
 }
 
+test "a store is read only where stores are allowed" {
+  expect parse(" store 0x10A8\t24 # a", true) == :store(0x10a8, 24)
+  expect parse(each("store 0x10A8 24", "store", "store x")) fails :needs_addresses
+  expect parse(
+    each(
+      "store",
+      "store 1",
+      "store -1 1",
+      "store 1 -1",
+      "store 1 0 4",
+      "store 1 18446744073709551616",
+    ),
+    true,
+  ) fails :bad_store
+}
+
 test "an event reads back as it was written" (id: u64, offset: Int, size: u64) {
-  events: List<Event> = [:alloc(id, size, "tür.c:9"), :write(id, offset, size), :free(id)]
+  events: List<Event> = [
+    :alloc(id, size, "tür.c:9"),
+    :write(id, offset, size),
+    :store(id, size),
+    :free(id),
+  ]
   for event in events {
     var line = ""
     event.add_to(edit line)
-    expect parse(line) == event
+    expect parse(line, true) == event
   }
 }
 
 test "no bytes make the parser panic" (bytes: List<u8>, start: u8) {
-  line = concat([["", "alloc ", "write 1 ", "free "][start % 4], bytes])
-  _ = parse(line) catch _ { none }
+  line = concat([["", "alloc ", "write 1 ", "free ", "store "][start % 5], bytes])
+  _ = parse(line, true) catch _ { none }
 }

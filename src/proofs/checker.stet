@@ -45,6 +45,6 @@ proof fn line_is_fixed(trace: [Line], longer: [Line], line: Int) {
 
   match line_of(trace, line) {
     :alloc(id, _, _) | :write(id, _, _) | :free(id) => past_is_fixed(trace, longer, line, id)
-    :blank => {}
+    :blank | :store(_, _) => {}
   }
 }

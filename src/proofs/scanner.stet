@@ -10,6 +10,7 @@ spec fn line_at(batch: Batch, at: Int) -> Line {
   tag = batch.tags.get(at) else return :blank
   if tag == other_tag { return :blank }
   if tag == free_tag { return :free(row.id()) }
+  if tag == store_tag { return :store(row.id(), row.size()) }
   if tag >= alloc_tag {
     k = batch.allocs.find_where(alloc => alloc.row == at) else return :blank
     return :alloc(row.id(), row.size(), name_of(batch.sites, batch.allocs[k].site))
