@@ -8,7 +8,7 @@ import ./meaning { Line, is_cut_short, name_of }
 import ./shapes {
   Row, Shape, Window, alloc_tag, free_tag, other_tag, store_tag, width, window_at, write_tag,
 }
-import ./trace { Event, Malformed }
+import ./trace { BlockId, Event, Malformed }
 
 // A line's position in its batch.
 pub type RowId = u32
@@ -18,6 +18,9 @@ pub data Alloc { row: RowId = 0, site: u32 = 0 }
 
 // A write whose numbers don't fit in its row, where it appears as a write of no bytes.
 pub data WideWrite { row: RowId, offset: Int, length: u64 }
+
+// The write that the store in this row stands for.
+pub data OwnedStore { row: RowId, id: BlockId, offset: Int, length: u64 }
 
 // There's a row for each line, up to the first that's malformed.
 pub data Batch {
@@ -156,6 +159,33 @@ fn Batch.stop_at(edit self, row: Size, malformed: Malformed) {
   @malformed = malformed
 }
 
+// Drops the lines from `end` on, from a batch that has been scanned.
+pub fn Batch.cut_at(edit self, end: Size) {
+  @rows.truncate(end)
+  @tags.truncate(end)
+  @allocs.retain(alloc => alloc.row < end)
+  @writes.retain(row => row < end)
+  @frees.retain(row => row < end)
+  @malformed = none
+}
+
+// Leaves the batch as if the trace had these writes in place of their stores.
+pub fn Batch.replace_stores(edit self, stores: [OwnedStore]) {
+  for store in stores { @set_write(store.row, store.id, store.offset, store.length) }
+  @wide_writes.sort_by(wide => wide.row)
+  list_rows(@tags, write_tag, write_tag, edit @writes)
+}
+
+inline fn Batch.set_write(edit self, row: Size, id: BlockId, offset: Int, length: u64) {
+  @tags[row] = write_tag
+  if u32.of(offset) is some(first) and u32.of(length) is some(second) {
+    @rows[row] = Row.new(id, u64(shapes.extent_of(first, second)))
+  } else {
+    @rows[row] = Row.new(id)
+    @wide_writes.push(WideWrite { row: u32(row), offset, length })
+  }
+}
+
 // The items that it keeps are left as they were.
 pub fn resize<T: Copy>(edit items: List<T>, size: Size, filler: T) {
   from filler
@@ -279,15 +309,7 @@ fn Scanner.parse_line(edit self, text: [u8], row: Size, edit batch: Batch) {
       batch.tags[row] = alloc_tag
       @parsed_sites.push(u32(batch.sites.position_or_insert(site, ())))
     }
-    :write(id, offset, length) => if u32.of(offset) is some(first)
-        and u32.of(length) is some(second) {
-      batch.rows[row] = Row.new(id, u64(shapes.extent_of(first, second)))
-      batch.tags[row] = write_tag
-    } else {
-      batch.rows[row] = Row.new(id)
-      batch.tags[row] = write_tag
-      batch.wide_writes.push(WideWrite { row: u32(row), offset, length })
-    }
+    :write(id, offset, length) => batch.set_write(row, id, offset, length)
     :store(address, length) => {
       batch.rows[row] = Row.new(address, length)
       batch.tags[row] = store_tag
