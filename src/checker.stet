@@ -2,14 +2,16 @@
 part proofs/checker
 
 import ./heap
+import ./addresses { AddressRange }
 import ./arena { Arena, Changes, byte_after, poison }
 import ./faults { Fault, Stop }
 import ./ledger { Ledger }
+import ./locator { Leftovers, Locator }
 import ./meaning {
   Line, are_the_faults, block_used, is_cut_short, is_fault, is_impossible, is_reason, is_true,
   keeps_names, line_of, past_is_fixed,
 }
-import ./replay { Replay, are_faults_for, is_end }
+import ./replay { Counts, Replay, are_faults_for, is_end }
 import ./report { Report, Summary }
 import ./scanner { Batch, Scanner }
 import ./script { Script }
@@ -28,6 +30,7 @@ pub type Stage = resolve | replay | change_bytes
 // What each stage has made of a piece.
 pub type Parcel {
   batch: Batch = Batch {},
+  leftovers: Leftovers = Leftovers {},
   events: Script = Script {},
   changes: Changes = Changes.new(),
 }
@@ -36,7 +39,8 @@ pub type Parcel {
 pub fn Parcel.new() -> Parcel { Parcel {} }
 
 pub type Checker {
-  scanner: Scanner = Scanner.new(),
+  scanner: Scanner,
+  locator: Locator?,  // There's one only with --addresses.
   ledger: Ledger,
   replay: Replay,
   arena: Arena = Arena.new(),
@@ -46,10 +50,20 @@ pub type Checker {
 }
   claim @ledger.is_sound() and @replay.is_sound()
 
-pub fn Checker.new(settings: heap.Settings, max_examples: Size) -> Checker {
+pub fn Checker.new(
+  settings: heap.Settings,
+  max_examples: Size,
+  addresses: AddressRange? = none,
+) -> Checker {
   claim result.is_up_to_date()
 
-  Checker { ledger: Ledger.new(), replay: Replay.new(settings), faults: Report.new(max_examples) }
+  Checker {
+    scanner: Scanner.new(allows_stores: addresses is not none),
+    locator: addresses.map(range => Locator.new(range, settings.red_zone)),
+    ledger: Ledger.new(),
+    replay: Replay.new(settings),
+    faults: Report.new(max_examples),
+  }
 }
 
 // Takes a piece's whole lines through every stage. Returns false if the piece stops the replay.
@@ -105,7 +119,7 @@ pub fn Checker.run(edit self, stage: Stage, edit parcel: Parcel) -> Bool {
   match stage {
     :resolve => {
       @resolve(edit parcel)
-      parcel.events.problem is none
+      parcel.events.problem is none and parcel.leftovers.stop is none
     }
     :replay => {
       @play(edit parcel)
@@ -119,19 +133,32 @@ pub fn Checker.run(edit self, stage: Stage, edit parcel: Parcel) -> Bool {
 }
 
 inline fn Checker.resolve(edit self, edit parcel: Parcel) {
+  if edit @locator is some(locator) {
+    locator.locate(edit parcel.batch, edit parcel.leftovers)
+  } else {
+    parcel.leftovers = Leftovers {}
+  }
+
   @ledger.resolve(parcel.batch, edit parcel.events)
 }
 
 inline fn Checker.play(edit self, edit parcel: Parcel) {
   claim @faults.all == old @faults.all + @found
 
-  @stop = @replay.play(parcel.events, edit parcel.changes, edit @found)
+  @stop = @replay.play(parcel.events, edit parcel.changes, edit @found) else parcel.leftovers.stop
   for fault in @found { @faults.add(fault) }
+
+  // The locator may have gone past a line that stopped a later stage.
+  for store in parcel.leftovers.stores {
+    if @stop is some(stop) and store.line > stop.line { break }
+    @faults.add_missed(store)
+  }
 }
 
 pub fn Checker.finish(take self) -> Outcome {
   summary = Summary {
-    counts: @replay.counts,
+    counts: Counts { ..@replay.counts, writes: @replay.counts.writes + @faults.missed },
+    addresses: @locator?.map.range,
     settings: @replay.heap.settings,
     arena_size: @replay.heap.arena_size(),
     shadow_size: @replay.heap.shadow_size(),

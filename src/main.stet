@@ -4,6 +4,7 @@ import cores
 import io
 import settings
 import system
+import ./addresses { AddressRange }
 import ./checker { Checker, Outcome, Parcel }
 import ./generator
 import ./heap
@@ -23,10 +24,14 @@ data CheckOptions {
   quarantine: ByteCount = ByteCount { bytes: 8 << 20 },  // how much freed memory to hold back
   heap: ByteCount = ByteCount { bytes: 4 << 30 },        // how large the heap may grow
   examples: Size = 3,                                    // faults to show of each kind at each site
+  addresses: AddressRange?,                              // where the heap is, for checking stores
 }
 
 CheckOptions is cli.Cli {
-  red_zone as "--red-zone BYTES", quarantine as "--quarantine SIZE", heap as "--heap SIZE"
+  red_zone as "--red-zone BYTES",
+  quarantine as "--quarantine SIZE",
+  heap as "--heap SIZE",
+  addresses as "--addresses FIRST-LAST"
 }
 
 data GenerateOptions {
@@ -79,11 +84,12 @@ fn check(path: Path?, options: CheckOptions) -> u8 {
   // It passes just when a replay has run to the end, with at least one event and no fault, and its
   // report wasn't lost.
   claim (result == 0)
-    == (io.with_stdout never failed and any check_input(_, _, _) returned replayed {
+    == (io.with_stdout never failed and any check_input(_, _, _, _) returned replayed {
       counts = replayed.summary.counts
       replayed.stop is none
         and counts.allocations + counts.writes + counts.frees > 0
         and replayed.faults.count == 0
+        and replayed.faults.strays == 0
     })
 
   heap_settings = heap.Settings {
@@ -92,7 +98,7 @@ fn check(path: Path?, options: CheckOptions) -> u8 {
     quarantine_budget: options.quarantine.bytes,
   }
 
-  outcome = check_input(path, heap_settings, options.examples) catch e {
+  outcome = check_input(path, heap_settings, options.examples, options.addresses) catch e {
     return complain(bad_input, "{e}")
   }
 
@@ -103,25 +109,31 @@ fn check(path: Path?, options: CheckOptions) -> u8 {
   io.with_stdout(add => add(outcome.text())) catch e { return complain_of_output(e) }
 
   if outcome.stop is some(reason) { return complain(bad_input, reason) }
-  if outcome.faults.count > 0 { found_faults } else { 0 }
+  if outcome.faults.count > 0 or outcome.faults.strays > 0 { found_faults } else { 0 }
 }
 
 // Fails if the input can't be opened.
-fn check_input(path: Path?, heap_settings: heap.Settings, max_examples: Size) -> Outcome {
+fn check_input(
+  path: Path?,
+  heap_settings: heap.Settings,
+  max_examples: Size,
+  addresses: AddressRange?,
+) -> Outcome {
   file = if path is some(name) {
     io.open(name)
   } else {
-    io.open_stdin() else return check_stream(io.stdin(), heap_settings, max_examples)
+    io.open_stdin() else return check_stream(io.stdin(), heap_settings, max_examples, addresses)
   }
 
   stat = file.stat()
   if stat.kind is not :file or stat.size < min_size_for_cores {
-    return check_stream(file.into_reader(), heap_settings, max_examples)
+    return check_stream(file.into_reader(), heap_settings, max_examples, addresses)
   }
 
   plan = pipeline.Plan {
     settings: heap_settings,
     max_examples,
+    addresses,
     cores: min(cores.count(), max_cores),
   }
 
@@ -132,8 +144,9 @@ fn check_stream(
   take reader: io.Reader,
   heap_settings: heap.Settings,
   max_examples: Size,
+  addresses: AddressRange?,
 ) -> Outcome {
-  var checker = Checker.new(heap_settings, max_examples), scratch = Parcel.new()
+  var checker = Checker.new(heap_settings, max_examples, addresses), scratch = Parcel.new()
   input.each_piece(reader, piece => checker.add(piece, edit scratch)) catch e {
     return Outcome { ..checker.finish(), stop: "{e}" }
   }

@@ -5,6 +5,7 @@
 import cores
 import io
 import tasks
+import ./addresses { AddressRange }
 import ./checker { Checker, Outcome, Parcel, Stage }
 import ./heap
 import ./input
@@ -12,6 +13,7 @@ import ./input
 pub data Plan {
   settings: heap.Settings,
   max_examples: Size,
+  addresses: AddressRange? = none,
   cores: Int where 1 <= it <= 256,
   piece_size: Size where it > 0 = 1 << 17,
 }
@@ -56,8 +58,8 @@ pub fn check(file: io.File, size: Size, plan: Plan) -> Outcome {
 }
 
 fn work(core: Int, file: io.File, size: Size, plan: Plan, changed: tasks.Notify) {
-  var checker = Checker.new(plan.settings, plan.max_examples), buffer = List<u8>()
-  var done: Job? = none
+  var checker = Checker.new(plan.settings, plan.max_examples, plan.addresses)
+  var buffer = List<u8>(), done: Job? = none
   loop {
     match take Board.next_turn(core, done.take()) {
       :work(given) => {

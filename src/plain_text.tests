@@ -130,3 +130,9 @@ pub const what_can_escape = """
   id, or the id itself was reused, it can't be seen. So a clean report doesn't rule these out.
 
   """
+
+pub const what_stores_hide = """
+  A store that lies wholly inside a live block passes, whichever block it was meant for. The block
+  that's blamed for any other store is a guess from its address.
+
+  """

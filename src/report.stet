@@ -1,6 +1,8 @@
 // Groups faults by allocation site, and words the report.
+import ./addresses { AddressRange }
 import ./heap { Place, Settings }
 import ./faults { Fault, Mistake, SiteId }
+import ./locator { MissedStore }
 import ./replay { Counts }
 
 const what_can_escape = """
@@ -11,9 +13,16 @@ const what_can_escape = """
 
   """
 
+const what_stores_hide = """
+  A store that lies wholly inside a live block passes, whichever block it was meant for. The block
+  that's blamed for any other store is a guess from its address.
+
+  """
+
 // What was replayed. `sites` has the name of each SiteId.
 pub data Summary {
   counts: Counts,
+  addresses: AddressRange?,
   settings: Settings,
   arena_size: Size,
   shadow_size: Size,
@@ -32,6 +41,12 @@ pub type Report {
   escaped: Size = 0,
   by_site: Map<SiteId, SiteFaults> = Map(),
   pub readonly all: ProofOnly<List<Fault>> = proof_only([]),
+
+  // These are of the stores that had no block. Stray ones are faults, but aren't among those above.
+  pub readonly missed: Size = 0,
+  outside: Size = 0,
+  pub readonly strays: Size = 0,
+  stray_examples: List<MissedStore> = [],
 }
   // Each fault is counted once in all, once under its block's site, and once under its kind there.
   claim @count == @all.size and @escaped == @all.count(fault => fault.has_escaped())
@@ -86,9 +101,21 @@ pub fn Report.add(edit self, fault: Fault) {
   if tally.examples.size < @max_examples { tally.examples.push(fault) }
 }
 
+pub fn Report.add_missed(edit self, store: MissedStore) {
+  @missed += 1
+  match store.miss {
+    :empty => {}
+    :outside => @outside += 1
+    :stray => {
+      @strays += 1
+      if @stray_examples.size < @max_examples { @stray_examples.push(store) }
+    }
+  }
+}
+
 // The sites with the most faults come first, and ties go by their first fault.
 pub fn Report.text(self, summary: Summary, has_stopped: Bool) -> Text {
-  var out = "{overview(summary)}\n{@verdict(has_stopped)}\n\n"
+  var out = "{overview(summary)}{@addresses_line(summary)}\n{@verdict(has_stopped)}\n\n"
   for site in @by_site.keys().sorted_by(site => -@by_site[site].count) {
     faults = @by_site[site]
     out.add("{site_name(summary, site)}: {faults.count.with_noun("fault")}\n")
@@ -96,7 +123,8 @@ pub fn Report.text(self, summary: Summary, has_stopped: Bool) -> Text {
     out.add("\n")
   }
 
-  out + what_can_escape
+  if @strays > 0 { @add_strays(edit out) }
+  out + what_can_escape + if summary.addresses is none { "" } else { "\n{what_stores_hide}" }
 }
 
 fn overview(summary: Summary) -> Text {
@@ -109,12 +137,21 @@ fn overview(summary: Summary) -> Text {
     + "red zones {bytes(settings.red_zone)}, quarantine {bytes(settings.quarantine_budget)}.\n"
 }
 
+fn Report.addresses_line(self, summary: Summary) -> Text {
+  range = summary.addresses else return ""
+  "Addresses 0x{range.first.hex(1)} to 0x{range.last.hex(1)}, "
+    + "with {@outside.with_noun("store")} outside them.\n"
+}
+
 fn Report.verdict(self, has_stopped: Bool) -> Text {
+  strays = @strays.with_noun("stray write")
   if @count == 0 {
+    if @strays > 0 { return "{strays}." }
     return if has_stopped { "No faults found before the stop." } else { "No faults found." }
   }
 
-  found = "{@count.with_noun("fault")} at {@by_site.size.with_noun("allocation site")}."
+  at_sites = "{@count.with_noun("fault")} at {@by_site.size.with_noun("allocation site")}"
+  found = if @strays == 0 { "{at_sites}." } else { "{at_sites}, and {strays}." }
   if @escaped == 0 { found } else { "{found} {@escaped.with_commas()} escaped the shadow map." }
 }
 
@@ -126,16 +163,30 @@ fn add_tally(edit out: Text, summary: Summary, kind: Kind, tally: Tally) {
     out.add("      {history(fault)}\n")
   }
 
-  hidden = tally.count - tally.examples.size
-  if hidden > 0 and not tally.examples.is_empty() {
-    out.add("    and {hidden.with_commas()} more\n")
+  add_hidden(edit out, tally.count, tally.examples.size)
+}
+
+fn Report.add_strays(self, edit out: Text) {
+  out.add("Near no block: {@strays.with_noun("fault")}\n  {@strays.with_noun("stray write")}\n")
+  for store in @stray_examples {
+    out.add("    line {store.line}: {wrote(store.length)} at 0x{store.address.hex(1)}\n")
   }
+
+  add_hidden(edit out, @strays, @stray_examples.size)
+  out.add("\n")
+}
+
+fn add_hidden(edit out: Text, count: Size, shown: Size) {
+  if 0 < shown < count { out.add("    and {(count - shown).with_commas()} more\n") }
 }
 
 fn what_happened(summary: Summary, fault: Fault) -> Text {
   write = fault.write else return "freed again"
-  length = if write.length == 1 { "1 byte" } else { "{write.length} bytes" }
-  "wrote {length} at offset {write.offset}, {landing(summary, write.landed)}"
+  "{wrote(write.length)} at offset {write.offset}, {landing(summary, write.landed)}"
+}
+
+fn wrote(length: u64) -> Text {
+  if length == 1 { "wrote 1 byte" } else { "wrote {length} bytes" }
 }
 
 fn landing(summary: Summary, place: Place) -> Text {
