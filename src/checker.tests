@@ -1,6 +1,7 @@
 import ./generator
 import ./plain
 import ./samples
+import ./store_samples { Layout }
 
 const every_example = 1 << 40
 
@@ -9,8 +10,9 @@ fn check_in_pieces(
   settings: heap.Settings,
   piece_size: Size,
   max_examples: Size,
+  addresses: AddressRange?,
 ) -> Outcome {
-  var checker = Checker.new(settings, max_examples), scratch = Parcel.new(), at = 0
+  var checker = Checker.new(settings, max_examples, addresses), scratch = Parcel.new(), at = 0
   while at < text.size {
     from = min(at + piece_size, text.size)
     end = min(from + text[from..].find_or_end('\n') + 1, text.size)
@@ -26,9 +28,10 @@ fn expect_plain_answers(
   settings: heap.Settings,
   piece_size: Size,
   max_examples: Size = every_example,
+  addresses: AddressRange? = none,
 ) {
-  expected = plain.check(text, settings, max_examples)
-  outcome = check_in_pieces(text, settings, piece_size, max_examples)
+  expected = plain.check(text, settings, max_examples, addresses)
+  outcome = check_in_pieces(text, settings, piece_size, max_examples, addresses)
   expect outcome.stop == expected.stop
   expect outcome.text() == expected.text
 }
@@ -84,4 +87,72 @@ test "a line that's one byte away from a good one gets the plain checker's repor
       )
     }
   }
+}
+
+test "traces with stores get the plain checker's report" (
+  seed: Int,
+  layout: Layout,
+  lines: u8,
+  cut: u8,
+) {
+  text = store_samples.any_trace(seed, layout, 2 * Int(lines))
+  examples = each(0, 2, every_example)
+  expect_plain_answers(text, samples.any_settings(seed), Int(cut) * cut, examples, layout.range())
+}
+
+test "long traces with stores get the plain checker's report" {
+  set_time_limit(120s)
+  (seed, layout) = (each(0..4), each(Layout.all))
+  text = store_samples.any_trace(seed, layout, 5000)
+  expect_plain_answers(text, samples.any_settings(seed), 3000, addresses: layout.range())
+}
+
+test "putting its write in place of any store changes nothing in the report" (
+  seed: Int,
+  layout: Layout,
+  chosen: u64,
+) {
+  (text, settings) = (store_samples.any_trace(seed, layout, 200), samples.any_settings(seed))
+  var lines: List<Text> = text.split('\n').map(line => copy line)
+  for line, write in plain.check(text, settings, 0, layout.range()).writes {
+    if (chosen >> (line % 64)) & 1 == 0 { lines[line - 1] = write }
+  }
+
+  with_stores = check_in_pieces(text, settings, 1000, every_example, layout.range())
+  with_writes = check_in_pieces(lines.join("\n"), settings, 1000, every_example, layout.range())
+  expect with_writes.text() == with_stores.text() and with_writes.stop == with_stores.stop
+}
+
+// This goes by the ticket's rule, a byte at a time, and not by the plain checker.
+test "a store in the range is one fault unless it's wholly inside one live block" {
+  blocks = "alloc 20 8 a\nalloc 28 4 a\nalloc 33 0 a\nalloc 36 6 a\nfree 36\nalloc 90 10 a\n"
+  settings = heap.Settings { limit: 4096, red_zone: 16, quarantine_budget: each(0, 1000) }
+  for address in 0..110 {
+    for length in 0..14 {
+      bytes = List.filled_by(length, k => address + k)
+      is_fault = bytes.any(byte => 10 <= byte <= 99)
+        and not [(20, 28), (28, 32), (90, 100)].any(
+          ((from, to)) => bytes.all(byte => from <= byte < to)
+        )
+      text = "{blocks}store {address} {length}\n"
+      outcome = check_in_pieces(text, settings, 99, 0, AddressRange { first: 10, last: 99 })
+      expect outcome.stop is none and outcome.summary.counts.writes == 1
+      expect outcome.faults.count + outcome.faults.strays == Int(is_fault)
+    }
+  }
+}
+
+test "stores after a stop aren't counted, whichever stage finds it" {
+  stopper = each("free 1", "alloc 200 9999 a", "alloc 101 1 a", "alloc 1 1 a", "store 1")
+  stores = "store 0 0\nstore 0 1\nstore 900 1\nstore 108 1\n"
+  outcome = check_in_pieces(
+    "alloc 100 8 a\n{stores}{stopper}\n{stores}",
+    heap.Settings { limit: 4096, red_zone: 16, quarantine_budget: 0 },
+    each(0, 999),
+    0,
+    AddressRange { first: 100, last: 1 << 20 },
+  )
+  expect outcome.stop is some(reason) and reason.starts_with("line 6: ")
+  expect outcome.summary.counts.writes == 4 and outcome.text().contains("with 1 store outside")
+  expect outcome.faults.count == 1 and outcome.faults.strays == 1
 }

@@ -4,6 +4,7 @@ import server/scenarios { CommandResult, run_command, start_command, write_file 
 import ./plain { no_newline }
 import ./plain_text { what_can_escape, what_stores_hide }
 import ./samples
+import ./store_samples { Layout }
 
 const stale = "# A late write.\n\nalloc 1 8 door.c:41\r\nfree 1\nalloc 2 8 call.c:7\nwrite 1 0 4\n"
 const default_sizes = "red zones 32 bytes, quarantine 8,388,608 bytes"
@@ -187,9 +188,9 @@ test "a stop before the first event gets a report and its own reason" with scena
 }
 
 // Compares a whole run with the plain checker, from a pipe and from a small file.
-fn expect_plain_result(text: [u8]) {
+fn expect_plain_result(text: [u8], addresses: AddressRange? = none) {
   defaults = heap.Settings { limit: 1 << 20, red_zone: 32, quarantine_budget: 8 << 20 }
-  replayed = plain.check(text, defaults, 3)
+  replayed = plain.check(text, defaults, 3, addresses)
   expected = if replayed.stop is some(reason) {
     CommandResult { exit_code: 2, stdout: replayed.text, stderr: "liftheap: {reason}\n" }
   } else if replayed.events == 0 {
@@ -198,9 +199,10 @@ fn expect_plain_result(text: [u8]) {
     CommandResult { exit_code: if replayed.faults == 0 { 0 } else { 1 }, stdout: replayed.text }
   }
 
-  expect run_command("check --heap 1M", input: text) == expected
+  option = addresses.map(range => " --addresses {range.first}-{range.last}") else ""
+  expect run_command("check --heap 1M{option}", input: text) == expected
   write_file("trace", text)
-  expect run_command("check trace --heap 1M") == expected
+  expect run_command("check trace --heap 1M{option}") == expected
 }
 
 test "wherever a pipe or a small file is cut, it gets the plain result" (
@@ -211,6 +213,20 @@ test "wherever a pipe or a small file is cut, it gets the plain result" (
 ) with scenarios {
   whole = concat([if has_mark { "\u{feff}" } else { "" }, samples.any_trace(seed, ids, 30)])
   with_tool(() => expect_plain_result(whole[..whole.size - Int(cut) % whole.size]))
+}
+
+test "wherever a trace with stores is cut, it gets the plain result" (
+  seed: Int,
+  layout: Layout,
+  cut: u16,
+) with scenarios {
+  whole = store_samples.any_trace(seed, layout, 30)
+  with_tool(() => expect_plain_result(whole[..whole.size - Int(cut) % whole.size], layout.range()))
+}
+
+test "a trace with just one store has an event" with scenarios {
+  text = "store {each(0, 100)} {each(0, 1)}\n"
+  with_tool(() => expect_plain_result(text, AddressRange { first: 100, last: 100 }))
 }
 
 // With so few parts, a drawn trace often has no event, or just one.

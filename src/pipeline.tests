@@ -3,6 +3,7 @@ import system { FakeDisk }
 import ./generator
 import ./plain
 import ./samples
+import ./store_samples { Layout }
 
 with Fs, Disk, FileInfo, FileControl = FakeDisk.new()
 
@@ -24,6 +25,19 @@ test "any cores and pieces give the plain report" (
   text = samples.any_trace(seed, ids, lines)
   plan = plan_for(seed, 1 + seed.floor_mod(5), 1 + Int(cut))
   expected = plain.check(text, plan.settings, plan.max_examples)
+  outcome = check(file_of(text), text.size, plan)
+  expect outcome.stop == expected.stop and outcome.text() == expected.text
+}
+
+test "any cores and pieces give the plain report of stores" (
+  seed: Int,
+  layout: Layout,
+  lines: u8,
+  cut: u8,
+) {
+  text = store_samples.any_trace(seed, layout, lines)
+  plan = Plan { ..plan_for(seed, 1 + seed.floor_mod(5), 1 + Int(cut)), addresses: layout.range() }
+  expected = plain.check(text, plan.settings, plan.max_examples, plan.addresses)
   outcome = check(file_of(text), text.size, plan)
   expect outcome.stop == expected.stop and outcome.text() == expected.text
 }
@@ -73,6 +87,16 @@ test "the cores may take their turns in any order" {
   file = file_of(text)
   outcome = simulate(only: [], () => check(file, text.size, plan))
   expect outcome.text() == plain.check(text, plan.settings, plan.max_examples).text
+}
+
+test "the cores may take their turns in any order, with stores on both sides of a stop" {
+  set_time_limit(120s)
+  stores = "store 0 1\nstore 900 1\nstore 108 1\nstore 104 4\n".repeat(8)
+  text = "alloc 100 8 a\n{stores}{each("", "alloc 101 1 a", "alloc 200 99999999 a")}\n{stores}"
+  plan = Plan { ..plan_for(1, 4, 50), addresses: AddressRange { first: 100, last: 1 << 40 } }
+  file = file_of(text)
+  outcome = simulate(only: [], () => check(file, text.size, plan))
+  expect outcome.text() == plain.check(text, plan.settings, plan.max_examples, plan.addresses).text
 }
 
 test "a line may be longer than many pieces, and follow a byte-order mark" {

@@ -1,10 +1,12 @@
 // A plain checker for tests to compare the real one with. It takes one event at a time, keeps every
 // block in a Map, and looks through the slots where the real one has a shadow map. All that it
-// takes from the program is the type of its settings.
+// takes from the program is the types of its settings.
+import ./addresses { AddressRange }
 import ./heap { Settings }
-import ./plain_text { Finding, counted, printable }
+import ./plain_text { Finding, counted, printable, what_stores_hide }
 
-pub data Expected { text: Text, stop: Text?, events: Int, faults: Int }
+// `writes` has the write that each store stood for, by its line.
+pub data Expected { text: Text, stop: Text?, events: Int, faults: Int, writes: Map<Int, Text> }
 
 type Block { size: Int, site: List<u8>, slot: Int, allocated_on: Int, freed_on: Int? = none }
 type State = live | quarantined | released
@@ -21,7 +23,12 @@ type Stopped { reason: Text }
 
 type Model {
   settings: Settings,
+  addresses: AddressRange?,
   findings: List<Finding> = [],
+  strays: List<Text> = [],
+  outside: Int = 0,
+  stood_for: Map<Int, Text> = Map(),
+  known_to_stores: List<i128> = [],  // These are the ids of the live and remembered blocks.
   allocations: Int = 0,
   writes: Int = 0,
   frees: Int = 0,
@@ -33,8 +40,13 @@ type Model {
   quarantined_bytes: Int = 0,
 }
 
-pub fn check(text: [u8], settings: Settings, max_examples: Size) -> Expected {
-  var model = Model { settings }, stop: Text? = none
+pub fn check(
+  text: [u8],
+  settings: Settings,
+  max_examples: Size,
+  addresses: AddressRange? = none,
+) -> Expected {
+  var model = Model { settings, addresses }, stop: Text? = none
   parts = (text.strip_prefix("\u{feff}") else text).split('\n').list()
   whole_lines = parts[..parts.size - 1]
   for index, line in whole_lines {
@@ -49,28 +61,37 @@ pub fn check(text: [u8], settings: Settings, max_examples: Size) -> Expected {
   }
 
   warning = if stop is none { "" } else { "INCOMPLETE: the replay stopped before the end.\n" }
+  ending = if addresses is none { "" } else { "\n{what_stores_hide}" }
   Expected {
-    text: warning + model.overview() + plain_text.verdict(model.findings, max_examples, stop),
+    text: warning
+      + model.overview()
+      + plain_text.verdict(model.findings, model.strays, max_examples, stop)
+      + ending,
     stop,
     events: model.allocations + model.writes + model.frees,
-    faults: model.findings.size,
+    faults: model.findings.size + model.strays.size,
+    writes: model.stood_for,
   }
 }
 
 fn Model.overview(self) -> Text {
+  addresses = @addresses.map(
+    range => "Addresses 0x{range.first.hex(1)} to 0x{range.last.hex(1)}, with {counted(@outside, "store")} outside them.\n"
+  )
   "Replayed {counted(@allocations + @writes + @frees, "event")}: "
     + "{counted(@allocations, "allocation")}, {counted(@writes, "write")} and "
     + "{counted(@frees, "free")}.\nHeap {counted(@arena_size, "byte")}, "
     + "shadow map {counted(@arena_size / 16, "byte")}, "
     + "red zones {counted(@settings.red_zone, "byte")}, "
-    + "quarantine {counted(@settings.quarantine_budget, "byte")}.\n\n"
+    + "quarantine {counted(@settings.quarantine_budget, "byte")}.\n{addresses else ""}\n"
 }
 
 fn Model.apply(edit self, text: [u8], line: Int) {
-  match plain_text.read(text) {
+  match plain_text.read(text, @addresses is not none) {
     :blank => {}
     :alloc(id, size, site) => @allocate(id, size, site, line)
     :write(id, offset, length) => @write(id, offset, length, line)
+    :store(address, length) => @store(address, length, line)
     :free(id) => @free(id, line)
     :malformed(reason) => fail Stopped { reason }
   }
@@ -87,12 +108,60 @@ fn Model.allocate(edit self, id: i128, requested: i128, site: [u8], line: Int) {
     fail Stopped { reason: "this id is still in use by the block from line {earlier.allocated_on}" }
   }
 
+  if @addresses is some(range) { @take_addresses(range, id, id + max(requested, 1)) }
   if requested > @settings.limit { fail Stopped { reason: no_room } }
   size = Int(requested)
   slot = @find_slot(capacity_for(size))
   @slots[slot] = Slot { ..@slots[slot], size, site, state: :live }
   @blocks[id] = Block { size, site, slot, allocated_on: line }
   @allocations += 1
+}
+
+// This is the address after the last that a block covers.
+fn Model.end_of(self, id: i128) -> i128 { id + max(@blocks[id].size, 1) }
+
+fn Model.take_addresses(edit self, range: AddressRange, start: i128, end: i128) {
+  if start < range.first or end - 1 > range.last {
+    fail Stopped { reason: "this block isn't inside --addresses" }
+  }
+
+  overlapped = @known_to_stores.filter(id => id < end and start < @end_of(id))
+  if overlapped.filter(id => @blocks[id].freed_on is none).min() is some(lowest) {
+    line = @blocks[lowest].allocated_on
+    fail Stopped { reason: "this block overlaps the live block from line {line}" }
+  }
+
+  @known_to_stores.retain(id => not overlapped.has(id))
+  @known_to_stores.push(start)
+}
+
+fn Model.store(edit self, address: i128, length: i128, line: Int) {
+  range = @addresses else panic("a store is only read with --addresses")
+  has_byte_in_range = max(address, range.first) <= min(address + length - 1, range.last)
+  if has_byte_in_range
+      and @known_to_stores.map(id => (@distance(id, address), id)).min() is some((distance, id))
+      and distance <= @settings.red_zone {
+    @stood_for[line] = "write {id} {address - id} {length}"
+    return @write(id, address - id, length, line)
+  }
+
+  @writes += 1
+  if has_byte_in_range {
+    bytes = if length == 1 { "byte" } else { "bytes" }
+    @strays.push("    line {line}: wrote {length} {bytes} at 0x{u64(address).hex(1)}\n")
+  } else if length > 0 {
+    @outside += 1
+  }
+}
+
+fn Model.distance(self, id: i128, address: i128) -> i128 {
+  if address < id {
+    id - address
+  } else if address < @end_of(id) {
+    0
+  } else {
+    address - @end_of(id) + 1
+  }
 }
 
 // Capacities go up by 16 bytes as far as 128, and then there are four for each doubling.

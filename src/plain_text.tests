@@ -6,10 +6,11 @@ pub type Event =
   | blank
   | alloc(id: i128, size: i128, site: List<u8>)
   | write(id: i128, offset: i128, length: i128)
+  | store(address: i128, length: i128)
   | free(id: i128)
   | malformed(reason: Text)
 
-pub fn read(line: [u8]) -> Event {
+pub fn read(line: [u8], has_addresses: Bool = false) -> Event {
   all = line
     .replace("\t", " ")
     .replace("\r", " ")
@@ -37,7 +38,17 @@ pub fn read(line: [u8]) -> Event {
     return :malformed("expected write ID OFFSET LENGTH")
   }
 
-  if name == "store" { return :malformed("a store needs --addresses") }
+  if name == "store" {
+    if not has_addresses { return :malformed("a store needs --addresses") }
+    if words is [_, address, length]
+        and number(address) is some(at)
+        and number(length) is some(bytes) {
+      return :store(at, bytes)
+    }
+
+    return :malformed("expected store ADDRESS LENGTH")
+  }
+
   if name != "free" { return :malformed("expected alloc, write or free") }
   if words is [_, id] and number(id) is some(block) {
     :free(block)
@@ -85,16 +96,21 @@ pub fn counted(count: Int, noun: Str) -> Text {
   "{count.with_commas()} {noun}{if count == 1 { "" } else { "s" }}"
 }
 
-// This is all of the report after its first two lines.
-pub fn verdict(findings: [Finding], max_examples: Size, stop: Text?) -> Text {
+// This is the report from its verdict to the first paragraph on what can escape. `strays` has the
+// line that shows each stray write.
+pub fn verdict(findings: [Finding], strays: [Text], max_examples: Size, stop: Text?) -> Text {
   var sites = List<List<u8>>()
   for finding in findings { sites.push_unique(finding.site) }
   sites.sort_by(site => -findings.count(finding => finding.site == site))
 
-  var out = if findings.is_empty() {
+  stray_writes = counted(strays.size, "stray write")
+  var out = if findings.is_empty() and strays.is_empty() {
     "No faults found{if stop is none { "" } else { " before the stop" }}."
+  } else if findings.is_empty() {
+    "{stray_writes}."
   } else {
-    "{counted(findings.size, "fault")} at {counted(sites.size, "allocation site")}."
+    "{counted(findings.size, "fault")} at {counted(sites.size, "allocation site")}"
+      + if strays.is_empty() { "." } else { ", and {stray_writes}." }
   }
 
   escaped = findings.count(finding => finding.has_escaped)
@@ -103,6 +119,11 @@ pub fn verdict(findings: [Finding], max_examples: Size, stop: Text?) -> Text {
   for site in sites {
     own = findings.filter(finding => finding.site == site)
     out.add("{printable(site)}: {counted(own.size, "fault")}\n{by_kind(own, max_examples)}\n")
+  }
+
+  if not strays.is_empty() {
+    out.add("Near no block: {counted(strays.size, "fault")}\n  {stray_writes}\n")
+    out.add("{examples(strays, max_examples)}\n")
   }
 
   out + what_can_escape
@@ -114,10 +135,16 @@ fn by_kind(findings: [Finding], max_examples: Size) -> Text {
   for (kind, has_escaped) in kinds {
     own = findings.filter(finding => finding.kind == kind and finding.has_escaped == has_escaped)
     out.add("  {counted(own.size, kind)}{if has_escaped { ", escaped" } else { "" }}\n")
-    for finding in own.first_items(max_examples) { out.add(finding.details) }
-    if 0 < max_examples < own.size {
-      out.add("    and {(own.size - max_examples).with_commas()} more\n")
-    }
+    out.add(examples(own.map(finding => finding.details), max_examples))
+  }
+
+  out
+}
+
+fn examples(all: [Text], max_examples: Size) -> Text {
+  var out = all.first_items(max_examples).join("")
+  if 0 < max_examples < all.size {
+    out.add("    and {(all.size - max_examples).with_commas()} more\n")
   }
 
   out
