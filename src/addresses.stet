@@ -1,7 +1,7 @@
 // Knows which block lies at each of the controller's addresses, and so whose a store is.
 import sorted { SortedMap }
 import ./faults { Problem }
-import ./size_classes { Bytes }
+import ./size_classes { Bytes, max_bytes }
 import ./trace { Address }
 
 // The first and last address of the controller's heap.
@@ -44,14 +44,56 @@ pub type AddressMap {
   pub readonly reach: Bytes,  // A store that's further than this from every block is stray.
   blocks: SortedMap<Address, Resident> = SortedMap.new(),
 }
+  claim @blocks.is_valid() and are_apart(@blocks)
 
 pub fn AddressMap.new(range: AddressRange, reach: Bytes) -> AddressMap {
+  claim result.range == range and result.reach == reach
+  claim every id: Address { result.at(id) is none }
+
   AddressMap { range, reach }
 }
 
 // Adds a live block, and forgets the freed ones that it overlaps. After a failure, the map is of no
 // more use.
 pub fn AddressMap.allocate(edit self, start: Address, size: u64, line: Size) {
+  claim @range == old @range and @reach == old @reach
+
+  // It's refused for the first of these reasons that holds, and for no other.
+  claim if (old self).at(start) is some(block) and block.is_live {
+    fails Problem.still_live(block.allocated_on)
+  } else if start < @range.first or end_of(start, size) - 1 > @range.last {
+    fails Problem.outside_addresses
+  } else if any id: Address { (old self).is_in_the_way(id, start, size) } {
+    any id: Address {
+      (old self).is_in_the_way(id, start, size)
+        and (old self).at(id) is some(block)
+        and fails Problem.overlaps(block.allocated_on)
+        and every lower: Address {
+          lower >= id or not (old self).is_in_the_way(lower, start, size)
+        }
+    }
+  } else if size > max_bytes {
+    fails Problem.heap_full
+  } else {
+    succeeds
+  }
+
+  // The blocks that it overlaps are forgotten, and the others stay. No live one is ever lost.
+  claim if succeeds {
+    @at(start) is some(block)
+      and block.size == size
+      and block.allocated_on == line
+      and block.is_live
+  }
+
+  claim every id: Address {
+    (succeeds and id == start)
+      or (@at(id) == (old self).at(id) and (fails or not @overlaps(id, start, size)))
+      or (@at(id) is none
+        and (old self).overlaps(id, start, size)
+        and not (old self).is_in_the_way(id, start, size))
+  }
+
   if @blocks.get(start) is some(block) and block.is_live {
     fail Problem.still_live(block.allocated_on)
   }
@@ -60,6 +102,14 @@ pub fn AddressMap.allocate(edit self, start: Address, size: u64, line: Size) {
   if start < @range.first or last > @range.last { fail Problem.outside_addresses }
 
   while @lowest_overlap(start, last) is some(block) {
+    invariant @range == old @range and @reach == old @reach
+    invariant every id: Address {
+      @at(id) == (old self).at(id)
+        or (@at(id) is none
+          and (old self).overlaps(id, start, size)
+          and not (old self).is_in_the_way(id, start, size))
+    }
+
     if block.is_live { fail Problem.overlaps(block.allocated_on) }
     _ = @blocks.remove(block.start)
   }
@@ -70,10 +120,34 @@ pub fn AddressMap.allocate(edit self, start: Address, size: u64, line: Size) {
 
 // Whether the free is a fault is for the ledger to say, since that goes by id.
 pub fn AddressMap.free(edit self, id: Address) {
+  claim @range == old @range and @reach == old @reach
+  claim @at(id) == (old self).at(id).map(block => Resident { ..block, is_live: false })
+  claim every other: Address { other == id or @at(other) == (old self).at(other) }
+
   if edit @blocks.get(id) is some(block) { block.is_live = false }
 }
 
 pub fn AddressMap.target(self, address: Address, length: u64) -> Target {
+  claim match result {
+    :missed(:empty) => length == 0
+    :missed(:outside) => length > 0 and not @range.has_byte_of(address, length)
+    :missed(:stray) => @range.has_byte_of(address, length)
+      and every id: Address { @at(id) is none or @gap(id, address) > @reach }
+    :block(id, offset) => @range.has_byte_of(address, length)
+      and id + offset == address
+      and @is_nearest(id, address)
+      and @gap(id, address) <= @reach
+  }
+
+  // A store inside a live block is never blamed on a neighbor, or called stray.
+  claim every id: Address {
+    if @range.has_byte_of(address, length)
+        and @at(id) is some(block)
+        and id <= address < id + block.size {
+      result is :block(own, _) and own == id
+    }
+  }
+
   if length == 0 { return :missed(:empty) }
   if address > @range.last or i128(address) + length <= @range.first { return :missed(:outside) }
 
@@ -84,6 +158,12 @@ pub fn AddressMap.target(self, address: Address, length: u64) -> Target {
 
 // A tie goes to the lower block.
 fn AddressMap.nearest(self, address: Address) -> Resident? {
+  claim if result is some(block) {
+    @at(block.start) == block and @is_nearest(block.start, address)
+  } else {
+    every id: Address { @at(id) is none }
+  }
+
   lower = @at_or_below(address) else return @above(address)
   if lower.last() >= address { return lower }
 
@@ -92,6 +172,17 @@ fn AddressMap.nearest(self, address: Address) -> Resident? {
 }
 
 fn AddressMap.lowest_overlap(self, start: Address, last: i128) -> Resident? {
+  proved require start <= last
+  claim if result is some(block) {
+    @at(block.start) == block and block.start <= last and start <= block.last()
+  }
+
+  claim every id: Address {
+    if @at(id) is some(other) and id <= last and start <= other.last() {
+      result is some(block) and block.start <= id
+    }
+  }
+
   if @at_or_below(start) is some(lower) and lower.last() >= start { return lower }
   if @above(start) is some(upper) and upper.start <= last { upper } else { none }
 }
@@ -99,11 +190,68 @@ fn AddressMap.lowest_overlap(self, start: Address, last: i128) -> Resident? {
 // These two find the closest block that starts on one side of an address.
 
 fn AddressMap.at_or_below(self, address: Address) -> Resident? {
+  claim if result is some(block) { @at(block.start) == block and block.start <= address }
+  claim every id: Address {
+    if @at(id) is not none and id <= address { result is some(block) and id <= block.start }
+  }
+
   var entries = @blocks.iter().at_most(address).descending()
   entries.next()?.value
 }
 
 fn AddressMap.above(self, address: Address) -> Resident? {
+  claim if result is some(block) { @at(block.start) == block and block.start > address }
+  claim every id: Address {
+    if @at(id) is not none and id > address { result is some(block) and id >= block.start }
+  }
+
   var entries = @blocks.iter().greater_than(address)
   entries.next()?.value
+}
+
+// The claims above are written in terms of these definitions.
+
+pub spec fn AddressRange.has_byte_of(self, address: Int, length: Int) -> Bool {
+  max(address, @first) <= min(address + length - 1, @last)
+}
+
+// The address after the last that a block covers.
+pub spec fn end_of(start: Int, size: Int) -> Int {
+  start + if size == 0 { 1 } else { size }
+}
+
+// The live or remembered block with this id.
+pub spec fn AddressMap.at(self, id: Address) -> Resident? { @blocks.value_of(id) }
+
+// Each block is filed under its own address, and ends before the next starts.
+spec fn are_apart(blocks: SortedMap<Address, Resident>) -> Bool {
+  every id: Address {
+    if blocks.value_of(id) is some(block) {
+      block.start == id and every other: Address {
+        other <= id or blocks.value_of(other) is none or end_of(id, block.size) <= other
+      }
+    }
+  }
+}
+
+pub spec fn AddressMap.overlaps(self, id: Address, start: Int, size: Int) -> Bool {
+  @at(id) is some(block) and id < end_of(start, size) and start < end_of(id, block.size)
+}
+
+pub spec fn AddressMap.is_in_the_way(self, id: Address, start: Int, size: Int) -> Bool {
+  @overlaps(id, start, size) and @at(id)?.is_live == true
+}
+
+// The address next to a block is 1 away from it.
+pub spec fn AddressMap.gap(self, id: Address, address: Int) -> Int {
+  end = end_of(id, @at(id)?.size else 0)
+  if address < id { id - address } else if address < end { 0 } else { address - end + 1 }
+}
+
+pub spec fn AddressMap.is_nearest(self, id: Address, address: Int) -> Bool {
+  @at(id) is not none and every other: Address {
+    @at(other) is none
+      or @gap(id, address) < @gap(other, address)
+      or (@gap(id, address) == @gap(other, address) and id <= other)
+  }
 }

@@ -12,7 +12,7 @@ import ./meaning {
   keeps_names, line_of, past_is_fixed,
 }
 import ./replay { Counts, Replay, are_faults_for, is_end }
-import ./report { Report, Summary }
+import ./report { Report, Summary, count_before }
 import ./scanner { Batch, Scanner }
 import ./script { Script }
 
@@ -76,17 +76,31 @@ pub fn Checker.add(edit self, text: [u8], edit scratch: Parcel) -> Bool {
   claim are_the_faults(@faults.all, @ledger.trace, @ledger.sites, 1, @replay.line)
 
   // The replay never goes past an impossible line, such as one with an unknown id. It stops only
-  // there, at a line that can't be read, or at an allocation that the heap refuses.
+  // there, at a line that can't be read, or at an allocation that the heap or the locator refuses.
   claim every line in 1..@replay.line { not is_impossible(@ledger.trace, line) }
   claim if @stop is some(stop) {
-    stop.line == @replay.line and match stop.problem {
-      :malformed(why) => stop.line == @ledger.trace.size + 1 and scratch.batch.malformed == why
-      :heap_full => line_of(@ledger.trace, stop.line) is :alloc(_, _, _)
-      else => is_reason(stop.problem, @ledger.trace, stop.line)
-    }
+    stop.line == @replay.line
+      and (stop == scratch.leftovers.stop or match stop.problem {
+        :malformed(why) => stop.line == @ledger.trace.size + 1 and scratch.batch.malformed == why
+        :heap_full => line_of(@ledger.trace, stop.line) is :alloc(_, _, _)
+        else => is_reason(stop.problem, @ledger.trace, stop.line)
+      })
   } else {
-    scratch.batch.malformed is none
+    scratch.batch.malformed is none and scratch.leftovers.stop is none
   }
+
+  // With --addresses, the lines above have the writes that the stores stand for. Each stray write
+  // up to where the replay stopped is counted once.
+  claim (@locator is none) == (old @locator is none)
+    and if @locator is some(locator) {
+      locator.trace == @ledger.trace
+        and locator.has_located(scratch.leftovers, (old @ledger.trace).size + 1)
+    } else {
+      scratch.leftovers.stores.size == 0 and scratch.leftovers.stop is none
+    }
+
+  claim @faults.strays
+    == old @faults.strays + count_before(scratch.leftovers.stores, :stray, @stop?.line)
 
   // A line that was cut short never passes for a whole one.
   claim if is_cut_short(text) { @stop is not none }
@@ -149,10 +163,7 @@ inline fn Checker.play(edit self, edit parcel: Parcel) {
   for fault in @found { @faults.add(fault) }
 
   // The locator may have gone past a line that stopped a later stage.
-  for store in parcel.leftovers.stores {
-    if @stop is some(stop) and store.line > stop.line { break }
-    @faults.add_missed(store)
-  }
+  @faults.add_missed(parcel.leftovers.stores, @stop?.line)
 }
 
 pub fn Checker.finish(take self) -> Outcome {
@@ -173,6 +184,7 @@ pub spec fn Checker.is_up_to_date(self) -> Bool {
   (trace, end) = (@ledger.trace, @ledger.trace.size + 1)
   @stop is none
     and not @ledger.has_stopped
+    and (@locator is none or @locator?.trace == trace)
     and @replay.line == end
     and @replay.is_in_step
     and @has_poison()

@@ -4,7 +4,8 @@ import ./faults { Block, Fault, Problem, kind_of_write }
 import ./size_classes { max_bytes }
 import ./trace { Address, BlockId }
 
-// A line that has been read. A blank one may have a comment.
+// A line that has been read. A blank one may have a comment. A store that belongs to a block has
+// been replaced by its write before the ledger sees it, and src/locator.stet speaks for the rest.
 pub spec type Line =
   | blank
   | alloc(id: BlockId, size: u64, site: List<u8>)
@@ -46,6 +47,11 @@ pub spec fn is_live(block: Known?) -> Bool { block is some(known) and known.free
 
 pub spec fn is_inside(block: Known?, offset: Int, length: Int) -> Bool {
   block is some(known) and known.freed_on is none and 0 <= offset and offset + length <= known.size
+}
+
+// Whether these bytes are wholly inside one live block, where each id is its block's address.
+pub spec fn is_in_live_block(trace: [Line], line: Int, address: Int, length: Int) -> Bool {
+  any id: BlockId { is_inside(block_at(trace, line, id), address - id, length) }
 }
 
 // A fault is a write with some bytes that isn't inside its live block, or a second free.

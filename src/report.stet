@@ -1,5 +1,5 @@
 // Groups faults by allocation site, and words the report.
-import ./addresses { AddressRange }
+import ./addresses { AddressRange, Miss }
 import ./heap { Place, Settings }
 import ./faults { Fault, Mistake, SiteId }
 import ./locator { MissedStore }
@@ -101,16 +101,30 @@ pub fn Report.add(edit self, fault: Fault) {
   if tally.examples.size < @max_examples { tally.examples.push(fault) }
 }
 
-pub fn Report.add_missed(edit self, store: MissedStore) {
-  @missed += 1
-  match store.miss {
-    :empty => {}
-    :outside => @outside += 1
-    :stray => {
-      @strays += 1
-      if @stray_examples.size < @max_examples { @stray_examples.push(store) }
+// Leaves out any stores after the line where the replay stopped.
+pub fn Report.add_missed(edit self, stores: [MissedStore], stop: Size?) {
+  claim @strays == old @strays + count_before(stores, :stray, stop)
+  claim @outside == old @outside + count_before(stores, :outside, stop)
+
+  for store in stores {
+    if stop is some(line) and store.line >= line { continue }
+
+    @missed += 1
+    match store.miss {
+      :empty => {}
+      :outside => @outside += 1
+      :stray => {
+        @strays += 1
+        if @stray_examples.size < @max_examples { @stray_examples.push(store) }
+      }
     }
   }
+}
+
+pub spec fn count_before(stores: [MissedStore], miss: Miss, stop: Size?) -> Int {
+  stores.count(
+    store => store.miss == miss and if stop is some(line) { store.line < line } else { true }
+  )
 }
 
 // The sites with the most faults come first, and ties go by their first fault.

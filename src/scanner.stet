@@ -36,9 +36,10 @@ pub data Batch {
 }
 
 // Whether the lists agree with each other, and with `lines`.
-pub spec fn Batch.is_sound(self) -> Bool {
-  @has_sound_lists()
-    and @lines.size == @rows.size
+pub spec fn Batch.is_sound(self) -> Bool { @has_sound_lists() and @has_right_lines() }
+
+pub spec fn Batch.has_right_lines(self) -> Bool {
+  @lines.size == @rows.size
     and (every row, line in @lines {
       (tag, id) = (@tags[row], @rows[row].id())
       match line {
@@ -161,6 +162,10 @@ fn Batch.stop_at(edit self, row: Size, malformed: Malformed) {
 
 // Drops the lines from `end` on, from a batch that has been scanned.
 pub fn Batch.cut_at(edit self, end: Size) {
+  proved require @is_sound() and end <= @rows.size
+  claim @is_sound() and @lines == (old @lines)[..end] and @malformed is none
+
+  @lines = proof_only(@lines[..end])
   @rows.truncate(end)
   @tags.truncate(end)
   @allocs.retain(alloc => alloc.row < end)
@@ -171,7 +176,21 @@ pub fn Batch.cut_at(edit self, end: Size) {
 
 // Leaves the batch as if the trace had these writes in place of their stores.
 pub fn Batch.replace_stores(edit self, stores: [OwnedStore]) {
-  for store in stores { @set_write(store.row, store.id, store.offset, store.length) }
+  proved require @is_sound() and every j, store in stores {
+    @lines.get(store.row) is some(:store(_, _)) and every i in 0..j { stores[i].row < store.row }
+  }
+
+  claim @is_sound() and are_replaced(@lines, old @lines, stores) and @malformed == old @malformed
+
+  for k, store in stores {
+    invariant @is_sound_but_for_order() and are_replaced(@lines, old @lines, stores[..k])
+    invariant @malformed == old @malformed
+
+    spec before = self
+    @set_write(store.row, store.id, store.offset, store.length)
+    @lines = proof_only(with_line(@lines, store))
+  }
+
   @wide_writes.sort_by(wide => wide.row)
   list_rows(@tags, write_tag, write_tag, edit @writes)
 }

@@ -11,7 +11,7 @@ proof fn report_grows(was: Checker, now: Checker, batch: Batch, events: Script) 
     and events.is_sound()
     and events.stops_rightly(trace, batch.malformed)
   require events.has_right_suspects(trace, sites) and events.has_right_events(trace, sites)
-  require is_end(now.stop, events, now.replay.line)
+  require (is_end(now.stop, events, now.replay.line) or is_end(none, events, now.replay.line))
     and are_faults_for(now.found, events.suspects, first, now.replay.line)
   require now.faults.all == was.faults.all + now.found
 

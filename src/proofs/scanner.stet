@@ -92,3 +92,31 @@ proof fn or_adds(high: u32, low: u32) {
   require high % 8 == 0 and low < 8
   claim high | low == high + low by bits
 }
+
+pub spec fn are_replaced(lines: [Line], before: [Line], stores: [OwnedStore]) -> Bool {
+  lines.size == before.size
+    and (every store in stores { lines.get(store.row) == write_for(store) })
+    and every row, line in lines {
+      line == before[row] or any store in stores { store.row == row }
+    }
+}
+
+pub spec fn write_for(store: OwnedStore) -> Line { :write(store.id, store.offset, store.length) }
+
+spec fn with_line(lines: [Line], store: OwnedStore) -> [Line] {
+  range_list(0, lines.size).map(row => if row == store.row { write_for(store) } else { lines[row] })
+}
+
+// While stores are being replaced, the writes aren't all listed, and the wide ones aren't in order.
+spec fn Batch.is_sound_but_for_order(self) -> Bool {
+  @tags.size == @rows.size
+    and are_rows(@frees, @tags, free_tag, free_tag)
+    and are_rows(@allocs.map(alloc => alloc.row), @tags, alloc_tag, 255)
+    and @has_right_lines()
+    and every j, wide in @wide_writes {
+      (wide.offset != 0 or wide.length != 0)
+        and (wide.row >= @rows.size
+          or (@tags[wide.row] == write_tag and @rows[wide.row].extent() == shapes.no_extent))
+        and every i in 0..j { @wide_writes[i].row != wide.row }
+    }
+}
