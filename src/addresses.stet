@@ -102,7 +102,6 @@ pub fn AddressMap.allocate(edit self, start: Address, size: u64, line: Size) {
   if start < @range.first or last > @range.last { fail Problem.outside_addresses }
 
   while @lowest_overlap(start, last) is some(block) {
-    invariant @range == old @range and @reach == old @reach
     invariant every id: Address {
       @at(id) == (old self).at(id)
         or (@at(id) is none

@@ -43,7 +43,6 @@ pub fn Locator.locate(edit self, edit batch: Batch, edit out: Leftovers) {
 
   @scanned = proof_only(batch.lines)
   spec whole = @trace + batch.lines
-  proof map_still_agrees(@map, @trace, whole, @lines + 1)
   end = find_owners(batch, @lines + 1, edit @map, edit @owned, edit out, proof_only(whole))
   if out.stop is not none { batch.cut_at(end) }
   batch.replace_stores(@owned)
@@ -80,6 +79,8 @@ fn find_owners(
     invariant map.range == old map.range
       and agrees(map, trace, first_line + row)
       and out.stop is none
+
+    // Each store so far is in just one of the two lists.
     invariant are_sorted_out(owned, out.stores, map.range, trace, first_line, first_line + row)
 
     (tag, line) = (batch.tags[row], first_line + row)

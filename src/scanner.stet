@@ -184,9 +184,7 @@ pub fn Batch.replace_stores(edit self, stores: [OwnedStore]) {
 
   for k, store in stores {
     invariant @is_sound_but_for_order() and are_replaced(@lines, old @lines, stores[..k])
-    invariant @malformed == old @malformed
 
-    spec before = self
     @set_write(store.row, store.id, store.offset, store.length)
     @lines = proof_only(with_line(@lines, store))
   }

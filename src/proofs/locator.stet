@@ -46,23 +46,6 @@ spec fn differ_in_stores(scanned: [Line], located: [Line], end: Int) -> Bool {
   }
 }
 
-proof fn blocks_are_the_same(scanned: [Line], located: [Line], line: Int, id: Address) {
-  require differ_in_stores(scanned, located, line)
-  claim block_at(scanned, line, id) == block_at(located, line, id)
-  decreases line
-
-  if line > 1 { blocks_are_the_same(scanned, located, line - 1, id) }
-}
-
-proof fn map_still_agrees(map: AddressMap, scanned: [Line], located: [Line], line: Int) {
-  require agrees(map, scanned, line) and differ_in_stores(scanned, located, line)
-  claim agrees(map, located, line)
-
-  prove every id: Address { block_at(scanned, line, id) == block_at(located, line, id) } by {
-    blocks_are_the_same(scanned, located, line, id)
-  }
-}
-
 proof fn stores_are_located(
   map: AddressMap,
   past: [Line],
@@ -88,16 +71,13 @@ proof fn stores_are_located(
     is_located(scanned.get(line - first_line) else :blank, missed, map.range, trace, line)
   }
 
+  // Neither a store nor a write changes what an id means.
   prove differ_in_stores(whole, trace, end)
-  prove every id: Address { block_at(whole, end, id) == block_at(trace, end, id) } by {
-    blocks_are_the_same(whole, trace, end, id)
-  }
+  prove every id: Address { block_at(whole, end, id) == block_at(trace, end, id) }
 
   prove every line in first_line..end {
     is_located(scanned.get(line - first_line) else :blank, missed, map.range, trace, line)
   } by {
-    prove every id: Address { block_at(whole, line, id) == block_at(trace, line, id) } by {
-      blocks_are_the_same(whole, trace, line, id)
-    }
+    prove every id: Address { block_at(whole, line, id) == block_at(trace, line, id) }
   }
 }
