@@ -34,6 +34,7 @@ starts with `#` begins a comment.
 |-|-|
 | `alloc ID SIZE SITE` | ID is any 64-bit number that isn't in use. SITE is one word, such as `door.c:41`. |
 | `write ID OFFSET LENGTH` | A write through that block's pointer. OFFSET may be negative. |
+| `store ADDRESS LENGTH` | A write by its address. It needs `--addresses` (see below). |
 | `free ID` | Frees the block. A second free is reported as a fault. |
 
 A line counts only once its LF has come, since a crash can cut `free 12` to `free 1`. If any bytes
@@ -55,6 +56,49 @@ past the shadow map. If the trace gives the id that it was meant for, it's still
 "escaped". If the trace gives the other block's id, or the id was reused, it can't be seen. So
 serial numbers make better ids than addresses. Every report says what can escape.
 
+## Writes that are logged by address
+If the tracer sees a write's address and not its block, log it as a `store`, and give the first and
+last address of the controller's heap. Each ID is then its block's address. **Leave the allocator's
+own stores out of the trace,** or its work on headers and free lists will be reported as faults.
+
+    printf 'alloc 0x1008 24 door.c:41\nstore 0x1020 4\nstore 0x1800 4\nstore 0x7ff0 8\n' |
+      out/liftheap check --addresses 0x1000-0x1fff
+
+The heart of that report is:
+
+    Addresses 0x1000 to 0x1fff, with 1 store outside them.
+
+    1 fault at 1 allocation site, and 1 stray write.
+
+    door.c:41: 1 fault
+      1 overrun
+        line 2: wrote 4 bytes at offset 24, into the red zone of a block from door.c:41
+          the block of 24 bytes was allocated on line 1
+
+    Near no block: 1 fault
+      1 stray write
+        line 3: wrote 4 bytes at 0x1800
+
+A block covers SIZE addresses from its ID, or one if its size is 0. One that isn't inside the range,
+or that overlaps a live block, stops the replay. A freed block is remembered until a new one
+overlaps any of it, and then stores forget all of it. `write` and `free` still go by id. Addresses
+never wrap round.
+
+Every store counts as a write. One that has bytes, but none in the range, is counted as outside.
+One with a byte in the range belongs to the live or remembered block that covers its first byte, or
+else to the nearest, or of two the lower, and is replayed as a `write` through that block. If every
+block is more than `--red-zone` away, it's a stray write: a fault that has no site and changes no
+bytes.
+
+**What stores can hide.**
+- A store that lies wholly inside a live block passes, whichever block it was meant for. So a leap
+  into another block, or a late store after the address has been reused, can't be seen.
+- The block that's blamed for any other store is a guess from its address. An overrun that starts
+  nearer to the next block is reported as that block's underrun.
+- A store with no byte in the range isn't checked, even if it's next to a block.
+- Where a fault landed, such as "into the red zone", is its place in the checking heap, whose blocks
+  don't lie as the controller's do.
+
 ## Speed
 On four cores, the thirty million events of `generate --events 30000000 --bugs 1800` take:
 
@@ -68,6 +112,10 @@ The heap is 12.5 MB of that and the shadow map 0.8 MB. To trace a late write, ea
 remembered: in about 7 bytes if its id is serial, and otherwise in about 65 until the id is used
 again. A pipe, or a file under a megabyte, is checked on one core. `STET_CORES` limits the cores.
 
+With `--addresses`, ten million events that are mostly stores, among 100,000 live blocks, take 3 to
+4 s and about 40 MB, in any order of addresses and for any range. Remembered blocks add to both:
+with two million of them, all over the 64 bits, it's 10 s and 360 MB.
+
 Time also grows with the bytes that are written, poisoned and reused, so large blocks are slower.
 Ids are hashed differently on each run, so no choice of ids is always slow. But if two very busy ids
 happen to collide, which is rare, that run can take many times longer.
@@ -78,7 +126,7 @@ to a core each (src/pipeline.stet).
 | Stage | Its job |
 |-|-|
 | src/scanner.stet | Parses lines, mostly by shapes that it has learned, and sorts the events by kind. |
-| src/ledger.stet | Finds the block that each id means, and singles out the events that may be faults. |
+| src/ledger.stet | Finds the block that each id means, and singles out the events that may be faults. With `--addresses`, src/locator.stet first turns stores into writes. |
 | src/replay.stet | Places and quarantines blocks, and looks up every write in the shadow map. |
 | src/arena.stet | Writes, poisons and checks the heap's bytes. |
 
@@ -121,17 +169,37 @@ proved against.
   its end is only tested.
 - It leaves out where a faulty write landed, and so whether it's marked "escaped".
 
+**Proved of stores,** from the scanned lines as above (src/addresses.stet, src/locator.stet and
+`Checker.add`):
+- A store with a byte in the range is a fault exactly when it isn't wholly inside one live block's
+  SIZE bytes. It's counted once, as a stray write or as a fault of the write that replaces it. Any
+  other store is no fault, and no stray write after a stop is counted.
+- The write that replaces a store has the same address and length, and no other line is changed. So
+  what's proved above of writes holds for it too.
+- The map of addresses has every live block, and its blocks never overlap. It forgets a freed block
+  just when a new one overlaps it. It gives a store to its nearest block, or of two the lower, and
+  calls it stray just when all are more than its reach away.
+- The map refuses a block just for a live id, the range, an overlap or a size over 64G, in that
+  order, and names the lowest live block that's overlapped.
+
+The last two are about the map by itself. That it's given the options' range and red zone is only
+tested, as is that a faulty store's write goes through the very block that the map chose, and that
+a whole report is the same with that write in the store's place.
+
 **Proved of the exit code,** for any input and on any number of cores (`check` in src/main.stet):
-it's 0 exactly when the replay gives no reason for a stop, counts at least one event and no fault,
-and no write of output fails. That a stop or a failed read always gets as far as that function is
-only tested, as are the other exit codes.
+it's 0 exactly when the replay gives no reason for a stop, counts at least one event, no fault and no
+stray write, and no write of output fails. That a stop or a failed read always gets as far as that
+function is only tested, as are the other exit codes.
 
 **Checked at run time:** a slot must still be all poison, with its red zones, when it's reused.
 
 **Also only tested:** which of the slots that have left the quarantine is reused, that the heap is
-only full when there's none, the report's counts of events, speed, and the generator. A heap that's
-replayed in runs is compared slot by slot with one that takes a line at a time. Whole reports are
-compared, on generated and odd traces, with those of a plain checker that has its own parser and
-wording (src/plain.tests). Short traces are cut at every byte, and must have just the faults of
-their whole lines. The built program must find exactly the 6,000 bugs in ten million events, at the
-right lines and sites, from a pipe and on one, two or six cores, and none in a clean trace.
+only full when there's none, the report's counts of events and of stores outside the range, speed,
+and the generator. A heap that's replayed in runs is compared slot by slot with one that takes a
+line at a time. Whole reports are compared, on generated and odd traces with and without stores,
+with those of a plain checker that has its own parser and wording (src/plain.tests). Short traces
+are cut at every byte, and must have just the faults of their whole lines. The built program must
+find exactly the 6,000 bugs in ten million events, at the right lines and sites, from a pipe and on
+one, two or six cores, and none in a clean trace. It must also find the lines and kinds of the 3,960
+bugs in ten million events that are mostly stores, and give one report for a million of those from
+a pipe and on any of those cores.
