@@ -114,7 +114,7 @@ again. A pipe, or a file under a megabyte, is checked on one core. `STET_CORES` 
 
 With `--addresses`, ten million events that are mostly stores, among 100,000 live blocks, take 3 to
 4 s and about 40 MB, in any order of addresses and for any range. Remembered blocks add to both:
-with two million of them, all over the 64 bits, it's 10 s and 360 MB.
+with 2.5 million of them, all over the 64 bits, it's 10 s and 360 MB.
 
 Time also grows with the bytes that are written, poisoned and reused, so large blocks are slower.
 Ids are hashed differently on each run, so no choice of ids is always slow. But if two very busy ids
