@@ -1,10 +1,11 @@
 # Notes
 
 ## Open questions
-1. Without `--addresses`, which reason should a store that also can't be read get? For now it's "a
-   store needs --addresses", which the ticket lists first.
-2. Should an unknown event's reason name `store`? The ticket doesn't change it, so it's still
-   "expected alloc, write or free", with the option too.
+1. How should `--short-sites` show two sites that differ only in their folders? The ticket would make
+   both `lift/motor/ramp.c:7` and `lift/cabin/ramp.c:7` into `ramp.c:7`, which breaks rule 3. For
+   now each keeps just the folders that tell it apart: `motor/ramp.c:7` and `cabin/ramp.c:7`.
+2. Should a site that the report doesn't name make another keep its folders? For now it doesn't, as
+   it's given no name. So a search of the trace for `ramp.c:7` may find such a site too.
 
 ## Rules that must always hold
 1. Live and quarantined blocks never overlap, and each has a full red zone on both sides.
@@ -27,8 +28,13 @@
 11. A store with a byte in `--addresses` is a fault exactly when it isn't wholly inside one live
     block's SIZE bytes, and is counted once.
 12. Putting the `write` that a store stands for in its place changes nothing in the report.
+13. `--short-sites` changes nothing in the report but the names of sites, and never changes the exit
+    code. Without it, names are shown whole.
+14. A shortened name is the end of the name in the trace.
 
 ## Other rules
+- Without `--addresses`, a store gets "a store needs --addresses", even if it also can't be read.
+- An unknown event gets "expected alloc, write, store or free", with or without any option.
 - A CR counts as a space, and never ends a line.
 - A last line with no LF is refused for that, even if it's also wrong in another way. A stop on an
   earlier line keeps its own reason.
@@ -60,5 +66,8 @@
 - A full heap doesn't empty the quarantine early, since the budget that the report prints has to be
   true. Its message always names both ways out: raise `--heap`, or lower `--quarantine`.
 - Sites with more faults are listed first, and ties go by their first fault.
+- With `--short-sites`, a site has one name throughout a report. It drops all its folders, unless
+  another site that the report names could be shortened to the same. Then it keeps the fewest that
+  no such site ends with, or else all of them. `a/` and `a\` are different folders.
 - A generated trace starts with an allocation, so `--bugs` must be less than `--events`. Until a
   block has been freed, a bug that needs one is planted as an overrun.
