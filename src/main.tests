@@ -44,7 +44,7 @@ test "a fault exits with 1, and its line counts comments and blank lines" with s
 test "a byte-order mark is dropped from the first line alone" with scenarios {
   with_tool(() => {
     result = run_command("check --heap 1M", input: "\u{feff}alloc 1 8 a\n\u{feff}free 1\n")
-    expect result.stderr == "liftheap: line 2: expected alloc, write or free\n"
+    expect result.stderr == "liftheap: line 2: expected alloc, write, store or free\n"
   })
 }
 
@@ -117,6 +117,17 @@ test "a store without --addresses stops the replay, whether or not it can be rea
   })
 }
 
+test "an unknown event's reason names stores, even without --addresses" with scenarios {
+  with_tool(() => {
+    expect run_command("check --heap 1M", input: "alloc 1 24 src/doors/door.c:41\nwrit 1 0 4\n")
+      == stopped_clean(
+        "1 event: 1 allocation, 0 writes and 0 frees",
+        96,
+        "line 2: expected alloc, write, store or free",
+      )
+  })
+}
+
 test "a last line that a crash cut short isn't replayed" with scenarios {
   with_tool(() => {
     cut = "alloc 1 24 door.c:41\nfree 1\nalloc 12 8 can.c:95\nfree 1"  // This was `free 12`.
@@ -176,7 +187,7 @@ test "a trace whose lines end with CR alone is one cut line" with scenarios {
 
 test "a stop before the first event gets a report and its own reason" with scenarios {
   (text, reason) = each(
-    ("# started\nboot\n", "line 2: expected alloc, write or free"),
+    ("# started\nboot\n", "line 2: expected alloc, write, store or free"),
     ("free 1\n", "line 1: no block with this id has been allocated"),
     ("\u{feff} ", "line 1: {no_newline}"),
   )

@@ -49,7 +49,7 @@ pub fn read(line: [u8], has_addresses: Bool = false) -> Event {
     return :malformed("expected store ADDRESS LENGTH")
   }
 
-  if name != "free" { return :malformed("expected alloc, write or free") }
+  if name != "free" { return :malformed("expected alloc, write, store or free") }
   if words is [_, id] and number(id) is some(block) {
     :free(block)
   } else {

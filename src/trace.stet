@@ -20,7 +20,7 @@ pub type Event =
   | free(id: BlockId)
 
 pub table Malformed | message: Str {
-  unknown_event     | "expected alloc, write or free"
+  unknown_event     | "expected alloc, write, store or free"
   bad_alloc         | "expected alloc ID SIZE SITE"
   bad_write         | "expected write ID OFFSET LENGTH"
   bad_store         | "expected store ADDRESS LENGTH"
