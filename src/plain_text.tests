@@ -92,6 +92,24 @@ pub fn printable(site: [u8]) -> Text {
   out
 }
 
+// The shortest form of a name that isn't a form of any other in `all`, or else the whole name.
+pub fn short_name(name: [u8], all: [List<u8>]) -> List<u8> {
+  taken = all.filter(other => other != name).flat_map(other => forms_of(other))
+  forms_of(name).last_where(form => not taken.has(form)) else copy name
+}
+
+// A name, and what's left of it as each folder is dropped.
+fn forms_of(name: [u8]) -> List<List<u8>> {
+  var forms: List<List<u8>> = [name]
+  if name.ends_with("/") or name.ends_with(`\`) { return forms }
+
+  for at, byte in name {
+    if `/\`.has(byte) { forms.push(name[at + 1..]) }
+  }
+
+  forms
+}
+
 pub fn counted(count: Int, noun: Str) -> Text {
   "{count.with_commas()} {noun}{if count == 1 { "" } else { "s" }}"
 }
