@@ -25,6 +25,7 @@ data CheckOptions {
   heap: ByteCount = ByteCount { bytes: 4 << 30 },        // how large the heap may grow
   examples: Size = 3,                                    // faults to show of each kind at each site
   addresses: AddressRange?,                              // where the heap is, for checking stores
+  short_sites: Bool,                                     // drop folders from the names of sites
 }
 
 CheckOptions is cli.Cli {
@@ -98,7 +99,7 @@ fn check(path: Path?, options: CheckOptions) -> u8 {
     quarantine_budget: options.quarantine.bytes,
   }
 
-  outcome = check_input(path, heap_settings, options.examples, options.addresses) catch e {
+  var outcome = check_input(path, heap_settings, options.examples, options.addresses) catch e {
     return complain(bad_input, "{e}")
   }
 
@@ -106,6 +107,7 @@ fn check(path: Path?, options: CheckOptions) -> u8 {
     return complain(bad_input, "the trace has no events")
   }
 
+  if options.short_sites { outcome.faults.shorten_names(edit outcome.summary.sites) }
   io.with_stdout(add => add(outcome.text())) catch e { return complain_of_output(e) }
 
   if outcome.stop is some(reason) { return complain(bad_input, reason) }

@@ -4,6 +4,7 @@ import ./heap { Place, Settings }
 import ./faults { Fault, Mistake, SiteId }
 import ./locator { MissedStore }
 import ./replay { Counts }
+import ./site_names
 
 const what_can_escape = """
   What can escape: a write that leaps into another live block, or that arrives after its block's
@@ -125,6 +126,36 @@ pub spec fn count_before(stores: [MissedStore], miss: Miss, stop: Size?) -> Int 
   stores.count(
     store => store.miss == miss and if stop is some(line) { store.line < line } else { true }
   )
+}
+
+// `sites` has the name of each SiteId. Only those that the report names are shortened and told
+// apart. The others may come from lines after a stop, which depend on how far ahead the ledger ran.
+pub fn Report.shorten_names(self, edit sites: List<List<u8>>) {
+  claim sites.size == (old sites).size
+    and every site, name in old sites { name.ends_with(sites[site]) }
+
+  named = @named_sites()
+  short = site_names.shorten(named.map(site => sites[site]))
+  for k, site in named { sites[site] = short[k] }
+}
+
+// These have a heading, or own the block that an example landed on.
+fn Report.named_sites(self) -> List<SiteId> {
+  var named = Set.of(@by_site.keys())
+  for _, faults in @by_site {
+    for _, tally in faults.by_kind {
+      named.extend(tally.examples.filter_map(fault => owner(try fault.write?.landed)))
+    }
+  }
+
+  named.keys()
+}
+
+fn owner(place: Place) -> SiteId? {
+  match place {
+    :live(site) | :red_zone(site) | :quarantined(site) | :released(site) => site
+    :outside => none
+  }
 }
 
 // The sites with the most faults come first, and ties go by their first fault.

@@ -1,11 +1,13 @@
 import ./checker { Checker, Parcel }
 
 // Reports on lines that are separated by semicolons. The quarantine holds one small block.
-fn report_on(script: [u8], max_examples: Size = 1) -> Text {
+fn report_on(script: [u8], max_examples: Size = 1, short_sites: Bool = false) -> Text {
   settings = Settings { limit: 4096, red_zone: 16, quarantine_budget: 48 }
   var checker = Checker.new(settings, max_examples), scratch = Parcel.new()
   expect checker.add(concat([script.replace(";", "\n"), "\n"]), edit scratch)
-  checker.finish().text()
+  var outcome = checker.finish()
+  if short_sites { outcome.faults.shorten_names(edit outcome.summary.sites) }
+  outcome.text()
 }
 
 test "even a clean report says what can escape" {
@@ -64,6 +66,25 @@ test "sites whose names aren't UTF-8 can still be told apart" {
   text = report_on(script)
   expect text.contains("\nt<byte fc>r.c:9: 1 fault\n")
   expect text.contains("into a live block from t<byte f6>r.c:9\n")
+}
+
+const two_ramps = "alloc 1 16 lift/motor/ramp.c:7; alloc 2 16 lift/cabin/ramp.c:7"
+
+test "two headings are never shortened to the same name" {
+  text = report_on("{two_ramps}; write 1 16 1; write 2 16 1", 0, short_sites: true)
+  expect text.contains("\nmotor/ramp.c:7: 1 fault\n  1 overrun\n\ncabin/ramp.c:7: 1 fault\n")
+}
+
+test "a write that lands on another site's block doesn't seem to land on its own" {
+  text = report_on("{two_ramps}; write 1 48 1", short_sites: true)
+  expect text.contains("\nmotor/ramp.c:7: 1 fault\n")
+  expect text.contains("into a live block from cabin/ramp.c:7\n")
+}
+
+test "a site that the report doesn't name makes no other keep a folder" {
+  expect report_on("{two_ramps}; write 1 16 1", short_sites: true).contains("\nramp.c:7: 1 fault\n")
+  expect report_on("{two_ramps}; write 1 48 1", 0, short_sites: true)
+    .contains("\nramp.c:7: 1 fault\n")
 }
 
 // The site's name in the heading of a report on one block.
