@@ -198,7 +198,8 @@ test "a stop before the first event gets a report and its own reason" with scena
   })
 }
 
-// Compares a whole run with the plain checker, from a pipe and from a small file.
+// Compares a whole run with the plain checker, from a pipe and from a small file, and with
+// short names.
 fn expect_plain_result(text: [u8], addresses: AddressRange? = none) {
   defaults = heap.Settings { limit: 1 << 20, red_zone: 32, quarantine_budget: 8 << 20 }
   replayed = plain.check(text, defaults, 3, addresses)
@@ -214,6 +215,8 @@ fn expect_plain_result(text: [u8], addresses: AddressRange? = none) {
   expect run_command("check --heap 1M{option}", input: text) == expected
   write_file("trace", text)
   expect run_command("check trace --heap 1M{option}") == expected
+  expect run_command("check trace --heap 1M{option} --short-sites")
+    == CommandResult { ..expected, stdout: plain_text.with_short_sites(expected.stdout) }
 }
 
 test "wherever a pipe or a small file is cut, it gets the plain result" (

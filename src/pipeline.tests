@@ -2,6 +2,7 @@ import random
 import system { FakeDisk }
 import ./generator
 import ./plain
+import ./plain_text
 import ./samples
 import ./store_samples { Layout }
 
@@ -40,6 +41,28 @@ test "any cores and pieces give the plain report of stores" (
   expected = plain.check(text, plan.settings, plan.max_examples, plan.addresses)
   outcome = check(file_of(text), text.size, plan)
   expect outcome.stop == expected.stop and outcome.text() == expected.text
+}
+
+test "any cores and pieces give the plain report with short names" (
+  seed: Int,
+  ids: samples.Ids,
+  lines: u8,
+  cut: u8,
+) {
+  // The sites get the same end, so that any that's named, or isn't, can change another's name.
+  text = samples.any_trace(seed, ids, lines)
+    .replace("door.c:41", "ramp.c:7")
+    .replace("door.c:42", `lift\motor/ramp.c:7`)
+    .replace("queue.c:1187", "cabin/ramp.c:7")
+  plan = Plan {
+    ..plan_for(seed, 1 + seed.floor_mod(5), 1 + Int(cut)),
+    max_examples: each(0, 1, 99),
+  }
+
+  expected = plain.check(text, plan.settings, plan.max_examples)
+  var outcome = check(file_of(text), text.size, plan)
+  outcome.faults.shorten_names(edit outcome.summary.sites)
+  expect outcome.text() == plain_text.with_short_sites(expected.text)
 }
 
 test "every cut of an odd trace gets the plain report, on any cores" {

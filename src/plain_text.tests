@@ -92,6 +92,30 @@ pub fn printable(site: [u8]) -> Text {
   out
 }
 
+// Turns a report into the one for --short-sites. It finds the names in the report's own words.
+pub fn with_short_sites(report: Str) -> Text {
+  lines = report.split('\n').list()
+  names = Set.of(lines.filter_map(line => copy (try around_name(line)).1.bytes)).keys()
+  lines
+    .map(line => {
+      (before, name, after) = around_name(line) else return copy line
+      "{before}{short_name(name, names).utf8_lossy()}{after}"
+    })
+    .join("\n")
+}
+
+// Cuts a line that names a site into what's before the name, the name, and what's after it.
+fn around_name(line: Str) -> (Str, Str, Str)? {
+  if line.cut_text("block from ") is (_, some(rest)) {
+    name = rest.trim_suffix(", out of quarantine")
+    return (line[..line.size - rest.size], name, rest[name.size..])
+  }
+
+  (name, some(count)) = line.cut_text(": ") else return none
+  is_heading = name != "Near no block" and count.trim_suffix("s").ends_with(" fault")
+  if is_heading { ("", name, line[name.size..]) } else { none }
+}
+
 // The shortest form of a name that isn't a form of any other in `all`, or else the whole name.
 pub fn short_name(name: [u8], all: [List<u8>]) -> List<u8> {
   taken = all.filter(other => other != name).flat_map(other => forms_of(other))
