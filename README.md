@@ -45,6 +45,17 @@ can't be seen,** so such a trace passes for a whole one.
 If a site's name has a byte that isn't printable UTF-8, the report spells it out, as in
 `t<byte fc>r.c:9`.
 
+## Short names for sites
+`check --short-sites` drops the folders from each site's name, in its heading and in the examples,
+so `firmware/lift3/src/doors/door.c:41` is shown as `door.c:41`. A folder ends with `/` or `\`, even
+if it's empty, `.` or `..`. A name that ends with `/` or `\` is shown whole. What's shown is always
+the end of the name in the trace, and nothing else in the report changes, nor does the exit code.
+
+**Two sites never get the same name.** If the report names both `lift/motor/ramp.c:7` and
+`lift/cabin/ramp.c:7`, they keep the folders that tell them apart, as `motor/ramp.c:7` and
+`cabin/ramp.c:7`. If it names only one, that's `ramp.c:7`, and the line on which its block was
+allocated has the whole name.
+
 ## The heap
 The heap is one byte array that grows up to `--heap` (4G), and is cut into slots by size class. Each
 block has a red zone of at least `--red-zone` bytes (32) on both sides. A freed block is poisoned,
@@ -190,6 +201,11 @@ a whole report is the same with that write in the store's place.
 it's 0 exactly when the replay gives no reason for a stop, counts at least one event, no fault and no
 stray write, and no write of output fails. That a stop or a failed read always gets as far as that
 function is only tested, as are the other exit codes.
+
+**Proved of short names** (`Report.shorten_names` in src/report.stet): each is the end of its site's
+name. That just the right folders are dropped, that no two sites in a report get the same name, and
+that the rest of the report is unchanged are only tested, against the plain checker. The claim on
+the exit code holds with the option too.
 
 **Checked at run time:** a slot must still be all poison, with its red zones, when it's reused.
 
