@@ -142,80 +142,73 @@ to a core each (src/pipeline.stet).
 | src/arena.stet | Writes, poisons and checks the heap's bytes. |
 
 ## How sure it is
-The proofs cover calls that return. They don't rule out running out of memory, or a panic other than
-the two that are named here. The lemmas are in src/proofs/.
-
-**Proved of the heap,** on any number of cores (src/heap.stet, src/replay.stet):
+**Proved of the heap,** for any input and on any number of cores (src/heap.stet, src/replay.stet):
 - Live and quarantined blocks never overlap, and each has its own red zone on both sides.
-- A new block never takes the slot of a live block, or of one that's in quarantine at its line. That
-  holds though events are played in runs, with their frees put off.
+- A new block never takes the slot of a block that's live or in quarantine at that line.
 - Live blocks are writable, and red zones and freed blocks aren't. A write is made only if the shadow
-  map allows all its bytes, on the quick path too. One that stays inside its live block is allowed,
-  and touches no red zone and no other block.
+  map allows all its bytes. One that stays inside its live block is allowed, and touches no red zone
+  and no other block.
 - The slots that are in quarantine add up to no more than its budget. They leave oldest first, and
   only when they no longer fit. A freed block goes in unless it's larger than the whole budget.
 
-**Proved from the scanned lines to the report's tallies,** however the trace is cut into pieces
-(`Checker.add` in src/checker.stet). src/meaning.stet is the plain, line-by-line rule that this is
-proved against.
+**Proved of faults, for a pipe or a file under a megabyte** (`Checker.add` in src/checker.stet,
+against the plain, line-by-line rules in src/meaning.stet):
 - A write is a fault exactly when it has some bytes and isn't inside the live block that its id
   means. A free is a fault exactly when that block has been freed. So a clean trace has no faults.
 - Each fault is counted once, under its kind and under the site that allocated that block, with the
-  block's size and lines. That includes finding the block, in the table or the packed history.
-- The replay stops, and says why, at an id that was never allocated or is allocated while it's live.
-- A piece that ends inside a line stops the replay.
-- Every live block has a live slot of its own size. So the checks that the shadow map allows a clean
-  write, and that only a live slot is freed, never panic.
-- After each piece, freed blocks and red zones are all poison.
+  block's size and lines. Where a write landed, and so whether it's marked "escaped", is only tested.
+- A store with a byte in `--addresses` is a fault exactly when it isn't wholly inside one live
+  block's SIZE bytes. Any other store is no fault.
+- A faulty store is counted once, either as a stray write or as a `write` of the same address and
+  length. Which of those it is, and which block and site are blamed, is only tested.
+- The replay stops, with the right reason, at an id that was never allocated or is allocated while
+  it's live. It also stops at a last line that has no LF. No fault after a stop is counted.
+- The heap has a live slot of the right size for every live block, and freed blocks and red zones
+  are all poison.
 
-**Where that second proof stops:**
-- It starts after the scanner, whose lists are proved to agree with each other. That they have the
-  numbers and the site names that the text has is only tested, as is cutting the input into lines.
-  So is leaving out a last line that has no LF, and giving that as the reason.
-- It ends at the tallies. Putting those in order and into words is only tested.
-- It's about a pipe, or a file under a megabyte. A larger file goes through the same stages on
-  several cores, and the stages keep their own claims there. That each gets every piece once, in
-  order, is only tested, though a stage is proved to stay on one core.
-- It lets the replay stop for a full heap at any allocation. That a trace which fits is replayed to
-  its end is only tested.
-- It leaves out where a faulty write landed, and so whether it's marked "escaped".
+**Proved of the map of addresses, by itself** (src/addresses.stet). That the replay follows its
+answers is only tested.
+- Its blocks never overlap. It keeps every live one, and forgets a freed one just when a new one
+  overlaps it.
+- It gives a store to the nearest block, or of two the lower. It calls the store stray just when
+  every block is more than a red zone away.
+- It refuses a block just for a live id, the range, an overlap or a size over 64G, in that order,
+  and names the lowest live block that's overlapped.
 
-**Proved of stores,** from the scanned lines as above (src/addresses.stet, src/locator.stet and
-`Checker.add`):
-- A store with a byte in the range is a fault exactly when it isn't wholly inside one live block's
-  SIZE bytes. It's counted once, as a stray write or as a fault of the write that replaces it. Any
-  other store is no fault, and no stray write after a stop is counted.
-- The write that replaces a store has the same address and length, and no other line is changed. So
-  what's proved above of writes holds for it too.
-- The map of addresses has every live block, and its blocks never overlap. It forgets a freed block
-  just when a new one overlaps it. It gives a store to its nearest block, or of two the lower, and
-  calls it stray just when all are more than its reach away.
-- The map refuses a block just for a live id, the range, an overlap or a size over 64G, in that
-  order, and names the lowest live block that's overlapped.
-
-The last two are about the map by itself. That it's given the options' range and red zone is only
-tested, as is that a faulty store's write goes through the very block that the map chose, and that
-a whole report is the same with that write in the store's place.
-
-**Proved of the exit code,** for any input and on any number of cores (`check` in src/main.stet):
-it's 0 exactly when the replay gives no reason for a stop, counts at least one event, no fault and no
-stray write, and no write of output fails. That a stop or a failed read always gets as far as that
-function is only tested, as are the other exit codes.
+**Proved of the exit code** (`check` in src/main.stet): it's 0 exactly when the replay's result has
+at least one event, no fault, no stray write and no stop, and no output was lost. That holds with
+any options and on any number of cores. The other exit codes are only tested.
 
 **Proved of short names** (`Report.shorten_names` in src/report.stet): each is the end of its site's
 name. That just the right folders are dropped, that no two sites in a report get the same name, and
-that the rest of the report is unchanged are only tested, against the plain checker. The claim on
-the exit code holds with the option too.
+that the rest of the report is unchanged are only tested.
+
+**Where the proofs stop.** These steps around them are only tested, so it isn't proved that exit
+code 0 means a clean trace, or that the printed report is right.
+- Reading the text: that every line is read, which lines are refused and why, and each line's
+  event, numbers and site. That includes leaving out a last line that has no LF.
+- Passing the options, such as `--red-zone`, `--quarantine` and `--addresses`, to the replay.
+- Checking a file of a megabyte or more, even with `STET_CORES=1`. It goes through the same proved
+  stages, but it isn't proved that each gets every piece once, in order.
+- Passing the faults, the counts, and any stop or failed read to the report and the exit code.
+- Putting the report in order and into words.
+- Replaying a trace to its end if it fits. The proofs allow a full heap at any allocation.
+
+The proofs don't rule out running out of memory, or a panic, except for two checks on a pipe or a
+small file: that the shadow map allows a clean write, and that only a live slot is freed. The lemmas
+are in src/proofs/.
 
 **Checked at run time:** a slot must still be all poison, with its red zones, when it's reused.
 
 **Also only tested:** which of the slots that have left the quarantine is reused, that the heap is
 only full when there's none, the report's counts of events and of stores outside the range, speed,
-and the generator. A heap that's replayed in runs is compared slot by slot with one that takes a
-line at a time. Whole reports are compared, on generated and odd traces with and without stores,
-with those of a plain checker that has its own parser and wording (src/plain.tests). Short traces
-are cut at every byte, and must have just the faults of their whole lines. The built program must
-find exactly the 6,000 bugs in ten million events, at the right lines and sites, from a pipe and on
-one, two or six cores, and none in a clean trace. It must also find the lines and kinds of the 3,960
-bugs in ten million events that are mostly stores, and give one report for a million of those from
-a pipe and on any of those cores.
+the generator, and that the report is the same when a store is replaced by its `write`.
+
+**How it's tested:** the heap is compared slot by slot with one that takes a line at a time. Whole
+reports are compared, on generated and odd traces with and without stores, with those of a plain
+checker that has its own parser and wording (src/plain.tests). Short traces are cut at every byte,
+and must have just the faults of their whole lines. The built program must find exactly the 6,000
+bugs in ten million events, at the right lines and sites, from a pipe and on one, two or six cores,
+and none in a clean trace. It must also find the lines and kinds of the 3,960 bugs in ten million
+events that are mostly stores, and give one report for a million of those from a pipe and on any of
+those cores.
