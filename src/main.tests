@@ -1,6 +1,8 @@
 // These tests run the real main on a simulated machine. A thorough run damages their standard
 // input, so those that read it limit the heap, or one damaged size could take gigabytes.
-import server/scenarios { CommandResult, run_command, start_command, write_file }
+import sim
+import tasks
+import server/scenarios { CommandResult, main_host, run_command, start_command, write_file }
 import ./plain { no_newline }
 import ./plain_text { what_can_escape, what_stores_hide }
 import ./samples
@@ -258,6 +260,64 @@ type Parts = List<Part> where it.size <= 6
 test "a trace with few events or none gets the plain result" (parts: Parts) with scenarios {
   text = parts.map(part => part.text).join("")
   with_tool(() => expect_plain_result("{text}{each("", "\n")}"))
+}
+
+const trace_changed = CommandResult {
+  exit_code: 2,
+  stderr: "liftheap: the trace changed while it was being checked; check a copy\n",
+}
+
+table Meddling | changes_bytes: Bool {
+  overwrite    | true
+  cut          | true
+  add_to       | true
+  rename       | false
+  rename_over  | false
+  remove       | false
+}
+
+fn meddle(meddling: Meddling, other: [u8]) {
+  match meddling {
+    :overwrite => io.open_to_write("trace").write_at(0, other)
+    :cut => io.open_to_write("trace").resize(other.size / 2)
+    :add_to => io.open_to_write("trace").add("free 1\n")
+    :rename => io.rename("trace", "elsewhere")
+    :rename_over => io.save("trace", other)
+    :remove => io.remove("trace")
+  }
+}
+
+test "whenever a file is changed, it gets one version's report or is refused" with scenarios {
+  set_time_limit(120s)
+
+  // Each version takes several reads, and has a fault where the other has none.
+  (filler, ending) = ("# {"-".repeat(9000)}\n", each("", "stop\n"))
+  first = "alloc 1 8 a\nwrite 1 0 8\n{filler}write 1 1 8\n{ending}"
+  second = "alloc 1 8 a\nwrite 1 1 8\n{filler}write 1 0 8\n{ending}"
+  meddling = each(Meddling.all)
+  with_tool(() => {
+    write_file("trace", first)
+    as_it_was = run_command("check trace --heap 1M")
+    var results = List<CommandResult>(), as_it_became = as_it_was
+    loop {
+      write_file("trace", first)
+      _ = tasks.sleep(1s)
+      (result, meddled) = sim.pause_at_file_operation(
+        results.size + 1,
+        1m,
+        () => run_command("check trace --heap 1M"),
+        _ => main_host().run_function(() => meddle(meddling, second)),
+      )
+      if meddled is none { break }
+
+      results.push(result)
+      as_it_became = run_command("check trace --heap 1M")
+    }
+
+    // The earliest changes come before the check has looked at the file.
+    results.dedup()
+    expect results == [as_it_became, if meddling.changes_bytes { trace_changed } else { as_it_was }]
+  })
 }
 
 test "a bad option or a missing file exits with 2, and prints no report" with scenarios {
