@@ -31,6 +31,7 @@
 13. `--short-sites` changes nothing in the report but the names of sites, and never changes the exit
     code. Without it, names are shown whole.
 14. A shortened name is the end of the name in the trace.
+15. A report never mixes two versions of a trace, short of the limit that README.md gives.
 
 ## Other rules
 - Without `--addresses`, a store gets "a store needs --addresses", even if it also can't be read.

@@ -42,6 +42,19 @@ follow the last LF, even just spaces, a CR or a comment, that line isn't replaye
 it are reported under "INCOMPLETE", and the exit code is 2. **A cut that falls just after an LF
 can't be seen,** so such a trace passes for a whole one.
 
+If the trace's file is overwritten, cut or added to while it's being read, there's no report. `check`
+says "the trace changed while it was being checked; check a copy", and exits with 2, whatever else
+stopped the replay. That goes for a file of any size, named or on standard input. One that's only
+renamed, renamed over or removed is checked as it was opened. A change is noticed by the file's size
+and modification time, so `touch` counts as one, and **these can't be noticed:**
+- A change that leaves both as they were. That can happen if the time is put back, as by `cp -p`
+  from a file of the same size and time; if it comes within a tick of the disk's clock after the
+  last change (a few milliseconds, or 2 s on FAT); if it's written through a memory mapping, or by
+  one write that began before the check; or if a network disk is slow to show it.
+- A change to a file that comes through a pipe, as in `cat trace | liftheap check`.
+- On a system with no /dev/stdin, a change to a file on standard input that was partly read already,
+  or is open for writing too.
+
 If a site's name has a byte that isn't printable UTF-8, the report spells it out, as in
 `t<byte fc>r.c:9`.
 
@@ -186,7 +199,8 @@ that the rest of the report is unchanged are only tested.
 **Where the proofs stop.** These steps around them are only tested, so it isn't proved that exit
 code 0 means a clean trace, or that the printed report is right.
 - Reading the text: that every line is read, which lines are refused and why, and each line's
-  event, numbers and site. That includes leaving out a last line that has no LF.
+  event, numbers and site. That includes leaving out a last line that has no LF, and refusing a file
+  that changes.
 - Passing the options, such as `--red-zone`, `--quarantine` and `--addresses`, to the replay.
 - Checking a file of a megabyte or more, even with `STET_CORES=1`. It goes through the same proved
   stages, but it isn't proved that each gets every piece once, in order.

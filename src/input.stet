@@ -1,10 +1,26 @@
 // Reads a trace in pieces that end at an LF, or else where the trace does.
 import io
+import system { FileTime }
 
 const byte_order_mark = "\u{feff}"
 
 // A longer line takes a second read if it runs past the end of a piece.
 const usual_line_size = 256
+
+// Writing to a file changes these, and renaming or removing it doesn't.
+pub data Version { size: Int, modified: FileTime }
+
+// With no file, this looks at standard input. Only a regular file has a version.
+pub fn version_of(file: io.File?) -> Version? {
+  stat = if file is some(opened) { opened.stat() } else { try stat_of_stdin() }
+  if stat.kind is :file { Version { size: stat.size, modified: stat.modified } } else { none }
+}
+
+// Standard input may be a file that `io.open_stdin` won't give, because it's partly read or is open
+// for writing too. A pipe still has to work on a system that hides this name.
+fn stat_of_stdin() -> io.Stat? {
+  io.stat("/dev/stdin") catch _ { none }
+}
 
 // Passes on the lines as soon as they arrive, until `add` returns false.
 pub fn each_piece(take reader: io.Reader, add: fn([u8]) -> Bool) {

@@ -57,6 +57,8 @@ ByteCount is FromText {
   }
 }
 
+type TraceChanged {}
+
 // A smaller file is done before other cores would be of use.
 const min_size_for_cores = 1 << 20
 
@@ -100,7 +102,11 @@ fn check(path: Path?, options: CheckOptions) -> u8 {
   }
 
   var outcome = check_input(path, heap_settings, options.examples, options.addresses) catch e {
-    return complain(bad_input, "{e}")
+    return match e {
+      TraceChanged(_) =>
+        complain(bad_input, "the trace changed while it was being checked; check a copy")
+      io.Error(error) => complain(bad_input, "{error}")
+    }
   }
 
   if outcome.stop is none and outcome.summary.events() == 0 {
@@ -114,32 +120,31 @@ fn check(path: Path?, options: CheckOptions) -> u8 {
   if outcome.faults.count > 0 or outcome.faults.strays > 0 { found_faults } else { 0 }
 }
 
-// Fails if the input can't be opened.
+// Fails if the input can't be opened, or if its file changes, whatever else stopped the replay.
 fn check_input(
   path: Path?,
   heap_settings: heap.Settings,
   max_examples: Size,
   addresses: AddressRange?,
 ) -> Outcome {
-  file = if path is some(name) {
-    io.open(name)
+  file: io.File? = if path is some(name) { io.open(name) } else { io.open_stdin() }
+  version = input.version_of(file)
+  outcome = if file is some(opened) and version?.size is some(size) and size >= min_size_for_cores {
+    plan = pipeline.Plan {
+      settings: heap_settings,
+      max_examples,
+      addresses,
+      cores: min(cores.count(), max_cores),
+    }
+
+    pipeline.check(opened, size, plan)
   } else {
-    io.open_stdin() else return check_stream(io.stdin(), heap_settings, max_examples, addresses)
+    reader = if file is some(opened) { opened.reader() } else { io.stdin() }
+    check_stream(reader, heap_settings, max_examples, addresses)
   }
 
-  stat = file.stat()
-  if stat.kind is not :file or stat.size < min_size_for_cores {
-    return check_stream(file.into_reader(), heap_settings, max_examples, addresses)
-  }
-
-  plan = pipeline.Plan {
-    settings: heap_settings,
-    max_examples,
-    addresses,
-    cores: min(cores.count(), max_cores),
-  }
-
-  pipeline.check(file, stat.size, plan)
+  if input.version_of(file) != version { fail TraceChanged {} }
+  outcome
 }
 
 fn check_stream(

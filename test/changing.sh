@@ -16,11 +16,13 @@ make_traces() {
 
 named() { exec "$PROGRAM" check trace; }
 redirected() { exec "$PROGRAM" check < trace; }
+writable() { exec "$PROGRAM" check <> trace; }
+partly_read() { { read -r _; exec "$PROGRAM" check; } < trace; }
 
 # Starts a check in the given $way, and runs the command $1 once it has read some of the trace.
 check_during() {
   echo "$writes writes, $way: $1"
-  cp late trace
+  { if [ "$way" = partly_read ]; then echo 'a header'; fi; cat late; } > trace
   cp early other
   touch -t 202001010000 trace
   "$way" > out 2> err &
@@ -47,14 +49,35 @@ expect_as_opened() {
   grep -q "^    line $((writes + 2)): wrote 1000000 bytes at offset 1," out
 }
 
-# The second size is under a megabyte.
-for writes in 100000 50000; do
+every_change() {
+  mkdir "$way$writes"
+  cd "$way$writes"
   make_traces
-  for way in named redirected; do
-    expect_refused 'cp other trace'
-    expect_refused ': > trace'
-    expect_refused 'echo "free 1" >> trace'
-    expect_as_opened 'mv other trace'
-    expect_as_opened 'rm trace'
-  done
+  expect_refused 'cp other trace'
+  expect_refused ': > trace'
+  expect_refused 'echo "free 1" >> trace'
+  expect_as_opened 'mv other trace'
+  expect_as_opened 'mv trace elsewhere; rm elsewhere'
+}
+
+# 50,000 writes are under a megabyte. The last two ways are read in order, whatever their size.
+started=
+for run in named:100000 named:50000 redirected:100000 redirected:50000 \
+  writable:50000 partly_read:50000; do
+  way=${run%:*}
+  writes=${run#*:}
+  every_change &
+  started="$started $!"
+done
+
+failures=0
+for job in $started; do wait "$job" || failures=$((failures + 1)); done
+test "$failures" = 0
+
+# Each write to a named pipe changes its time, and that's no reason to refuse it.
+mkfifo pipe
+for way in '"$PROGRAM" check pipe' '"$PROGRAM" check < pipe'; do
+  { echo 'alloc 1 8 a'; sleep 0.3; echo 'free 1'; } > pipe &
+  eval "$way" | grep -q '^Replayed 2 events'
+  wait $!
 done
