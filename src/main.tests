@@ -874,3 +874,73 @@ test "the help lists --short-sites, which takes no value and is only for check" 
     expect result.exit_code == 2 and result.stdout == ""
   })
 }
+
+test "free(NULL) counts as a free, and does nothing else" with scenarios {
+  with_tool(() => {
+    write_file("night.trace", "free 0\nalloc 1 8 a.c:1\nwrite 1 0 8\nfree 0x0\nfree 1\nfree 0\n")
+    expect run_command("check night.trace --heap 1M") == CommandResult {
+      stdout: """
+        Replayed 6 events: 1 allocation, 1 write and 4 frees.
+        Heap 80 bytes, shadow map 5 bytes, {default_sizes}.
+
+        No faults found.
+
+        {what_can_escape}
+        """,
+    }
+
+    result = run_command("check --heap 1M", input: "alloc 1 8 a.c:1\nfree 0\nwrite 1 8 1\n")
+    expect result.exit_code == 1
+      and result.stdout.contains("\na.c:1: 1 fault\n  1 overrun\n    line 3: ")
+  })
+}
+
+test "a write through NULL still stops the replay" with scenarios {
+  text = "alloc 0x1000 8 a.c:1\nfree 0\nstore 0x1008 1\nfree 0\nwrite 0 0 4\nstore 0x1008 1\n"
+  with_tool(() => {
+    expect run_command("check --addresses 0x1000-0x1fff --heap 1M", input: text) == CommandResult {
+      exit_code: 2,
+      stdout: """
+        INCOMPLETE: the replay stopped before the end.
+        Replayed 4 events: 1 allocation, 1 write and 2 frees.
+        Heap 80 bytes, shadow map 5 bytes, {default_sizes}.
+        Addresses 0x1000 to 0x1fff, with 0 stores outside them.
+
+        1 fault at 1 allocation site.
+
+        a.c:1: 1 fault
+          1 overrun
+            line 3: wrote 1 byte at offset 8, into the red zone of a block from a.c:1
+              the block of 8 bytes was allocated on line 1
+
+        {limits_of_stores}
+        """,
+      stderr: "liftheap: line 5: no block with this id has been allocated\n",
+    }
+  })
+}
+
+test "0 is an ordinary id once a block has had it" with scenarios {
+  text = "free 0\nalloc 0 8 a.c:1\nfree 0\nfree 0\nwrite 0 0 4\n"
+  with_tool(() => {
+    expect run_command("check --heap 1M", input: text) == CommandResult {
+      exit_code: 1,
+      stdout: """
+        Replayed 5 events: 1 allocation, 1 write and 3 frees.
+        Heap 80 bytes, shadow map 5 bytes, {default_sizes}.
+
+        2 faults at 1 allocation site.
+
+        a.c:1: 2 faults
+          1 double free
+            line 4: freed again
+              the block of 8 bytes was allocated on line 2 and freed on line 3
+          1 stale write
+            line 5: wrote 4 bytes at offset 0, into a quarantined block from a.c:1
+              the block of 8 bytes was allocated on line 2 and freed on line 3
+
+        {what_can_escape}
+        """,
+    }
+  })
+}
