@@ -123,6 +123,39 @@ test "putting its write in place of any store changes nothing in the report" (
   expect with_writes.text() == with_stores.text() and with_writes.stop == with_stores.stop
 }
 
+// This compares the program with itself, and not with the plain checker.
+test "free(NULL) is counted, and is otherwise like a blank line" (seed: Int, gap: u8, cut: u8) {
+  // Neither trace gives a block the id 0.
+  has_stores = each(false, true)
+  addresses: AddressRange? = if has_stores { Layout.middle.range() } else { none }
+  text = if has_stores {
+    store_samples.any_trace(seed, :middle, 100)
+  } else {
+    samples.any_trace(seed, :serial, 100)
+  }
+
+  var with_blanks = "", with_frees = "", free_lines = List<Int>()
+  for k, line in text.split('\n') {
+    if k % (1 + gap % 8) == 0 {
+      with_blanks.add("\n")
+      with_frees.add("free 0\n")
+      free_lines.push(k + free_lines.size + 1)
+    }
+
+    with_blanks.add("{line}\n")
+    with_frees.add("{line}\n")
+  }
+
+  (settings, piece_size) = (samples.any_settings(seed), Int(cut) * cut)
+  var expected = check_in_pieces(with_blanks, settings, piece_size, every_example, addresses)
+  stop_line = expected.stop.map(
+    stop => stop.trim_prefix("line ").cut(':').0.to_int() else panic("a stop has a line")
+  )
+  expected.summary.counts.frees += free_lines.count(line => line < (stop_line else Int.max_value()))
+  outcome = check_in_pieces(with_frees, settings, piece_size, every_example, addresses)
+  expect outcome.stop == expected.stop and outcome.text() == expected.text()
+}
+
 // This goes by the ticket's rule, a byte at a time, and not by the plain checker.
 test "a store in the range is one fault unless it's wholly inside one live block" {
   blocks = "alloc 20 8 a\nalloc 28 4 a\nalloc 33 0 a\nalloc 36 6 a\nfree 36\nalloc 90 10 a\n"

@@ -54,12 +54,17 @@ pub spec fn is_in_live_block(trace: [Line], line: Int, address: Int, length: Int
   any id: BlockId { is_inside(block_at(trace, line, id), address - id, length) }
 }
 
+// Until a block has had id 0, a free of 0 is C's `free(NULL)`, which does nothing.
+pub spec fn is_null_free(trace: [Line], line: Int) -> Bool {
+  line_of(trace, line) is :free(0) and block_at(trace, line, 0) is none
+}
+
 // A fault is a write with some bytes that isn't inside its live block, or a second free.
 pub spec fn is_fault(trace: [Line], line: Int) -> Bool {
   match line_of(trace, line) {
     :write(id, offset, length) =>
       length > 0 and not is_inside(block_at(trace, line, id), offset, length)
-    :free(id) => not is_live(block_at(trace, line, id))
+    :free(id) => not is_live(block_at(trace, line, id)) and not is_null_free(trace, line)
     else => false
   }
 }
@@ -76,7 +81,8 @@ pub spec fn block_used(trace: [Line], line: Int) -> Known? {
 pub spec fn is_impossible(trace: [Line], line: Int) -> Bool {
   match line_of(trace, line) {
     :alloc(id, size, _) => is_live(block_at(trace, line, id)) or size > max_bytes
-    :write(id, _, _) | :free(id) => block_at(trace, line, id) is none
+    :write(id, _, _) | :free(id) =>
+      block_at(trace, line, id) is none and not is_null_free(trace, line)
     :blank | :store(_, _) => false
   }
 }

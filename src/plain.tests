@@ -228,8 +228,9 @@ fn Model.landing(self, address: i128, length: i128) -> Text {
 }
 
 fn Model.free(edit self, id: i128, line: Int) {
-  block = @blocks.get(id) else fail Stopped { reason: no_block }
+  if id != 0 and not @blocks.has(id) { fail Stopped { reason: no_block } }
   @frees += 1
+  block = @blocks.get(id) else return
   if block.freed_on is not none {
     return @findings.push(finding(block, "double free", false, line, "freed again"))
   }

@@ -1,5 +1,5 @@
 // Makes up traces for tests, with all that the generator's lack: other kinds of id, odd spacing,
-// extreme numbers, and lines that stop the replay.
+// extreme numbers, free(NULL), and lines that stop the replay.
 import random
 import ./heap { Settings }
 
@@ -27,6 +27,7 @@ const stoppers: List<Text> = [
   "free 0x1g",
   "read 1",
   "free 777777",
+  "write 0 0 0",
   "write 777777 0 0",
   "write 777777 -1 1",
   "alloc 1 8 a",
@@ -56,6 +57,8 @@ pub fn any_settings(seed: Int) -> Settings {
 }
 
 fn Author.line(edit self) -> Text {
+  if @one_in(40) and not @live.any(block => block.id == 0) { return "free {@number(0)}" }
+
   roll = @rng.below(100)
   if @live.is_empty() or roll < 25 { return @allocate() }
   if roll < 47 {

@@ -33,6 +33,8 @@ pub fn any_trace(seed: Int, layout: Layout, lines: Size) -> Text {
 }
 
 fn Author.line(edit self) -> Text {
+  if @one_in(40) and not @live.any(block => block.start == 0) { return "free {@number(0)}" }
+
   roll = @rng.below(100)
   if roll < 25 { return @allocate() }
   if roll < 40 and not @live.is_empty() {
