@@ -37,6 +37,11 @@ starts with `#` begins a comment.
 | `store ADDRESS LENGTH` | A write by its address. It needs `--addresses` (see below). |
 | `free ID` | Frees the block. A second free is reported as a fault. |
 
+Until a block has had id 0, `free 0` is C's `free(NULL)`: it counts as an event and a free, and does
+nothing else. From then on, 0 is an ordinary id. A write through any unknown id, or a free of any
+other, stops the replay. **Leave failed allocations out of the trace,** since every `alloc` is taken
+to have made a block, even with id 0.
+
 A line counts only once its LF has come, since a crash can cut `free 12` to `free 1`. If any bytes
 follow the last LF, even just spaces, a CR or a comment, that line isn't replayed. The faults before
 it are reported under "INCOMPLETE", and the exit code is 2. **A cut that falls just after an LF
@@ -175,7 +180,8 @@ against the plain, line-by-line rules in src/meaning.stet):
 - A faulty store is counted once, either as a stray write or as a `write` of the same address and
   length. Which of those it is, and which block and site are blamed, is only tested.
 - The replay stops, with the right reason, at an id that was never allocated or is allocated while
-  it's live. It also stops at a last line that has no LF. No fault after a stop is counted.
+  it's live, but `free(NULL)` is never a stop or a fault. It also stops at a last line that has no
+  LF. No fault after a stop is counted.
 - The heap has a live slot of the right size for every live block, and freed blocks and red zones
   are all poison.
 

@@ -11,8 +11,8 @@ import ./bits { first_bits, ones_count_flags, ones_from, with_byte }
 import ./faults { Problem }
 import ./history { Entry, History, entry_for }
 import ./meaning {
-  Known, Line, block_at, block_used, is_impossible, is_inside, is_live, is_reason, keeps_names,
-  known_of, line_of, name_of,
+  Known, Line, block_at, block_used, is_impossible, is_inside, is_live, is_null_free, is_reason,
+  keeps_names, known_of, line_of, name_of,
 }
 import ./records {
   Handle, Link, Record, Table, are_chained, are_heads, are_linked, are_spare, bucket_of, find,
@@ -691,13 +691,20 @@ fn Ledger.look_up_too_large(self, rows: [Row], edit out: Script) {
   if earlier.freed_on > line { out.problem = :still_live(Int(earlier.allocated_on)) }
 }
 
-// Makes a suspect of each doubt, up to the first whose id was never allocated.
+// Makes a suspect of each doubt but a `free(NULL)`, up to the first whose id was never allocated.
 fn Ledger.resolve_doubts(self, batch: Batch, edit out: Script, limit: ProofOnly<Int>) {
   proved require @is_resolved(batch, out, limit)
     and @has_doubts(out, limit)
     and out.first_line + out.end <= limit
-  claim out == Script { ..old out, suspects: out.suspects, end: out.end, problem: out.problem }
-  claim out.has_sound_suspects() and are_suspects_of(out.suspects, @doubts, out.end)
+  claim out == Script {
+    ..old out,
+    suspects: out.suspects,
+    null_frees: out.null_frees,
+    end: out.end,
+    problem: out.problem,
+  }
+
+  claim out.has_sound_suspects() and @has_suspects(out)
   claim every suspect in out.suspects { @is_right_block(suspect, out.first_line) }
   claim if out.end == old out.end {
     out.problem == old out.problem
@@ -706,24 +713,29 @@ fn Ledger.resolve_doubts(self, batch: Batch, edit out: Script, limit: ProofOnly<
   }
 
   out.suspects.clear()
+  out.null_frees.clear()
   doubts = in_order(@doubts)
   for k, (row, action) in doubts {
-    invariant out == Script { ..old out, suspects: out.suspects } and out.suspects.size == k
-    invariant every j, suspect in out.suspects {
-      (suspect.row, suspect.action) == doubts[j]
-        and suspect.row < out.end
-        and suspect.has_live_target(@table.records, out.first_line)
-        and @is_right_block(suspect, out.first_line)
+    invariant out == Script { ..old out, suspects: out.suspects, null_frees: out.null_frees }
+    invariant every suspect in out.suspects {
+      @is_right_block(suspect, out.first_line)
+        and any i in 0..k { (suspect.row, suspect.action) == doubts[i] }
     }
 
-    if row >= out.end { return }
-    prove @agrees_at(out.first_line + row) and @doubts.has((row, action))
-    prove block_used(@trace, out.first_line + row)
-      == block_at(@trace, out.first_line + row, batch.rows[row].id())
-    suspect = @suspect(batch.rows[row].id(), row, out.first_line + row, action)
-      else return out.stop_at(row, :never_allocated)
+    invariant out.has_sound_suspects()
+    invariant every i in 0..k { @has_handled(out, doubts[i]) }
 
-    out.suspects.push(suspect)
+    if row >= out.end { return }
+    (id, line) = (batch.rows[row].id(), out.first_line + row)
+    prove @agrees_at(line) and @doubts.has((row, action))
+    prove block_used(@trace, line) == block_at(@trace, line, id)
+    if @suspect(id, row, line, action) is some(suspect) {
+      out.suspects.push(suspect)
+    } else if action is :free and id == 0 {
+      out.null_frees.push(row)
+    } else {
+      return out.stop_at(row, :never_allocated)
+    }
   }
 }
 

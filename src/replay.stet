@@ -70,9 +70,10 @@ pub fn Replay.play(
     Stop { line: events.first_line + events.allocs[done.allocations].row, problem: :heap_full }
   }
 
+  end = if stop is some(early) { early.line - events.first_line } else { events.end }
   @counts.allocations += done.allocations
   @counts.writes += done.writes
-  @counts.frees += done.frees
+  @counts.frees += done.frees + events.null_frees.count(row => row < end)
   @slot_by_serial.extend(events.serials.map(handle => u64(@seats[handle].slot)))
   @changes.arena_size = @heap.arena_size()
 

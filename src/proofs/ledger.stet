@@ -899,11 +899,14 @@ proof fn clash_is_right(ledger: Ledger, batch: Batch, out: Script, limit: Int) {
 
 // After the doubts have become suspects
 
-spec fn are_suspects_of(suspects: [Suspect], doubts: [Doubt], end: Int) -> Bool {
-  (every suspect in suspects { doubts.has((suspect.row, suspect.action)) })
-    and every doubt in doubts {
-      doubt.0 >= end or any suspect in suspects { (suspect.row, suspect.action) == doubt }
-    }
+spec fn Ledger.has_suspects(self, out: Script) -> Bool {
+  (every suspect in out.suspects { @doubts.has((suspect.row, suspect.action)) })
+    and every doubt in @doubts { doubt.0 >= out.end or @has_handled(out, doubt) }
+}
+
+spec fn Ledger.has_handled(self, out: Script, doubt: Doubt) -> Bool {
+  is_null_free(@trace, out.first_line + doubt.0)
+    or any suspect in out.suspects { (suspect.row, suspect.action) == doubt }
 }
 
 spec fn Ledger.is_right_block(self, suspect: Suspect, first_line: Int) -> Bool {
@@ -915,8 +918,15 @@ proof fn script_is_right(ledger: Ledger, batch: Batch, was: Script, out: Script,
   require ledger.is_resolved(batch, was, limit)
     and ledger.has_doubts(was, limit)
     and out.first_line + out.end <= limit
-  require out == Script { ..was, suspects: out.suspects, end: out.end, problem: out.problem }
-  require out.has_sound_suspects() and are_suspects_of(out.suspects, ledger.doubts, out.end)
+  require out == Script {
+    ..was,
+    suspects: out.suspects,
+    null_frees: out.null_frees,
+    end: out.end,
+    problem: out.problem,
+  }
+
+  require out.has_sound_suspects() and ledger.has_suspects(out)
   require every suspect in out.suspects { ledger.is_right_block(suspect, out.first_line) }
   claim every line in out.first_line..out.first_line + out.end {
     line_of(ledger.trace, line) is :alloc(_, _, _) or not is_impossible(ledger.trace, line)
@@ -927,10 +937,6 @@ proof fn script_is_right(ledger: Ledger, batch: Batch, was: Script, out: Script,
   claim out.is_sound()
 
   spec (trace, first_line) = (ledger.trace, out.first_line)
-  prove every row in 0..out.end {
-    not ledger.doubts_line(first_line, first_line + row) or out.suspects_line(trace, row)
-  }
-
   prove every row in 0..out.end {
     (line_of(trace, first_line + row) is :write(_, _, _))
       == any own in out.write_rows { own == row }
