@@ -944,3 +944,61 @@ test "0 is an ordinary id once a block has had it" with scenarios {
     }
   })
 }
+
+test "a short name isn't that of a site with no fault" with scenarios {
+  text = "alloc 1 8 ramp.c:7\nalloc 2 8 lift/cabin/ramp.c:7\nwrite 2 8 1\n"
+  with_tool(() => {
+    expect run_command("check --short-sites --heap 1M", input: text) == CommandResult {
+      exit_code: 1,
+      stdout: """
+        Replayed 3 events: 2 allocations, 1 write and 0 frees.
+        Heap 160 bytes, shadow map 10 bytes, {default_sizes}.
+
+        1 fault at 1 allocation site.
+
+        cabin/ramp.c:7: 1 fault
+          1 overrun
+            line 3: wrote 1 byte at offset 8, into the red zone of a block from cabin/ramp.c:7
+              the block of 8 bytes was allocated on line 2
+
+        {what_can_escape}
+        """,
+    }
+  })
+}
+
+test "a freed block's site keeps a name long, but none at or after a stop does" with scenarios {
+  text = """
+    alloc 1 8 lift/cabin/ramp.c:7
+    alloc 2 8 lift/front/door.c:41
+    write 1 8 1
+    write 2 8 1
+    alloc 3 8 lift/motor/ramp.c:7
+    free 3
+    alloc 2 8 lift/rear/door.c:41
+    alloc 4 8 lift/side/door.c:41
+
+    """
+
+  with_tool(() => {
+    expect run_command("check --short-sites --examples 0 --heap 1M", input: text) == CommandResult {
+      exit_code: 2,
+      stdout: """
+        INCOMPLETE: the replay stopped before the end.
+        Replayed 6 events: 3 allocations, 2 writes and 1 free.
+        Heap 240 bytes, shadow map 15 bytes, {default_sizes}.
+
+        2 faults at 2 allocation sites.
+
+        cabin/ramp.c:7: 1 fault
+          1 overrun
+
+        door.c:41: 1 fault
+          1 overrun
+
+        {what_can_escape}
+        """,
+      stderr: "liftheap: line 7: this id is still in use by the block from line 2\n",
+    }
+  })
+}
