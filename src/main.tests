@@ -217,8 +217,10 @@ fn expect_plain_result(text: [u8], addresses: AddressRange? = none) {
   expect run_command("check --heap 1M{option}", input: text) == expected
   write_file("trace", text)
   expect run_command("check trace --heap 1M{option}") == expected
-  expect run_command("check trace --heap 1M{option} --short-sites")
-    == CommandResult { ..expected, stdout: plain_text.with_short_sites(expected.stdout) }
+  expect run_command("check trace --heap 1M{option} --short-sites") == CommandResult {
+    ..expected,
+    stdout: plain_text.with_short_sites(expected.stdout, replayed.sites),
+  }
 }
 
 test "wherever a pipe or a small file is cut, it gets the plain result" (

@@ -62,7 +62,41 @@ test "any cores and pieces give the plain report with short names" (
   expected = plain.check(text, plan.settings, plan.max_examples)
   var outcome = check(file_of(text), text.size, plan)
   outcome.faults.shorten_names(edit outcome.summary.sites)
-  expect outcome.text() == plain_text.with_short_sites(expected.text)
+  expect outcome.text() == plain_text.with_short_sites(expected.text, expected.sites)
+}
+
+// This searches the sites for a heading, as its reader would.
+test "a short name leads to just one replayed site, however the replay stops" (seed: Int, cut: u8) {
+  var rng = random.new(seed)
+  folders: List<Text> = ["a/", "b/", `a\`, "/"]
+  sites = List.filled_by(
+    7,
+    _ => List.filled_by(rng.below(4), _ => folders[rng.below(folders.size)]).join("") + "f",
+  )
+
+  // Each stage can stop the replay, here at the sixth site. The first has the only fault.
+  stopper =
+    each("160 8 SITE x", "100 8 SITE", "101 8 SITE", "160 99999999 SITE", "160 0xffffffffff SITE")
+  var text = "alloc 100 8 {sites[0]}\nwrite 100 8 1\n"
+  for k in 1..5 { text.add("alloc 1{k}0 8 {sites[k]}\nfree 1{k}0\n") }
+  text.add("alloc {stopper.replace("SITE", sites[5])}\nalloc 170 8 {sites[6]}\n")
+
+  var plan = plan_for(seed, 1 + seed.floor_mod(5), 1 + Int(cut))
+  if stopper.starts_with("101") { plan.addresses = AddressRange { first: 100, last: 199 } }
+  var outcome = check(file_of(text), text.size, plan)
+  outcome.faults.shorten_names(edit outcome.summary.sites)
+  heading = outcome.text()
+      .lines()
+      .first_where(line => line.ends_with(": 1 fault"))
+      .map(line => copy line)
+    else panic("the fault has a heading")
+
+  shown = heading.trim_suffix(": 1 fault")
+  found = sites[..5].filter(
+    site => site == shown or site.ends_with("/{shown}") or site.ends_with("\\{shown}")
+  )
+  expect shown == sites[0] or Set.of(found).keys() == [sites[0]]
+  expect shown.bytes == plain_text.short_name(sites[0], sites[..5].map(site => copy site.bytes))
 }
 
 test "every cut of an odd trace gets the plain report, on any cores" {

@@ -5,8 +5,16 @@ import ./addresses { AddressRange }
 import ./heap { Settings }
 import ./plain_text { Finding, counted, printable, what_stores_hide }
 
-// `writes` has the write that each store stood for, by its line.
-pub data Expected { text: Text, stop: Text?, events: Int, faults: Int, writes: Map<Int, Text> }
+// `writes` has the write that each store stood for, by its line. `sites` has those of the
+// allocations that were replayed.
+pub data Expected {
+  text: Text,
+  stop: Text?,
+  events: Int,
+  faults: Int,
+  writes: Map<Int, Text>,
+  sites: List<List<u8>>,
+}
 
 type Block { size: Int, site: List<u8>, slot: Int, allocated_on: Int, freed_on: Int? = none }
 type State = live | quarantined | released
@@ -29,6 +37,7 @@ type Model {
   outside: Int = 0,
   stood_for: Map<Int, Text> = Map(),
   known_to_stores: List<i128> = [],  // These are the ids of the live and remembered blocks.
+  sites: Set<List<u8>> = Set(),
   allocations: Int = 0,
   writes: Int = 0,
   frees: Int = 0,
@@ -71,6 +80,7 @@ pub fn check(
     events: model.allocations + model.writes + model.frees,
     faults: model.findings.size + model.strays.size,
     writes: model.stood_for,
+    sites: model.sites.keys(),
   }
 }
 
@@ -114,6 +124,7 @@ fn Model.allocate(edit self, id: i128, requested: i128, site: [u8], line: Int) {
   slot = @find_slot(capacity_for(size))
   @slots[slot] = Slot { ..@slots[slot], size, site, state: :live }
   @blocks[id] = Block { size, site, slot, allocated_on: line }
+  @sites.add(site)
   @allocations += 1
 }
 

@@ -92,11 +92,10 @@ pub fn printable(site: [u8]) -> Text {
   out
 }
 
-// Turns a report into the one for --short-sites. It finds the names in the report's own words.
-pub fn with_short_sites(report: Str) -> Text {
-  lines = report.split('\n').list()
-  names = Set.of(lines.filter_map(line => copy (try around_name(line)).1.bytes)).keys()
-  lines
+// Turns a report into the one for --short-sites, given the sites that were replayed.
+pub fn with_short_sites(report: Str, sites: [List<u8>]) -> Text {
+  names = sites.map(site => printable(site).into_bytes())
+  report.split('\n')
     .map(line => {
       (before, name, after) = around_name(line) else return copy line
       "{before}{short_name(name, names).utf8_lossy()}{after}"

@@ -81,10 +81,11 @@ test "a write that lands on another site's block doesn't seem to land on its own
   expect text.contains("into a live block from cabin/ramp.c:7\n")
 }
 
-test "a site that the report doesn't name makes no other keep a folder" {
-  expect report_on("{two_ramps}; write 1 16 1", short_sites: true).contains("\nramp.c:7: 1 fault\n")
+test "a site that the report doesn't name still makes another keep a folder" {
+  expect report_on("{two_ramps}; write 1 16 1", short_sites: true)
+    .contains("\nmotor/ramp.c:7: 1 fault\n")
   expect report_on("{two_ramps}; write 1 48 1", 0, short_sites: true)
-    .contains("\nramp.c:7: 1 fault\n")
+    .contains("\nmotor/ramp.c:7: 1 fault\n")
 }
 
 // The site's name in the heading of a report on one block.
