@@ -1,11 +1,7 @@
 # Notes
 
 ## Open questions
-1. How should `--short-sites` show two sites that differ only in their folders? The ticket would make
-   both `lift/motor/ramp.c:7` and `lift/cabin/ramp.c:7` into `ramp.c:7`, which breaks rule 3. For
-   now each keeps just the folders that tell it apart: `motor/ramp.c:7` and `cabin/ramp.c:7`.
-2. Should a site that the report doesn't name make another keep its folders? For now it doesn't, as
-   it's given no name. So a search of the trace for `ramp.c:7` may find such a site too.
+None.
 
 ## Rules that must always hold
 1. Live and quarantined blocks never overlap, and each has a full red zone on both sides.
@@ -30,7 +26,8 @@
 12. Putting the `write` that a store stands for in its place changes nothing in the report.
 13. `--short-sites` changes nothing in the report but the names of sites, and never changes the exit
     code. Without it, names are shown whole.
-14. A shortened name is the end of the name in the trace.
+14. A shortened name is the end of the name in the trace. One that has lost folders is never another
+    replayed site's name, whole or with folders dropped.
 15. A report never mixes two versions of a trace, short of the limit that README.md gives.
 
 ## Other rules
@@ -69,7 +66,7 @@
   true. Its message always names both ways out: raise `--heap`, or lower `--quarantine`.
 - Sites with more faults are listed first, and ties go by their first fault.
 - With `--short-sites`, a site has one name throughout a report. It drops all its folders, unless
-  another site that the report names could be shortened to the same. Then it keeps the fewest that
-  no such site ends with, or else all of them. `a/` and `a\` are different folders.
+  another replayed site could be shortened to the same. Then it keeps the fewest that no such site
+  ends with, or else all of them. `a/` and `a\` are different folders.
 - A generated trace starts with an allocation, so `--bugs` must be less than `--events`. Until a
   block has been freed, a bug that needs one is planted as an overrun.

@@ -69,10 +69,10 @@ so `firmware/lift3/src/doors/door.c:41` is shown as `door.c:41`. A folder ends w
 if it's empty, `.` or `..`. A name that ends with `/` or `\` is shown whole. What's shown is always
 the end of the name in the trace, and nothing else in the report changes, nor does the exit code.
 
-**Two sites never get the same name.** If the report names both `lift/motor/ramp.c:7` and
-`lift/cabin/ramp.c:7`, they keep the folders that tell them apart, as `motor/ramp.c:7` and
-`cabin/ramp.c:7`. If it names only one, that's `ramp.c:7`, and the line on which its block was
-allocated has the whole name.
+**A short name never points at another site.** If the trace allocates at both `lift/motor/ramp.c:7`
+and `lift/cabin/ramp.c:7`, each keeps the folders that tell it apart, as `motor/ramp.c:7` or
+`cabin/ramp.c:7`, even if the report names only one. An allocation that stops the replay, or comes
+after a stop, doesn't count.
 
 ## The heap
 The heap is one byte array that grows up to `--heap` (4G), and is cut into slots by size class. Each
@@ -199,8 +199,8 @@ at least one event, no fault, no stray write and no stop, and no output was lost
 any options and on any number of cores. The other exit codes are only tested.
 
 **Proved of short names** (`Report.shorten_names` in src/report.stet): each is the end of its site's
-name. That just the right folders are dropped, that no two sites in a report get the same name, and
-that the rest of the report is unchanged are only tested.
+name. That just the right folders are dropped, that none is another replayed site's name, and that
+the rest of the report is unchanged are only tested.
 
 **Where the proofs stop.** These steps around them are only tested, so it isn't proved that exit
 code 0 means a clean trace, or that the printed report is right.

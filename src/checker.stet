@@ -174,6 +174,7 @@ pub fn Checker.finish(take self) -> Outcome {
     arena_size: @replay.heap.arena_size(),
     shadow_size: @replay.heap.shadow_size(),
     sites: @ledger.sites.keys(),
+    is_site_replayed: @replay.is_site_replayed,
   }
 
   Outcome { summary, faults: @faults, stop: @stop.map(stop => stop.message()) }

@@ -16,6 +16,8 @@ type HeapFull {}
 pub type Replay {
   pub readonly heap: Heap,
   pub readonly counts: Counts = Counts {},
+  // This says whether each SiteId has had a block, as far as the last that has.
+  pub readonly is_site_replayed: List<Bool> = [],
   changes: Changes = Changes.new(),
   seats: List<Seat> = [],  // This has one for each handle.
   slot_by_serial: PackedList = PackedList.new(),
@@ -74,11 +76,19 @@ pub fn Replay.play(
   @counts.allocations += done.allocations
   @counts.writes += done.writes
   @counts.frees += done.frees + events.null_frees.count(row => row < end)
+  mark_sites(events.allocs[..done.allocations], edit @is_site_replayed)
   @slot_by_serial.extend(events.serials.map(handle => u64(@seats[handle].slot)))
   @changes.arena_size = @heap.arena_size()
 
   swap(edit @changes, edit changes)
   stop
+}
+
+fn mark_sites(allocs: [Alloc], edit is_marked: List<Bool>) {
+  for alloc in allocs {
+    if alloc.site >= is_marked.size { is_marked.grow_to(Int(alloc.site) + 1, false) }
+    is_marked[alloc.site] = true
+  }
 }
 
 // `done` is how far it has got in each of the script's lists.

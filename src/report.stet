@@ -20,7 +20,7 @@ const what_stores_hide = """
 
   """
 
-// What was replayed. `sites` has the name of each SiteId.
+// What was replayed. `sites` has the name of each SiteId, and may have some from after a stop.
 pub data Summary {
   counts: Counts,
   addresses: AddressRange?,
@@ -28,6 +28,7 @@ pub data Summary {
   arena_size: Size,
   shadow_size: Size,
   sites: List<List<u8>>,
+  is_site_replayed: List<Bool>,
 }
 
 pub fn Summary.events(self) -> Int { @counts.allocations + @counts.writes + @counts.frees }
@@ -128,19 +129,23 @@ pub spec fn count_before(stores: [MissedStore], miss: Miss, stop: Size?) -> Int 
   )
 }
 
-// `sites` has the name of each SiteId. Only those that the report names are shortened and told
-// apart. The others may come from lines after a stop, which depend on how far ahead the ledger ran.
-pub fn Report.shorten_names(self, edit sites: List<List<u8>>) {
-  claim sites.size == (old sites).size
-    and every site, name in old sites { name.ends_with(sites[site]) }
+// Shortens the names that the report shows, and keeps them apart from every replayed site's.
+pub fn Report.shorten_names(self, edit summary: Summary) {
+  claim summary.sites.size == (old summary.sites).size
+    and every site, name in old summary.sites { name.ends_with(summary.sites[site]) }
 
   named = @named_sites()
-  short = site_names.shorten(named.map(site => sites[site]))
-  for k, site in named { sites[site] = short[k] }
+  var unshown = List<[u8]>()
+  for site, is_replayed in summary.is_site_replayed {
+    if is_replayed and not named.has(site) { unshown.push(summary.sites[site]) }
+  }
+
+  short = site_names.shorten(named.map(site => summary.sites[site]), unshown)
+  for k, site in named.keys() { summary.sites[site] = short[k] }
 }
 
 // These have a heading, or own the block that an example landed on.
-fn Report.named_sites(self) -> List<SiteId> {
+fn Report.named_sites(self) -> Set<SiteId> {
   var named = Set.of(@by_site.keys())
   for _, faults in @by_site {
     for _, tally in faults.by_kind {
@@ -148,7 +153,7 @@ fn Report.named_sites(self) -> List<SiteId> {
     }
   }
 
-  named.keys()
+  named
 }
 
 fn owner(place: Place) -> SiteId? {

@@ -1,7 +1,8 @@
 // Shortens sites' names by dropping folders from their fronts.
 
-// Each name keeps only the folders that it needs to be told from the others, which is usually none.
-pub fn shorten(names: [List<u8>]) -> List<List<u8>> {
+// Each name keeps only the folders that it needs to be told from the rest and from `unshown`, which
+// is usually none.
+pub fn shorten(names: [List<u8>], unshown: [[u8]]) -> List<List<u8>> {
   claim result.size == names.size and every k, name in names { name.ends_with(result[k]) }
 
   // Two sites are never given the same name.
@@ -10,7 +11,7 @@ pub fn shorten(names: [List<u8>]) -> List<List<u8>> {
   }
 
   parts = names.map(name => parts_from_end(name))
-  shared = most_shared(parts)
+  shared = most_shared(parts, unshown)
   List.filled_by(names.size, k => {
     kept = parts[k].first_items(shared[k] + 1)
     copy names[k].last_items(kept.sum(part => part.size))
@@ -37,7 +38,7 @@ fn ends_folder(byte: u8) -> Bool { byte is '/' | '\\' }
 
 // For each name, returns the most parts at its end that it has in common with any other. In sorted
 // order that other is a neighbor, so there's no need to try every pair.
-fn most_shared(parts: [List<[u8]>]) -> List<Size> {
+fn most_shared(parts: [List<[u8]>], unshown: [[u8]]) -> List<Size> {
   order = List.filled_by(parts.size, k => k).sorted_by(k => parts[k][..])
   var shared = List<Size>.filled(parts.size, 0)
   for at in 1..order.size {
@@ -45,6 +46,15 @@ fn most_shared(parts: [List<[u8]>]) -> List<Size> {
     count = count_in_common(parts[before], parts[after])
     shared[before] = max(shared[before], count)
     shared[after] = count
+  }
+
+  // There may be millions of these, so they aren't sorted. Each just meets its two neighbors.
+  for name in unshown {
+    own = parts_from_end(name)
+    at = order.partition_point(k => parts[k] < own)
+    for k in order[max(at - 1, 0)..min(at + 1, order.size)] {
+      shared[k] = max(shared[k], count_in_common(parts[k], own))
+    }
   }
 
   shared

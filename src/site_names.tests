@@ -2,7 +2,7 @@ import ./plain_text
 
 // The names are separated by spaces.
 fn short(names: Str) -> Text {
-  shorten(names.words().map(name => copy name.bytes)).join(" ").utf8_lossy()
+  shorten(names.words().map(name => copy name.bytes), []).join(" ").utf8_lossy()
 }
 
 test "a name loses all its folders, of any kind" {
@@ -44,7 +44,12 @@ type Word = List<Letter> where it.size <= 6
 test "any names are shortened as the plain checker does, and stay apart" (words: List<Word>) {
   ending = each("", "/f")
   names = Set.of(words.map(word => concat([word.map(letter => letter.byte), ending]))).keys()
-  shown = shorten(names)
+  shown = shorten(names, [])
   expect shown == names.map(name => plain_text.short_name(name, names))
   expect Set.of(shown).size == names.size
+
+  // A name is the same however few of the others are shown.
+  for count in 0..names.size {
+    expect shorten(names[..count], names[count..].map(name => name[..])) == shown[..count]
+  }
 }

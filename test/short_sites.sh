@@ -31,6 +31,13 @@ many_sites firmware/lift3/ > paths
 check paths --short-sites > report
 cmp report expected
 
+# With just one fault, that site is still told apart from all the others.
+last_fault() { awk '$1 == "alloc" || $2 == 199999'; }
+many_sites '' | last_fault | check > expected
+many_sites firmware/lift3/ | last_fault > paths
+check paths --short-sites > report
+cmp report expected
+
 # Prints a trace whose two sites differ only before their last million folders.
 deep_sites() {
   awk -v front="$1" 'BEGIN {
