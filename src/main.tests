@@ -482,16 +482,18 @@ test "a store goes to the nearest block within the red zone, and a tie to the lo
           Heap 112 bytes, shadow map 7 bytes, red zones 16 bytes, quarantine 8,388,608 bytes.
           Addresses 0x1000 to 0x1fff, with 0 stores outside them.
 
-          5 faults at 2 allocation sites, and 3 stray writes.
+          6 faults at 2 allocation sites, and 2 stray writes.
 
-          door.c:41: 3 faults
+          door.c:41: 4 faults
+            2 underruns
+              line 3: wrote 32 bytes at offset -17, into the red zone of a block from can.c:95
+                the block of 25 bytes was allocated on line 2
+              line 8: wrote 1 byte at offset -16, into the red zone of a block from door.c:41
+                the block of 25 bytes was allocated on line 2
             2 overruns
               line 4: wrote 8 bytes at offset 28, into the red zone of a block from door.c:41
                 the block of 25 bytes was allocated on line 2
               line 9: wrote 17 bytes at offset 24, into the red zone of a block from door.c:41
-                the block of 25 bytes was allocated on line 2
-            1 underrun
-              line 8: wrote 1 byte at offset -16, into the red zone of a block from door.c:41
                 the block of 25 bytes was allocated on line 2
 
           can.c:95: 2 faults
@@ -502,11 +504,10 @@ test "a store goes to the nearest block within the red zone, and a tie to the lo
               line 6: wrote 1 byte at offset 24, into the red zone of a block from can.c:95
                 the block of 9 bytes was allocated on line 1
 
-          Near no block: 3 faults
-            3 stray writes
-              line 3: wrote 32 bytes at 0x10ef
+          Near no block: 2 faults
+            2 stray writes
               line 7: wrote 1 byte at 0x1139
-              and 1 more
+              line 10: wrote 2 bytes at 0x1400
 
           {limits_of_stores}
           """,
@@ -1001,6 +1002,111 @@ test "a freed block's site keeps a name long, but none at or after a stop does" 
         {what_can_escape}
         """,
       stderr: "liftheap: line 7: this id is still in use by the block from line 2\n",
+    }
+  })
+}
+
+test "a store that wipes out a freed block from afar is a stale write at its site" with scenarios {
+  text = """
+    alloc 0x1000 16 a.c:1
+    alloc 0x1100 16 b.c:2
+    free 0x1100
+    store 0x10c0 0x60
+
+    """
+
+  with_tool(() => {
+    result = run_command("check --addresses 0x1000-0x1fff --heap 1M", input: text)
+    expect result == CommandResult {
+      exit_code: 1,
+      stdout: """
+        Replayed 4 events: 2 allocations, 1 write and 1 free.
+        Heap 160 bytes, shadow map 10 bytes, {default_sizes}.
+        Addresses 0x1000 to 0x1fff, with 0 stores outside them.
+
+        1 fault at 1 allocation site.
+
+        b.c:2: 1 fault
+          1 stale write
+            line 4: wrote 96 bytes at offset -64, into the red zone of a block from a.c:1
+              the block of 16 bytes was allocated on line 2 and freed on line 3
+
+        {limits_of_stores}
+        """,
+    }
+  })
+}
+
+test "a store that starts near no block goes to the lowest that's near any of its bytes"
+    with scenarios {
+  text = """
+    alloc 0x1000 16 a.c:1
+    alloc 0x1100 16 b.c:2
+    alloc 0x1200 16 c.c:3
+    store 0x10c0 0x20
+    store 0x10c0 0x21
+    store 0x1030 0x400
+    store 0x102f 0x400
+    store 0x1230 0x4000
+
+    """
+
+  with_tool(() => {
+    result = run_command("check --addresses 0x1000-0x1fff --examples 0 --heap 1M", input: text)
+    expect result == CommandResult {
+      exit_code: 1,
+      stdout: """
+        Replayed 8 events: 3 allocations, 5 writes and 0 frees.
+        Heap 240 bytes, shadow map 15 bytes, {default_sizes}.
+        Addresses 0x1000 to 0x1fff, with 0 stores outside them.
+
+        3 faults at 2 allocation sites, and 2 stray writes.
+
+        b.c:2: 2 faults
+          2 underruns
+
+        a.c:1: 1 fault
+          1 overrun
+
+        Near no block: 2 faults
+          2 stray writes
+
+        {limits_of_stores}
+        """,
+    }
+  })
+}
+
+test "a store stays stray if no write could start so far before its block" with scenarios {
+  text = """
+    alloc 0x8000000000000010 16 a.c:1
+    store 0x10 0x8000000000000001
+    store 0xf 0x8000000000000002
+
+    """
+
+  with_tool(() => {
+    result = run_command("check --addresses 0x1000-0xffffffffffffffff --heap 1M", input: text)
+    expect result == CommandResult {
+      exit_code: 1,
+      stdout: """
+        Replayed 3 events: 1 allocation, 2 writes and 0 frees.
+        Heap 80 bytes, shadow map 5 bytes, {default_sizes}.
+        Addresses 0x1000 to 0xffffffffffffffff, with 0 stores outside them.
+
+        1 fault at 1 allocation site, and 1 stray write.
+
+        a.c:1: 1 fault
+          1 underrun
+            line 2: wrote 9223372036854775809 bytes at offset -9223372036854775808, outside the heap
+              the block of 16 bytes was allocated on line 1
+
+        Near no block: 1 fault
+          1 stray write
+            line 3: wrote 9223372036854775810 bytes at 0xf
+
+        {limits_of_stores}
+        """,
     }
   })
 }
