@@ -134,8 +134,17 @@ pub fn AddressMap.target(self, address: Address, length: u64) -> Target {
       and every id: Address { @at(id) is none or @gap(id, address) > @reach }
     :block(id, offset) => @range.has_byte_of(address, length)
       and id + offset == address
-      and @is_nearest(id, address)
-      and @gap(id, address) <= @reach
+      and if any other: Address { @is_near(other, address, 1) } {
+        @is_nearest(id, address) and @gap(id, address) <= @reach
+      } else {
+        @is_near(id, address, length)
+          and every lower: Address { lower >= id or not @is_near(lower, address, length) }
+      }
+  }
+
+  // No byte of a stray store is near a block, unless no write could start so far before that block.
+  claim if result is :missed(:stray) {
+    every id: Address { not @is_near(id, address, length) or id - address > 1 << 63 }
   }
 
   // A store inside a live block is never blamed on a neighbor, or called stray.
@@ -245,6 +254,11 @@ pub spec fn AddressMap.is_in_the_way(self, id: Address, start: Int, size: Int) -
 pub spec fn AddressMap.gap(self, id: Address, address: Int) -> Int {
   end = end_of(id, @at(id)?.size else 0)
   if address < id { id - address } else if address < end { 0 } else { address - end + 1 }
+}
+
+// Whether the block is within reach of any of these bytes.
+pub spec fn AddressMap.is_near(self, id: Address, address: Int, length: Int) -> Bool {
+  @at(id) is not none and any byte in address..address + length { @gap(id, byte) <= @reach }
 }
 
 pub spec fn AddressMap.is_nearest(self, id: Address, address: Int) -> Bool {

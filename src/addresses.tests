@@ -25,9 +25,10 @@ test "a store goes to the block that covers its first byte, or else the nearest 
   expect map_of([(0x1120, 9), (0x1100, 25)]).target(0x111c, 8) == :block(0x1100, 28)
 }
 
-test "a store is stray once it starts more than the reach from every block" {
+test "a store is stray once all of it is more than the reach from every block" {
   map = map_of([(0x1100, each(u64(0), 1))])
-  expect map.target(0x10f0, 1) == :block(0x1100, -16) and map.target(0x10ef, 32) == :missed(:stray)
+  expect map.target(0x10f0, 1) == :block(0x1100, -16) and map.target(0x10ef, 1) == :missed(:stray)
+  expect map.target(0x10ef, each(u64(2), 32, top)) == :block(0x1100, -17)
   expect map.target(0x1110, 1) == :block(0x1100, 16) and map.target(0x1111, 1) == :missed(:stray)
   expect map_of([]).target(0x1100, 1) == :missed(:stray)
 }

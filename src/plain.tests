@@ -149,9 +149,7 @@ fn Model.take_addresses(edit self, range: AddressRange, start: i128, end: i128) 
 fn Model.store(edit self, address: i128, length: i128, line: Int) {
   range = @addresses else panic("a store is only read with --addresses")
   has_byte_in_range = max(address, range.first) <= min(address + length - 1, range.last)
-  if has_byte_in_range
-      and @known_to_stores.map(id => (@distance(id, address), id)).min() is some((distance, id))
-      and distance <= @settings.red_zone {
+  if has_byte_in_range and @owner(address, length) is some(id) {
     @stood_for[line] = "write {id} {address - id} {length}"
     return @write(id, address - id, length, line)
   }
@@ -163,6 +161,15 @@ fn Model.store(edit self, address: i128, length: i128, line: Int) {
   } else if length > 0 {
     @outside += 1
   }
+}
+
+fn Model.owner(self, address: i128, length: i128) -> i128? {
+  (distance, nearest) = try @known_to_stores.map(id => (@distance(id, address), id)).min()
+  if distance <= @settings.red_zone { return nearest }
+
+  (from, to) = (address - @settings.red_zone, address + length + @settings.red_zone)
+  lowest = try @known_to_stores.filter(id => id < to and from < @end_of(id)).min()
+  if address - lowest >= Int.min_value() { lowest } else { none }
 }
 
 fn Model.distance(self, id: i128, address: i128) -> i128 {

@@ -102,6 +102,7 @@ fn Author.near_edge(edit self) -> i128 {
 }
 
 fn Author.length(edit self) -> u64 {
+  if @one_in(8) { return u64(@rng.below(500)) }
   if @one_in(30) { @pick([u64(1) << 32, top]) } else { @pick([u64(0), 1, 1, 2, 3, 4, 8, 17, 40]) }
 }
 
