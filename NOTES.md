@@ -9,7 +9,8 @@ None.
    `--addresses` never reaches the heap, so it touches neither.
 3. A fault is reported against the site that allocated the block that was misused, and no two sites
    are given the same name. For a store, that's the live or remembered block that covers its first
-   byte, or else the nearest within `--red-zone`, or of two the lower. A stray write has no site.
+   byte, or else the nearest within `--red-zone`, or of two the lower. Failing that, it's the lowest
+   within `--red-zone` of any of its bytes. A stray write has no site.
 4. A clean trace raises nothing.
 5. A freed block is poisoned, and isn't reused while it's in quarantine. The quarantine never
    exceeds its budget, and its oldest blocks leave first.
@@ -29,6 +30,8 @@ None.
 14. A shortened name is the end of the name in the trace. One that has lost folders is never another
     replayed site's name, whole or with folders dropped.
 15. A report never mixes two versions of a trace, short of the limit that README.md gives.
+16. A stray write has no byte within `--red-zone` of a live or remembered block, unless it starts
+    more than 2^63 bytes before that block.
 
 ## Other rules
 - Without `--addresses`, a store gets "a store needs --addresses", even if it also can't be read.

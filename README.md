@@ -115,9 +115,10 @@ never wrap round.
 
 Every store counts as a write. One that has bytes, but none in the range, is counted as outside.
 One with a byte in the range belongs to the live or remembered block that covers its first byte, or
-else to the nearest, or of two the lower, and is replayed as a `write` through that block. If every
-block is more than `--red-zone` away, it's a stray write: a fault that has no site and changes no
-bytes.
+else to the nearest within `--red-zone` of that byte, or of two the lower. Failing that, it belongs
+to the lowest that's within `--red-zone` of any of its bytes. It's replayed as a `write` through its
+block. If it has none, or starts more than 2^63 bytes before it, it's a stray write: a fault that
+has no site and changes no bytes.
 
 **What stores can hide.**
 - A store that lies wholly inside a live block passes, whichever block it was meant for. So a leap
@@ -189,8 +190,9 @@ against the plain, line-by-line rules in src/meaning.stet):
 answers is only tested.
 - Its blocks never overlap. It keeps every live one, and forgets a freed one just when a new one
   overlaps it.
-- It gives a store to the nearest block, or of two the lower. It calls the store stray just when
-  every block is more than a red zone away.
+- It gives a store to the nearest block within a red zone of its first byte, or of two the lower, or
+  else to the lowest within a red zone of any of its bytes. It calls the store stray just when
+  there's no such block, or the store starts more than 2^63 bytes before it.
 - It refuses a block just for a live id, the range, an overlap or a size over 64G, in that order,
   and names the lowest live block that's overlapped.
 

@@ -41,7 +41,7 @@ pub type Target = block(id: Address, offset: Int) | missed(Miss)
 
 pub type AddressMap {
   pub readonly range: AddressRange,
-  pub readonly reach: Bytes,  // A store that's further than this from every block is stray.
+  pub readonly reach: Bytes,  // A store with no byte this close to a block is stray.
   blocks: SortedMap<Address, Resident> = SortedMap.new(),
 }
   claim @blocks.is_valid() and are_apart(@blocks)
@@ -159,24 +159,24 @@ pub fn AddressMap.target(self, address: Address, length: u64) -> Target {
   if length == 0 { return :missed(:empty) }
   if address > @range.last or i128(address) + length <= @range.first { return :missed(:outside) }
 
-  block = @nearest(address) else return :missed(:stray)
-  if block.distance(address) > @reach { return :missed(:stray) }
-  :block(block.start, Int(i128(address) - block.start))
+  block = @owner(address, length) else return :missed(:stray)
+  prove @gap(block.start, max(address, min(block.start, address + length - 1))) <= @reach
+  offset = Int.of(i128(address) - block.start) else return :missed(:stray)
+  :block(block.start, offset)
 }
 
-// A tie goes to the lower block.
-fn AddressMap.nearest(self, address: Address) -> Resident? {
-  claim if result is some(block) {
-    @at(block.start) == block and @is_nearest(block.start, address)
-  } else {
-    every id: Address { @at(id) is none }
+// Only the blocks on either side of the first byte can have a store, and a tie goes to the lower.
+// Its other bytes can only bring it closer to the upper.
+fn AddressMap.owner(self, address: Address, length: u64) -> Resident? {
+  if @at_or_below(address) is some(lower) and lower.distance(address) <= @reach {
+    if lower.last() >= address { return lower }
+
+    upper = @above(address) else return lower
+    return if upper.distance(address) < lower.distance(address) { upper } else { lower }
   }
 
-  lower = @at_or_below(address) else return @above(address)
-  if lower.last() >= address { return lower }
-
-  upper = @above(address) else return lower
-  if upper.distance(address) < lower.distance(address) { upper } else { lower }
+  upper = try @above(address)
+  if upper.start <= last_covered(address, length) + @reach { upper } else { none }
 }
 
 fn AddressMap.lowest_overlap(self, start: Address, last: i128) -> Resident? {
