@@ -82,8 +82,13 @@ in a shadow map, which is a sixteenth of the heap's size.
 
 **What can escape.** A write that leaps into another live block, or arrives after reuse, may get
 past the shadow map. If the trace gives the id that it was meant for, it's still listed, as
-"escaped". If the trace gives the other block's id, or the id was reused, it can't be seen. So
-serial numbers make better ids than addresses. Every report says what can escape.
+"escaped". If the trace gives the other block's id, or the id was reused, it can't be seen. Every
+report says what can escape.
+
+**A reused id can also blame the wrong site.** An id always means its latest block. After
+`alloc 0x1000 64 a.c:1`, `free 0x1000` and `alloc 0x1000 8 b.c:2`, a stale `write 0x1000 32 4` that
+was meant for the first block is reported as an overrun at b.c:2. The trace can't settle which was
+meant, and the report doesn't warn of it. So serial numbers make better ids than addresses.
 
 ## Writes that are logged by address
 If the tracer sees a write's address and not its block, log it as a `store`, and give the first and
@@ -233,4 +238,5 @@ and must have just the faults of their whole lines. The built program must find 
 bugs in ten million events, at the right lines and sites, from a pipe and on one, two or six cores,
 and none in a clean trace. It must also find the lines and kinds of the 3,960 bugs in ten million
 events that are mostly stores, and give one report for a million of those from a pipe and on any of
-those cores.
+those cores. A small file is changed before each step of its check on a simulated disk, and small and
+large ones while the built program reads them.

@@ -1110,3 +1110,12 @@ test "a store stays stray if no write could start so far before its block" with 
     }
   })
 }
+
+test "a stale write through a reused id is blamed on the new block, as README.md warns"
+    with scenarios {
+  text = "alloc 0x1000 64 a.c:1\nfree 0x1000\nalloc 0x1000 8 b.c:2\nwrite 0x1000 32 4\n"
+  with_tool(() => {
+    result = run_command("check --heap 1M", input: text)
+    expect result.exit_code == 1 and result.stdout.contains("\nb.c:2: 1 fault\n  1 overrun\n")
+  })
+}
