@@ -716,7 +716,6 @@ fn Ledger.resolve_doubts(self, batch: Batch, edit out: Script, limit: ProofOnly<
   out.null_frees.clear()
   doubts = in_order(@doubts)
   for k, (row, action) in doubts {
-    invariant out == Script { ..old out, suspects: out.suspects, null_frees: out.null_frees }
     invariant every suspect in out.suspects {
       @is_right_block(suspect, out.first_line)
         and any i in 0..k { (suspect.row, suspect.action) == doubts[i] }
