@@ -45,8 +45,8 @@ None.
 - A line that can't be read, an id that was never allocated (but for `free 0`), an id that's
   allocated while it's live, or a full heap stops the replay. With `--addresses`, so does a block
   that isn't inside them, or that overlaps a live one. The faults so far are reported under
-  "INCOMPLETE". An allocation's reasons come in this order: its id, the range, an overlap, and a full
-  heap.
+  "INCOMPLETE". An allocation's reasons come in this order: its id, the range, an overlap, and a
+  full heap.
 - Stores after a stop aren't counted, as writes, as outside or as stray.
 - A replay that stops for any reason, with no fault so far, says "No faults found before the stop."
   "No faults found." is only for a clean trace that was replayed to its end.

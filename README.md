@@ -47,11 +47,11 @@ follow the last LF, even just spaces, a CR or a comment, that line isn't replaye
 it are reported under "INCOMPLETE", and the exit code is 2. **A cut that falls just after an LF
 can't be seen,** so such a trace passes for a whole one.
 
-If the trace's file is overwritten, cut or added to while it's being read, there's no report. `check`
-says "the trace changed while it was being checked; check a copy", and exits with 2, whatever else
-stopped the replay. That goes for a file of any size, named or on standard input. One that's only
-renamed, renamed over or removed is checked as it was opened. A change is noticed by the file's size
-and modification time, so `touch` counts as one, and **these can't be noticed:**
+If the trace's file is overwritten, cut or added to while it's being read, there's no report.
+`check` says "the trace changed while it was being checked; check a copy", and exits with 2,
+whatever else stopped the replay. That goes for a file of any size, named or on standard input. One
+that's only renamed, renamed over or removed is checked as it was opened. A change is noticed by the
+file's size and modification time, so `touch` counts as one, and **these can't be noticed:**
 - A change that leaves both as they were. That can happen if the time is put back, as by `cp -p`
   from a file of the same size and time; if it comes within a tick of the disk's clock after the
   last change (a few milliseconds, or 2 s on FAT); if it's written through a memory mapping, or by
@@ -238,5 +238,5 @@ and must have just the faults of their whole lines. The built program must find 
 bugs in ten million events, at the right lines and sites, from a pipe and on one, two or six cores,
 and none in a clean trace. It must also find the lines and kinds of the 3,960 bugs in ten million
 events that are mostly stores, and give one report for a million of those from a pipe and on any of
-those cores. A small file is changed before each step of its check on a simulated disk, and small and
-large ones while the built program reads them.
+those cores. A small file is changed before each step of its check on a simulated disk, and small
+and large ones while the built program reads them.
