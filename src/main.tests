@@ -1119,3 +1119,215 @@ test "a stale write through a reused id is blamed on the new block, as README.md
     expect result.exit_code == 1 and result.stdout.contains("\nb.c:2: 1 fault\n  1 overrun\n")
   })
 }
+
+test "the quarantine lets its oldest block go first, and one that's too large skips it"
+    with scenarios {
+  text = """
+    alloc 1 16 a.c:1
+    alloc 2 16 b.c:2
+    alloc 3 16 c.c:3
+    alloc 4 65 d.c:4
+    free 1
+    free 2
+    free 4
+    write 1 0 1
+    write 4 0 1
+    free 3
+    write 1 0 1
+    write 2 0 1
+    alloc 5 16 e.c:5
+    write 1 0 1
+
+    """
+
+  with_tool(() => {
+    expect run_command("check --red-zone 16 --quarantine 96 --heap 1M", input: text)
+      == CommandResult {
+        exit_code: 1,
+        stdout: """
+          Replayed 14 events: 5 allocations, 5 writes and 4 frees.
+          Heap 256 bytes, shadow map 16 bytes, red zones 16 bytes, quarantine 96 bytes.
+
+          5 faults at 3 allocation sites. 1 escaped the shadow map.
+
+          a.c:1: 3 faults
+            2 stale writes
+              line 8: wrote 1 byte at offset 0, into a quarantined block from a.c:1
+                the block of 16 bytes was allocated on line 1 and freed on line 5
+              line 11: wrote 1 byte at offset 0, into a freed block from a.c:1, out of quarantine
+                the block of 16 bytes was allocated on line 1 and freed on line 5
+            1 stale write, escaped
+              line 14: wrote 1 byte at offset 0, into a live block from e.c:5
+                the block of 16 bytes was allocated on line 1 and freed on line 5
+
+          d.c:4: 1 fault
+            1 stale write
+              line 9: wrote 1 byte at offset 0, into a freed block from d.c:4, out of quarantine
+                the block of 65 bytes was allocated on line 4 and freed on line 7
+
+          b.c:2: 1 fault
+            1 stale write
+              line 12: wrote 1 byte at offset 0, into a quarantined block from b.c:2
+                the block of 16 bytes was allocated on line 2 and freed on line 6
+
+          {what_can_escape}
+          """,
+      }
+  })
+}
+
+test "no free, store or site counts from a full heap on" with scenarios {
+  text = """
+    alloc 0x1000 8 lift/front/door.c:41
+    alloc 0x1100 8 lift/can.c:95
+    free 0
+    free 0x1000
+    free 0x1000
+    store 0x1800 4
+    store 0x3000 4
+    store 0x1800 0
+    alloc 0x1200 8 lift/rear/door.c:41
+    free 0
+    free 0x1000
+    store 0x1800 4
+    store 0x3000 4
+
+    """
+
+  with_tool(() => {
+    expect run_command("check --heap 200 --addresses 0x1000-0x1fff --short-sites", input: text)
+      == CommandResult {
+        exit_code: 2,
+        stdout: """
+          INCOMPLETE: the replay stopped before the end.
+          Replayed 8 events: 2 allocations, 3 writes and 3 frees.
+          Heap 160 bytes, shadow map 10 bytes, {default_sizes}.
+          Addresses 0x1000 to 0x1fff, with 1 store outside them.
+
+          1 fault at 1 allocation site, and 1 stray write.
+
+          door.c:41: 1 fault
+            1 double free
+              line 5: freed again
+                the block of 8 bytes was allocated on line 1 and freed on line 4
+
+          Near no block: 1 fault
+            1 stray write
+              line 6: wrote 4 bytes at 0x1800
+
+          {limits_of_stores}
+          """,
+        stderr: "liftheap: line 9: the heap has no room for this block; raise --heap, or lower --quarantine\n",
+      }
+  })
+}
+
+test "an id is the same however it's spelled, and means its latest block" with scenarios {
+  text = """
+    \u{feff}alloc 0x1000 64 a.c:1
+    free 4096
+    write 0x1000 99 0
+    alloc\t0x1000  8 b.c:2 # the same address
+    write 0x1000 0 8
+    write 0x1000 32 4
+    write 0x1000 4000 1
+
+    """
+
+  with_tool(() => {
+    expect run_command("check - --heap 1M", input: text) == CommandResult {
+      exit_code: 1,
+      stdout: """
+        Replayed 7 events: 2 allocations, 4 writes and 1 free.
+        Heap 208 bytes, shadow map 13 bytes, {default_sizes}.
+
+        2 faults at 1 allocation site.
+
+        b.c:2: 2 faults
+          2 overruns
+            line 6: wrote 4 bytes at offset 32, into the red zone of a block from b.c:2
+              the block of 8 bytes was allocated on line 4
+            line 7: wrote 1 byte at offset 4000, outside the heap
+              the block of 8 bytes was allocated on line 4
+
+        {what_can_escape}
+        """,
+    }
+  })
+}
+
+test "a free inside a block stops the replay, and a store into a live neighbor passes"
+    with scenarios {
+  text = """
+    alloc 0x1000 16 a.c:1
+    alloc 0x1010 16 b.c:2
+    store 0x100c 4
+    store 0x1010 4
+    store 0x100e 4
+    free 0x1010
+    store 0x1010 4
+    free 0x1008
+    store 0x1010 4
+
+    """
+
+  with_tool(() => {
+    write_file("pool.trace", text)
+    expect run_command("check --addresses 0x1000-0x1fff pool.trace --heap 1M") == CommandResult {
+      exit_code: 2,
+      stdout: """
+        INCOMPLETE: the replay stopped before the end.
+        Replayed 7 events: 2 allocations, 4 writes and 1 free.
+        Heap 160 bytes, shadow map 10 bytes, {default_sizes}.
+        Addresses 0x1000 to 0x1fff, with 0 stores outside them.
+
+        2 faults at 2 allocation sites.
+
+        a.c:1: 1 fault
+          1 overrun
+            line 5: wrote 4 bytes at offset 14, into the red zone of a block from a.c:1
+              the block of 16 bytes was allocated on line 1
+
+        b.c:2: 1 fault
+          1 stale write
+            line 7: wrote 4 bytes at offset 0, into a quarantined block from b.c:2
+              the block of 16 bytes was allocated on line 2 and freed on line 6
+
+        {limits_of_stores}
+        """,
+      stderr: "liftheap: line 8: no block with this id has been allocated\n",
+    }
+  })
+}
+
+test "a block that no heap could hold stops the replay, and hides later faults" with scenarios {
+  text = """
+    alloc 1 8 a.c:1
+    alloc 2 0xffffffffffffffff b.c:2
+    write 1 8 1
+
+    """
+
+  with_tool(() => {
+    expect run_command("check --heap 1M", input: text) == CommandResult {
+      exit_code: 2,
+      stdout: """
+        INCOMPLETE: the replay stopped before the end.
+        Replayed 1 event: 1 allocation, 0 writes and 0 frees.
+        Heap 80 bytes, shadow map 5 bytes, {default_sizes}.
+
+        No faults found before the stop.
+
+        {what_can_escape}
+        """,
+      stderr: "liftheap: line 2: the heap has no room for this block; raise --heap, or lower --quarantine\n",
+    }
+  })
+}
+
+test "a red zone that isn't a multiple of 16 is refused for that" with scenarios {
+  with_tool(() => {
+    result = run_command("check --red-zone 24 --heap 1M", input: "alloc 1 8 a.c:1\n")
+    expect result.exit_code == 2 and result.stdout == "" and result.stderr.contains("multiple")
+  })
+}
