@@ -4,15 +4,16 @@ part proofs/checker
 import ./heap
 import ./addresses { AddressRange }
 import ./arena { Arena, Changes, byte_after, poison }
+import ./counts { Counts }
 import ./faults { Fault, Stop }
 import ./ledger { Ledger }
-import ./locator { Leftovers, Locator }
+import ./locator { Leftovers, Locator, count_before }
 import ./meaning {
   Line, are_the_faults, block_used, is_cut_short, is_fault, is_impossible, is_reason, is_true,
   keeps_names, line_of, past_is_fixed,
 }
-import ./replay { Counts, Replay, are_faults_for, is_end }
-import ./report { Report, Summary, count_before }
+import ./replay { Replay, are_faults_for, is_end }
+import ./report { Report, Summary }
 import ./scanner { Batch, Scanner }
 import ./script { Script }
 
@@ -44,6 +45,7 @@ pub type Checker {
   ledger: Ledger,
   replay: Replay,
   arena: Arena = Arena.new(),
+  counts: Counts = Counts {},
   faults: Report,
   stop: Stop? = none,
   found: List<Fault> = [],  // This is scratch space for one piece.
@@ -161,14 +163,13 @@ inline fn Checker.play(edit self, edit parcel: Parcel) {
 
   @stop = @replay.play(parcel.events, edit parcel.changes, edit @found) else parcel.leftovers.stop
   for fault in @found { @faults.add(fault) }
-
-  // The locator may have gone past a line that stopped a later stage.
-  @faults.add_missed(parcel.leftovers.stores, @stop?.line)
+  @faults.add_strays(parcel.leftovers.stores, @stop?.line)
+  @counts.add(parcel.batch, parcel.leftovers.stores, parcel.events.first_line, @stop?.line)
 }
 
 pub fn Checker.finish(take self) -> Outcome {
   summary = Summary {
-    counts: Counts { ..@replay.counts, writes: @replay.counts.writes + @faults.missed },
+    counts: @counts,
     addresses: @locator?.map.range,
     settings: @replay.heap.settings,
     arena_size: @replay.heap.arena_size(),

@@ -170,7 +170,7 @@ test "a store in the range is one fault unless it's wholly inside one live block
       text = "{blocks}store {address} {length}\n"
       outcome = check_in_pieces(text, settings, 99, 0, AddressRange { first: 10, last: 99 })
       expect outcome.stop is none and outcome.summary.counts.writes == 1
-      expect outcome.faults.count + outcome.faults.strays == Int(is_fault)
+      expect outcome.faults.total() == Int(is_fault)
     }
   }
 }
@@ -187,5 +187,5 @@ test "stores after a stop aren't counted, whichever stage finds it" {
   )
   expect outcome.stop is some(reason) and reason.starts_with("line 6: ")
   expect outcome.summary.counts.writes == 4 and outcome.text().contains("with 1 store outside")
-  expect outcome.faults.count == 1 and outcome.faults.strays == 1
+  expect outcome.faults.at_sites == 1 and outcome.faults.strays == 1
 }

@@ -54,6 +54,12 @@ pub type Problem =
 // Why the replay ended early.
 pub data Stop { line: Size, problem: Problem }
 
+// Whether a line comes before the one where the replay stopped, if it did. The stages before the
+// replay may have gone further.
+pub inline fn is_replayed(line: Int, stop: Size?) -> Bool {
+  if stop is some(end) { line < end } else { true }
+}
+
 pub fn Stop.message(self) -> Text { "line {@line}: {explain(@problem)}" }
 
 fn explain(problem: Problem) -> Text {

@@ -696,13 +696,7 @@ fn Ledger.resolve_doubts(self, batch: Batch, edit out: Script, limit: ProofOnly<
   proved require @is_resolved(batch, out, limit)
     and @has_doubts(out, limit)
     and out.first_line + out.end <= limit
-  claim out == Script {
-    ..old out,
-    suspects: out.suspects,
-    null_frees: out.null_frees,
-    end: out.end,
-    problem: out.problem,
-  }
+  claim out == Script { ..old out, suspects: out.suspects, end: out.end, problem: out.problem }
 
   claim out.has_sound_suspects() and @has_suspects(out)
   claim every suspect in out.suspects { @is_right_block(suspect, out.first_line) }
@@ -713,7 +707,6 @@ fn Ledger.resolve_doubts(self, batch: Batch, edit out: Script, limit: ProofOnly<
   }
 
   out.suspects.clear()
-  out.null_frees.clear()
   doubts = in_order(@doubts)
   for k, (row, action) in doubts {
     invariant every suspect in out.suspects {
@@ -730,9 +723,7 @@ fn Ledger.resolve_doubts(self, batch: Batch, edit out: Script, limit: ProofOnly<
     prove block_used(@trace, line) == block_at(@trace, line, id)
     if @suspect(id, row, line, action) is some(suspect) {
       out.suspects.push(suspect)
-    } else if action is :free and id == 0 {
-      out.null_frees.push(row)
-    } else {
+    } else if not (action is :free and id == 0) {
       return out.stop_at(row, :never_allocated)
     }
   }

@@ -176,6 +176,13 @@ spec fn are_missed(
   }
 }
 
+// How many stores missed in this way before the line where the replay stopped.
+pub spec fn count_before(stores: [MissedStore], miss: Miss, stop: Size?) -> Int {
+  stores.count(
+    store => store.miss == miss and if stop is some(line) { store.line < line } else { true }
+  )
+}
+
 // Whether the line is an allocation, and the stop says something true against it.
 spec fn is_refused(scanned: Line, stop: Stop, range: AddressRange, trace: [Line]) -> Bool {
   :alloc(id, size, _) = scanned else return false

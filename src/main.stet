@@ -91,7 +91,7 @@ fn check(path: Path?, options: CheckOptions) -> u8 {
       counts = replayed.summary.counts
       replayed.stop is none
         and counts.allocations + counts.writes + counts.frees > 0
-        and replayed.faults.count == 0
+        and replayed.faults.at_sites == 0
         and replayed.faults.strays == 0
     })
 
@@ -109,7 +109,7 @@ fn check(path: Path?, options: CheckOptions) -> u8 {
     }
   }
 
-  if outcome.stop is none and outcome.summary.events() == 0 {
+  if outcome.stop is none and outcome.summary.counts.events() == 0 {
     return complain(bad_input, "the trace has no events")
   }
 
@@ -117,7 +117,7 @@ fn check(path: Path?, options: CheckOptions) -> u8 {
   io.with_stdout(add => add(outcome.text())) catch e { return complain_of_output(e) }
 
   if outcome.stop is some(reason) { return complain(bad_input, reason) }
-  if outcome.faults.count > 0 or outcome.faults.strays > 0 { found_faults } else { 0 }
+  if outcome.faults.total() > 0 { found_faults } else { 0 }
 }
 
 // Fails if the input can't be opened, or if its file changes, whatever else stopped the replay.

@@ -131,9 +131,8 @@ test "no cut invents a fault, hides one on a whole line, or passes for the end o
 
     plan = Plan { settings, max_examples: 0, cores: 1 + at % 4, piece_size: 300 }
     outcome = check(file_of(whole[..at + 1]), at + 1, plan)
-    counts = outcome.summary.counts
-    expect counts.allocations + counts.writes + counts.frees == lines
-    expect outcome.faults.count == bugs and (outcome.stop is none) == (byte == '\n')
+    expect outcome.summary.counts.events() == lines
+    expect outcome.faults.at_sites == bugs and (outcome.stop is none) == (byte == '\n')
   }
 }
 
@@ -167,7 +166,7 @@ test "a file that has shrunk stops the replay, unless a line has already" {
   (line, reason) = each(("", "busy"), ("free 2", "line 3: no block"))
   text = "alloc 1 8 a\nwrite 1 8 1\n{line}\n{"\n".repeat(1000)}"
   outcome = check(file_of(text), text.size + 1, plan_for(1, each(1, 4), 100))
-  expect outcome.faults.count == 1 and outcome.stop is some(stop) and stop.contains(reason)
+  expect outcome.faults.at_sites == 1 and outcome.stop is some(stop) and stop.contains(reason)
 }
 
 test "a read that fails before any fault doesn't pass for a clean trace" {

@@ -9,13 +9,13 @@ import ./quarantine { Seat, never_due }
 import ./records { Record, have_same_live, is_linked }
 import ./script { Alloc, Free, Script, Suspect }
 
-pub data Counts { allocations: Size = 0, writes: Size = 0, frees: Size = 0 }
+// How far the replay has got in each of a script's lists.
+data Progress { allocs: Size = 0, writes: Size = 0, frees: Size = 0 }
 
 type HeapFull {}
 
 pub type Replay {
   pub readonly heap: Heap,
-  pub readonly counts: Counts = Counts {},
   // This says whether each SiteId has had a block, as far as the last that has.
   pub readonly is_site_replayed: List<Bool> = [],
   changes: Changes = Changes.new(),
@@ -67,16 +67,12 @@ pub fn Replay.play(
   if @seats.size < events.handles { @seats.grow_to(events.handles, Seat {}) }
   if @freed_bytes.size <= events.frees.size { @freed_bytes.grow_to(events.frees.size + 1, 0) }
 
-  var done = Counts {}
+  var done = Progress {}
   stop = @play_from(events, edit done, edit faults) catch _ {
-    Stop { line: events.first_line + events.allocs[done.allocations].row, problem: :heap_full }
+    Stop { line: events.first_line + events.allocs[done.allocs].row, problem: :heap_full }
   }
 
-  end = if stop is some(early) { early.line - events.first_line } else { events.end }
-  @counts.allocations += done.allocations
-  @counts.writes += done.writes
-  @counts.frees += done.frees + events.null_frees.count(row => row < end)
-  mark_sites(events.allocs[..done.allocations], edit @is_site_replayed)
+  mark_sites(events.allocs[..done.allocs], edit @is_site_replayed)
   @slot_by_serial.extend(events.serials.map(handle => u64(@seats[handle].slot)))
   @changes.arena_size = @heap.arena_size()
 
@@ -91,11 +87,10 @@ fn mark_sites(allocs: [Alloc], edit is_marked: List<Bool>) {
   }
 }
 
-// `done` is how far it has got in each of the script's lists.
 fn Replay.play_from(
   edit self,
   events: Script,
-  edit done: Counts,
+  edit done: Progress,
   edit faults: List<Fault>,
 ) -> Stop? {
   proved require @is_at(events, done) and @line == events.first_line and faults.size == 0
@@ -123,7 +118,7 @@ fn Replay.play_from(
   Stop { line: events.first_line + events.end, problem: try events.problem }
 }
 
-fn Replay.play_until(edit self, end: Size, events: Script, edit done: Counts) {
+fn Replay.play_until(edit self, end: Size, events: Script, edit done: Progress) {
   proved require @is_at(events, done) and @line <= events.first_line + end
   claim @is_at(events, done) and old @line <= @line <= events.first_line + end
   claim if succeeds { @line == events.first_line + end } else { @is_at_alloc(events, done, end) }
@@ -137,7 +132,7 @@ fn Replay.play_until(edit self, end: Size, events: Script, edit done: Counts) {
 // leaves the heap just as the trace's order would, provided that no block is both freed and reused
 // in one run. So a run ends with the free that takes its total over the quarantine's budget.
 // Returns the row after the run.
-inline fn Replay.play_run(edit self, end: Size, events: Script, edit done: Counts) -> Size {
+inline fn Replay.play_run(edit self, end: Size, events: Script, edit done: Progress) -> Size {
   proved require @is_at(events, done) and @line <= events.first_line + end
   claim @is_at(events, done) and old @line <= @line <= events.first_line + end
   claim if succeeds { @line == events.first_line + result } else { @is_at_alloc(events, done, end) }
@@ -151,7 +146,7 @@ inline fn Replay.play_run(edit self, end: Size, events: Script, edit done: Count
 
   // Each new block's slot had left the quarantine by its own line, and none that this run frees
   // had.
-  claim every alloc in events.allocs[old done.allocations..done.allocations] {
+  claim every alloc in events.allocs[old done.allocs..done.allocs] {
     now = (old self).clock_after(events, old done.frees, alloc.frees_before)
     (old @heap).due(@seats[alloc.handle].slot) < now
       and every k in old done.frees..alloc.frees_before {
@@ -168,7 +163,7 @@ inline fn Replay.play_run(edit self, end: Size, events: Script, edit done: Count
   }
 
   var run_end = @measure_run(events.frees, done.frees, end)
-  allocs = up_to(events.allocs[done.allocations..], alloc => alloc.row < run_end)
+  allocs = up_to(events.allocs[done.allocs..], alloc => alloc.row < run_end)
 
   proof totals_are_right(
     @heap,
@@ -211,7 +206,7 @@ inline fn Replay.play_run(edit self, end: Size, events: Script, edit done: Count
     }
   }
 
-  done.allocations += placed
+  done.allocs += placed
   done.writes = writes_end
   done.frees += frees.size
   @line = proof_only(events.first_line + run_end)
@@ -246,13 +241,13 @@ simd fn Replay.measure_run(edit self, frees: [Free], first: Size, end: Size) -> 
   end
 }
 
-// Returns the first items, as far as `is_in_run` holds. A run is mostly very long or very short.
-inline fn up_to<T>(items: [T], is_in_run: fn(T) -> Bool) -> [T] {
-  if items.last() is some(last) and is_in_run(last) { return items }
+// Returns the first items, as far as `is_wanted` holds. That's mostly all of them, or very few.
+pub inline fn up_to<T>(items: [T], is_wanted: fn(T) -> Bool) -> [T] {
+  if items.last() is some(last) and is_wanted(last) { return items }
 
   var limit: Size = 4
-  while limit < items.size and is_in_run(items[limit]) { limit *= 4 }
-  items[..items.first_items(limit).partition_point(is_in_run)]
+  while limit < items.size and is_wanted(items[limit]) { limit *= 4 }
+  items[..items.first_items(limit).partition_point(is_wanted)]
 }
 
 fn Replay.examine(edit self, suspect: Suspect, line: Size) -> Fault? {
@@ -275,10 +270,8 @@ fn Replay.examine(edit self, suspect: Suspect, line: Size) -> Fault? {
   claim if result is some(fault) { is_fault_for(fault, suspect) and fault.line == line }
 
   block = suspect.block
-  :write(offset, length) = suspect.action else {
-    @counts.frees += 1
-    return Fault { line, mistake: :double_free, block, write: none }
-  }
+  :write(offset, length) = suspect.action
+    else return Fault { line, mistake: :double_free, block, write: none }
 
   slot = match suspect.target {
     :handle(handle) => @seats[handle].slot

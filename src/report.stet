@@ -1,9 +1,9 @@
 // Groups faults by allocation site, and words the report.
-import ./addresses { AddressRange, Miss }
+import ./addresses { AddressRange }
+import ./counts { Counts }
 import ./heap { Place, Settings }
-import ./faults { Fault, Mistake, SiteId }
-import ./locator { MissedStore }
-import ./replay { Counts }
+import ./faults { Fault, Mistake, SiteId, is_replayed }
+import ./locator { MissedStore, count_before }
 import ./site_names
 
 const what_can_escape = """
@@ -31,27 +31,23 @@ pub data Summary {
   is_site_replayed: List<Bool>,
 }
 
-pub fn Summary.events(self) -> Int { @counts.allocations + @counts.writes + @counts.frees }
-
 type Kind { mistake: Mistake, has_escaped: Bool }
 type Tally { count: Size = 0, examples: List<Fault> = [] }
 type SiteFaults { count: Size = 0, by_kind: Map<Kind, Tally> = Map() }
 
 pub type Report {
   max_examples: Size,  // This is for each kind of fault at each site.
-  pub readonly count: Size = 0,
+  pub readonly at_sites: Size = 0,
   escaped: Size = 0,
   by_site: Map<SiteId, SiteFaults> = Map(),
   pub readonly all: ProofOnly<List<Fault>> = proof_only([]),
 
-  // These are of the stores that had no block. Stray ones are faults, but aren't among those above.
-  pub readonly missed: Size = 0,
-  outside: Size = 0,
+  // A stray write is a fault too, but it has no site, so it isn't among those above.
   pub readonly strays: Size = 0,
   stray_examples: List<MissedStore> = [],
 }
   // Each fault is counted once in all, once under its block's site, and once under its kind there.
-  claim @count == @all.size and @escaped == @all.count(fault => fault.has_escaped())
+  claim @at_sites == @all.size and @escaped == @all.count(fault => fault.has_escaped())
   claim every site: SiteId {
     count = @all.count(fault => fault.block.site == site)
     if @by_site.get(site) is some(faults) {
@@ -93,7 +89,7 @@ pub fn Report.add(edit self, fault: Fault) {
 
   @all = proof_only(@all + [fault])
   kind = Kind { mistake: fault.mistake, has_escaped: fault.has_escaped() }
-  @count += 1
+  @at_sites += 1
   if kind.has_escaped { @escaped += 1 }
 
   edit site = @by_site.get_or_insert_by(fault.block.site, () => SiteFaults {})
@@ -103,31 +99,19 @@ pub fn Report.add(edit self, fault: Fault) {
   if tally.examples.size < @max_examples { tally.examples.push(fault) }
 }
 
-// Leaves out any stores after the line where the replay stopped.
-pub fn Report.add_missed(edit self, stores: [MissedStore], stop: Size?) {
+// Adds the stray writes among these stores, up to the line where the replay stopped.
+pub fn Report.add_strays(edit self, stores: [MissedStore], stop: Size?) {
   claim @strays == old @strays + count_before(stores, :stray, stop)
-  claim @outside == old @outside + count_before(stores, :outside, stop)
 
   for store in stores {
-    if stop is some(line) and store.line >= line { continue }
-
-    @missed += 1
-    match store.miss {
-      :empty => {}
-      :outside => @outside += 1
-      :stray => {
-        @strays += 1
-        if @stray_examples.size < @max_examples { @stray_examples.push(store) }
-      }
+    if store.miss is :stray and is_replayed(store.line, stop) {
+      @strays += 1
+      if @stray_examples.size < @max_examples { @stray_examples.push(store) }
     }
   }
 }
 
-pub spec fn count_before(stores: [MissedStore], miss: Miss, stop: Size?) -> Int {
-  stores.count(
-    store => store.miss == miss and if stop is some(line) { store.line < line } else { true }
-  )
-}
+pub fn Report.total(self) -> Int { @at_sites + @strays }
 
 // Shortens the names that the report shows, and keeps them apart from every replayed site's.
 pub fn Report.shorten_names(self, edit summary: Summary) {
@@ -173,13 +157,13 @@ pub fn Report.text(self, summary: Summary, has_stopped: Bool) -> Text {
     out.add("\n")
   }
 
-  if @strays > 0 { @add_strays(edit out) }
+  if @strays > 0 { @show_strays(edit out) }
   out + what_can_escape + if summary.addresses is none { "" } else { "\n{what_stores_hide}" }
 }
 
 fn overview(summary: Summary) -> Text {
   counts = summary.counts
-  events = summary.events()
+  events = counts.events()
   settings = summary.settings
   "Replayed {events.with_noun("event")}: {counts.allocations.with_noun("allocation")}, "
     + "{counts.writes.with_noun("write")} and {counts.frees.with_noun("free")}.\n"
@@ -190,17 +174,17 @@ fn overview(summary: Summary) -> Text {
 fn Report.addresses_line(self, summary: Summary) -> Text {
   range = summary.addresses else return ""
   "Addresses 0x{range.first.hex(1)} to 0x{range.last.hex(1)}, "
-    + "with {@outside.with_noun("store")} outside them.\n"
+    + "with {summary.counts.stores_outside.with_noun("store")} outside them.\n"
 }
 
 fn Report.verdict(self, has_stopped: Bool) -> Text {
   strays = @strays.with_noun("stray write")
-  if @count == 0 {
+  if @at_sites == 0 {
     if @strays > 0 { return "{strays}." }
     return if has_stopped { "No faults found before the stop." } else { "No faults found." }
   }
 
-  at_sites = "{@count.with_noun("fault")} at {@by_site.size.with_noun("allocation site")}"
+  at_sites = "{@at_sites.with_noun("fault")} at {@by_site.size.with_noun("allocation site")}"
   found = if @strays == 0 { "{at_sites}." } else { "{at_sites}, and {strays}." }
   if @escaped == 0 { found } else { "{found} {@escaped.with_commas()} escaped the shadow map." }
 }
@@ -216,7 +200,7 @@ fn add_tally(edit out: Text, summary: Summary, kind: Kind, tally: Tally) {
   add_hidden(edit out, tally.count, tally.examples.size)
 }
 
-fn Report.add_strays(self, edit out: Text) {
+fn Report.show_strays(self, edit out: Text) {
   out.add("Near no block: {@strays.with_noun("fault")}\n  {@strays.with_noun("stray write")}\n")
   for store in @stray_examples {
     out.add("    line {store.line}: {wrote(store.length)} at 0x{store.address.hex(1)}\n")

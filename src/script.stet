@@ -33,8 +33,7 @@ pub data Script {
   first_line: Size = 1,
   handles: Size = 0,  // Every handle is below this.
   allocs: List<Alloc> = [],
-  frees: List<Free> = [],        // These are of live blocks.
-  null_frees: List<RowId> = [],  // These are only counted.
+  frees: List<Free> = [],  // These are of live blocks.
 
   // These three have an item for each write. One that may not be inside its live block has no bytes
   // here, and is among the suspects too.

@@ -918,13 +918,7 @@ proof fn script_is_right(ledger: Ledger, batch: Batch, was: Script, out: Script,
   require ledger.is_resolved(batch, was, limit)
     and ledger.has_doubts(was, limit)
     and out.first_line + out.end <= limit
-  require out == Script {
-    ..was,
-    suspects: out.suspects,
-    null_frees: out.null_frees,
-    end: out.end,
-    problem: out.problem,
-  }
+  require out == Script { ..was, suspects: out.suspects, end: out.end, problem: out.problem }
 
   require out.has_sound_suspects() and ledger.has_suspects(out)
   require every suspect in out.suspects { ledger.is_right_block(suspect, out.first_line) }

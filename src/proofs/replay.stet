@@ -2,7 +2,7 @@
 part of replay
 
 // Whether just the events before the replay's line have been played.
-spec fn Replay.is_at(self, events: Script, done: Counts) -> Bool {
+spec fn Replay.is_at(self, events: Script, done: Progress) -> Bool {
   @is_sound()
     and @is_listing()
     and events.is_sound()
@@ -10,18 +10,18 @@ spec fn Replay.is_at(self, events: Script, done: Counts) -> Bool {
     and counts_to(done, events, @line - events.first_line)
 }
 
-spec fn counts_to(done: Counts, events: Script, row: Int) -> Bool {
+spec fn counts_to(done: Progress, events: Script, row: Int) -> Bool {
   row >= 0
-    and done.allocations <= events.allocs.size
+    and done.allocs <= events.allocs.size
     and done.writes <= events.write_rows.size
     and done.frees <= events.frees.size
-    and (every k, alloc in events.allocs { (alloc.row < row) == (k < done.allocations) })
+    and (every k, alloc in events.allocs { (alloc.row < row) == (k < done.allocs) })
     and (every k, own in events.write_rows { (own < row) == (k < done.writes) })
     and every k, free in events.frees { (free.row < row) == (k < done.frees) }
 }
 
-spec fn Replay.is_at_alloc(self, events: Script, done: Counts, end: Int) -> Bool {
-  events.allocs.get(done.allocations) is some(alloc)
+spec fn Replay.is_at_alloc(self, events: Script, done: Progress, end: Int) -> Bool {
+  events.allocs.get(done.allocs) is some(alloc)
     and alloc.row < end
     and @line == events.first_line + alloc.row
 }
@@ -61,7 +61,7 @@ proof fn totals_rise(settings: Settings, frees: [Free], first: Int) {
 proof fn totals_are_right(
   heap: Heap,
   events: Script,
-  done: Counts,
+  done: Progress,
   allocs: [Alloc],
   totals: [Size],
   row: Int,
@@ -70,7 +70,7 @@ proof fn totals_are_right(
   require events.is_sound()
     and counts_to(done, events, row)
     and heap.quarantine.asked_at <= heap.clock
-  require allocs.is_prefix_of(events.allocs[done.allocations..])
+  require allocs.is_prefix_of(events.allocs[done.allocs..])
     and every alloc in allocs { alloc.row < end }
   require has_totals(totals, heap.settings, events.frees, done.frees, end)
   claim every alloc in allocs {
@@ -105,7 +105,7 @@ proof fn allocs_are_seated(
   was: Replay,
   now: Replay,
   events: Script,
-  done: Counts,
+  done: Progress,
   allocs: [Alloc],
   end: Int,
 ) {
@@ -113,10 +113,8 @@ proof fn allocs_are_seated(
 
   require was.is_at(events, done)
     and was.line <= to
-    and allocs.is_prefix_of(events.allocs[done.allocations..])
-  require every k, alloc in events.allocs {
-    (alloc.row < end) == (k < done.allocations + allocs.size)
-  }
+    and allocs.is_prefix_of(events.allocs[done.allocs..])
+  require every k, alloc in events.allocs { (alloc.row < end) == (k < done.allocs + allocs.size) }
 
   require now.seats.size == was.seats.size and every handle, seat in was.seats {
     now.seats[handle] == seat or any alloc in allocs { alloc.handle == handle }
