@@ -16,6 +16,7 @@ import ./replay { Replay, are_faults_for, is_end }
 import ./report { Report, Summary }
 import ./scanner { Batch, Scanner }
 import ./script { Script }
+import ./sites { Sites }
 
 // A crash often cuts a trace's last line short, so the faults before a stop are reported.
 pub data Outcome { summary: Summary, faults: Report, stop: Text? }
@@ -46,6 +47,7 @@ pub type Checker {
   replay: Replay,
   arena: Arena = Arena.new(),
   counts: Counts = Counts {},
+  sites: Sites = Sites.new(),
   faults: Report,
   stop: Stop? = none,
   found: List<Fault> = [],  // This is scratch space for one piece.
@@ -165,6 +167,7 @@ inline fn Checker.play(edit self, edit parcel: Parcel) {
   for fault in @found { @faults.add(fault) }
   @faults.add_strays(parcel.leftovers.stores, @stop?.line)
   @counts.add(parcel.batch, parcel.leftovers.stores, parcel.events.first_line, @stop?.line)
+  @sites.add(parcel.batch, parcel.events, @stop?.line)
 }
 
 pub fn Checker.finish(take self) -> Outcome {
@@ -174,8 +177,7 @@ pub fn Checker.finish(take self) -> Outcome {
     settings: @replay.heap.settings,
     arena_size: @replay.heap.arena_size(),
     shadow_size: @replay.heap.shadow_size(),
-    sites: @ledger.sites.keys(),
-    is_site_replayed: @replay.is_site_replayed,
+    sites: @sites,
   }
 
   Outcome { summary, faults: @faults, stop: @stop.map(stop => stop.message()) }

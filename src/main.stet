@@ -113,7 +113,7 @@ fn check(path: Path?, options: CheckOptions) -> u8 {
     return complain(bad_input, "the trace has no events")
   }
 
-  if options.short_sites { outcome.faults.shorten_names(edit outcome.summary) }
+  if options.short_sites { outcome.summary.sites.shorten(outcome.faults.named_sites()) }
   io.with_stdout(add => add(outcome.text())) catch e { return complain_of_output(e) }
 
   if outcome.stop is some(reason) { return complain(bad_input, reason) }

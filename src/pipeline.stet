@@ -36,7 +36,6 @@ port type Schedule {
   finished: List<Size> = Stage.all.map(_ => 0),  // These count the pieces that each stage has done.
   has_waiter: Bool = false,
   read_error: Text? = none,
-  sites: List<List<u8>> = [],
   outcome: Outcome? = none,
 }
 
@@ -142,15 +141,13 @@ pub fn Schedule.fail_read(edit self, piece: Size, take error: Text) {
   }
 }
 
-// A core's outcome covers only its own stages.
+// The core that ran the replay has the whole outcome, and the others' are empty.
 pub fn Schedule.hand_in(edit self, core: Int, take outcome: Outcome) {
-  if core == @core_of(:resolve) { @sites = outcome.summary.sites.take() }
   if core == @core_of(:replay) { @outcome = outcome }
 }
 
 pub fn Schedule.take_outcome(edit self) -> Outcome {
   var outcome = @outcome.take() else panic("every core hands in its outcome")
-  outcome.summary.sites = @sites.take()
   if outcome.stop is none { outcome.stop = @read_error }
   outcome
 }

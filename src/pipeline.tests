@@ -61,7 +61,7 @@ test "any cores and pieces give the plain report with short names" (
 
   expected = plain.check(text, plan.settings, plan.max_examples)
   var outcome = check(file_of(text), text.size, plan)
-  outcome.faults.shorten_names(edit outcome.summary)
+  outcome.summary.sites.shorten(outcome.faults.named_sites())
   expect outcome.text() == plain_text.with_short_sites(expected.text, expected.sites)
 }
 
@@ -84,7 +84,7 @@ test "a short name leads to just one replayed site, however the replay stops" (s
   var plan = plan_for(seed, 1 + seed.floor_mod(5), 1 + Int(cut))
   if stopper.starts_with("101") { plan.addresses = AddressRange { first: 100, last: 199 } }
   var outcome = check(file_of(text), text.size, plan)
-  outcome.faults.shorten_names(edit outcome.summary)
+  outcome.summary.sites.shorten(outcome.faults.named_sites())
   heading = outcome.text()
       .lines()
       .first_where(line => line.ends_with(": 1 fault"))

@@ -16,8 +16,6 @@ type HeapFull {}
 
 pub type Replay {
   pub readonly heap: Heap,
-  // This says whether each SiteId has had a block, as far as the last that has.
-  pub readonly is_site_replayed: List<Bool> = [],
   changes: Changes = Changes.new(),
   seats: List<Seat> = [],  // This has one for each handle.
   slot_by_serial: PackedList = PackedList.new(),
@@ -72,19 +70,11 @@ pub fn Replay.play(
     Stop { line: events.first_line + events.allocs[done.allocs].row, problem: :heap_full }
   }
 
-  mark_sites(events.allocs[..done.allocs], edit @is_site_replayed)
   @slot_by_serial.extend(events.serials.map(handle => u64(@seats[handle].slot)))
   @changes.arena_size = @heap.arena_size()
 
   swap(edit @changes, edit changes)
   stop
-}
-
-fn mark_sites(allocs: [Alloc], edit is_marked: List<Bool>) {
-  for alloc in allocs {
-    if alloc.site >= is_marked.size { is_marked.grow_to(Int(alloc.site) + 1, false) }
-    is_marked[alloc.site] = true
-  }
 }
 
 fn Replay.play_from(

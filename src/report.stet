@@ -4,7 +4,7 @@ import ./counts { Counts }
 import ./heap { Place, Settings }
 import ./faults { Fault, Mistake, SiteId, is_replayed }
 import ./locator { MissedStore, count_before }
-import ./site_names
+import ./sites { Sites }
 
 const what_can_escape = """
   What can escape: a write that leaps into another live block, or that arrives after its block's
@@ -20,15 +20,14 @@ const what_stores_hide = """
 
   """
 
-// What was replayed. `sites` has the name of each SiteId, and may have some from after a stop.
+// What was replayed.
 pub data Summary {
   counts: Counts,
   addresses: AddressRange?,
   settings: Settings,
   arena_size: Size,
   shadow_size: Size,
-  sites: List<List<u8>>,
-  is_site_replayed: List<Bool>,
+  sites: Sites,
 }
 
 type Kind { mistake: Mistake, has_escaped: Bool }
@@ -113,23 +112,8 @@ pub fn Report.add_strays(edit self, stores: [MissedStore], stop: Size?) {
 
 pub fn Report.total(self) -> Int { @at_sites + @strays }
 
-// Shortens the names that the report shows, and keeps them apart from every replayed site's.
-pub fn Report.shorten_names(self, edit summary: Summary) {
-  claim summary.sites.size == (old summary.sites).size
-    and every site, name in old summary.sites { name.ends_with(summary.sites[site]) }
-
-  named = @named_sites()
-  var unshown = List<[u8]>()
-  for site, is_replayed in summary.is_site_replayed {
-    if is_replayed and not named.has(site) { unshown.push(summary.sites[site]) }
-  }
-
-  short = site_names.shorten(named.map(site => summary.sites[site]), unshown)
-  for k, site in named.keys() { summary.sites[site] = short[k] }
-}
-
 // These have a heading, or own the block that an example landed on.
-fn Report.named_sites(self) -> Set<SiteId> {
+pub fn Report.named_sites(self) -> Set<SiteId> {
   var named = Set.of(@by_site.keys())
   for _, faults in @by_site {
     for _, tally in faults.by_kind {
@@ -244,7 +228,7 @@ fn bytes(count: Int) -> Text { count.with_noun("byte") }
 // A name comes from the trace, so it may hold bytes that aren't UTF-8, or that a terminal would
 // obey. Those are spelled out with a space, which no name has, so two sites never print the same.
 fn site_name(summary: Summary, site: SiteId) -> Text {
-  name = summary.sites[site]
+  name = summary.sites.name(site)
   var out = "", at: Size = 0
   while at < name.size {
     if name.decode_char(at) is some((char, size)) and not char.is_unsafe_to_print() {

@@ -6,7 +6,7 @@ fn report_on(script: [u8], max_examples: Size = 1, short_sites: Bool = false) ->
   var checker = Checker.new(settings, max_examples), scratch = Parcel.new()
   expect checker.add(concat([script.replace(";", "\n"), "\n"]), edit scratch)
   var outcome = checker.finish()
-  if short_sites { outcome.faults.shorten_names(edit outcome.summary) }
+  if short_sites { outcome.summary.sites.shorten(outcome.faults.named_sites()) }
   outcome.text()
 }
 
