@@ -13,17 +13,21 @@ import ./meaning {
   keeps_names, line_of, past_is_fixed,
 }
 import ./replay { Replay, are_faults_for, is_end }
-import ./report { Report, Summary }
 import ./scanner { Batch, Scanner }
 import ./script { Script }
 import ./sites { Sites }
+import ./tally { Tally }
 
 // A crash often cuts a trace's last line short, so the faults before a stop are reported.
-pub data Outcome { summary: Summary, faults: Report, stop: Text? }
-
-pub fn Outcome.text(self) -> Text {
-  warning = if @stop is none { "" } else { "INCOMPLETE: the replay stopped before the end.\n" }
-  warning + @faults.text(@summary, has_stopped: @stop is not none)
+pub data Outcome {
+  settings: heap.Settings,
+  addresses: AddressRange?,
+  counts: Counts,
+  arena_size: Size,
+  shadow_size: Size,
+  sites: Sites,
+  faults: Tally,
+  stop: Text?,
 }
 
 // After it's scanned, a piece goes through these in turn. Each has to get the pieces in order.
@@ -48,7 +52,7 @@ pub type Checker {
   arena: Arena = Arena.new(),
   counts: Counts = Counts {},
   sites: Sites = Sites.new(),
-  faults: Report,
+  faults: Tally,
   stop: Stop? = none,
   found: List<Fault> = [],  // This is scratch space for one piece.
 }
@@ -66,7 +70,7 @@ pub fn Checker.new(
     locator: addresses.map(range => Locator.new(range, settings.red_zone)),
     ledger: Ledger.new(),
     replay: Replay.new(settings),
-    faults: Report.new(max_examples),
+    faults: Tally.new(max_examples),
   }
 }
 
@@ -171,16 +175,16 @@ inline fn Checker.play(edit self, edit parcel: Parcel) {
 }
 
 pub fn Checker.finish(take self) -> Outcome {
-  summary = Summary {
+  Outcome {
     counts: @counts,
     addresses: @locator?.map.range,
     settings: @replay.heap.settings,
     arena_size: @replay.heap.arena_size(),
     shadow_size: @replay.heap.shadow_size(),
     sites: @sites,
+    faults: @faults,
+    stop: @stop.map(stop => stop.message()),
   }
-
-  Outcome { summary, faults: @faults, stop: @stop.map(stop => stop.message()) }
 }
 
 // Whether every line so far has been through every stage, and none has stopped the replay.

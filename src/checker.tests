@@ -1,5 +1,6 @@
 import ./generator
 import ./plain
+import ./report
 import ./samples
 import ./store_samples { Layout }
 
@@ -33,7 +34,7 @@ fn expect_plain_answers(
   expected = plain.check(text, settings, max_examples, addresses)
   outcome = check_in_pieces(text, settings, piece_size, max_examples, addresses)
   expect outcome.stop == expected.stop
-  expect outcome.text() == expected.text
+  expect report.text(outcome) == expected.text
 }
 
 test "odd traces get the plain checker's report" (seed: Int, ids: samples.Ids, lines: u8, cut: u8) {
@@ -120,7 +121,8 @@ test "putting its write in place of any store changes nothing in the report" (
 
   with_stores = check_in_pieces(text, settings, 1000, every_example, layout.range())
   with_writes = check_in_pieces(lines.join("\n"), settings, 1000, every_example, layout.range())
-  expect with_writes.text() == with_stores.text() and with_writes.stop == with_stores.stop
+  expect report.text(with_writes) == report.text(with_stores)
+    and with_writes.stop == with_stores.stop
 }
 
 // This compares the program with itself, and not with the plain checker.
@@ -151,9 +153,9 @@ test "free(NULL) is counted, and is otherwise like a blank line" (seed: Int, gap
   stop_line = expected.stop.map(
     stop => stop.trim_prefix("line ").cut(':').0.to_int() else panic("a stop has a line")
   )
-  expected.summary.counts.frees += free_lines.count(line => line < (stop_line else Int.max_value()))
+  expected.counts.frees += free_lines.count(line => line < (stop_line else Int.max_value()))
   outcome = check_in_pieces(with_frees, settings, piece_size, every_example, addresses)
-  expect outcome.stop == expected.stop and outcome.text() == expected.text()
+  expect outcome.stop == expected.stop and report.text(outcome) == report.text(expected)
 }
 
 // This goes by the ticket's rule, a byte at a time, and not by the plain checker.
@@ -169,7 +171,7 @@ test "a store in the range is one fault unless it's wholly inside one live block
         )
       text = "{blocks}store {address} {length}\n"
       outcome = check_in_pieces(text, settings, 99, 0, AddressRange { first: 10, last: 99 })
-      expect outcome.stop is none and outcome.summary.counts.writes == 1
+      expect outcome.stop is none and outcome.counts.writes == 1
       expect outcome.faults.total() == Int(is_fault)
     }
   }
@@ -186,6 +188,6 @@ test "stores after a stop aren't counted, whichever stage finds it" {
     AddressRange { first: 100, last: 1 << 20 },
   )
   expect outcome.stop is some(reason) and reason.starts_with("line 6: ")
-  expect outcome.summary.counts.writes == 4 and outcome.text().contains("with 1 store outside")
+  expect outcome.counts.writes == 4 and report.text(outcome).contains("with 1 store outside")
   expect outcome.faults.at_sites == 1 and outcome.faults.strays == 1
 }

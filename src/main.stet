@@ -10,6 +10,7 @@ import ./generator
 import ./heap
 import ./input
 import ./pipeline
+import ./report
 import ./size_classes { Bytes }
 
 // Finds overruns and stale writes in a lift controller's memory trace.
@@ -88,7 +89,7 @@ fn check(path: Path?, options: CheckOptions) -> u8 {
   // report wasn't lost.
   claim (result == 0)
     == (io.with_stdout never failed and any check_input(_, _, _, _) returned replayed {
-      counts = replayed.summary.counts
+      counts = replayed.counts
       replayed.stop is none
         and counts.allocations + counts.writes + counts.frees > 0
         and replayed.faults.at_sites == 0
@@ -109,12 +110,12 @@ fn check(path: Path?, options: CheckOptions) -> u8 {
     }
   }
 
-  if outcome.stop is none and outcome.summary.counts.events() == 0 {
+  if outcome.stop is none and outcome.counts.events() == 0 {
     return complain(bad_input, "the trace has no events")
   }
 
-  if options.short_sites { outcome.summary.sites.shorten(outcome.faults.named_sites()) }
-  io.with_stdout(add => add(outcome.text())) catch e { return complain_of_output(e) }
+  if options.short_sites { outcome.sites.shorten(outcome.faults.named_sites()) }
+  io.with_stdout(add => add(report.text(outcome))) catch e { return complain_of_output(e) }
 
   if outcome.stop is some(reason) { return complain(bad_input, reason) }
   if outcome.faults.total() > 0 { found_faults } else { 0 }

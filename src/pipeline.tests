@@ -3,6 +3,7 @@ import system { FakeDisk }
 import ./generator
 import ./plain
 import ./plain_text
+import ./report
 import ./samples
 import ./store_samples { Layout }
 
@@ -27,7 +28,7 @@ test "any cores and pieces give the plain report" (
   plan = plan_for(seed, 1 + seed.floor_mod(5), 1 + Int(cut))
   expected = plain.check(text, plan.settings, plan.max_examples)
   outcome = check(file_of(text), text.size, plan)
-  expect outcome.stop == expected.stop and outcome.text() == expected.text
+  expect outcome.stop == expected.stop and report.text(outcome) == expected.text
 }
 
 test "any cores and pieces give the plain report of stores" (
@@ -40,7 +41,7 @@ test "any cores and pieces give the plain report of stores" (
   plan = Plan { ..plan_for(seed, 1 + seed.floor_mod(5), 1 + Int(cut)), addresses: layout.range() }
   expected = plain.check(text, plan.settings, plan.max_examples, plan.addresses)
   outcome = check(file_of(text), text.size, plan)
-  expect outcome.stop == expected.stop and outcome.text() == expected.text
+  expect outcome.stop == expected.stop and report.text(outcome) == expected.text
 }
 
 test "any cores and pieces give the plain report with short names" (
@@ -61,8 +62,8 @@ test "any cores and pieces give the plain report with short names" (
 
   expected = plain.check(text, plan.settings, plan.max_examples)
   var outcome = check(file_of(text), text.size, plan)
-  outcome.summary.sites.shorten(outcome.faults.named_sites())
-  expect outcome.text() == plain_text.with_short_sites(expected.text, expected.sites)
+  outcome.sites.shorten(outcome.faults.named_sites())
+  expect report.text(outcome) == plain_text.with_short_sites(expected.text, expected.sites)
 }
 
 // This searches the sites for a heading, as its reader would.
@@ -84,8 +85,8 @@ test "a short name leads to just one replayed site, however the replay stops" (s
   var plan = plan_for(seed, 1 + seed.floor_mod(5), 1 + Int(cut))
   if stopper.starts_with("101") { plan.addresses = AddressRange { first: 100, last: 199 } }
   var outcome = check(file_of(text), text.size, plan)
-  outcome.summary.sites.shorten(outcome.faults.named_sites())
-  heading = outcome.text()
+  outcome.sites.shorten(outcome.faults.named_sites())
+  heading = report.text(outcome)
       .lines()
       .first_where(line => line.ends_with(": 1 fault"))
       .map(line => copy line)
@@ -107,7 +108,7 @@ test "every cut of an odd trace gets the plain report, on any cores" {
     (text, plan) = (whole[..size], plan_for(seed, 1 + size % 4, 1 + size % 61))
     expected = plain.check(text, plan.settings, plan.max_examples)
     outcome = check(file_of(text), size, plan)
-    expect outcome.stop == expected.stop and outcome.text() == expected.text
+    expect outcome.stop == expected.stop and report.text(outcome) == expected.text
   }
 }
 
@@ -131,7 +132,7 @@ test "no cut invents a fault, hides one on a whole line, or passes for the end o
 
     plan = Plan { settings, max_examples: 0, cores: 1 + at % 4, piece_size: 300 }
     outcome = check(file_of(whole[..at + 1]), at + 1, plan)
-    expect outcome.summary.counts.events() == lines
+    expect outcome.counts.events() == lines
     expect outcome.faults.at_sites == bugs and (outcome.stop is none) == (byte == '\n')
   }
 }
@@ -142,7 +143,7 @@ test "the cores may take their turns in any order" {
   plan = plan_for(1, 4, 50)
   file = file_of(text)
   outcome = simulate(only: [], () => check(file, text.size, plan))
-  expect outcome.text() == plain.check(text, plan.settings, plan.max_examples).text
+  expect report.text(outcome) == plain.check(text, plan.settings, plan.max_examples).text
 }
 
 test "the cores may take their turns in any order, with stores on both sides of a stop" {
@@ -152,13 +153,14 @@ test "the cores may take their turns in any order, with stores on both sides of 
   plan = Plan { ..plan_for(1, 4, 50), addresses: AddressRange { first: 100, last: 1 << 40 } }
   file = file_of(text)
   outcome = simulate(only: [], () => check(file, text.size, plan))
-  expect outcome.text() == plain.check(text, plan.settings, plan.max_examples, plan.addresses).text
+  expect report.text(outcome)
+    == plain.check(text, plan.settings, plan.max_examples, plan.addresses).text
 }
 
 test "a line may be longer than many pieces, and follow a byte-order mark" {
   text = "alloc 1 8 {"a".repeat(2000)}\nwrite 1 8 1\n# {"b".repeat(700)}{each("", "\n")}"
   plan = plan_for(1, 3, each(1, 2, 3, 4, 100, 2013, 2014, 2015))
-  expect check(file_of("\u{feff}{text}"), text.size + 3, plan).text()
+  expect report.text(check(file_of("\u{feff}{text}"), text.size + 3, plan))
     == plain.check(text, plan.settings, plan.max_examples).text
 }
 
@@ -172,7 +174,7 @@ test "a file that has shrunk stops the replay, unless a line has already" {
 test "a read that fails before any fault doesn't pass for a clean trace" {
   text = "alloc 1 8 a\n{"\n".repeat(1000)}"
   outcome = check(file_of(text), text.size + 1, plan_for(1, each(1, 4), 100))
-  expect outcome.text().contains("\nNo faults found before the stop.\n")
+  expect report.text(outcome).contains("\nNo faults found before the stop.\n")
 }
 
 // A report can't show whether the last stage was run, so this watches the schedule itself.
