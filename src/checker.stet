@@ -18,6 +18,9 @@ import ./script { Script }
 import ./sites { Sites }
 import ./tally { Tally }
 
+// What a check is asked to do, however its trace is read.
+pub data Setup { settings: heap.Settings, max_examples: Size, addresses: AddressRange? = none }
+
 // A crash often cuts a trace's last line short, so the faults before a stop are reported.
 pub data Outcome {
   settings: heap.Settings,
@@ -58,19 +61,15 @@ pub type Checker {
 }
   claim @ledger.is_sound() and @replay.is_sound()
 
-pub fn Checker.new(
-  settings: heap.Settings,
-  max_examples: Size,
-  addresses: AddressRange? = none,
-) -> Checker {
+pub fn Checker.new(setup: Setup) -> Checker {
   claim result.is_up_to_date()
 
   Checker {
-    scanner: Scanner.new(allows_stores: addresses is not none),
-    locator: addresses.map(range => Locator.new(range, settings.red_zone)),
+    scanner: Scanner.new(allows_stores: setup.addresses is not none),
+    locator: setup.addresses.map(range => Locator.new(range, setup.settings.red_zone)),
     ledger: Ledger.new(),
-    replay: Replay.new(settings),
-    faults: Tally.new(max_examples),
+    replay: Replay.new(setup.settings),
+    faults: Tally.new(setup.max_examples),
   }
 }
 

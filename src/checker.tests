@@ -6,14 +6,8 @@ import ./store_samples { Layout }
 
 const every_example = 1 << 40
 
-fn check_in_pieces(
-  text: [u8],
-  settings: heap.Settings,
-  piece_size: Size,
-  max_examples: Size,
-  addresses: AddressRange?,
-) -> Outcome {
-  var checker = Checker.new(settings, max_examples, addresses), scratch = Parcel.new(), at = 0
+fn check_in_pieces(text: [u8], setup: Setup, piece_size: Size) -> Outcome {
+  var checker = Checker.new(setup), scratch = Parcel.new(), at = 0
   while at < text.size {
     from = min(at + piece_size, text.size)
     end = min(from + text[from..].find_or_end('\n') + 1, text.size)
@@ -32,7 +26,7 @@ fn expect_plain_answers(
   addresses: AddressRange? = none,
 ) {
   expected = plain.check(text, settings, max_examples, addresses)
-  outcome = check_in_pieces(text, settings, piece_size, max_examples, addresses)
+  outcome = check_in_pieces(text, Setup { settings, max_examples, addresses }, piece_size)
   expect outcome.stop == expected.stop
   expect report.text(outcome) == expected.text
 }
@@ -119,8 +113,9 @@ test "putting its write in place of any store changes nothing in the report" (
     if (chosen >> (line % 64)) & 1 == 0 { lines[line - 1] = write }
   }
 
-  with_stores = check_in_pieces(text, settings, 1000, every_example, layout.range())
-  with_writes = check_in_pieces(lines.join("\n"), settings, 1000, every_example, layout.range())
+  setup = Setup { settings, max_examples: every_example, addresses: layout.range() }
+  with_stores = check_in_pieces(text, setup, 1000)
+  with_writes = check_in_pieces(lines.join("\n"), setup, 1000)
   expect report.text(with_writes) == report.text(with_stores)
     and with_writes.stop == with_stores.stop
 }
@@ -148,13 +143,14 @@ test "free(NULL) is counted, and is otherwise like a blank line" (seed: Int, gap
     with_frees.add("{line}\n")
   }
 
-  (settings, piece_size) = (samples.any_settings(seed), Int(cut) * cut)
-  var expected = check_in_pieces(with_blanks, settings, piece_size, every_example, addresses)
+  setup = Setup { settings: samples.any_settings(seed), max_examples: every_example, addresses }
+  piece_size = Int(cut) * cut
+  var expected = check_in_pieces(with_blanks, setup, piece_size)
   stop_line = expected.stop.map(
     stop => stop.trim_prefix("line ").cut(':').0.to_int() else panic("a stop has a line")
   )
   expected.counts.frees += free_lines.count(line => line < (stop_line else Int.max_value()))
-  outcome = check_in_pieces(with_frees, settings, piece_size, every_example, addresses)
+  outcome = check_in_pieces(with_frees, setup, piece_size)
   expect outcome.stop == expected.stop and report.text(outcome) == report.text(expected)
 }
 
@@ -162,6 +158,7 @@ test "free(NULL) is counted, and is otherwise like a blank line" (seed: Int, gap
 test "a store in the range is one fault unless it's wholly inside one live block" {
   blocks = "alloc 20 8 a\nalloc 28 4 a\nalloc 33 0 a\nalloc 36 6 a\nfree 36\nalloc 90 10 a\n"
   settings = heap.Settings { limit: 4096, red_zone: 16, quarantine_budget: each(0, 1000) }
+  setup = Setup { settings, max_examples: 0, addresses: AddressRange { first: 10, last: 99 } }
   for address in 0..110 {
     for length in 0..14 {
       bytes = List.filled_by(length, k => address + k)
@@ -170,7 +167,7 @@ test "a store in the range is one fault unless it's wholly inside one live block
           ((from, to)) => bytes.all(byte => from <= byte < to)
         )
       text = "{blocks}store {address} {length}\n"
-      outcome = check_in_pieces(text, settings, 99, 0, AddressRange { first: 10, last: 99 })
+      outcome = check_in_pieces(text, setup, 99)
       expect outcome.stop is none and outcome.counts.writes == 1
       expect outcome.faults.total() == Int(is_fault)
     }
@@ -180,13 +177,13 @@ test "a store in the range is one fault unless it's wholly inside one live block
 test "stores after a stop aren't counted, whichever stage finds it" {
   stopper = each("free 1", "alloc 200 9999 a", "alloc 101 1 a", "alloc 1 1 a", "store 1")
   stores = "store 0 0\nstore 0 1\nstore 900 1\nstore 108 1\n"
-  outcome = check_in_pieces(
-    "alloc 100 8 a\n{stores}{stopper}\n{stores}",
-    heap.Settings { limit: 4096, red_zone: 16, quarantine_budget: 0 },
-    each(0, 999),
-    0,
-    AddressRange { first: 100, last: 1 << 20 },
-  )
+  setup = Setup {
+    settings: heap.Settings { limit: 4096, red_zone: 16, quarantine_budget: 0 },
+    max_examples: 0,
+    addresses: AddressRange { first: 100, last: 1 << 20 },
+  }
+
+  outcome = check_in_pieces("alloc 100 8 a\n{stores}{stopper}\n{stores}", setup, each(0, 999))
   expect outcome.stop is some(reason) and reason.starts_with("line 6: ")
   expect outcome.counts.writes == 4 and report.text(outcome).contains("with 1 store outside")
   expect outcome.faults.at_sites == 1 and outcome.faults.strays == 1

@@ -5,7 +5,7 @@ import io
 import settings
 import system
 import ./addresses { AddressRange }
-import ./checker { Checker, Outcome, Parcel }
+import ./checker { Checker, Outcome, Parcel, Setup }
 import ./generator
 import ./heap
 import ./input
@@ -34,6 +34,16 @@ CheckOptions is cli.Cli {
   quarantine as "--quarantine SIZE",
   heap as "--heap SIZE",
   addresses as "--addresses FIRST-LAST"
+}
+
+fn CheckOptions.setup(self) -> Setup {
+  heap_settings = heap.Settings {
+    limit: @heap.bytes,
+    red_zone: @red_zone,
+    quarantine_budget: @quarantine.bytes,
+  }
+
+  Setup { settings: heap_settings, max_examples: @examples, addresses: @addresses }
 }
 
 data GenerateOptions {
@@ -88,7 +98,7 @@ fn check(path: Path?, options: CheckOptions) -> u8 {
   // It passes just when a replay has run to the end, with at least one event and no fault, and its
   // report wasn't lost.
   claim (result == 0)
-    == (io.with_stdout never failed and any check_input(_, _, _, _) returned replayed {
+    == (io.with_stdout never failed and any check_input(_, _) returned replayed {
       counts = replayed.counts
       replayed.stop is none
         and counts.allocations + counts.writes + counts.frees > 0
@@ -96,13 +106,7 @@ fn check(path: Path?, options: CheckOptions) -> u8 {
         and replayed.faults.strays == 0
     })
 
-  heap_settings = heap.Settings {
-    limit: options.heap.bytes,
-    red_zone: options.red_zone,
-    quarantine_budget: options.quarantine.bytes,
-  }
-
-  var outcome = check_input(path, heap_settings, options.examples, options.addresses) catch e {
+  var outcome = check_input(path, options.setup()) catch e {
     return match e {
       TraceChanged(_) =>
         complain(bad_input, "the trace changed while it was being checked; check a copy")
@@ -122,39 +126,22 @@ fn check(path: Path?, options: CheckOptions) -> u8 {
 }
 
 // Fails if the input can't be opened, or if its file changes, whatever else stopped the replay.
-fn check_input(
-  path: Path?,
-  heap_settings: heap.Settings,
-  max_examples: Size,
-  addresses: AddressRange?,
-) -> Outcome {
+fn check_input(path: Path?, setup: Setup) -> Outcome {
   file: io.File? = if path is some(name) { io.open(name) } else { io.open_stdin() }
   version = input.version_of(file)
   outcome = if file is some(opened) and version?.size is some(size) and size >= min_size_for_cores {
-    plan = pipeline.Plan {
-      settings: heap_settings,
-      max_examples,
-      addresses,
-      cores: min(cores.count(), max_cores),
-    }
-
-    pipeline.check(opened, size, plan)
+    pipeline.check(opened, size, pipeline.Plan { setup, cores: min(cores.count(), max_cores) })
   } else {
     reader = if file is some(opened) { opened.reader() } else { io.stdin() }
-    check_stream(reader, heap_settings, max_examples, addresses)
+    check_stream(reader, setup)
   }
 
   if input.version_of(file) != version { fail TraceChanged {} }
   outcome
 }
 
-fn check_stream(
-  take reader: io.Reader,
-  heap_settings: heap.Settings,
-  max_examples: Size,
-  addresses: AddressRange?,
-) -> Outcome {
-  var checker = Checker.new(heap_settings, max_examples, addresses), scratch = Parcel.new()
+fn check_stream(take reader: io.Reader, setup: Setup) -> Outcome {
+  var checker = Checker.new(setup), scratch = Parcel.new()
   input.each_piece(reader, piece => checker.add(piece, edit scratch)) catch e {
     return Outcome { ..checker.finish(), stop: "{e}" }
   }

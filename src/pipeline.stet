@@ -5,15 +5,11 @@
 import cores
 import io
 import tasks
-import ./addresses { AddressRange }
-import ./checker { Checker, Outcome, Parcel, Stage }
-import ./heap
+import ./checker { Checker, Outcome, Parcel, Setup, Stage }
 import ./input
 
 pub data Plan {
-  settings: heap.Settings,
-  max_examples: Size,
-  addresses: AddressRange? = none,
+  setup: Setup,
   cores: Int where 1 <= it <= 256,
   piece_size: Size where it > 0 = 1 << 17,
 }
@@ -57,7 +53,7 @@ pub fn check(file: io.File, size: Size, plan: Plan) -> Outcome {
 }
 
 fn work(core: Int, file: io.File, size: Size, plan: Plan, changed: tasks.Notify) {
-  var checker = Checker.new(plan.settings, plan.max_examples, plan.addresses)
+  var checker = Checker.new(plan.setup)
   var buffer = List<u8>(), done: Job? = none
   loop {
     match take Board.next_turn(core, done.take()) {

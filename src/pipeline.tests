@@ -1,6 +1,8 @@
 import random
 import system { FakeDisk }
+import ./addresses { AddressRange }
 import ./generator
+import ./heap
 import ./plain
 import ./plain_text
 import ./report
@@ -15,7 +17,8 @@ fn file_of(text: [u8]) -> io.File {
 }
 
 fn plan_for(seed: Int, cores: Int, piece_size: Size) -> Plan {
-  Plan { settings: samples.any_settings(seed), max_examples: 1000, cores, piece_size }
+  setup = Setup { settings: samples.any_settings(seed), max_examples: 1000 }
+  Plan { setup, cores, piece_size }
 }
 
 test "any cores and pieces give the plain report" (
@@ -26,7 +29,7 @@ test "any cores and pieces give the plain report" (
 ) {
   text = samples.any_trace(seed, ids, lines)
   plan = plan_for(seed, 1 + seed.floor_mod(5), 1 + Int(cut))
-  expected = plain.check(text, plan.settings, plan.max_examples)
+  expected = plain.check(text, plan.setup.settings, plan.setup.max_examples)
   outcome = check(file_of(text), text.size, plan)
   expect outcome.stop == expected.stop and report.text(outcome) == expected.text
 }
@@ -38,8 +41,9 @@ test "any cores and pieces give the plain report of stores" (
   cut: u8,
 ) {
   text = store_samples.any_trace(seed, layout, lines)
-  plan = Plan { ..plan_for(seed, 1 + seed.floor_mod(5), 1 + Int(cut)), addresses: layout.range() }
-  expected = plain.check(text, plan.settings, plan.max_examples, plan.addresses)
+  var plan = plan_for(seed, 1 + seed.floor_mod(5), 1 + Int(cut))
+  plan.setup.addresses = layout.range()
+  expected = plain.check(text, plan.setup.settings, plan.setup.max_examples, plan.setup.addresses)
   outcome = check(file_of(text), text.size, plan)
   expect outcome.stop == expected.stop and report.text(outcome) == expected.text
 }
@@ -55,12 +59,9 @@ test "any cores and pieces give the plain report with short names" (
     .replace("door.c:41", "ramp.c:7")
     .replace("door.c:42", `lift\motor/ramp.c:7`)
     .replace("queue.c:1187", "cabin/ramp.c:7")
-  plan = Plan {
-    ..plan_for(seed, 1 + seed.floor_mod(5), 1 + Int(cut)),
-    max_examples: each(0, 1, 99),
-  }
-
-  expected = plain.check(text, plan.settings, plan.max_examples)
+  var plan = plan_for(seed, 1 + seed.floor_mod(5), 1 + Int(cut))
+  plan.setup.max_examples = each(0, 1, 99)
+  expected = plain.check(text, plan.setup.settings, plan.setup.max_examples)
   var outcome = check(file_of(text), text.size, plan)
   outcome.sites.shorten(outcome.faults.named_sites())
   expect report.text(outcome) == plain_text.with_short_sites(expected.text, expected.sites)
@@ -83,7 +84,10 @@ test "a short name leads to just one replayed site, however the replay stops" (s
   text.add("alloc {stopper.replace("SITE", sites[5])}\nalloc 170 8 {sites[6]}\n")
 
   var plan = plan_for(seed, 1 + seed.floor_mod(5), 1 + Int(cut))
-  if stopper.starts_with("101") { plan.addresses = AddressRange { first: 100, last: 199 } }
+  if stopper.starts_with("101") {
+    plan.setup.addresses = AddressRange { first: 100, last: 199 }
+  }
+
   var outcome = check(file_of(text), text.size, plan)
   outcome.sites.shorten(outcome.faults.named_sites())
   heading = report.text(outcome)
@@ -106,7 +110,7 @@ test "every cut of an odd trace gets the plain report, on any cores" {
   whole = concat([each("", "\u{feff}"), samples.any_trace(seed, :mixed, 10)])
   for size in 0..=whole.size {
     (text, plan) = (whole[..size], plan_for(seed, 1 + size % 4, 1 + size % 61))
-    expected = plain.check(text, plan.settings, plan.max_examples)
+    expected = plain.check(text, plan.setup.settings, plan.setup.max_examples)
     outcome = check(file_of(text), size, plan)
     expect outcome.stop == expected.stop and report.text(outcome) == expected.text
   }
@@ -130,7 +134,7 @@ test "no cut invents a fault, hides one on a whole line, or passes for the end o
       line_start = at + 1
     }
 
-    plan = Plan { settings, max_examples: 0, cores: 1 + at % 4, piece_size: 300 }
+    plan = Plan { setup: Setup { settings, max_examples: 0 }, cores: 1 + at % 4, piece_size: 300 }
     outcome = check(file_of(whole[..at + 1]), at + 1, plan)
     expect outcome.counts.events() == lines
     expect outcome.faults.at_sites == bugs and (outcome.stop is none) == (byte == '\n')
@@ -143,25 +147,27 @@ test "the cores may take their turns in any order" {
   plan = plan_for(1, 4, 50)
   file = file_of(text)
   outcome = simulate(only: [], () => check(file, text.size, plan))
-  expect report.text(outcome) == plain.check(text, plan.settings, plan.max_examples).text
+  expect report.text(outcome)
+    == plain.check(text, plan.setup.settings, plan.setup.max_examples).text
 }
 
 test "the cores may take their turns in any order, with stores on both sides of a stop" {
   set_time_limit(120s)
   stores = "store 0 1\nstore 900 1\nstore 108 1\nstore 104 4\n".repeat(8)
   text = "alloc 100 8 a\n{stores}{each("", "alloc 101 1 a", "alloc 200 99999999 a")}\n{stores}"
-  plan = Plan { ..plan_for(1, 4, 50), addresses: AddressRange { first: 100, last: 1 << 40 } }
+  var plan = plan_for(1, 4, 50)
+  plan.setup.addresses = AddressRange { first: 100, last: 1 << 40 }
   file = file_of(text)
   outcome = simulate(only: [], () => check(file, text.size, plan))
   expect report.text(outcome)
-    == plain.check(text, plan.settings, plan.max_examples, plan.addresses).text
+    == plain.check(text, plan.setup.settings, plan.setup.max_examples, plan.setup.addresses).text
 }
 
 test "a line may be longer than many pieces, and follow a byte-order mark" {
   text = "alloc 1 8 {"a".repeat(2000)}\nwrite 1 8 1\n# {"b".repeat(700)}{each("", "\n")}"
   plan = plan_for(1, 3, each(1, 2, 3, 4, 100, 2013, 2014, 2015))
   expect report.text(check(file_of("\u{feff}{text}"), text.size + 3, plan))
-    == plain.check(text, plan.settings, plan.max_examples).text
+    == plain.check(text, plan.setup.settings, plan.setup.max_examples).text
 }
 
 test "a file that has shrunk stops the replay, unless a line has already" {

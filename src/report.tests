@@ -1,9 +1,9 @@
-import ./checker { Checker, Parcel }
+import ./checker { Checker, Parcel, Setup }
 
 // Reports on lines that are separated by semicolons. The quarantine holds one small block.
 fn report_on(script: [u8], max_examples: Size = 1, short_sites: Bool = false) -> Text {
   settings = heap.Settings { limit: 4096, red_zone: 16, quarantine_budget: 48 }
-  var checker = Checker.new(settings, max_examples), scratch = Parcel.new()
+  var checker = Checker.new(Setup { settings, max_examples }), scratch = Parcel.new()
   expect checker.add(concat([script.replace(";", "\n"), "\n"]), edit scratch)
   var outcome = checker.finish()
   if short_sites { outcome.sites.shorten(outcome.faults.named_sites()) }
@@ -90,8 +90,8 @@ test "a site that the report doesn't name still makes another keep a folder" {
 
 // The site's name in the heading of a report on one block.
 fn heading_for(site: [u8]) -> Text {
-  var checker = Checker.new(heap.Settings { limit: 4096, red_zone: 16, quarantine_budget: 0 }, 0)
-  var scratch = Parcel.new()
+  settings = heap.Settings { limit: 4096, red_zone: 16, quarantine_budget: 0 }
+  var checker = Checker.new(Setup { settings, max_examples: 0 }), scratch = Parcel.new()
   expect checker.add(concat(["alloc 1 1 ", site, "\nwrite 1 1 1\n"]), edit scratch)
   text(checker.finish()).lines()[5].trim_suffix(": 1 fault")
 }
