@@ -1,5 +1,4 @@
-// These tests run the real main on a simulated machine. A thorough run damages their standard
-// input, so those that read it limit the heap, or one damaged size could take gigabytes.
+// These tests run the real main on a simulated machine.
 import sim
 import tasks
 import server/scenarios { CommandResult, main_host, run_command, start_command, write_file }
@@ -11,13 +10,25 @@ import ./store_samples { Layout }
 const stale = "# A late write.\n\nalloc 1 8 door.c:41\r\nfree 1\nalloc 2 8 call.c:7\nwrite 1 0 4\n"
 const default_sizes = "red zones 32 bytes, quarantine 8,388,608 bytes"
 
-fn with_tool(scene: fn()) {
+pub fn with_tool(scene: fn()) {
   scenarios.run(main, autostart: false, files: [("stale", stale)], scene)
+}
+
+// A thorough run damages a test's input, and one damaged size could take gigabytes without a limit.
+pub fn run_check(arguments: Str, stdin: [u8] = []) -> CommandResult {
+  run_command("check {arguments} --heap 1M", input: stdin)
+}
+
+pub fn check_pipe(text: [u8], options: Str = "") -> CommandResult { run_check(options, text) }
+
+pub fn check_file(text: [u8], options: Str = "") -> CommandResult {
+  write_file("trace", text)
+  run_check("{options} trace")
 }
 
 test "a clean trace exits with 0" with scenarios {
   with_tool(() => {
-    result = run_command("check --heap 1M", input: "alloc 1 8 a\nwrite 1 0 8\nfree 1\n")
+    result = check_pipe("alloc 1 8 a\nwrite 1 0 8\nfree 1\n")
     expect result.exit_code == 0 and result.stderr == ""
     expect result.stdout.contains("\nNo faults found.\n")
   })
@@ -28,9 +39,8 @@ const no_events = CommandResult { exit_code: 2, stderr: "liftheap: the trace has
 test "a trace with no events is refused" with scenarios {
   text = "{each("", "\u{feff}")}{each("", "# tracer started\n\n  \r\n")}"
   with_tool(() => {
-    expect run_command("check --heap 1M", input: text) == no_events
-    write_file("night.trace", text)
-    expect run_command("check night.trace --heap 1M") == no_events
+    expect check_pipe(text) == no_events
+    expect check_file(text) == no_events
   })
 }
 
@@ -39,13 +49,13 @@ test "a fault exits with 1, and its line counts comments and blank lines" with s
     result = run_command("check stale")
     expect result.exit_code == 1 and result.stderr == ""
     expect result.stdout.contains("door.c:41: 1 fault\n  1 stale write\n    line 6: ")
-    expect run_command("check - --heap 1M", input: stale) == result
+    expect run_check("-", stale) == result
   })
 }
 
 test "a byte-order mark is dropped from the first line alone" with scenarios {
   with_tool(() => {
-    result = run_command("check --heap 1M", input: "\u{feff}alloc 1 8 a\n\u{feff}free 1\n")
+    result = check_pipe("\u{feff}alloc 1 8 a\n\u{feff}free 1\n")
     expect result.stderr == "liftheap: line 2: expected alloc, write, store or free\n"
   })
 }
@@ -69,7 +79,7 @@ test "a bad line stops the replay, and the faults before it are still reported" 
   )
 
   with_tool(() => {
-    result = run_command("check --heap 1M", input: "{stale}{line}\nfree 1\n")
+    result = check_pipe("{stale}{line}\nfree 1\n")
     expect result.exit_code == 2 and result.stderr == "liftheap: line 7: {reason}\n"
     expect result.stdout.starts_with("INCOMPLETE") and result.stdout.contains("door.c:41: 1 fault")
   })
@@ -110,30 +120,28 @@ test "a full heap leaves the quarantine alone, and the report doesn't pass for c
 test "a store without --addresses stops the replay, whether or not it can be read" with scenarios {
   store = each("store 0x1008 4", "store 0x1008")
   with_tool(() => {
-    expect run_command("check --heap 1M", input: "alloc 0x1008 24 door.c:41\n{store}\n")
-      == stopped_clean(
-        "1 event: 1 allocation, 0 writes and 0 frees",
-        96,
-        "line 2: a store needs --addresses",
-      )
+    expect check_pipe("alloc 0x1008 24 door.c:41\n{store}\n") == stopped_clean(
+      "1 event: 1 allocation, 0 writes and 0 frees",
+      96,
+      "line 2: a store needs --addresses",
+    )
   })
 }
 
 test "an unknown event's reason names stores, even without --addresses" with scenarios {
   with_tool(() => {
-    expect run_command("check --heap 1M", input: "alloc 1 24 src/doors/door.c:41\nwrit 1 0 4\n")
-      == stopped_clean(
-        "1 event: 1 allocation, 0 writes and 0 frees",
-        96,
-        "line 2: expected alloc, write, store or free",
-      )
+    expect check_pipe("alloc 1 24 src/doors/door.c:41\nwrit 1 0 4\n") == stopped_clean(
+      "1 event: 1 allocation, 0 writes and 0 frees",
+      96,
+      "line 2: expected alloc, write, store or free",
+    )
   })
 }
 
 test "a last line that a crash cut short isn't replayed" with scenarios {
   with_tool(() => {
     cut = "alloc 1 24 door.c:41\nfree 1\nalloc 12 8 can.c:95\nfree 1"  // This was `free 12`.
-    expect run_command("check --heap 1M", input: cut)
+    expect check_pipe(cut)
       == stopped_clean("3 events: 2 allocations, 0 writes and 1 free", 176, "line 4: {no_newline}")
   })
 }
@@ -141,7 +149,7 @@ test "a last line that a crash cut short isn't replayed" with scenarios {
 test "a last line with no newline is refused for that, whatever it holds" with scenarios {
   last = each("alloc 2 1", "free 2", "alloc 2 99999999 a", " ", "\r", "# done")
   with_tool(() => {
-    expect run_command("check --heap 1M", input: "alloc 1 24 door.c:41\nfree 1\n{last}")
+    expect check_pipe("alloc 1 24 door.c:41\nfree 1\n{last}")
       == stopped_clean("2 events: 1 allocation, 0 writes and 1 free", 96, "line 3: {no_newline}")
   })
 }
@@ -151,38 +159,38 @@ test "a stop before a cut line keeps its own reason" with scenarios {
     each(("free 2", "no block with this id has been allocated"), ("free", "expected free ID"))
 
   with_tool(() => {
-    expect run_command("check --heap 1M", input: "alloc 1 24 door.c:41\n{line}\nfree 1")
+    expect check_pipe("alloc 1 24 door.c:41\n{line}\nfree 1")
       == stopped_clean("1 event: 1 allocation, 0 writes and 0 frees", 96, "line 2: {reason}")
   })
 }
 
 test "the faults before a cut line are reported" with scenarios {
   with_tool(() => {
-    write_file("crash.trace", "alloc 1 24 door.c:41\r\nwrite 1 20 8\r\n\r\nwrite 1 24 1\r")
-    expect run_command("check crash.trace --heap 1M") == CommandResult {
-      exit_code: 2,
-      stdout: """
-        INCOMPLETE: the replay stopped before the end.
-        Replayed 2 events: 1 allocation, 1 write and 0 frees.
-        Heap 96 bytes, shadow map 6 bytes, {default_sizes}.
+    expect check_file("alloc 1 24 door.c:41\r\nwrite 1 20 8\r\n\r\nwrite 1 24 1\r")
+      == CommandResult {
+        exit_code: 2,
+        stdout: """
+          INCOMPLETE: the replay stopped before the end.
+          Replayed 2 events: 1 allocation, 1 write and 0 frees.
+          Heap 96 bytes, shadow map 6 bytes, {default_sizes}.
 
-        1 fault at 1 allocation site.
+          1 fault at 1 allocation site.
 
-        door.c:41: 1 fault
-          1 overrun
-            line 2: wrote 8 bytes at offset 20, into the red zone of a block from door.c:41
-              the block of 24 bytes was allocated on line 1
+          door.c:41: 1 fault
+            1 overrun
+              line 2: wrote 8 bytes at offset 20, into the red zone of a block from door.c:41
+                the block of 24 bytes was allocated on line 1
 
-        {what_can_escape}
-        """,
-      stderr: "liftheap: line 4: {no_newline}\n",
-    }
+          {what_can_escape}
+          """,
+        stderr: "liftheap: line 4: {no_newline}\n",
+      }
   })
 }
 
 test "a trace whose lines end with CR alone is one cut line" with scenarios {
   with_tool(() => {
-    expect run_command("check --heap 1M", input: "# lift 3\ralloc 1 8 door.c:41\rwrite 1 8 1\r")
+    expect check_pipe("# lift 3\ralloc 1 8 door.c:41\rwrite 1 8 1\r")
       == stopped_clean("0 events: 0 allocations, 0 writes and 0 frees", 0, "line 1: {no_newline}")
   })
 }
@@ -195,7 +203,7 @@ test "a stop before the first event gets a report and its own reason" with scena
   )
 
   with_tool(() => {
-    expect run_command("check --heap 1M", input: text)
+    expect check_pipe(text)
       == stopped_clean("0 events: 0 allocations, 0 writes and 0 frees", 0, reason)
   })
 }
@@ -213,11 +221,10 @@ fn expect_plain_result(text: [u8], addresses: AddressRange? = none) {
     CommandResult { exit_code: if replayed.faults == 0 { 0 } else { 1 }, stdout: replayed.text }
   }
 
-  option = addresses.map(range => " --addresses {range.first}-{range.last}") else ""
-  expect run_command("check --heap 1M{option}", input: text) == expected
-  write_file("trace", text)
-  expect run_command("check trace --heap 1M{option}") == expected
-  expect run_command("check trace --heap 1M{option} --short-sites") == CommandResult {
+  option = addresses.map(range => "--addresses {range.first}-{range.last}") else ""
+  expect check_pipe(text, option) == expected
+  expect check_file(text, option) == expected
+  expect check_file(text, "{option} --short-sites") == CommandResult {
     ..expected,
     stdout: plain_text.with_short_sites(expected.stdout, replayed.sites),
   }
@@ -299,7 +306,7 @@ test "whenever a file is changed, it gets one version's report or is refused" wi
   meddling = each(Meddling.all)
   with_tool(() => {
     write_file("trace", first)
-    as_it_was = run_command("check trace --heap 1M")
+    as_it_was = run_check("trace")
     var results = List<CommandResult>(), as_it_became = as_it_was
     loop {
       write_file("trace", first)
@@ -307,13 +314,13 @@ test "whenever a file is changed, it gets one version's report or is refused" wi
       (result, meddled) = sim.pause_at_file_operation(
         results.size + 1,
         1m,
-        () => run_command("check trace --heap 1M"),
+        () => run_check("trace"),
         _ => main_host().run_function(() => meddle(meddling, second)),
       )
       if meddled is none { break }
 
       results.push(result)
-      as_it_became = run_command("check trace --heap 1M")
+      as_it_became = run_check("trace")
     }
 
     // The earliest changes come before the check has looked at the file.
@@ -354,15 +361,14 @@ test "check finds nothing in what generate prints" with scenarios {
   with_tool(() => {
     generated = run_command("generate --events 300 --seed 5")
     expect generated.exit_code == 0 and generated.stderr == ""
-    result = run_command("check --heap 1M", input: generated.stdout)
+    result = check_pipe(generated.stdout)
     expect result.exit_code == 0 and result.stdout.starts_with("Replayed 300 events")
   })
 }
 
 test "check finds as many faults as generate planted" with scenarios {
   with_tool(() => {
-    result =
-      run_command("check --heap 1M", input: run_command("generate --events 300 --bugs 7").stdout)
+    result = check_pipe(run_command("generate --events 300 --bugs 7").stdout)
     expect result.exit_code == 1 and result.stdout.contains("\n7 faults at ")
     expect run_command("generate --events 7 --bugs 7") == CommandResult {
       exit_code: 2,
@@ -388,7 +394,7 @@ test "stores are traced to their blocks, or are stray or outside" with scenarios
     """
 
   with_tool(() => {
-    expect run_command("check --addresses 0x1000-0x1fff --heap 1M", input: text) == CommandResult {
+    expect check_pipe(text, "--addresses 0x1000-0x1fff") == CommandResult {
       exit_code: 1,
       stdout: """
         Replayed 9 events: 2 allocations, 6 writes and 1 free.
@@ -438,8 +444,7 @@ test "stores inside live blocks or outside the range are no faults" with scenari
     """
 
   with_tool(() => {
-    write_file("night.trace", text)
-    expect run_command("check --addresses 4096-8191 night.trace --heap 1M") == CommandResult {
+    expect check_file(text, "--addresses 4096-8191") == CommandResult {
       exit_code: 0,
       stdout: """
         Replayed 12 events: 4 allocations, 7 writes and 1 free.
@@ -471,10 +476,7 @@ test "a store goes to the nearest block within the red zone, and a tie to the lo
     """
 
   with_tool(() => {
-    expect run_command(
-      "check --addresses 0x1000-0x1fff --red-zone 16 --examples 2 --heap 1M",
-      input: text,
-    )
+    expect check_pipe(text, "--addresses 0x1000-0x1fff --red-zone 16 --examples 2")
       == CommandResult {
         exit_code: 1,
         stdout: """
@@ -532,43 +534,42 @@ test "stores forget a freed block that's overlapped, but its id still means it" 
     """
 
   with_tool(() => {
-    expect run_command("check --addresses 0x1000-0x1fff --quarantine 0 --heap 1M", input: text)
-      == CommandResult {
-        exit_code: 1,
-        stdout: """
-          Replayed 11 events: 4 allocations, 5 writes and 2 frees.
-          Heap 432 bytes, shadow map 27 bytes, red zones 32 bytes, quarantine 0 bytes.
-          Addresses 0x1000 to 0x1fff, with 0 stores outside them.
+    expect check_pipe(text, "--addresses 0x1000-0x1fff --quarantine 0") == CommandResult {
+      exit_code: 1,
+      stdout: """
+        Replayed 11 events: 4 allocations, 5 writes and 2 frees.
+        Heap 432 bytes, shadow map 27 bytes, red zones 32 bytes, quarantine 0 bytes.
+        Addresses 0x1000 to 0x1fff, with 0 stores outside them.
 
-          5 faults at 3 allocation sites, and 1 stray write. 2 escaped the shadow map.
+        5 faults at 3 allocation sites, and 1 stray write. 2 escaped the shadow map.
 
-          log.c:12: 3 faults
-            2 stale writes, escaped
-              line 4: wrote 4 bytes at offset 128, into a live block from can.c:95
-                the block of 200 bytes was allocated on line 1 and freed on line 2
-              line 8: wrote 4 bytes at offset 0, into a live block from can.c:95
-                the block of 200 bytes was allocated on line 1 and freed on line 2
-            1 double free
-              line 9: freed again
-                the block of 200 bytes was allocated on line 1 and freed on line 2
+        log.c:12: 3 faults
+          2 stale writes, escaped
+            line 4: wrote 4 bytes at offset 128, into a live block from can.c:95
+              the block of 200 bytes was allocated on line 1 and freed on line 2
+            line 8: wrote 4 bytes at offset 0, into a live block from can.c:95
+              the block of 200 bytes was allocated on line 1 and freed on line 2
+          1 double free
+            line 9: freed again
+              the block of 200 bytes was allocated on line 1 and freed on line 2
 
-          door.c:41: 1 fault
-            1 overrun
-              line 7: wrote 1 byte at offset 8, into the red zone of a block from door.c:41
-                the block of 8 bytes was allocated on line 5
+        door.c:41: 1 fault
+          1 overrun
+            line 7: wrote 1 byte at offset 8, into the red zone of a block from door.c:41
+              the block of 8 bytes was allocated on line 5
 
-          drive.c:7: 1 fault
-            1 overrun
-              line 11: wrote 1 byte at offset 0, into the red zone of a block from drive.c:7
-                the block of 0 bytes was allocated on line 10
+        drive.c:7: 1 fault
+          1 overrun
+            line 11: wrote 1 byte at offset 0, into the red zone of a block from drive.c:7
+              the block of 0 bytes was allocated on line 10
 
-          Near no block: 1 fault
-            1 stray write
-              line 6: wrote 4 bytes at 0x1180
+        Near no block: 1 fault
+          1 stray write
+            line 6: wrote 4 bytes at 0x1180
 
-          {limits_of_stores}
-          """,
-      }
+        {limits_of_stores}
+        """,
+    }
   })
 }
 
@@ -582,24 +583,23 @@ test "addresses go up to 64 bits, and don't wrap round" with scenarios {
     """
 
   with_tool(() => {
-    expect run_command("check --addresses 0x1000-0xffffffffffffffff --heap 1M", input: text)
-      == CommandResult {
-        exit_code: 1,
-        stdout: """
-          Replayed 4 events: 1 allocation, 3 writes and 0 frees.
-          Heap 80 bytes, shadow map 5 bytes, {default_sizes}.
-          Addresses 0x1000 to 0xffffffffffffffff, with 0 stores outside them.
+    expect check_pipe(text, "--addresses 0x1000-0xffffffffffffffff") == CommandResult {
+      exit_code: 1,
+      stdout: """
+        Replayed 4 events: 1 allocation, 3 writes and 0 frees.
+        Heap 80 bytes, shadow map 5 bytes, {default_sizes}.
+        Addresses 0x1000 to 0xffffffffffffffff, with 0 stores outside them.
 
-          2 stray writes.
+        2 stray writes.
 
-          Near no block: 2 faults
-            2 stray writes
-              line 1: wrote 4 bytes at 0xffd
-              line 4: wrote 18446744073709551615 bytes at 0x0
+        Near no block: 2 faults
+          2 stray writes
+            line 1: wrote 4 bytes at 0xffd
+            line 4: wrote 18446744073709551615 bytes at 0x0
 
-          {limits_of_stores}
-          """,
-      }
+        {limits_of_stores}
+        """,
+    }
   })
 }
 
@@ -614,7 +614,7 @@ test "a block that overlaps live ones stops the replay, and names the lowest" wi
     """
 
   with_tool(() => {
-    expect run_command("check --addresses 0x1000-0x1fff --heap 1M", input: text) == CommandResult {
+    expect check_pipe(text, "--addresses 0x1000-0x1fff") == CommandResult {
       exit_code: 2,
       stdout: """
         INCOMPLETE: the replay stopped before the end.
@@ -645,7 +645,7 @@ test "a block that isn't inside the range stops the replay, even if it overlaps"
     """
 
   with_tool(() => {
-    expect run_command("check --addresses 0x1000-0x1fff --heap 1M", input: text) == CommandResult {
+    expect check_pipe(text, "--addresses 0x1000-0x1fff") == CommandResult {
       exit_code: 2,
       stdout: """
         INCOMPLETE: the replay stopped before the end.
@@ -668,10 +668,10 @@ test "a block that isn't inside the range stops the replay, even if it overlaps"
 
 test "a site's folders are dropped with --short-sites, and only then" with scenarios {
   path = "firmware/lift3/src/doors/door.c:41"
-  (option, site) = each((" --short-sites", "door.c:41"), ("", path))
+  (option, site) = each(("--short-sites", "door.c:41"), ("", path))
   text = "alloc 1 24 {path}\nwrite 1 20 8\nfree 1\nwrite 1 0 4\n"
   with_tool(() => {
-    expect run_command("check --heap 1M{option}", input: text) == CommandResult {
+    expect check_pipe(text, option) == CommandResult {
       exit_code: 1,
       stdout: """
         Replayed 4 events: 1 allocation, 2 writes and 1 free.
@@ -707,8 +707,7 @@ test "short names are used wherever a write landed" with scenarios {
     """
 
   with_tool(() => {
-    write_file("night.trace", text)
-    result = run_command("check --short-sites night.trace --heap 1M")
+    result = check_file(text, "--short-sites")
     expect result == CommandResult {
       exit_code: 1,
       stdout: """
@@ -756,7 +755,7 @@ test "a short name is never empty, and its odd bytes are spelled out" with scena
     """
 
   with_tool(() => {
-    result = run_command("check --short-sites --examples 1 --heap 1M", input: text)
+    result = check_pipe(text, "--short-sites --examples 1")
     expect result == CommandResult {
       exit_code: 1,
       stdout: """
@@ -805,10 +804,7 @@ test "stores get short names too" with scenarios {
     """
 
   with_tool(() => {
-    result = run_command(
-      "check --addresses 0x1000-0x1fff --quarantine 0 --short-sites --heap 1M",
-      input: text,
-    )
+    result = check_pipe(text, "--addresses 0x1000-0x1fff --quarantine 0 --short-sites")
     expect result == CommandResult {
       exit_code: 1,
       stdout: """
@@ -847,7 +843,7 @@ test "a report that's incomplete gets short names too" with scenarios {
     """
 
   with_tool(() => {
-    result = run_command("check --short-sites --addresses 0x1000-0x1fff --heap 1M", input: text)
+    result = check_pipe(text, "--short-sites --addresses 0x1000-0x1fff")
     expect result == CommandResult {
       exit_code: 2,
       stdout: """
@@ -880,19 +876,19 @@ test "the help lists --short-sites, which takes no value and is only for check" 
 
 test "free(NULL) counts as a free, and does nothing else" with scenarios {
   with_tool(() => {
-    write_file("night.trace", "free 0\nalloc 1 8 a.c:1\nwrite 1 0 8\nfree 0x0\nfree 1\nfree 0\n")
-    expect run_command("check night.trace --heap 1M") == CommandResult {
-      stdout: """
-        Replayed 6 events: 1 allocation, 1 write and 4 frees.
-        Heap 80 bytes, shadow map 5 bytes, {default_sizes}.
+    expect check_file("free 0\nalloc 1 8 a.c:1\nwrite 1 0 8\nfree 0x0\nfree 1\nfree 0\n")
+      == CommandResult {
+        stdout: """
+          Replayed 6 events: 1 allocation, 1 write and 4 frees.
+          Heap 80 bytes, shadow map 5 bytes, {default_sizes}.
 
-        No faults found.
+          No faults found.
 
-        {what_can_escape}
-        """,
-    }
+          {what_can_escape}
+          """,
+      }
 
-    result = run_command("check --heap 1M", input: "alloc 1 8 a.c:1\nfree 0\nwrite 1 8 1\n")
+    result = check_pipe("alloc 1 8 a.c:1\nfree 0\nwrite 1 8 1\n")
     expect result.exit_code == 1
       and result.stdout.contains("\na.c:1: 1 fault\n  1 overrun\n    line 3: ")
   })
@@ -901,7 +897,7 @@ test "free(NULL) counts as a free, and does nothing else" with scenarios {
 test "a write through NULL still stops the replay" with scenarios {
   text = "alloc 0x1000 8 a.c:1\nfree 0\nstore 0x1008 1\nfree 0\nwrite 0 0 4\nstore 0x1008 1\n"
   with_tool(() => {
-    expect run_command("check --addresses 0x1000-0x1fff --heap 1M", input: text) == CommandResult {
+    expect check_pipe(text, "--addresses 0x1000-0x1fff") == CommandResult {
       exit_code: 2,
       stdout: """
         INCOMPLETE: the replay stopped before the end.
@@ -926,7 +922,7 @@ test "a write through NULL still stops the replay" with scenarios {
 test "0 is an ordinary id once a block has had it" with scenarios {
   text = "free 0\nalloc 0 8 a.c:1\nfree 0\nfree 0\nwrite 0 0 4\n"
   with_tool(() => {
-    expect run_command("check --heap 1M", input: text) == CommandResult {
+    expect check_pipe(text) == CommandResult {
       exit_code: 1,
       stdout: """
         Replayed 5 events: 1 allocation, 1 write and 3 frees.
@@ -951,7 +947,7 @@ test "0 is an ordinary id once a block has had it" with scenarios {
 test "a short name isn't that of a site with no fault" with scenarios {
   text = "alloc 1 8 ramp.c:7\nalloc 2 8 lift/cabin/ramp.c:7\nwrite 2 8 1\n"
   with_tool(() => {
-    expect run_command("check --short-sites --heap 1M", input: text) == CommandResult {
+    expect check_pipe(text, "--short-sites") == CommandResult {
       exit_code: 1,
       stdout: """
         Replayed 3 events: 2 allocations, 1 write and 0 frees.
@@ -984,7 +980,7 @@ test "a freed block's site keeps a name long, but none at or after a stop does" 
     """
 
   with_tool(() => {
-    expect run_command("check --short-sites --examples 0 --heap 1M", input: text) == CommandResult {
+    expect check_pipe(text, "--short-sites --examples 0") == CommandResult {
       exit_code: 2,
       stdout: """
         INCOMPLETE: the replay stopped before the end.
@@ -1016,7 +1012,7 @@ test "a store that wipes out a freed block from afar is a stale write at its sit
     """
 
   with_tool(() => {
-    result = run_command("check --addresses 0x1000-0x1fff --heap 1M", input: text)
+    result = check_pipe(text, "--addresses 0x1000-0x1fff")
     expect result == CommandResult {
       exit_code: 1,
       stdout: """
@@ -1052,7 +1048,7 @@ test "a store that starts near no block goes to the lowest that's near any of it
     """
 
   with_tool(() => {
-    result = run_command("check --addresses 0x1000-0x1fff --examples 0 --heap 1M", input: text)
+    result = check_pipe(text, "--addresses 0x1000-0x1fff --examples 0")
     expect result == CommandResult {
       exit_code: 1,
       stdout: """
@@ -1086,7 +1082,7 @@ test "a store stays stray if no write could start so far before its block" with 
     """
 
   with_tool(() => {
-    result = run_command("check --addresses 0x1000-0xffffffffffffffff --heap 1M", input: text)
+    result = check_pipe(text, "--addresses 0x1000-0xffffffffffffffff")
     expect result == CommandResult {
       exit_code: 1,
       stdout: """
@@ -1115,7 +1111,7 @@ test "a stale write through a reused id is blamed on the new block, as README.md
     with scenarios {
   text = "alloc 0x1000 64 a.c:1\nfree 0x1000\nalloc 0x1000 8 b.c:2\nwrite 0x1000 32 4\n"
   with_tool(() => {
-    result = run_command("check --heap 1M", input: text)
+    result = check_pipe(text)
     expect result.exit_code == 1 and result.stdout.contains("\nb.c:2: 1 fault\n  1 overrun\n")
   })
 }
@@ -1141,38 +1137,37 @@ test "the quarantine lets its oldest block go first, and one that's too large sk
     """
 
   with_tool(() => {
-    expect run_command("check --red-zone 16 --quarantine 96 --heap 1M", input: text)
-      == CommandResult {
-        exit_code: 1,
-        stdout: """
-          Replayed 14 events: 5 allocations, 5 writes and 4 frees.
-          Heap 256 bytes, shadow map 16 bytes, red zones 16 bytes, quarantine 96 bytes.
+    expect check_pipe(text, "--red-zone 16 --quarantine 96") == CommandResult {
+      exit_code: 1,
+      stdout: """
+        Replayed 14 events: 5 allocations, 5 writes and 4 frees.
+        Heap 256 bytes, shadow map 16 bytes, red zones 16 bytes, quarantine 96 bytes.
 
-          5 faults at 3 allocation sites. 1 escaped the shadow map.
+        5 faults at 3 allocation sites. 1 escaped the shadow map.
 
-          a.c:1: 3 faults
-            2 stale writes
-              line 8: wrote 1 byte at offset 0, into a quarantined block from a.c:1
-                the block of 16 bytes was allocated on line 1 and freed on line 5
-              line 11: wrote 1 byte at offset 0, into a freed block from a.c:1, out of quarantine
-                the block of 16 bytes was allocated on line 1 and freed on line 5
-            1 stale write, escaped
-              line 14: wrote 1 byte at offset 0, into a live block from e.c:5
-                the block of 16 bytes was allocated on line 1 and freed on line 5
+        a.c:1: 3 faults
+          2 stale writes
+            line 8: wrote 1 byte at offset 0, into a quarantined block from a.c:1
+              the block of 16 bytes was allocated on line 1 and freed on line 5
+            line 11: wrote 1 byte at offset 0, into a freed block from a.c:1, out of quarantine
+              the block of 16 bytes was allocated on line 1 and freed on line 5
+          1 stale write, escaped
+            line 14: wrote 1 byte at offset 0, into a live block from e.c:5
+              the block of 16 bytes was allocated on line 1 and freed on line 5
 
-          d.c:4: 1 fault
-            1 stale write
-              line 9: wrote 1 byte at offset 0, into a freed block from d.c:4, out of quarantine
-                the block of 65 bytes was allocated on line 4 and freed on line 7
+        d.c:4: 1 fault
+          1 stale write
+            line 9: wrote 1 byte at offset 0, into a freed block from d.c:4, out of quarantine
+              the block of 65 bytes was allocated on line 4 and freed on line 7
 
-          b.c:2: 1 fault
-            1 stale write
-              line 12: wrote 1 byte at offset 0, into a quarantined block from b.c:2
-                the block of 16 bytes was allocated on line 2 and freed on line 6
+        b.c:2: 1 fault
+          1 stale write
+            line 12: wrote 1 byte at offset 0, into a quarantined block from b.c:2
+              the block of 16 bytes was allocated on line 2 and freed on line 6
 
-          {what_can_escape}
-          """,
-      }
+        {what_can_escape}
+        """,
+    }
   })
 }
 
@@ -1272,8 +1267,7 @@ test "a free inside a block stops the replay, and a store into a live neighbor p
     """
 
   with_tool(() => {
-    write_file("pool.trace", text)
-    expect run_command("check --addresses 0x1000-0x1fff pool.trace --heap 1M") == CommandResult {
+    expect check_file(text, "--addresses 0x1000-0x1fff") == CommandResult {
       exit_code: 2,
       stdout: """
         INCOMPLETE: the replay stopped before the end.
@@ -1309,7 +1303,7 @@ test "a block that no heap could hold stops the replay, and hides later faults" 
     """
 
   with_tool(() => {
-    expect run_command("check --heap 1M", input: text) == CommandResult {
+    expect check_pipe(text) == CommandResult {
       exit_code: 2,
       stdout: """
         INCOMPLETE: the replay stopped before the end.
@@ -1327,7 +1321,7 @@ test "a block that no heap could hold stops the replay, and hides later faults" 
 
 test "a red zone that isn't a multiple of 16 is refused for that" with scenarios {
   with_tool(() => {
-    result = run_command("check --red-zone 24 --heap 1M", input: "alloc 1 8 a.c:1\n")
+    result = check_pipe("alloc 1 8 a.c:1\n", "--red-zone 24")
     expect result.exit_code == 2 and result.stdout == "" and result.stderr.contains("multiple")
   })
 }
