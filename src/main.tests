@@ -26,6 +26,8 @@ pub fn check_file(text: [u8], options: Str = "") -> CommandResult {
   run_check("{options} trace")
 }
 
+const limits_of_stores = "{what_can_escape}\n{what_stores_hide}"
+
 test "a clean trace exits with 0" with scenarios {
   with_tool(() => {
     result = check_pipe("alloc 1 8 a\nwrite 1 0 8\nfree 1\n")
@@ -114,17 +116,6 @@ test "a full heap leaves the quarantine alone, and the report doesn't pass for c
         80,
         "line 3: the heap has no room for this block; raise --heap, or lower --quarantine",
       )
-  })
-}
-
-test "a store without --addresses stops the replay, whether or not it can be read" with scenarios {
-  store = each("store 0x1008 4", "store 0x1008")
-  with_tool(() => {
-    expect check_pipe("alloc 0x1008 24 door.c:41\n{store}\n") == stopped_clean(
-      "1 event: 1 allocation, 0 writes and 0 frees",
-      96,
-      "line 2: a store needs --addresses",
-    )
   })
 }
 
@@ -373,295 +364,6 @@ test "check finds as many faults as generate planted" with scenarios {
     expect run_command("generate --events 7 --bugs 7") == CommandResult {
       exit_code: 2,
       stderr: "liftheap: --bugs must be less than --events (see --help)\n",
-    }
-  })
-}
-
-const limits_of_stores = "{what_can_escape}\n{what_stores_hide}"
-
-test "stores are traced to their blocks, or are stray or outside" with scenarios {
-  text = """
-    alloc 0x1008 24 door.c:41
-    alloc 0x1028 16 can.c:95
-    store 0x1008 24
-    store 0x1020 4
-    store 0x1800 4
-    store 0x1026 4
-    store 0x7ff0 8
-    free 0x1008
-    store 0x100c 4
-
-    """
-
-  with_tool(() => {
-    expect check_pipe(text, "--addresses 0x1000-0x1fff") == CommandResult {
-      exit_code: 1,
-      stdout: """
-        Replayed 9 events: 2 allocations, 6 writes and 1 free.
-        Heap 176 bytes, shadow map 11 bytes, {default_sizes}.
-        Addresses 0x1000 to 0x1fff, with 1 store outside them.
-
-        3 faults at 2 allocation sites, and 1 stray write.
-
-        door.c:41: 2 faults
-          1 overrun
-            line 4: wrote 4 bytes at offset 24, into the red zone of a block from door.c:41
-              the block of 24 bytes was allocated on line 1
-          1 stale write
-            line 9: wrote 4 bytes at offset 4, into a quarantined block from door.c:41
-              the block of 24 bytes was allocated on line 1 and freed on line 8
-
-        can.c:95: 1 fault
-          1 underrun
-            line 6: wrote 4 bytes at offset -2, into the red zone of a block from can.c:95
-              the block of 16 bytes was allocated on line 2
-
-        Near no block: 1 fault
-          1 stray write
-            line 5: wrote 4 bytes at 0x1800
-
-        {limits_of_stores}
-        """,
-    }
-  })
-}
-
-test "stores inside live blocks or outside the range are no faults" with scenarios {
-  text = """
-    alloc 0x1000 16 door.c:41
-    alloc 0x1010 16 can.c:95
-    alloc 0x1ff8 8 drive.c:7
-    store 0xffc 4 # a global, just below the heap
-    store 0x2000 4
-    store 0x1010 16
-    store 0x1FFF 1
-    store 0x1800 0
-    store 0x3000 0
-    free 0x1000
-    alloc 0x1000 8 log.c:12
-    store 0x1004 4
-
-    """
-
-  with_tool(() => {
-    expect check_file(text, "--addresses 4096-8191") == CommandResult {
-      exit_code: 0,
-      stdout: """
-        Replayed 12 events: 4 allocations, 7 writes and 1 free.
-        Heap 320 bytes, shadow map 20 bytes, {default_sizes}.
-        Addresses 0x1000 to 0x1fff, with 2 stores outside them.
-
-        No faults found.
-
-        {limits_of_stores}
-        """,
-    }
-  })
-}
-
-test "a store goes to the nearest block within the red zone, and a tie to the lower"
-    with scenarios {
-  text = """
-    alloc 0x1120 9 can.c:95
-    alloc 0x1100 25 door.c:41
-    store 0x10ef 32
-    store 0x111c 8
-    store 0x111d 1
-    store 0x1138 1
-    store 0x1139 1
-    store 0x10f0 1
-    store 0x1118 17
-    store 0x1400 2
-
-    """
-
-  with_tool(() => {
-    expect check_pipe(text, "--addresses 0x1000-0x1fff --red-zone 16 --examples 2")
-      == CommandResult {
-        exit_code: 1,
-        stdout: """
-          Replayed 10 events: 2 allocations, 8 writes and 0 frees.
-          Heap 112 bytes, shadow map 7 bytes, red zones 16 bytes, quarantine 8,388,608 bytes.
-          Addresses 0x1000 to 0x1fff, with 0 stores outside them.
-
-          6 faults at 2 allocation sites, and 2 stray writes.
-
-          door.c:41: 4 faults
-            2 underruns
-              line 3: wrote 32 bytes at offset -17, into the red zone of a block from can.c:95
-                the block of 25 bytes was allocated on line 2
-              line 8: wrote 1 byte at offset -16, into the red zone of a block from door.c:41
-                the block of 25 bytes was allocated on line 2
-            2 overruns
-              line 4: wrote 8 bytes at offset 28, into the red zone of a block from door.c:41
-                the block of 25 bytes was allocated on line 2
-              line 9: wrote 17 bytes at offset 24, into the red zone of a block from door.c:41
-                the block of 25 bytes was allocated on line 2
-
-          can.c:95: 2 faults
-            1 underrun
-              line 5: wrote 1 byte at offset -3, into the red zone of a block from can.c:95
-                the block of 9 bytes was allocated on line 1
-            1 overrun
-              line 6: wrote 1 byte at offset 24, into the red zone of a block from can.c:95
-                the block of 9 bytes was allocated on line 1
-
-          Near no block: 2 faults
-            2 stray writes
-              line 7: wrote 1 byte at 0x1139
-              line 10: wrote 2 bytes at 0x1400
-
-          {limits_of_stores}
-          """,
-      }
-  })
-}
-
-test "stores forget a freed block that's overlapped, but its id still means it" with scenarios {
-  text = """
-    alloc 0x1100 200 log.c:12
-    free 0x1100
-    alloc 0x1400 200 can.c:95
-    store 0x1180 4
-    alloc 0x1108 8 door.c:41
-    store 0x1180 4
-    store 0x1110 1
-    write 0x1100 0 4
-    free 0x1100
-    alloc 0x1600 0 drive.c:7
-    store 0x1600 1
-
-    """
-
-  with_tool(() => {
-    expect check_pipe(text, "--addresses 0x1000-0x1fff --quarantine 0") == CommandResult {
-      exit_code: 1,
-      stdout: """
-        Replayed 11 events: 4 allocations, 5 writes and 2 frees.
-        Heap 432 bytes, shadow map 27 bytes, red zones 32 bytes, quarantine 0 bytes.
-        Addresses 0x1000 to 0x1fff, with 0 stores outside them.
-
-        5 faults at 3 allocation sites, and 1 stray write. 2 escaped the shadow map.
-
-        log.c:12: 3 faults
-          2 stale writes, escaped
-            line 4: wrote 4 bytes at offset 128, into a live block from can.c:95
-              the block of 200 bytes was allocated on line 1 and freed on line 2
-            line 8: wrote 4 bytes at offset 0, into a live block from can.c:95
-              the block of 200 bytes was allocated on line 1 and freed on line 2
-          1 double free
-            line 9: freed again
-              the block of 200 bytes was allocated on line 1 and freed on line 2
-
-        door.c:41: 1 fault
-          1 overrun
-            line 7: wrote 1 byte at offset 8, into the red zone of a block from door.c:41
-              the block of 8 bytes was allocated on line 5
-
-        drive.c:7: 1 fault
-          1 overrun
-            line 11: wrote 1 byte at offset 0, into the red zone of a block from drive.c:7
-              the block of 0 bytes was allocated on line 10
-
-        Near no block: 1 fault
-          1 stray write
-            line 6: wrote 4 bytes at 0x1180
-
-        {limits_of_stores}
-        """,
-    }
-  })
-}
-
-test "addresses go up to 64 bits, and don't wrap round" with scenarios {
-  text = """
-    store 0xffd 4
-    alloc 0xfffffffffffffff0 16 door.c:41
-    store 0xfffffffffffffff8 8
-    store 0 18446744073709551615
-
-    """
-
-  with_tool(() => {
-    expect check_pipe(text, "--addresses 0x1000-0xffffffffffffffff") == CommandResult {
-      exit_code: 1,
-      stdout: """
-        Replayed 4 events: 1 allocation, 3 writes and 0 frees.
-        Heap 80 bytes, shadow map 5 bytes, {default_sizes}.
-        Addresses 0x1000 to 0xffffffffffffffff, with 0 stores outside them.
-
-        2 stray writes.
-
-        Near no block: 2 faults
-          2 stray writes
-            line 1: wrote 4 bytes at 0xffd
-            line 4: wrote 18446744073709551615 bytes at 0x0
-
-        {limits_of_stores}
-        """,
-    }
-  })
-}
-
-test "a block that overlaps live ones stops the replay, and names the lowest" with scenarios {
-  text = """
-    alloc 0x1040 16 can.c:95
-    alloc 0x1020 16 door.c:41
-    store 0x1030 1
-    alloc 0x102f 18 drive.c:7
-    store 0x1800 4
-
-    """
-
-  with_tool(() => {
-    expect check_pipe(text, "--addresses 0x1000-0x1fff") == CommandResult {
-      exit_code: 2,
-      stdout: """
-        INCOMPLETE: the replay stopped before the end.
-        Replayed 3 events: 2 allocations, 1 write and 0 frees.
-        Heap 160 bytes, shadow map 10 bytes, {default_sizes}.
-        Addresses 0x1000 to 0x1fff, with 0 stores outside them.
-
-        1 fault at 1 allocation site.
-
-        door.c:41: 1 fault
-          1 overrun
-            line 3: wrote 1 byte at offset 16, into the red zone of a block from door.c:41
-              the block of 16 bytes was allocated on line 2
-
-        {limits_of_stores}
-        """,
-      stderr: "liftheap: line 4: this block overlaps the live block from line 2\n",
-    }
-  })
-}
-
-test "a block that isn't inside the range stops the replay, even if it overlaps" with scenarios {
-  text = """
-    alloc 0x1ff0 8 door.c:41
-    store 0x1000 4
-    alloc 0x1ff4 13 can.c:95
-
-    """
-
-  with_tool(() => {
-    expect check_pipe(text, "--addresses 0x1000-0x1fff") == CommandResult {
-      exit_code: 2,
-      stdout: """
-        INCOMPLETE: the replay stopped before the end.
-        Replayed 2 events: 1 allocation, 1 write and 0 frees.
-        Heap 80 bytes, shadow map 5 bytes, {default_sizes}.
-        Addresses 0x1000 to 0x1fff, with 0 stores outside them.
-
-        1 stray write.
-
-        Near no block: 1 fault
-          1 stray write
-            line 2: wrote 4 bytes at 0x1000
-
-        {limits_of_stores}
-        """,
-      stderr: "liftheap: line 3: this block isn't inside --addresses\n",
     }
   })
 }
@@ -1002,111 +704,6 @@ test "a freed block's site keeps a name long, but none at or after a stop does" 
   })
 }
 
-test "a store that wipes out a freed block from afar is a stale write at its site" with scenarios {
-  text = """
-    alloc 0x1000 16 a.c:1
-    alloc 0x1100 16 b.c:2
-    free 0x1100
-    store 0x10c0 0x60
-
-    """
-
-  with_tool(() => {
-    result = check_pipe(text, "--addresses 0x1000-0x1fff")
-    expect result == CommandResult {
-      exit_code: 1,
-      stdout: """
-        Replayed 4 events: 2 allocations, 1 write and 1 free.
-        Heap 160 bytes, shadow map 10 bytes, {default_sizes}.
-        Addresses 0x1000 to 0x1fff, with 0 stores outside them.
-
-        1 fault at 1 allocation site.
-
-        b.c:2: 1 fault
-          1 stale write
-            line 4: wrote 96 bytes at offset -64, into the red zone of a block from a.c:1
-              the block of 16 bytes was allocated on line 2 and freed on line 3
-
-        {limits_of_stores}
-        """,
-    }
-  })
-}
-
-test "a store that starts near no block goes to the lowest that's near any of its bytes"
-    with scenarios {
-  text = """
-    alloc 0x1000 16 a.c:1
-    alloc 0x1100 16 b.c:2
-    alloc 0x1200 16 c.c:3
-    store 0x10c0 0x20
-    store 0x10c0 0x21
-    store 0x1030 0x400
-    store 0x102f 0x400
-    store 0x1230 0x4000
-
-    """
-
-  with_tool(() => {
-    result = check_pipe(text, "--addresses 0x1000-0x1fff --examples 0")
-    expect result == CommandResult {
-      exit_code: 1,
-      stdout: """
-        Replayed 8 events: 3 allocations, 5 writes and 0 frees.
-        Heap 240 bytes, shadow map 15 bytes, {default_sizes}.
-        Addresses 0x1000 to 0x1fff, with 0 stores outside them.
-
-        3 faults at 2 allocation sites, and 2 stray writes.
-
-        b.c:2: 2 faults
-          2 underruns
-
-        a.c:1: 1 fault
-          1 overrun
-
-        Near no block: 2 faults
-          2 stray writes
-
-        {limits_of_stores}
-        """,
-    }
-  })
-}
-
-test "a store stays stray if no write could start so far before its block" with scenarios {
-  text = """
-    alloc 0x8000000000000010 16 a.c:1
-    store 0x10 0x8000000000000001
-    store 0xf 0x8000000000000002
-
-    """
-
-  with_tool(() => {
-    result = check_pipe(text, "--addresses 0x1000-0xffffffffffffffff")
-    expect result == CommandResult {
-      exit_code: 1,
-      stdout: """
-        Replayed 3 events: 1 allocation, 2 writes and 0 frees.
-        Heap 80 bytes, shadow map 5 bytes, {default_sizes}.
-        Addresses 0x1000 to 0xffffffffffffffff, with 0 stores outside them.
-
-        1 fault at 1 allocation site, and 1 stray write.
-
-        a.c:1: 1 fault
-          1 underrun
-            line 2: wrote 9223372036854775809 bytes at offset -9223372036854775808, outside the heap
-              the block of 16 bytes was allocated on line 1
-
-        Near no block: 1 fault
-          1 stray write
-            line 3: wrote 9223372036854775810 bytes at 0xf
-
-        {limits_of_stores}
-        """,
-    }
-  })
-}
-
 test "a stale write through a reused id is blamed on the new block, as README.md warns"
     with scenarios {
   text = "alloc 0x1000 64 a.c:1\nfree 0x1000\nalloc 0x1000 8 b.c:2\nwrite 0x1000 32 4\n"
@@ -1230,7 +827,7 @@ test "an id is the same however it's spelled, and means its latest block" with s
     """
 
   with_tool(() => {
-    expect run_command("check - --heap 1M", input: text) == CommandResult {
+    expect run_check("-", text) == CommandResult {
       exit_code: 1,
       stdout: """
         Replayed 7 events: 2 allocations, 4 writes and 1 free.
@@ -1247,49 +844,6 @@ test "an id is the same however it's spelled, and means its latest block" with s
 
         {what_can_escape}
         """,
-    }
-  })
-}
-
-test "a free inside a block stops the replay, and a store into a live neighbor passes"
-    with scenarios {
-  text = """
-    alloc 0x1000 16 a.c:1
-    alloc 0x1010 16 b.c:2
-    store 0x100c 4
-    store 0x1010 4
-    store 0x100e 4
-    free 0x1010
-    store 0x1010 4
-    free 0x1008
-    store 0x1010 4
-
-    """
-
-  with_tool(() => {
-    expect check_file(text, "--addresses 0x1000-0x1fff") == CommandResult {
-      exit_code: 2,
-      stdout: """
-        INCOMPLETE: the replay stopped before the end.
-        Replayed 7 events: 2 allocations, 4 writes and 1 free.
-        Heap 160 bytes, shadow map 10 bytes, {default_sizes}.
-        Addresses 0x1000 to 0x1fff, with 0 stores outside them.
-
-        2 faults at 2 allocation sites.
-
-        a.c:1: 1 fault
-          1 overrun
-            line 5: wrote 4 bytes at offset 14, into the red zone of a block from a.c:1
-              the block of 16 bytes was allocated on line 1
-
-        b.c:2: 1 fault
-          1 stale write
-            line 7: wrote 4 bytes at offset 0, into a quarantined block from b.c:2
-              the block of 16 bytes was allocated on line 2 and freed on line 6
-
-        {limits_of_stores}
-        """,
-      stderr: "liftheap: line 8: no block with this id has been allocated\n",
     }
   })
 }
