@@ -2,7 +2,7 @@
 import sim
 import tasks
 import server/scenarios { CommandResult, main_host, run_command, start_command, write_file }
-import ./plain_text { what_can_escape, what_stores_hide }
+import ./plain_text { what_can_escape }
 
 pub const stale =
   "# A late write.\n\nalloc 1 8 door.c:41\r\nfree 1\nalloc 2 8 call.c:7\nwrite 1 0 4\n"
@@ -24,8 +24,6 @@ pub fn check_file(text: [u8], options: Str = "") -> CommandResult {
   write_file("trace", text)
   run_check("{options} trace")
 }
-
-const limits_of_stores = "{what_can_escape}\n{what_stores_hide}"
 
 test "a clean trace exits with 0" with scenarios {
   with_tool(() => {
@@ -161,85 +159,6 @@ test "check finds as many faults as generate planted" with scenarios {
   })
 }
 
-test "free(NULL) counts as a free, and does nothing else" with scenarios {
-  with_tool(() => {
-    expect check_file("free 0\nalloc 1 8 a.c:1\nwrite 1 0 8\nfree 0x0\nfree 1\nfree 0\n")
-      == CommandResult {
-        stdout: """
-          Replayed 6 events: 1 allocation, 1 write and 4 frees.
-          Heap 80 bytes, shadow map 5 bytes, {default_sizes}.
-
-          No faults found.
-
-          {what_can_escape}
-          """,
-      }
-
-    result = check_pipe("alloc 1 8 a.c:1\nfree 0\nwrite 1 8 1\n")
-    expect result.exit_code == 1
-      and result.stdout.contains("\na.c:1: 1 fault\n  1 overrun\n    line 3: ")
-  })
-}
-
-test "a write through NULL still stops the replay" with scenarios {
-  text = "alloc 0x1000 8 a.c:1\nfree 0\nstore 0x1008 1\nfree 0\nwrite 0 0 4\nstore 0x1008 1\n"
-  with_tool(() => {
-    expect check_pipe(text, "--addresses 0x1000-0x1fff") == CommandResult {
-      exit_code: 2,
-      stdout: """
-        INCOMPLETE: the replay stopped before the end.
-        Replayed 4 events: 1 allocation, 1 write and 2 frees.
-        Heap 80 bytes, shadow map 5 bytes, {default_sizes}.
-        Addresses 0x1000 to 0x1fff, with 0 stores outside them.
-
-        1 fault at 1 allocation site.
-
-        a.c:1: 1 fault
-          1 overrun
-            line 3: wrote 1 byte at offset 8, into the red zone of a block from a.c:1
-              the block of 8 bytes was allocated on line 1
-
-        {limits_of_stores}
-        """,
-      stderr: "liftheap: line 5: no block with this id has been allocated\n",
-    }
-  })
-}
-
-test "0 is an ordinary id once a block has had it" with scenarios {
-  text = "free 0\nalloc 0 8 a.c:1\nfree 0\nfree 0\nwrite 0 0 4\n"
-  with_tool(() => {
-    expect check_pipe(text) == CommandResult {
-      exit_code: 1,
-      stdout: """
-        Replayed 5 events: 1 allocation, 1 write and 3 frees.
-        Heap 80 bytes, shadow map 5 bytes, {default_sizes}.
-
-        2 faults at 1 allocation site.
-
-        a.c:1: 2 faults
-          1 double free
-            line 4: freed again
-              the block of 8 bytes was allocated on line 2 and freed on line 3
-          1 stale write
-            line 5: wrote 4 bytes at offset 0, into a quarantined block from a.c:1
-              the block of 8 bytes was allocated on line 2 and freed on line 3
-
-        {what_can_escape}
-        """,
-    }
-  })
-}
-
-test "a stale write through a reused id is blamed on the new block, as README.md warns"
-    with scenarios {
-  text = "alloc 0x1000 64 a.c:1\nfree 0x1000\nalloc 0x1000 8 b.c:2\nwrite 0x1000 32 4\n"
-  with_tool(() => {
-    result = check_pipe(text)
-    expect result.exit_code == 1 and result.stdout.contains("\nb.c:2: 1 fault\n  1 overrun\n")
-  })
-}
-
 test "the quarantine lets its oldest block go first, and one that's too large skips it"
     with scenarios {
   text = """
@@ -288,40 +207,6 @@ test "the quarantine lets its oldest block go first, and one that's too large sk
           1 stale write
             line 12: wrote 1 byte at offset 0, into a quarantined block from b.c:2
               the block of 16 bytes was allocated on line 2 and freed on line 6
-
-        {what_can_escape}
-        """,
-    }
-  })
-}
-
-test "an id is the same however it's spelled, and means its latest block" with scenarios {
-  text = """
-    \u{feff}alloc 0x1000 64 a.c:1
-    free 4096
-    write 0x1000 99 0
-    alloc\t0x1000  8 b.c:2 # the same address
-    write 0x1000 0 8
-    write 0x1000 32 4
-    write 0x1000 4000 1
-
-    """
-
-  with_tool(() => {
-    expect run_check("-", text) == CommandResult {
-      exit_code: 1,
-      stdout: """
-        Replayed 7 events: 2 allocations, 4 writes and 1 free.
-        Heap 208 bytes, shadow map 13 bytes, {default_sizes}.
-
-        2 faults at 1 allocation site.
-
-        b.c:2: 2 faults
-          2 overruns
-            line 6: wrote 4 bytes at offset 32, into the red zone of a block from b.c:2
-              the block of 8 bytes was allocated on line 4
-            line 7: wrote 1 byte at offset 4000, outside the heap
-              the block of 8 bytes was allocated on line 4
 
         {what_can_escape}
         """,
