@@ -21,6 +21,19 @@ fn plan_for(seed: Int, cores: Int, piece_size: Size) -> Plan {
   Plan { setup, cores, piece_size }
 }
 
+fn any_plan(seed: Int, cut: u8) -> Plan { plan_for(seed, 1 + seed.floor_mod(5), 1 + Int(cut)) }
+
+fn check_text(text: [u8], plan: Plan) -> Outcome { check(file_of(text), text.size, plan) }
+
+fn plain_result(text: [u8], setup: Setup) -> plain.Expected {
+  plain.check(text, setup.settings, setup.max_examples, setup.addresses)
+}
+
+fn expect_plain(outcome: Outcome, text: [u8], plan: Plan) {
+  expected = plain_result(text, plan.setup)
+  expect outcome.stop == expected.stop and report.text(outcome) == expected.text
+}
+
 test "any cores and pieces give the plain report" (
   seed: Int,
   ids: samples.Ids,
@@ -28,10 +41,8 @@ test "any cores and pieces give the plain report" (
   cut: u8,
 ) {
   text = samples.any_trace(seed, ids, lines)
-  plan = plan_for(seed, 1 + seed.floor_mod(5), 1 + Int(cut))
-  expected = plain.check(text, plan.setup.settings, plan.setup.max_examples)
-  outcome = check(file_of(text), text.size, plan)
-  expect outcome.stop == expected.stop and report.text(outcome) == expected.text
+  plan = any_plan(seed, cut)
+  expect_plain(check_text(text, plan), text, plan)
 }
 
 test "any cores and pieces give the plain report of stores" (
@@ -41,11 +52,9 @@ test "any cores and pieces give the plain report of stores" (
   cut: u8,
 ) {
   text = store_samples.any_trace(seed, layout, lines)
-  var plan = plan_for(seed, 1 + seed.floor_mod(5), 1 + Int(cut))
+  var plan = any_plan(seed, cut)
   plan.setup.addresses = layout.range()
-  expected = plain.check(text, plan.setup.settings, plan.setup.max_examples, plan.setup.addresses)
-  outcome = check(file_of(text), text.size, plan)
-  expect outcome.stop == expected.stop and report.text(outcome) == expected.text
+  expect_plain(check_text(text, plan), text, plan)
 }
 
 test "any cores and pieces give the plain report with short names" (
@@ -59,10 +68,10 @@ test "any cores and pieces give the plain report with short names" (
     .replace("door.c:41", "ramp.c:7")
     .replace("door.c:42", `lift\motor/ramp.c:7`)
     .replace("queue.c:1187", "cabin/ramp.c:7")
-  var plan = plan_for(seed, 1 + seed.floor_mod(5), 1 + Int(cut))
+  var plan = any_plan(seed, cut)
   plan.setup.max_examples = each(0, 1, 99)
-  expected = plain.check(text, plan.setup.settings, plan.setup.max_examples)
-  var outcome = check(file_of(text), text.size, plan)
+  expected = plain_result(text, plan.setup)
+  var outcome = check_text(text, plan)
   outcome.sites.shorten(outcome.faults.named_sites())
   expect report.text(outcome) == plain_text.with_short_sites(expected.text, expected.sites)
 }
@@ -83,12 +92,12 @@ test "a short name leads to just one replayed site, however the replay stops" (s
   for k in 1..5 { text.add("alloc 1{k}0 8 {sites[k]}\nfree 1{k}0\n") }
   text.add("alloc {stopper.replace("SITE", sites[5])}\nalloc 170 8 {sites[6]}\n")
 
-  var plan = plan_for(seed, 1 + seed.floor_mod(5), 1 + Int(cut))
+  var plan = any_plan(seed, cut)
   if stopper.starts_with("101") {
     plan.setup.addresses = AddressRange { first: 100, last: 199 }
   }
 
-  var outcome = check(file_of(text), text.size, plan)
+  var outcome = check_text(text, plan)
   outcome.sites.shorten(outcome.faults.named_sites())
   heading = report.text(outcome)
       .lines()
@@ -110,9 +119,7 @@ test "every cut of an odd trace gets the plain report, on any cores" {
   whole = concat([each("", "\u{feff}"), samples.any_trace(seed, :mixed, 10)])
   for size in 0..=whole.size {
     (text, plan) = (whole[..size], plan_for(seed, 1 + size % 4, 1 + size % 61))
-    expected = plain.check(text, plan.setup.settings, plan.setup.max_examples)
-    outcome = check(file_of(text), size, plan)
-    expect outcome.stop == expected.stop and report.text(outcome) == expected.text
+    expect_plain(check_text(text, plan), text, plan)
   }
 }
 
@@ -135,7 +142,7 @@ test "no cut invents a fault, hides one on a whole line, or passes for the end o
     }
 
     plan = Plan { setup: Setup { settings, max_examples: 0 }, cores: 1 + at % 4, piece_size: 300 }
-    outcome = check(file_of(whole[..at + 1]), at + 1, plan)
+    outcome = check_text(whole[..at + 1], plan)
     expect outcome.counts.events() == lines
     expect outcome.faults.at_sites == bugs and (outcome.stop is none) == (byte == '\n')
   }
@@ -147,8 +154,7 @@ test "the cores may take their turns in any order" {
   plan = plan_for(1, 4, 50)
   file = file_of(text)
   outcome = simulate(only: [], () => check(file, text.size, plan))
-  expect report.text(outcome)
-    == plain.check(text, plan.setup.settings, plan.setup.max_examples).text
+  expect_plain(outcome, text, plan)
 }
 
 test "the cores may take their turns in any order, with stores on both sides of a stop" {
@@ -159,15 +165,13 @@ test "the cores may take their turns in any order, with stores on both sides of 
   plan.setup.addresses = AddressRange { first: 100, last: 1 << 40 }
   file = file_of(text)
   outcome = simulate(only: [], () => check(file, text.size, plan))
-  expect report.text(outcome)
-    == plain.check(text, plan.setup.settings, plan.setup.max_examples, plan.setup.addresses).text
+  expect_plain(outcome, text, plan)
 }
 
 test "a line may be longer than many pieces, and follow a byte-order mark" {
   text = "alloc 1 8 {"a".repeat(2000)}\nwrite 1 8 1\n# {"b".repeat(700)}{each("", "\n")}"
   plan = plan_for(1, 3, each(1, 2, 3, 4, 100, 2013, 2014, 2015))
-  expect report.text(check(file_of("\u{feff}{text}"), text.size + 3, plan))
-    == plain.check(text, plan.setup.settings, plan.setup.max_examples).text
+  expect_plain(check_text("\u{feff}{text}", plan), text, plan)
 }
 
 test "a file that has shrunk stops the replay, unless a line has already" {
