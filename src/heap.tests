@@ -189,11 +189,9 @@ test "it agrees with a plain list of blocks" (steps: List<Step>, budget: Budget,
 
 // A site's number depends on how the trace is cut, so each slot comes with its site's name instead.
 fn slots_after(pieces: [Text], settings: Settings) -> (List<(Slot, Text)>, Int) {
-  (books, sites) = stages.heap_after(pieces, settings)
-  (
-    books.slots.map(slot => (Slot { ..slot, owner: 0 }, sites[slot.owner].utf8_lossy())),
-    books.clock,
-  )
+  replayed = stages.run(pieces, settings)
+  slots = replayed.heap.slots.map(slot => (Slot { ..slot, owner: 0 }, replayed.sites[slot.owner]))
+  (slots, replayed.heap.clock)
 }
 
 test "runs leave every slot as one line at a time does" (seed: Int, ids: samples.Ids, lines: u8) {

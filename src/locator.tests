@@ -1,8 +1,9 @@
+import ./samples { trace_of }
 import ./scanner { Scanner }
 
 fn scanned(script: Str) -> Batch {
   var scanner = Scanner.new(allows_stores: true), batch = Batch {}
-  scanner.scan(script.replace(";", "\n") + "\n", edit batch)
+  scanner.scan(trace_of(script), edit batch)
   batch
 }
 

@@ -1,4 +1,5 @@
 import ./faults { Problem }
+import ./samples { trace_of }
 import ./size_classes { Bytes }
 import ./stages
 import ./trace { BlockId, Event }
@@ -11,8 +12,9 @@ fn small_heap(quarantine_budget: Bytes) -> heap.Settings {
 // landing place. Sites are numbered as they appear, so a is 0 and b is 1.
 fn faults(script: Str, quarantine_budget: Bytes = 1000) -> List<Text> {
   settings = small_heap(quarantine_budget)
-  found = stages.faults_in([script.replace(";", "\n") + "\n"], settings)
-  expect stages.faults_in(script.split(';').map(line => "{line}\n"), settings) == found
+  text = trace_of(script).utf8_lossy()
+  found = stages.faults_in([text], settings)
+  expect stages.faults_in(text.lines().map(line => "{line}\n"), settings) == found
   found.map(((fault, site)) => {
     landed = if fault.write is some(write) { " in {write.landed}" } else { "" }
     "{fault.line} {fault.mistake.title} of {site}{landed}"

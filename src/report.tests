@@ -1,10 +1,11 @@
 import ./checker { Checker, Parcel, Setup }
+import ./samples { trace_of }
 
 // Reports on lines that are separated by semicolons. The quarantine holds one small block.
 fn report_on(script: [u8], max_examples: Size = 1, short_sites: Bool = false) -> Text {
   settings = heap.Settings { limit: 4096, red_zone: 16, quarantine_budget: 48 }
   var checker = Checker.new(Setup { settings, max_examples }), scratch = Parcel.new()
-  expect checker.add(concat([script.replace(";", "\n"), "\n"]), edit scratch)
+  expect checker.add(trace_of(script), edit scratch)
   var outcome = checker.finish()
   if short_sites { outcome.sites.shorten(outcome.faults.named_sites()) }
   text(outcome)

@@ -36,6 +36,9 @@ const stoppers: List<Text> = [
   "alloc 0x77 0xffffffffffffffff a",
 ]
 
+// Makes a trace from lines that are separated by semicolons.
+pub fn trace_of(script: [u8]) -> List<u8> { concat([script.replace(";", "\n"), "\n"]) }
+
 pub fn any_trace(seed: Int, ids: Ids, lines: Size) -> Text {
   var author = Author { rng: random.new(seed), ids }, out = ""
   for _ in 0..lines {
