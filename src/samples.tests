@@ -1,13 +1,14 @@
 // Makes up traces for tests, with all that the generator's lack: other kinds of id, odd spacing,
 // extreme numbers, free(NULL), and lines that stop the replay.
 import random
+import ./authors { Author }
 import ./heap { Settings }
 
 pub type Ids = serial | serial_near_the_top | addresses | scattered | mixed
 
 type Block { id: u64, size: Int }
 
-type Author {
+type IdAuthor {
   rng: random.Rng,
   ids: Ids,
   live: List<Block> = [],
@@ -40,18 +41,12 @@ const stoppers: List<Text> = [
 pub fn trace_of(script: [u8]) -> List<u8> { concat([script.replace(";", "\n"), "\n"]) }
 
 pub fn any_trace(seed: Int, ids: Ids, lines: Size) -> Text {
-  var author = Author { rng: random.new(seed), ids }, out = ""
-  for _ in 0..lines {
-    out.add(if author.one_in(3 * lines) { author.pick(stoppers) } else { author.line() })
-    out.add(if author.one_in(20) { author.pick(["\r\n", " \n", " # x\n", "\n\n"]) } else { "\n" })
-  }
-
-  if author.one_in(2) { _ = out.pop() }
-  out
+  var author = IdAuthor { rng: random.new(seed), ids }
+  author.write_trace(lines, stop_one_in: 3, cut_one_in: 2)
 }
 
 pub fn any_settings(seed: Int) -> Settings {
-  var author = Author { rng: random.new(seed), ids: :serial }
+  var author = IdAuthor { rng: random.new(seed), ids: :serial }
   Settings {
     limit: author.pick([20_000, 1 << 22, 1 << 22, 1 << 22]),
     red_zone: author.pick([16, 32, 80]),
@@ -59,7 +54,13 @@ pub fn any_settings(seed: Int) -> Settings {
   }
 }
 
-fn Author.line(edit self) -> Text {
+IdAuthor is Author {
+  fn below(edit self, n: Int) -> Int { @rng.below(n) }
+  fn line(edit self) -> Text { @any_line() }
+  fn stopper(edit self) -> Text { @pick(stoppers) }
+}
+
+fn IdAuthor.any_line(edit self) -> Text {
   if @one_in(40) and not @live.any(block => block.id == 0) { return "free {@number(0)}" }
 
   roll = @rng.below(100)
@@ -78,7 +79,7 @@ fn Author.line(edit self) -> Text {
   @write(@live[at])
 }
 
-fn Author.allocate(edit self) -> Text {
+fn IdAuthor.allocate(edit self) -> Text {
   largest = @pick([20, 20, 20, 80, 300, 3000])
   block = Block { id: @next_id(), size: @rng.below(largest) }
   if @live.any(other => other.id == block.id) { return "# in use" }
@@ -88,7 +89,7 @@ fn Author.allocate(edit self) -> Text {
   "alloc{@gap()}{@id(block)}{@gap()}{@number(block.size)}{@gap()}{@pick(sites)}"
 }
 
-fn Author.next_id(edit self) -> u64 {
+fn IdAuthor.next_id(edit self) -> u64 {
   if @ids is :mixed and @one_in(4) { return u64(@rng.below(Int(@count) + 9)) }
   @count += 1
   match @ids {
@@ -99,7 +100,7 @@ fn Author.next_id(edit self) -> u64 {
   }
 }
 
-fn Author.write(edit self, block: Block) -> Text {
+fn IdAuthor.write(edit self, block: Block) -> Text {
   inside = @rng.between(0, block.size)
   var offset = @number(inside), length = @number(@rng.between(0, block.size - inside))
   if @one_in(15) { offset = "{@rng.between(-200, 400)}" }
@@ -115,18 +116,15 @@ fn Author.write(edit self, block: Block) -> Text {
   "write{@gap()}{@id(block)}{@gap()}{offset}{@gap()}{length}"
 }
 
-fn Author.id(edit self, block: Block) -> Text {
+fn IdAuthor.id(edit self, block: Block) -> Text {
   if (@ids is :addresses) == @one_in(10) { return "{block.id}" }
   if @one_in(5) { "0x{block.id.hex(16).upper_ascii()}" } else { "0x{block.id.hex(1)}" }
 }
 
-fn Author.number(edit self, n: Int) -> Text {
+fn IdAuthor.number(edit self, n: Int) -> Text {
   if @one_in(20) { "0x{n.hex(1)}" } else { "{n}" }
 }
 
-fn Author.gap(edit self) -> Text {
+fn IdAuthor.gap(edit self) -> Text {
   if @one_in(40) { @pick(["\t", "  ", " \r"]) } else { " " }
 }
-
-fn Author.one_in(edit self, n: Int) -> Bool { @rng.below(n) == 0 }
-fn Author.pick<T: Copy>(edit self, choices: [T]) -> T { choices[@rng.below(choices.size)] }

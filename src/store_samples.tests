@@ -2,6 +2,7 @@
 // other's place, and their stores are mostly near an edge of a block or of the range.
 import random
 import ./addresses { AddressRange }
+import ./authors { Author }
 
 const top = u64.max_value()
 
@@ -19,20 +20,25 @@ type Block { start: i128, size: Int }
 
 fn Block.end(self) -> i128 { @start + max(@size, 1) }
 
-type Author { rng: random.Rng, layout: Layout, live: List<Block> = [], freed: List<Block> = [] }
-
-pub fn any_trace(seed: Int, layout: Layout, lines: Size) -> Text {
-  var author = Author { rng: random.new(seed), layout }, out = ""
-  for _ in 0..lines {
-    out.add(if author.one_in(2 * lines) { author.stopper() } else { author.line() })
-    out.add(if author.one_in(20) { author.pick(["\r\n", " \n", " # x\n", "\n\n"]) } else { "\n" })
-  }
-
-  if author.one_in(4) { _ = out.pop() }
-  out
+type StoreAuthor {
+  rng: random.Rng,
+  layout: Layout,
+  live: List<Block> = [],
+  freed: List<Block> = [],
 }
 
-fn Author.line(edit self) -> Text {
+pub fn any_trace(seed: Int, layout: Layout, lines: Size) -> Text {
+  var author = StoreAuthor { rng: random.new(seed), layout }
+  author.write_trace(lines, stop_one_in: 2, cut_one_in: 4)
+}
+
+StoreAuthor is Author {
+  fn below(edit self, n: Int) -> Int { @rng.below(n) }
+  fn line(edit self) -> Text { @any_line() }
+  fn stopper(edit self) -> Text { @any_stopper() }
+}
+
+fn StoreAuthor.any_line(edit self) -> Text {
   if @one_in(40) and not @live.any(block => block.start == 0) { return "free {@number(0)}" }
 
   roll = @rng.below(100)
@@ -58,7 +64,7 @@ fn Author.line(edit self) -> Text {
   @store(block.start + offset, u64(@rng.between(0, block.size - offset + 1)))
 }
 
-fn Author.allocate(edit self) -> Text {
+fn StoreAuthor.allocate(edit self) -> Text {
   largest = @pick([2, 20, 20, 80, 300])
   block = Block { start: @near_edge(), size: @rng.below(largest) }
   if block.start < @layout.first
@@ -72,7 +78,7 @@ fn Author.allocate(edit self) -> Text {
 }
 
 // Most of these stop the replay.
-fn Author.stopper(edit self) -> Text {
+fn StoreAuthor.any_stopper(edit self) -> Text {
   if @one_in(4) {
     return @pick(["store 1", "store 1 -1", "store 1 1 1", "free 777777", "read 1"])
   }
@@ -80,15 +86,15 @@ fn Author.stopper(edit self) -> Text {
   "alloc {@near_edge()} {@pick([u64(0), 40, 400, 1 << 30, 1 << 40, top])} a"
 }
 
-fn Author.store(edit self, address: i128, length: u64) -> Text {
+fn StoreAuthor.store(edit self, address: i128, length: u64) -> Text {
   "store {@number(min(address, top))} {@number(length)}"
 }
 
-fn Author.any_block(edit self) -> Block? {
+fn StoreAuthor.any_block(edit self) -> Block? {
   if @one_in(3) { @rng.choice(@freed) } else { @rng.choice(@live) }
 }
 
-fn Author.near_edge(edit self) -> i128 {
+fn StoreAuthor.near_edge(edit self) -> i128 {
   edge = if @any_block() is some(block) and not @one_in(6) {
     @pick([block.start, block.end() - 1])
   } else {
@@ -101,14 +107,11 @@ fn Author.near_edge(edit self) -> i128 {
   min(max(edge + step * @pick([-1, 1]), 0), top)
 }
 
-fn Author.length(edit self) -> u64 {
+fn StoreAuthor.length(edit self) -> u64 {
   if @one_in(8) { return u64(@rng.below(500)) }
   if @one_in(30) { @pick([u64(1) << 32, top]) } else { @pick([u64(0), 1, 1, 2, 3, 4, 8, 17, 40]) }
 }
 
-fn Author.number(edit self, n: i128) -> Text {
+fn StoreAuthor.number(edit self, n: i128) -> Text {
   if @one_in(3) { "{n}" } else { "0x{u64(n).hex(1)}" }
 }
-
-fn Author.one_in(edit self, n: Int) -> Bool { @rng.below(n) == 0 }
-fn Author.pick<T: Copy>(edit self, choices: [T]) -> T { choices[@rng.below(choices.size)] }
