@@ -1,6 +1,7 @@
 #!/bin/sh
 # Changes a trace's file while the built program is reading it.
 set -eu
+. "$(dirname "$0")/helpers.sh"
 
 if [ ! -r /proc/self/io ]; then
   echo "there's no way to see when the program starts to read" > "$SKIP_FILE"
@@ -19,31 +20,29 @@ redirected() { exec "$PROGRAM" check < trace; }
 writable() { exec "$PROGRAM" check <> trace; }
 partly_read() { { read -r _; exec "$PROGRAM" check; } < trace; }
 
-# Starts a check in the given $way, and runs the command $1 once it has read some of the trace.
+# Starts a check in the given $way, and runs the command $2 once it has read some of the trace. The
+# check must exit with the code $1.
 check_during() {
-  echo "$writes writes, $way: $1"
+  echo "$writes writes, $way: $2"
   { if [ "$way" = partly_read ]; then echo 'a header'; fi; cat late; } > trace
   cp early other
   touch -t 202001010000 trace
   "$way" > out 2> err &
   while [ "$(awk '/^rchar/ { print $2 }' "/proc/$!/io")" -lt 100000 ]; do sleep 0.01; done
   kill -STOP $!
-  eval "$1"
+  eval "$2"
   kill -CONT $!
-  code=0
-  wait $! || code=$?
+  expect_code "$1" wait $!
 }
 
 expect_refused() {
-  check_during "$1"
-  test "$code" = 2
+  check_during 2 "$1"
   test ! -s out
   test "$(cat err)" = 'liftheap: the trace changed while it was being checked; check a copy'
 }
 
 expect_as_opened() {
-  check_during "$1"
-  test "$code" = 1
+  check_during 1 "$1"
   test ! -s err
   grep -q '^a.c:1: 1 fault$' out
   grep -q "^    line $((writes + 2)): wrote 1000000 bytes at offset 1," out
@@ -76,8 +75,9 @@ test "$failures" = 0
 
 # Each write to a named pipe changes its time, and that's no reason to refuse it.
 mkfifo pipe
-for way in '"$PROGRAM" check pipe' '"$PROGRAM" check < pipe'; do
+for way in 'check pipe' 'check < pipe'; do
   { echo 'alloc 1 8 a'; sleep 0.3; echo 'free 1'; } > pipe &
-  eval "$way" | grep -q '^Replayed 2 events'
+  expect_exit 0 eval "$way"
+  grep -q '^Replayed 2 events' out
   wait $!
 done

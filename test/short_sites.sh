@@ -1,23 +1,27 @@
 #!/bin/sh
 # Shortens the names in a long trace, among many sites that end alike, and in very long paths.
 set -eu
+. "$(dirname "$0")/helpers.sh"
 
-# Every trace here has faults.
-check() {
-  code=0
-  timeout 60 "$PROGRAM" check "$@" || code=$?
-  test "$code" = 1
+# Every trace here has faults. This keeps the report of the one on standard input.
+keep_as_expected() {
+  expect_exit 1 check
+  mv out expected
+}
+
+# Checks the trace that's named, or standard input, and compares the report with the kept one.
+expect_shortened() {
+  expect_exit 1 check --short-sites "$@"
+  cmp out expected
 }
 
 # With folders before each site, the short report is the one for the trace without them.
 "$PROGRAM" generate --events 10000000 --bugs 6000 > trace
-check trace > expected
+keep_as_expected < trace
 awk '$1 == "alloc" { $4 = "firmware\\lift3/../src/" $4 } { print }' trace > paths
 rm trace
-check paths --short-sites > report
-cmp report expected
-cat paths | check --short-sites > report
-cmp report expected
+expect_shortened paths
+cat paths | expect_shortened
 
 # Prints a trace in which 200,000 sites have a fault each, and differ only in one folder.
 many_sites() {
@@ -26,17 +30,15 @@ many_sites() {
   }'
 }
 
-many_sites '' | check > expected
+many_sites '' | keep_as_expected
 many_sites firmware/lift3/ > paths
-check paths --short-sites > report
-cmp report expected
+expect_shortened paths
 
 # With just one fault, that site is still told apart from all the others.
 last_fault() { awk '$1 == "alloc" || $2 == 199999'; }
-many_sites '' | last_fault | check > expected
+many_sites '' | last_fault | keep_as_expected
 many_sites firmware/lift3/ | last_fault > paths
-check paths --short-sites > report
-cmp report expected
+expect_shortened paths
 
 # Prints a trace whose two sites differ only before their last million folders.
 deep_sites() {
@@ -49,7 +51,6 @@ deep_sites() {
   }'
 }
 
-deep_sites '' | check > expected
+deep_sites '' | keep_as_expected
 deep_sites firmware/lift3/ > paths
-check paths --short-sites > report
-cmp report expected
+expect_shortened paths

@@ -2,6 +2,7 @@
 # Replays ten million events, mostly stores, with 100,000 blocks live, and compares the report with
 # the bugs that were planted.
 set -eu
+. "$(dirname "$0")/helpers.sh"
 
 # Prints a trace. $1 is a printf format that makes an address from a block's number and a byte in
 # its page of 256, and $2 is the step from each new block's number to the next. A block has 64 bytes
@@ -34,36 +35,24 @@ make_trace() {
     }'
 }
 
-check() {
-  code=0
-  timeout 60 "$PROGRAM" check --addresses 0x20-0xffffffffffffffff --examples 1000 "$@" || code=$?
-  test "$code" = 1
-}
+options='--addresses 0x20-0xffffffffffffffff --examples 1000'
 
 # The blocks are all over the 64 bits, in no order.
 make_trace '0x%x000000000%02x' 648047 10000000 > trace
-check trace > report
-grep -q '^Replayed 10,000,000 events' report
-grep -q '^Addresses 0x20 to 0xffffffffffffffff, with 990,000 stores outside them' report
-grep -q '^2,970 faults at 7 allocation sites, and 990 stray writes\.$' report
+expect_exit 1 check trace $options
+grep -q '^Replayed 10,000,000 events' out
+grep -q '^Addresses 0x20 to 0xffffffffffffffff, with 990,000 stores outside them' out
+grep -q '^2,970 faults at 7 allocation sites, and 990 stray writes\.$' out
 
 # Each list has a line number and a kind for every fault.
 grep -n '#' trace | sed 's/:.*# /: /' | sort > planted
 awk '/^  [0-9]/ { kind = $0; sub(/^  [0-9,]+ /, "", kind); sub(/s$/, "", kind) }
-     /^    line / { print $2, kind }' report | sort > found
+     /^    line / { print $2, kind }' out | sort > found
 diff planted found
 
 # These blocks are close together, in rising or falling order.
 for step in 1 1048572; do
   make_trace '0x%x%02x' "$step" 1000000 > trace
-  check trace > report
-  grep -q '^270 faults at 7 allocation sites, and 90 stray writes\.$' report
-
-  # A pipe, and any number of cores, give the same report.
-  cat trace | check > again
-  cmp again report
-  for cores in 1 2 7; do
-    (export STET_CORES=$cores; check trace > again)
-    cmp again report
-  done
+  check_every_way 1 trace $options
+  grep -q '^270 faults at 7 allocation sites, and 90 stray writes\.$' out
 done

@@ -1,15 +1,15 @@
 #!/bin/sh
 # Replays ten million events, clean and with planted bugs, and compares the report with the marks.
 set -eu
+. "$(dirname "$0")/helpers.sh"
 
-"$PROGRAM" generate --events 10000000 | timeout 60 "$PROGRAM" check > report
-grep -q '^Replayed 10,000,000 events' report
-grep -q '^No faults found' report
+"$PROGRAM" generate --events 10000000 | expect_exit 0 check
+grep -q '^Replayed 10,000,000 events' out
+grep -q '^No faults found' out
 
 "$PROGRAM" generate --events 10000000 --bugs 6000 --seed 2 > trace
-code=0
-timeout 60 "$PROGRAM" check trace --examples 6000 > report || code=$?
-test "$code" = 1
+check_every_way 1 trace --examples 6000
+mv out report
 
 # Each list has a line number and a site for every fault.
 grep -n '# planted' trace | sed 's/:.* /: /; s/$/:/' | sort > planted
@@ -17,18 +17,14 @@ awk '/^[^ ]+: [0-9,]+ faults?$/ { site = $1 } /^    line / { print $2, site }' r
 test "$(wc -l < planted)" -eq 6000
 diff planted found
 
-# A pipe, and any number of cores, give the same report.
-cat trace | timeout 60 "$PROGRAM" check --examples 6000 | cmp - report
-for cores in 1 2 7; do
-  STET_CORES=$cores timeout 60 "$PROGRAM" check --examples 6000 < trace | cmp - report
-done
-
-# So do ids that aren't serial numbers.
+# Ids that aren't serial numbers give the same report.
 head -n 1000000 trace > start
 rm trace
 sed 's/ / 0x7f/' start > addresses
-"$PROGRAM" check start --examples 6000 > expected || test $? = 1
-"$PROGRAM" check addresses --examples 6000 | cmp - expected
+expect_exit 1 check start --examples 6000
+mv out expected
+expect_exit 1 check addresses --examples 6000
+cmp out expected
 
 # Some of each kind got past the shadow map, and the report says so.
 grep -Eq 'overruns?, escaped' report
