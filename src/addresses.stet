@@ -165,8 +165,8 @@ pub fn AddressMap.target(self, address: Address, length: u64) -> Target {
   :block(block.start, offset)
 }
 
-// Only the blocks on either side of the first byte can have a store, and a tie goes to the lower.
-// Its other bytes can only bring it closer to the upper.
+// A store's owner is the block that it belongs to. Only those on either side of its first byte can
+// be that, and a tie goes to the lower. Its other bytes can only bring it closer to the upper.
 fn AddressMap.owner(self, address: Address, length: u64) -> Resident? {
   if @at_or_below(address) is some(lower) and lower.distance(address) <= @reach {
     if lower.last() >= address { return lower }

@@ -7,7 +7,7 @@ import ./trace { Malformed }
 pub type SiteId = Size
 
 // What's known about a block. It's kept after the block's slot has been reused, so that a late
-// write isn't blamed on the slot's new owner. Lines count from 1.
+// write isn't blamed on the slot's next block. Lines count from 1.
 pub data Block { size: Bytes, site: SiteId, allocated_on: Size, freed_on: Size? }
 
 pub table Mistake | title: Str {
@@ -34,7 +34,7 @@ pub spec fn kind_of_write(is_freed: Bool, offset: Int) -> Mistake {
 }
 
 // `landed` is what's at the first byte that the shadow map refused, or a live block if it refused
-// none. Its owner is a SiteId.
+// none.
 pub data BadWrite { offset: Int, length: u64, landed: Place }
 
 pub data Fault { line: Size, mistake: Mistake, block: Block, write: BadWrite? }

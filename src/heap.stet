@@ -34,7 +34,7 @@ pub inline fn Settings.slot_bytes(self, size: Sized) -> Size {
 }
 
 // This describes the slot's block, or its last one. A live block is never due to leave quarantine.
-type Slot { granule: u32, owner: u32, size: Bytes, due: Int }
+type Slot { granule: u32, site: u32, size: Bytes, due: Int }
 
 fn Slot.start(self) -> Size { Int(@granule) * shadow.granule }
 
@@ -57,14 +57,14 @@ pub type Heap {
   claim bytes_held(@slots, @settings, @clock) <= @settings.quarantine_budget
   claim dues_are_right(@slots, @settings, @clock, @quarantine.asked_at)
 
-// What's at an address. A case holds the owner that was given for the block there.
+// What's at an address. A case holds the SiteId of the block there.
 pub type Place = live(Size) | red_zone(Size) | quarantined(Size) | released(Size) | outside
 
 pub fn Heap.new(settings: Settings) -> Heap { Heap { settings } }
 
-// Whether the seat has a live block of this size and owner.
-pub spec fn Heap.has_live(self, seat: Seat, size: Sized, owner: u32) -> Bool {
-  @slots.get(seat.slot) == Slot { granule: seat.granule, owner, size: size.bytes(), due: never_due }
+// Whether the seat has a live block of this size and site.
+pub spec fn Heap.has_live(self, seat: Seat, size: Sized, site: u32) -> Bool {
+  @slots.get(seat.slot) == Slot { granule: seat.granule, site, size: size.bytes(), due: never_due }
 }
 
 // Whether each of these frees has a live block of its size, and no two have the same one.
@@ -79,8 +79,8 @@ pub spec fn Heap.can_free(self, frees: [Free], seats: [Seat]) -> Bool {
 
 // The harm that must never happen is a write that goes unreported and still touches a red zone or
 // another block. A write only goes unreported if it's inside its own live block.
-pub proof fn inside_is_harmless(heap: Heap, seat: Seat, size: Sized, owner: u32, address: Int) {
-  require heap.has_live(seat, size, owner) and is_in_block(address, seat, size)
+pub proof fn inside_is_harmless(heap: Heap, seat: Seat, size: Sized, site: u32, address: Int) {
+  require heap.has_live(seat, size, site) and is_in_block(address, seat, size)
   claim heap.allows(address) and address < heap.arena_size()
   claim every id, slot in heap.slots {
     (slot.start() - heap.settings.red_zone
@@ -107,7 +107,7 @@ pub fn Heap.arena_size(self) -> Size { @shadow.size() * granule }
 pub fn Heap.shadow_size(self) -> Size { @shadow.size() }
 
 // Allocates blocks in order, puts each one's seat at its handle, and returns how many there was
-// room for. A block's owner is its site.
+// room for.
 //
 // The caller may put off some frees, as long as they all fit in the quarantine together. `put_off`
 // has the bytes of their slots, for each allocation's count of frees before it. `Replay.play_run`
@@ -286,7 +286,7 @@ simd fn occupy(
     seat = found[k]
     size = alloc.size.bytes()
     prove slots[seat.slot] == (old slots)[seat.slot]
-    slots[seat.slot] = Slot { granule: seat.granule, owner: alloc.site, size, due: never_due }
+    slots[seat.slot] = Slot { granule: seat.granule, site: alloc.site, size, due: never_due }
     shadow.allow(start_of(seat), size)
     seats[alloc.handle] = seat
   }
@@ -306,14 +306,14 @@ simd fn list_slots(allocs: [Alloc], found: [Seat], settings: Settings, edit span
 pub inline fn start_of(seat: Seat) -> Size { Int(seat.granule) * granule }
 
 // Puts the block in a new slot at the end of the arena.
-fn Heap.add_slot(edit self, sized: Sized, owner: u32) -> Seat? {
+fn Heap.add_slot(edit self, sized: Sized, site: u32) -> Seat? {
   claim @clock == old @clock and @settings == old @settings
   claim @quarantine.asked_at == old @quarantine.asked_at
   claim every address: Int { not (old self).allows(address) or @allows(address) }
   claim if result is some(seat) {
     seat.slot == old @slots.size
       and @slots
-        == old @slots + [Slot { granule: seat.granule, owner, size: sized.bytes(), due: never_due }]
+        == old @slots + [Slot { granule: seat.granule, site, size: sized.bytes(), due: never_due }]
   } else {
     @slots == old @slots and @arena_size() + @settings.slot_bytes(sized) > @settings.limit
   }
@@ -326,7 +326,7 @@ fn Heap.add_slot(edit self, sized: Sized, owner: u32) -> Seat? {
     granule: u32((@arena_size() + @settings.red_zone) / granule),
   }
 
-  @slots.push(Slot { granule: seat.granule, owner, size, due: never_due })
+  @slots.push(Slot { granule: seat.granule, site, size, due: never_due })
   @shadow.grow_by(bytes)
   @shadow.allow(start_of(seat), size)
   seat
@@ -643,10 +643,10 @@ fn Heap.address(self, id: SlotId, offset: Int) -> Size? {
 fn Heap.place_at(self, address: Size) -> Place {
   after = @slots.partition_point(slot => slot.start() - @settings.red_zone <= address)
   slot = @slots[after - 1]
-  if not slot.start() <= address < slot.start() + slot.size { return :red_zone(slot.owner) }
+  if not slot.start() <= address < slot.start() + slot.size { return :red_zone(slot.site) }
 
-  if slot.due == never_due { return :live(slot.owner) }
-  if slot.due >= @clock { :quarantined(slot.owner) } else { :released(slot.owner) }
+  if slot.due == never_due { return :live(slot.site) }
+  if slot.due >= @clock { :quarantined(slot.site) } else { :released(slot.site) }
 }
 
 // The claims above are written in terms of these definitions.
@@ -776,7 +776,7 @@ spec fn are_placed(
 }
 
 spec fn slot_for(alloc: Alloc, seat: Seat) -> Slot {
-  Slot { granule: seat.granule, owner: alloc.site, size: alloc.size.bytes(), due: never_due }
+  Slot { granule: seat.granule, site: alloc.site, size: alloc.size.bytes(), due: never_due }
 }
 
 spec fn keeps_other_seats(seats: [Seat], before: [Seat], allocs: [Alloc]) -> Bool {

@@ -9,9 +9,9 @@ type Full {}
 
 fn Whole.new(settings: Settings) -> Whole { Whole { books: Heap.new(settings) } }
 
-fn Whole.allocate(edit self, size: Bytes, owner: u32) -> SlotId {
+fn Whole.allocate(edit self, size: Bytes, site: u32) -> SlotId {
   var seats = [Seat {}]
-  alloc = Alloc { size: Sized.new(size), site: owner }
+  alloc = Alloc { size: Sized.new(size), site }
   if @books.allocate([alloc], [0], edit seats, edit @changes) == 0 { fail Full {} }
   @catch_up()
   seats[0].slot
@@ -110,7 +110,7 @@ test "the arena can be filled to its limit, and no further" {
 
 test "a block is held until later frees push the quarantine over its budget" {
   var heap = small_heap(quarantine_budget: 96)  // This is two slots of 48 bytes.
-  blocks = List.filled_by(3, owner => heap.allocate(16, u32(owner)))
+  blocks = List.filled_by(3, site => heap.allocate(16, u32(site)))
   heap.free(blocks[0])
   heap.free(blocks[1])
   expect heap.write(blocks[0], 0, 1) == :quarantined(0)
@@ -133,7 +133,7 @@ test "a block that's larger than the budget doesn't empty the quarantine" {
 }
 
 // The model is two lists of blocks. All it takes from the heap is where each block was put.
-data Block { id: SlotId, start: Int, size: Int, owner: Size, slot_bytes: Int }
+data Block { id: SlotId, start: Int, size: Int, site: Size, slot_bytes: Int }
 
 type SmallSize = Int where 0 <= it <= 170
 type Step = allocate(SmallSize) | free(u8) | write(u8, i8, u8)
@@ -149,10 +149,10 @@ test "it agrees with a plain list of blocks" (steps: List<Step>, budget: Budget,
   red_zone = if is_wide { 32 } else { 16 }
   var heap = Whole.new(Settings { limit: 1 << 30, red_zone, quarantine_budget: budget })
   var live = List<Block>(), held = List<Block>()
-  for owner, step in steps {
+  for site, step in steps {
     match step {
       :allocate(size) => {
-        id = heap.allocate(size, u32(owner))
+        id = heap.allocate(size, u32(site))
         start = heap.books.slots[id].start()
         expect red_zone <= start and start + size + red_zone <= heap.books.arena_size()
         for other in live + held {
@@ -160,7 +160,7 @@ test "it agrees with a plain list of blocks" (steps: List<Step>, budget: Budget,
             or other.start + other.size + 2 * red_zone <= start
         }
 
-        live.push(Block { id, start, size, owner, slot_bytes: plain_capacity(size) + 2 * red_zone })
+        live.push(Block { id, start, size, site, slot_bytes: plain_capacity(size) + 2 * red_zone })
       }
       :free(pick) => if not live.is_empty() {
         block = live.remove(Int(pick) % live.size)
@@ -181,7 +181,7 @@ test "it agrees with a plain list of blocks" (steps: List<Step>, budget: Budget,
       expect heap.books.clock <= heap.books.slots[block.id].due < never_due
       expect heap.bytes.is_poisoned(block.start, block.size)
       if block.size > 0 {
-        expect heap.write(block.id, 0, 1) == :quarantined(block.owner)
+        expect heap.write(block.id, 0, 1) == :quarantined(block.site)
       }
     }
   }
@@ -190,7 +190,7 @@ test "it agrees with a plain list of blocks" (steps: List<Step>, budget: Budget,
 // A site's number depends on how the trace is cut, so each slot comes with its site's name instead.
 fn slots_after(pieces: [Text], settings: Settings) -> (List<(Slot, Text)>, Int) {
   replayed = stages.run(pieces, settings)
-  slots = replayed.heap.slots.map(slot => (Slot { ..slot, owner: 0 }, replayed.sites[slot.owner]))
+  slots = replayed.heap.slots.map(slot => (Slot { ..slot, site: 0 }, replayed.sites[slot.site]))
   (slots, replayed.heap.clock)
 }
 

@@ -90,14 +90,14 @@ pub fn Tally.named_sites(self) -> Set<SiteId> {
   var named = Set.of(@by_site.keys())
   for _, faults in @by_site {
     for _, tally in faults.by_kind {
-      named.extend(tally.examples.filter_map(fault => owner(try fault.write?.landed)))
+      named.extend(tally.examples.filter_map(fault => site_at(try fault.write?.landed)))
     }
   }
 
   named
 }
 
-fn owner(place: Place) -> SiteId? {
+fn site_at(place: Place) -> SiteId? {
   match place {
     :live(site) | :red_zone(site) | :quarantined(site) | :released(site) => site
     :outside => none
