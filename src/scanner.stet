@@ -6,7 +6,8 @@ import masks
 import cpu/simd512
 import ./meaning { Line, is_cut_short, name_of }
 import ./shapes {
-  Row, Shape, Window, alloc_tag, free_tag, other_tag, store_tag, width, window_at, write_tag,
+  Row, Shape, Window, alloc_tag, free_tag, last_alloc_tag, other_tag, store_tag, width, window_at,
+  write_tag,
 }
 import ./trace { BlockId, Event, Malformed }
 
@@ -69,7 +70,7 @@ pub spec fn Batch.has_sound_lists(self) -> Bool {
   @tags.size == @rows.size
     and are_rows(@writes, @tags, write_tag, write_tag)
     and are_rows(@frees, @tags, free_tag, free_tag)
-    and are_rows(@allocs.map(alloc => alloc.row), @tags, alloc_tag, 255)
+    and are_rows(@allocs.map(alloc => alloc.row), @tags, alloc_tag, last_alloc_tag)
     and are_wide(@wide_writes, @rows, @tags)
 }
 
@@ -145,7 +146,7 @@ pub fn Scanner.scan(edit self, text: [u8], edit batch: Batch) {
     row += 1
   }
 
-  list_rows(batch.tags, alloc_tag, 255, edit @alloc_rows)
+  list_rows(batch.tags, alloc_tag, last_alloc_tag, edit @alloc_rows)
   @find_sites(text, edit batch)
   list_rows(batch.tags, write_tag, write_tag, edit batch.writes)
   list_rows(batch.tags, free_tag, free_tag, edit batch.frees)
@@ -426,9 +427,9 @@ inline fn tags_between(tags: [u8], at: Size, low: u8, high: u8) -> u32 {
 // A shape stops short of the site, so the rest of an allocation's line is parsed here, unless an
 // earlier one ended with the same bytes.
 fn Scanner.find_sites(edit self, text: [u8], edit batch: Batch) {
-  proved require are_rows(@alloc_rows, batch.tags, alloc_tag, 255)
+  proved require are_rows(@alloc_rows, batch.tags, alloc_tag, last_alloc_tag)
   proved require are_wide(batch.wide_writes, batch.rows, batch.tags)
-  claim are_rows(batch.allocs.map(alloc => alloc.row), batch.tags, alloc_tag, 255)
+  claim are_rows(batch.allocs.map(alloc => alloc.row), batch.tags, alloc_tag, last_alloc_tag)
   claim are_wide(batch.wide_writes, batch.rows, batch.tags)
 
   resize(edit batch.allocs, @alloc_rows.size, Alloc {})

@@ -29,12 +29,13 @@ pub inline fn Extent.offset(self) -> u64 { u64(self) & 0xffff_ffff }
 pub inline fn Extent.length(self) -> u64 { u64(self) >> 32 }
 
 // A tag says what a line holds. An allocation that has a shape is tagged with the place where its
-// site starts, which is past all of these.
+// site starts, so every tag from `alloc_tag` to `last_alloc_tag` is an allocation's.
 pub const other_tag: u8 = 0
 pub const write_tag: u8 = 1
 pub const free_tag: u8 = 2
 pub const store_tag: u8 = 3
 pub const alloc_tag: u8 = 4
+pub const last_alloc_tag = u8.max_value()
 
 // Digits are moved to four groups of eight lanes. This gives the groups for each number of a line,
 // starting with that of its last eight digits.

@@ -38,23 +38,28 @@ pub inline fn capacity(class: Class) -> Bytes {
   capacities[class]
 }
 
-// A size together with its class, so that each stage needn't work that out again.
+// `max_bytes` takes 37 bits, so this is the furthest that a size can be shifted up in 64.
+const size_shift = 64 - 37
+
+// A size together with its class, so that each stage needn't work that out again. The size is in
+// the top 37 bits and the class in the lowest byte, so one load gets both, and neither needs a
+// mask.
 pub type Sized { bits: u64 }
-  claim @bits >> 27 <= max_bytes and @bits % 256 == class_for(Int(@bits >> 27))
+  claim @bits >> size_shift <= max_bytes and @bits % 256 == class_for(Int(@bits >> size_shift))
 
 pub const no_size = Sized { bits: 0 }
 
 pub inline fn Sized.new(size: Bytes) -> Sized {
   claim result.bytes() == size
 
-  Sized { bits: (u64(size) << 27) + class_for(size) }
+  Sized { bits: (u64(size) << size_shift) + class_for(size) }
 }
 
-pub inline fn Sized.bytes(self) -> Bytes { Int(@bits >> 27) }
+pub inline fn Sized.bytes(self) -> Bytes { Int(@bits >> size_shift) }
 pub inline fn Sized.class(self) -> Class { u8.wrap(@bits) }
 
 // This is `bytes` for vector code, where a conversion would keep a guard.
-pub inline fn Sized.unsigned(self) -> u64 { @bits >> 27 }
+pub inline fn Sized.unsigned(self) -> u64 { @bits >> size_shift }
 
 const capacities: List<Bytes> = List.filled_by(count, class => {
   granules = if class <= 8 { class } else { (4 + class % 4) << (class / 4 - 1) }

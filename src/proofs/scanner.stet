@@ -111,7 +111,7 @@ spec fn with_line(lines: [Line], store: OwnedStore) -> [Line] {
 spec fn Batch.is_sound_but_for_order(self) -> Bool {
   @tags.size == @rows.size
     and are_rows(@frees, @tags, free_tag, free_tag)
-    and are_rows(@allocs.map(alloc => alloc.row), @tags, alloc_tag, 255)
+    and are_rows(@allocs.map(alloc => alloc.row), @tags, alloc_tag, last_alloc_tag)
     and @has_right_lines()
     and every j, wide in @wide_writes {
       (wide.offset != 0 or wide.length != 0)
