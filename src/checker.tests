@@ -154,7 +154,7 @@ test "free(NULL) is counted, and is otherwise like a blank line" (seed: Int, gap
   expect outcome.stop == expected.stop and report.text(outcome) == report.text(expected)
 }
 
-// This goes by the ticket's rule, a byte at a time, and not by the plain checker.
+// This goes by the rule in NOTES.md, a byte at a time, and not by the plain checker.
 test "a store in the range is one fault unless it's wholly inside one live block" {
   blocks = "alloc 20 8 a\nalloc 28 4 a\nalloc 33 0 a\nalloc 36 6 a\nfree 36\nalloc 90 10 a\n"
   settings = heap.Settings { limit: 4096, red_zone: 16, quarantine_budget: each(0, 1000) }

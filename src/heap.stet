@@ -3,7 +3,7 @@
 //     | red zone | block | slack | red zone | red zone | block | slack | red zone | …
 //
 // A slot keeps its place and its size class for good, and holds one block after another. Its slack
-// counts as red zone. Nothing about a slot is stored in the arena, where a stray write could
+// counts as red zone. Nothing about a slot is stored in the arena, where a faulty write could
 // reach it. This module keeps the books, and lists the changes to make to the bytes themselves.
 part proofs/heap
 
