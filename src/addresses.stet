@@ -131,7 +131,6 @@ pub fn AddressMap.target(self, address: Address, length: u64) -> Target {
     :missed(:empty) => length == 0
     :missed(:outside) => length > 0 and not @range.has_byte_of(address, length)
     :missed(:stray) => @range.has_byte_of(address, length)
-      and every id: Address { @at(id) is none or @gap(id, address) > @reach }
     :block(id, offset) => @range.has_byte_of(address, length)
       and id + offset == address
       and if any other: Address { @is_near(other, address, 1) } {
