@@ -32,7 +32,7 @@
      `--addresses`; its block overlaps a live one there; the heap is full.
 8. The report, the message and the exit code are the same from a pipe and from a file of any size,
    on any number of cores, and however the trace is cut into pieces.
-9. A report never mixes two versions of a trace, short of the limit that README.md gives.
+9. A report never mixes two versions of a trace, short of the limits that README.md gives.
 10. A generated trace has just the bugs that are marked in it.
 
 ## Other rules
@@ -43,9 +43,7 @@ Reading a trace:
 - Without `--addresses`, a store gets "a store needs --addresses", even if it also can't be read.
 
 Faults:
-- A faulty write through a freed block is a stale write, and otherwise it's an underrun if it starts
-  before the block.
-- A write of no bytes is never a fault. A block of no bytes is allowed.
+- A block of no bytes is allowed.
 - A write that the shadow map refuses changes no bytes, and a double free frees nothing.
 - Sites with more faults are listed first, and ties go by their first fault.
 
