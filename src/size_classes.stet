@@ -42,8 +42,7 @@ pub inline fn capacity(class: Class) -> Bytes {
 const size_shift = 64 - 37
 
 // A size together with its class, so that each stage needn't work that out again. The size is in
-// the top 37 bits and the class in the lowest byte, so one load gets both, and neither needs a
-// mask.
+// the top 37 bits and the class in the lowest byte, so that neither needs a mask to read it.
 pub type Sized { bits: u64 }
   claim @bits >> size_shift <= max_bytes and @bits % 256 == class_for(Int(@bits >> size_shift))
 

@@ -28,8 +28,8 @@ expect_text() {
 }
 
 # check_every_way CODE TRACE OPTION…
-# Checks the trace from a pipe, and then by name and on standard input with several numbers of cores.
-# All must exit with that code and print the same, which is left in out and err.
+# Checks the trace from a pipe, and then by name and on standard input with several numbers of
+# cores. All must exit with that code and print the same, which is left in out and err.
 check_every_way() {
   common_code=$1
   trace_file=$2
